@@ -1,0 +1,39 @@
+// Logic with a third value, for questions that an item's facts don't settle.
+
+// Names something that an item can say about itself. Each kind has its own names, so a weight that
+// was given as a word is reported as a missing number, and doesn't rule anything out.
+pub type Fact = flag(Text) | word(Text) | number(Text)
+
+// An unknown answer holds the facts that it's waiting for.
+pub type Truth = yes | no | unknown(Set<Fact>)
+
+pub fn known(is_true: Bool) -> Truth {
+  if is_true { :yes } else { :no }
+}
+
+pub fn lacking(take fact: Fact) -> Truth { :unknown(Set.of([fact])) }
+
+pub fn opposite(take truth: Truth) -> Truth {
+  match take truth {
+    :yes => :no
+    :no => :yes
+    :unknown(facts) => :unknown(facts)
+  }
+}
+
+pub fn both(take first: Truth, take second: Truth) -> Truth {
+  if second is :no { return :no }
+  match take first {
+    :yes => second
+    :no => :no
+    :unknown(facts) => {
+      var missing = facts
+      if second is :unknown(more) { missing.add_all(more) }
+      :unknown(missing)
+    }
+  }
+}
+
+pub fn either(take first: Truth, take second: Truth) -> Truth {
+  opposite(both(opposite(first), opposite(second)))
+}
