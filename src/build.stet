@@ -1,0 +1,60 @@
+// Checks an outline, and turns it into a tree.
+
+import ./outline { Heading, Outline, SchemeError }
+import ./tree { Entry, Id, Tree, root }
+
+type Row { id: Id, parent: Id, heading: read Heading }
+
+// Numbers the headings a level at a time, so that each comes after its parent.
+fn numbered_rows(outline: Outline) -> List<Row> {
+  var rows = List<Row>(), done = 0
+  for heading in outline.headings { rows.push(Row { id: rows.size + 1, parent: root, heading }) }
+  while done < rows.size {
+    row = rows[done]
+    for heading in row.heading.subheadings {
+      rows.push(Row { id: rows.size + 1, parent: row.id, heading })
+    }
+
+    done += 1
+  }
+
+  rows
+}
+
+fn ids_by_code(rows: [Row]) -> Map<Text, Id> {
+  var ids = Map<Text, Id>()
+  for row in rows {
+    if ids.has(row.heading.code) { fail SchemeError.repeated_code(row.heading.code) }
+    ids[row.heading.code] = row.id
+  }
+
+  ids
+}
+
+// A second catch-all would be in contention with the first for every item that reached them.
+fn check_catch_alls(siblings: [Heading]) {
+  var first: Text? = none
+  for heading in siblings {
+    if heading.covers is not :other { continue }
+    if first is some(code) { fail SchemeError.two_catch_alls(code, heading.code) }
+    first = heading.code
+  }
+}
+
+pub fn build_tree(outline: Outline) -> Tree {
+  rows = numbered_rows(outline)
+  _ = ids_by_code(rows)
+  check_catch_alls(outline.headings)
+
+  var tree = Tree.new()
+  for Row { parent, heading, .. } in rows {
+    check_catch_alls(heading.subheadings)
+    tree.add(parent, Entry {
+      code: heading.code,
+      title: heading.title,
+      condition: if heading.covers is :when(condition) { condition } else { none },
+    })
+  }
+
+  tree
+}

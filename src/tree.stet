@@ -1,0 +1,43 @@
+// A scheme's headings, numbered so that a walk can go up, down and across.
+
+import ./conditions { Condition }
+
+pub type Id = Size
+
+// The root stands for the scheme itself, and its children are the top headings.
+pub const root: Id = 0
+
+// A heading, apart from its place in the tree. A catch-all has no condition.
+pub data Entry { code: Text, title: Text, condition: Condition? }
+
+// The lists are indexed by Id. The root is its own parent.
+pub type Tree {
+  pub readonly entries: List<Entry>,
+  pub readonly parents: List<Id>,
+  pub readonly children: List<List<Id>>,
+}
+
+pub fn Tree.new() -> Tree {
+  everything = Entry { code: "", title: "", condition: :all_of([]) }
+  Tree { entries: [everything], parents: [root], children: [[]] }
+}
+
+pub fn Tree.add(edit self, parent: Id, take entry: Entry) {
+  require parent < @entries.size
+
+  @children[parent].push(@entries.size)
+  @entries.push(entry)
+  @parents.push(parent)
+  @children.push([])
+}
+
+pub fn Tree.is_catch_all(self, id: Id) -> Bool { @entries[id].condition is none }
+
+pub fn Tree.catch_all_under(self, parent: Id) -> Id? {
+  @children[parent].first_where(child => @is_catch_all(child))
+}
+
+// Returns none for the root.
+pub fn Tree.code(self, id: Id) -> Text? {
+  if id == root { none } else { @entries[id].code }
+}

@@ -1,0 +1,33 @@
+// Short ways to write schemes, items and outcomes.
+
+import filing { Contention, Heading, Item, Outcome, Outline, Scheme }
+
+// A heading that covers the items which have this flag.
+pub fn named(code: Str, flag: Str, subheadings: [Heading] = []) -> Heading {
+  Heading { code, covers: :when(:flag(flag)), subheadings }
+}
+
+pub fn other(code: Str, subheadings: [Heading] = []) -> Heading {
+  Heading { code, covers: :other, subheadings }
+}
+
+// Reads "toy -plastic" as an item that's a toy and isn't plastic. Other flags are unknown.
+pub fn flagged(flags: Str) -> Item {
+  var item = Item {}
+  for flag in flags.words() {
+    item.flags[flag.trim_prefix("-")] = not flag.starts_with("-")
+  }
+
+  item
+}
+
+pub fn outcome(headings: [Heading], flags: Str) -> Outcome {
+  Scheme(Outline { headings }).classify(flagged(flags)).outcome
+}
+
+pub fn between(codes: [Str], missing: [Str] = []) -> Outcome {
+  :in_contention(Contention {
+    codes: codes.map(code => Text(code)),
+    missing: missing.map(flag => :flag(flag)),
+  })
+}
