@@ -15,6 +15,7 @@ import ./src/walk { walk }
 pub type Outline = outline.Outline
 pub type Heading = outline.Heading
 pub type Coverage = outline.Coverage
+pub type Note = outline.Note
 pub type Condition = conditions.Condition
 pub type Comparison = conditions.Comparison
 pub type SchemeError = outline.SchemeError

@@ -1,7 +1,7 @@
 // Checks an outline, and turns it into a tree.
 
 import ./outline { Heading, Outline, SchemeError }
-import ./tree { Entry, Id, Tree, root }
+import ./tree { Entry, Exclusion, Id, Tree, root }
 
 type Row { id: Id, parent: Id, heading: read Heading }
 
@@ -53,6 +53,7 @@ pub fn build_tree(outline: Outline) -> Tree {
       code: heading.code,
       title: heading.title,
       condition: if heading.covers is :when(condition) { condition } else { none },
+      notes: heading.notes.map(note => Exclusion { condition: note.excludes, text: note.text }),
     })
   }
 

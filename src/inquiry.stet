@@ -2,11 +2,23 @@
 
 import ./conditions { Item, evaluate }
 import ./tree { Id, Tree }
-import ./truth { Truth }
+import ./truth { Truth, both, either, opposite }
 
 pub data Inquiry { tree: read Tree, item: read Item }
 
-// Whether the heading could take the item, if it had no rivals.
-pub fn Inquiry.fits(self, id: Id) -> Truth {
+// Whether the item meets the heading's condition. A catch-all has none to meet.
+pub fn Inquiry.matches(self, id: Id) -> Truth {
   if @tree.entries[id].condition is some(condition) { evaluate(condition, @item) } else { :yes }
 }
+
+pub fn Inquiry.is_excluded(self, id: Id) -> Truth {
+  var is_excluded: Truth = :no
+  for note in @tree.entries[id].notes {
+    is_excluded = either(is_excluded, evaluate(note.condition, @item))
+  }
+
+  is_excluded
+}
+
+// Whether the heading could take the item, if it had no rivals.
+pub fn Inquiry.fits(self, id: Id) -> Truth { both(@matches(id), opposite(@is_excluded(id))) }

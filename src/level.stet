@@ -16,7 +16,7 @@ pub fn contenders_under(inquiry: Inquiry, parent: Id) -> List<Contender> {
   }
 
   if inquiry.tree.catch_all_under(parent) is some(id) {
-    standing = is_left_to_catch_all(contenders)
+    standing = both(is_left_to_catch_all(contenders), inquiry.fits(id))
     if standing is not :no { contenders.push(Contender { id, standing }) }
   }
 

@@ -6,8 +6,17 @@ import ./conditions { Condition }
 // what none of its siblings takes.
 pub type Coverage = when(Condition) | other
 
+// Keeps the items that meet its condition out of a heading, and out of everything beneath it.
+pub data Note { excludes: Condition, text: Text = "" }
+
 // Items are filed only under headings that have no subheadings.
-pub data Heading { code: Text, title: Text = "", covers: Coverage, subheadings: List<Heading> = [] }
+pub data Heading {
+  code: Text,
+  title: Text = "",
+  covers: Coverage,
+  notes: List<Note> = [],
+  subheadings: List<Heading> = [],
+}
 
 pub data Outline { headings: List<Heading> }
 

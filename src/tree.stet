@@ -7,8 +7,10 @@ pub type Id = Size
 // The root stands for the scheme itself, and its children are the top headings.
 pub const root: Id = 0
 
+pub data Exclusion { condition: Condition, text: Text }
+
 // A heading, apart from its place in the tree. A catch-all has no condition.
-pub data Entry { code: Text, title: Text, condition: Condition? }
+pub data Entry { code: Text, title: Text, condition: Condition?, notes: List<Exclusion> }
 
 // The lists are indexed by Id. The root is its own parent.
 pub type Tree {
@@ -18,7 +20,7 @@ pub type Tree {
 }
 
 pub fn Tree.new() -> Tree {
-  everything = Entry { code: "", title: "", condition: :all_of([]) }
+  everything = Entry { code: "", title: "", condition: :all_of([]), notes: [] }
   Tree { entries: [everything], parents: [root], children: [[]] }
 }
 

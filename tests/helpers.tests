@@ -1,6 +1,6 @@
 // Short ways to write schemes, items and outcomes.
 
-import filing { Contention, Heading, Item, Outcome, Outline, Scheme }
+import filing { Contention, Heading, Item, Note, Outcome, Outline, Scheme }
 
 // A heading that covers the items which have this flag.
 pub fn named(code: Str, flag: Str, subheadings: [Heading] = []) -> Heading {
@@ -9,6 +9,11 @@ pub fn named(code: Str, flag: Str, subheadings: [Heading] = []) -> Heading {
 
 pub fn other(code: Str, subheadings: [Heading] = []) -> Heading {
   Heading { code, covers: :other, subheadings }
+}
+
+pub fn excluding(take heading: Heading, flag: Str) -> Heading {
+  heading.notes.push(Note { excludes: :flag(flag) })
+  heading
 }
 
 // Reads "toy -plastic" as an item that's a toy and isn't plastic. Other flags are unknown.
