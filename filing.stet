@@ -2,8 +2,9 @@
 
 pub module
 
-import ./src/build { build_tree }
+import ./src/build { build }
 import ./src/conditions
+import ./src/glossary { Glossary }
 import ./src/inquiry { Inquiry }
 import ./src/outline
 import ./src/ruling
@@ -16,9 +17,11 @@ pub type Outline = outline.Outline
 pub type Heading = outline.Heading
 pub type Coverage = outline.Coverage
 pub type Note = outline.Note
+pub type Definition = outline.Definition
 pub type Condition = conditions.Condition
 pub type Comparison = conditions.Comparison
 pub type SchemeError = outline.SchemeError
+pub type Place = outline.Place
 
 // What's filed.
 pub type Item = conditions.Item
@@ -31,13 +34,14 @@ pub type Outcome = ruling.Outcome
 pub type Contention = ruling.Contention
 
 // A checked outline. Build it once, and classify any number of items with it.
-pub type Scheme { tree: Tree }
+pub type Scheme { tree: Tree, glossary: Glossary }
 
 pub fn Scheme.new(written: Outline) -> Scheme fails SchemeError {
-  Scheme { tree: build_tree(written) }
+  (headings, terms) = build(written)
+  Scheme { tree: headings, glossary: terms }
 }
 
 // Works down the scheme a level at a time, and returns the item's code or why it has none yet.
 pub fn Scheme.classify(self, item: Item) -> Ruling {
-  Ruling { outcome: walk(Inquiry { tree: @tree, item }) }
+  Ruling { outcome: walk(Inquiry { tree: @tree, subject: @glossary.subject(item) }) }
 }

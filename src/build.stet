@@ -1,5 +1,6 @@
-// Checks an outline, and turns it into a tree.
+// Checks an outline, and turns it into a tree and a glossary.
 
+import ./glossary { Branch, Glossary, Scopes }
 import ./outline { Heading, Outline, SchemeError }
 import ./tree { Entry, Exclusion, Id, Tree, root }
 
@@ -41,21 +42,37 @@ fn check_catch_alls(siblings: [Heading]) {
   }
 }
 
-pub fn build_tree(outline: Outline) -> Tree {
+fn entry_for(row: Row, scopes: Scopes) -> Entry {
+  heading = row.heading
+  Entry {
+    code: heading.code,
+    title: heading.title,
+    condition: match heading.covers {
+      :when(condition) => scopes.bind(condition, row.id)
+      :other => none
+    },
+    notes: heading.notes.map(note => Exclusion {
+      condition: scopes.bind(note.excludes, row.id),
+      text: note.text,
+    }),
+  }
+}
+
+pub fn build(outline: Outline) -> (Tree, Glossary) {
   rows = numbered_rows(outline)
   _ = ids_by_code(rows)
   check_catch_alls(outline.headings)
 
-  var tree = Tree.new()
+  var branches: List<Branch> = [
+    Branch { parent: root, code: none, definitions: outline.definitions },
+  ]
   for Row { parent, heading, .. } in rows {
     check_catch_alls(heading.subheadings)
-    tree.add(parent, Entry {
-      code: heading.code,
-      title: heading.title,
-      condition: if heading.covers is :when(condition) { condition } else { none },
-      notes: heading.notes.map(note => Exclusion { condition: note.excludes, text: note.text }),
-    })
+    branches.push(Branch { parent, code: heading.code, definitions: heading.definitions })
   }
 
-  tree
+  scopes = Scopes(branches)
+  var tree = Tree.new()
+  for row in rows { tree.add(row.parent, entry_for(row, scopes)) }
+  (tree, scopes.glossary())
 }

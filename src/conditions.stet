@@ -34,9 +34,26 @@ pub type Condition =
   | flag(Text)
   | word(Text, List<Text>)
   | number(Text, Comparison, Number)
+  | term(Text)
   | all_of(List<Condition>)
   | any_of(List<Condition>)
   | none_of(List<Condition>)
+
+pub type TermId = Size
+
+// A condition, with the definition that each of its terms has in the place where it's written.
+pub data Clause { condition: Condition, terms: Map<Text, TermId> = Map() }
+
+// An item, and whether each of a scheme's defined terms is true of it.
+pub data Subject { item: read Item, terms: List<Truth> }
+
+pub fn terms_in(condition: Condition) -> List<Text> {
+  match condition {
+    :flag(_) | :word(_, _) | :number(_, _, _) => []
+    :term(name) => [name]
+    :all_of(parts) | :any_of(parts) | :none_of(parts) => parts.flat_map(part => terms_in(part))
+  }
+}
 
 fn Comparison.accepts(self, value: Number, limit: Number) -> Bool {
   match self {
@@ -48,25 +65,28 @@ fn Comparison.accepts(self, value: Number, limit: Number) -> Bool {
   }
 }
 
-pub fn evaluate(condition: Condition, item: Item) -> Truth {
+pub fn Subject.meets(self, clause: Clause) -> Truth { @evaluate(clause.condition, clause.terms) }
+
+fn Subject.evaluate(self, condition: Condition, terms: Map<Text, TermId>) -> Truth {
   match condition {
-    :flag(name) => known(item.flags.get(name) else return lacking(:flag(name)))
+    :flag(name) => known(@item.flags.get(name) else return lacking(:flag(name)))
     :word(name, choices) => {
-      word = item.words.get(name) else return lacking(:word(name))
+      word = @item.words.get(name) else return lacking(:word(name))
       known(choices.has(word))
     }
     :number(name, comparison, limit) => {
-      number = item.numbers.get(name) else return lacking(:number(name))
+      number = @item.numbers.get(name) else return lacking(:number(name))
       known(comparison.accepts(number, limit))
     }
+    :term(name) => @terms[terms.get(name) else panic("a clause has each of its terms")]
     :all_of(parts) => {
       var all: Truth = :yes
-      for part in parts { all = both(all, evaluate(part, item)) }
+      for part in parts { all = both(all, @evaluate(part, terms)) }
       all
     }
     :any_of(parts) | :none_of(parts) => {
       var some_part: Truth = :no
-      for part in parts { some_part = either(some_part, evaluate(part, item)) }
+      for part in parts { some_part = either(some_part, @evaluate(part, terms)) }
       if condition is :any_of(_) { some_part } else { opposite(some_part) }
     }
   }

@@ -1,5 +1,9 @@
 import ./truth { Fact }
 
+fn evaluate(condition: Condition, item: Item) -> Truth {
+  Subject { item, terms: [] }.meets(Clause { condition })
+}
+
 fn waiting_for(facts: [Fact]) -> Truth { :unknown(Set.of(facts)) }
 
 test "a number is compared exactly, on both sides of its limit" {

@@ -1,20 +1,20 @@
 // What a heading's own text says about one item. Nothing here looks at a subheading.
 
-import ./conditions { Item, evaluate }
+import ./conditions { Subject }
 import ./tree { Id, Tree }
 import ./truth { Truth, both, either, opposite }
 
-pub data Inquiry { tree: read Tree, item: read Item }
+pub data Inquiry { tree: read Tree, subject: Subject }
 
 // Whether the item meets the heading's condition. A catch-all has none to meet.
 pub fn Inquiry.matches(self, id: Id) -> Truth {
-  if @tree.entries[id].condition is some(condition) { evaluate(condition, @item) } else { :yes }
+  if @tree.entries[id].condition is some(condition) { @subject.meets(condition) } else { :yes }
 }
 
 pub fn Inquiry.is_excluded(self, id: Id) -> Truth {
   var is_excluded: Truth = :no
   for note in @tree.entries[id].notes {
-    is_excluded = either(is_excluded, evaluate(note.condition, @item))
+    is_excluded = either(is_excluded, @subject.meets(note.condition))
   }
 
   is_excluded

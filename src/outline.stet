@@ -9,25 +9,50 @@ pub type Coverage = when(Condition) | other
 // Keeps the items that meet its condition out of a heading, and out of everything beneath it.
 pub data Note { excludes: Condition, text: Text = "" }
 
+// Gives a term its meaning in a heading's condition, its notes and everything beneath it, unless a
+// subheading defines it again. If `means` uses the term itself, that's the meaning from further up.
+pub data Definition { term: Text, means: Condition }
+
 // Items are filed only under headings that have no subheadings.
 pub data Heading {
   code: Text,
   title: Text = "",
   covers: Coverage,
   notes: List<Note> = [],
+  definitions: List<Definition> = [],
   subheadings: List<Heading> = [],
 }
 
-pub data Outline { headings: List<Heading> }
+// These definitions hold throughout the scheme.
+pub data Outline { headings: List<Heading>, definitions: List<Definition> = [] }
+
+// A term, and the heading where it appears. The code is none for the outline's own definitions.
+pub data Place { term: Text, code: Text? }
+
+Place is Shown {
+  fn text(self) -> Text {
+    if @code is some(code) { "\"{@term}\" at {code}" } else { "\"{@term}\" for the whole scheme" }
+  }
+}
 
 // Why an outline can't be made into a scheme.
-pub type SchemeError = repeated_code(Text) | two_catch_alls(first: Text, second: Text)
+pub type SchemeError =
+  | repeated_code(Text)
+  | two_catch_alls(first: Text, second: Text)
+  | repeated_term(Place)
+  | undefined_term(Place)
+  | circular_terms(List<Place>)
 
 SchemeError is Shown {
   fn text(self) -> Text {
     match self {
       :repeated_code(code) => "two headings have the code {code}"
       :two_catch_alls(first, second) => "the siblings {first} and {second} are both catch-alls"
+      :repeated_term(place) => "there are two definitions of {place}"
+      :undefined_term(place) => "there's no definition of {place}"
+      :circular_terms(places) => {
+        "these are defined by one another: {places.map(place => "{place}").join(", ")}"
+      }
     }
   }
 }

@@ -1,16 +1,16 @@
 // A scheme's headings, numbered so that a walk can go up, down and across.
 
-import ./conditions { Condition }
+import ./conditions { Clause }
 
 pub type Id = Size
 
 // The root stands for the scheme itself, and its children are the top headings.
 pub const root: Id = 0
 
-pub data Exclusion { condition: Condition, text: Text }
+pub data Exclusion { condition: Clause, text: Text }
 
 // A heading, apart from its place in the tree. A catch-all has no condition.
-pub data Entry { code: Text, title: Text, condition: Condition?, notes: List<Exclusion> }
+pub data Entry { code: Text, title: Text, condition: Clause?, notes: List<Exclusion> }
 
 // The lists are indexed by Id. The root is its own parent.
 pub type Tree {
@@ -20,7 +20,8 @@ pub type Tree {
 }
 
 pub fn Tree.new() -> Tree {
-  everything = Entry { code: "", title: "", condition: :all_of([]), notes: [] }
+  always = Clause { condition: :all_of([]) }
+  everything = Entry { code: "", title: "", condition: always, notes: [] }
   Tree { entries: [everything], parents: [root], children: [[]] }
 }
 
