@@ -32,6 +32,7 @@ pub type Fact = truth.Fact
 pub type Ruling = ruling.Ruling
 pub type Outcome = ruling.Outcome
 pub type Contention = ruling.Contention
+pub type Referral = ruling.Referral
 
 // A checked outline. Build it once, and classify any number of items with it.
 pub type Scheme { tree: Tree, glossary: Glossary }

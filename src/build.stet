@@ -42,7 +42,7 @@ fn check_catch_alls(siblings: [Heading]) {
   }
 }
 
-fn entry_for(row: Row, scopes: Scopes) -> Entry {
+fn entry_for(row: Row, scopes: Scopes, ids: Map<Text, Id>) -> Entry {
   heading = row.heading
   Entry {
     code: heading.code,
@@ -53,6 +53,9 @@ fn entry_for(row: Row, scopes: Scopes) -> Entry {
     },
     notes: heading.notes.map(note => Exclusion {
       condition: scopes.bind(note.excludes, row.id),
+      see: note.see.map(
+        code => ids.get(code) else fail SchemeError.unknown_code(heading.code, code)
+      ),
       text: note.text,
     }),
   }
@@ -60,7 +63,7 @@ fn entry_for(row: Row, scopes: Scopes) -> Entry {
 
 pub fn build(outline: Outline) -> (Tree, Glossary) {
   rows = numbered_rows(outline)
-  _ = ids_by_code(rows)
+  ids = ids_by_code(rows)
   check_catch_alls(outline.headings)
 
   var branches: List<Branch> = [
@@ -73,6 +76,6 @@ pub fn build(outline: Outline) -> (Tree, Glossary) {
 
   scopes = Scopes(branches)
   var tree = Tree.new()
-  for row in rows { tree.add(row.parent, entry_for(row, scopes)) }
+  for row in rows { tree.add(row.parent, entry_for(row, scopes, ids)) }
   (tree, scopes.glossary())
 }

@@ -22,3 +22,13 @@ pub fn Inquiry.is_excluded(self, id: Id) -> Truth {
 
 // Whether the heading could take the item, if it had no rivals.
 pub fn Inquiry.fits(self, id: Id) -> Truth { both(@matches(id), opposite(@is_excluded(id))) }
+
+// Whether any named child of this heading fits. A catch-all there has to wait for a no.
+pub fn Inquiry.has_named_fit(self, parent: Id) -> Truth {
+  var has_fit: Truth = :no
+  for id in @tree.children[parent] {
+    if not @tree.is_catch_all(id) { has_fit = either(has_fit, @fits(id)) }
+  }
+
+  has_fit
+}

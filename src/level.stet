@@ -1,43 +1,66 @@
 // Compares the siblings of one level, and decides where the item goes next.
 
 import ./inquiry { Inquiry }
-import ./tree { Id }
+import ./referrals { Circle, Contender, Lead, follow, leads_from }
+import ./ruling { Contention }
+import ./tree { Id, Tree }
 import ./truth { Fact, Truth, both, opposite }
 
-// A heading that could take the item. Its standing is yes or unknown.
-pub data Contender { id: Id, standing: Truth }
-
-pub fn contenders_under(inquiry: Inquiry, parent: Id) -> List<Contender> {
-  var contenders = List<Contender>()
+// Returns the named siblings that aren't ruled out, the headings that their notes send the item
+// to, and the catch-all if it's possible that none of those takes the item.
+pub fn contenders_under(inquiry: Inquiry, parent: Id) -> List<Contender> fails Circle {
+  var contenders = List<Contender>(), leads = List<Lead>()
   for id in inquiry.tree.children[parent] {
     if inquiry.tree.is_catch_all(id) { continue }
     standing = inquiry.fits(id)
     if standing is not :no { contenders.push(Contender { id, standing }) }
+    leads.append(leads_from(inquiry, id, inquiry.matches(id)))
   }
 
+  contenders.append(follow(inquiry, leads))
   if inquiry.tree.catch_all_under(parent) is some(id) {
-    standing = both(is_left_to_catch_all(contenders), inquiry.fits(id))
+    is_left = is_left_to(id, contenders)
+    standing = both(is_left, inquiry.fits(id))
     if standing is not :no { contenders.push(Contender { id, standing }) }
+    contenders.append(follow(inquiry, leads_from(inquiry, id, is_left)))
   }
 
   contenders
 }
 
-fn is_left_to_catch_all(rivals: [Contender]) -> Truth {
+fn is_left_to(catch_all: Id, contenders: [Contender]) -> Truth {
   var is_left: Truth = :yes
-  for rival in rivals { is_left = both(is_left, opposite(rival.standing)) }
+  for rival in contenders {
+    if rival.id != catch_all { is_left = both(is_left, opposite(rival.standing)) }
+  }
+
   is_left
 }
 
-pub fn winner(contenders: [Contender]) -> Id? {
-  if contenders is [only] and only.standing is :yes { only.id } else { none }
+// A contender wins if it's certain, and every other one is the same heading or lies above it. So
+// "see 9503" agrees with a chapter 95 that fits, but doesn't help 95 against any other chapter.
+pub fn winner(tree: Tree, contenders: [Contender]) -> Contender? {
+  // A heading's id is greater than those of the headings above it.
+  deepest = try contenders.filter(contender => contender.standing is :yes).max_by(sure => sure.id)
+  if contenders.all(rival => tree.is_within(deepest.id, rival.id)) { deepest } else { none }
 }
 
-pub fn missing_facts(contenders: [Contender]) -> List<Fact> {
-  var missing = Set<Fact>()
+// Describes contenders that have no winner. It leaves out those that a certain one makes moot.
+pub fn contention(tree: Tree, contenders: [Contender]) -> Contention {
+  var certain = Set<Id>(), above_certain = Set<Id>()
   for contender in contenders {
-    if contender.standing is :unknown(facts) { missing.add_all(facts) }
+    if contender.standing is :yes {
+      certain.add(contender.id)
+      above_certain.extend(tree.path_to(tree.parents[contender.id]))
+    }
   }
 
-  missing.keys()
+  var ids = Set<Id>(), missing = Set<Fact>()
+  for Contender { id, standing, .. } in contenders {
+    if above_certain.has(id) { continue }
+    ids.add(id)
+    if standing is :unknown(facts) and not certain.has(id) { missing.add_all(facts) }
+  }
+
+  Contention { codes: ids.map(id => tree.entries[id].code), missing: missing.keys() }
 }

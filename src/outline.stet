@@ -6,8 +6,9 @@ import ./conditions { Condition }
 // what none of its siblings takes.
 pub type Coverage = when(Condition) | other
 
-// Keeps the items that meet its condition out of a heading, and out of everything beneath it.
-pub data Note { excludes: Condition, text: Text = "" }
+// Keeps the items that meet its condition out of a heading, and out of everything beneath it. With
+// `see` it's a cross-reference: an item that would otherwise have matched is sent to that code.
+pub data Note { excludes: Condition, see: Text? = none, text: Text = "" }
 
 // Gives a term its meaning in a heading's condition, its notes and everything beneath it, unless a
 // subheading defines it again. If `means` uses the term itself, that's the meaning from further up.
@@ -39,6 +40,7 @@ Place is Shown {
 pub type SchemeError =
   | repeated_code(Text)
   | two_catch_alls(first: Text, second: Text)
+  | unknown_code(from: Text, see: Text)
   | repeated_term(Place)
   | undefined_term(Place)
   | circular_terms(List<Place>)
@@ -48,6 +50,8 @@ SchemeError is Shown {
     match self {
       :repeated_code(code) => "two headings have the code {code}"
       :two_catch_alls(first, second) => "the siblings {first} and {second} are both catch-alls"
+      :unknown_code(from, see) =>
+        "a note of {from} refers to {see}, which no heading has as its code"
       :repeated_term(place) => "there are two definitions of {place}"
       :undefined_term(place) => "there's no definition of {place}"
       :circular_terms(places) => {

@@ -7,7 +7,7 @@ pub type Id = Size
 // The root stands for the scheme itself, and its children are the top headings.
 pub const root: Id = 0
 
-pub data Exclusion { condition: Clause, text: Text }
+pub data Exclusion { condition: Clause, see: Id?, text: Text }
 
 // A heading, apart from its place in the tree. A catch-all has no condition.
 pub data Entry { code: Text, title: Text, condition: Clause?, notes: List<Exclusion> }
@@ -43,4 +43,23 @@ pub fn Tree.catch_all_under(self, parent: Id) -> Id? {
 // Returns none for the root.
 pub fn Tree.code(self, id: Id) -> Text? {
   if id == root { none } else { @entries[id].code }
+}
+
+// The headings from the top of the scheme down to this one. The root isn't among them.
+pub fn Tree.path_to(self, id: Id) -> List<Id> {
+  var path = List<Id>(), at = id
+  while at != root {
+    path.push(at)
+    at = @parents[at]
+  }
+
+  path.reverse()
+  path
+}
+
+// Whether a heading is `branch` itself, or lies beneath it.
+pub fn Tree.is_within(self, id: Id, branch: Id) -> Bool {
+  var at = id
+  while at > branch { at = @parents[at] }
+  at == branch
 }

@@ -16,6 +16,11 @@ pub fn excluding(take heading: Heading, flag: Str) -> Heading {
   heading
 }
 
+pub fn referring(take heading: Heading, flag: Str, see: Str) -> Heading {
+  heading.notes.push(Note { excludes: :flag(flag), see, text: flag })
+  heading
+}
+
 // Reads "toy -plastic" as an item that's a toy and isn't plastic. Other flags are unknown.
 pub fn flagged(flags: Str) -> Item {
   var item = Item {}

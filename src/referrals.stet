@@ -1,0 +1,100 @@
+// Follows "see that heading" from one heading to the next, until the item can rest.
+
+import ./inquiry { Inquiry }
+import ./tree { Id }
+import ./truth { Truth, both, opposite }
+
+// One step of a referral, by the note at this position in `from`. If there's no note, then `from`
+// is a catch-all that's giving way to a named sibling.
+pub data Hop { from: Id, to: Id, note: Size? }
+
+// A hop that the item does make, or might.
+pub data Lead { hop: Hop, applies: Truth }
+
+// A heading that could take the item, and the referrals that led there, if any did. Its standing
+// is yes or unknown.
+pub data Contender { id: Id, standing: Truth, route: List<Hop> = [] }
+
+pub data Circle { hops: List<Hop> }
+
+// Where a heading's notes send an item that gets as far as that heading.
+pub fn leads_from(inquiry: Inquiry, id: Id, gets_here: Truth) -> List<Lead> {
+  var leads = List<Lead>()
+  for position, note in inquiry.tree.entries[id].notes {
+    to = note.see else continue
+    applies = both(gets_here, inquiry.subject.meets(note.condition))
+    if applies is not :no {
+      leads.push(Lead { hop: Hop { from: id, to, note: position }, applies })
+    }
+  }
+
+  leads
+}
+
+fn leads_to_named_siblings(inquiry: Inquiry, catch_all: Id, gets_here: Truth) -> List<Lead> {
+  var leads = List<Lead>()
+  for to in inquiry.tree.children[inquiry.tree.parents[catch_all]] {
+    if inquiry.tree.is_catch_all(to) { continue }
+    applies = both(gets_here, inquiry.fits(to))
+    if applies is not :no {
+      leads.push(Lead { hop: Hop { from: catch_all, to, note: none }, applies })
+    }
+  }
+
+  leads
+}
+
+data Passage { arrives: Truth, onward: List<Lead> }
+
+// Takes the item from the top of the scheme to a lead's target. The referral stands in for the
+// conditions on the way, but any note or catch-all there can still turn the item aside.
+fn passage(inquiry: Inquiry, lead: Lead) -> Passage {
+  var arrives = lead.applies, onward = List<Lead>()
+  for id in inquiry.tree.path_to(lead.hop.to) {
+    if inquiry.tree.is_catch_all(id) {
+      onward.append(leads_to_named_siblings(inquiry, id, arrives))
+      arrives = both(arrives, opposite(inquiry.has_named_fit(inquiry.tree.parents[id])))
+    }
+
+    onward.append(leads_from(inquiry, id, arrives))
+    arrives = both(arrives, opposite(inquiry.is_excluded(id)))
+    if arrives is :no { break }
+  }
+
+  Passage { arrives, onward }
+}
+
+// A lead that's still to be followed, and the number of hops that came before it.
+data Pending { lead: Lead, depth: Size }
+
+// Returns the headings where these leads end. The search is depth first, with a stack of its own,
+// since a chain of referrals can be as long as the scheme.
+pub fn follow(inquiry: Inquiry, leads: [Lead]) -> List<Contender> fails Circle {
+  var ends = List<Contender>(), route = List<Hop>(), pending = List<Pending>()
+
+  // A heading that the item might be sent to is looked at again if it's then sent there for sure.
+  var surely_tried = Set<Id>(), perhaps_tried = Set<Id>()
+  for lead in reverse leads { pending.push(Pending { lead, depth: 0 }) }
+  while pending.pop() is some(next) {
+    hop = next.lead.hop
+    route.truncate(next.depth)
+    if next.lead.applies is :yes {
+      if not surely_tried.add(hop.to) {
+        start = route.find_where(earlier => earlier.to == hop.to) else continue
+        fail Circle { hops: route[start + 1..] + [hop] }
+      }
+    } else if not perhaps_tried.add(hop.to) {
+      continue
+    }
+
+    route.push(hop)
+    Passage { arrives, onward } = passage(inquiry, next.lead)
+    if arrives is not :no {
+      ends.push(Contender { id: hop.to, standing: arrives, route })
+    }
+
+    for lead in reverse onward { pending.push(Pending { lead, depth: route.size }) }
+  }
+
+  ends
+}
