@@ -4,9 +4,11 @@ pub module
 
 import ./src/build { build }
 import ./src/conditions
+import ./src/explain { Explainer }
 import ./src/glossary { Glossary }
 import ./src/inquiry { Inquiry }
 import ./src/outline
+import ./src/reasoning
 import ./src/ruling
 import ./src/tree { Tree }
 import ./src/truth
@@ -32,7 +34,12 @@ pub type Fact = truth.Fact
 pub type Ruling = ruling.Ruling
 pub type Outcome = ruling.Outcome
 pub type Contention = ruling.Contention
-pub type Referral = ruling.Referral
+pub type Level = reasoning.Level
+pub type Finding = reasoning.Finding
+pub type Verdict = reasoning.Verdict
+pub type Ground = reasoning.Ground
+pub type Followed = reasoning.Followed
+pub type Referral = reasoning.Referral
 
 // A checked outline. Build it once, and classify any number of items with it.
 pub type Scheme { tree: Tree, glossary: Glossary }
@@ -44,5 +51,8 @@ pub fn Scheme.new(written: Outline) -> Scheme fails SchemeError {
 
 // Works down the scheme a level at a time, and returns the item's code or why it has none yet.
 pub fn Scheme.classify(self, item: Item) -> Ruling {
-  Ruling { outcome: walk(Inquiry { tree: @tree, subject: @glossary.subject(item) }) }
+  asked = Inquiry { tree: @tree, subject: @glossary.subject(item) }
+  walked = walk(asked)
+  explainer = Explainer { inquiry: asked, glossary: @glossary }
+  Ruling { outcome: walked.outcome, reasoning: walked.steps.map(step => explainer.level(step)) }
 }

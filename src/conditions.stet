@@ -67,7 +67,7 @@ fn Comparison.accepts(self, value: Number, limit: Number) -> Bool {
 
 pub fn Subject.meets(self, clause: Clause) -> Truth { @evaluate(clause.condition, clause.terms) }
 
-fn Subject.evaluate(self, condition: Condition, terms: Map<Text, TermId>) -> Truth {
+pub fn Subject.evaluate(self, condition: Condition, terms: Map<Text, TermId>) -> Truth {
   match condition {
     :flag(name) => known(@item.flags.get(name) else return lacking(:flag(name)))
     :word(name, choices) => {

@@ -1,14 +1,18 @@
 // Compares the siblings of one level, and decides where the item goes next.
 
 import ./inquiry { Inquiry }
-import ./referrals { Circle, Contender, Lead, follow, leads_from }
+import ./referrals { Attempt, Circle, Contender, Lead, follow, leads_from }
 import ./ruling { Contention }
 import ./tree { Id, Tree }
 import ./truth { Fact, Truth, both, opposite }
 
 // Returns the named siblings that aren't ruled out, the headings that their notes send the item
 // to, and the catch-all if it's possible that none of those takes the item.
-pub fn contenders_under(inquiry: Inquiry, parent: Id) -> List<Contender> fails Circle {
+pub fn contenders_under(
+  inquiry: Inquiry,
+  parent: Id,
+  edit attempts: List<Attempt>,
+) -> List<Contender> fails Circle {
   var contenders = List<Contender>(), leads = List<Lead>()
   for id in inquiry.tree.children[parent] {
     if inquiry.tree.is_catch_all(id) { continue }
@@ -17,12 +21,12 @@ pub fn contenders_under(inquiry: Inquiry, parent: Id) -> List<Contender> fails C
     leads.append(leads_from(inquiry, id, inquiry.matches(id)))
   }
 
-  contenders.append(follow(inquiry, leads))
+  contenders.append(follow(inquiry, leads, edit attempts))
   if inquiry.tree.catch_all_under(parent) is some(id) {
     is_left = is_left_to(id, contenders)
     standing = both(is_left, inquiry.fits(id))
     if standing is not :no { contenders.push(Contender { id, standing }) }
-    contenders.append(follow(inquiry, leads_from(inquiry, id, is_left)))
+    contenders.append(follow(inquiry, leads_from(inquiry, id, is_left), edit attempts))
   }
 
   contenders

@@ -1,12 +1,22 @@
 // Follows "see that heading" from one heading to the next, until the item can rest.
 
 import ./inquiry { Inquiry }
-import ./tree { Id }
+import ./reasoning { Referral }
+import ./tree { Id, Tree }
 import ./truth { Truth, both, opposite }
 
 // One step of a referral, by the note at this position in `from`. If there's no note, then `from`
 // is a catch-all that's giving way to a named sibling.
 pub data Hop { from: Id, to: Id, note: Size? }
+
+pub fn referral(tree: Tree, hop: Hop) -> Referral {
+  from = tree.entries[hop.from]
+  Referral {
+    from: from.code,
+    to: tree.entries[hop.to].code,
+    note: hop.note.map(position => from.notes[position].text),
+  }
+}
 
 // A hop that the item does make, or might.
 pub data Lead { hop: Hop, applies: Truth }
@@ -14,6 +24,9 @@ pub data Lead { hop: Hop, applies: Truth }
 // A heading that could take the item, and the referrals that led there, if any did. Its standing
 // is yes or unknown.
 pub data Contender { id: Id, standing: Truth, route: List<Hop> = [] }
+
+// A lead that was followed, and the heading that turned the item aside, if one did.
+pub data Attempt { lead: Lead, obstacle: Id? }
 
 pub data Circle { hops: List<Hop> }
 
@@ -44,7 +57,7 @@ fn leads_to_named_siblings(inquiry: Inquiry, catch_all: Id, gets_here: Truth) ->
   leads
 }
 
-data Passage { arrives: Truth, onward: List<Lead> }
+data Passage { arrives: Truth, onward: List<Lead>, obstacle: Id? = none }
 
 // Takes the item from the top of the scheme to a lead's target. The referral stands in for the
 // conditions on the way, but any note or catch-all there can still turn the item aside.
@@ -58,7 +71,7 @@ fn passage(inquiry: Inquiry, lead: Lead) -> Passage {
 
     onward.append(leads_from(inquiry, id, arrives))
     arrives = both(arrives, opposite(inquiry.is_excluded(id)))
-    if arrives is :no { break }
+    if arrives is :no { return Passage { arrives, onward, obstacle: id } }
   }
 
   Passage { arrives, onward }
@@ -69,7 +82,8 @@ data Pending { lead: Lead, depth: Size }
 
 // Returns the headings where these leads end. The search is depth first, with a stack of its own,
 // since a chain of referrals can be as long as the scheme.
-pub fn follow(inquiry: Inquiry, leads: [Lead]) -> List<Contender> fails Circle {
+pub fn follow(inquiry: Inquiry, leads: [Lead], edit attempts: List<Attempt>) -> List<Contender>
+    fails Circle {
   var ends = List<Contender>(), route = List<Hop>(), pending = List<Pending>()
 
   // A heading that the item might be sent to is looked at again if it's then sent there for sure.
@@ -88,7 +102,8 @@ pub fn follow(inquiry: Inquiry, leads: [Lead]) -> List<Contender> fails Circle {
     }
 
     route.push(hop)
-    Passage { arrives, onward } = passage(inquiry, next.lead)
+    Passage { arrives, onward, obstacle } = passage(inquiry, next.lead)
+    attempts.push(Attempt { lead: next.lead, obstacle })
     if arrives is not :no {
       ends.push(Contender { id: hop.to, standing: arrives, route })
     }

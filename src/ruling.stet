@@ -1,14 +1,11 @@
 // The answer that a scheme gives for an item.
 
+import ./reasoning { Level, Referral }
 import ./truth { Fact }
 
 // The headings that could still take the item, and the facts that the comparison lacked. If none
 // is missing then it's a tie, which only a change to the scheme can break.
 pub data Contention { codes: List<Text>, missing: List<Fact> }
-
-// One heading sends the item to another, by the note with this text. If there's no note, then the
-// item was sent to a catch-all, which gave way to a named sibling.
-pub data Referral { from: Text, to: Text, note: Text? }
 
 pub type Outcome =
   | filed(code: Text)
@@ -18,4 +15,30 @@ pub type Outcome =
   // These referrals, in order, bring the item back to where it has already been.
   | circular(List<Referral>)
 
-pub data Ruling { outcome: Outcome }
+// The reasoning has each comparison that was made, in order, whatever the outcome.
+pub data Ruling { outcome: Outcome, reasoning: List<Level> }
+
+Outcome is Shown {
+  fn text(self) -> Text {
+    match self {
+      :filed(code) => "Filed under {code}"
+      :in_contention(Contention { codes, missing }) => {
+        needed = missing.map(fact => "{fact}").join(", ")
+        "In contention: {codes.join(", ")} ({if missing.is_empty() { "a tie" } else { "needs {needed}" }})"
+      }
+      :no_heading(some(code)) => "No heading under {code} takes the item"
+      :no_heading(none) => "No heading takes the item"
+      :circular(referrals) => {
+        "Circular referrals: {referrals.map(step => "{step.from} to {step.to}").join(", ")}"
+      }
+    }
+  }
+}
+
+Ruling is Shown {
+  fn text(self) -> Text {
+    var lines = "{@outcome}"
+    for level in @reasoning { lines += "\n{level}" }
+    lines
+  }
+}

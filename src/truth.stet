@@ -4,6 +4,16 @@
 // was given as a word is reported as a missing number, and doesn't rule anything out.
 pub type Fact = flag(Text) | word(Text) | number(Text)
 
+Fact is Shown {
+  fn text(self) -> Text {
+    match self {
+      :flag(name) => "the flag {name}"
+      :word(name) => "the word {name}"
+      :number(name) => "the number {name}"
+    }
+  }
+}
+
 // An unknown answer holds the facts that it's waiting for.
 pub type Truth = yes | no | unknown(Set<Fact>)
 

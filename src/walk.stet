@@ -2,40 +2,58 @@
 
 import ./inquiry { Inquiry }
 import ./level { contenders_under, contention, winner }
-import ./referrals { Hop }
-import ./ruling { Outcome, Referral }
+import ./referrals { Attempt, Contender, Hop, referral }
+import ./ruling { Outcome }
 import ./tree { Id, Tree, root }
 
-fn referral(tree: Tree, hop: Hop) -> Referral {
-  from = tree.entries[hop.from]
-  Referral {
-    from: from.code,
-    to: tree.entries[hop.to].code,
-    note: hop.note.map(position => from.notes[position].text),
-  }
+// What happened at one level.
+pub data Step {
+  under: Id,
+  attempts: List<Attempt>,
+  contenders: List<Contender> = [],
+  chosen: Id? = none,
 }
+
+pub data Walk { outcome: Outcome, steps: List<Step> }
 
 fn circular(tree: Tree, hops: [Hop]) -> Outcome { :circular(hops.map(hop => referral(tree, hop))) }
 
-pub fn walk(inquiry: Inquiry) -> Outcome {
+pub fn walk(inquiry: Inquiry) -> Walk {
   tree = inquiry.tree
-  var at = root, hops = List<Hop>()
+  var at = root, hops = List<Hop>(), steps = List<Step>()
 
   // For each heading that the item has entered, how many hops it had made by then.
   var entered = Map<Id, Size>()
   loop {
-    if entered.get(at) is some(hops_before) { return circular(tree, hops[hops_before..]) }
-    entered[at] = hops.size
+    if entered.get(at) is some(hops_before) {
+      return Walk { outcome: circular(tree, hops[hops_before..]), steps }
+    }
 
-    contenders = contenders_under(inquiry, at) catch circle { return circular(tree, circle.hops) }
+    entered[at] = hops.size
+    var attempts = List<Attempt>()
+    contenders = contenders_under(inquiry, at, edit attempts) catch circle {
+      steps.push(Step { under: at, attempts })
+      return Walk { outcome: circular(tree, circle.hops), steps }
+    }
 
     // The walk doesn't go back to try a rival, or the subheadings would decide between their
     // parents.
-    if contenders.is_empty() { return :no_heading(tree.code(at)) }
+    next = winner(tree, contenders) else {
+      outcome: Outcome = if contenders.is_empty() {
+        :no_heading(tree.code(at))
+      } else {
+        :in_contention(contention(tree, contenders))
+      }
 
-    next = winner(tree, contenders) else return :in_contention(contention(tree, contenders))
+      steps.push(Step { under: at, attempts, contenders })
+      return Walk { outcome, steps }
+    }
+
+    steps.push(Step { under: at, attempts, contenders, chosen: next.id })
     at = next.id
     hops.extend(next.route)
-    if tree.children[at].is_empty() { return :filed(tree.entries[at].code) }
+    if tree.children[at].is_empty() {
+      return Walk { outcome: :filed(tree.entries[at].code), steps }
+    }
   }
 }

@@ -1,0 +1,85 @@
+// The record of how a ruling was reached, as data and as text.
+
+import ./conditions { Number }
+import ./outline { Place }
+import ./truth { Fact }
+
+// Something about the item that a verdict rests on.
+pub type Ground =
+  | flag(Text, Bool)
+  | word(Text, Text)
+  | number(Text, Number)
+  // The place is where the term was defined.
+  | term(Place, applies: Bool)
+  | missing(Fact)
+
+pub type Verdict =
+  | fits
+  | no_match
+  | excluded(note: Text)
+  | undecided
+  // A catch-all that the item wasn't left to.
+  | passed_over
+
+pub data Finding { code: Text, title: Text, verdict: Verdict, grounds: List<Ground> }
+
+// One heading sends the item to another, by the note with this text. If there's no note, then the
+// item was sent to a catch-all, which gave way to a named sibling.
+pub data Referral { from: Text, to: Text, note: Text? }
+
+// A referral that was followed. It isn't certain if it hangs on a missing fact. The obstacle is the
+// heading, at or above its target, that turned the item aside.
+pub data Followed { referral: Referral, is_certain: Bool, obstacle: Finding? }
+
+// One comparison of siblings. `under` is their parent, or none at the top of the scheme. `chosen`
+// is where the item went next, which after a referral may be in another branch.
+pub data Level { under: Text?, findings: List<Finding>, referrals: List<Followed>, chosen: Text? }
+
+Ground is Shown {
+  fn text(self) -> Text {
+    match self {
+      :flag(name, value) => "{name} is {value}"
+      :word(name, value) => "{name} is \"{value}\""
+      :number(name, value) => "{name} is {value.text().without_trailing_zeros()}"
+      :term(Place { term, code }, applies) => {
+        source = if code is some(heading) { ", as {heading} defines it," } else { "" }
+        "\"{term}\"{source} {if applies { "applies" } else { "doesn't apply" }}"
+      }
+      :missing(fact) => "{fact} is missing"
+    }
+  }
+}
+
+Finding is Shown {
+  fn text(self) -> Text {
+    var line = if @title.is_empty() { "{@code}: " } else { "{@code} {@title}: " }
+    line += match @verdict {
+      :fits => "fits"
+      :no_match => "doesn't match"
+      :excluded(note) => if note.is_empty() { "excluded" } else { "excluded by \"{note}\"" }
+      :undecided => "undecided"
+      :passed_over => "passed over, as a last resort"
+    }
+
+    if not @grounds.is_empty() { line += " ({@grounds.map(ground => "{ground}").join("; ")})" }
+    line
+  }
+}
+
+Followed is Shown {
+  fn text(self) -> Text {
+    verb = if @referral.note is none { "give way" } else { "refer the item" }
+    line = "{@referral.from} {if @is_certain { "has to" } else { "may" }} {verb} to {@referral.to}"
+    if @obstacle is some(finding) { "{line}, but it's stopped at {finding}" } else { line }
+  }
+}
+
+Level is Shown {
+  fn text(self) -> Text {
+    var lines = if @under is some(code) { "Under {code}:" } else { "At the top:" }
+    for finding in @findings { lines += "\n  {finding}" }
+    for followed in @referrals { lines += "\n  {followed}" }
+    if @chosen is some(code) { lines += "\n  So it goes to {code}" }
+    lines
+  }
+}

@@ -1,0 +1,84 @@
+import filing { Definition, Heading, Item, Note, Outline, Scheme }
+import ./helpers { excluding, flagged, named, other, referring }
+
+fn ruling(headings: [Heading], flags: Str) -> Text {
+  "{Scheme(Outline { headings }).classify(flagged(flags))}"
+}
+
+test "the reasoning gives each sibling's verdict, and the facts and definitions that settled it" {
+  plastics = Heading {
+    code: "39",
+    title: "Plastics",
+    covers: :when(:word("material", ["plastic"])),
+    notes: [Note { excludes: :term("toy"), see: "95", text: "Toys go in 95" }],
+    definitions: [Definition { term: "toy", means: :any_of([:flag("doll"), :flag("for_play")]) }],
+  }
+
+  small = Heading { code: "9501", covers: :when(:number("kg", :under, 1)) }
+  toys = named("95", "doll", [small, other("9509")])
+  scheme = Scheme(Outline { headings: [plastics, toys, other("99")] })
+  item = flagged("for_play -doll").word("material", "plastic").number("kg", 2.5)
+  expect "{scheme.classify(item)}" == """
+    Filed under 9509
+    At the top:
+      39 Plastics: excluded by "Toys go in 95" ("toy", as 39 defines it, applies; for_play is true)
+      95: doesn't match (doll is false)
+      99: passed over, as a last resort
+      39 has to refer the item to 95
+      So it goes to 95
+    Under 95:
+      9501: doesn't match (kg is 2.5)
+      9509: fits
+      So it goes to 9509
+    """
+}
+
+test "a heading that fits rests on its whole condition and its notes" {
+  heading = Heading { code: "A", covers: :when(:all_of([:flag("a"), :none_of([:flag("b")])])) }
+  scheme = Scheme(Outline { headings: [excluding(heading, "x")] })
+  expect scheme.classify(flagged("a -b -x -unused")).reasoning[0].findings[0].grounds
+    == [:flag("a", true), :flag("b", false), :flag("x", false)]
+}
+
+test "an open question shows what it's waiting for" {
+  expect ruling([referring(named("A", "a"), "x", "B"), named("B", "b"), other("Z")], "a -b") == """
+    In contention: A, B, Z (needs the flag x)
+    At the top:
+      A: undecided (the flag x is missing)
+      B: doesn't match (b is false)
+      Z: undecided (the flag x is missing)
+      A may refer the item to B
+    """
+}
+
+test "a referral that leads nowhere shows what stopped it" {
+  closed = excluding(named("B", "b", [other("B9")]), "y")
+  expect ruling([referring(named("A", "a"), "x", "B9"), closed], "a x y -b") == """
+    No heading takes the item
+    At the top:
+      A: excluded by "x" (x is true)
+      B: doesn't match (b is false)
+      A has to refer the item to B9, but it's stopped at B: excluded (y is true)
+    """
+}
+
+test "a circle comes with the referrals that led to it" {
+  headings: List<Heading> = [
+    referring(named("A", "a"), "x", "B"),
+    referring(named("B", "b"), "x", "B"),
+  ]
+  expect ruling(headings, "a b x") == """
+    Circular referrals: B to B
+    At the top:
+      A: excluded by "x" (x is true)
+      B: excluded by "x" (x is true)
+      A has to refer the item to B, but it's stopped at B: excluded by "x" (x is true)
+    """
+}
+
+test "a tie and an empty branch are put in words" {
+  expect ruling([named("A", "a"), named("B", "a")], "a")
+    .starts_with("In contention: A, B (a tie)\n")
+  expect ruling([other("Z", [named("Z1", "a")])], "-a")
+    .starts_with("No heading under Z takes the item\n")
+}
