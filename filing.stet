@@ -2,6 +2,7 @@
 
 pub module
 
+import json
 import ./src/build { build }
 import ./src/conditions
 import ./src/explain { Explainer }
@@ -47,6 +48,12 @@ pub type Scheme { tree: Tree, glossary: Glossary }
 pub fn Scheme.new(written: Outline) -> Scheme fails SchemeError {
   (headings, terms) = build(written)
   Scheme { tree: headings, glossary: terms }
+}
+
+// Reads an Outline. A field that an outline doesn't have is refused, since a misspelled "notes"
+// would otherwise drop a heading's exclusions without a word.
+pub fn Scheme.from_json(source: [u8]) -> Scheme fails json.Error | SchemeError {
+  Scheme(json.decode_strict<Outline>(source))
 }
 
 // Works down the scheme a level at a time, and returns the item's code or why it has none yet.

@@ -1,5 +1,6 @@
 // Items, and the conditions that a scheme tests them against.
 
+import json { Json }
 import ./truth { Truth, both, either, known, lacking, opposite }
 
 // Numbers are exact, so that an item at a threshold is always on the same side of it.
@@ -11,6 +12,8 @@ pub data Item {
   words: Map<Text, Text> = Map(),
   numbers: Map<Text, Number> = Map(),
 }
+
+pub Item is Json
 
 pub fn Item.flag(take self, name: Str, value: Bool) -> Item {
   @flags[name] = value

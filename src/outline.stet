@@ -1,5 +1,6 @@
 // A scheme as its author writes it.
 
+import json { Json }
 import ./conditions { Condition }
 
 // A named heading covers the items that meet its condition. An `other` heading is a catch-all, for
@@ -27,8 +28,12 @@ pub data Heading {
 // These definitions hold throughout the scheme.
 pub data Outline { headings: List<Heading>, definitions: List<Definition> = [] }
 
+pub Outline is Json
+
 // A term, and the heading where it appears. The code is none for the outline's own definitions.
 pub data Place { term: Text, code: Text? }
+
+pub Place is Json
 
 Place is Shown {
   fn text(self) -> Text {

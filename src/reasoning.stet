@@ -1,5 +1,6 @@
 // The record of how a ruling was reached, as data and as text.
 
+import json { Json }
 import ./conditions { Number }
 import ./outline { Place }
 import ./truth { Fact }
@@ -34,6 +35,11 @@ pub data Followed { referral: Referral, is_certain: Bool, obstacle: Finding? }
 // One comparison of siblings. `under` is their parent, or none at the top of the scheme. `chosen`
 // is where the item went next, which after a referral may be in another branch.
 pub data Level { under: Text?, findings: List<Finding>, referrals: List<Followed>, chosen: Text? }
+
+pub Ground is Json
+pub Finding is Json
+pub Followed is Json
+pub Level is Json
 
 Ground is Shown {
   fn text(self) -> Text {

@@ -1,5 +1,6 @@
 // The answer that a scheme gives for an item.
 
+import json { Json }
 import ./reasoning { Level, Referral }
 import ./truth { Fact }
 
@@ -17,6 +18,9 @@ pub type Outcome =
 
 // The reasoning has each comparison that was made, in order, whatever the outcome.
 pub data Ruling { outcome: Outcome, reasoning: List<Level> }
+
+pub Ruling is Json
+pub Outcome is Json
 
 Outcome is Shown {
   fn text(self) -> Text {

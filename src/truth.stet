@@ -1,8 +1,12 @@
 // Logic with a third value, for questions that an item's facts don't settle.
 
+import json { Json }
+
 // Names something that an item can say about itself. Each kind has its own names, so a weight that
 // was given as a word is reported as a missing number, and doesn't rule anything out.
 pub type Fact = flag(Text) | word(Text) | number(Text)
+
+pub Fact is Json
 
 Fact is Shown {
   fn text(self) -> Text {
