@@ -1,0 +1,119 @@
+// A slow, plain classifier for items whose every flag is known. It's written from SPEC.md and
+// NOTES.md, and calls nothing of the package's. A heading's code has to be its parent's plus one
+// character, and "" stands for the scheme.
+
+import filing { Condition, Definition, Heading, Outline }
+
+pub type Answer = filed(Text) | tie(Set<Text>) | no_heading(Text) | circular
+
+pub data Model { outline: Outline, flags: Map<Text, Bool> }
+
+data WentRound {}
+
+pub fn parent_of(code: Str) -> Str { code[..code.size - 1] }
+
+// The codes from the top of the scheme down to this one.
+pub fn lineage(code: Str) -> List<Text> {
+  List.filled_by(code.size, last => Text(code[..last + 1]))
+}
+
+pub fn Model.children(self, code: Str) -> read List<Heading> {
+  if code.is_empty() { @outline.headings } else { @heading(code).subheadings }
+}
+
+pub fn Model.heading(self, code: Str) -> read Heading {
+  @children(parent_of(code)).first_where(child => child.code == code) else panic("no such code")
+}
+
+fn Model.definitions(self, code: Str) -> List<Definition> {
+  if code.is_empty() { @outline.definitions } else { @heading(code).definitions }
+}
+
+fn Model.term_holds(self, name: Str, at: Str) -> Bool {
+  definition = @definitions(at).first_where(definition => definition.term == name)
+    else return @term_holds(name, parent_of(at))
+  @holds(definition.means, at, defining: name)
+}
+
+pub fn Model.holds(self, condition: Condition, at: Str, defining: Str = "") -> Bool {
+  match condition {
+    :flag(name) => @flags.get(name) else panic("the model needs every flag")
+    :term(name) => if name == defining {
+      @term_holds(name, parent_of(at))
+    } else {
+      @term_holds(name, at)
+    }
+    :all_of(parts) => parts.all(part => @holds(part, at, defining))
+    :any_of(parts) => parts.any(part => @holds(part, at, defining))
+    :none_of(parts) => not parts.any(part => @holds(part, at, defining))
+    :word(_, _) | :number(_, _, _) => panic("the model only has flags")
+  }
+}
+
+pub fn Model.is_excluded(self, code: Str) -> Bool {
+  @heading(code).notes.any(note => @holds(note.excludes, code))
+}
+
+fn Model.matching(self, parent: Str) -> List<Text> {
+  @children(parent)
+    .filter(child => child.covers is :when(condition) and @holds(condition, child.code))
+    .map(child => child.code)
+}
+
+pub fn Model.fitting(self, parent: Str) -> List<Text> {
+  @matching(parent).filter(code => not @is_excluded(code))
+}
+
+fn Model.cross_references(self, code: Str) -> List<Text> {
+  @heading(code).notes.filter(note => @holds(note.excludes, code)).filter_map(note => note.see)
+}
+
+// Where an item comes to rest if it's sent to each of these codes.
+fn Model.send(self, targets: [Text], trail: List<Text>) -> List<Text> fails WentRound {
+  var ends = List<Text>()
+  for target in targets {
+    if trail.has(target) { fail WentRound {} }
+    var onward: List<Text>? = none
+    for code in lineage(target) {
+      named = @fitting(parent_of(code))
+      if @heading(code).covers is :other and not named.is_empty() {
+        onward = named
+      } else if @is_excluded(code) {
+        onward = @cross_references(code)
+      }
+
+      if onward is not none { break }
+    }
+
+    if onward is some(next) { ends += @send(next, trail + [target]) } else { ends.push(target) }
+  }
+
+  ends
+}
+
+fn Model.offer(self, code: Str) -> List<Text> fails WentRound {
+  if @is_excluded(code) { @send(@cross_references(code), []) } else { [code] }
+}
+
+fn Model.descend(self, at: Str, trail: List<Text>) -> Answer fails WentRound {
+  if trail.has(at) { fail WentRound {} }
+  if not at.is_empty() and @children(at).is_empty() { return :filed(at) }
+
+  var ends = @matching(at).flat_map(code => @offer(code))
+  if ends.is_empty() {
+    ends =
+      @children(at).filter(child => child.covers is :other).flat_map(child => @offer(child.code))
+  }
+
+  narrowest =
+    Set.of(ends.filter(code => not ends.any(end => end != code and end.starts_with(code))))
+  match narrowest.keys() {
+    [] => :no_heading(at)
+    [only] => @descend(only, trail + [Text(at)])
+    else => :tie(narrowest)
+  }
+}
+
+pub fn Model.answer(self) -> Answer {
+  @descend("", []) catch _ { :circular }
+}
