@@ -1,0 +1,103 @@
+// Classifies against schemes that are larger, wider, deeper and more tangled than real ones.
+
+import filing { Condition, Definition, Heading, Item, Note, Outcome, Outline, Scheme }
+
+data WrongAnswer { scheme: Text }
+
+fn check(name: Str, is_right: fn() -> Bool fails filing.SchemeError) {
+  start = Clock.monotonic()
+  if not is_right() { fail WrongAnswer { scheme: name } }
+  Console.print("{name}: {Clock.monotonic() - start}")
+}
+
+const fan_outs: List<Int> = [100, 20, 10, 5]
+
+// Each heading covers one value of its level's number, by way of a term that's defined in the
+// chapter. Every chapter sends toys to chapter 0, and the last heading of each level is a
+// catch-all.
+fn tariff_headings(parent: Str, level: Int) -> List<Heading> {
+  count = fan_outs.get(level) else return []
+  List.filled_by(count, n => {
+    code = "{parent}.{n}"
+    condition: Condition = :all_of([:number("{level}", :exactly, filing.Number(n)), :term("goods")])
+    var heading = Heading {
+      code,
+      covers: if n == count - 1 { :other } else { :when(condition) },
+      // allow(may-not-terminate): it stops at the end of fan_outs.
+      subheadings: tariff_headings(code, level + 1),
+    }
+
+    if level == 0 {
+      heading.definitions.push(Definition { term: "goods", means: :flag("goods") })
+      if n > 0 {
+        heading.notes.push(Note { excludes: :flag("toy"), see: ".0" })
+      }
+    }
+
+    heading
+  })
+}
+
+fn tariff_is_right() -> Bool {
+  scheme = Scheme(Outline { headings: tariff_headings("", 0) })
+  for n in 0..10_000 {
+    is_toy = n % 7 == 0
+    var item = Item {}.flag("goods", true).flag("toy", is_toy), expected = ""
+    for level, count in fan_outs {
+      value = n / (level + 1) % count
+      item.numbers["{level}"] = filing.Number(value)
+      expected += ".{if is_toy and level == 0 { 0 } else { value }}"
+    }
+
+    if scheme.classify(item).outcome != :filed(expected) { return false }
+  }
+
+  true
+}
+
+const size = 100_000
+
+fn outcome(headings: [Heading], item: Item) -> Outcome {
+  Scheme(Outline { headings }).classify(item).outcome
+}
+
+// Every heading matches, and refers to the next. The last refers to the first, if there's a circle.
+fn chain(is_circle: Bool) -> List<Heading> {
+  List.filled_by(size, n => Heading {
+    code: "{n}",
+    covers: :when(:all_of([])),
+    notes: if n < size - 1 or is_circle {
+      [Note { excludes: :all_of([]), see: "{(n + 1) % size}" }]
+    } else {
+      []
+    },
+  })
+}
+
+fn open_siblings() -> List<Heading> {
+  named = List.filled_by(size, n => Heading { code: "{n}", covers: :when(:flag("{n}")) })
+  named + [Heading { code: "other", covers: :other }]
+}
+
+fn nested(depth: Int) -> List<Heading> {
+  var headings = List<Heading>()
+  for n in reverse 1..=depth {
+    headings = [Heading { code: "{n}", covers: :other, subheadings: headings }]
+  }
+
+  headings
+}
+
+fn main() {
+  check("10,000 items in 122,100 headings", () => tariff_is_right())
+  check("a long chain", () => outcome(chain(false), Item {}) == :filed("{size - 1}"))
+  check(
+    "a long circle",
+    () => outcome(chain(true), Item {}) is :circular(hops) and hops.size == size,
+  )
+  check("a wide level with nothing known", () => {
+    outcome(open_siblings(), Item {}) is :in_contention(open) and open.missing.size == size
+  })
+
+  check("a deep scheme", () => outcome(nested(5_000), Item {}) == :filed("5000"))
+}
