@@ -71,6 +71,9 @@ fn Comparison.accepts(self, value: Number, limit: Number) -> Bool {
 pub fn Subject.meets(self, clause: Clause) -> Truth { @evaluate(clause.condition, clause.terms) }
 
 pub fn Subject.evaluate(self, condition: Condition, terms: Map<Text, TermId>) -> Truth {
+  claim (result is :yes) == @settles(condition, terms, true)
+  claim (result is :no) == @settles(condition, terms, false)
+
   match condition {
     :flag(name) => known(@item.flags.get(name) else return lacking(:flag(name)))
     :word(name, choices) => {
@@ -84,13 +87,60 @@ pub fn Subject.evaluate(self, condition: Condition, terms: Map<Text, TermId>) ->
     :term(name) => @terms[terms.get(name) else panic("a clause has each of its terms")]
     :all_of(parts) => {
       var all: Truth = :yes
-      for part in parts { all = both(all, @evaluate(part, terms)) }
+      for done, part in parts {
+        invariant (all is :yes) == every each in parts[..done] { @settles(each, terms, true) }
+        invariant (all is :no) == any each in parts[..done] { @settles(each, terms, false) }
+
+        all = both(all, @evaluate(part, terms))
+      }
+
       all
     }
     :any_of(parts) | :none_of(parts) => {
       var some_part: Truth = :no
-      for part in parts { some_part = either(some_part, @evaluate(part, terms)) }
+      for done, part in parts {
+        invariant (some_part is :yes) == any each in parts[..done] { @settles(each, terms, true) }
+        invariant (some_part is :no) == every each in parts[..done] { @settles(each, terms, false) }
+
+        some_part = either(some_part, @evaluate(part, terms))
+      }
+
       if condition is :any_of(_) { some_part } else { opposite(some_part) }
     }
+  }
+}
+
+// Whether what's known of the item shows that a clause is true, or that it's false.
+pub spec fn Subject.shows(self, clause: Clause, answer: Bool) -> Bool {
+  @settles(clause.condition, clause.terms, answer)
+}
+
+pub spec fn Subject.settles(
+  self,
+  condition: Condition,
+  terms: Map<Text, TermId>,
+  answer: Bool,
+) -> Bool {
+  match condition {
+    :flag(name) => @item.flags.get(name) is some(flag) and flag == answer
+    :word(name, choices) => @item.words.get(name) is some(word) and choices.has(word) == answer
+    :number(name, comparison, limit) => @item.numbers.get(name) is some(number)
+      and answer
+        == if number < limit {
+          comparison is :under | :at_most
+        } else if number > limit {
+          comparison is :over | :at_least
+        } else {
+          comparison is :at_most | :exactly | :at_least
+        }
+    :term(name) => terms.get(name) is some(id)
+      and id < @terms.size
+      and if answer { @terms[id] is :yes } else { @terms[id] is :no }
+    :all_of(parts) if answer => every part in parts { @settles(part, terms, true) }
+    :all_of(parts) => any part in parts { @settles(part, terms, false) }
+    :any_of(parts) if answer => any part in parts { @settles(part, terms, true) }
+    :any_of(parts) => every part in parts { @settles(part, terms, false) }
+    :none_of(parts) if answer => every part in parts { @settles(part, terms, false) }
+    :none_of(parts) => any part in parts { @settles(part, terms, true) }
   }
 }

@@ -12,6 +12,9 @@ pub fn Inquiry.matches(self, id: Id) -> Truth {
 }
 
 pub fn Inquiry.is_excluded(self, id: Id) -> Truth {
+  claim (result is :no) == @is_clear_of_notes(id)
+  claim (result is :yes) == @is_barred(id)
+
   var is_excluded: Truth = :no
   for note in @tree.entries[id].notes {
     is_excluded = either(is_excluded, @subject.meets(note.condition))
@@ -21,14 +24,47 @@ pub fn Inquiry.is_excluded(self, id: Id) -> Truth {
 }
 
 // Whether the heading could take the item, if it had no rivals.
-pub fn Inquiry.fits(self, id: Id) -> Truth { both(@matches(id), opposite(@is_excluded(id))) }
+pub fn Inquiry.fits(self, id: Id) -> Truth {
+  claim (result is :no) == @is_ruled_out(id)
+  claim if result is :yes { @is_clear_of_notes(id) }
+
+  both(@matches(id), opposite(@is_excluded(id)))
+}
 
 // Whether any named child of this heading fits. A catch-all there has to wait for a no.
 pub fn Inquiry.has_named_fit(self, parent: Id) -> Truth {
+  claim (result is :no) == @rules_out_named(parent)
+
   var has_fit: Truth = :no
   for id in @tree.children[parent] {
     if not @tree.is_catch_all(id) { has_fit = either(has_fit, @fits(id)) }
   }
 
   has_fit
+}
+
+// The rules are stated in these terms. A missing fact can't make any of them true.
+
+// The item is known not to be what any of the heading's notes exclude.
+pub spec fn Inquiry.is_clear_of_notes(self, id: Id) -> Bool {
+  id < @tree.entries.size
+    and every note in @tree.entries[id].notes { @subject.shows(note.condition, false) }
+}
+
+pub spec fn Inquiry.is_barred(self, id: Id) -> Bool {
+  id < @tree.entries.size
+    and any note in @tree.entries[id].notes { @subject.shows(note.condition, true) }
+}
+
+// Only the heading's own condition and notes can rule it out, and never its subheadings.
+pub spec fn Inquiry.is_ruled_out(self, id: Id) -> Bool {
+  id < @tree.entries.size
+    and (@is_barred(id)
+      or @tree.entries[id].condition is some(condition) and @subject.shows(condition, false))
+}
+
+pub spec fn Inquiry.rules_out_named(self, parent: Id) -> Bool {
+  parent < @tree.children.size and every id in @tree.children[parent] {
+    @tree.entries[id].condition is none or @is_ruled_out(id)
+  }
 }

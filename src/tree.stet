@@ -18,6 +18,14 @@ pub type Tree {
   pub readonly parents: List<Id>,
   pub readonly children: List<List<Id>>,
 }
+  claim @entries.size > 0 and @parents.size == @entries.size and @children.size == @entries.size
+  claim @parents[root] == root
+
+  // A heading comes after its parent, which lists it, and nothing else lists it.
+  claim every id in 1..@parents.size { @parents[id] < id and @children[@parents[id]].has(id) }
+  claim every parent, ids in @children {
+    every id in ids { 0 < id < @parents.size and @parents[id] == parent }
+  }
 
 pub fn Tree.new() -> Tree {
   always = Clause { condition: :all_of([]) }
@@ -47,8 +55,17 @@ pub fn Tree.code(self, id: Id) -> Text? {
 
 // The headings from the top of the scheme down to this one. The root isn't among them.
 pub fn Tree.path_to(self, id: Id) -> List<Id> {
+  claim every above: Id {
+    result.has(above) == (above != root and @descends(id, above))
+  }
+
   var path = List<Id>(), at = id
   while at != root {
+    invariant every above: Id {
+      (path.has(above) or above != root and @descends(at, above))
+        == (above != root and @descends(id, above))
+    }
+
     path.push(at)
     at = @parents[at]
   }
@@ -59,7 +76,21 @@ pub fn Tree.path_to(self, id: Id) -> List<Id> {
 
 // Whether a heading is `branch` itself, or lies beneath it.
 pub fn Tree.is_within(self, id: Id, branch: Id) -> Bool {
+  claim result == @descends(id, branch)
+
   var at = id
-  while at > branch { at = @parents[at] }
+  while at > branch {
+    invariant @descends(at, branch) == @descends(id, branch)
+
+    at = @parents[at]
+  }
+
   at == branch
+}
+
+pub spec fn Tree.descends(self, id: Id, branch: Id) -> Bool {
+  decreases id
+  claim if result { branch <= id }
+
+  id == branch or 0 < id < @parents.size and @descends(@parents[id], branch)
 }
