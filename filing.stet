@@ -56,9 +56,19 @@ pub fn Scheme.from_json(source: [u8]) -> Scheme fails json.Error | SchemeError {
   Scheme(json.decode_strict<Outline>(source))
 }
 
+fn Scheme.inquiry_into(self, item: Item) -> Inquiry {
+  Inquiry { tree: @tree, subject: @glossary.subject(item) }
+}
+
 // Works down the scheme a level at a time, and returns the item's code or why it has none yet.
 pub fn Scheme.classify(self, item: Item) -> Ruling {
-  asked = Inquiry { tree: @tree, subject: @glossary.subject(item) }
+  claim if result.outcome is :filed(code) {
+    any id, entry in @tree.entries {
+      entry.code == code and @tree.children[id].is_empty() and @inquiry_into(item).is_open(id)
+    }
+  }
+
+  asked = @inquiry_into(item)
   walked = walk(asked)
   explainer = Explainer { inquiry: asked, glossary: @glossary }
   Ruling { outcome: walked.outcome, reasoning: walked.steps.map(step => explainer.level(step)) }

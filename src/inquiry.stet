@@ -58,13 +58,40 @@ pub spec fn Inquiry.is_barred(self, id: Id) -> Bool {
 
 // Only the heading's own condition and notes can rule it out, and never its subheadings.
 pub spec fn Inquiry.is_ruled_out(self, id: Id) -> Bool {
+  opaque
+
   id < @tree.entries.size
     and (@is_barred(id)
       or @tree.entries[id].condition is some(condition) and @subject.shows(condition, false))
 }
 
+// A named heading that's still in the running.
+pub spec fn Inquiry.is_rival(self, id: Id) -> Bool {
+  id < @tree.entries.size and @tree.entries[id].condition is not none and not @is_ruled_out(id)
+}
+
 pub spec fn Inquiry.rules_out_named(self, parent: Id) -> Bool {
-  parent < @tree.children.size and every id in @tree.children[parent] {
-    @tree.entries[id].condition is none or @is_ruled_out(id)
+  parent < @tree.children.size and every id in @tree.children[parent] { not @is_rival(id) }
+}
+
+// None of the heading's notes excludes the item, and if it's a catch-all then every named sibling
+// has been ruled out.
+pub spec fn Inquiry.admits(self, id: Id) -> Bool {
+  @is_clear_of_notes(id)
+    and (@tree.entries[id].condition is not none or @rules_out_named(@tree.parents[id]))
+}
+
+// The heading admits the item, and so does every heading above it.
+pub spec fn Inquiry.is_open(self, id: Id) -> Bool {
+  opaque
+
+  id < @tree.entries.size and every above in 1..@tree.entries.size {
+    if @tree.descends(id, above) { @admits(above) }
   }
+}
+
+// Going to `chosen` beats no named child of `parent` that's still in the running.
+pub spec fn Inquiry.is_fair(self, parent: Id, chosen: Id) -> Bool {
+  parent < @tree.children.size
+    and every id in @tree.children[parent] { not @is_rival(id) or @tree.descends(chosen, id) }
 }

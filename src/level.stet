@@ -13,8 +13,22 @@ pub fn contenders_under(
   parent: Id,
   edit attempts: List<Attempt>,
 ) -> List<Contender> fails Circle {
+  claim if succeeds and inquiry.is_open(parent) {
+    every contender in result {
+      if contender.standing is :yes { inquiry.is_open(contender.id) }
+    }
+  }
+
+  claim if succeeds { keeps_rivals(inquiry, inquiry.tree.children[parent], result) }
+
   var contenders = List<Contender>(), leads = List<Lead>()
-  for id in inquiry.tree.children[parent] {
+  siblings = inquiry.tree.children[parent]
+  for done, id in siblings {
+    invariant keeps_rivals(inquiry, siblings[..done], contenders)
+    invariant every contender in contenders {
+      if contender.standing is :yes and inquiry.is_open(parent) { inquiry.is_open(contender.id) }
+    }
+
     if inquiry.tree.is_catch_all(id) { continue }
     standing = inquiry.fits(id)
     if standing is not :no { contenders.push(Contender { id, standing }) }
@@ -22,9 +36,13 @@ pub fn contenders_under(
   }
 
   contenders.append(follow(inquiry, leads, edit attempts))
+  prove keeps_rivals(inquiry, siblings, contenders)
   if inquiry.tree.catch_all_under(parent) is some(id) {
     is_left = is_left_to(id, contenders)
     standing = both(is_left, inquiry.fits(id))
+    prove if is_left is :yes { inquiry.rules_out_named(parent) }
+    prove if standing is :yes { inquiry.admits(id) }
+    prove if standing is :yes and inquiry.is_open(parent) { inquiry.is_open(id) }
     if standing is not :no { contenders.push(Contender { id, standing }) }
     contenders.append(follow(inquiry, leads_from(inquiry, id, is_left), edit attempts))
   }
@@ -32,7 +50,18 @@ pub fn contenders_under(
   contenders
 }
 
+// Each of these siblings that's named, and hasn't been ruled out, is among the contenders.
+pub spec fn keeps_rivals(inquiry: Inquiry, siblings: [Id], contenders: [Contender]) -> Bool {
+  every id in siblings {
+    not inquiry.is_rival(id)
+      or any contender in contenders { contender.id == id and contender.standing is not :no }
+  }
+}
+
 fn is_left_to(catch_all: Id, contenders: [Contender]) -> Truth {
+  claim (result is :yes)
+    == every rival in contenders { rival.id == catch_all or rival.standing is :no }
+
   var is_left: Truth = :yes
   for rival in contenders {
     if rival.id != catch_all { is_left = both(is_left, opposite(rival.standing)) }
@@ -44,6 +73,11 @@ fn is_left_to(catch_all: Id, contenders: [Contender]) -> Truth {
 // A contender wins if it's certain, and every other one is the same heading or lies above it. So
 // "see 9503" agrees with a chapter 95 that fits, but doesn't help 95 against any other chapter.
 pub fn winner(tree: Tree, contenders: [Contender]) -> Contender? {
+  claim if result is some(won) {
+    (any sure in contenders { sure.id == won.id and sure.standing is :yes })
+      and every rival in contenders { tree.descends(won.id, rival.id) }
+  }
+
   // A heading's id is greater than those of the headings above it.
   deepest = try contenders.filter(contender => contender.standing is :yes).max_by(sure => sure.id)
   if contenders.all(rival => tree.is_within(deepest.id, rival.id)) { deepest } else { none }

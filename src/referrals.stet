@@ -62,8 +62,17 @@ data Passage { arrives: Truth, onward: List<Lead>, obstacle: Id? = none }
 // Takes the item from the top of the scheme to a lead's target. The referral stands in for the
 // conditions on the way, but any note or catch-all there can still turn the item aside.
 fn passage(inquiry: Inquiry, lead: Lead) -> Passage {
+  claim if result.arrives is :yes and lead.hop.to < inquiry.tree.entries.size {
+    inquiry.is_open(lead.hop.to)
+  }
+
   var arrives = lead.applies, onward = List<Lead>()
-  for id in inquiry.tree.path_to(lead.hop.to) {
+  path = inquiry.tree.path_to(lead.hop.to)
+  for done, id in path {
+    invariant if arrives is :yes {
+      every passed in path[..done] { inquiry.admits(passed) }
+    }
+
     if inquiry.tree.is_catch_all(id) {
       onward.append(leads_to_named_siblings(inquiry, id, arrives))
       arrives = both(arrives, opposite(inquiry.has_named_fit(inquiry.tree.parents[id])))
@@ -84,12 +93,22 @@ data Pending { lead: Lead, depth: Size }
 // since a chain of referrals can be as long as the scheme.
 pub fn follow(inquiry: Inquiry, leads: [Lead], edit attempts: List<Attempt>) -> List<Contender>
     fails Circle {
+  claim if succeeds {
+    every end in result {
+      if end.standing is :yes { inquiry.is_open(end.id) }
+    }
+  }
+
   var ends = List<Contender>(), route = List<Hop>(), pending = List<Pending>()
 
   // A heading that the item might be sent to is looked at again if it's then sent there for sure.
   var surely_tried = Set<Id>(), perhaps_tried = Set<Id>()
   for lead in reverse leads { pending.push(Pending { lead, depth: 0 }) }
   while pending.pop() is some(next) {
+    invariant every end in ends {
+      if end.standing is :yes { inquiry.is_open(end.id) }
+    }
+
     hop = next.lead.hop
     route.truncate(next.depth)
     if next.lead.applies is :yes {

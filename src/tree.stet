@@ -45,6 +45,8 @@ pub fn Tree.add(edit self, parent: Id, take entry: Entry) {
 pub fn Tree.is_catch_all(self, id: Id) -> Bool { @entries[id].condition is none }
 
 pub fn Tree.catch_all_under(self, parent: Id) -> Id? {
+  claim if result is some(id) { @children[parent].has(id) and @entries[id].condition is none }
+
   @children[parent].first_where(child => @is_catch_all(child))
 }
 

@@ -19,12 +19,35 @@ pub data Walk { outcome: Outcome, steps: List<Step> }
 fn circular(tree: Tree, hops: [Hop]) -> Outcome { :circular(hops.map(hop => referral(tree, hop))) }
 
 pub fn walk(inquiry: Inquiry) -> Walk {
+  // The steps lead from the top of the scheme to the heading, and none of them passes over a rival.
+  claim every position, step in result.steps {
+    (if position == 0 {
+      step.under == root
+    } else {
+      result.steps[position - 1].chosen == step.under
+    }) and (if step.chosen is some(id) { inquiry.is_fair(step.under, id) })
+  }
+
+  claim if result.outcome is :filed(code) {
+    result.steps.last()?.chosen is some(id)
+      and inquiry.is_open(id)
+      and inquiry.tree.entries[id].code == code
+      and inquiry.tree.children[id].is_empty()
+  }
+
   tree = inquiry.tree
   var at = root, hops = List<Hop>(), steps = List<Step>()
 
   // For each heading that the item has entered, how many hops it had made by then.
   var entered = Map<Id, Size>()
   loop {
+    invariant inquiry.is_open(at)
+    invariant if steps.last() is some(step) { step.chosen == at } else { at == root }
+    invariant every position, step in steps {
+      (if position == 0 { step.under == root } else { steps[position - 1].chosen == step.under })
+        and (if step.chosen is some(id) { inquiry.is_fair(step.under, id) })
+    }
+
     if entered.get(at) is some(hops_before) {
       return Walk { outcome: circular(tree, hops[hops_before..]), steps }
     }
