@@ -62,6 +62,8 @@ fn Scheme.inquiry_into(self, item: Item) -> Inquiry {
 
 // Works down the scheme a level at a time, and returns the item's code or why it has none yet.
 pub fn Scheme.classify(self, item: Item) -> Ruling {
+  claim terminates
+  claim result.outcome == walk(@inquiry_into(item)).outcome
   claim if result.outcome is :filed(code) {
     any id, entry in @tree.entries {
       entry.code == code and @tree.children[id].is_empty() and @inquiry_into(item).is_open(id)

@@ -44,7 +44,10 @@ pub data Explainer { inquiry: read Inquiry, glossary: read Glossary }
 fn Explainer.grounds(self, settled_clauses: [read Clause]) -> List<Ground> {
   var evidence = Evidence { subject: @inquiry.subject }
   for clause in settled_clauses { evidence.add(clause.condition, clause.terms, @glossary) }
-  while evidence.terms.pop() is some(id) {
+
+  // The list of terms grows as it's read, but has no term twice.
+  for done in 0..@glossary.terms.size {
+    id = evidence.terms.get(done) else break
     meaning = @glossary.terms[id].meaning
     evidence.add(meaning.condition, meaning.terms, @glossary)
   }

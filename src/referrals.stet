@@ -62,9 +62,9 @@ data Passage { arrives: Truth, onward: List<Lead>, obstacle: Id? = none }
 // Takes the item from the top of the scheme to a lead's target. The referral stands in for the
 // conditions on the way, but any note or catch-all there can still turn the item aside.
 fn passage(inquiry: Inquiry, lead: Lead) -> Passage {
-  claim if result.arrives is :yes and lead.hop.to < inquiry.tree.entries.size {
-    inquiry.is_open(lead.hop.to)
-  }
+  require lead.hop.to < inquiry.tree.entries.size
+
+  claim if result.arrives is :yes { inquiry.is_open(lead.hop.to) }
 
   var arrives = lead.applies, onward = List<Lead>()
   path = inquiry.tree.path_to(lead.hop.to)
@@ -99,16 +99,22 @@ pub fn follow(inquiry: Inquiry, leads: [Lead], edit attempts: List<Attempt>) -> 
     }
   }
 
+  spec heading_count = inquiry.tree.entries.size
   var ends = List<Contender>(), route = List<Hop>(), pending = List<Pending>()
 
   // A heading that the item might be sent to is looked at again if it's then sent there for sure.
   var surely_tried = Set<Id>(), perhaps_tried = Set<Id>()
   for lead in reverse leads { pending.push(Pending { lead, depth: 0 }) }
   while pending.pop() is some(next) {
+    decreases (2 * heading_count - surely_tried.size - perhaps_tried.size, pending.size)
+    invariant every id in surely_tried { id < heading_count }
+    invariant every id in perhaps_tried { id < heading_count }
     invariant every end in ends {
       if end.standing is :yes { inquiry.is_open(end.id) }
     }
 
+    proof pigeonhole_in_range(surely_tried.keys(), id => id, 0, heading_count)
+    proof pigeonhole_in_range(perhaps_tried.keys(), id => id, 0, heading_count)
     hop = next.lead.hop
     route.truncate(next.depth)
     if next.lead.applies is :yes {

@@ -41,6 +41,8 @@ pub fn walk(inquiry: Inquiry) -> Walk {
   // For each heading that the item has entered, how many hops it had made by then.
   var entered = Map<Id, Size>()
   loop {
+    decreases tree.entries.size - entered.size
+    invariant at < tree.entries.size and every id, _ in entered { id < tree.entries.size }
     invariant inquiry.is_open(at)
     invariant if steps.last() is some(step) { step.chosen == at } else { at == root }
     invariant every position, step in steps {
@@ -53,6 +55,7 @@ pub fn walk(inquiry: Inquiry) -> Walk {
     }
 
     entered[at] = hops.size
+    proof pigeonhole_in_range(entered.keys(), id => id, 0, tree.entries.size)
     var attempts = List<Attempt>()
     contenders = contenders_under(inquiry, at, edit attempts) catch circle {
       steps.push(Step { under: at, attempts })
