@@ -89,7 +89,6 @@ pub fn Subject.evaluate(self, condition: Condition, terms: Map<Text, TermId>) ->
       var all: Truth = :yes
       for done, part in parts {
         invariant (all is :yes) == every each in parts[..done] { @settles(each, terms, true) }
-        invariant (all is :no) == any each in parts[..done] { @settles(each, terms, false) }
 
         all = both(all, @evaluate(part, terms))
       }

@@ -43,7 +43,7 @@ pub fn Inquiry.has_named_fit(self, parent: Id) -> Truth {
   has_fit
 }
 
-// The rules are stated in these terms. A missing fact can't make any of them true.
+// The rules are stated in these terms. A missing fact never clears a heading or rules one out.
 
 // The item is known not to be what any of the heading's notes exclude.
 pub spec fn Inquiry.is_clear_of_notes(self, id: Id) -> Bool {

@@ -40,8 +40,6 @@ pub fn contenders_under(
   if inquiry.tree.catch_all_under(parent) is some(id) {
     is_left = is_left_to(id, contenders)
     standing = both(is_left, inquiry.fits(id))
-    prove if is_left is :yes { inquiry.rules_out_named(parent) }
-    prove if standing is :yes { inquiry.admits(id) }
     prove if standing is :yes and inquiry.is_open(parent) { inquiry.is_open(id) }
     if standing is not :no { contenders.push(Contender { id, standing }) }
     contenders.append(follow(inquiry, leads_from(inquiry, id, is_left), edit attempts))

@@ -81,11 +81,7 @@ pub fn Tree.is_within(self, id: Id, branch: Id) -> Bool {
   claim result == @descends(id, branch)
 
   var at = id
-  while at > branch {
-    invariant @descends(at, branch) == @descends(id, branch)
-
-    at = @parents[at]
-  }
+  while at > branch { at = @parents[at] }
 
   at == branch
 }

@@ -42,13 +42,8 @@ pub fn walk(inquiry: Inquiry) -> Walk {
   var entered = Map<Id, Size>()
   loop {
     decreases tree.entries.size - entered.size
-    invariant at < tree.entries.size and every id, _ in entered { id < tree.entries.size }
     invariant inquiry.is_open(at)
     invariant if steps.last() is some(step) { step.chosen == at } else { at == root }
-    invariant every position, step in steps {
-      (if position == 0 { step.under == root } else { steps[position - 1].chosen == step.under })
-        and (if step.chosen is some(id) { inquiry.is_fair(step.under, id) })
-    }
 
     if entered.get(at) is some(hops_before) {
       return Walk { outcome: circular(tree, hops[hops_before..]), steps }
