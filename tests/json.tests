@@ -33,6 +33,21 @@ test "a ruling is written as JSON" {
       + `"title":"","verdict":"fits","grounds":[]}],"referrals":[],"chosen":"Z"}]}`
 }
 
+fn refusal(source: Str) -> Text {
+  _ = Scheme.from_json(source) catch e { return "{e}" }
+  "accepted"
+}
+
+test "a faulty scheme is refused with a message that says where" {
+  expect refusal(expenses.replace(`"see": "fun"`, `"see": "fin"`))
+    == "a note of meals refers to fin, which no heading has as its code"
+  expect refusal(expenses.replace("sundry", "fun")) == "two headings have the code fun"
+  expect refusal(expenses.replace(`{"term": "costly"}`, `{"term": "dear"}`))
+    == `there's no definition of "dear" at meals`
+  expect refusal(expenses.replace(`{"when": {"any_of": []}}`, `"other"`))
+    == "the siblings fun and sundry are both catch-alls"
+}
+
 test "a misspelled field is refused" {
   expect Scheme.from_json(expenses.replace("notes", "note")) fails json.Error { .. }
 }
