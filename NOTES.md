@@ -20,3 +20,24 @@ SPEC.md is silent on these. Each has the answer that the package gives today.
 4. Referrals that go round in a circle are reported, and never followed forever.
 5. A term means what the nearest heading that defines it says, and nothing outside that branch.
 6. A code is never a guess: telling the package more about an item never gives a different code.
+
+## Other rules
+- Codes, words and the names of facts and terms are compared exactly as they're spelled.
+- Flags, words and numbers have separate names, so a fact of the wrong kind is reported as missing.
+  Facts that the scheme doesn't ask about are ignored.
+- Each part of a condition is judged by itself, so "a or not a" is unknown until `a` is given.
+- A definition that uses its own term builds on the meaning from further up.
+- The order of headings, notes and definitions never decides an outcome. If several notes apply,
+  all of their referrals are followed.
+- The walk never goes back. If nothing under a heading takes the item, the outcome is `no_heading`,
+  and a catch-all further up doesn't get it.
+- A referral to a heading that excludes the item follows that heading's own referral. If it has none,
+  the referral is dropped, and the other contenders or the catch-all may take the item.
+- A referral and a sibling that fits are in contention, unless one lies within the other. Then the
+  item goes to the narrower one.
+- A referral to a catch-all goes on to any named sibling of it that fits. So a subheading that refers
+  to the catch-all beside its own parent makes a circle, and that note belongs on the parent.
+- A circle is reported even if another sibling fits. It's reported only once the facts show that its
+  referrals apply, so more facts can turn a code into a report of a circle.
+- JSON that's nested many hundreds of levels deep is refused. Conditions built in code can nest as
+  deep as the stack allows.
