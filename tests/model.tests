@@ -1,14 +1,16 @@
-// A slow, plain classifier for items whose every flag is known. It's written from SPEC.md and
+// A slow, plain classifier for items whose every fact is known. It's written from SPEC.md and
 // NOTES.md, and calls nothing of the package's. A heading's code has to be its parent's plus one
 // character, and "" stands for the scheme.
 
-import filing { Condition, Definition, Heading, Outline }
+import filing { Condition, Definition, Heading, Item, Outline }
 
 pub type Answer = filed(Text) | tie(Set<Text>) | no_heading(Text) | circular
 
-pub data Model { outline: Outline, flags: Map<Text, Bool> }
+pub data Model { outline: Outline, item: Item }
 
 data WentRound {}
+
+const needs_facts = "the model needs every fact"
 
 pub fn parent_of(code: Str) -> Str { code[..code.size - 1] }
 
@@ -37,7 +39,14 @@ fn Model.term_holds(self, name: Str, at: Str) -> Bool {
 
 pub fn Model.holds(self, condition: Condition, at: Str, defining: Str = "") -> Bool {
   match condition {
-    :flag(name) => @flags.get(name) else panic("the model needs every flag")
+    :flag(name) => @item.flags.get(name) else panic(needs_facts)
+    :word(name, choices) => choices.has(@item.words.get(name) else panic(needs_facts))
+    :number(name, comparison, limit) => {
+      number = @item.numbers.get(name) else panic(needs_facts)
+      (number < limit and comparison is :under | :at_most)
+        or (number == limit and comparison is :at_most | :exactly | :at_least)
+        or (number > limit and comparison is :at_least | :over)
+    }
     :term(name) => if name == defining {
       @term_holds(name, parent_of(at))
     } else {
@@ -46,7 +55,6 @@ pub fn Model.holds(self, condition: Condition, at: Str, defining: Str = "") -> B
     :all_of(parts) => parts.all(part => @holds(part, at, defining))
     :any_of(parts) => parts.any(part => @holds(part, at, defining))
     :none_of(parts) => not parts.any(part => @holds(part, at, defining))
-    :word(_, _) | :number(_, _, _) => panic("the model only has flags")
   }
 }
 

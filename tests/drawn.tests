@@ -1,0 +1,124 @@
+// Draws small random schemes, and lists every item that they can tell apart.
+
+import filing { Comparison, Condition, Definition, Fact, Heading, Item, Note, Number, Outline }
+import random { Rng }
+
+// The facts that a drawn scheme asks about. The mixed ones share a name, which mustn't matter.
+pub table Vocabulary | facts: List<Fact> {
+  flags              | [:flag("a"), :flag("b"), :flag("c"), :flag("d")]
+  mixed              | [:flag("a"), :flag("b"), :word("a"), :number("a")]
+}
+
+const words: List<Text> = ["tin", "Tin", ""]
+const numbers: List<Number> = [-0.000001, 0, 2.5]
+
+type Drawing { rng: Rng, facts: List<Fact>, codes: List<Text> = [] }
+
+fn pick<T: Copy + Owned>(edit rng: Rng, choices: [T]) -> T {
+  rng.choice(choices) else panic("no choices")
+}
+
+fn Drawing.test_of(edit self, fact: Fact) -> Condition {
+  match fact {
+    :flag(name) => :flag(name)
+    :word(name) => :word(name, words.filter(_ => @rng.below(2) == 0))
+    :number(name) => :number(name, pick(edit @rng, Comparison.all), pick(edit @rng, numbers))
+  }
+}
+
+fn Drawing.condition(edit self, terms: [Text], depth: Int = 2) -> Condition {
+  kind = @rng.below(if depth == 0 { 4 } else { 7 })
+  if kind == 0 and not terms.is_empty() { return :term(pick(edit @rng, terms)) }
+  if kind < 4 { return @test_of(pick(edit @rng, @facts)) }
+  parts = List.filled_by(1 + @rng.below(2), _ => @condition(terms, depth - 1))
+  if kind == 4 { :all_of(parts) } else if kind == 5 { :any_of(parts) } else { :none_of(parts) }
+}
+
+// "t" may use "s" and not the other way round, so no definitions go in a circle.
+fn Drawing.definitions(edit self) -> List<Definition> {
+  var definitions = List<Definition>()
+  if @rng.below(4) == 0 {
+    definitions.push(Definition { term: "t", means: @condition(["s", "t"]) })
+  }
+
+  if @rng.below(4) == 0 {
+    definitions.push(Definition { term: "s", means: @condition(["s"]) })
+  }
+
+  definitions
+}
+
+fn Drawing.headings(edit self, parent: Str) -> List<Heading> {
+  if parent.size == 3 or (parent.size > 0 and @rng.below(2) == 0) { return [] }
+  count = 1 + @rng.below(3)
+  catch_all = @rng.below(count + 1)
+  List.filled_by(count, position => {
+    code = "{parent}{position}"
+    @codes.push(code)
+    Heading {
+      code,
+      title: "Heading {code}",
+      covers: if position == catch_all { :other } else { :when(@condition(["s", "t"])) },
+      definitions: @definitions(),
+      subheadings: @headings(code),
+    }
+  })
+}
+
+// No two notes have the same text, so a ruling that quotes one can be checked against it.
+fn Drawing.add_notes(edit self, edit headings: List<Heading>) {
+  for edit heading in headings {
+    while @rng.below(3) == 0 {
+      see: Text? = if @rng.below(4) == 0 { none } else { pick(edit @rng, @codes) }
+      text = "Note {heading.notes.size} to {heading.code}"
+      heading.notes.push(Note { excludes: @condition(["s", "t"]), see, text })
+    }
+
+    @add_notes(edit heading.subheadings)
+  }
+}
+
+pub fn Vocabulary.outline(self, seed: Int) -> Outline {
+  var drawing = Drawing { rng: random.new(u64(seed)), facts: @facts }
+  var headings = drawing.headings("")
+  drawing.add_notes(edit headings)
+  Outline {
+    headings,
+    definitions: [
+      Definition { term: "t", means: drawing.condition(["s"]) },
+      Definition { term: "s", means: drawing.condition([]) },
+    ],
+  }
+}
+
+pub fn gives(item: Item, fact: Fact) -> Bool {
+  match fact {
+    :flag(name) => item.flags.has(name)
+    :word(name) => item.words.has(name)
+    :number(name) => item.numbers.has(name)
+  }
+}
+
+fn with_each_value(item: Item, fact: Fact) -> List<Item> {
+  match fact {
+    :flag(name) => [item.flag(name, true), item.flag(name, false)]
+    :word(name) => words.map(word => item.word(name, word))
+    :number(name) => numbers.map(number => item.number(name, number))
+  }
+}
+
+// The item with each value for those of these facts that it lacks, and perhaps also without them.
+pub fn variations(item: Item, facts: [Fact], keeps_unknown: Bool = false) -> List<Item> {
+  var items: List<Item> = [item]
+  for fact in facts {
+    if gives(item, fact) { continue }
+    told = items.flat_map(each => with_each_value(each, fact))
+    items = if keeps_unknown { items + told } else { told }
+  }
+
+  items
+}
+
+pub fn Vocabulary.every_item(self) -> List<Item> {
+  variations(Item {}, @facts, keeps_unknown: true)
+}
