@@ -5,7 +5,7 @@ import ./glossary { Glossary }
 import ./inquiry { Inquiry }
 import ./outline { Place }
 import ./reasoning { Finding, Followed, Ground, Level, Verdict }
-import ./referrals { Contender, referral }
+import ./referrals { facts_behind, referral }
 import ./tree { Id }
 import ./truth { Truth, either }
 import ./walk { Step }
@@ -62,7 +62,7 @@ fn Explainer.exclusion(self, id: Id) -> (Verdict, List<Ground>)? {
 }
 
 // A catch-all's verdict depends on its rivals, so it's read from the contenders.
-fn Explainer.verdict(self, id: Id, contenders: [Contender]) -> (Verdict, List<Ground>) {
+fn Explainer.verdict(self, id: Id, step: Step) -> (Verdict, List<Ground>) {
   entry = @inquiry.tree.entries[id]
   var clauses = List<read Clause>()
   if entry.condition is some(condition) {
@@ -72,7 +72,7 @@ fn Explainer.verdict(self, id: Id, contenders: [Contender]) -> (Verdict, List<Gr
 
   if @exclusion(id) is some(excluded) { return excluded }
 
-  standing = if entry.condition is none { best_standing(id, contenders) } else { @inquiry.fits(id) }
+  standing = if entry.condition is none { best_standing(id, step) } else { @inquiry.fits(id) }
   match standing {
     :yes => {
       for note in entry.notes { clauses.push(note.condition) }
@@ -83,18 +83,19 @@ fn Explainer.verdict(self, id: Id, contenders: [Contender]) -> (Verdict, List<Gr
   }
 }
 
-fn best_standing(id: Id, contenders: [Contender]) -> Truth {
+fn best_standing(id: Id, step: Step) -> Truth {
   var standing: Truth = :no
-  for contender in contenders {
+  for contender in step.contenders {
     if contender.id == id { standing = either(standing, contender.standing) }
   }
 
+  if edit standing is :unknown(facts) { facts.add_all(facts_behind(step.attempts, [id])) }
   standing
 }
 
-fn Explainer.finding(self, id: Id, contenders: [Contender]) -> Finding {
+fn Explainer.finding(self, id: Id, step: Step) -> Finding {
   entry = @inquiry.tree.entries[id]
-  (verdict, grounds) = @verdict(id, contenders)
+  (verdict, grounds) = @verdict(id, step)
   Finding { code: entry.code, title: entry.title, verdict, grounds }
 }
 
@@ -109,8 +110,8 @@ pub fn Explainer.level(self, step: Step) -> Level {
   tree = @inquiry.tree
   Level {
     under: tree.code(step.under),
-    findings: tree.children[step.under].map(id => @finding(id, step.contenders)),
-    referrals: step.attempts.map(attempt => Followed {
+    findings: tree.children[step.under].map(id => @finding(id, step)),
+    referrals: step.attempts.filter(attempt => not attempt.is_repeat).map(attempt => Followed {
       referral: referral(tree, attempt.lead.hop),
       is_certain: attempt.lead.applies is :yes,
       obstacle: attempt.obstacle.map(id => @obstacle(id)),

@@ -1,7 +1,7 @@
 // Compares the siblings of one level, and decides where the item goes next.
 
 import ./inquiry { Inquiry }
-import ./referrals { Attempt, Circle, Contender, Lead, follow, leads_from }
+import ./referrals { Attempt, Circle, Contender, Lead, facts_behind, follow, leads_from }
 import ./ruling { Contention }
 import ./tree { Id, Tree }
 import ./truth { Fact, Truth, both, opposite }
@@ -38,7 +38,7 @@ pub fn contenders_under(
   contenders.append(follow(inquiry, leads, edit attempts))
   prove keeps_rivals(inquiry, siblings, contenders)
   if inquiry.tree.catch_all_under(parent) is some(id) {
-    is_left = is_left_to(id, contenders)
+    is_left = is_left_to(id, contenders, attempts)
     standing = both(is_left, inquiry.fits(id))
     prove if standing is :yes and inquiry.is_open(parent) { inquiry.is_open(id) }
     if standing is not :no { contenders.push(Contender { id, standing }) }
@@ -56,13 +56,18 @@ pub spec fn keeps_rivals(inquiry: Inquiry, siblings: [Id], contenders: [Contende
   }
 }
 
-fn is_left_to(catch_all: Id, contenders: [Contender]) -> Truth {
+fn is_left_to(catch_all: Id, contenders: [Contender], attempts: [Attempt]) -> Truth {
   claim (result is :yes)
     == every rival in contenders { rival.id == catch_all or rival.standing is :no }
 
   var is_left: Truth = :yes
   for rival in contenders {
     if rival.id != catch_all { is_left = both(is_left, opposite(rival.standing)) }
+  }
+
+  if edit is_left is :unknown(facts) {
+    rivals = contenders.map(rival => rival.id).filter(id => id != catch_all)
+    facts.add_all(facts_behind(attempts, rivals))
   }
 
   is_left
@@ -82,7 +87,7 @@ pub fn winner(tree: Tree, contenders: [Contender]) -> Contender? {
 }
 
 // Describes contenders that have no winner. It leaves out those that a certain one makes moot.
-pub fn contention(tree: Tree, contenders: [Contender]) -> Contention {
+pub fn contention(tree: Tree, contenders: [Contender], attempts: [Attempt]) -> Contention {
   var certain = Set<Id>(), above_certain = Set<Id>()
   for contender in contenders {
     if contender.standing is :yes {
@@ -98,5 +103,6 @@ pub fn contention(tree: Tree, contenders: [Contender]) -> Contention {
     if standing is :unknown(facts) and not certain.has(id) { missing.add_all(facts) }
   }
 
+  missing.add_all(facts_behind(attempts, ids.difference(certain).keys()))
   Contention { codes: ids.map(id => tree.entries[id].code), missing: missing.keys() }
 }

@@ -3,7 +3,7 @@
 import ./inquiry { Inquiry }
 import ./reasoning { Referral }
 import ./tree { Id, Tree }
-import ./truth { Truth, both, opposite }
+import ./truth { Fact, Truth, both, opposite }
 
 // One step of a referral, by the note at this position in `from`. If there's no note, then `from`
 // is a catch-all that's giving way to a named sibling.
@@ -25,8 +25,10 @@ pub data Lead { hop: Hop, applies: Truth }
 // is yes or unknown.
 pub data Contender { id: Id, standing: Truth, route: List<Hop> = [] }
 
-// A lead that was followed, and the heading that turned the item aside, if one did.
-pub data Attempt { lead: Lead, obstacle: Id? }
+// A lead that was followed, and the heading that turned the item aside, if one did. It came from
+// the way to the heading `after`, or else from the siblings that were being compared. A repeat
+// wasn't followed any further, since the item might already have been sent to its target.
+pub data Attempt { lead: Lead, after: Id?, obstacle: Id? = none, is_repeat: Bool = false }
 
 pub data Circle { hops: List<Hop> }
 
@@ -117,18 +119,20 @@ pub fn follow(inquiry: Inquiry, leads: [Lead], edit attempts: List<Attempt>) -> 
     proof pigeonhole_in_range(perhaps_tried.keys(), id => id, 0, heading_count)
     hop = next.lead.hop
     route.truncate(next.depth)
+    after = route.last()?.to
     if next.lead.applies is :yes {
       if not surely_tried.add(hop.to) {
         start = route.find_where(earlier => earlier.to == hop.to) else continue
         fail Circle { hops: route[start + 1..] + [hop] }
       }
     } else if not perhaps_tried.add(hop.to) {
+      attempts.push(Attempt { lead: next.lead, after, is_repeat: true })
       continue
     }
 
     route.push(hop)
     Passage { arrives, onward, obstacle } = passage(inquiry, next.lead)
-    attempts.push(Attempt { lead: next.lead, obstacle })
+    attempts.push(Attempt { lead: next.lead, after, obstacle })
     if arrives is not :no {
       ends.push(Contender { id: hop.to, standing: arrives, route })
     }
@@ -137,4 +141,29 @@ pub fn follow(inquiry: Inquiry, leads: [Lead], edit attempts: List<Attempt>) -> 
   }
 
   ends
+}
+
+// The missing facts of the leads that may bring the item to any of these headings. A contender's
+// standing has only those of the first route that was found, and this adds the other routes'.
+pub fn facts_behind(attempts: [Attempt], ids: [Id]) -> Set<Fact> {
+  var doubts_into = Map<Id, List<Size>>()
+  for position, attempt in attempts {
+    if attempt.lead.applies is :unknown(_) {
+      doubts_into.get_or_insert(attempt.lead.hop.to, []).push(position)
+    }
+  }
+
+  var missing = Set<Fact>(), pending = ids.reversed()
+  while pending.pop() is some(id) {
+    decreases (doubts_into.size, pending.size)
+
+    doubts = doubts_into.swap_remove(id) else continue
+    for position in doubts {
+      attempt = attempts[position]
+      if attempt.lead.applies is :unknown(facts) { missing.add_all(facts) }
+      if attempt.after is some(earlier) { pending.push(earlier) }
+    }
+  }
+
+  missing
 }

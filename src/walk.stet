@@ -63,7 +63,7 @@ pub fn walk(inquiry: Inquiry) -> Walk {
       outcome: Outcome = if contenders.is_empty() {
         :no_heading(tree.code(at))
       } else {
-        :in_contention(contention(tree, contenders))
+        :in_contention(contention(tree, contenders, attempts))
       }
 
       steps.push(Step { under: at, attempts, contenders })

@@ -74,6 +74,13 @@ fn chain(is_circle: Bool) -> List<Heading> {
   })
 }
 
+// Any heading may be the one that matches, so the end of the chain hangs on every flag.
+fn doubtful_chain() -> List<Heading> {
+  var headings = chain(false)
+  for n, edit heading in headings { heading.covers = :when(:flag("{n}")) }
+  headings
+}
+
 fn open_siblings() -> List<Heading> {
   named = List.filled_by(size, n => Heading { code: "{n}", covers: :when(:flag("{n}")) })
   named + [Heading { code: "other", covers: :other }]
@@ -97,6 +104,10 @@ fn main() {
   )
   check("a wide level with nothing known", () => {
     outcome(open_siblings(), Item {}) is :in_contention(open) and open.missing.size == size
+  })
+
+  check("a long chain with nothing known", () => {
+    outcome(doubtful_chain(), Item {}) is :in_contention(open) and open.missing.size == size
   })
 
   check("a deep scheme", () => outcome(nested(5_000), Item {}) == :filed("5000"))

@@ -27,7 +27,7 @@ pub fn Model.heading(self, code: Str) -> read Heading {
   @children(parent_of(code)).first_where(child => child.code == code) else panic("no such code")
 }
 
-fn Model.definitions(self, code: Str) -> List<Definition> {
+pub fn Model.definitions(self, code: Str) -> List<Definition> {
   if code.is_empty() { @outline.definitions } else { @heading(code).definitions }
 }
 

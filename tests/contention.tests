@@ -1,0 +1,76 @@
+// What a ruling says when headings are still in contention.
+
+import filing { Heading, Scheme }
+import ./doubts { open_question }
+import ./drawn { Vocabulary, variations }
+import ./helpers { between, excluding, named, other, outcome, referring }
+import ./model { Model }
+
+test "every undecided heading's facts are asked for, however many there are" {
+  wide = Heading { code: "C", covers: :when(:all_of([:flag("c"), :flag("d"), :flag("e")])) }
+  expect outcome([named("A", "a"), named("B", "b"), wide], "")
+    == between(["A", "B", "C"], ["a", "b", "c", "d", "e"])
+}
+
+test "the facts of two referrals to one heading are both asked for" {
+  headings: List<Heading> = [
+    referring(named("A", "a"), "x", "C"),
+    referring(named("B", "b"), "x", "C"),
+    referring(named("C", "c"), "y", "D"),
+    named("D", "d"),
+  ]
+
+  expect outcome(headings, "x -y -c -d") == between(["C"], ["a", "b"])
+  expect outcome(headings, "x y -c -d") == between(["D"], ["a", "b"])
+}
+
+test "the facts of referrals that lead nowhere aren't asked for" {
+  headings: List<Heading> = [
+    referring(named("A", "a"), "x", "C"),
+    referring(named("B", "b"), "x", "C"),
+    excluding(named("C", "c"), "y"),
+    named("D", "d"),
+  ]
+
+  expect outcome(headings, "x y") == between(["D"], ["d"])
+}
+
+test "the codes in contention and the missing facts are the plain account's" {
+  set_time_limit(120s)
+  vocabulary = each(Vocabulary.all)
+  for seed in 0..600 {
+    outline = vocabulary.outline(seed)
+    scheme = Scheme(outline)
+    for item in vocabulary.every_item() {
+      ruling = scheme.classify(item)
+      :in_contention(open) = ruling.outcome else continue
+      (codes, missing) =
+        open_question(Model { outline, item }, ruling.reasoning.last()?.under else "")
+      expect (seed, item, Set.of(open.codes), Set.of(open.missing)) == (seed, item, codes, missing)
+      expect open.codes.size == codes.size and open.missing.size == missing.size
+    }
+  }
+}
+
+// This asks nothing of a model. It's what a caller who supplies `missing` is counting on.
+test "the missing facts are enough to end the comparison, in favor of a listed code" {
+  set_time_limit(120s)
+  vocabulary = each(Vocabulary.all)
+  for seed in 0..300 {
+    scheme = Scheme(vocabulary.outline(seed))
+    for item in vocabulary.every_item() {
+      ruling = scheme.classify(item)
+      :in_contention(open) = ruling.outcome else continue
+      for fuller in variations(item, open.missing) {
+        next = scheme.classify(fuller)
+        if next.outcome is :circular(_) { continue }
+        if next.reasoning[ruling.reasoning.size - 1].chosen is some(code) {
+          expect open.codes.has(code)
+        } else if next.outcome is :in_contention(tie) {
+          expect (seed, fuller, tie.missing) == (seed, fuller, [])
+          expect tie.codes.size > 1 and tie.codes.all(code => open.codes.has(code))
+        }
+      }
+    }
+  }
+}

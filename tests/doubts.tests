@@ -1,0 +1,131 @@
+// A slow, plain account of one comparison, for items that may lack some facts. Like the model, it's
+// written from README.md and NOTES.md, and calls nothing of the package's.
+
+import filing { Condition, Definition, Fact, Item }
+import ./drawn { gives }
+import ./model { Model, lineage, parent_of }
+
+pub type Belief = yes | no | hangs_on(Set<Fact>)
+
+fn Belief.facts(self) -> List<Fact> {
+  if self is :hangs_on(facts) { facts.keys() } else { [] }
+}
+
+pub fn denied(belief: Belief) -> Belief {
+  if belief is :yes { :no } else if belief is :no { :yes } else { belief }
+}
+
+pub fn all_of(parts: [Belief]) -> Belief {
+  if parts.has(:no) { return :no }
+  if parts.all(part => part is :yes) { return :yes }
+  :hangs_on(Set.of(parts.flat_map(part => part.facts())))
+}
+
+pub fn any_of(parts: [Belief]) -> Belief { denied(all_of(parts.map(denied))) }
+
+// The definition that a term has at a heading, and the code of the heading that gives it.
+pub fn meaning(model: Model, term: Str, at: Str, defining: Str) -> (Definition, Text) {
+  from = if term == defining { parent_of(at) } else { at }
+  for code in reverse [Text("")] + lineage(from) {
+    if model.definitions(code).first_where(each => each.term == term) is some(definition) {
+      return (definition, code)
+    }
+  }
+
+  panic("a drawn scheme defines each term")
+}
+
+pub fn belief(model: Model, condition: Condition, at: Str, defining: Str = "") -> Belief {
+  fact: Fact = match condition {
+    :flag(name) => :flag(name)
+    :word(name, _) => :word(name)
+    :number(name, _, _) => :number(name)
+    :term(name) => {
+      (definition, code) = meaning(model, name, at, defining)
+      return belief(model, definition.means, code, defining: name)
+    }
+    :all_of(parts) => return all_of(parts.map(part => belief(model, part, at, defining)))
+    :any_of(parts) => return any_of(parts.map(part => belief(model, part, at, defining)))
+    :none_of(parts) => return denied(belief(model, :any_of(parts), at, defining))
+  }
+
+  if not gives(model.item, fact) { return :hangs_on(Set.of([fact])) }
+  if model.holds(condition, at) { :yes } else { :no }
+}
+
+pub fn matches(model: Model, code: Str) -> Belief {
+  if model.heading(code).covers is :when(condition) { belief(model, condition, code) } else { :yes }
+}
+
+pub fn is_excluded(model: Model, code: Str) -> Belief {
+  any_of(model.heading(code).notes.map(note => belief(model, note.excludes, code)))
+}
+
+pub fn fits(model: Model, code: Str) -> Belief {
+  all_of([matches(model, code), denied(is_excluded(model, code))])
+}
+
+pub fn named_under(model: Model, parent: Str) -> List<Text> {
+  model.children(parent).filter(child => child.covers is not :other).map(child => child.code)
+}
+
+// One way for the item to get to a heading, and whether it does go that way.
+pub data Way { code: Text, belief: Belief }
+
+fn cross_references(model: Model, code: Str, gets_here: Belief) -> List<Way> {
+  model.heading(code).notes.filter_map(note => Way {
+    code: try note.see,
+    belief: all_of([gets_here, belief(model, note.excludes, code)]),
+  })
+}
+
+// Where the item may come to rest, if it's offered to a heading. Every way is followed to its end.
+fn offer(model: Model, offered: Way) -> List<Way> {
+  var ends: List<Way> = [
+    Way { ..offered, belief: all_of([offered.belief, denied(is_excluded(model, offered.code))]) },
+  ]
+
+  var sent = cross_references(model, offered.code, offered.belief), done = 0
+  while sent.get(done) is some(way) {
+    var gets_here = copy way.belief, onward = List<Way>()
+    for code in lineage(way.code) {
+      if model.heading(code).covers is :other {
+        named = named_under(model, parent_of(code))
+        onward += named.map(to => Way { code: to, belief: all_of([gets_here, fits(model, to)]) })
+        gets_here = all_of([gets_here] + named.map(to => denied(fits(model, to))))
+      }
+
+      onward += cross_references(model, code, gets_here)
+      gets_here = all_of([gets_here, denied(is_excluded(model, code))])
+    }
+
+    ends.push(Way { code: way.code, belief: gets_here })
+    for next in onward {
+      if next.belief is not :no { _ = sent.push_unique(next) }
+    }
+
+    done += 1
+  }
+
+  ends.filter(end => end.belief is not :no)
+}
+
+// Each way that the item may go from the comparison under a heading.
+pub fn ways_from(model: Model, under: Str) -> List<Way> {
+  ways = named_under(model, under)
+    .flat_map(code => offer(model, Way { code, belief: matches(model, code) }))
+  other = model.children(under).first_where(child => child.covers is :other) else return ways
+  rivals = ways.filter(way => way.code != other.code).map(way => way.belief)
+  ways + offer(model, Way { code: other.code, belief: denied(any_of(rivals)) })
+}
+
+// The codes that could still take the item there, and the facts that they hang on.
+pub fn open_question(model: Model, under: Str) -> (Set<Text>, Set<Fact>) {
+  ways = ways_from(model, under)
+  certain = ways.filter(way => way.belief is :yes).map(way => way.code)
+  live =
+    ways.filter(way => not certain.any(code => code != way.code and code.starts_with(way.code)))
+
+  missing = live.filter(way => not certain.has(way.code)).flat_map(way => way.belief.facts())
+  (Set.of(live.map(way => way.code)), Set.of(missing))
+}
