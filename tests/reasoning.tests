@@ -40,6 +40,16 @@ test "a heading that fits rests on its whole condition and its notes" {
     == [:flag("a", true), :flag("b", false), :flag("x", false)]
 }
 
+test "a term that doesn't apply is said not to" {
+  scheme = Scheme(Outline {
+    headings: [Heading { code: "A", covers: :when(:term("toy")) }],
+    definitions: [Definition { term: "toy", means: :flag("doll") }],
+  })
+
+  expect "{scheme.classify(flagged("-doll")).reasoning[0].findings[0]}"
+    == `A: doesn't match ("toy" doesn't apply; doll is false)`
+}
+
 test "an open question shows what it's waiting for" {
   expect ruling([referring(named("A", "a"), "x", "B"), named("B", "b"), other("Z")], "a -b") == """
     In contention: A, B, Z (needs the flag x)

@@ -1,0 +1,180 @@
+// Checks each statement in the reasoning of a drawn scheme's rulings against the outline and item.
+
+import filing { Condition, Finding, Followed, Ground, Item, Level, Place, Ruling, Scheme, Verdict }
+import ./doubts { Belief, any_of, belief, fits, is_excluded, matches, meaning, named_under }
+import ./doubts { ways_from }
+import ./drawn { Vocabulary }
+import ./model { Model, parent_of }
+
+// What settles a condition: the parts that decide it by themselves, or else all of its parts.
+fn grounds_for(model: Model, condition: Condition, at: Str, defining: Str = "") -> List<Ground> {
+  item = model.item
+  match condition {
+    :flag(name) => [:flag(name, item.flags[name])]
+    :word(name, _) => [:word(name, item.words[name])]
+    :number(name, _, _) => [:number(name, item.numbers[name])]
+    :term(term) => {
+      (definition, code) = meaning(model, term, at, defining)
+      place = Place { term, code: if code.is_empty() { none } else { code } }
+      applies = belief(model, condition, at, defining) is :yes
+      [Ground.term(place, applies)] + grounds_for(model, definition.means, code, defining: term)
+    }
+    :all_of(parts) | :any_of(parts) | :none_of(parts) => {
+      decisive: Belief = if condition is :all_of(_) { :no } else { :yes }
+      var deciding = parts.filter(part => belief(model, part, at, defining) == decisive)
+      if deciding.is_empty() { deciding = parts }
+      deciding.flat_map(part => grounds_for(model, part, at, defining))
+    }
+  }
+}
+
+// An item that has only the facts which these grounds give.
+fn item_of(grounds: [Ground]) -> Item {
+  var item = Item {}
+  for ground in grounds {
+    match ground {
+      :flag(name, value) => item.flags[name] = value
+      :word(name, value) => item.words[name] = value
+      :number(name, value) => item.numbers[name] = value
+      :term(_, _) | :missing(_) => {}
+    }
+  }
+
+  item
+}
+
+// The verdict has to follow from its grounds alone, and they have to be just those that settle it.
+fn check_settled(model: Model, finding: Finding, conditions: [Condition], answers: [Belief]) {
+  told = Model { ..model, item: item_of(finding.grounds) }
+  expect conditions.map(condition => belief(model, condition, finding.code)) == answers
+  expect conditions.map(condition => belief(told, condition, finding.code)) == answers
+  expect Set.of(finding.grounds)
+    == Set.of(conditions.flat_map(condition => grounds_for(model, condition, finding.code)))
+}
+
+fn check_exclusion(model: Model, finding: Finding) {
+  notes = model.heading(finding.code).notes
+  quoted = notes.filter(note => finding.verdict == :excluded(note.text))
+  check_settled(model, finding, quoted.map(note => note.excludes), [:yes])
+}
+
+// A circle cuts the comparison short, so the catch-all doesn't get its turn.
+fn standing(model: Model, code: Str, is_cut_short: Bool) -> Belief {
+  if model.heading(code).covers is not :other { return fits(model, code) }
+  if is_cut_short { return :no }
+  ways = ways_from(model, parent_of(code)).filter(way => way.code == code)
+  any_of(ways.map(way => way.belief))
+}
+
+fn check_finding(model: Model, finding: Finding, is_cut_short: Bool) {
+  heading = model.heading(finding.code)
+  own: List<Condition> = if heading.covers is :when(condition) { [condition] } else { [] }
+  if matches(model, finding.code) is :no {
+    expect finding.verdict == :no_match
+    check_settled(model, finding, own, [:no])
+    return
+  }
+
+  if is_excluded(model, finding.code) is :yes { return check_exclusion(model, finding) }
+
+  match standing(model, finding.code, is_cut_short) {
+    :yes => {
+      expect finding.verdict == :fits
+      conditions = own + heading.notes.map(note => note.excludes)
+      answers = own.map(_ => Belief.yes) + heading.notes.map(_ => Belief.no)
+      check_settled(model, finding, conditions, answers)
+    }
+    :no => expect finding.verdict == :passed_over and finding.grounds.is_empty()
+    :hangs_on(facts) => {
+      expect finding.verdict == :undecided
+      expect Set.of(finding.grounds) == Set.of(facts.map(fact => Ground.missing(fact)))
+    }
+  }
+}
+
+// Whether the scheme has this referral, and it applies to the item.
+pub fn applies(model: Model, referral: filing.Referral) -> Belief {
+  from = model.heading(referral.from)
+  text = referral.note else {
+    is_sibling = named_under(model, parent_of(from.code)).has(referral.to)
+    return if from.covers is :other and is_sibling { fits(model, referral.to) } else { :no }
+  }
+
+  note =
+    from.notes.first_where(note => note.text == text and note.see == referral.to) else return :no
+  belief(model, note.excludes, from.code)
+}
+
+fn check_obstacle(model: Model, obstacle: Finding) {
+  expect obstacle.title == model.heading(obstacle.code).title
+  if is_excluded(model, obstacle.code) is :yes { return check_exclusion(model, obstacle) }
+  expect obstacle.verdict == :passed_over and model.heading(obstacle.code).covers is :other
+  expect named_under(model, parent_of(obstacle.code)).any(code => fits(model, code) is :yes)
+}
+
+fn check_referrals(model: Model, level: Level, is_cut_short: Bool) {
+  for position, Followed { referral, is_certain, obstacle } in level.referrals {
+    expect applies(model, referral) is not :no
+    if is_certain { expect applies(model, referral) is :yes }
+
+    // It starts at a sibling that the item matches, or on the way to an earlier one's target.
+    is_first = parent_of(referral.from) == (level.under else "")
+      and (matches(model, referral.from) is :yes
+        or not is_certain and matches(model, referral.from) is not :no)
+    expect is_first or level.referrals[..position].any(earlier => {
+      earlier.referral.to.starts_with(referral.from) and (earlier.is_certain or not is_certain)
+    })
+
+    if obstacle is some(finding) {
+      expect referral.to.starts_with(finding.code)
+      check_obstacle(model, finding)
+    }
+  }
+
+  // Each way that the item may go is accounted for, by a sibling or a referral that got through.
+  if is_cut_short { return }
+  ways = ways_from(model, level.under else "")
+  arrivals = level.referrals.filter(followed => followed.obstacle is none)
+  expect arrivals.all(followed => ways.any(way => way.code == followed.referral.to))
+  for way in ways {
+    expect level.findings.any(finding => {
+      finding.code == way.code and (finding.verdict is :fits or way.belief is not :yes)
+    })
+      or arrivals.any(followed => {
+        followed.referral.to == way.code and (followed.is_certain or way.belief is not :yes)
+      })
+  }
+}
+
+fn check_reasoning(model: Model, ruling: Ruling) {
+  var at: Text? = none
+  for level in ruling.reasoning {
+    is_cut_short = level.chosen is none and ruling.outcome is :circular(_)
+    expect level.under == at
+    expect level.findings.map(finding => (finding.code, finding.title))
+      == model.children(at else "").map(child => (child.code, child.title))
+    for finding in level.findings { check_finding(model, finding, is_cut_short) }
+
+    check_referrals(model, level, is_cut_short)
+    at = level.chosen
+  }
+
+  match ruling.outcome {
+    :filed(code) => expect at == code
+    :no_heading(under) => expect at is none and ruling.reasoning.last()?.under == under
+    :in_contention(_) => expect at is none
+    :circular(_) => {}
+  }
+}
+
+test "every verdict, ground and referral in the reasoning is true of the item" {
+  set_time_limit(120s)
+  vocabulary = each(Vocabulary.all)
+  for seed in 0..400 {
+    outline = vocabulary.outline(seed)
+    scheme = Scheme(outline)
+    for item in vocabulary.every_item() {
+      check_reasoning(Model { outline, item }, scheme.classify(item))
+    }
+  }
+}
