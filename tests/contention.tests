@@ -2,7 +2,7 @@
 
 import filing { Heading, Scheme }
 import ./doubts { open_question }
-import ./drawn { Vocabulary, variations }
+import ./drawn { Family, variations }
 import ./helpers { between, excluding, named, other, outcome, referring }
 import ./model { Model }
 
@@ -37,11 +37,11 @@ test "the facts of referrals that lead nowhere aren't asked for" {
 
 test "the codes in contention and the missing facts are the plain account's" {
   set_time_limit(120s)
-  vocabulary = each(Vocabulary.all)
+  family = each(Family.all)
   for seed in 0..600 {
-    outline = vocabulary.outline(seed)
+    outline = family.outline(seed)
     scheme = Scheme(outline)
-    for item in vocabulary.every_item() {
+    for item in family.every_item() {
       ruling = scheme.classify(item)
       :in_contention(open) = ruling.outcome else continue
       (codes, missing) =
@@ -55,10 +55,10 @@ test "the codes in contention and the missing facts are the plain account's" {
 // This asks nothing of a model. It's what a caller who supplies `missing` is counting on.
 test "the missing facts are enough to end the comparison, in favor of a listed code" {
   set_time_limit(120s)
-  vocabulary = each(Vocabulary.all)
+  family = each(Family.all)
   for seed in 0..300 {
-    scheme = Scheme(vocabulary.outline(seed))
-    for item in vocabulary.every_item() {
+    scheme = Scheme(family.outline(seed))
+    for item in family.every_item() {
       ruling = scheme.classify(item)
       :in_contention(open) = ruling.outcome else continue
       for fuller in variations(item, open.missing) {

@@ -1,7 +1,7 @@
 // A slow, plain account of one comparison, for items that may lack some facts. Like the model, it's
 // written from README.md and NOTES.md, and calls nothing of the package's.
 
-import filing { Condition, Definition, Fact, Item }
+import filing { Condition, Definition, Fact, Referral }
 import ./drawn { gives }
 import ./model { Model, lineage, parent_of }
 
@@ -67,6 +67,19 @@ pub fn fits(model: Model, code: Str) -> Belief {
 
 pub fn named_under(model: Model, parent: Str) -> List<Text> {
   model.children(parent).filter(child => child.covers is not :other).map(child => child.code)
+}
+
+// Whether the scheme has this referral, and it applies to the item.
+pub fn applies(model: Model, referral: Referral) -> Belief {
+  from = model.heading(referral.from)
+  text = referral.note else {
+    is_sibling = named_under(model, parent_of(from.code)).has(referral.to)
+    return if from.covers is :other and is_sibling { fits(model, referral.to) } else { :no }
+  }
+
+  note =
+    from.notes.first_where(note => note.text == text and note.see == referral.to) else return :no
+  belief(model, note.excludes, from.code)
 }
 
 // One way for the item to get to a heading, and whether it does go that way.

@@ -4,15 +4,17 @@ import filing { Comparison, Condition, Definition, Fact, Heading, Item, Note, Nu
 import random { Rng }
 
 // The facts that a drawn scheme asks about. The mixed ones share a name, which mustn't matter.
-pub table Vocabulary | facts: List<Fact> {
-  flags              | [:flag("a"), :flag("b"), :flag("c"), :flag("d")]
-  mixed              | [:flag("a"), :flag("b"), :word("a"), :number("a")]
+// Each time that a heading might get another note, it does in one case out of `note_odds`.
+pub table Family | facts: List<Fact>                                  | note_odds: Int {
+  flags          | [:flag("a"), :flag("b"), :flag("c"), :flag("d")]   | 3
+  mixed          | [:flag("a"), :flag("b"), :word("a"), :number("a")] | 3
+  tangled        | [:flag("a"), :flag("b"), :flag("c"), :flag("d")]   | 2
 }
 
 const words: List<Text> = ["tin", "Tin", ""]
 const numbers: List<Number> = [-0.000001, 0, 2.5]
 
-type Drawing { rng: Rng, facts: List<Fact>, codes: List<Text> = [] }
+type Drawing { rng: Rng, family: Family, codes: List<Text> = [] }
 
 fn pick<T: Copy + Owned>(edit rng: Rng, choices: [T]) -> T {
   rng.choice(choices) else panic("no choices")
@@ -29,7 +31,7 @@ fn Drawing.test_of(edit self, fact: Fact) -> Condition {
 fn Drawing.condition(edit self, terms: [Text], depth: Int = 2) -> Condition {
   kind = @rng.below(if depth == 0 { 4 } else { 7 })
   if kind == 0 and not terms.is_empty() { return :term(pick(edit @rng, terms)) }
-  if kind < 4 { return @test_of(pick(edit @rng, @facts)) }
+  if kind < 4 { return @test_of(pick(edit @rng, @family.facts)) }
   parts = List.filled_by(1 + @rng.below(2), _ => @condition(terms, depth - 1))
   if kind == 4 { :all_of(parts) } else if kind == 5 { :any_of(parts) } else { :none_of(parts) }
 }
@@ -68,8 +70,10 @@ fn Drawing.headings(edit self, parent: Str) -> List<Heading> {
 // No two notes have the same text, so a ruling that quotes one can be checked against it.
 fn Drawing.add_notes(edit self, edit headings: List<Heading>) {
   for edit heading in headings {
-    while @rng.below(3) == 0 {
-      see: Text? = if @rng.below(4) == 0 { none } else { pick(edit @rng, @codes) }
+    while @rng.below(@family.note_odds) == 0 {
+      // A referral within a chapter tends to close a circle at once, and so hides the longer ones.
+      targets = @codes.filter(code => @family is not :tangled or code[0] != heading.code[0])
+      see: Text? = if @rng.below(4) == 0 { none } else { @rng.choice(targets) }
       text = "Note {heading.notes.size} to {heading.code}"
       heading.notes.push(Note { excludes: @condition(["s", "t"]), see, text })
     }
@@ -78,8 +82,8 @@ fn Drawing.add_notes(edit self, edit headings: List<Heading>) {
   }
 }
 
-pub fn Vocabulary.outline(self, seed: Int) -> Outline {
-  var drawing = Drawing { rng: random.new(u64(seed)), facts: @facts }
+pub fn Family.outline(self, seed: Int) -> Outline {
+  var drawing = Drawing { rng: random.new(u64(seed)), family: self }
   var headings = drawing.headings("")
   drawing.add_notes(edit headings)
   Outline {
@@ -119,6 +123,4 @@ pub fn variations(item: Item, facts: [Fact], keeps_unknown: Bool = false) -> Lis
   items
 }
 
-pub fn Vocabulary.every_item(self) -> List<Item> {
-  variations(Item {}, @facts, keeps_unknown: true)
-}
+pub fn Family.every_item(self) -> List<Item> { variations(Item {}, @facts, keeps_unknown: true) }

@@ -2,8 +2,8 @@
 
 import filing { Condition, Finding, Followed, Ground, Item, Level, Place, Ruling, Scheme, Verdict }
 import ./doubts { Belief, any_of, belief, fits, is_excluded, matches, meaning, named_under }
-import ./doubts { ways_from }
-import ./drawn { Vocabulary }
+import ./doubts { applies, ways_from }
+import ./drawn { Family }
 import ./model { Model, parent_of }
 
 // What settles a condition: the parts that decide it by themselves, or else all of its parts.
@@ -92,19 +92,6 @@ fn check_finding(model: Model, finding: Finding, is_cut_short: Bool) {
   }
 }
 
-// Whether the scheme has this referral, and it applies to the item.
-pub fn applies(model: Model, referral: filing.Referral) -> Belief {
-  from = model.heading(referral.from)
-  text = referral.note else {
-    is_sibling = named_under(model, parent_of(from.code)).has(referral.to)
-    return if from.covers is :other and is_sibling { fits(model, referral.to) } else { :no }
-  }
-
-  note =
-    from.notes.first_where(note => note.text == text and note.see == referral.to) else return :no
-  belief(model, note.excludes, from.code)
-}
-
 fn check_obstacle(model: Model, obstacle: Finding) {
   expect obstacle.title == model.heading(obstacle.code).title
   if is_excluded(model, obstacle.code) is :yes { return check_exclusion(model, obstacle) }
@@ -169,11 +156,11 @@ fn check_reasoning(model: Model, ruling: Ruling) {
 
 test "every verdict, ground and referral in the reasoning is true of the item" {
   set_time_limit(120s)
-  vocabulary = each(Vocabulary.all)
+  family = each(Family.all)
   for seed in 0..400 {
-    outline = vocabulary.outline(seed)
+    outline = family.outline(seed)
     scheme = Scheme(outline)
-    for item in vocabulary.every_item() {
+    for item in family.every_item() {
       check_reasoning(Model { outline, item }, scheme.classify(item))
     }
   }

@@ -1,7 +1,8 @@
 // Tries small random schemes on every item that can be made from their facts.
 
-import filing { Heading, Item, Outcome, Scheme }
-import ./drawn { Vocabulary, gives, variations }
+import filing { Fact, Heading, Item, Outcome, Scheme }
+import ./doubts { applies }
+import ./drawn { Family, gives, variations }
 import ./model { Answer, Model, lineage, parent_of }
 
 fn as_answer(outcome: Outcome) -> Answer {
@@ -15,12 +16,12 @@ fn as_answer(outcome: Outcome) -> Answer {
 
 test "with every fact known, the package agrees with the model" {
   set_time_limit(120s)
-  vocabulary = each(Vocabulary.all)
+  family = each(Family.all)
   var kinds = Map<Text, Int>()
   for seed in 0..1500 {
-    outline = vocabulary.outline(seed)
+    outline = family.outline(seed)
     scheme = Scheme(outline)
-    for item in variations(Item {}, vocabulary.facts) {
+    for item in variations(Item {}, family.facts) {
       ruling = scheme.classify(item)
       expect (seed, as_answer(ruling.outcome)) == (seed, Model { outline, item }.answer())
       was_referred = ruling.reasoning.any(level => not level.referrals.is_empty())
@@ -59,13 +60,13 @@ fn check_against_truth(outcome: Outcome, item: Item, truth: Model) {
 
 test "with facts missing, no answer is a guess" {
   set_time_limit(120s)
-  vocabulary = each(Vocabulary.all)
+  family = each(Family.all)
   for seed in 0..300 {
-    outline = vocabulary.outline(seed)
+    outline = family.outline(seed)
     scheme = Scheme(outline)
-    for item in vocabulary.every_item() {
+    for item in family.every_item() {
       outcome = scheme.classify(item).outcome
-      for whole in variations(item, vocabulary.facts) {
+      for whole in variations(item, family.facts) {
         check_against_truth(outcome, item, Model { outline, item: whole })
       }
     }
@@ -73,17 +74,46 @@ test "with facts missing, no answer is a guess" {
 }
 
 test "one more fact never changes a code, except to report a circle" {
-  vocabulary = each(Vocabulary.all)
+  family = each(Family.all)
   for seed in 0..300 {
-    scheme = Scheme(vocabulary.outline(seed))
-    for item in vocabulary.every_item() {
+    scheme = Scheme(family.outline(seed))
+    for item in family.every_item() {
       :filed(code) = scheme.classify(item).outcome else continue
-      for fuller in vocabulary.facts.flat_map(fact => variations(item, [fact])) {
+      for fuller in family.facts.flat_map(fact => variations(item, [fact])) {
         outcome = scheme.classify(fuller).outcome
         expect outcome == :filed(code) or outcome is :circular(_)
       }
     }
   }
+}
+
+test "a reported circle is made of referrals that apply, and that join up and come back" {
+  set_time_limit(120s)
+  family = each(Family.all)
+  var long_circles = 0
+  for seed in 0..1500 {
+    outline = family.outline(seed)
+    scheme = Scheme(outline)
+    for item in family.every_item() {
+      :circular(referrals) = scheme.classify(item).outcome else continue
+      expect not referrals.is_empty()
+      for position, referral in referrals {
+        expect applies(Model { outline, item }, referral) == :yes
+
+        // The next one is met on the way to this one's target, or further down from there.
+        next = referrals[(position + 1) % referrals.size]
+        expect referral.to.starts_with(next.from) or next.from.starts_with(referral.to)
+      }
+
+      if referrals.size > 2 { long_circles += 1 }
+    }
+  }
+
+  expect family is not :tangled or long_circles >= 100
+}
+
+fn missing_from(outcome: Outcome) -> Set<Fact> {
+  if outcome is :in_contention(contention) { Set.of(contention.missing) } else { Set() }
 }
 
 fn reverse_everything(edit headings: List<Heading>) {
@@ -96,14 +126,16 @@ fn reverse_everything(edit headings: List<Heading>) {
 }
 
 test "the order of headings, notes and definitions decides nothing" {
-  vocabulary = each(Vocabulary.all)
+  family = each(Family.all)
   for seed in 0..300 {
-    var outline = vocabulary.outline(seed)
+    var outline = family.outline(seed)
     scheme = Scheme(outline)
     reverse_everything(edit outline.headings)
     reversed = Scheme(outline)
-    for item in vocabulary.every_item() {
-      expect as_answer(scheme.classify(item).outcome) == as_answer(reversed.classify(item).outcome)
+    for item in family.every_item() {
+      (forward, backward) = (scheme.classify(item).outcome, reversed.classify(item).outcome)
+      expect as_answer(forward) == as_answer(backward)
+      expect missing_from(forward) == missing_from(backward)
     }
   }
 }

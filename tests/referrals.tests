@@ -114,6 +114,17 @@ test "a circle through subheadings is reported" {
   expect outcome(headings, "a -b x") == circle([("A1", "B"), ("B9", "A")])
 }
 
+test "a circle through subheadings is reported without the referrals that led into it" {
+  headings: List<Heading> = [
+    referring(named("A", "a"), "x", "B"),
+    named("B", "b", [referring(other("B9"), "x", "C")]),
+    named("C", "b", [referring(other("C9"), "x", "D")]),
+    named("D", "b", [referring(other("D9"), "x", "C")]),
+  ]
+
+  expect outcome(headings, "a -b x") == circle([("C9", "D"), ("D9", "C")])
+}
+
 test "a heading that refers to itself or beneath itself is a circle" {
   see = each("A", "A1")
   expect outcome([referring(named("A", "a", [other("A1")]), "x", see)], "a x")
