@@ -1,7 +1,7 @@
 // Items, and the conditions that a scheme tests them against.
 
 import json { Json }
-import ./truth { Truth, both, either, known, lacking, opposite }
+import ./truth { Fact, Truth, both, either, known, lacking, opposite }
 
 // Numbers are exact, so that an item at a threshold is always on the same side of it.
 pub type Number = Decimal(6)
@@ -73,6 +73,7 @@ pub fn Subject.meets(self, clause: Clause) -> Truth { @evaluate(clause.condition
 pub fn Subject.evaluate(self, condition: Condition, terms: Map<Text, TermId>) -> Truth {
   claim (result is :yes) == @settles(condition, terms, true)
   claim (result is :no) == @settles(condition, terms, false)
+  claim every fact: Fact { result.awaits(fact) == @hangs_on(condition, terms, fact) }
 
   match condition {
     :flag(name) => known(@item.flags.get(name) else return lacking(:flag(name)))
@@ -89,6 +90,11 @@ pub fn Subject.evaluate(self, condition: Condition, terms: Map<Text, TermId>) ->
       var all: Truth = :yes
       for done, part in parts {
         invariant (all is :yes) == every each in parts[..done] { @settles(each, terms, true) }
+        invariant (all is :no) == any each in parts[..done] { @settles(each, terms, false) }
+        invariant every fact: Fact {
+          all.awaits(fact)
+            == (all is not :no and any each in parts[..done] { @hangs_on(each, terms, fact) })
+        }
 
         all = both(all, @evaluate(part, terms))
       }
@@ -100,6 +106,11 @@ pub fn Subject.evaluate(self, condition: Condition, terms: Map<Text, TermId>) ->
       for done, part in parts {
         invariant (some_part is :yes) == any each in parts[..done] { @settles(each, terms, true) }
         invariant (some_part is :no) == every each in parts[..done] { @settles(each, terms, false) }
+        invariant every fact: Fact {
+          some_part.awaits(fact)
+            == (some_part is not :yes
+              and any each in parts[..done] { @hangs_on(each, terms, fact) })
+        }
 
         some_part = either(some_part, @evaluate(part, terms))
       }
@@ -142,4 +153,26 @@ pub spec fn Subject.settles(
     :none_of(parts) if answer => every part in parts { @settles(part, terms, false) }
     :none_of(parts) => any part in parts { @settles(part, terms, true) }
   }
+}
+
+// Whether a condition is open, and this fact is missing from a part of it that's still open.
+pub spec fn Subject.hangs_on(
+  self,
+  condition: Condition,
+  terms: Map<Text, TermId>,
+  fact: Fact,
+) -> Bool {
+  match condition {
+    :flag(name) => fact == :flag(name) and not @item.flags.has(name)
+    :word(name, _) => fact == :word(name) and not @item.words.has(name)
+    :number(name, _, _) => fact == :number(name) and not @item.numbers.has(name)
+    :term(name) => terms.get(name) is some(id) and id < @terms.size and @terms[id].awaits(fact)
+    :all_of(parts) | :any_of(parts) | :none_of(parts) => not @settles(condition, terms, true)
+      and not @settles(condition, terms, false)
+      and any part in parts { @hangs_on(part, terms, fact) }
+  }
+}
+
+pub spec fn Subject.needs(self, clause: Clause, fact: Fact) -> Bool {
+  @hangs_on(clause.condition, clause.terms, fact)
 }

@@ -2,7 +2,7 @@
 
 import ./conditions { Subject }
 import ./tree { Id, Tree }
-import ./truth { Truth, both, either, opposite }
+import ./truth { Fact, Truth, both, either, opposite }
 
 pub data Inquiry { tree: read Tree, subject: Subject }
 
@@ -14,6 +14,11 @@ pub fn Inquiry.matches(self, id: Id) -> Truth {
 pub fn Inquiry.is_excluded(self, id: Id) -> Truth {
   claim (result is :no) == @is_clear_of_notes(id)
   claim (result is :yes) == @is_barred(id)
+  claim every fact: Fact {
+    result.awaits(fact)
+      == (not @is_barred(id)
+        and any note in @tree.entries[id].notes { @subject.needs(note.condition, fact) })
+  }
 
   var is_excluded: Truth = :no
   for note in @tree.entries[id].notes {
@@ -27,6 +32,9 @@ pub fn Inquiry.is_excluded(self, id: Id) -> Truth {
 pub fn Inquiry.fits(self, id: Id) -> Truth {
   claim (result is :no) == @is_ruled_out(id)
   claim if result is :yes { @is_clear_of_notes(id) }
+  claim every fact: Fact {
+    result.awaits(fact) == (not @is_ruled_out(id) and @needs(id, fact))
+  }
 
   both(@matches(id), opposite(@is_excluded(id)))
 }
@@ -63,6 +71,15 @@ pub spec fn Inquiry.is_ruled_out(self, id: Id) -> Bool {
   id < @tree.entries.size
     and (@is_barred(id)
       or @tree.entries[id].condition is some(condition) and @subject.shows(condition, false))
+}
+
+// The heading's condition or one of its notes is open for want of this fact.
+pub spec fn Inquiry.needs(self, id: Id, fact: Fact) -> Bool {
+  opaque
+
+  id < @tree.entries.size
+    and ((any note in @tree.entries[id].notes { @subject.needs(note.condition, fact) })
+      or @tree.entries[id].condition is some(condition) and @subject.needs(condition, fact))
 }
 
 // A named heading that's still in the running.

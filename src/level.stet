@@ -3,7 +3,7 @@
 import ./inquiry { Inquiry }
 import ./referrals { Attempt, Circle, Contender, Lead, facts_behind, follow, leads_from }
 import ./ruling { Contention }
-import ./tree { Id, Tree }
+import ./tree { Id, Tree, root }
 import ./truth { Fact, Truth, both, opposite }
 
 // Returns the named siblings that aren't ruled out, the headings that their notes send the item
@@ -48,11 +48,15 @@ pub fn contenders_under(
   contenders
 }
 
-// Each of these siblings that's named, and hasn't been ruled out, is among the contenders.
+// Each of these siblings that's named, and hasn't been ruled out, is among the contenders, and
+// waits for just the facts that it needs.
 pub spec fn keeps_rivals(inquiry: Inquiry, siblings: [Id], contenders: [Contender]) -> Bool {
   every id in siblings {
-    not inquiry.is_rival(id)
-      or any contender in contenders { contender.id == id and contender.standing is not :no }
+    not inquiry.is_rival(id) or any contender in contenders {
+      contender.id == id
+        and contender.standing is not :no
+        and every fact: Fact { contender.standing.awaits(fact) == inquiry.needs(id, fact) }
+    }
   }
 }
 
@@ -86,10 +90,45 @@ pub fn winner(tree: Tree, contenders: [Contender]) -> Contender? {
   if contenders.all(rival => tree.is_within(deepest.id, rival.id)) { deepest } else { none }
 }
 
+pub spec fn is_certain(contenders: [Contender], id: Id) -> Bool {
+  any sure in contenders { sure.id == id and sure.standing is :yes }
+}
+
+// A certain contender lies beneath this heading.
+pub spec fn is_outdone(tree: Tree, contenders: [Contender], id: Id) -> Bool {
+  id != root and any sure in contenders {
+    sure.standing is :yes and sure.id != id and tree.descends(sure.id, id)
+  }
+}
+
 // Describes contenders that have no winner. It leaves out those that a certain one makes moot.
 pub fn contention(tree: Tree, contenders: [Contender], attempts: [Attempt]) -> Contention {
+  claim every contender in contenders {
+    is_outdone(tree, contenders, contender.id)
+      or any code in result.codes { tree.has_code(contender.id, code) }
+  }
+
+  claim every code in result.codes {
+    any contender in contenders {
+      tree.has_code(contender.id, code) and not is_outdone(tree, contenders, contender.id)
+    }
+  }
+
+  claim every contender in contenders {
+    is_outdone(tree, contenders, contender.id)
+      or is_certain(contenders, contender.id)
+      or every fact: Fact {
+        if contender.standing.awaits(fact) { result.missing.has(fact) }
+      }
+  }
+
   var certain = Set<Id>(), above_certain = Set<Id>()
-  for contender in contenders {
+  for done, contender in contenders {
+    invariant every id: Id { certain.has(id) == is_certain(contenders[..done], id) }
+    invariant every id: Id {
+      above_certain.has(id) == is_outdone(tree, contenders[..done], id)
+    }
+
     if contender.standing is :yes {
       certain.add(contender.id)
       above_certain.extend(tree.path_to(tree.parents[contender.id]))
@@ -97,7 +136,18 @@ pub fn contention(tree: Tree, contenders: [Contender], attempts: [Attempt]) -> C
   }
 
   var ids = Set<Id>(), missing = Set<Fact>()
-  for Contender { id, standing, .. } in contenders {
+  for done, Contender { id, standing, .. } in contenders {
+    invariant every each: Id {
+      ids.has(each)
+        == (not above_certain.has(each) and any c in contenders[..done] { c.id == each })
+    }
+
+    invariant every c in contenders[..done] {
+      above_certain.has(c.id) or certain.has(c.id) or every fact: Fact {
+        if c.standing.awaits(fact) { missing.has(fact) }
+      }
+    }
+
     if above_certain.has(id) { continue }
     ids.add(id)
     if standing is :unknown(facts) and not certain.has(id) { missing.add_all(facts) }

@@ -55,6 +55,10 @@ pub fn Tree.code(self, id: Id) -> Text? {
   if id == root { none } else { @entries[id].code }
 }
 
+pub spec fn Tree.has_code(self, id: Id, code: Text) -> Bool {
+  id < @entries.size and @entries[id].code == code
+}
+
 // The headings from the top of the scheme down to this one. The root isn't among them.
 pub fn Tree.path_to(self, id: Id) -> List<Id> {
   claim every above: Id {

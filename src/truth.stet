@@ -21,6 +21,8 @@ Fact is Shown {
 // An unknown answer holds the facts that it's waiting for.
 pub type Truth = yes | no | unknown(Set<Fact>)
 
+pub spec fn Truth.awaits(self, fact: Fact) -> Bool { self is :unknown(facts) and facts.has(fact) }
+
 pub fn known(is_true: Bool) -> Truth {
   if is_true { :yes } else { :no }
 }
@@ -36,6 +38,13 @@ pub fn opposite(take truth: Truth) -> Truth {
 }
 
 pub fn both(take first: Truth, take second: Truth) -> Truth {
+  claim (result is :yes) == (old first is :yes and old second is :yes)
+  claim (result is :no) == (old first is :no or old second is :no)
+  claim every fact: Fact {
+    result.awaits(fact)
+      == (result is not :no and ((old first).awaits(fact) or (old second).awaits(fact)))
+  }
+
   if second is :no { return :no }
   match take first {
     :yes => second
