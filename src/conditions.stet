@@ -1,7 +1,7 @@
 // Items, and the conditions that a scheme tests them against.
 
 import json { Json }
-import ./truth { Fact, Truth, both, either, known, lacking, opposite }
+import ./truth { Degree, Fact, Truth, both, either, known, lacking, opposite }
 
 // Numbers are exact, so that an item at a threshold is always on the same side of it.
 pub type Number = Decimal(6)
@@ -123,6 +123,10 @@ pub fn Subject.evaluate(self, condition: Condition, terms: Map<Text, TermId>) ->
 // Whether what's known of the item shows that a clause is true, or that it's false.
 pub spec fn Subject.shows(self, clause: Clause, answer: Bool) -> Bool {
   @settles(clause.condition, clause.terms, answer)
+}
+
+pub spec fn Subject.allows(self, clause: Clause, answer: Bool, degree: Degree) -> Bool {
+  if degree is :surely { @shows(clause, answer) } else { not @shows(clause, not answer) }
 }
 
 pub spec fn Subject.settles(

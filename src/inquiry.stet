@@ -2,12 +2,14 @@
 
 import ./conditions { Subject }
 import ./tree { Id, Tree }
-import ./truth { Fact, Truth, both, either, opposite }
+import ./truth { Degree, Fact, Truth, both, either, opposite }
 
 pub data Inquiry { tree: read Tree, subject: Subject }
 
 // Whether the item meets the heading's condition. A catch-all has none to meet.
 pub fn Inquiry.matches(self, id: Id) -> Truth {
+  claim every degree: Degree { result.holds(degree) == @does_match(id, degree) }
+
   if @tree.entries[id].condition is some(condition) { @subject.meets(condition) } else { :yes }
 }
 
@@ -32,6 +34,7 @@ pub fn Inquiry.is_excluded(self, id: Id) -> Truth {
 pub fn Inquiry.fits(self, id: Id) -> Truth {
   claim (result is :no) == @is_ruled_out(id)
   claim if result is :yes { @is_clear_of_notes(id) }
+  claim every degree: Degree { result.holds(degree) == @does_fit(id, degree) }
   claim every fact: Fact {
     result.awaits(fact) == (not @is_ruled_out(id) and @needs(id, fact))
   }
@@ -42,6 +45,7 @@ pub fn Inquiry.fits(self, id: Id) -> Truth {
 // Whether any named child of this heading fits. A catch-all there has to wait for a no.
 pub fn Inquiry.has_named_fit(self, parent: Id) -> Truth {
   claim (result is :no) == @rules_out_named(parent)
+  claim every degree: Degree { result.holds(degree) == @has_named(parent, degree) }
 
   var has_fit: Truth = :no
   for id in @tree.children[parent] {
@@ -111,4 +115,42 @@ pub spec fn Inquiry.is_open(self, id: Id) -> Bool {
 pub spec fn Inquiry.is_fair(self, parent: Id, chosen: Id) -> Bool {
   parent < @tree.children.size
     and every id in @tree.children[parent] { not @is_rival(id) or @tree.descends(chosen, id) }
+}
+
+// These say the same of what's certain and of what's possible.
+
+pub spec fn Inquiry.does_match(self, id: Id, degree: Degree) -> Bool {
+  id < @tree.entries.size
+    and if @tree.entries[id].condition is some(condition) {
+      @subject.allows(condition, true, degree)
+    }
+}
+
+pub spec fn Inquiry.escapes_notes(self, id: Id, degree: Degree) -> Bool {
+  if degree is :surely { @is_clear_of_notes(id) } else { not @is_barred(id) }
+}
+
+pub spec fn Inquiry.does_fit(self, id: Id, degree: Degree) -> Bool {
+  opaque
+
+  @does_match(id, degree) and @escapes_notes(id, degree)
+}
+
+pub spec fn Inquiry.has_named(self, parent: Id, degree: Degree) -> Bool {
+  parent < @tree.children.size and any id in @tree.children[parent] {
+    @tree.entries[id].condition is not none and @does_fit(id, degree)
+  }
+}
+
+// The heading is named, or else none of its named siblings fits.
+pub spec fn Inquiry.is_uncontested(self, id: Id, degree: Degree) -> Bool {
+  id < @tree.entries.size
+    and (@tree.entries[id].condition is not none
+      or not @has_named(@tree.parents[id], degree.flipped()))
+}
+
+pub spec fn Inquiry.lets_by(self, id: Id, degree: Degree) -> Bool {
+  opaque
+
+  @is_uncontested(id, degree) and @escapes_notes(id, degree)
 }

@@ -2,12 +2,9 @@
 
 import ./inquiry { Inquiry }
 import ./reasoning { Referral }
+import ./routes { Hop, cites, diverts, gets_into, gives_way, sends_on }
 import ./tree { Id, Tree }
-import ./truth { Fact, Truth, both, opposite }
-
-// One step of a referral, by the note at this position in `from`. If there's no note, then `from`
-// is a catch-all that's giving way to a named sibling.
-pub data Hop { from: Id, to: Id, note: Size? }
+import ./truth { Degree, Fact, Truth, both, opposite }
 
 pub fn referral(tree: Tree, hop: Hop) -> Referral {
   from = tree.entries[hop.from]
@@ -19,7 +16,11 @@ pub fn referral(tree: Tree, hop: Hop) -> Referral {
 }
 
 // A hop that the item does make, or might.
-pub data Lead { hop: Hop, applies: Truth }
+pub data Lead { hop: Hop, applies: Truth } where applies is not :no
+
+pub spec fn offers(leads: [Lead], hop: Hop, degree: Degree) -> Bool {
+  any lead in leads { lead.hop == hop and lead.applies.holds(degree) }
+}
 
 // A heading that could take the item, and the referrals that led there, if any did. Its standing
 // is yes or unknown.
@@ -34,8 +35,26 @@ pub data Circle { hops: List<Hop> }
 
 // Where a heading's notes send an item that gets as far as that heading.
 pub fn leads_from(inquiry: Inquiry, id: Id, gets_here: Truth) -> List<Lead> {
+  claim every hop: Hop {
+    every degree: Degree {
+      offers(result, hop, degree)
+        == (gets_here.holds(degree) and hop.from == id and cites(inquiry, hop, degree))
+    }
+  }
+
   var leads = List<Lead>()
   for position, note in inquiry.tree.entries[id].notes {
+    invariant every hop: Hop {
+      every degree: Degree {
+        offers(leads, hop, degree)
+          == (gets_here.holds(degree)
+            and hop.from == id
+            and cites(inquiry, hop, degree)
+            and hop.note is some(done)
+            and done < position)
+      }
+    }
+
     to = note.see else continue
     applies = both(gets_here, inquiry.subject.meets(note.condition))
     if applies is not :no {
@@ -47,8 +66,28 @@ pub fn leads_from(inquiry: Inquiry, id: Id, gets_here: Truth) -> List<Lead> {
 }
 
 fn leads_to_named_siblings(inquiry: Inquiry, catch_all: Id, gets_here: Truth) -> List<Lead> {
+  proved require catch_all < inquiry.tree.entries.size
+    and inquiry.tree.entries[catch_all].condition is none
+  claim every hop: Hop {
+    every degree: Degree {
+      offers(result, hop, degree)
+        == (gets_here.holds(degree) and hop.from == catch_all and gives_way(inquiry, hop, degree))
+    }
+  }
+
   var leads = List<Lead>()
-  for to in inquiry.tree.children[inquiry.tree.parents[catch_all]] {
+  siblings = inquiry.tree.children[inquiry.tree.parents[catch_all]]
+  for done, to in siblings {
+    invariant every hop: Hop {
+      every degree: Degree {
+        offers(leads, hop, degree)
+          == (gets_here.holds(degree)
+            and hop.from == catch_all
+            and gives_way(inquiry, hop, degree)
+            and siblings[..done].has(hop.to))
+      }
+    }
+
     if inquiry.tree.is_catch_all(to) { continue }
     applies = both(gets_here, inquiry.fits(to))
     if applies is not :no {
@@ -67,12 +106,52 @@ fn passage(inquiry: Inquiry, lead: Lead) -> Passage {
   require lead.hop.to < inquiry.tree.entries.size
 
   claim if result.arrives is :yes { inquiry.is_open(lead.hop.to) }
+  claim every degree: Degree {
+    result.arrives.holds(degree)
+      == (lead.applies.holds(degree) and gets_into(inquiry, lead.hop.to, degree))
+  }
+
+  claim every hop: Hop {
+    every degree: Degree {
+      offers(result.onward, hop, degree)
+        == (lead.applies.holds(degree) and diverts(inquiry, lead.hop.to, hop, degree))
+    }
+  }
 
   var arrives = lead.applies, onward = List<Lead>()
   path = inquiry.tree.path_to(lead.hop.to)
   for done, id in path {
     invariant if arrives is :yes {
       every passed in path[..done] { inquiry.admits(passed) }
+    }
+
+    invariant every degree: Degree {
+      arrives.holds(degree)
+        == (lead.applies.holds(degree)
+          and every passed in path[..done] { inquiry.lets_by(passed, degree) })
+    }
+
+    invariant every hop: Hop {
+      every degree: Degree {
+        offers(onward, hop, degree)
+          == (lead.applies.holds(degree)
+            and diverts(inquiry, lead.hop.to, hop, degree)
+            and path[..done].has(hop.from))
+      }
+    }
+
+    prove every above in 1..id {
+      inquiry.tree.descends(lead.hop.to, above) == path[..done].has(above)
+    }
+
+    prove every passed in path[..done] { 0 < passed < id }
+    prove every hop: Hop {
+      every degree: Degree {
+        if hop.from == id {
+          (lead.applies.holds(degree) and diverts(inquiry, lead.hop.to, hop, degree))
+            == (arrives.holds(degree) and sends_on(inquiry, hop, degree))
+        }
+      }
     }
 
     if inquiry.tree.is_catch_all(id) {

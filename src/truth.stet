@@ -21,6 +21,18 @@ Fact is Shown {
 // An unknown answer holds the facts that it's waiting for.
 pub type Truth = yes | no | unknown(Set<Fact>)
 
+// Claims speak of what the facts show, and of what they leave possible.
+pub type Degree = surely | perhaps
+
+// Something is surely false if it isn't even perhaps true, and the other way round.
+pub spec fn Degree.flipped(self) -> Degree {
+  if self is :surely { :perhaps } else { :surely }
+}
+
+pub spec fn Truth.holds(self, degree: Degree) -> Bool {
+  if degree is :surely { self is :yes } else { self is not :no }
+}
+
 pub spec fn Truth.awaits(self, fact: Fact) -> Bool { self is :unknown(facts) and facts.has(fact) }
 
 pub fn known(is_true: Bool) -> Truth {

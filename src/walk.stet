@@ -2,7 +2,8 @@
 
 import ./inquiry { Inquiry }
 import ./level { contenders_under, contention, winner }
-import ./referrals { Attempt, Contender, Hop, referral }
+import ./referrals { Attempt, Contender, referral }
+import ./routes { Hop }
 import ./ruling { Outcome }
 import ./tree { Id, Tree, root }
 
