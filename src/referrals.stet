@@ -2,7 +2,7 @@
 
 import ./inquiry { Inquiry }
 import ./reasoning { Referral }
-import ./routes { Hop, cites, diverts, gets_into, gives_way, sends_on }
+import ./routes { Hop, cites, diverts, ends_at, gets_into, gives_way, is_route, sends_on }
 import ./tree { Id, Tree }
 import ./truth { Degree, Fact, Truth, both, opposite }
 
@@ -24,7 +24,11 @@ pub spec fn offers(leads: [Lead], hop: Hop, degree: Degree) -> Bool {
 
 // A heading that could take the item, and the referrals that led there, if any did. Its standing
 // is yes or unknown.
-pub data Contender { id: Id, standing: Truth, route: List<Hop> = [] }
+pub data Contender { id: Id, standing: Truth, route: List<Hop> = [] } where standing is not :no
+
+pub spec fn includes(contenders: [Contender], id: Id, degree: Degree) -> Bool {
+  any contender in contenders { contender.id == id and contender.standing.holds(degree) }
+}
 
 // A lead that was followed, and the heading that turned the item aside, if one did. It came from
 // the way to the heading `after`, or else from the siblings that were being compared. A repeat
@@ -170,6 +174,20 @@ fn passage(inquiry: Inquiry, lead: Lead) -> Passage {
 // A lead that's still to be followed, and the number of hops that came before it.
 data Pending { lead: Lead, depth: Size }
 
+spec fn is_trail(inquiry: Inquiry, leads: [Lead], route: [Hop], degree: Degree) -> Bool {
+  opaque
+
+  is_route(inquiry, route, degree) and offers(leads, route[0], degree)
+}
+
+spec fn is_tried(surely_tried: Set<Id>, perhaps_tried: Set<Id>, id: Id, degree: Degree) -> Bool {
+  surely_tried.has(id) or degree is :perhaps and perhaps_tried.has(id)
+}
+
+spec fn is_pending(pending: [Pending], id: Id, degree: Degree) -> Bool {
+  any next in pending { next.lead.hop.to == id and next.lead.applies.holds(degree) }
+}
+
 // Returns the headings where these leads end. The search is depth first, with a stack of its own,
 // since a chain of referrals can be as long as the scheme.
 pub fn follow(inquiry: Inquiry, leads: [Lead], edit attempts: List<Attempt>) -> List<Contender>
@@ -177,6 +195,29 @@ pub fn follow(inquiry: Inquiry, leads: [Lead], edit attempts: List<Attempt>) -> 
   claim if succeeds {
     every end in result {
       if end.standing is :yes { inquiry.is_open(end.id) }
+    }
+  }
+
+  // The ends are those of the routes that start with these leads, no more and no fewer.
+  claim if succeeds {
+    every end in result {
+      every degree: Degree {
+        if end.standing.holds(degree) {
+          ends_at(inquiry, end.route, end.id, degree) and offers(leads, end.route[0], degree)
+        }
+      }
+    }
+  }
+
+  claim if succeeds {
+    every hops: List<Hop> {
+      every degree: Degree {
+        if is_route(inquiry, hops, degree)
+            and offers(leads, hops[0], degree)
+            and gets_into(inquiry, hops[hops.size - 1].to, degree) {
+          includes(result, hops[hops.size - 1].to, degree)
+        }
+      }
     }
   }
 
@@ -192,6 +233,51 @@ pub fn follow(inquiry: Inquiry, leads: [Lead], edit attempts: List<Attempt>) -> 
     invariant every id in perhaps_tried { id < heading_count }
     invariant every end in ends {
       if end.standing is :yes { inquiry.is_open(end.id) }
+    }
+
+    invariant every each in pending { each.depth <= route.size }
+    invariant every later in 0..pending.size {
+      every earlier in 0..later { pending[earlier].depth <= pending[later].depth }
+    }
+
+    invariant every each in pending {
+      every degree: Degree {
+        if each.lead.applies.holds(degree) {
+          is_trail(inquiry, leads, route[..each.depth] + [each.lead.hop], degree)
+        }
+      }
+    }
+
+    invariant every end in ends {
+      every degree: Degree {
+        if end.standing.holds(degree) {
+          is_trail(inquiry, leads, end.route, degree)
+            and end.route.last()?.to == end.id
+            and gets_into(inquiry, end.id, degree)
+        }
+      }
+    }
+
+    invariant every hop: Hop {
+      every degree: Degree {
+        if offers(leads, hop, degree) {
+          is_tried(surely_tried, perhaps_tried, hop.to, degree)
+            or is_pending(pending, hop.to, degree)
+        }
+      }
+    }
+
+    invariant every id: Id {
+      every degree: Degree {
+        if is_tried(surely_tried, perhaps_tried, id, degree) {
+          (if gets_into(inquiry, id, degree) { includes(ends, id, degree) }) and every hop: Hop {
+            if diverts(inquiry, id, hop, degree) {
+              is_tried(surely_tried, perhaps_tried, hop.to, degree)
+                or is_pending(pending, hop.to, degree)
+            }
+          }
+        }
+      }
     }
 
     proof pigeonhole_in_range(surely_tried.keys(), id => id, 0, heading_count)
@@ -210,6 +296,8 @@ pub fn follow(inquiry: Inquiry, leads: [Lead], edit attempts: List<Attempt>) -> 
     }
 
     route.push(hop)
+    spec waiting = pending
+    spec applies = next.lead.applies
     Passage { arrives, onward, obstacle } = passage(inquiry, next.lead)
     attempts.push(Attempt { lead: next.lead, after, obstacle })
     if arrives is not :no {
@@ -217,6 +305,33 @@ pub fn follow(inquiry: Inquiry, leads: [Lead], edit attempts: List<Attempt>) -> 
     }
 
     for lead in reverse onward { pending.push(Pending { lead, depth: route.size }) }
+    prove every id: Id {
+      every degree: Degree {
+        if is_pending(waiting, id, degree) { is_pending(pending, id, degree) }
+      }
+    }
+
+    prove every later: Hop {
+      every degree: Degree {
+        if offers(onward, later, degree) { is_pending(pending, later.to, degree) }
+      }
+    }
+
+    prove every later: Hop {
+      every degree: Degree {
+        if applies.holds(degree) and diverts(inquiry, hop.to, later, degree) {
+          is_pending(pending, later.to, degree)
+        }
+      }
+    }
+  }
+
+  prove every hops: List<Hop> {
+    every degree: Degree {
+      if is_route(inquiry, hops, degree) and offers(leads, hops[0], degree) {
+        every i in 0..hops.size { is_tried(surely_tried, perhaps_tried, hops[i].to, degree) }
+      }
+    }
   }
 
   ends

@@ -54,3 +54,16 @@ pub spec fn diverts(inquiry: Inquiry, target: Id, hop: Hop, degree: Degree) -> B
       if inquiry.tree.descends(target, above) { inquiry.lets_by(above, degree) }
     }
 }
+
+// Each hop turns the item aside on its way to the target of the one before.
+pub spec fn is_route(inquiry: Inquiry, route: [Hop], degree: Degree) -> Bool {
+  route.size > 0
+    and every i in 1..route.size { diverts(inquiry, route[i - 1].to, route[i], degree) }
+}
+
+// The route takes the item to this heading, and nothing keeps it out.
+pub spec fn ends_at(inquiry: Inquiry, route: [Hop], id: Id, degree: Degree) -> Bool {
+  is_route(inquiry, route, degree)
+    and route[route.size - 1].to == id
+    and gets_into(inquiry, id, degree)
+}
