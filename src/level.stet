@@ -1,10 +1,13 @@
 // Compares the siblings of one level, and decides where the item goes next.
 
 import ./inquiry { Inquiry }
-import ./referrals { Attempt, Circle, Contender, Lead, facts_behind, follow, leads_from }
+import ./referrals {
+  Attempt, Circle, Contender, Lead, facts_behind, follow, includes, leads_from, offers,
+}
+import ./routes { Hop, cites, contends, contends_by_name, is_left, refers }
 import ./ruling { Contention }
 import ./tree { Id, Tree, root }
-import ./truth { Fact, Truth, both, opposite }
+import ./truth { Degree, Fact, Truth, both, opposite }
 
 // Returns the named siblings that aren't ruled out, the headings that their notes send the item
 // to, and the catch-all if it's possible that none of those takes the item.
@@ -20,6 +23,13 @@ pub fn contenders_under(
   }
 
   claim if succeeds { keeps_rivals(inquiry, inquiry.tree.children[parent], result) }
+  claim if succeeds {
+    every id: Id {
+      every degree: Degree {
+        includes(result, id, degree) == contends(inquiry, parent, id, degree)
+      }
+    }
+  }
 
   var contenders = List<Contender>(), leads = List<Lead>()
   siblings = inquiry.tree.children[parent]
@@ -29,20 +39,68 @@ pub fn contenders_under(
       if contender.standing is :yes and inquiry.is_open(parent) { inquiry.is_open(contender.id) }
     }
 
+    invariant every each: Id {
+      every degree: Degree {
+        includes(contenders, each, degree)
+          == (siblings[..done].has(each)
+            and inquiry.tree.entries[each].condition is not none
+            and inquiry.does_fit(each, degree))
+      }
+    }
+
+    invariant every hop: Hop {
+      every degree: Degree {
+        offers(leads, hop, degree)
+          == (siblings[..done].has(hop.from)
+            and inquiry.tree.entries[hop.from].condition is not none
+            and inquiry.does_match(hop.from, degree)
+            and cites(inquiry, hop, degree))
+      }
+    }
+
     if inquiry.tree.is_catch_all(id) { continue }
     standing = inquiry.fits(id)
     if standing is not :no { contenders.push(Contender { id, standing }) }
     leads.append(leads_from(inquiry, id, inquiry.matches(id)))
   }
 
-  contenders.append(follow(inquiry, leads, edit attempts))
+  referred = follow(inquiry, leads, edit attempts)
+  prove every id: Id {
+    every degree: Degree {
+      includes(referred, id, degree) == any named in siblings {
+        inquiry.tree.entries[named].condition is not none
+          and inquiry.does_match(named, degree)
+          and refers(inquiry, named, id, degree)
+      }
+    }
+  }
+
+  contenders.append(referred)
+  prove every id: Id {
+    every degree: Degree {
+      includes(contenders, id, degree) == contends_by_name(inquiry, parent, id, degree)
+    }
+  }
+
   prove keeps_rivals(inquiry, siblings, contenders)
   if inquiry.tree.catch_all_under(parent) is some(id) {
-    is_left = is_left_to(id, contenders, attempts)
-    standing = both(is_left, inquiry.fits(id))
+    gets_turn = is_left_to(id, contenders, attempts)
+    prove every degree: Degree {
+      gets_turn.holds(degree) == is_left(inquiry, parent, id, degree)
+    }
+
+    standing = both(gets_turn, inquiry.fits(id))
     prove if standing is :yes and inquiry.is_open(parent) { inquiry.is_open(id) }
     if standing is not :no { contenders.push(Contender { id, standing }) }
-    contenders.append(follow(inquiry, leads_from(inquiry, id, is_left), edit attempts))
+    passed_on = follow(inquiry, leads_from(inquiry, id, gets_turn), edit attempts)
+    prove every end: Id {
+      every degree: Degree {
+        includes(passed_on, end, degree)
+          == (is_left(inquiry, parent, id, degree) and refers(inquiry, id, end, degree))
+      }
+    }
+
+    contenders.append(passed_on)
   }
 
   contenders
@@ -63,18 +121,23 @@ pub spec fn keeps_rivals(inquiry: Inquiry, siblings: [Id], contenders: [Contende
 fn is_left_to(catch_all: Id, contenders: [Contender], attempts: [Attempt]) -> Truth {
   claim (result is :yes)
     == every rival in contenders { rival.id == catch_all or rival.standing is :no }
-
-  var is_left: Truth = :yes
-  for rival in contenders {
-    if rival.id != catch_all { is_left = both(is_left, opposite(rival.standing)) }
+  claim every degree: Degree {
+    result.holds(degree) == every rival: Id {
+      rival == catch_all or not includes(contenders, rival, degree.flipped())
+    }
   }
 
-  if edit is_left is :unknown(facts) {
+  var gets_turn: Truth = :yes
+  for rival in contenders {
+    if rival.id != catch_all { gets_turn = both(gets_turn, opposite(rival.standing)) }
+  }
+
+  if edit gets_turn is :unknown(facts) {
     rivals = contenders.map(rival => rival.id).filter(id => id != catch_all)
     facts.add_all(facts_behind(attempts, rivals))
   }
 
-  is_left
+  gets_turn
 }
 
 // A contender wins if it's certain, and every other one is the same heading or lies above it. So
@@ -83,6 +146,13 @@ pub fn winner(tree: Tree, contenders: [Contender]) -> Contender? {
   claim if result is some(won) {
     (any sure in contenders { sure.id == won.id and sure.standing is :yes })
       and every rival in contenders { tree.descends(won.id, rival.id) }
+  }
+
+  claim if result is some(won) { contenders.has(won) and won.standing is :yes }
+  claim if result is none {
+    every sure in contenders {
+      sure.standing is not :yes or any rival in contenders { not tree.descends(sure.id, rival.id) }
+    }
   }
 
   // A heading's id is greater than those of the headings above it.

@@ -2,8 +2,9 @@
 // README.md, without the search that applies them.
 
 import ./inquiry { Inquiry }
+import ./ruling { Contention }
 import ./tree { Id, root }
-import ./truth { Degree }
+import ./truth { Degree, Fact }
 
 // One step of a referral, by the note at this position in `from`. If there's no note, then `from`
 // is a catch-all that's giving way to a named sibling.
@@ -66,4 +67,91 @@ pub spec fn ends_at(inquiry: Inquiry, route: [Hop], id: Id, degree: Degree) -> B
   is_route(inquiry, route, degree)
     and route[route.size - 1].to == id
     and gets_into(inquiry, id, degree)
+}
+
+// One of this heading's notes starts a route that ends at `id`.
+pub spec fn refers(inquiry: Inquiry, from: Id, id: Id, degree: Degree) -> Bool {
+  opaque
+
+  any route: List<Hop> {
+    ends_at(inquiry, route, id, degree)
+      and route[0].from == from
+      and cites(inquiry, route[0], degree)
+  }
+}
+
+// A named child of `parent` fits and is this heading, or matches and refers the item to it.
+pub spec fn contends_by_name(inquiry: Inquiry, parent: Id, id: Id, degree: Degree) -> Bool {
+  opaque
+
+  parent < inquiry.tree.children.size and any named in inquiry.tree.children[parent] {
+    inquiry.tree.entries[named].condition is not none
+      and (named == id and inquiry.does_fit(named, degree)
+        or inquiry.does_match(named, degree) and refers(inquiry, named, id, degree))
+  }
+}
+
+// The named children of `parent` take the item nowhere, unless it's to the catch-all.
+pub spec fn is_left(inquiry: Inquiry, parent: Id, catch_all: Id, degree: Degree) -> Bool {
+  opaque
+
+  every rival: Id {
+    rival == catch_all or not contends_by_name(inquiry, parent, rival, degree.flipped())
+  }
+}
+
+// The heading is in the running when the children of `parent` are compared.
+pub spec fn contends(inquiry: Inquiry, parent: Id, id: Id, degree: Degree) -> Bool {
+  opaque
+
+  contends_by_name(inquiry, parent, id, degree)
+    or inquiry.tree.last_resort(parent) is some(catch_all)
+      and is_left(inquiry, parent, catch_all, degree)
+      and (catch_all == id and inquiry.does_fit(catch_all, degree)
+        or refers(inquiry, catch_all, id, degree))
+}
+
+// The heading is sure to be in the running, and any other that might be lies above it.
+pub spec fn wins(inquiry: Inquiry, parent: Id, id: Id) -> Bool {
+  opaque
+
+  contends(inquiry, parent, id, :surely) and every rival: Id {
+    if contends(inquiry, parent, rival, :perhaps) { inquiry.tree.descends(id, rival) }
+  }
+}
+
+// The heading might be in the running, and no heading beneath it is sure to be.
+pub spec fn is_live(inquiry: Inquiry, parent: Id, id: Id) -> Bool {
+  opaque
+
+  contends(inquiry, parent, id, :perhaps) and every below: Id {
+    if id != root and below != id and inquiry.tree.descends(below, id) {
+      not contends(inquiry, parent, below, :surely)
+    }
+  }
+}
+
+// The codes are those of the live headings. The missing facts have all that's needed by any named
+// child of `parent` that's live and uncertain. What a referral needs is only tested.
+pub spec fn is_contention(inquiry: Inquiry, parent: Id, open: Contention) -> Bool {
+  (every id: Id {
+    if is_live(inquiry, parent, id) {
+      any code in open.codes { inquiry.tree.has_code(id, code) }
+    }
+  })
+    and (every code in open.codes {
+      any id: Id {
+        inquiry.tree.has_code(id, code) and is_live(inquiry, parent, id)
+      }
+    })
+    and parent < inquiry.tree.children.size
+    and every id in inquiry.tree.children[parent] {
+      if inquiry.is_rival(id)
+          and is_live(inquiry, parent, id)
+          and not contends(inquiry, parent, id, :surely) {
+        every fact: Fact {
+          if inquiry.needs(id, fact) { open.missing.has(fact) }
+        }
+      }
+    }
 }

@@ -46,13 +46,23 @@ pub fn Tree.is_catch_all(self, id: Id) -> Bool { @entries[id].condition is none 
 
 pub fn Tree.catch_all_under(self, parent: Id) -> Id? {
   claim if result is some(id) { @children[parent].has(id) and @entries[id].condition is none }
+  claim result == @last_resort(parent)
 
   @children[parent].first_where(child => @is_catch_all(child))
+}
+
+pub spec fn Tree.last_resort(self, parent: Id) -> Id? {
+  siblings = try @children.get(parent)
+  siblings.first_where(id => id < @entries.size and @entries[id].condition is none)
 }
 
 // Returns none for the root.
 pub fn Tree.code(self, id: Id) -> Text? {
   if id == root { none } else { @entries[id].code }
+}
+
+pub spec fn Tree.has_subheadings(self, id: Id) -> Bool {
+  id < @children.size and @children[id].size > 0
 }
 
 pub spec fn Tree.has_code(self, id: Id, code: Text) -> Bool {

@@ -1,9 +1,9 @@
 // Takes an item from the top of a scheme down to its heading.
 
 import ./inquiry { Inquiry }
-import ./level { contenders_under, contention, winner }
-import ./referrals { Attempt, Contender, referral }
-import ./routes { Hop }
+import ./level { contenders_under, contention, is_outdone, winner }
+import ./referrals { Attempt, Contender, includes, referral }
+import ./routes { Hop, contends, is_contention, is_live, wins }
 import ./ruling { Outcome }
 import ./tree { Id, Tree, root }
 
@@ -19,7 +19,42 @@ pub data Walk { outcome: Outcome, steps: List<Step> }
 
 fn circular(tree: Tree, hops: [Hop]) -> Outcome { :circular(hops.map(hop => referral(tree, hop))) }
 
+// Each step starts where the one before it went, which is the heading that won there.
+pub spec fn is_descent(inquiry: Inquiry, steps: [Step]) -> Bool {
+  every position, step in steps {
+    (if position == 0 {
+      step.under == root
+    } else {
+      steps[position - 1].chosen == step.under and inquiry.tree.has_subheadings(step.under)
+    }) and (if step.chosen is some(id) { wins(inquiry, step.under, id) })
+  }
+}
+
+// The outcome is what the rules make of the last comparison.
+pub spec fn concludes(inquiry: Inquiry, last: Step, outcome: Outcome) -> Bool {
+  match outcome {
+    :filed(code) => last.chosen is some(id)
+      and inquiry.tree.has_code(id, code)
+      and not inquiry.tree.has_subheadings(id)
+    :in_contention(open) => last.chosen is none
+      and (every id: Id { not wins(inquiry, last.under, id) })
+      and (any id: Id { contends(inquiry, last.under, id, :perhaps) })
+      and is_contention(inquiry, last.under, open)
+    :no_heading(under) => last.chosen is none
+      and (every id: Id { not contends(inquiry, last.under, id, :perhaps) })
+      and if under is some(code) {
+        last.under != root and inquiry.tree.has_code(last.under, code)
+      } else {
+        last.under == root
+      }
+    :circular(_) => true
+  }
+}
+
 pub fn walk(inquiry: Inquiry) -> Walk {
+  claim is_descent(inquiry, result.steps)
+  claim result.steps.last() is some(last) and concludes(inquiry, last, result.outcome)
+
   // The steps lead from the top of the scheme to the heading, and none of them passes over a rival.
   claim every position, step in result.steps {
     (if position == 0 {
@@ -45,6 +80,8 @@ pub fn walk(inquiry: Inquiry) -> Walk {
     decreases tree.entries.size - entered.size
     invariant inquiry.is_open(at)
     invariant if steps.last() is some(step) { step.chosen == at } else { at == root }
+    invariant is_descent(inquiry, steps)
+    invariant if steps.size > 0 { tree.has_subheadings(at) } else { entered.is_empty() }
 
     if entered.get(at) is some(hops_before) {
       return Walk { outcome: circular(tree, hops[hops_before..]), steps }
@@ -58,6 +95,12 @@ pub fn walk(inquiry: Inquiry) -> Walk {
       return Walk { outcome: circular(tree, circle.hops), steps }
     }
 
+    prove every contender in contenders { contends(inquiry, at, contender.id, :perhaps) }
+    prove every id: Id {
+      is_live(inquiry, at, id)
+        == (includes(contenders, id, :perhaps) and not is_outdone(tree, contenders, id))
+    }
+
     // The walk doesn't go back to try a rival, or the subheadings would decide between their
     // parents.
     next = winner(tree, contenders) else {
@@ -67,10 +110,13 @@ pub fn walk(inquiry: Inquiry) -> Walk {
         :in_contention(contention(tree, contenders, attempts))
       }
 
+      prove every id: Id { not wins(inquiry, at, id) }
+      prove if outcome is :in_contention(open) { is_contention(inquiry, at, open) }
       steps.push(Step { under: at, attempts, contenders })
       return Walk { outcome, steps }
     }
 
+    prove wins(inquiry, at, next.id)
     steps.push(Step { under: at, attempts, contenders, chosen: next.id })
     at = next.id
     hops.extend(next.route)
