@@ -4,7 +4,7 @@ import ./inquiry { Inquiry }
 import ./referrals {
   Attempt, Circle, Contender, Lead, facts_behind, follow, includes, leads_from, offers,
 }
-import ./routes { Hop, cites, contends, contends_by_name, is_left, refers }
+import ./routes { Hop, cites, contends, contends_by_name, ends_at, is_circle, is_left, refers }
 import ./ruling { Contention }
 import ./tree { Id, Tree, root }
 import ./truth { Degree, Fact, Truth, both, opposite }
@@ -31,6 +31,12 @@ pub fn contenders_under(
     }
   }
 
+  claim if succeeds {
+    every contender in result { is_traced(inquiry, parent, contender) }
+  }
+
+  claim if fails circle { is_circle(inquiry, circle.hops) }
+
   var contenders = List<Contender>(), leads = List<Lead>()
   siblings = inquiry.tree.children[parent]
   for done, id in siblings {
@@ -39,6 +45,7 @@ pub fn contenders_under(
       if contender.standing is :yes and inquiry.is_open(parent) { inquiry.is_open(contender.id) }
     }
 
+    invariant every contender in contenders { is_traced(inquiry, parent, contender) }
     invariant every each: Id {
       every degree: Degree {
         includes(contenders, each, degree)
@@ -104,6 +111,18 @@ pub fn contenders_under(
   }
 
   contenders
+}
+
+// A certain contender is a child of `parent`, or its route is the way there from one of those.
+pub spec fn is_traced(inquiry: Inquiry, parent: Id, contender: Contender) -> Bool {
+  opaque
+
+  siblings = inquiry.tree.children.get(parent) else return false
+  first = contender.route.first() else return siblings.has(contender.id)
+  contender.standing is not :yes
+    or siblings.has(first.from)
+      and cites(inquiry, first, :surely)
+      and ends_at(inquiry, contender.route, contender.id, :surely)
 }
 
 // Each of these siblings that's named, and hasn't been ruled out, is among the contenders, and

@@ -2,11 +2,26 @@
 
 import ./inquiry { Inquiry }
 import ./reasoning { Referral }
-import ./routes { Hop, cites, diverts, ends_at, gets_into, gives_way, is_route, sends_on }
+import ./routes {
+  Hop, cites, diverts, ends_at, gets_into, gives_way, is_circle, is_route, sends_on,
+}
 import ./tree { Id, Tree }
 import ./truth { Degree, Fact, Truth, both, opposite }
 
+// The referral has the hop's codes, and the text of its note.
+pub spec fn names(tree: Tree, written: Referral, hop: Hop) -> Bool {
+  tree.has_code(hop.from, written.from)
+    and tree.has_code(hop.to, written.to)
+    and if hop.note is some(position) {
+      tree.entries[hop.from].notes.get(position) is some(note) and written.note == note.text
+    } else {
+      written.note is none
+    }
+}
+
 pub fn referral(tree: Tree, hop: Hop) -> Referral {
+  claim names(tree, result, hop)
+
   from = tree.entries[hop.from]
   Referral {
     from: from.code,
@@ -221,6 +236,8 @@ pub fn follow(inquiry: Inquiry, leads: [Lead], edit attempts: List<Attempt>) -> 
     }
   }
 
+  claim if fails circle { is_circle(inquiry, circle.hops) }
+
   spec heading_count = inquiry.tree.entries.size
   var ends = List<Contender>(), route = List<Hop>(), pending = List<Pending>()
 
@@ -288,6 +305,7 @@ pub fn follow(inquiry: Inquiry, leads: [Lead], edit attempts: List<Attempt>) -> 
     if next.lead.applies is :yes {
       if not surely_tried.add(hop.to) {
         start = route.find_where(earlier => earlier.to == hop.to) else continue
+        prove is_route(inquiry, route + [hop], :surely)
         fail Circle { hops: route[start + 1..] + [hop] }
       }
     } else if not perhaps_tried.add(hop.to) {

@@ -155,3 +155,23 @@ pub spec fn is_contention(inquiry: Inquiry, parent: Id, open: Contention) -> Boo
       }
     }
 }
+
+// An item that's sent to `target` goes on to meet this hop, on the way there or further down.
+pub spec fn leads_to(inquiry: Inquiry, target: Id, hop: Hop) -> Bool {
+  diverts(inquiry, target, hop, :surely) or starts_below(inquiry, target, hop)
+}
+
+pub spec fn starts_below(inquiry: Inquiry, branch: Id, hop: Hop) -> Bool {
+  cites(inquiry, hop, :surely)
+    and hop.from != root
+    and inquiry.tree.descends(inquiry.tree.parents[hop.from], branch)
+}
+
+pub spec fn joins_up(inquiry: Inquiry, hops: [Hop]) -> Bool {
+  every i in 1..hops.size { leads_to(inquiry, hops[i - 1].to, hops[i]) }
+}
+
+// Each hop leads to the next, and the last leads back to the first.
+pub spec fn is_circle(inquiry: Inquiry, hops: [Hop]) -> Bool {
+  hops.size > 0 and joins_up(inquiry, hops) and leads_to(inquiry, hops[hops.size - 1].to, hops[0])
+}

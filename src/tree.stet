@@ -109,6 +109,10 @@ pub fn Tree.is_within(self, id: Id, branch: Id) -> Bool {
   at == branch
 }
 
+pub proof fn Tree.descent_is_transitive(self, id: Id, middle: Id, branch: Id) {
+  claim if @descends(id, middle) and @descends(middle, branch) { @descends(id, branch) }
+}
+
 pub spec fn Tree.descends(self, id: Id, branch: Id) -> Bool {
   decreases id
   claim if result { branch <= id }

@@ -1,11 +1,12 @@
 // Takes an item from the top of a scheme down to its heading.
 
 import ./inquiry { Inquiry }
-import ./level { contenders_under, contention, is_outdone, winner }
-import ./referrals { Attempt, Contender, includes, referral }
-import ./routes { Hop, contends, is_contention, is_live, wins }
+import ./level { contenders_under, contention, is_outdone, is_traced, winner }
+import ./reasoning { Referral }
+import ./referrals { Attempt, Contender, includes, names, referral }
+import ./routes { Hop, contends, is_circle, is_contention, is_live, joins_up, starts_below, wins }
 import ./ruling { Outcome }
-import ./tree { Id, Tree, root }
+import ./tree { Id, root }
 
 // What happened at one level.
 pub data Step {
@@ -17,7 +18,22 @@ pub data Step {
 
 pub data Walk { outcome: Outcome, steps: List<Step> }
 
-fn circular(tree: Tree, hops: [Hop]) -> Outcome { :circular(hops.map(hop => referral(tree, hop))) }
+fn circular(inquiry: Inquiry, hops: [Hop]) -> Outcome {
+  proved require is_circle(inquiry, hops)
+  claim result is :circular(referrals) and names_circle(inquiry, referrals)
+
+  :circular(hops.map(hop => referral(inquiry.tree, hop)))
+}
+
+pub spec fn names_circle(inquiry: Inquiry, referrals: [Referral]) -> Bool {
+  opaque
+
+  any hops: List<Hop> {
+    is_circle(inquiry, hops)
+      and hops.size == referrals.size
+      and every position, hop in hops { names(inquiry.tree, referrals[position], hop) }
+  }
+}
 
 // Each step starts where the one before it went, which is the heading that won there.
 pub spec fn is_descent(inquiry: Inquiry, steps: [Step]) -> Bool {
@@ -47,7 +63,7 @@ pub spec fn concludes(inquiry: Inquiry, last: Step, outcome: Outcome) -> Bool {
       } else {
         last.under == root
       }
-    :circular(_) => true
+    :circular(referrals) => names_circle(inquiry, referrals)
   }
 }
 
@@ -82,9 +98,27 @@ pub fn walk(inquiry: Inquiry) -> Walk {
     invariant if steps.last() is some(step) { step.chosen == at } else { at == root }
     invariant is_descent(inquiry, steps)
     invariant if steps.size > 0 { tree.has_subheadings(at) } else { entered.is_empty() }
+    invariant joins_up(inquiry, hops)
+    invariant if hops.last() is some(hop) { tree.descends(at, hop.to) }
+
+    // Since it entered a heading, the item has only gone further down, or else it has made a hop
+    // that starts beneath that heading.
+    invariant every id, before in entered {
+      before <= hops.size
+        and if hops.get(before) is some(hop) {
+          starts_below(inquiry, id, hop)
+        } else {
+          id != at and tree.descends(at, id)
+        }
+    }
 
     if entered.get(at) is some(hops_before) {
-      return Walk { outcome: circular(tree, hops[hops_before..]), steps }
+      proof tree.descent_is_transitive(
+        tree.parents[hops[hops_before].from],
+        at,
+        hops[hops.size - 1].to,
+      )
+      return Walk { outcome: circular(inquiry, hops[hops_before..]), steps }
     }
 
     entered[at] = hops.size
@@ -92,7 +126,7 @@ pub fn walk(inquiry: Inquiry) -> Walk {
     var attempts = List<Attempt>()
     contenders = contenders_under(inquiry, at, edit attempts) catch circle {
       steps.push(Step { under: at, attempts })
-      return Walk { outcome: circular(tree, circle.hops), steps }
+      return Walk { outcome: circular(inquiry, circle.hops), steps }
     }
 
     prove every contender in contenders { contends(inquiry, at, contender.id, :perhaps) }
@@ -118,6 +152,13 @@ pub fn walk(inquiry: Inquiry) -> Walk {
 
     prove wins(inquiry, at, next.id)
     steps.push(Step { under: at, attempts, contenders, chosen: next.id })
+    prove is_traced(inquiry, at, next)
+    prove if next.route.first() is some(hop) {
+      tree.parents[hop.from] == at
+    } else {
+      next.id != root and tree.parents[next.id] == at
+    }
+
     at = next.id
     hops.extend(next.route)
     if tree.children[at].is_empty() {
