@@ -4,7 +4,9 @@ import ./inquiry { Inquiry }
 import ./referrals {
   Attempt, Circle, Contender, Lead, facts_behind, follow, includes, leads_from, offers,
 }
-import ./routes { Hop, cites, contends, contends_by_name, ends_at, is_circle, is_left, refers }
+import ./routes {
+  Hop, cites, contends, contends_by_name, ends_at, is_circle, is_left, refers, starts_circle,
+}
 import ./ruling { Contention }
 import ./tree { Id, Tree, root }
 import ./truth { Degree, Fact, Truth, both, opposite }
@@ -36,6 +38,7 @@ pub fn contenders_under(
   }
 
   claim if fails circle { is_circle(inquiry, circle.hops) }
+  claim if succeeds { not starts_circle(inquiry, parent) }
 
   var contenders = List<Contender>(), leads = List<Lead>()
   siblings = inquiry.tree.children[parent]

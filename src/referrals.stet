@@ -1,9 +1,12 @@
 // Follows "see that heading" from one heading to the next, until the item can rest.
 
+part proofs/referrals
+
 import ./inquiry { Inquiry }
 import ./reasoning { Referral }
 import ./routes {
-  Hop, cites, diverts, ends_at, gets_into, gives_way, is_circle, is_route, sends_on,
+  Hop, cites, diverts, ends_at, gets_into, gives_way, is_circle, is_endless, endless_goes_on,
+  is_route, sends_on,
 }
 import ./tree { Id, Tree }
 import ./truth { Degree, Fact, Truth, both, opposite }
@@ -189,18 +192,44 @@ fn passage(inquiry: Inquiry, lead: Lead) -> Passage {
 // A lead that's still to be followed, and the number of hops that came before it.
 data Pending { lead: Lead, depth: Size }
 
-spec fn is_trail(inquiry: Inquiry, leads: [Lead], route: [Hop], degree: Degree) -> Bool {
-  opaque
+// Stacks some leads, so that the first of them is followed first.
+fn stack(edit pending: List<Pending>, leads: [Lead], depth: Size) {
+  claim (old pending).is_prefix_of(pending)
+  claim every next in pending[old pending.size..] { next.depth == depth and leads.has(next.lead) }
+  claim every hop: Hop {
+    every degree: Degree {
+      if offers(leads, hop, degree) {
+        any next in pending {
+          next.depth == depth and next.lead.hop == hop and next.lead.applies.holds(degree)
+        }
+      }
+    }
+  }
 
-  is_route(inquiry, route, degree) and offers(leads, route[0], degree)
+  for lead in reverse leads { pending.push(Pending { lead, depth }) }
 }
 
-spec fn is_tried(surely_tried: Set<Id>, perhaps_tried: Set<Id>, id: Id, degree: Degree) -> Bool {
-  surely_tried.has(id) or degree is :perhaps and perhaps_tried.has(id)
+// Each end's route starts with one of these leads, and takes the item there.
+pub spec fn are_ends(inquiry: Inquiry, leads: [Lead], ends: [Contender]) -> Bool {
+  every end in ends {
+    every degree: Degree {
+      if end.standing.holds(degree) {
+        ends_at(inquiry, end.route, end.id, degree) and offers(leads, end.route[0], degree)
+      }
+    }
+  }
 }
 
-spec fn is_pending(pending: [Pending], id: Id, degree: Degree) -> Bool {
-  any next in pending { next.lead.hop.to == id and next.lead.applies.holds(degree) }
+pub spec fn has_every_end(inquiry: Inquiry, leads: [Lead], ends: [Contender]) -> Bool {
+  every hops: List<Hop> {
+    every degree: Degree {
+      if is_route(inquiry, hops, degree)
+          and offers(leads, hops[0], degree)
+          and gets_into(inquiry, hops[hops.size - 1].to, degree) {
+        includes(ends, hops[hops.size - 1].to, degree)
+      }
+    }
+  }
 }
 
 // Returns the headings where these leads end. The search is depth first, with a stack of its own,
@@ -213,37 +242,23 @@ pub fn follow(inquiry: Inquiry, leads: [Lead], edit attempts: List<Attempt>) -> 
     }
   }
 
-  // The ends are those of the routes that start with these leads, no more and no fewer.
   claim if succeeds {
-    every end in result {
-      every degree: Degree {
-        if end.standing.holds(degree) {
-          ends_at(inquiry, end.route, end.id, degree) and offers(leads, end.route[0], degree)
-        }
-      }
-    }
-  }
-
-  claim if succeeds {
-    every hops: List<Hop> {
-      every degree: Degree {
-        if is_route(inquiry, hops, degree)
-            and offers(leads, hops[0], degree)
-            and gets_into(inquiry, hops[hops.size - 1].to, degree) {
-          includes(result, hops[hops.size - 1].to, degree)
-        }
-      }
-    }
+    are_ends(inquiry, leads, result) and has_every_end(inquiry, leads, result)
   }
 
   claim if fails circle { is_circle(inquiry, circle.hops) }
+  claim if succeeds {
+    every hop: Hop {
+      if offers(leads, hop, :surely) { not is_endless(inquiry, hop.to) }
+    }
+  }
 
   spec heading_count = inquiry.tree.entries.size
   var ends = List<Contender>(), route = List<Hop>(), pending = List<Pending>()
 
   // A heading that the item might be sent to is looked at again if it's then sent there for sure.
   var surely_tried = Set<Id>(), perhaps_tried = Set<Id>()
-  for lead in reverse leads { pending.push(Pending { lead, depth: 0 }) }
+  stack(edit pending, leads, 0)
   while pending.pop() is some(next) {
     decreases (2 * heading_count - surely_tried.size - perhaps_tried.size, pending.size)
     invariant every id in surely_tried { id < heading_count }
@@ -252,55 +267,25 @@ pub fn follow(inquiry: Inquiry, leads: [Lead], edit attempts: List<Attempt>) -> 
       if end.standing is :yes { inquiry.is_open(end.id) }
     }
 
-    invariant every each in pending { each.depth <= route.size }
-    invariant every later in 0..pending.size {
-      every earlier in 0..later { pending[earlier].depth <= pending[later].depth }
-    }
-
-    invariant every each in pending {
-      every degree: Degree {
-        if each.lead.applies.holds(degree) {
-          is_trail(inquiry, leads, route[..each.depth] + [each.lead.hop], degree)
-        }
-      }
-    }
-
-    invariant every end in ends {
-      every degree: Degree {
-        if end.standing.holds(degree) {
-          is_trail(inquiry, leads, end.route, degree)
-            and end.route.last()?.to == end.id
-            and gets_into(inquiry, end.id, degree)
-        }
-      }
-    }
-
-    invariant every hop: Hop {
-      every degree: Degree {
-        if offers(leads, hop, degree) {
-          is_tried(surely_tried, perhaps_tried, hop.to, degree)
-            or is_pending(pending, hop.to, degree)
-        }
-      }
-    }
-
-    invariant every id: Id {
-      every degree: Degree {
-        if is_tried(surely_tried, perhaps_tried, id, degree) {
-          (if gets_into(inquiry, id, degree) { includes(ends, id, degree) }) and every hop: Hop {
-            if diverts(inquiry, id, hop, degree) {
-              is_tried(surely_tried, perhaps_tried, hop.to, degree)
-                or is_pending(pending, hop.to, degree)
-            }
-          }
-        }
-      }
-    }
+    invariant is_stacked(route, pending)
+    invariant are_on_trail(inquiry, leads, route, pending)
+    invariant are_ends(inquiry, leads, ends)
+    invariant misses_nothing(inquiry, leads, surely_tried, perhaps_tried, pending, ends)
+    invariant keeps_circles(inquiry, route, pending, surely_tried)
 
     proof pigeonhole_in_range(surely_tried.keys(), id => id, 0, heading_count)
     proof pigeonhole_in_range(perhaps_tried.keys(), id => id, 0, heading_count)
     hop = next.lead.hop
+    spec applies = next.lead.applies
     route.truncate(next.depth)
+    prove every id in surely_tried {
+      if is_endless(inquiry, id) {
+        (any earlier in route { earlier.to == id })
+          and (is_under_way(inquiry, route, pending, id)
+            or applies is :yes and is_endless(inquiry, hop.to))
+      }
+    }
+
     after = route.last()?.to
     if next.lead.applies is :yes {
       if not surely_tried.add(hop.to) {
@@ -314,15 +299,18 @@ pub fn follow(inquiry: Inquiry, leads: [Lead], edit attempts: List<Attempt>) -> 
     }
 
     route.push(hop)
-    spec waiting = pending
-    spec applies = next.lead.applies
+    prove every degree: Degree {
+      if applies.holds(degree) { is_trail(inquiry, leads, route, degree) }
+    }
+
     Passage { arrives, onward, obstacle } = passage(inquiry, next.lead)
     attempts.push(Attempt { lead: next.lead, after, obstacle })
     if arrives is not :no {
       ends.push(Contender { id: hop.to, standing: arrives, route })
     }
 
-    for lead in reverse onward { pending.push(Pending { lead, depth: route.size }) }
+    spec waiting = pending
+    stack(edit pending, onward, route.size)
     prove every id: Id {
       every degree: Degree {
         if is_pending(waiting, id, degree) { is_pending(pending, id, degree) }
@@ -331,27 +319,24 @@ pub fn follow(inquiry: Inquiry, leads: [Lead], edit attempts: List<Attempt>) -> 
 
     prove every later: Hop {
       every degree: Degree {
-        if offers(onward, later, degree) { is_pending(pending, later.to, degree) }
-      }
-    }
-
-    prove every later: Hop {
-      every degree: Degree {
         if applies.holds(degree) and diverts(inquiry, hop.to, later, degree) {
-          is_pending(pending, later.to, degree)
+          offers(onward, later, degree) and is_pending(pending, later.to, degree)
         }
       }
     }
-  }
 
-  prove every hops: List<Hop> {
-    every degree: Degree {
-      if is_route(inquiry, hops, degree) and offers(leads, hops[0], degree) {
-        every i in 0..hops.size { is_tried(surely_tried, perhaps_tried, hops[i].to, degree) }
+    prove if applies is :yes and is_endless(inquiry, hop.to) {
+      any each in pending {
+        each.depth == route.size
+          and each.lead.applies is :yes
+          and is_endless(inquiry, each.lead.hop.to)
       }
+    } by {
+      endless_goes_on(inquiry, hop.to)
     }
   }
 
+  proof finds_every_end(inquiry, leads, surely_tried, perhaps_tried, ends)
   ends
 }
 

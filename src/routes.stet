@@ -175,3 +175,54 @@ pub spec fn joins_up(inquiry: Inquiry, hops: [Hop]) -> Bool {
 pub spec fn is_circle(inquiry: Inquiry, hops: [Hop]) -> Bool {
   hops.size > 0 and joins_up(inquiry, hops) and leads_to(inquiry, hops[hops.size - 1].to, hops[0])
 }
+
+// The route sends the item to a heading that it has already sent it to.
+pub spec fn goes_round(inquiry: Inquiry, route: [Hop]) -> Bool {
+  is_route(inquiry, route, :surely)
+    and any i in 0..route.size - 1 { route[i].to == route[route.size - 1].to }
+}
+
+// An item that's sent to this heading goes round in a circle.
+pub spec fn is_endless(inquiry: Inquiry, target: Id) -> Bool {
+  opaque
+
+  any route: List<Hop> { goes_round(inquiry, route) and route[0].to == target }
+}
+
+pub proof fn endless_goes_on(inquiry: Inquiry, target: Id) {
+  claim if is_endless(inquiry, target) {
+    any hop: Hop {
+      diverts(inquiry, target, hop, :surely) and is_endless(inquiry, hop.to)
+    }
+  }
+
+  prove every route: List<Hop> {
+    if goes_round(inquiry, route) and route[0].to == target {
+      route.size > 1
+        and diverts(inquiry, target, route[1], :surely)
+        and is_endless(inquiry, route[1].to)
+    }
+  } by {
+    if route[route.size - 1].to == target {
+      prove goes_round(inquiry, route[1..] + [route[1]])
+    } else {
+      prove goes_round(inquiry, route[1..])
+    }
+  }
+}
+
+// A child of `parent` is sure to refer the item to a heading from which it goes round in a circle.
+pub spec fn starts_circle(inquiry: Inquiry, parent: Id) -> Bool {
+  opaque
+
+  parent < inquiry.tree.children.size and any hop: Hop {
+    inquiry.tree.children[parent].has(hop.from)
+      and cites(inquiry, hop, :surely)
+      and is_endless(inquiry, hop.to)
+      and if inquiry.tree.entries[hop.from].condition is none {
+        inquiry.tree.last_resort(parent) == hop.from and is_left(inquiry, parent, hop.from, :surely)
+      } else {
+        inquiry.does_match(hop.from, :surely)
+      }
+  }
+}

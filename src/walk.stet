@@ -4,7 +4,9 @@ import ./inquiry { Inquiry }
 import ./level { contenders_under, contention, is_outdone, is_traced, winner }
 import ./reasoning { Referral }
 import ./referrals { Attempt, Contender, includes, names, referral }
-import ./routes { Hop, contends, is_circle, is_contention, is_live, joins_up, starts_below, wins }
+import ./routes {
+  Hop, contends, is_circle, is_contention, is_live, joins_up, starts_below, starts_circle, wins,
+}
 import ./ruling { Outcome }
 import ./tree { Id, root }
 
@@ -70,6 +72,9 @@ pub spec fn concludes(inquiry: Inquiry, last: Step, outcome: Outcome) -> Bool {
 pub fn walk(inquiry: Inquiry) -> Walk {
   claim is_descent(inquiry, result.steps)
   claim result.steps.last() is some(last) and concludes(inquiry, last, result.outcome)
+  claim every step in result.steps {
+    if starts_circle(inquiry, step.under) { result.outcome is :circular(_) }
+  }
 
   // The steps lead from the top of the scheme to the heading, and none of them passes over a rival.
   claim every position, step in result.steps {
@@ -98,6 +103,7 @@ pub fn walk(inquiry: Inquiry) -> Walk {
     invariant if steps.last() is some(step) { step.chosen == at } else { at == root }
     invariant is_descent(inquiry, steps)
     invariant if steps.size > 0 { tree.has_subheadings(at) } else { entered.is_empty() }
+    invariant every step in steps { not starts_circle(inquiry, step.under) }
     invariant joins_up(inquiry, hops)
     invariant if hops.last() is some(hop) { tree.descends(at, hop.to) }
 

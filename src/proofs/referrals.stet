@@ -1,0 +1,107 @@
+// What's true each time around the search in `follow`, and why that's enough.
+
+part of referrals
+
+// Each pending lead carries on from some of the route, and the latest from the most of it.
+spec fn is_stacked(route: [Hop], pending: [Pending]) -> Bool {
+  every later in 0..pending.size {
+    pending[later].depth <= route.size
+      and every earlier in 0..later { pending[earlier].depth <= pending[later].depth }
+  }
+}
+
+spec fn is_trail(inquiry: Inquiry, leads: [Lead], route: [Hop], degree: Degree) -> Bool {
+  opaque
+
+  is_route(inquiry, route, degree) and offers(leads, route[0], degree)
+}
+
+// The item does, or might, come to each pending lead by the route so far.
+spec fn are_on_trail(inquiry: Inquiry, leads: [Lead], route: [Hop], pending: [Pending]) -> Bool {
+  every next in pending {
+    next.depth <= route.size and every degree: Degree {
+      if next.lead.applies.holds(degree) {
+        is_trail(inquiry, leads, route[..next.depth] + [next.lead.hop], degree)
+      }
+    }
+  }
+}
+
+spec fn is_tried(surely_tried: Set<Id>, perhaps_tried: Set<Id>, id: Id, degree: Degree) -> Bool {
+  surely_tried.has(id) or degree is :perhaps and perhaps_tried.has(id)
+}
+
+spec fn is_pending(pending: [Pending], id: Id, degree: Degree) -> Bool {
+  any next in pending { next.lead.hop.to == id and next.lead.applies.holds(degree) }
+}
+
+// The targets of the first leads, and of all that lead on from a tried heading, are tried or
+// pending. Each tried heading that can take the item is among the ends.
+spec fn misses_nothing(
+  inquiry: Inquiry,
+  leads: [Lead],
+  surely_tried: Set<Id>,
+  perhaps_tried: Set<Id>,
+  pending: [Pending],
+  ends: [Contender],
+) -> Bool {
+  (every hop: Hop {
+    every degree: Degree {
+      if offers(leads, hop, degree) {
+        is_tried(surely_tried, perhaps_tried, hop.to, degree) or is_pending(pending, hop.to, degree)
+      }
+    }
+  })
+    and every id: Id {
+      every degree: Degree {
+        if is_tried(surely_tried, perhaps_tried, id, degree) {
+          (if gets_into(inquiry, id, degree) { includes(ends, id, degree) }) and every hop: Hop {
+            if diverts(inquiry, id, hop, degree) {
+              is_tried(surely_tried, perhaps_tried, hop.to, degree)
+                or is_pending(pending, hop.to, degree)
+            }
+          }
+        }
+      }
+    }
+}
+
+proof fn finds_every_end(
+  inquiry: Inquiry,
+  leads: [Lead],
+  surely_tried: Set<Id>,
+  perhaps_tried: Set<Id>,
+  ends: [Contender],
+) {
+  require misses_nothing(inquiry, leads, surely_tried, perhaps_tried, [], ends)
+  claim has_every_end(inquiry, leads, ends)
+
+  prove every hops: List<Hop> {
+    every degree: Degree {
+      if is_route(inquiry, hops, degree) and offers(leads, hops[0], degree) {
+        every i in 0..hops.size { is_tried(surely_tried, perhaps_tried, hops[i].to, degree) }
+      }
+    }
+  }
+}
+
+// The route passes this heading on its way to a pending lead that goes round in a circle.
+spec fn is_under_way(inquiry: Inquiry, route: [Hop], pending: [Pending], id: Id) -> Bool {
+  any next in pending {
+    next.lead.applies is :yes
+      and is_endless(inquiry, next.lead.hop.to)
+      and any i in 0..min(next.depth, route.size) { route[i].to == id }
+  }
+}
+
+// The search never backs out of a heading that leads round in a circle.
+spec fn keeps_circles(
+  inquiry: Inquiry,
+  route: [Hop],
+  pending: [Pending],
+  surely_tried: Set<Id>,
+) -> Bool {
+  every id in surely_tried {
+    if is_endless(inquiry, id) { is_under_way(inquiry, route, pending, id) }
+  }
+}
