@@ -8,6 +8,8 @@ type Row { id: Id, parent: Id, heading: read Heading }
 
 // Numbers the headings a level at a time, so that each comes after its parent.
 fn numbered_rows(outline: Outline) -> List<Row> {
+  claim every position, row in result { row.id == position + 1 and row.parent < row.id }
+
   var rows = List<Row>(), done = 0
   for heading in outline.headings { rows.push(Row { id: rows.size + 1, parent: root, heading }) }
   while done < rows.size {
@@ -69,7 +71,10 @@ pub fn build(outline: Outline) -> (Tree, Glossary) {
   var branches: List<Branch> = [
     Branch { parent: root, code: none, definitions: outline.definitions },
   ]
-  for Row { parent, heading, .. } in rows {
+  for done, Row { parent, heading, .. } in rows {
+    invariant branches.size == done + 1
+    invariant every id in 1..branches.size { branches[id].parent == rows[id - 1].parent }
+
     check_catch_alls(heading.subheadings)
     branches.push(Branch { parent, code: heading.code, definitions: heading.definitions })
   }

@@ -50,7 +50,17 @@ pub data Clause { condition: Condition, terms: Map<Text, TermId> = Map() }
 // An item, and whether each of a scheme's defined terms is true of it.
 pub data Subject { item: read Item, terms: List<Truth> }
 
+pub spec fn mentions(condition: Condition, term: Text) -> Bool {
+  match condition {
+    :flag(_) | :word(_, _) | :number(_, _, _) => false
+    :term(name) => name == term
+    :all_of(parts) | :any_of(parts) | :none_of(parts) => any part in parts { mentions(part, term) }
+  }
+}
+
 pub fn terms_in(condition: Condition) -> List<Text> {
+  claim every name: Text { result.has(name) == mentions(condition, name) }
+
   match condition {
     :flag(_) | :word(_, _) | :number(_, _, _) => []
     :term(name) => [name]

@@ -113,9 +113,12 @@ pub proof fn Tree.descent_is_transitive(self, id: Id, middle: Id, branch: Id) {
   claim if @descends(id, middle) and @descends(middle, branch) { @descends(id, branch) }
 }
 
-pub spec fn Tree.descends(self, id: Id, branch: Id) -> Bool {
+pub spec fn Tree.descends(self, id: Id, branch: Id) -> Bool { lies_within(@parents, id, branch) }
+
+pub spec fn lies_within(parents: [Id], id: Id, branch: Id) -> Bool {
   decreases id
   claim if result { branch <= id }
 
-  id == branch or 0 < id < @parents.size and @descends(@parents[id], branch)
+  id == branch
+    or 0 < id < parents.size and parents[id] < id and lies_within(parents, parents[id], branch)
 }
