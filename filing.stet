@@ -14,6 +14,7 @@ import ./src/ruling
 import ./src/tree { Tree }
 import ./src/truth
 import ./src/walk { walk }
+import ./src/written { is_built_from }
 
 // What a scheme is made from.
 pub type Outline = outline.Outline
@@ -46,6 +47,8 @@ pub type Referral = reasoning.Referral
 pub type Scheme { tree: Tree, glossary: Glossary }
 
 pub fn Scheme.new(written: Outline) -> Scheme fails SchemeError {
+  claim if succeeds { is_built_from(result.tree, result.glossary, written) }
+
   (headings, terms) = build(written)
   Scheme { tree: headings, glossary: terms }
 }

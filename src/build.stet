@@ -1,20 +1,46 @@
 // Checks an outline, and turns it into a tree and a glossary.
 
+part proofs/build
+
 import ./glossary { Branch, Glossary, Scopes }
 import ./outline { Heading, Outline, SchemeError }
 import ./tree { Entry, Exclusion, Id, Tree, root }
+import ./written {
+  has_bound_terms, has_text_of, is_built_from, is_entry_for, has_unique_codes,
+  has_one_catch_all_at_most, mirrors, names_its_sources,
+}
 
 type Row { id: Id, parent: Id, heading: read Heading }
 
 // Numbers the headings a level at a time, so that each comes after its parent.
 fn numbered_rows(outline: Outline) -> List<Row> {
-  claim every position, row in result { row.id == position + 1 and row.parent < row.id }
+  claim are_numbered(result) and lists(result, root, outline.headings)
+  claim every row in result { lists(result, row.id, row.heading.subheadings) }
 
   var rows = List<Row>(), done = 0
-  for heading in outline.headings { rows.push(Row { id: rows.size + 1, parent: root, heading }) }
+  for position, heading in outline.headings {
+    invariant are_numbered(rows) and lists(rows, root, outline.headings[..position])
+    invariant every each in rows { each.parent == root }
+
+    rows.push(Row { id: rows.size + 1, parent: root, heading })
+  }
+
   while done < rows.size {
+    invariant 0 <= done <= rows.size and are_numbered(rows) and lists(rows, root, outline.headings)
+    invariant every each in rows { each.parent <= done }
+    invariant every each in rows[..done] { lists(rows, each.id, each.heading.subheadings) }
+
     row = rows[done]
-    for heading in row.heading.subheadings {
+    spec before = rows
+    for position, heading in row.heading.subheadings {
+      invariant are_numbered(rows) and before.is_prefix_of(rows)
+      invariant every each in rows { each.parent <= done + 1 }
+      invariant every parent in 0..=done {
+        identical(rows_under(rows, parent), rows_under(before, parent))
+      }
+
+      invariant lists(rows, row.id, row.heading.subheadings[..position])
+
       rows.push(Row { id: rows.size + 1, parent: row.id, heading })
     }
 
@@ -25,8 +51,19 @@ fn numbered_rows(outline: Outline) -> List<Row> {
 }
 
 fn ids_by_code(rows: [Row]) -> Map<Text, Id> {
+  claim if succeeds {
+    (every row in rows { result.get(row.heading.code) == row.id }) and every code, id in result {
+      any row in rows { row.id == id and row.heading.code == code }
+    }
+  }
+
   var ids = Map<Text, Id>()
-  for row in rows {
+  for done, row in rows {
+    invariant every earlier in rows[..done] { ids.get(earlier.heading.code) == earlier.id }
+    invariant every code, id in ids {
+      any earlier in rows { earlier.id == id and earlier.heading.code == code }
+    }
+
     if ids.has(row.heading.code) { fail SchemeError.repeated_code(row.heading.code) }
     ids[row.heading.code] = row.id
   }
@@ -36,15 +73,36 @@ fn ids_by_code(rows: [Row]) -> Map<Text, Id> {
 
 // A second catch-all would be in contention with the first for every item that reached them.
 fn check_catch_alls(siblings: [Heading]) {
+  claim succeeds == has_one_catch_all_at_most(siblings)
+
   var first: Text? = none
-  for heading in siblings {
+  for done, heading in siblings {
+    invariant has_one_catch_all_at_most(siblings[..done])
+    invariant (first is none) == every earlier in siblings[..done] { earlier.covers is not :other }
+
     if heading.covers is not :other { continue }
     if first is some(code) { fail SchemeError.two_catch_alls(code, heading.code) }
     first = heading.code
   }
 }
 
+spec fn is_made_from(entry: Entry, row: Row, scopes: Scopes, ids: Map<Text, Id>) -> Bool {
+  opaque
+
+  has_text_of(entry, row.heading)
+    and has_bound_terms(scopes.parents(), scopes.sites(), entry, row.id)
+    and every position, note in row.heading.notes {
+      if note.see is some(code) {
+        ids.has(code) and entry.notes[position].see == ids.get(code)
+      } else {
+        entry.notes[position].see is none
+      }
+    }
+}
+
 fn entry_for(row: Row, scopes: Scopes, ids: Map<Text, Id>) -> Entry {
+  claim if succeeds { is_made_from(result, row, scopes, ids) }
+
   heading = row.heading
   Entry {
     code: heading.code,
@@ -64,6 +122,8 @@ fn entry_for(row: Row, scopes: Scopes, ids: Map<Text, Id>) -> Entry {
 }
 
 pub fn build(outline: Outline) -> (Tree, Glossary) {
+  claim if succeeds { is_built_from(result.0, result.1, outline) }
+
   rows = numbered_rows(outline)
   ids = ids_by_code(rows)
   check_catch_alls(outline.headings)
@@ -73,7 +133,15 @@ pub fn build(outline: Outline) -> (Tree, Glossary) {
   ]
   for done, Row { parent, heading, .. } in rows {
     invariant branches.size == done + 1
-    invariant every id in 1..branches.size { branches[id].parent == rows[id - 1].parent }
+    invariant branches[root].parent == root
+      and branches[root].code is none
+      and identical(branches[root].definitions, outline.definitions)
+    invariant every row in rows[..done] {
+      branches[row.id].parent == row.parent
+        and branches[row.id].code == row.heading.code
+        and identical(branches[row.id].definitions, row.heading.definitions)
+        and has_one_catch_all_at_most(row.heading.subheadings)
+    }
 
     check_catch_alls(heading.subheadings)
     branches.push(Branch { parent, code: heading.code, definitions: heading.definitions })
@@ -81,6 +149,32 @@ pub fn build(outline: Outline) -> (Tree, Glossary) {
 
   scopes = Scopes(branches)
   var tree = Tree.new()
-  for row in rows { tree.add(row.parent, entry_for(row, scopes, ids)) }
-  (tree, scopes.glossary())
+  for done, row in rows {
+    invariant tree.entries.size == done + 1
+    invariant every earlier in rows[..done] {
+      tree.parents[earlier.id] == earlier.parent
+        and is_made_from(tree.entries[earlier.id], earlier, scopes, ids)
+    }
+
+    invariant every parent in 0..tree.children.size {
+      tree.children[parent] == rows_under(rows[..done], parent).map(each => each.id)
+    }
+
+    tree.add(row.parent, entry_for(row, scopes, ids))
+  }
+
+  terms = scopes.glossary()
+  prove every id in 1..tree.entries.size {
+    rows[id - 1].id == id and is_made_from(tree.entries[id], rows[id - 1], scopes, ids)
+  }
+
+  prove every id in 1..tree.entries.size { tree.has_code(id, rows[id - 1].heading.code) }
+  prove tree.parents == scopes.parents()
+  prove every row in rows { is_entry_for(tree, row.id, row.heading) }
+  prove every row in rows { terms.defines(row.id, row.heading.definitions) }
+  proof rows_mirror(tree, terms, rows, root, outline.headings)
+  prove names_its_sources(tree, terms)
+  prove every id in 1..tree.entries.size { ids.get(tree.entries[id].code) == id }
+  prove has_unique_codes(tree)
+  (tree, terms)
 }

@@ -60,7 +60,7 @@ pub spec fn Term.is_written_as(self, written: Definition) -> Bool {
 }
 
 // The terms inside each definition mean what they do where it's written.
-pub spec fn Glossary.is_bound(self, parents: [Id]) -> Bool {
+pub spec fn Glossary.has_bound_meanings(self, parents: [Id]) -> Bool {
   every id, term in @terms { is_bound(parents, @sites(), term.meaning, term.site.at, id) }
 }
 
@@ -251,7 +251,10 @@ pub fn Scopes.bind(self, condition: Condition, at: Id, defining: TermId? = none)
 }
 
 pub fn Scopes.glossary(self) -> Glossary {
-  claim if succeeds { result.sites() == @sites() and result.is_bound(@parents()) }
+  claim if succeeds {
+    result.sites() == @sites() and result.has_bound_meanings(@parents())
+  }
+
   claim if succeeds {
     every at, branch in @branches { result.defines(at, branch.definitions) }
   }
