@@ -8,6 +8,7 @@ import ./src/conditions
 import ./src/explain { Explainer }
 import ./src/glossary { Glossary }
 import ./src/inquiry { Inquiry }
+import ./src/more_facts { code_stays }
 import ./src/outline
 import ./src/reasoning
 import ./src/ruling
@@ -60,6 +61,9 @@ pub fn Scheme.from_json(source: [u8]) -> Scheme fails json.Error | SchemeError {
 }
 
 fn Scheme.inquiry_into(self, item: Item) -> Inquiry {
+  claim identical(result.tree, @tree) and identical(result.subject.item, item)
+  claim @glossary.has_settled(result.subject)
+
   Inquiry { tree: @tree, subject: @glossary.subject(item) }
 }
 
@@ -77,4 +81,20 @@ pub fn Scheme.classify(self, item: Item) -> Ruling {
   walked = walk(asked)
   explainer = Explainer { inquiry: asked, glossary: @glossary }
   Ruling { outcome: walked.outcome, reasoning: walked.steps.map(step => explainer.level(step)) }
+}
+
+// A code is never a guess. With more facts the item gets the same one, unless they show a circle.
+pub proof fn more_facts_keep_the_code(scheme: Scheme, item: Item, fuller: Item) {
+  require fuller.tells_all_of(item)
+  claim if scheme.classify(item) returns first {
+    if scheme.classify(fuller) returns second {
+      if first.outcome is :filed(_) {
+        second.outcome == first.outcome or second.outcome is :circular(_)
+      }
+    }
+  }
+
+  (less, more) = (scheme.inquiry_into(item), scheme.inquiry_into(fuller))
+  scheme.glossary.more_facts_show_more(less.subject, more.subject)
+  code_stays(less, walk(less), more, walk(more))
 }

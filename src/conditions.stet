@@ -30,6 +30,13 @@ pub fn Item.number(take self, name: Str, value: Number) -> Item {
   self
 }
 
+// This item gives every fact that the other does, with the same value.
+pub spec fn Item.tells_all_of(self, other: Item) -> Bool {
+  (every name, value in other.flags { @flags.get(name) == value })
+    and (every name, value in other.words { @words.get(name) == value })
+    and (every name, value in other.numbers { @numbers.get(name) == value })
+}
+
 pub type Comparison = under | at_most | exactly | at_least | over
 
 // The first three test the item's fact of that name. A word has to be one of those listed.
@@ -133,6 +140,13 @@ pub fn Subject.evaluate(self, condition: Condition, terms: Map<Text, TermId>) ->
 // Whether what's known of the item shows that a clause is true, or that it's false.
 pub spec fn Subject.shows(self, clause: Clause, answer: Bool) -> Bool {
   @settles(clause.condition, clause.terms, answer)
+}
+
+pub spec fn Subject.shows_all_of(self, other: Subject) -> Bool {
+  every clause: Clause {
+    (if other.shows(clause, true) { @shows(clause, true) })
+      and (if other.shows(clause, false) { @shows(clause, false) })
+  }
 }
 
 pub spec fn Subject.allows(self, clause: Clause, answer: Bool, degree: Degree) -> Bool {

@@ -127,7 +127,8 @@ pub spec fn Inquiry.does_match(self, id: Id, degree: Degree) -> Bool {
 }
 
 pub spec fn Inquiry.escapes_notes(self, id: Id, degree: Degree) -> Bool {
-  if degree is :surely { @is_clear_of_notes(id) } else { not @is_barred(id) }
+  id < @tree.entries.size
+    and if degree is :surely { @is_clear_of_notes(id) } else { not @is_barred(id) }
 }
 
 pub spec fn Inquiry.does_fit(self, id: Id, degree: Degree) -> Bool {

@@ -69,9 +69,14 @@ pub spec fn concludes(inquiry: Inquiry, last: Step, outcome: Outcome) -> Bool {
   }
 }
 
+pub spec fn is_walk_of(inquiry: Inquiry, walked: Walk) -> Bool {
+  is_descent(inquiry, walked.steps)
+    and walked.steps.last() is some(last)
+    and concludes(inquiry, last, walked.outcome)
+}
+
 pub fn walk(inquiry: Inquiry) -> Walk {
-  claim is_descent(inquiry, result.steps)
-  claim result.steps.last() is some(last) and concludes(inquiry, last, result.outcome)
+  claim is_walk_of(inquiry, result)
   claim every step in result.steps {
     if starts_circle(inquiry, step.under) { result.outcome is :circular(_) }
   }

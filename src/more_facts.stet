@@ -1,0 +1,166 @@
+// Proves that an item keeps its code when more is told about it. Whatever was certain stays
+// certain, and whatever is still possible was possible before, so the same heading wins at each
+// level.
+
+import ./conditions { Clause, Condition, Subject, TermId }
+import ./inquiry { Inquiry }
+import ./routes {
+  Hop, cites, contends, contends_by_name, diverts, ends_at, gets_into, is_left, refers, sends_on,
+  wins,
+}
+import ./tree { Id }
+import ./truth { Degree }
+import ./walk { Walk, is_descent, is_walk_of }
+
+// Whatever is sure or possible in `a`, as its degree says, is sure or possible in `b`.
+spec fn entails(a: Inquiry, a_degree: Degree, b: Inquiry, b_degree: Degree) -> Bool {
+  identical(a.tree, b.tree) and every clause: Clause {
+    (if a.subject.allows(clause, true, a_degree) { b.subject.allows(clause, true, b_degree) })
+      and (if a.subject.allows(clause, false, a_degree) {
+        b.subject.allows(clause, false, b_degree)
+      })
+  }
+}
+
+proof fn fit_carries_over(a: Inquiry, a_degree: Degree, b: Inquiry, b_degree: Degree) {
+  require entails(a, a_degree, b, b_degree)
+  claim every id: Id {
+    (if a.does_match(id, a_degree) { b.does_match(id, b_degree) })
+      and (if a.escapes_notes(id, a_degree) { b.escapes_notes(id, b_degree) })
+      and (if a.does_fit(id, a_degree) { b.does_fit(id, b_degree) })
+  }
+}
+
+proof fn passage_carries_over(a: Inquiry, a_degree: Degree, b: Inquiry, b_degree: Degree) {
+  require entails(a, a_degree, b, b_degree)
+  claim every id: Id {
+    if gets_into(a, id, a_degree) { gets_into(b, id, b_degree) }
+  }
+
+  claim every target: Id {
+    every hop: Hop {
+      if diverts(a, target, hop, a_degree) { diverts(b, target, hop, b_degree) }
+    }
+  }
+
+  fit_carries_over(a, a_degree, b, b_degree)
+  fit_carries_over(b, b_degree.flipped(), a, a_degree.flipped())
+  prove every id: Id {
+    if a.is_uncontested(id, a_degree) { b.is_uncontested(id, b_degree) }
+  }
+
+  prove every id: Id {
+    if a.lets_by(id, a_degree) { b.lets_by(id, b_degree) }
+  }
+
+  prove every hop: Hop {
+    if sends_on(a, hop, a_degree) { sends_on(b, hop, b_degree) }
+  }
+}
+
+proof fn referral_carries_over(a: Inquiry, a_degree: Degree, b: Inquiry, b_degree: Degree) {
+  require entails(a, a_degree, b, b_degree)
+  claim every from: Id {
+    every id: Id {
+      if refers(a, from, id, a_degree) { refers(b, from, id, b_degree) }
+    }
+  }
+
+  passage_carries_over(a, a_degree, b, b_degree)
+  prove every hop: Hop {
+    if cites(a, hop, a_degree) { cites(b, hop, b_degree) }
+  }
+
+  prove every route: List<Hop> {
+    every id: Id {
+      if ends_at(a, route, id, a_degree) { ends_at(b, route, id, b_degree) }
+    }
+  }
+}
+
+proof fn named_contender_carries_over(
+  a: Inquiry,
+  a_degree: Degree,
+  b: Inquiry,
+  b_degree: Degree,
+  parent: Id,
+) {
+  require entails(a, a_degree, b, b_degree)
+  claim every id: Id {
+    if contends_by_name(a, parent, id, a_degree) { contends_by_name(b, parent, id, b_degree) }
+  }
+
+  fit_carries_over(a, a_degree, b, b_degree)
+  referral_carries_over(a, a_degree, b, b_degree)
+}
+
+proof fn contender_carries_over(
+  a: Inquiry,
+  a_degree: Degree,
+  b: Inquiry,
+  b_degree: Degree,
+  parent: Id,
+) {
+  require entails(a, a_degree, b, b_degree)
+  claim every id: Id {
+    if contends(a, parent, id, a_degree) { contends(b, parent, id, b_degree) }
+  }
+
+  fit_carries_over(a, a_degree, b, b_degree)
+  referral_carries_over(a, a_degree, b, b_degree)
+  named_contender_carries_over(a, a_degree, b, b_degree, parent)
+  named_contender_carries_over(b, b_degree.flipped(), a, a_degree.flipped(), parent)
+  prove every id: Id {
+    if is_left(a, parent, id, a_degree) { is_left(b, parent, id, b_degree) }
+  }
+}
+
+proof fn never_both(subject: Subject, condition: Condition, terms: Map<Text, TermId>) {
+  claim not (subject.settles(condition, terms, true) and subject.settles(condition, terms, false))
+}
+
+pub spec fn knows_more(more: Inquiry, less: Inquiry) -> Bool {
+  identical(more.tree, less.tree) and more.subject.shows_all_of(less.subject)
+}
+
+proof fn winner_stays(less: Inquiry, more: Inquiry, parent: Id, id: Id) {
+  require knows_more(more, less), wins(less, parent, id)
+  claim wins(more, parent, id) and contends(more, parent, id, :perhaps)
+  claim every other: Id {
+    if wins(more, parent, other) { other == id }
+  }
+
+  prove every clause: Clause {
+    not (more.subject.shows(clause, true) and more.subject.shows(clause, false))
+  } by {
+    never_both(more.subject, clause.condition, clause.terms)
+  }
+
+  contender_carries_over(less, :surely, more, :surely, parent)
+  contender_carries_over(more, :perhaps, less, :perhaps, parent)
+  contender_carries_over(more, :surely, more, :perhaps, parent)
+}
+
+// The two walks go the same way, for as long as they both go on.
+proof fn walks_agree(less: Inquiry, first: Walk, more: Inquiry, second: Walk, position: Size) {
+  require knows_more(more, less), is_descent(less, first.steps), is_descent(more, second.steps)
+  require position < first.steps.size and position < second.steps.size
+  decreases position
+  claim first.steps[position].under == second.steps[position].under
+
+  if position > 0 {
+    walks_agree(less, first, more, second, position - 1)
+    winner_stays(less, more, first.steps[position - 1].under, first.steps[position].under)
+  }
+}
+
+pub proof fn code_stays(less: Inquiry, first: Walk, more: Inquiry, second: Walk) {
+  require knows_more(more, less), is_walk_of(less, first), is_walk_of(more, second)
+  claim if first.outcome is :filed(_) {
+    second.outcome == first.outcome or second.outcome is :circular(_)
+  }
+
+  last = min(first.steps.size, second.steps.size) - 1
+  walks_agree(less, first, more, second, last)
+  if first.steps[last].chosen is some(id) { winner_stays(less, more, first.steps[last].under, id) }
+}
