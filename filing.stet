@@ -5,7 +5,7 @@ pub module
 import json
 import ./src/build { build }
 import ./src/conditions
-import ./src/explain { Explainer }
+import ./src/explain { Explainer, is_account_of }
 import ./src/glossary { Glossary }
 import ./src/inquiry { Inquiry }
 import ./src/more_facts { code_stays }
@@ -71,6 +71,11 @@ fn Scheme.inquiry_into(self, item: Item) -> Inquiry {
 pub fn Scheme.classify(self, item: Item) -> Ruling {
   claim terminates
   claim result.outcome == walk(@inquiry_into(item)).outcome
+  claim result.reasoning.size == walk(@inquiry_into(item)).steps.size
+    and every position, step in walk(@inquiry_into(item)).steps {
+      is_account_of(@inquiry_into(item), @glossary, step, result.reasoning[position])
+    }
+
   claim if result.outcome is :filed(code) {
     any id, entry in @tree.entries {
       entry.code == code and @tree.children[id].is_empty() and @inquiry_into(item).is_open(id)
@@ -79,7 +84,7 @@ pub fn Scheme.classify(self, item: Item) -> Ruling {
 
   asked = @inquiry_into(item)
   walked = walk(asked)
-  explainer = Explainer { inquiry: asked, glossary: @glossary }
+  explainer = Explainer(asked, @glossary)
   Ruling { outcome: walked.outcome, reasoning: walked.steps.map(step => explainer.level(step)) }
 }
 

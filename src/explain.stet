@@ -5,16 +5,45 @@ import ./glossary { Glossary }
 import ./inquiry { Inquiry }
 import ./outline { Place }
 import ./reasoning { Finding, Followed, Ground, Level, Verdict }
-import ./referrals { facts_behind, referral }
-import ./tree { Id }
-import ./truth { Truth, either }
-import ./walk { Step }
+import ./referrals { facts_behind, includes, referral }
+import ./routes { contends, starts_circle }
+import ./tree { Id, root }
+import ./truth { Degree, Fact, Truth, either }
+import ./walk { Step, has_true_contenders }
 
 // Gathers the facts and terms that settled some clauses. Each term's own grounds are added once.
 type Evidence { subject: read Subject, grounds: Set<Ground> = Set(), terms: List<TermId> = [] }
 
-// The condition has to be one that the item's facts settle.
+// The item has this value, or the term that's defined at this place is known to be as it says.
+pub spec fn is_true_of(subject: Subject, glossary: Glossary, ground: Ground) -> Bool {
+  match ground {
+    :flag(name, value) => subject.item.flags.get(name) == value
+    :word(name, value) => subject.item.words.get(name) == value
+    :number(name, value) => subject.item.numbers.get(name) == value
+    :term(place, applies) => any term in glossary.terms {
+      term.site.name == place.term
+        and term.code == place.code
+        and subject.shows(term.meaning, applies)
+    }
+    :missing(_) => false
+  }
+}
+
+spec fn is_settled(subject: Subject, condition: Condition, terms: Map<Text, TermId>) -> Bool {
+  subject.settles(condition, terms, true) or subject.settles(condition, terms, false)
+}
+
+spec fn Evidence.is_sound(self, glossary: Glossary) -> Bool {
+  (every ground in @grounds { is_true_of(@subject, glossary, ground) }) and every id in @terms {
+    id < @subject.terms.size and @subject.terms[id] is not :unknown(_)
+  }
+}
+
 fn Evidence.add(edit self, condition: Condition, terms: Map<Text, TermId>, glossary: Glossary) {
+  proved require glossary.has_settled(@subject) and @is_sound(glossary)
+  proved require is_settled(@subject, condition, terms)
+  claim identical(@subject, old @subject) and @is_sound(glossary)
+
   item = @subject.item
   match condition {
     :flag(name) => @grounds.add(:flag(name, item.flags.get(name) else panic(settled)))
@@ -22,7 +51,7 @@ fn Evidence.add(edit self, condition: Condition, terms: Map<Text, TermId>, gloss
     :number(name, _, _) => @grounds.add(:number(name, item.numbers.get(name) else panic(settled)))
     :term(name) => {
       id = terms.get(name) else panic("a clause has each of its terms")
-      place = Place { term: name, code: glossary.terms[id].code }
+      place = Place { term: glossary.terms[id].site.name, code: glossary.terms[id].code }
       if @grounds.add(:term(place, @subject.terms[id] is :yes)) { @terms.push(id) }
     }
     :all_of(parts) | :any_of(parts) | :none_of(parts) => {
@@ -31,6 +60,8 @@ fn Evidence.add(edit self, condition: Condition, terms: Map<Text, TermId>, gloss
       truths = parts.map(part => @subject.evaluate(part, terms))
       needs_all = not truths.has(decisive)
       for position, part in parts {
+        invariant identical(@subject, old @subject) and @is_sound(glossary)
+
         if needs_all or truths[position] == decisive { @add(part, terms, glossary) }
       }
     }
@@ -39,14 +70,33 @@ fn Evidence.add(edit self, condition: Condition, terms: Map<Text, TermId>, gloss
 
 const settled = "a settled test has its fact"
 
-pub data Explainer { inquiry: read Inquiry, glossary: read Glossary }
+pub type Explainer { pub readonly inquiry: read Inquiry, pub readonly glossary: read Glossary }
+  claim @glossary.has_settled(@inquiry.subject)
+
+pub fn Explainer.new(inquiry: Inquiry, glossary: Glossary) -> Explainer {
+  proved require glossary.has_settled(inquiry.subject)
+
+  Explainer { inquiry, glossary }
+}
 
 fn Explainer.grounds(self, settled_clauses: [read Clause]) -> List<Ground> {
+  proved require every clause in settled_clauses {
+    is_settled(@inquiry.subject, clause.condition, clause.terms)
+  }
+
+  claim are_true(@inquiry, @glossary, result)
+
   var evidence = Evidence { subject: @inquiry.subject }
-  for clause in settled_clauses { evidence.add(clause.condition, clause.terms, @glossary) }
+  for clause in settled_clauses {
+    invariant identical(evidence.subject, @inquiry.subject) and evidence.is_sound(@glossary)
+
+    evidence.add(clause.condition, clause.terms, @glossary)
+  }
 
   // The list of terms grows as it's read, but has no term twice.
   for done in 0..@glossary.terms.size {
+    invariant identical(evidence.subject, @inquiry.subject) and evidence.is_sound(@glossary)
+
     id = evidence.terms.get(done) else break
     meaning = @glossary.terms[id].meaning
     evidence.add(meaning.condition, meaning.terms, @glossary)
@@ -56,6 +106,13 @@ fn Explainer.grounds(self, settled_clauses: [read Clause]) -> List<Ground> {
 }
 
 fn Explainer.exclusion(self, id: Id) -> (Verdict, List<Ground>)? {
+  claim (result is not none) == @inquiry.is_barred(id)
+  claim if result is some((verdict, grounds)) {
+    verdict is :excluded(text)
+      and is_excluded_by(@inquiry, id, text)
+      and are_true(@inquiry, @glossary, grounds)
+  }
+
   notes = @inquiry.tree.entries[id].notes
   note = try notes.first_where(note => @inquiry.subject.meets(note.condition) is :yes)
   (:excluded(note.text), @grounds([note.condition]))
@@ -63,6 +120,9 @@ fn Explainer.exclusion(self, id: Id) -> (Verdict, List<Ground>)? {
 
 // A catch-all's verdict depends on its rivals, so it's read from the contenders.
 fn Explainer.verdict(self, id: Id, step: Step) -> (Verdict, List<Ground>) {
+  proved require id != root and has_true_contenders(@inquiry, step)
+  claim is_verdict(@inquiry, @glossary, step, id, result.0, result.1)
+
   entry = @inquiry.tree.entries[id]
   var clauses = List<read Clause>()
   if entry.condition is some(condition) {
@@ -84,6 +144,10 @@ fn Explainer.verdict(self, id: Id, step: Step) -> (Verdict, List<Ground>) {
 }
 
 fn best_standing(id: Id, step: Step) -> Truth {
+  claim every degree: Degree {
+    result.holds(degree) == includes(step.contenders, id, degree)
+  }
+
   var standing: Truth = :no
   for contender in step.contenders {
     if contender.id == id { standing = either(standing, contender.standing) }
@@ -94,6 +158,9 @@ fn best_standing(id: Id, step: Step) -> Truth {
 }
 
 fn Explainer.finding(self, id: Id, step: Step) -> Finding {
+  proved require id != root and has_true_contenders(@inquiry, step)
+  claim is_finding(@inquiry, @glossary, step, id, result)
+
   entry = @inquiry.tree.entries[id]
   (verdict, grounds) = @verdict(id, step)
   Finding { code: entry.code, title: entry.title, verdict, grounds }
@@ -107,6 +174,9 @@ fn Explainer.obstacle(self, id: Id) -> Finding {
 }
 
 pub fn Explainer.level(self, step: Step) -> Level {
+  proved require has_true_contenders(@inquiry, step)
+  claim is_account_of(@inquiry, @glossary, step, result)
+
   tree = @inquiry.tree
   Level {
     under: tree.code(step.under),
@@ -118,4 +188,76 @@ pub fn Explainer.level(self, step: Step) -> Level {
     }),
     chosen: step.chosen.map(id => tree.entries[id].code),
   }
+}
+
+pub spec fn are_true(inquiry: Inquiry, glossary: Glossary, grounds: [Ground]) -> Bool {
+  every ground in grounds { is_true_of(inquiry.subject, glossary, ground) }
+}
+
+pub spec fn is_excluded_by(inquiry: Inquiry, id: Id, text: Text) -> Bool {
+  id < inquiry.tree.entries.size and any note in inquiry.tree.entries[id].notes {
+    note.text == text and inquiry.subject.shows(note.condition, true)
+  }
+}
+
+pub spec fn is_verdict(
+  inquiry: Inquiry,
+  glossary: Glossary,
+  step: Step,
+  id: Id,
+  verdict: Verdict,
+  grounds: [Ground],
+) -> Bool {
+  opaque
+
+  entry = inquiry.tree.entries.get(id) else return false
+  is_named = entry.condition is not none
+  match verdict {
+    :no_match => not inquiry.does_match(id, :perhaps) and are_true(inquiry, glossary, grounds)
+    :excluded(text) => is_excluded_by(inquiry, id, text) and are_true(inquiry, glossary, grounds)
+    :fits => inquiry.does_fit(id, :surely)
+      and (is_named or contends(inquiry, step.under, id, :surely))
+      and are_true(inquiry, glossary, grounds)
+    :undecided if is_named => inquiry.does_fit(id, :perhaps)
+      and not inquiry.does_fit(id, :surely)
+      and (every ground in grounds { ground is :missing(_) })
+      and every fact: Fact { grounds.has(:missing(fact)) == inquiry.needs(id, fact) }
+    :undecided =>
+      contends(inquiry, step.under, id, :perhaps) and not contends(inquiry, step.under, id, :surely)
+    :passed_over => not is_named
+      and grounds.is_empty()
+      and (not contends(inquiry, step.under, id, :perhaps) or starts_circle(inquiry, step.under))
+  }
+}
+
+pub spec fn is_finding(
+  inquiry: Inquiry,
+  glossary: Glossary,
+  step: Step,
+  id: Id,
+  finding: Finding,
+) -> Bool {
+  inquiry.tree.has_code(id, finding.code)
+    and finding.title == inquiry.tree.entries[id].title
+    and is_verdict(inquiry, glossary, step, id, finding.verdict, finding.grounds)
+}
+
+// The level has the step's codes, and a true finding for each sibling. Its referrals are only
+// tested.
+pub spec fn is_account_of(inquiry: Inquiry, glossary: Glossary, step: Step, level: Level) -> Bool {
+  siblings = inquiry.tree.children.get(step.under) else return false
+  (if level.under is some(code) {
+    step.under != root and inquiry.tree.has_code(step.under, code)
+  } else {
+    step.under == root
+  })
+    and (if step.chosen is some(id) {
+      level.chosen is some(code) and inquiry.tree.has_code(id, code)
+    } else {
+      level.chosen is none
+    })
+    and level.findings.size == siblings.size
+    and every position, id in siblings {
+      is_finding(inquiry, glossary, step, id, level.findings[position])
+    }
 }

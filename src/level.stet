@@ -38,7 +38,7 @@ pub fn contenders_under(
   }
 
   claim if fails circle { is_circle(inquiry, circle.hops) }
-  claim if succeeds { not starts_circle(inquiry, parent) }
+  claim fails == starts_circle(inquiry, parent)
 
   var contenders = List<Contender>(), leads = List<Lead>()
   siblings = inquiry.tree.children[parent]

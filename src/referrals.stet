@@ -5,8 +5,8 @@ part proofs/referrals
 import ./inquiry { Inquiry }
 import ./reasoning { Referral }
 import ./routes {
-  Hop, cites, diverts, ends_at, gets_into, gives_way, is_circle, is_endless, endless_goes_on,
-  is_route, sends_on,
+  Hop, cites, diverts, ends_at, gets_into, gives_way, goes_round, is_circle, is_endless,
+  endless_goes_on, is_route, sends_on,
 }
 import ./tree { Id, Tree }
 import ./truth { Degree, Fact, Truth, both, opposite }
@@ -247,11 +247,7 @@ pub fn follow(inquiry: Inquiry, leads: [Lead], edit attempts: List<Attempt>) -> 
   }
 
   claim if fails circle { is_circle(inquiry, circle.hops) }
-  claim if succeeds {
-    every hop: Hop {
-      if offers(leads, hop, :surely) { not is_endless(inquiry, hop.to) }
-    }
-  }
+  claim fails == any hop: Hop { offers(leads, hop, :surely) and is_endless(inquiry, hop.to) }
 
   spec heading_count = inquiry.tree.entries.size
   var ends = List<Contender>(), route = List<Hop>(), pending = List<Pending>()
@@ -290,8 +286,11 @@ pub fn follow(inquiry: Inquiry, leads: [Lead], edit attempts: List<Attempt>) -> 
     if next.lead.applies is :yes {
       if not surely_tried.add(hop.to) {
         start = route.find_where(earlier => earlier.to == hop.to) else continue
-        prove is_route(inquiry, route + [hop], :surely)
-        fail Circle { hops: route[start + 1..] + [hop] }
+        route.push(hop)
+        prove is_trail(inquiry, leads, route, :surely)
+        prove goes_round(inquiry, route)
+        prove offers(leads, route[0], :surely) and is_endless(inquiry, route[0].to)
+        fail Circle { hops: route[start + 1..] }
       }
     } else if not perhaps_tried.add(hop.to) {
       attempts.push(Attempt { lead: next.lead, after, is_repeat: true })

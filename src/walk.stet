@@ -9,6 +9,7 @@ import ./routes {
 }
 import ./ruling { Outcome }
 import ./tree { Id, root }
+import ./truth { Degree }
 
 // What happened at one level.
 pub data Step {
@@ -48,6 +49,21 @@ pub spec fn is_descent(inquiry: Inquiry, steps: [Step]) -> Bool {
   }
 }
 
+// The step has the contenders that the rules give, unless a circle cut it short.
+pub spec fn has_true_contenders(inquiry: Inquiry, step: Step) -> Bool {
+  opaque
+
+  if starts_circle(inquiry, step.under) { return step.contenders.is_empty() }
+  every id: Id {
+    every degree: Degree {
+      includes(step.contenders, id, degree) == contends(inquiry, step.under, id, degree)
+        and if id != root and includes(step.contenders, id, :surely) {
+          inquiry.is_clear_of_notes(id)
+        }
+    }
+  }
+}
+
 // The outcome is what the rules make of the last comparison.
 pub spec fn concludes(inquiry: Inquiry, last: Step, outcome: Outcome) -> Bool {
   match outcome {
@@ -77,6 +93,7 @@ pub spec fn is_walk_of(inquiry: Inquiry, walked: Walk) -> Bool {
 
 pub fn walk(inquiry: Inquiry) -> Walk {
   claim is_walk_of(inquiry, result)
+  claim every step in result.steps { has_true_contenders(inquiry, step) }
   claim every step in result.steps {
     if starts_circle(inquiry, step.under) { result.outcome is :circular(_) }
   }
@@ -109,6 +126,7 @@ pub fn walk(inquiry: Inquiry) -> Walk {
     invariant is_descent(inquiry, steps)
     invariant if steps.size > 0 { tree.has_subheadings(at) } else { entered.is_empty() }
     invariant every step in steps { not starts_circle(inquiry, step.under) }
+    invariant every step in steps { has_true_contenders(inquiry, step) }
     invariant joins_up(inquiry, hops)
     invariant if hops.last() is some(hop) { tree.descends(at, hop.to) }
 
@@ -144,6 +162,12 @@ pub fn walk(inquiry: Inquiry) -> Walk {
     prove every id: Id {
       is_live(inquiry, at, id)
         == (includes(contenders, id, :perhaps) and not is_outdone(tree, contenders, id))
+    }
+
+    prove every contender in contenders {
+      if contender.id != root and contender.standing is :yes {
+        inquiry.is_clear_of_notes(contender.id)
+      }
     }
 
     // The walk doesn't go back to try a rival, or the subheadings would decide between their
