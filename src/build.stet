@@ -18,15 +18,9 @@ fn numbered_rows(outline: Outline) -> List<Row> {
   claim every row in result { lists(result, row.id, row.heading.subheadings) }
 
   var rows = List<Row>(), done = 0
-  for position, heading in outline.headings {
-    invariant are_numbered(rows) and lists(rows, root, outline.headings[..position])
-    invariant every each in rows { each.parent == root }
-
-    rows.push(Row { id: rows.size + 1, parent: root, heading })
-  }
+  for heading in outline.headings { rows.push(Row { id: rows.size + 1, parent: root, heading }) }
 
   while done < rows.size {
-    invariant 0 <= done <= rows.size and are_numbered(rows) and lists(rows, root, outline.headings)
     invariant every each in rows { each.parent <= done }
     invariant every each in rows[..done] { lists(rows, each.id, each.heading.subheadings) }
 
@@ -34,7 +28,6 @@ fn numbered_rows(outline: Outline) -> List<Row> {
     spec before = rows
     for position, heading in row.heading.subheadings {
       invariant are_numbered(rows) and before.is_prefix_of(rows)
-      invariant every each in rows { each.parent <= done + 1 }
       invariant every parent in 0..=done {
         identical(rows_under(rows, parent), rows_under(before, parent))
       }
@@ -58,12 +51,7 @@ fn ids_by_code(rows: [Row]) -> Map<Text, Id> {
   }
 
   var ids = Map<Text, Id>()
-  for done, row in rows {
-    invariant every earlier in rows[..done] { ids.get(earlier.heading.code) == earlier.id }
-    invariant every code, id in ids {
-      any earlier in rows { earlier.id == id and earlier.heading.code == code }
-    }
-
+  for row in rows {
     if ids.has(row.heading.code) { fail SchemeError.repeated_code(row.heading.code) }
     ids[row.heading.code] = row.id
   }
@@ -77,7 +65,6 @@ fn check_catch_alls(siblings: [Heading]) {
 
   var first: Text? = none
   for done, heading in siblings {
-    invariant has_one_catch_all_at_most(siblings[..done])
     invariant (first is none) == every earlier in siblings[..done] { earlier.covers is not :other }
 
     if heading.covers is not :other { continue }

@@ -106,8 +106,6 @@ pub fn Subject.evaluate(self, condition: Condition, terms: Map<Text, TermId>) ->
     :all_of(parts) => {
       var all: Truth = :yes
       for done, part in parts {
-        invariant (all is :yes) == every each in parts[..done] { @settles(each, terms, true) }
-        invariant (all is :no) == any each in parts[..done] { @settles(each, terms, false) }
         invariant every fact: Fact {
           all.awaits(fact)
             == (all is not :no and any each in parts[..done] { @hangs_on(each, terms, fact) })

@@ -60,8 +60,6 @@ fn Evidence.add(edit self, condition: Condition, terms: Map<Text, TermId>, gloss
       truths = parts.map(part => @subject.evaluate(part, terms))
       needs_all = not truths.has(decisive)
       for position, part in parts {
-        invariant identical(@subject, old @subject) and @is_sound(glossary)
-
         if needs_all or truths[position] == decisive { @add(part, terms, glossary) }
       }
     }
@@ -87,16 +85,10 @@ fn Explainer.grounds(self, settled_clauses: [read Clause]) -> List<Ground> {
   claim are_true(@inquiry, @glossary, result)
 
   var evidence = Evidence { subject: @inquiry.subject }
-  for clause in settled_clauses {
-    invariant identical(evidence.subject, @inquiry.subject) and evidence.is_sound(@glossary)
-
-    evidence.add(clause.condition, clause.terms, @glossary)
-  }
+  for clause in settled_clauses { evidence.add(clause.condition, clause.terms, @glossary) }
 
   // The list of terms grows as it's read, but has no term twice.
   for done in 0..@glossary.terms.size {
-    invariant identical(evidence.subject, @inquiry.subject) and evidence.is_sound(@glossary)
-
     id = evidence.terms.get(done) else break
     meaning = @glossary.terms[id].meaning
     evidence.add(meaning.condition, meaning.terms, @glossary)

@@ -119,14 +119,12 @@ pub fn Glossary.subject(self, item: Item) -> Subject {
 
   var subject = Subject { item, terms: List.filled(@terms.size, :unknown(Set())) }
   for done, id in @order {
-    invariant identical(subject.item, item) and subject.terms.size == @terms.size
     invariant every earlier in @order[..done] { @is_settled(subject, earlier) }
 
     spec before = subject
     subject.terms[id] = subject.meets(@terms[id].meaning)
     prove every used in @order[..done] { agree_on(before, subject, used) }
     prove every each in @order[..done + 1] { @is_settled(subject, each) } by {
-      prove every _, used in @terms[each].meaning.terms { @order[..done].has(used) }
       settles_alike(before, subject, @terms[each].meaning.condition, @terms[each].meaning.terms)
       hangs_alike(before, subject, @terms[each].meaning.condition, @terms[each].meaning.terms)
     }
@@ -176,11 +174,9 @@ pub fn Scopes.new(branches: [Branch]) -> Scopes {
   var defined = List<Defined>(), ids = Map<Site, TermId>()
   for at, branch in branches {
     invariant every site, id in ids { id < defined.size and defined[id].site == site }
-    invariant every id, each in defined { ids.get(each.site) == id }
     invariant has_every_definition(branches[..at], defined) and are_written(branches, defined)
 
     for done, definition in branch.definitions {
-      invariant every site, id in ids { id < defined.size and defined[id].site == site }
       invariant every id, each in defined { ids.get(each.site) == id }
       invariant has_every_definition(branches[..at], defined) and are_written(branches, defined)
       invariant every written in branch.definitions[..done] { lists(defined, at, written) }
@@ -212,7 +208,6 @@ fn Scopes.find(self, name: Str, from: Id, defining: TermId?) -> TermId? {
 
   var at = from
   loop {
-    invariant lies_within(@parents(), from, at)
     invariant every above: Id {
       if lies_within(@parents(), at, above) { lies_within(@parents(), from, above) }
     }
@@ -239,9 +234,6 @@ pub fn Scopes.bind(self, condition: Condition, at: Id, defining: TermId? = none)
   names = terms_in(condition)
   for done, name in names {
     invariant every earlier in names[..done] { terms.has(earlier) }
-    invariant every earlier, id in terms {
-      is_nearest(@parents(), @sites(), Site { at, name: earlier }, defining, id)
-    }
 
     terms[name] = @find(name, at, defining)
       else fail SchemeError.undefined_term(Place { term: name, code: @branches[at].code })
@@ -279,7 +271,6 @@ pub fn Scopes.glossary(self) -> Glossary {
     terms.push(Term { site, code: @branches[site.at].code, meaning })
   }
 
-  prove terms.map(term => term.site) == @sites()
   ordered(terms)
 }
 

@@ -45,17 +45,6 @@ proof fn passage_carries_over(a: Inquiry, a_degree: Degree, b: Inquiry, b_degree
 
   fit_carries_over(a, a_degree, b, b_degree)
   fit_carries_over(b, b_degree.flipped(), a, a_degree.flipped())
-  prove every id: Id {
-    if a.is_uncontested(id, a_degree) { b.is_uncontested(id, b_degree) }
-  }
-
-  prove every id: Id {
-    if a.lets_by(id, a_degree) { b.lets_by(id, b_degree) }
-  }
-
-  prove every hop: Hop {
-    if sends_on(a, hop, a_degree) { sends_on(b, hop, b_degree) }
-  }
 }
 
 proof fn referral_carries_over(a: Inquiry, a_degree: Degree, b: Inquiry, b_degree: Degree) {
@@ -67,15 +56,6 @@ proof fn referral_carries_over(a: Inquiry, a_degree: Degree, b: Inquiry, b_degre
   }
 
   passage_carries_over(a, a_degree, b, b_degree)
-  prove every hop: Hop {
-    if cites(a, hop, a_degree) { cites(b, hop, b_degree) }
-  }
-
-  prove every route: List<Hop> {
-    every id: Id {
-      if ends_at(a, route, id, a_degree) { ends_at(b, route, id, b_degree) }
-    }
-  }
 }
 
 proof fn named_contender_carries_over(
@@ -90,7 +70,6 @@ proof fn named_contender_carries_over(
     if contends_by_name(a, parent, id, a_degree) { contends_by_name(b, parent, id, b_degree) }
   }
 
-  fit_carries_over(a, a_degree, b, b_degree)
   referral_carries_over(a, a_degree, b, b_degree)
 }
 
@@ -106,13 +85,13 @@ proof fn contender_carries_over(
     if contends(a, parent, id, a_degree) { contends(b, parent, id, b_degree) }
   }
 
-  fit_carries_over(a, a_degree, b, b_degree)
   referral_carries_over(a, a_degree, b, b_degree)
+
+  // The named contenders carry over directly.
   named_contender_carries_over(a, a_degree, b, b_degree, parent)
+
+  // A catch-all needs there to be none of them, so for its sake they're carried the other way.
   named_contender_carries_over(b, b_degree.flipped(), a, a_degree.flipped(), parent)
-  prove every id: Id {
-    if is_left(a, parent, id, a_degree) { is_left(b, parent, id, b_degree) }
-  }
 }
 
 proof fn never_both(subject: Subject, condition: Condition, terms: Map<Text, TermId>) {
