@@ -48,6 +48,19 @@ test "a faulty scheme is refused with a message that says where" {
     == "the siblings fun and sundry are both catch-alls"
 }
 
+fn refusal_of_terms(definitions: Str) -> Text {
+  refusal(`{"headings": [], "definitions": [` + definitions + "]}")
+}
+
+test "faulty definitions are refused with a message that names them" {
+  big = `{"term": "big", "means": {"term": "large"}}`
+  large = `{"term": "large", "means": {"term": "big"}}`
+  expect refusal_of_terms("{big}, {big}")
+    == `there are two definitions of "big" for the whole scheme`
+  expect refusal_of_terms("{big}, {large}")
+    == `these are defined by one another: "big" for the whole scheme, "large" for the whole scheme`
+}
+
 test "a misspelled field is refused" {
   expect Scheme.from_json(expenses.replace("notes", "note")) fails json.Error { .. }
 }

@@ -1,4 +1,4 @@
-import filing { Definition, Heading, Item, Note, Outline, Scheme }
+import filing { Condition, Definition, Heading, Item, Note, Outline, Scheme }
 import ./helpers { excluding, flagged, named, other, referring }
 
 fn ruling(headings: [Heading], flags: Str) -> Text {
@@ -91,4 +91,26 @@ test "a tie and an empty branch are put in words" {
     .starts_with("In contention: A, B (a tie)\n")
   expect ruling([other("Z", [named("Z1", "a")])], "-a")
     .starts_with("No heading under Z takes the item\n")
+}
+
+test "a missing word or number is named as such" {
+  both: Condition = :all_of([:word("kind", ["show"]), :number("kg", :over, 1)])
+  expect ruling([Heading { code: "A", covers: :when(both) }], "") == """
+    In contention: A (needs the word kind, the number kg)
+    At the top:
+      A: undecided (the word kind is missing; the number kg is missing)
+    """
+}
+
+test "a catch-all that a referral can't enter gives way to its sibling" {
+  toys = named("B", "b", [named("B1", "doll"), other("B9")])
+  expect ruling([referring(named("A", "a"), "x", "B9"), toys], "a x -b doll") == """
+    Filed under B1
+    At the top:
+      A: excluded by "x" (x is true)
+      B: doesn't match (b is false)
+      A has to refer the item to B9, but it's stopped at B9: passed over, as a last resort
+      B9 has to give way to B1
+      So it goes to B1
+    """
 }
