@@ -28,7 +28,8 @@ SPEC.md is silent on these. Each has the answer that the package gives today.
 - Each part of a condition is judged by itself, so "a or not a" is unknown until `a` is given.
 - A definition that uses its own term builds on the meaning from further up.
 - The order of headings, notes and definitions never decides an outcome. If several notes apply,
-  all of their referrals are followed.
+  all of their referrals are followed. Order does decide how codes and facts are listed, which note
+  is quoted, and which circle is reported if there are several.
 - The walk never goes back. If nothing under a heading takes the item, the outcome is `no_heading`,
   and a catch-all further up doesn't get it.
 - A referral to a heading that excludes the item follows that heading's own referral. If it has none,
@@ -38,8 +39,8 @@ SPEC.md is silent on these. Each has the answer that the package gives today.
 - A referral to a catch-all goes on to any named sibling of it that fits. So a subheading that refers
   to the catch-all beside its own parent makes a circle, and that note belongs on the parent.
 - `missing` has the facts of every route to a heading that's in contention, so supplying them all
-  ends that comparison. The reasoning doesn't list a further referral to a heading that an earlier
-  one already leads to.
+  ends that comparison. The reasoning may leave out a referral to a heading that an earlier one
+  already leads to.
 - A circle is reported even if another sibling fits. It's reported only once the facts show that its
   referrals apply, so more facts can turn a code into a report of a circle.
 - JSON that's nested many hundreds of levels deep is refused. Conditions built in code can nest as

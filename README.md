@@ -97,22 +97,55 @@ still apply.
 that were followed. A ruling prints as text, and items and rulings work with `json`.
 
 ## What's proved
-These hold for every item and every scheme, once it's built.
+These hold for every item and every outline that `Scheme(outline)` accepts, in each call that
+returns.
+
+**The scheme is the one that you wrote** (src/written.stet).
+- It has your headings under your parents, with your conditions, catch-alls, notes, referrals and
+  definitions, and no others. No code is repeated, and no level has two catch-alls.
+- A term means what its nearest definition says, at or above the place where it's used. It's true,
+  false or unknown just as that definition is.
+- A condition is true or false just when the item's facts settle it, part by part.
+
+**The rules hold.**
 - An item is filed only if it's known not to be excluded by any note of its heading, or of a heading
   above that.
 - It's filed at or beneath a catch-all only if all of that catch-all's named siblings are ruled out.
 - Each time the item moves on from a level, every named sibling there is ruled out, apart from the
   one that it moves into. Only a heading's own condition and notes can rule it out, so a subheading
   can't win that comparison for its parent.
-- A condition counts as true or false only when the item's facts, and the values found for its terms,
-  make it so.
-- Classifying always ends, whatever the referrals say.
+- With more facts, an item that had a code gets the same code, or else a report of a circle.
+- Classifying always ends. If a comparison is sure to send the item round a circle of referrals, a
+  circle is reported. Each referral in a report applies to the item, and is met on the way to the
+  target of the one before, or beneath that target. The first follows the last in the same way.
+
+**The answer is the one that "How an item is filed" describes** (src/routes.stet).
+- Unless it meets a circle, the item moves on from a level just when a heading wins there, and it
+  goes to that heading. `no_heading` means that nothing could take it.
+- `open.codes` has every heading that could still take the item there, apart from those above a
+  certain one, and no others.
+- `open.missing` has every fact that's needed by the conditions and notes of the undecided named
+  siblings among them.
+- The reasoning has a finding for each sibling at each level, and its verdict is true. So is every
+  fact and term that it gives as a ground. An undecided named heading lists just the facts it needs.
 
 ## What's only tested
-Building the scheme from an outline, and finding the definition and value of each term, which the
-proofs start from. Also that an item does get filed when it should, that referrals lead to the right
-place, that circles are reported, that more facts never give a different code, and the reasoning.
+- That a sound outline is accepted, and which error a faulty one gets.
+- The rest of `open.missing`: that it has the facts of referrals and catch-alls too, that it has no
+  others, and that supplying it ends the comparison. Also the facts that an undecided catch-all lists.
+- That a finding's grounds are enough for its verdict and have nothing irrelevant, and the list of
+  referrals in the reasoning, with what stopped them.
+- That the order of headings, notes and definitions decides nothing.
+- Reading and writing JSON, and the wording of rulings and errors.
 
-Besides examples, the tests compare random schemes with a plain model (tests/model.tests).
+Besides examples, the tests draw random schemes of flags, words and numbers, and try each on every
+item that can be made from a few values of its facts, known or missing. The rulings are compared with
+plain models (tests/model.tests and tests/doubts.tests). The models and the claims are both readings
+of this page, and neither has been compared with a real tariff's rulings.
+
 test/large.stet files 10,000 items in a scheme of 122,100 headings, which takes about half a second,
-and follows a circle of 100,000 referrals. Indexes inside the package are checked at run time.
+and follows a circle of 100,000 referrals.
+
+## What's checked at run time
+Indexes inside the package are checked as it runs, and it isn't proved that no call panics. The proof
+that terms are settled in a workable order relies on the claims of Stet's `graph` library.
