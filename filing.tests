@@ -1,7 +1,8 @@
 // What a walk keeps in memory while it follows referrals that hang on missing facts.
 
+import random { Rng }
 import ./src/truth { Truth }
-import ./tests/helpers { named, referring }
+import ./tests/helpers { named, other, referring }
 
 fn facts_in(answer: Truth) -> Int {
   if answer is :unknown(facts) { facts.size } else { 0 }
@@ -21,4 +22,45 @@ test "a chain of referrals that may apply takes room in proportion to its length
   var headings = List.filled_by(length, n => referring(named("{n}", "a{n}"), "x{n}", "{n + 1}"))
   headings.push(named("{length}", "last"))
   expect record_sizes(headings, Item {}).sum() <= 10 * length
+}
+
+type Count = Int where 1 <= it <= 4
+
+// Every condition and note has a flag of its own, and each chapter ends in a catch-all.
+data Tariff { chapters: Int, named_per_chapter: Count, notes_each: Count }
+
+fn Tariff.with_notes(self, take heading: Heading, edit rng: Rng) -> Heading {
+  for n in 0..@notes_each {
+    chapter = rng.below(@chapters)
+    see = if n % 4 == 3 { "{chapter}" } else { "{chapter}.{rng.below(@named_per_chapter + 1)}" }
+    heading = referring(heading, "note {n} to {heading.code}", see)
+  }
+
+  heading
+}
+
+fn Tariff.headings(self, edit rng: Rng) -> List<Heading> {
+  List.filled_by(@chapters, chapter => {
+    subheadings = List.filled_by(@named_per_chapter + 1, n => {
+      code = "{chapter}.{n}"
+      @with_notes(if n < @named_per_chapter { named(code, code) } else { other(code) }, edit rng)
+    })
+
+    @with_notes(named("{chapter}", "{chapter}", subheadings), edit rng)
+  })
+}
+
+test "what's kept for a referral or a contender doesn't grow with the route to it" (
+  seed: u64,
+  named_per_chapter: Count,
+  notes_each: Count,
+) {
+  var rng = random.new(seed), item = Item {}
+  tariff = Tariff { chapters: 20, named_per_chapter, notes_each }
+  for chapter in 0..tariff.chapters {
+    if rng.below(2) == 0 { item.flags["{chapter}"] = rng.below(4) == 0 }
+  }
+
+  facts_of_one_chapter = (1 + notes_each) * (named_per_chapter + 2)
+  for size in record_sizes(tariff.headings(edit rng), item) { expect size <= facts_of_one_chapter }
 }
