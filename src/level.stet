@@ -120,12 +120,12 @@ pub fn contenders_under(
 pub spec fn is_traced(inquiry: Inquiry, parent: Id, contender: Contender) -> Bool {
   opaque
 
+  if contender.standing is not :yes { return true }
   siblings = inquiry.tree.children.get(parent) else return false
   first = contender.route.first() else return siblings.has(contender.id)
-  contender.standing is not :yes
-    or siblings.has(first.from)
-      and cites(inquiry, first, :surely)
-      and ends_at(inquiry, contender.route, contender.id, :surely)
+  siblings.has(first.from)
+    and cites(inquiry, first, :surely)
+    and ends_at(inquiry, contender.route, contender.id, :surely)
 }
 
 // Each of these siblings that's named, and hasn't been ruled out, is among the contenders, and

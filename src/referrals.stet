@@ -33,15 +33,16 @@ pub fn referral(tree: Tree, hop: Hop) -> Referral {
   }
 }
 
-// A hop that the item does make, or might.
+// A hop that the item does make, or might. It waits for only the facts that were missing since the
+// hop before it, and `facts_behind` gathers those of the rest of the route.
 pub data Lead { hop: Hop, applies: Truth } where applies is not :no
 
 pub spec fn offers(leads: [Lead], hop: Hop, degree: Degree) -> Bool {
   any lead in leads { lead.hop == hop and lead.applies.holds(degree) }
 }
 
-// A heading that could take the item, and the referrals that led there, if any did. Its standing
-// is yes or unknown.
+// A heading that could take the item. Its standing is yes, or waits for the facts that were missing
+// since the last hop. Only a certain one can win, so only that keeps the referrals that led to it.
 pub data Contender { id: Id, standing: Truth, route: List<Hop> = [] } where standing is not :no
 
 pub spec fn includes(contenders: [Contender], id: Id, degree: Degree) -> Bool {
@@ -140,7 +141,9 @@ fn passage(inquiry: Inquiry, lead: Lead) -> Passage {
     }
   }
 
-  var arrives = lead.applies, onward = List<Lead>()
+  // The lead's own facts aren't handed on, or each hop of a long route would hold a copy of them.
+  var arrives: Truth = if lead.applies is :yes { :yes } else { :unknown(Set()) }
+  var onward = List<Lead>()
   path = inquiry.tree.path_to(lead.hop.to)
   for done, id in path {
     invariant if arrives is :yes {
@@ -209,14 +212,15 @@ fn stack(edit pending: List<Pending>, leads: [Lead], depth: Size) {
   for lead in reverse leads { pending.push(Pending { lead, depth }) }
 }
 
-// Each end's route starts with one of these leads, and takes the item there.
+// Each end has a route that starts with one of these leads, and a certain end has kept it.
 pub spec fn are_ends(inquiry: Inquiry, leads: [Lead], ends: [Contender]) -> Bool {
   every end in ends {
-    every degree: Degree {
-      if end.standing.holds(degree) {
-        ends_at(inquiry, end.route, end.id, degree) and offers(leads, end.route[0], degree)
+    (any route: List<Hop> {
+      ends_at(inquiry, route, end.id, :perhaps) and offers(leads, route[0], :perhaps)
+    })
+      and if end.standing is :yes {
+        ends_at(inquiry, end.route, end.id, :surely) and offers(leads, end.route[0], :surely)
       }
-    }
   }
 }
 
@@ -304,8 +308,10 @@ pub fn follow(inquiry: Inquiry, leads: [Lead], edit attempts: List<Attempt>) -> 
 
     Passage { arrives, onward, obstacle } = passage(inquiry, next.lead)
     attempts.push(Attempt { lead: next.lead, after, obstacle })
-    if arrives is not :no {
-      ends.push(Contender { id: hop.to, standing: arrives, route })
+    match arrives {
+      :yes => ends.push(Contender { id: hop.to, standing: arrives, route })
+      :unknown(_) => ends.push(Contender { id: hop.to, standing: arrives })
+      :no => {}
     }
 
     spec waiting = pending
@@ -339,8 +345,7 @@ pub fn follow(inquiry: Inquiry, leads: [Lead], edit attempts: List<Attempt>) -> 
   ends
 }
 
-// The missing facts of the leads that may bring the item to any of these headings. A contender's
-// standing has only those of the first route that was found, and this adds the other routes'.
+// The missing facts of the leads that may bring the item to any of these headings, by any route.
 pub fn facts_behind(attempts: [Attempt], ids: [Id]) -> Set<Fact> {
   var doubts_into = Map<Id, List<Size>>()
   for position, attempt in attempts {

@@ -1,6 +1,7 @@
 // Classifies against schemes that are larger, wider, deeper and more tangled than real ones.
 
 import filing { Condition, Definition, Heading, Item, Note, Outcome, Outline, Scheme }
+import random
 
 data WrongAnswer { scheme: Text }
 
@@ -81,6 +82,28 @@ fn doubtful_chain() -> List<Heading> {
   headings
 }
 
+// Nothing is known, so each of a tariff's 11,155 cross-references may apply, and lead to more.
+fn tangled_tariff() -> List<Heading> {
+  var rng = random.new(1)
+  List.filled_by(97, chapter => Heading {
+    code: "{chapter}",
+    covers: :when(:flag("{chapter}")),
+    notes: cross_references("{chapter}", 15, edit rng),
+    subheadings: List.filled_by(50, n => Heading {
+      code: "{chapter}.{n}",
+      covers: if n == 49 { :other } else { :when(:flag("{chapter}.{n}")) },
+      notes: cross_references("{chapter}.{n}", 2, edit rng),
+    }),
+  })
+}
+
+fn cross_references(code: Str, count: Size, edit rng: random.Rng) -> List<Note> {
+  List.filled_by(count, n => Note {
+    excludes: :flag("note {n} to {code}"),
+    see: "{rng.below(97)}.{rng.below(50)}",
+  })
+}
+
 fn open_siblings() -> List<Heading> {
   named = List.filled_by(size, n => Heading { code: "{n}", covers: :when(:flag("{n}")) })
   named + [Heading { code: "other", covers: :other }]
@@ -108,6 +131,11 @@ fn main() {
 
   check("a long chain with nothing known", () => {
     outcome(doubtful_chain(), Item {}) is :in_contention(open) and open.missing.size == size
+  })
+
+  check("a tangled tariff with nothing known", () => {
+    outcome(tangled_tariff(), Item {}) is :in_contention(open)
+      and every chapter in 0..97 { open.missing.has(:flag("note 14 to {chapter}")) }
   })
 
   check("a deep scheme", () => outcome(nested(5_000), Item {}) == :filed("5000"))
