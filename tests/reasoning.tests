@@ -114,3 +114,23 @@ test "a catch-all that a referral can't enter gives way to its sibling" {
       So it goes to B1
     """
 }
+
+test "two referrals to one heading are both in the reasoning" {
+  headings: List<Heading> = [
+    referring(named("A", "a"), "x", "C"),
+    referring(named("B", "b"), "x", "C"),
+    named("C", "c"),
+  ]
+
+  expect ruling(headings, "x -c") == """
+    In contention: C (needs the flag a, the flag b)
+    At the top:
+      A: excluded by "x" (x is true)
+      B: excluded by "x" (x is true)
+      C: doesn't match (c is false)
+      A may refer the item to C
+      B may refer the item to C
+    """
+  expect ruling(headings, "a b x -c")
+    .ends_with("A has to refer the item to C\n  B has to refer the item to C\n  So it goes to C")
+}
