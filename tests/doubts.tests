@@ -123,13 +123,18 @@ fn offer(model: Model, offered: Way) -> List<Way> {
   ends.filter(end => end.belief is not :no)
 }
 
+// Whether the item is offered to a heading, when that's compared with its siblings.
+pub fn gets_turn(model: Model, code: Str) -> Belief {
+  if model.heading(code).covers is not :other { return matches(model, code) }
+  ways = named_under(model, parent_of(code))
+    .flat_map(named => offer(model, Way { code: named, belief: matches(model, named) }))
+  denied(any_of(ways.filter(way => way.code != code).map(way => way.belief)))
+}
+
 // Each way that the item may go from the comparison under a heading.
 pub fn ways_from(model: Model, under: Str) -> List<Way> {
-  ways = named_under(model, under)
-    .flat_map(code => offer(model, Way { code, belief: matches(model, code) }))
-  other = model.children(under).first_where(child => child.covers is :other) else return ways
-  rivals = ways.filter(way => way.code != other.code).map(way => way.belief)
-  ways + offer(model, Way { code: other.code, belief: denied(any_of(rivals)) })
+  model.children(under)
+    .flat_map(child => offer(model, Way { code: child.code, belief: gets_turn(model, child.code) }))
 }
 
 // The codes that could still take the item there, and the facts that they hang on.

@@ -1,10 +1,11 @@
 // Checks each statement in the reasoning of a drawn scheme's rulings against the outline and item.
 
 import filing { Condition, Finding, Followed, Ground, Item, Level, Place, Ruling, Scheme, Verdict }
+import filing { Referral }
 import ./doubts { Belief, any_of, belief, fits, is_excluded, matches, meaning, named_under }
-import ./doubts { applies, ways_from }
+import ./doubts { all_of, applies, denied, gets_turn, ways_from }
 import ./drawn { Family }
-import ./model { Model, parent_of }
+import ./model { Model, lineage, parent_of }
 
 // What settles a condition: the parts that decide it by themselves, or else all of its parts.
 fn grounds_for(model: Model, condition: Condition, at: Str, defining: Str = "") -> List<Ground> {
@@ -133,6 +134,46 @@ fn check_referrals(model: Model, level: Level, is_cut_short: Bool) {
   }
 }
 
+fn expect_listed(model: Model, level: Level, referral: Referral, gets_here: Belief) {
+  is_made = all_of([gets_here, applies(model, referral)])
+  if is_made is :no { return }
+  listed = level.referrals.filter(followed => followed.referral == referral)
+  expect (referral, listed.size) == (referral, 1)
+  expect listed[0].is_certain or is_made is not :yes
+}
+
+fn expect_notes_listed(model: Model, level: Level, from: Str, gets_here: Belief) {
+  for note in model.heading(from).notes {
+    to = note.see else continue
+    expect_listed(model, level, Referral { from, to, note: note.text }, gets_here)
+  }
+}
+
+// Each referral that the item may meet, at a sibling or on the way to another's target, is listed
+// once.
+fn check_none_left_out(model: Model, level: Level) {
+  for Finding { code, .. } in level.findings {
+    expect_notes_listed(model, level, code, gets_turn(model, code))
+  }
+
+  for followed in level.referrals {
+    var gets_here: Belief = if followed.is_certain { :yes } else { :hangs_on(Set()) }
+    for from in lineage(followed.referral.to) {
+      if model.heading(from).covers is :other {
+        named = named_under(model, parent_of(from))
+        for to in named {
+          expect_listed(model, level, Referral { from, to, note: none }, gets_here)
+        }
+
+        gets_here = all_of([gets_here] + named.map(to => denied(fits(model, to))))
+      }
+
+      expect_notes_listed(model, level, from, gets_here)
+      gets_here = all_of([gets_here, denied(is_excluded(model, from))])
+    }
+  }
+}
+
 fn check_reasoning(model: Model, ruling: Ruling) {
   var at: Text? = none
   for level in ruling.reasoning {
@@ -143,6 +184,7 @@ fn check_reasoning(model: Model, ruling: Ruling) {
     for finding in level.findings { check_finding(model, finding, is_cut_short) }
 
     check_referrals(model, level, is_cut_short)
+    if not is_cut_short { check_none_left_out(model, level) }
     at = level.chosen
   }
 
