@@ -39,8 +39,9 @@ SPEC.md is silent on these. Each has the answer that the package gives today.
 - A referral to a catch-all goes on to any named sibling of it that fits. So a subheading that refers
   to the catch-all beside its own parent makes a circle, and that note belongs on the parent.
 - `missing` has the facts of every route to a heading that's in contention, so supplying them all
-  ends that comparison. The reasoning may leave out a referral to a heading that an earlier one
-  already leads to.
+  ends that comparison.
+- The reasoning lists each referral that the item meets at a level once, with the certain ones first.
+  The list stops when a circle is found, and the referral that closes it is in the outcome.
 - A circle is reported even if another sibling fits. It's reported only once the facts show that its
   referrals apply, so more facts can turn a code into a report of a circle.
 - JSON that's nested many hundreds of levels deep is refused. Conditions built in code can nest as

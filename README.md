@@ -134,7 +134,7 @@ returns.
 - The rest of `open.missing`: that it has the facts of referrals and catch-alls too, that it has no
   others, and that supplying it ends the comparison. Also the facts that an undecided catch-all lists.
 - That a finding's grounds are enough for its verdict and have nothing irrelevant, and the list of
-  referrals in the reasoning, with what stopped them.
+  referrals in the reasoning: that it's true and complete, and what stopped each.
 - That the order of headings, notes and definitions decides nothing.
 - Reading and writing JSON, and the wording of rulings and errors.
 

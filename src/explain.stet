@@ -5,8 +5,8 @@ import ./glossary { Glossary }
 import ./inquiry { Inquiry }
 import ./outline { Place }
 import ./reasoning { Finding, Followed, Ground, Level, Verdict }
-import ./referrals { facts_behind, includes, referral }
-import ./routes { contends, starts_circle }
+import ./referrals { Attempt, facts_behind, includes, referral }
+import ./routes { Hop, contends, starts_circle }
 import ./tree { Id, root }
 import ./truth { Degree, Fact, Truth, either }
 import ./walk { Step, has_true_contenders }
@@ -165,6 +165,23 @@ fn Explainer.obstacle(self, id: Id) -> Finding {
   Finding { code: entry.code, title: entry.title, verdict, grounds }
 }
 
+// Lists each hop once. The certain ones come first, so each still follows one that leads to it.
+fn Explainer.referrals(self, attempts: [Attempt]) -> List<Followed> {
+  var listed = Set<Hop>(), referrals = List<Followed>()
+  for is_certain in [true, false] {
+    for Attempt { lead, obstacle, .. } in attempts {
+      if (lead.applies is :yes) != is_certain or not listed.add(lead.hop) { continue }
+      referrals.push(Followed {
+        referral: referral(@inquiry.tree, lead.hop),
+        is_certain,
+        obstacle: obstacle.map(id => @obstacle(id)),
+      })
+    }
+  }
+
+  referrals
+}
+
 pub fn Explainer.level(self, step: Step) -> Level {
   proved require has_true_contenders(@inquiry, step)
   claim is_account_of(@inquiry, @glossary, step, result)
@@ -173,11 +190,7 @@ pub fn Explainer.level(self, step: Step) -> Level {
   Level {
     under: tree.code(step.under),
     findings: tree.children[step.under].map(id => @finding(id, step)),
-    referrals: step.attempts.filter(attempt => not attempt.is_repeat).map(attempt => Followed {
-      referral: referral(tree, attempt.lead.hop),
-      is_certain: attempt.lead.applies is :yes,
-      obstacle: attempt.obstacle.map(id => @obstacle(id)),
-    }),
+    referrals: @referrals(step.attempts),
     chosen: step.chosen.map(id => tree.entries[id].code),
   }
 }

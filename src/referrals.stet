@@ -49,10 +49,10 @@ pub spec fn includes(contenders: [Contender], id: Id, degree: Degree) -> Bool {
   any contender in contenders { contender.id == id and contender.standing.holds(degree) }
 }
 
-// A lead that was followed, and the heading that turned the item aside, if one did. It came from
-// the way to the heading `after`, or else from the siblings that were being compared. A repeat
-// wasn't followed any further, since the item might already have been sent to its target.
-pub data Attempt { lead: Lead, after: Id?, obstacle: Id? = none, is_repeat: Bool = false }
+// A lead that was met, and the heading that turns the item aside on the way to its target, if one
+// does. It came from the way to the heading `after`, or else from the siblings that were being
+// compared. One hop can be met on the way to many headings.
+pub data Attempt { lead: Lead, after: Id?, obstacle: Id? }
 
 pub data Circle { hops: List<Hop> }
 
@@ -258,6 +258,7 @@ pub fn follow(inquiry: Inquiry, leads: [Lead], edit attempts: List<Attempt>) -> 
 
   // A heading that the item might be sent to is looked at again if it's then sent there for sure.
   var surely_tried = Set<Id>(), perhaps_tried = Set<Id>()
+  var obstacles_by_target = Map<Id, Id>()
   stack(edit pending, leads, 0)
   while pending.pop() is some(next) {
     decreases (2 * heading_count - surely_tried.size - perhaps_tried.size, pending.size)
@@ -287,17 +288,18 @@ pub fn follow(inquiry: Inquiry, leads: [Lead], edit attempts: List<Attempt>) -> 
     }
 
     after = route.last()?.to
-    if next.lead.applies is :yes {
-      if not surely_tried.add(hop.to) {
-        start = route.find_where(earlier => earlier.to == hop.to) else continue
+    is_certain = next.lead.applies is :yes
+    is_new = if is_certain { surely_tried.add(hop.to) } else { perhaps_tried.add(hop.to) }
+    if not is_new {
+      if is_certain and route.find_where(earlier => earlier.to == hop.to) is some(start) {
         route.push(hop)
         prove is_trail(inquiry, leads, route, :surely)
         prove goes_round(inquiry, route)
         prove offers(leads, route[0], :surely) and is_endless(inquiry, route[0].to)
         fail Circle { hops: route[start + 1..] }
       }
-    } else if not perhaps_tried.add(hop.to) {
-      attempts.push(Attempt { lead: next.lead, after, is_repeat: true })
+
+      attempts.push(Attempt { lead: next.lead, after, obstacle: obstacles_by_target.get(hop.to) })
       continue
     }
 
@@ -308,6 +310,7 @@ pub fn follow(inquiry: Inquiry, leads: [Lead], edit attempts: List<Attempt>) -> 
 
     Passage { arrives, onward, obstacle } = passage(inquiry, next.lead)
     attempts.push(Attempt { lead: next.lead, after, obstacle })
+    if obstacle is some(id) { obstacles_by_target[hop.to] = id }
     match arrives {
       :yes => ends.push(Contender { id: hop.to, standing: arrives, route })
       :unknown(_) => ends.push(Contender { id: hop.to, standing: arrives })
