@@ -134,3 +134,15 @@ test "two referrals to one heading are both in the reasoning" {
   expect ruling(headings, "a b x -c")
     .ends_with("A has to refer the item to C\n  B has to refer the item to C\n  So it goes to C")
 }
+
+test "an item's word can't pass for more of the reasoning" {
+  meals = Heading { code: "A", covers: :when(:word("kind", ["lunch"])) }
+  item = Item {}.word("kind", "café\")\n  So it goes to A")
+  expect "{Scheme(Outline { headings: [meals, other("Z")] }).classify(item)}".lines() == [
+    "Filed under Z",
+    "At the top:",
+    `  A: doesn't match (kind is "café\")\n  So it goes to A")`,
+    "  Z: fits",
+    "  So it goes to Z",
+  ]
+}
