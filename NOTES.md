@@ -44,5 +44,6 @@ SPEC.md is silent on these. Each has the answer that the package gives today.
   The list stops when a circle is found, and the referral that closes it is in the outcome.
 - A circle is reported even if another sibling fits. It's reported only once the facts show that its
   referrals apply, so more facts can turn a code into a report of a circle.
+- A printed ruling quotes the item's words as JSON strings. The scheme's own text is printed as it is.
 - JSON that's nested many hundreds of levels deep is refused. Conditions built in code can nest as
   deep as the stack allows.

@@ -45,7 +45,7 @@ Ground is Shown {
   fn text(self) -> Text {
     match self {
       :flag(name, value) => "{name} is {value}"
-      :word(name, value) => "{name} is \"{value}\""
+      :word(name, value) => "{name} is {json.quote(value)}"
       :number(name, value) => "{name} is {value.text().without_trailing_zeros()}"
       :term(Place { term, code }, applies) => {
         source = if code is some(heading) { ", as {heading} defines it," } else { "" }
