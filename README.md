@@ -115,9 +115,10 @@ returns.
   one that it moves into. Only a heading's own condition and notes can rule it out, so a subheading
   can't win that comparison for its parent.
 - With more facts, an item that had a code gets the same code, or else a report of a circle.
-- Classifying always ends. If a comparison is sure to send the item round a circle of referrals, a
-  circle is reported. Each referral in a report applies to the item, and is met on the way to the
-  target of the one before, or beneath that target. The first follows the last in the same way.
+- Classifying always ends. A circle is reported just when a sibling is sure to refer the item into a
+  ring of referrals, or the item comes back to a level that it has been through.
+- Each referral in a report applies to the item, and is met on the way to the target of the one
+  before, or beneath that target. The first follows the last in the same way.
 
 **The answer is the one that "How an item is filed" describes** (src/routes.stet).
 - Unless it meets a circle, the item moves on from a level just when a heading wins there, and it
@@ -135,6 +136,7 @@ returns.
   others, and that supplying it ends the comparison. Also the facts that an undecided catch-all lists.
 - That a finding's grounds are enough for its verdict and have nothing irrelevant, and the list of
   referrals in the reasoning: that it's true and complete, and what stopped each.
+- That the circle in a report is the one that the item met, if the scheme has several.
 - That the order of headings, notes and definitions decides nothing.
 - Reading and writing JSON, and the wording of rulings and errors.
 

@@ -85,6 +85,12 @@ pub spec fn concludes(inquiry: Inquiry, last: Step, outcome: Outcome) -> Bool {
   }
 }
 
+// The last comparison starts a circle, or sends the item back to one that it has been through.
+spec fn ends_in_circle(inquiry: Inquiry, steps: [Step]) -> Bool {
+  steps.last() is some(last)
+    and (starts_circle(inquiry, last.under) or any step in steps { last.chosen == step.under })
+}
+
 pub spec fn is_walk_of(inquiry: Inquiry, walked: Walk) -> Bool {
   is_descent(inquiry, walked.steps)
     and walked.steps.last() is some(last)
@@ -97,6 +103,9 @@ pub fn walk(inquiry: Inquiry) -> Walk {
   claim every step in result.steps {
     if starts_circle(inquiry, step.under) { result.outcome is :circular(_) }
   }
+
+  // A circle elsewhere in the scheme never costs the item its code.
+  claim if result.outcome is :circular(_) { ends_in_circle(inquiry, result.steps) }
 
   // The steps lead from the top of the scheme to the heading, and none of them passes over a rival.
   claim every position, step in result.steps {
@@ -127,6 +136,10 @@ pub fn walk(inquiry: Inquiry) -> Walk {
     invariant if steps.size > 0 { tree.has_subheadings(at) } else { entered.is_empty() }
     invariant every step in steps { not starts_circle(inquiry, step.under) }
     invariant every step in steps { has_true_contenders(inquiry, step) }
+    invariant every id, _ in entered {
+      any step in steps { step.under == id }
+    }
+
     invariant joins_up(inquiry, hops)
     invariant if hops.last() is some(hop) { tree.descends(at, hop.to) }
 

@@ -105,6 +105,17 @@ test "a circle is reported without the referrals that led into it, even if a riv
   expect outcome(headings, "a -b -x -d") == :filed("A")
 }
 
+test "a circle that the item isn't sent into is no part of its ruling" {
+  headings: List<Heading> = [
+    referring(named("A", "a"), "x", "A"),
+    referring(named("B", "b"), "x", "B"),
+    named("C", "c"),
+  ]
+
+  expect outcome(headings, "x -a -b c") == :filed("C")
+  expect outcome(headings, "x -a b c") == circle([("B", "B")])
+}
+
 test "a circle through subheadings is reported" {
   headings: List<Heading> = [
     named("A", "a", [referring(named("A1", "a"), "x", "B")]),
