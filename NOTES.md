@@ -12,6 +12,17 @@ SPEC.md is silent on these. Each has the answer that the package gives today.
   ruled out, and the answer names the fact.
 - **When a definition uses another term, whose meaning counts?** The one in force where that
   definition is written, and not where it's used.
+- **Should a circle that hangs on a missing fact hold back a code?** It doesn't. If A and B refer
+  toys to each other, a toy that may match A is filed under the catch-all, and once it's known to
+  match A it gets a report of the circle. The alternative is to ask for that fact first.
+- **When a note names a catch-all, do the referrals of that catch-all's siblings come first?** No,
+  only siblings that fit do. If 9503 matches but says "see 42", an item that's sent to 95 ends at 42,
+  and one that's sent to 9509, the catch-all beside 9503, stays there. The alternative is 42 for
+  both, which would turn some of today's codes into circles.
+- **Should a circle through subheadings be reported when another sibling fits?** It isn't, since the
+  item never goes round it. If A1 says "see A" and A2 fits, the item is filed under A2, and if A1
+  says "see B", whose subheading leads back, A2 and B tie. The alternative is to follow each referral
+  down through its target's subheadings, just to look for circles.
 
 ## Rules that must always hold
 1. An item is never filed at or beneath a heading whose notes exclude it, even by a referral.
@@ -42,8 +53,8 @@ SPEC.md is silent on these. Each has the answer that the package gives today.
   ends that comparison.
 - The reasoning lists each referral that the item meets at a level once, with the certain ones first.
   The list stops when a circle is found, and the referral that closes it is in the outcome.
-- A circle is reported even if another sibling fits. It's reported only once the facts show that its
-  referrals apply, so more facts can turn a code into a report of a circle.
+- A ring of referrals, in which each turns the item aside before it gets to the last one's target, is
+  reported even if another sibling fits.
 - A printed ruling quotes the item's words as JSON strings. The scheme's own text is printed as it is.
 - JSON that's nested many hundreds of levels deep is refused. Conditions built in code can nest as
   deep as the stack allows.

@@ -83,8 +83,8 @@ their notes send the item to. The catch-all gets its turn only if there are none
 left, and it's certain, the item goes there, until it reaches a heading with no subheadings.
 
 A referral names its heading outright, so the item needn't meet the conditions of that heading or of
-those above it, and it isn't compared with their siblings. Their notes and the rule for catch-alls
-still apply.
+those above it, and it isn't compared with their siblings. Their notes still apply, and a catch-all
+among them still gives way to a named sibling that fits.
 
 | `ruling.outcome` | Meaning |
 |-|-|
@@ -146,7 +146,15 @@ plain models (tests/model.tests and tests/doubts.tests). The models and the clai
 of this page, and neither has been compared with a real tariff's rulings.
 
 test/large.stet files 10,000 items in a scheme of 122,100 headings, which takes about half a second,
-and follows a circle of 100,000 referrals.
+and follows a circle of 100,000 referrals. It also asks about an item with no facts in a tariff of
+11,155 cross-references, which takes about a tenth of a second.
+
+## What's slow
+Each item is tested against every definition in the scheme, which takes about 0.1 ms for each
+thousand. Memory grows with the square of a chain's length in two cases: definitions that each add a
+missing fact to the one before, and referrals that all apply and fork at each step. Either takes
+about a gigabyte at 5,000 links. So does a level of 1,500 undecided headings that each refer to a
+different heading beneath its catch-all.
 
 ## What's checked at run time
 Indexes inside the package are checked as it runs, and it isn't proved that no call panics. The proof

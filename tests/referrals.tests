@@ -44,6 +44,13 @@ test "a referral to a catch-all still needs the named siblings ruled out" {
     == between(["9509", "9504", "99"], ["cards"])
 }
 
+test "a referral to a catch-all doesn't follow the notes of the catch-all's siblings" {
+  toys = named("95", "game", [referring(named("9503", "doll"), "bag", "42"), other("9509")])
+  (see, code) = each(("95", "42"), ("9509", "9509"))
+  headings: List<Heading> = [referring(named("39", "plastic"), "toy", see), named("42", "no"), toys]
+  expect outcome(headings, "plastic toy doll bag -game -no") == :filed(code)
+}
+
 test "a referral that might apply holds back the catch-all" {
   expect outcome(goods("9503"), "toy -wood -game -pet") == between(["9503", "99"], ["plastic"])
 }
@@ -134,6 +141,30 @@ test "a circle through subheadings is reported without the referrals that led in
   ]
 
   expect outcome(headings, "a -b x") == circle([("C9", "D"), ("D9", "C")])
+}
+
+test "a circle through subheadings isn't met while another sibling fits" {
+  up = named("A", "a", [referring(named("A1", "a"), "x", "A"), named("A2", "fits")])
+  expect outcome([up], "a x -fits") == circle([("A1", "A")])
+  expect outcome([up], "a x fits") == :filed("A2")
+
+  across: List<Heading> = [
+    named("A", "a", [referring(named("A1", "a"), "x", "B"), named("A2", "fits")]),
+    named("B", "b", [referring(other("B9"), "x", "A")]),
+  ]
+
+  expect outcome(across, "a -b x fits") == between(["A2", "B"])
+}
+
+test "a circle that hangs on a missing fact doesn't hold back the catch-all" {
+  headings: List<Heading> = [
+    referring(named("A", "a"), "x", "B"),
+    referring(named("B", "b"), "x", "A"),
+    other("Z"),
+  ]
+
+  expect outcome(headings, "x -b") == :filed("Z")
+  expect outcome(headings, "x -b a") == circle([("B", "A"), ("A", "B")])
 }
 
 test "a heading that refers to itself or beneath itself is a circle" {
