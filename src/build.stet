@@ -22,6 +22,8 @@ fn numbered_rows(outline: Outline) -> List<Row> {
 
   while done < rows.size {
     invariant every each in rows { each.parent <= done }
+
+    // The first `done` rows have had their subheadings numbered.
     invariant every each in rows[..done] { lists(rows, each.id, each.heading.subheadings) }
 
     row = rows[done]
