@@ -91,6 +91,30 @@ spec fn ends_in_circle(inquiry: Inquiry, steps: [Step]) -> Bool {
     and (starts_circle(inquiry, last.under) or any step in steps { last.chosen == step.under })
 }
 
+// Each note of the catch-all's named siblings is known not to send the item anywhere else.
+spec fn is_undisputed(inquiry: Inquiry, catch_all: Id) -> Bool {
+  tree = inquiry.tree
+  catch_all < tree.entries.size and every named in tree.children[tree.parents[catch_all]] {
+    every note in tree.entries[named].notes {
+      if tree.entries[named].condition is some(condition)
+          and note.see is some(elsewhere)
+          and not tree.descends(elsewhere, catch_all) {
+        inquiry.subject.shows(condition, false) or inquiry.subject.shows(note.condition, false)
+      }
+    }
+  }
+}
+
+// Each catch-all at or above this heading was compared with its siblings, or had no need to be.
+spec fn skips_no_note(inquiry: Inquiry, steps: [Step], id: Id) -> Bool {
+  every above in 1..inquiry.tree.entries.size {
+    if inquiry.tree.descends(id, above) and inquiry.tree.entries[above].condition is none {
+      is_undisputed(inquiry, above)
+        or any step in steps { step.under == inquiry.tree.parents[above] }
+    }
+  }
+}
+
 pub spec fn is_walk_of(inquiry: Inquiry, walked: Walk) -> Bool {
   is_descent(inquiry, walked.steps)
     and walked.steps.last() is some(last)
@@ -121,6 +145,11 @@ pub fn walk(inquiry: Inquiry) -> Walk {
       and inquiry.is_open(id)
       and inquiry.tree.entries[id].code == code
       and inquiry.tree.children[id].is_empty()
+  }
+
+  // "Other" is the last resort, however the item gets there.
+  claim if result.outcome is :filed(_) {
+    result.steps.last()?.chosen is some(id) and skips_no_note(inquiry, result.steps, id)
   }
 
   tree = inquiry.tree

@@ -1,7 +1,7 @@
 // Tries small random schemes on every item that can be made from their facts.
 
 import filing { Fact, Heading, Item, Outcome, Scheme }
-import ./doubts { applies }
+import ./doubts { all_of, applies, belief, matches, named_under }
 import ./drawn { Family, gives, variations }
 import ./model { Answer, Model, lineage, parent_of }
 
@@ -71,6 +71,35 @@ test "with facts missing, no answer is a guess" {
       }
     }
   }
+}
+
+test "an item doesn't get past a sibling's note into a catch-all, unless that note had its turn" {
+  set_time_limit(120s)
+  family = each(Family.all)
+  var uncompared = 0
+  for seed in 0..1500 {
+    outline = family.outline(seed)
+    scheme = Scheme(outline)
+    for item in family.every_item() {
+      ruling = scheme.classify(item)
+      :filed(code) = ruling.outcome else continue
+      model = Model { outline, item }
+      for above in lineage(code) {
+        if model.heading(above).covers is not :other { continue }
+        if ruling.reasoning.any(level => (level.under else "") == parent_of(above)) { continue }
+        uncompared += 1
+        for from in named_under(model, parent_of(above)) {
+          for note in model.heading(from).notes {
+            to = note.see else continue
+            sends = all_of([matches(model, from), belief(model, note.excludes, from)])
+            expect sends is :no or to.starts_with(above)
+          }
+        }
+      }
+    }
+  }
+
+  expect uncompared >= 100
 }
 
 test "one more fact never changes a code, except to report a circle" {
