@@ -15,10 +15,10 @@ SPEC.md is silent on these. Each has the answer that the package gives today.
 - **Should a circle that hangs on a missing fact hold back a code?** It doesn't. If A and B refer
   toys to each other, a toy that may match A is filed under the catch-all, and once it's known to
   match A it gets a report of the circle. The alternative is to ask for that fact first.
-- **When a note names a catch-all, do the referrals of that catch-all's siblings come first?** No,
-  only siblings that fit do. If 9503 matches but says "see 42", an item that's sent to 95 ends at 42,
-  and one that's sent to 9509, the catch-all beside 9503, stays there. The alternative is 42 for
-  both, which would turn some of today's codes into circles.
+- **Is it a circle if a sibling's note leads back to a level that the item has been through?** Yes,
+  as any return to a level is. Say that 3909 says "see 9509", and 9503, beside that catch-all, says
+  "see 39". The item goes from 39 to 95 and back, and that's reported. The alternative is to compare
+  it under 39 again, where it would now get 9509, since 9503's note has had its turn.
 - **Should a circle through subheadings be reported when another sibling fits?** It isn't, since the
   item never goes round it. If A1 says "see A" and A2 fits, the item is filed under A2, and if A1
   says "see B", whose subheading leads back, A2 and B tie. The alternative is to follow each referral
@@ -31,6 +31,8 @@ SPEC.md is silent on these. Each has the answer that the package gives today.
 4. Referrals that go round in a circle are reported, and never followed forever.
 5. A term means what the nearest heading that defines it says, and nothing outside that branch.
 6. A code is never a guess: telling the package more about an item never gives a different code.
+7. An item never gets a catch-all's code by a referral while a named sibling's note, which hasn't had
+   its turn, would send it elsewhere.
 
 ## Other rules
 - Codes, words and the names of facts and terms are compared exactly as they're spelled.
@@ -47,8 +49,11 @@ SPEC.md is silent on these. Each has the answer that the package gives today.
   the referral is dropped, and the other contenders or the catch-all may take the item.
 - A referral and a sibling that fits are in contention, unless one lies within the other. Then the
   item goes to the narrower one.
-- A referral to a catch-all goes on to any named sibling of it that fits. So a subheading that refers
-  to the catch-all beside its own parent makes a circle, and that note belongs on the parent.
+- A referral to a catch-all that doesn't go to the catch-all's parent goes on to any named sibling
+  that fits. So a subheading that refers to the catch-all beside its own parent makes a circle, and
+  that note belongs on the parent.
+- A referral that goes to a catch-all's parent loses its own target. If the catch-all takes the item
+  after all, its subheadings are compared as usual.
 - `missing` has the facts of every route to a heading that's in contention, so supplying them all
   ends that comparison.
 - The reasoning lists each referral that the item meets at a level once, with the certain ones first.

@@ -86,6 +86,17 @@ A referral names its heading outright, so the item needn't meet the conditions o
 those above it, and it isn't compared with their siblings. Their notes still apply, and a catch-all
 among them still gives way to a named sibling that fits.
 
+Before that, the siblings' notes get their turn. A referral that leads to or through a catch-all
+counts as one to the catch-all's parent when both of these are so:
+- A named sibling of the catch-all matches the item, and has a note that applies and names a heading
+  that's neither the catch-all nor beneath it. If missing facts could make that so, they're asked for.
+- The item hasn't been compared among those siblings, in this comparison or an earlier one. The top
+  level always has been.
+
+The notes and catch-alls above that catch-all still come first, and its own notes come after. The
+reasoning gives the facts on which the sibling's note applies, and says that the catch-all gave way
+to its parent.
+
 | `ruling.outcome` | Meaning |
 |-|-|
 | `:filed(code)` | The item's heading. |

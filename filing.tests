@@ -24,6 +24,18 @@ test "a chain of referrals that may apply takes room in proportion to its length
   expect record_sizes(headings, Item {}).sum() <= 10 * length
 }
 
+test "a catch-all whose siblings' notes may apply takes room in proportion to their number" {
+  width = 300
+  siblings = List.filled_by(width, n => referring(named("B{n}", "b{n}"), "x{n}", "C"))
+  headings: List<Heading> = [
+    referring(named("A", "a"), "x", "BZ"),
+    named("B", "b", siblings + [other("BZ")]),
+    named("C", "c"),
+  ]
+
+  expect record_sizes(headings, Item {}).sum() <= 20 * width
+}
+
 type Count = Int where 1 <= it <= 4
 
 // Every condition and note has a flag of its own, and each chapter ends in a catch-all.

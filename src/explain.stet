@@ -5,9 +5,9 @@ import ./glossary { Glossary }
 import ./inquiry { Inquiry }
 import ./outline { Place }
 import ./reasoning { Finding, Followed, Ground, Level, Verdict }
-import ./referrals { Attempt, facts_behind, includes, referral }
+import ./referrals { Attempt, Obstacle, facts_behind, includes, referral }
 import ./routes { Hop, contends, starts_circle }
-import ./tree { Id, root }
+import ./tree { Id, Tree, root }
 import ./truth { Degree, Fact, Truth, either }
 import ./walk { Step, has_true_contenders }
 
@@ -124,7 +124,12 @@ fn Explainer.verdict(self, id: Id, step: Step) -> (Verdict, List<Ground>) {
 
   if @exclusion(id) is some(excluded) { return excluded }
 
-  standing = if entry.condition is none { best_standing(id, step) } else { @inquiry.fits(id) }
+  standing = if entry.condition is none {
+    best_standing(@inquiry.tree, id, step)
+  } else {
+    @inquiry.fits(id)
+  }
+
   match standing {
     :yes => {
       for note in entry.notes { clauses.push(note.condition) }
@@ -135,7 +140,7 @@ fn Explainer.verdict(self, id: Id, step: Step) -> (Verdict, List<Ground>) {
   }
 }
 
-fn best_standing(id: Id, step: Step) -> Truth {
+fn best_standing(tree: Tree, id: Id, step: Step) -> Truth {
   claim every degree: Degree {
     result.holds(degree) == includes(step.contenders, id, degree)
   }
@@ -145,7 +150,7 @@ fn best_standing(id: Id, step: Step) -> Truth {
     if contender.id == id { standing = either(standing, contender.standing) }
   }
 
-  if edit standing is :unknown(facts) { facts.add_all(facts_behind(step.attempts, [id])) }
+  if edit standing is :unknown(facts) { facts.add_all(facts_behind(tree, step.attempts, [id])) }
   standing
 }
 
@@ -158,10 +163,27 @@ fn Explainer.finding(self, id: Id, step: Step) -> Finding {
   Finding { code: entry.code, title: entry.title, verdict, grounds }
 }
 
+// Why the item matches a heading, and why the note that makes this hop applies.
+fn Explainer.grounds_of_dispute(self, hop: Hop) -> List<Ground> {
+  from = @inquiry.tree.entries[hop.from]
+  condition = from.condition else panic("only a named heading disputes a catch-all")
+  excludes = from.notes[hop.note else panic("only a note disputes a catch-all")].condition
+  if @inquiry.subject.meets(condition) is not :yes or @inquiry.subject.meets(excludes) is not :yes {
+    panic("a dispute that stops the item is certain")
+  }
+
+  @grounds([condition, excludes])
+}
+
 // A referral waives the heading's condition, so that's never what stopped it.
-fn Explainer.obstacle(self, id: Id) -> Finding {
-  entry = @inquiry.tree.entries[id]
-  (verdict, grounds) = @exclusion(id) else (:passed_over, [])
+fn Explainer.obstacle(self, obstacle: Obstacle) -> Finding {
+  entry = @inquiry.tree.entries[obstacle.id]
+  (verdict, grounds) = if obstacle.dispute is some(hop) {
+    (Verdict.passed_over, @grounds_of_dispute(hop))
+  } else {
+    @exclusion(obstacle.id) else (:passed_over, [])
+  }
+
   Finding { code: entry.code, title: entry.title, verdict, grounds }
 }
 
@@ -174,7 +196,7 @@ fn Explainer.referrals(self, attempts: [Attempt]) -> List<Followed> {
       referrals.push(Followed {
         referral: referral(@inquiry.tree, lead.hop),
         is_certain,
-        obstacle: obstacle.map(id => @obstacle(id)),
+        obstacle: obstacle.map(found => @obstacle(found)),
       })
     }
   }
@@ -221,17 +243,18 @@ pub spec fn is_verdict(
     :no_match => not inquiry.does_match(id, :perhaps) and are_true(inquiry, glossary, grounds)
     :excluded(text) => is_excluded_by(inquiry, id, text) and are_true(inquiry, glossary, grounds)
     :fits => inquiry.does_fit(id, :surely)
-      and (is_named or contends(inquiry, step.under, id, :surely))
+      and (is_named or contends(inquiry, step.compared, step.under, id, :surely))
       and are_true(inquiry, glossary, grounds)
     :undecided if is_named => inquiry.does_fit(id, :perhaps)
       and not inquiry.does_fit(id, :surely)
       and (every ground in grounds { ground is :missing(_) })
       and every fact: Fact { grounds.has(:missing(fact)) == inquiry.needs(id, fact) }
-    :undecided =>
-      contends(inquiry, step.under, id, :perhaps) and not contends(inquiry, step.under, id, :surely)
+    :undecided => contends(inquiry, step.compared, step.under, id, :perhaps)
+      and not contends(inquiry, step.compared, step.under, id, :surely)
     :passed_over => not is_named
       and grounds.is_empty()
-      and (not contends(inquiry, step.under, id, :perhaps) or starts_circle(inquiry, step.under))
+      and (not contends(inquiry, step.compared, step.under, id, :perhaps)
+        or starts_circle(inquiry, step.compared, step.under))
   }
 }
 

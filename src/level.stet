@@ -15,6 +15,7 @@ import ./truth { Degree, Fact, Truth, both, opposite }
 // to, and the catch-all if it's possible that none of those takes the item.
 pub fn contenders_under(
   inquiry: Inquiry,
+  compared: Set<Id>,
   parent: Id,
   edit attempts: List<Attempt>,
 ) -> List<Contender> fails Circle {
@@ -28,17 +29,17 @@ pub fn contenders_under(
   claim if succeeds {
     every id: Id {
       every degree: Degree {
-        includes(result, id, degree) == contends(inquiry, parent, id, degree)
+        includes(result, id, degree) == contends(inquiry, compared, parent, id, degree)
       }
     }
   }
 
   claim if succeeds {
-    every contender in result { is_traced(inquiry, parent, contender) }
+    every contender in result { is_traced(inquiry, compared, parent, contender) }
   }
 
   claim if fails circle { is_circle(inquiry, circle.hops) }
-  claim fails == starts_circle(inquiry, parent)
+  claim fails == starts_circle(inquiry, compared, parent)
 
   var contenders = List<Contender>(), leads = List<Lead>()
   siblings = inquiry.tree.children[parent]
@@ -48,7 +49,7 @@ pub fn contenders_under(
       if contender.standing is :yes and inquiry.is_open(parent) { inquiry.is_open(contender.id) }
     }
 
-    invariant every contender in contenders { is_traced(inquiry, parent, contender) }
+    invariant every contender in contenders { is_traced(inquiry, compared, parent, contender) }
     invariant every each: Id {
       every degree: Degree {
         includes(contenders, each, degree)
@@ -74,13 +75,13 @@ pub fn contenders_under(
     leads.append(leads_from(inquiry, id, inquiry.matches(id)))
   }
 
-  referred = follow(inquiry, leads, edit attempts)
+  referred = follow(inquiry, compared, leads, edit attempts)
   prove every id: Id {
     every degree: Degree {
       includes(referred, id, degree) == any named in siblings {
         inquiry.tree.entries[named].condition is not none
           and inquiry.does_match(named, degree)
-          and refers(inquiry, named, id, degree)
+          and refers(inquiry, compared, named, id, degree)
       }
     }
   }
@@ -88,25 +89,26 @@ pub fn contenders_under(
   contenders.append(referred)
   prove every id: Id {
     every degree: Degree {
-      includes(contenders, id, degree) == contends_by_name(inquiry, parent, id, degree)
+      includes(contenders, id, degree) == contends_by_name(inquiry, compared, parent, id, degree)
     }
   }
 
   prove keeps_rivals(inquiry, siblings, contenders)
   if inquiry.tree.catch_all_under(parent) is some(id) {
-    gets_turn = is_left_to(id, contenders, attempts)
+    gets_turn = is_left_to(inquiry.tree, id, contenders, attempts)
     prove every degree: Degree {
-      gets_turn.holds(degree) == is_left(inquiry, parent, id, degree)
+      gets_turn.holds(degree) == is_left(inquiry, compared, parent, id, degree)
     }
 
     standing = both(gets_turn, inquiry.fits(id))
     prove if standing is :yes and inquiry.is_open(parent) { inquiry.is_open(id) }
     if standing is not :no { contenders.push(Contender { id, standing }) }
-    passed_on = follow(inquiry, leads_from(inquiry, id, gets_turn), edit attempts)
+    passed_on = follow(inquiry, compared, leads_from(inquiry, id, gets_turn), edit attempts)
     prove every end: Id {
       every degree: Degree {
         includes(passed_on, end, degree)
-          == (is_left(inquiry, parent, id, degree) and refers(inquiry, id, end, degree))
+          == (is_left(inquiry, compared, parent, id, degree)
+            and refers(inquiry, compared, id, end, degree))
       }
     }
 
@@ -117,7 +119,12 @@ pub fn contenders_under(
 }
 
 // A certain contender is a child of `parent`, or its route is the way there from one of those.
-pub spec fn is_traced(inquiry: Inquiry, parent: Id, contender: Contender) -> Bool {
+pub spec fn is_traced(
+  inquiry: Inquiry,
+  compared: Set<Id>,
+  parent: Id,
+  contender: Contender,
+) -> Bool {
   opaque
 
   if contender.standing is not :yes { return true }
@@ -125,7 +132,7 @@ pub spec fn is_traced(inquiry: Inquiry, parent: Id, contender: Contender) -> Boo
   first = contender.route.first() else return siblings.has(contender.id)
   siblings.has(first.from)
     and cites(inquiry, first, :surely)
-    and ends_at(inquiry, contender.route, contender.id, :surely)
+    and ends_at(inquiry, compared, contender.route, contender.id, :surely)
 }
 
 // Each of these siblings that's named, and hasn't been ruled out, is among the contenders, and
@@ -140,7 +147,7 @@ pub spec fn keeps_rivals(inquiry: Inquiry, siblings: [Id], contenders: [Contende
   }
 }
 
-fn is_left_to(catch_all: Id, contenders: [Contender], attempts: [Attempt]) -> Truth {
+fn is_left_to(tree: Tree, catch_all: Id, contenders: [Contender], attempts: [Attempt]) -> Truth {
   claim (result is :yes)
     == every rival in contenders { rival.id == catch_all or rival.standing is :no }
   claim every degree: Degree {
@@ -156,7 +163,7 @@ fn is_left_to(catch_all: Id, contenders: [Contender], attempts: [Attempt]) -> Tr
 
   if edit gets_turn is :unknown(facts) {
     rivals = contenders.map(rival => rival.id).filter(id => id != catch_all)
-    facts.add_all(facts_behind(attempts, rivals))
+    facts.add_all(facts_behind(tree, attempts, rivals))
   }
 
   gets_turn
@@ -245,6 +252,6 @@ pub fn contention(tree: Tree, contenders: [Contender], attempts: [Attempt]) -> C
     if standing is :unknown(facts) and not certain.has(id) { missing.add_all(facts) }
   }
 
-  missing.add_all(facts_behind(attempts, ids.difference(certain).keys()))
+  missing.add_all(facts_behind(tree, attempts, ids.difference(certain).keys()))
   Contention { codes: ids.map(id => tree.entries[id].code), missing: missing.keys() }
 }

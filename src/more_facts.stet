@@ -31,15 +31,21 @@ proof fn fit_carries_over(a: Inquiry, a_degree: Degree, b: Inquiry, b_degree: De
   }
 }
 
-proof fn passage_carries_over(a: Inquiry, a_degree: Degree, b: Inquiry, b_degree: Degree) {
+proof fn passage_carries_over(
+  a: Inquiry,
+  a_degree: Degree,
+  b: Inquiry,
+  b_degree: Degree,
+  compared: Set<Id>,
+) {
   require entails(a, a_degree, b, b_degree)
   claim every id: Id {
-    if gets_into(a, id, a_degree) { gets_into(b, id, b_degree) }
+    if gets_into(a, compared, id, a_degree) { gets_into(b, compared, id, b_degree) }
   }
 
   claim every target: Id {
     every hop: Hop {
-      if diverts(a, target, hop, a_degree) { diverts(b, target, hop, b_degree) }
+      if diverts(a, compared, target, hop, a_degree) { diverts(b, compared, target, hop, b_degree) }
     }
   }
 
@@ -47,15 +53,21 @@ proof fn passage_carries_over(a: Inquiry, a_degree: Degree, b: Inquiry, b_degree
   fit_carries_over(b, b_degree.flipped(), a, a_degree.flipped())
 }
 
-proof fn referral_carries_over(a: Inquiry, a_degree: Degree, b: Inquiry, b_degree: Degree) {
+proof fn referral_carries_over(
+  a: Inquiry,
+  a_degree: Degree,
+  b: Inquiry,
+  b_degree: Degree,
+  compared: Set<Id>,
+) {
   require entails(a, a_degree, b, b_degree)
   claim every from: Id {
     every id: Id {
-      if refers(a, from, id, a_degree) { refers(b, from, id, b_degree) }
+      if refers(a, compared, from, id, a_degree) { refers(b, compared, from, id, b_degree) }
     }
   }
 
-  passage_carries_over(a, a_degree, b, b_degree)
+  passage_carries_over(a, a_degree, b, b_degree, compared)
 }
 
 proof fn named_contender_carries_over(
@@ -63,14 +75,17 @@ proof fn named_contender_carries_over(
   a_degree: Degree,
   b: Inquiry,
   b_degree: Degree,
+  compared: Set<Id>,
   parent: Id,
 ) {
   require entails(a, a_degree, b, b_degree)
   claim every id: Id {
-    if contends_by_name(a, parent, id, a_degree) { contends_by_name(b, parent, id, b_degree) }
+    if contends_by_name(a, compared, parent, id, a_degree) {
+      contends_by_name(b, compared, parent, id, b_degree)
+    }
   }
 
-  referral_carries_over(a, a_degree, b, b_degree)
+  referral_carries_over(a, a_degree, b, b_degree, compared)
 }
 
 proof fn contender_carries_over(
@@ -78,20 +93,21 @@ proof fn contender_carries_over(
   a_degree: Degree,
   b: Inquiry,
   b_degree: Degree,
+  compared: Set<Id>,
   parent: Id,
 ) {
   require entails(a, a_degree, b, b_degree)
   claim every id: Id {
-    if contends(a, parent, id, a_degree) { contends(b, parent, id, b_degree) }
+    if contends(a, compared, parent, id, a_degree) { contends(b, compared, parent, id, b_degree) }
   }
 
-  referral_carries_over(a, a_degree, b, b_degree)
+  referral_carries_over(a, a_degree, b, b_degree, compared)
 
   // The named contenders carry over directly.
-  named_contender_carries_over(a, a_degree, b, b_degree, parent)
+  named_contender_carries_over(a, a_degree, b, b_degree, compared, parent)
 
   // A catch-all needs there to be none of them, so for its sake they're carried the other way.
-  named_contender_carries_over(b, b_degree.flipped(), a, a_degree.flipped(), parent)
+  named_contender_carries_over(b, b_degree.flipped(), a, a_degree.flipped(), compared, parent)
 }
 
 proof fn never_both(subject: Subject, condition: Condition, terms: Map<Text, TermId>) {
@@ -102,11 +118,11 @@ pub spec fn knows_more(more: Inquiry, less: Inquiry) -> Bool {
   identical(more.tree, less.tree) and more.subject.shows_all_of(less.subject)
 }
 
-proof fn winner_stays(less: Inquiry, more: Inquiry, parent: Id, id: Id) {
-  require knows_more(more, less), wins(less, parent, id)
-  claim wins(more, parent, id) and contends(more, parent, id, :perhaps)
+proof fn winner_stays(less: Inquiry, more: Inquiry, compared: Set<Id>, parent: Id, id: Id) {
+  require knows_more(more, less), wins(less, compared, parent, id)
+  claim wins(more, compared, parent, id) and contends(more, compared, parent, id, :perhaps)
   claim every other: Id {
-    if wins(more, parent, other) { other == id }
+    if wins(more, compared, parent, other) { other == id }
   }
 
   prove every clause: Clause {
@@ -115,9 +131,9 @@ proof fn winner_stays(less: Inquiry, more: Inquiry, parent: Id, id: Id) {
     never_both(more.subject, clause.condition, clause.terms)
   }
 
-  contender_carries_over(less, :surely, more, :surely, parent)
-  contender_carries_over(more, :perhaps, less, :perhaps, parent)
-  contender_carries_over(more, :surely, more, :perhaps, parent)
+  contender_carries_over(less, :surely, more, :surely, compared, parent)
+  contender_carries_over(more, :perhaps, less, :perhaps, compared, parent)
+  contender_carries_over(more, :surely, more, :perhaps, compared, parent)
 }
 
 // The two walks go the same way, for as long as they both go on.
@@ -129,7 +145,13 @@ proof fn walks_agree(less: Inquiry, first: Walk, more: Inquiry, second: Walk, po
 
   if position > 0 {
     walks_agree(less, first, more, second, position - 1)
-    winner_stays(less, more, first.steps[position - 1].under, first.steps[position].under)
+    winner_stays(
+      less,
+      more,
+      first.steps[position - 1].compared,
+      first.steps[position - 1].under,
+      first.steps[position].under,
+    )
   }
 }
 
@@ -141,5 +163,7 @@ pub proof fn code_stays(less: Inquiry, first: Walk, more: Inquiry, second: Walk)
 
   last = min(first.steps.size, second.steps.size) - 1
   walks_agree(less, first, more, second, last)
-  if first.steps[last].chosen is some(id) { winner_stays(less, more, first.steps[last].under, id) }
+  if first.steps[last].chosen is some(id) {
+    winner_stays(less, more, first.steps[last].compared, first.steps[last].under, id)
+  }
 }

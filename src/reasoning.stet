@@ -25,11 +25,13 @@ pub type Verdict =
 pub data Finding { code: Text, title: Text, verdict: Verdict, grounds: List<Ground> }
 
 // One heading sends the item to another, by the note with this text. If there's no note, then the
-// item was sent to a catch-all, which gave way to a named sibling.
+// item was sent to a catch-all, which gave way to a named sibling, or to its parent so that a
+// sibling's note could have its turn.
 pub data Referral { from: Text, to: Text, note: Text? }
 
 // A referral that was followed. It isn't certain if it hangs on a missing fact. The obstacle is the
-// heading, at or above its target, that turned the item aside.
+// heading, at or above its target, that turned the item aside. If that's a catch-all which gave way
+// to its parent, its grounds are why the sibling matches and why its note applies.
 pub data Followed { referral: Referral, is_certain: Bool, obstacle: Finding? }
 
 // One comparison of siblings. `under` is their parent, or none at the top of the scheme. `chosen`

@@ -5,11 +5,11 @@ part proofs/referrals
 import ./inquiry { Inquiry }
 import ./reasoning { Referral }
 import ./routes {
-  Hop, cites, diverts, ends_at, gets_into, gives_way, goes_round, is_circle, is_endless,
-  endless_goes_on, is_route, sends_on,
+  Hop, cites, defers, disputes, diverts, ends_at, gets_into, gives_way, goes_round, is_circle,
+  is_endless, endless_goes_on, is_route, passes, sends_on,
 }
 import ./tree { Id, Tree }
-import ./truth { Degree, Fact, Truth, both, opposite }
+import ./truth { Degree, Fact, Truth, both, either, opposite, without_facts }
 
 // The referral has the hop's codes, and the text of its note.
 pub spec fn names(tree: Tree, written: Referral, hop: Hop) -> Bool {
@@ -49,10 +49,14 @@ pub spec fn includes(contenders: [Contender], id: Id, degree: Degree) -> Bool {
   any contender in contenders { contender.id == id and contender.standing.holds(degree) }
 }
 
+// A heading that turns the item aside. If it's a catch-all that gives way to its parent, then the
+// dispute is the sibling's referral that's owed a turn there.
+pub data Obstacle { id: Id, dispute: Hop? = none }
+
 // A lead that was met, and the heading that turns the item aside on the way to its target, if one
 // does. It came from the way to the heading `after`, or else from the siblings that were being
 // compared. One hop can be met on the way to many headings.
-pub data Attempt { lead: Lead, after: Id?, obstacle: Id? }
+pub data Attempt { lead: Lead, after: Id?, obstacle: Obstacle? }
 
 pub data Circle { hops: List<Hop> }
 
@@ -121,28 +125,49 @@ fn leads_to_named_siblings(inquiry: Inquiry, catch_all: Id, gets_here: Truth) ->
   leads
 }
 
-data Passage { arrives: Truth, onward: List<Lead>, obstacle: Id? = none }
+// Whether a note of a named sibling would send the item somewhere other than this catch-all, and
+// one that's sure to, if there is one.
+fn dispute_of(inquiry: Inquiry, catch_all: Id) -> (Truth, Hop?) {
+  claim every degree: Degree {
+    result.0.holds(degree) == any hop: Hop { disputes(inquiry, catch_all, hop, degree) }
+  }
+
+  var is_disputed: Truth = :no
+  siblings = inquiry.tree.children[inquiry.tree.parents[catch_all]]
+  for named in siblings {
+    if inquiry.tree.is_catch_all(named) { continue }
+    for lead in take leads_from(inquiry, named, inquiry.matches(named)) {
+      if inquiry.tree.is_within(lead.hop.to, catch_all) { continue }
+      if lead.applies is :yes { return (:yes, lead.hop) }
+      is_disputed = either(is_disputed, lead.applies)
+    }
+  }
+
+  (is_disputed, none)
+}
+
+data Passage { arrives: Truth, onward: List<Lead>, obstacle: Obstacle? = none }
 
 // Takes the item from the top of the scheme to a lead's target. The referral stands in for the
 // conditions on the way, but any note or catch-all there can still turn the item aside.
-fn passage(inquiry: Inquiry, lead: Lead) -> Passage {
+fn passage(inquiry: Inquiry, compared: Set<Id>, lead: Lead) -> Passage {
   require lead.hop.to < inquiry.tree.entries.size
 
   claim if result.arrives is :yes { inquiry.is_open(lead.hop.to) }
   claim every degree: Degree {
     result.arrives.holds(degree)
-      == (lead.applies.holds(degree) and gets_into(inquiry, lead.hop.to, degree))
+      == (lead.applies.holds(degree) and gets_into(inquiry, compared, lead.hop.to, degree))
   }
 
   claim every hop: Hop {
     every degree: Degree {
       offers(result.onward, hop, degree)
-        == (lead.applies.holds(degree) and diverts(inquiry, lead.hop.to, hop, degree))
+        == (lead.applies.holds(degree) and diverts(inquiry, compared, lead.hop.to, hop, degree))
     }
   }
 
   // The lead's own facts aren't handed on, or each hop of a long route would hold a copy of them.
-  var arrives: Truth = if lead.applies is :yes { :yes } else { :unknown(Set()) }
+  var arrives = without_facts(lead.applies)
   var onward = List<Lead>()
   path = inquiry.tree.path_to(lead.hop.to)
   for done, id in path {
@@ -153,14 +178,14 @@ fn passage(inquiry: Inquiry, lead: Lead) -> Passage {
     invariant every degree: Degree {
       arrives.holds(degree)
         == (lead.applies.holds(degree)
-          and every passed in path[..done] { inquiry.lets_by(passed, degree) })
+          and every passed in path[..done] { passes(inquiry, compared, passed, degree) })
     }
 
     invariant every hop: Hop {
       every degree: Degree {
         offers(onward, hop, degree)
           == (lead.applies.holds(degree)
-            and diverts(inquiry, lead.hop.to, hop, degree)
+            and diverts(inquiry, compared, lead.hop.to, hop, degree)
             and path[..done].has(hop.from))
       }
     }
@@ -173,20 +198,41 @@ fn passage(inquiry: Inquiry, lead: Lead) -> Passage {
     prove every hop: Hop {
       every degree: Degree {
         if hop.from == id {
-          (lead.applies.holds(degree) and diverts(inquiry, lead.hop.to, hop, degree))
-            == (arrives.holds(degree) and sends_on(inquiry, hop, degree))
+          (lead.applies.holds(degree) and diverts(inquiry, compared, lead.hop.to, hop, degree))
+            == (arrives.holds(degree) and sends_on(inquiry, compared, hop, degree))
         }
       }
     }
 
     if inquiry.tree.is_catch_all(id) {
-      onward.append(leads_to_named_siblings(inquiry, id, arrives))
-      arrives = both(arrives, opposite(inquiry.has_named_fit(inquiry.tree.parents[id])))
+      parent = inquiry.tree.parents[id]
+      (is_disputed, dispute) = if compared.has(parent) {
+        (Truth.no, none)
+      } else {
+        dispute_of(inquiry, id)
+      }
+
+      if is_disputed is not :no {
+        applies = both(copy arrives, is_disputed)
+        onward.push(Lead { hop: Hop { from: id, to: parent, note: none }, applies })
+      }
+
+      if is_disputed is :yes {
+        return Passage { arrives: :no, onward, obstacle: Obstacle { id, dispute } }
+      }
+
+      // A copy of the dispute's facts for each sibling would grow with the square of their number,
+      // so `facts_behind` takes them from the lead to the parent.
+      stays = both(arrives, opposite(without_facts(is_disputed)))
+      onward.append(leads_to_named_siblings(inquiry, id, stays))
+      arrives = both(arrives, opposite(either(inquiry.has_named_fit(parent), is_disputed)))
     }
 
     onward.append(leads_from(inquiry, id, arrives))
     arrives = both(arrives, opposite(inquiry.is_excluded(id)))
-    if arrives is :no { return Passage { arrives, onward, obstacle: id } }
+    if arrives is :no {
+      return Passage { arrives, onward, obstacle: Obstacle { id } }
+    }
   }
 
   Passage { arrives, onward }
@@ -213,23 +259,34 @@ fn stack(edit pending: List<Pending>, leads: [Lead], depth: Size) {
 }
 
 // Each end has a route that starts with one of these leads, and a certain end has kept it.
-pub spec fn are_ends(inquiry: Inquiry, leads: [Lead], ends: [Contender]) -> Bool {
+pub spec fn are_ends(
+  inquiry: Inquiry,
+  compared: Set<Id>,
+  leads: [Lead],
+  ends: [Contender],
+) -> Bool {
   every end in ends {
     (any route: List<Hop> {
-      ends_at(inquiry, route, end.id, :perhaps) and offers(leads, route[0], :perhaps)
+      ends_at(inquiry, compared, route, end.id, :perhaps) and offers(leads, route[0], :perhaps)
     })
       and if end.standing is :yes {
-        ends_at(inquiry, end.route, end.id, :surely) and offers(leads, end.route[0], :surely)
+        ends_at(inquiry, compared, end.route, end.id, :surely)
+          and offers(leads, end.route[0], :surely)
       }
   }
 }
 
-pub spec fn has_every_end(inquiry: Inquiry, leads: [Lead], ends: [Contender]) -> Bool {
+pub spec fn has_every_end(
+  inquiry: Inquiry,
+  compared: Set<Id>,
+  leads: [Lead],
+  ends: [Contender],
+) -> Bool {
   every hops: List<Hop> {
     every degree: Degree {
-      if is_route(inquiry, hops, degree)
+      if is_route(inquiry, compared, hops, degree)
           and offers(leads, hops[0], degree)
-          and gets_into(inquiry, hops[hops.size - 1].to, degree) {
+          and gets_into(inquiry, compared, hops[hops.size - 1].to, degree) {
         includes(ends, hops[hops.size - 1].to, degree)
       }
     }
@@ -238,8 +295,12 @@ pub spec fn has_every_end(inquiry: Inquiry, leads: [Lead], ends: [Contender]) ->
 
 // Returns the headings where these leads end. The search is depth first, with a stack of its own,
 // since a chain of referrals can be as long as the scheme.
-pub fn follow(inquiry: Inquiry, leads: [Lead], edit attempts: List<Attempt>) -> List<Contender>
-    fails Circle {
+pub fn follow(
+  inquiry: Inquiry,
+  compared: Set<Id>,
+  leads: [Lead],
+  edit attempts: List<Attempt>,
+) -> List<Contender> fails Circle {
   claim if succeeds {
     every end in result {
       if end.standing is :yes { inquiry.is_open(end.id) }
@@ -247,18 +308,20 @@ pub fn follow(inquiry: Inquiry, leads: [Lead], edit attempts: List<Attempt>) -> 
   }
 
   claim if succeeds {
-    are_ends(inquiry, leads, result) and has_every_end(inquiry, leads, result)
+    are_ends(inquiry, compared, leads, result) and has_every_end(inquiry, compared, leads, result)
   }
 
   claim if fails circle { is_circle(inquiry, circle.hops) }
-  claim fails == any hop: Hop { offers(leads, hop, :surely) and is_endless(inquiry, hop.to) }
+  claim fails == any hop: Hop {
+    offers(leads, hop, :surely) and is_endless(inquiry, compared, hop.to)
+  }
 
   spec heading_count = inquiry.tree.entries.size
   var ends = List<Contender>(), route = List<Hop>(), pending = List<Pending>()
 
   // A heading that the item might be sent to is looked at again if it's then sent there for sure.
   var surely_tried = Set<Id>(), perhaps_tried = Set<Id>()
-  var obstacles_by_target = Map<Id, Id>()
+  var obstacles_by_target = Map<Id, Obstacle>()
   stack(edit pending, leads, 0)
   while pending.pop() is some(next) {
     decreases (2 * heading_count - surely_tried.size - perhaps_tried.size, pending.size)
@@ -269,10 +332,10 @@ pub fn follow(inquiry: Inquiry, leads: [Lead], edit attempts: List<Attempt>) -> 
     }
 
     invariant is_stacked(route, pending)
-    invariant are_on_trail(inquiry, leads, route, pending)
-    invariant are_ends(inquiry, leads, ends)
-    invariant misses_nothing(inquiry, leads, surely_tried, perhaps_tried, pending, ends)
-    invariant keeps_circles(inquiry, route, pending, surely_tried)
+    invariant are_on_trail(inquiry, compared, leads, route, pending)
+    invariant are_ends(inquiry, compared, leads, ends)
+    invariant misses_nothing(inquiry, compared, leads, surely_tried, perhaps_tried, pending, ends)
+    invariant keeps_circles(inquiry, compared, route, pending, surely_tried)
 
     proof pigeonhole_in_range(surely_tried.keys(), id => id, 0, heading_count)
     proof pigeonhole_in_range(perhaps_tried.keys(), id => id, 0, heading_count)
@@ -280,10 +343,10 @@ pub fn follow(inquiry: Inquiry, leads: [Lead], edit attempts: List<Attempt>) -> 
     spec applies = next.lead.applies
     route.truncate(next.depth)
     prove every id in surely_tried {
-      if is_endless(inquiry, id) {
+      if is_endless(inquiry, compared, id) {
         (any earlier in route { earlier.to == id })
-          and (is_under_way(inquiry, route, pending, id)
-            or applies is :yes and is_endless(inquiry, hop.to))
+          and (is_under_way(inquiry, compared, route, pending, id)
+            or applies is :yes and is_endless(inquiry, compared, hop.to))
       }
     }
 
@@ -293,9 +356,9 @@ pub fn follow(inquiry: Inquiry, leads: [Lead], edit attempts: List<Attempt>) -> 
     if not is_new {
       if is_certain and route.find_where(earlier => earlier.to == hop.to) is some(start) {
         route.push(hop)
-        prove is_trail(inquiry, leads, route, :surely)
-        prove goes_round(inquiry, route)
-        prove offers(leads, route[0], :surely) and is_endless(inquiry, route[0].to)
+        prove is_trail(inquiry, compared, leads, route, :surely)
+        prove goes_round(inquiry, compared, route)
+        prove offers(leads, route[0], :surely) and is_endless(inquiry, compared, route[0].to)
         fail Circle { hops: route[start + 1..] }
       }
 
@@ -305,12 +368,12 @@ pub fn follow(inquiry: Inquiry, leads: [Lead], edit attempts: List<Attempt>) -> 
 
     route.push(hop)
     prove every degree: Degree {
-      if applies.holds(degree) { is_trail(inquiry, leads, route, degree) }
+      if applies.holds(degree) { is_trail(inquiry, compared, leads, route, degree) }
     }
 
-    Passage { arrives, onward, obstacle } = passage(inquiry, next.lead)
+    Passage { arrives, onward, obstacle } = passage(inquiry, compared, next.lead)
     attempts.push(Attempt { lead: next.lead, after, obstacle })
-    if obstacle is some(id) { obstacles_by_target[hop.to] = id }
+    if obstacle is some(found) { obstacles_by_target[hop.to] = found }
     match arrives {
       :yes => ends.push(Contender { id: hop.to, standing: arrives, route })
       :unknown(_) => ends.push(Contender { id: hop.to, standing: arrives })
@@ -327,33 +390,35 @@ pub fn follow(inquiry: Inquiry, leads: [Lead], edit attempts: List<Attempt>) -> 
 
     prove every later: Hop {
       every degree: Degree {
-        if applies.holds(degree) and diverts(inquiry, hop.to, later, degree) {
+        if applies.holds(degree) and diverts(inquiry, compared, hop.to, later, degree) {
           offers(onward, later, degree) and is_pending(pending, later.to, degree)
         }
       }
     }
 
-    prove if applies is :yes and is_endless(inquiry, hop.to) {
+    prove if applies is :yes and is_endless(inquiry, compared, hop.to) {
       any each in pending {
         each.depth == route.size
           and each.lead.applies is :yes
-          and is_endless(inquiry, each.lead.hop.to)
+          and is_endless(inquiry, compared, each.lead.hop.to)
       }
     } by {
-      endless_goes_on(inquiry, hop.to)
+      endless_goes_on(inquiry, compared, hop.to)
     }
   }
 
-  proof finds_every_end(inquiry, leads, surely_tried, perhaps_tried, ends)
+  proof finds_every_end(inquiry, compared, leads, surely_tried, perhaps_tried, ends)
   ends
 }
 
 // The missing facts of the leads that may bring the item to any of these headings, by any route.
-pub fn facts_behind(attempts: [Attempt], ids: [Id]) -> Set<Fact> {
-  var doubts_into = Map<Id, List<Size>>()
-  for position, attempt in attempts {
-    if attempt.lead.applies is :unknown(_) {
-      doubts_into.get_or_insert(attempt.lead.hop.to, []).push(position)
+pub fn facts_behind(tree: Tree, attempts: [Attempt], ids: [Id]) -> Set<Fact> {
+  var doubts_into = Map<Id, List<Size>>(), disputes_by_catch_all = Map<Id, read Set<Fact>>()
+  for position, Attempt { lead: Lead { hop, applies }, .. } in attempts {
+    :unknown(facts) = applies else continue
+    doubts_into.get_or_insert(hop.to, []).push(position)
+    if hop.note is none and hop.to == tree.parents[hop.from] {
+      disputes_by_catch_all[hop.from] = facts
     }
   }
 
@@ -366,6 +431,12 @@ pub fn facts_behind(attempts: [Attempt], ids: [Id]) -> Set<Fact> {
       attempt = attempts[position]
       if attempt.lead.applies is :unknown(facts) { missing.add_all(facts) }
       if attempt.after is some(earlier) { pending.push(earlier) }
+
+      // A catch-all gives way to a sibling only if it doesn't give way to its parent.
+      hop = attempt.lead.hop
+      if hop.note is none and disputes_by_catch_all.swap_remove(hop.from) is some(facts) {
+        missing.add_all(facts)
+      }
     }
   }
 

@@ -1,5 +1,6 @@
 // Says where a scheme's referrals take an item, in terms that only claims use. It's the rules from
-// README.md, without the search that applies them.
+// README.md, without the search that applies them. Throughout, `compared` has each heading whose
+// children the item has been compared among, in this comparison or an earlier one.
 
 import ./inquiry { Inquiry }
 import ./ruling { Contention }
@@ -7,7 +8,7 @@ import ./tree { Id, root }
 import ./truth { Degree, Fact }
 
 // One step of a referral, by the note at this position in `from`. If there's no note, then `from`
-// is a catch-all that's giving way to a named sibling.
+// is a catch-all that's giving way to a named sibling, or to its parent.
 pub data Hop { from: Id, to: Id, note: Size? }
 
 // The hop is a cross-reference of its heading, and the item is what that note excludes.
@@ -29,126 +30,191 @@ pub spec fn gives_way(inquiry: Inquiry, hop: Hop, degree: Degree) -> Bool {
     and inquiry.does_fit(hop.to, degree)
 }
 
+// The hop takes the item from a named sibling that it matches, to somewhere outside the catch-all.
+pub spec fn disputes(inquiry: Inquiry, catch_all: Id, hop: Hop, degree: Degree) -> Bool {
+  catch_all < inquiry.tree.entries.size
+    and inquiry.tree.children[inquiry.tree.parents[catch_all]].has(hop.from)
+    and inquiry.tree.entries[hop.from].condition is not none
+    and inquiry.does_match(hop.from, degree)
+    and cites(inquiry, hop, degree)
+    and not inquiry.tree.descends(hop.to, catch_all)
+}
+
+// The heading is a catch-all, and a sibling's note that disputes it hasn't had its turn.
+pub spec fn defers(inquiry: Inquiry, compared: Set<Id>, id: Id, degree: Degree) -> Bool {
+  opaque
+
+  id < inquiry.tree.entries.size
+    and inquiry.tree.entries[id].condition is none
+    and not compared.has(inquiry.tree.parents[id])
+    and any hop: Hop { disputes(inquiry, id, hop, degree) }
+}
+
 // An item that gets as far as `hop.from` is sent on by this hop.
-pub spec fn sends_on(inquiry: Inquiry, hop: Hop, degree: Degree) -> Bool {
-  gives_way(inquiry, hop, degree)
-    or cites(inquiry, hop, degree) and inquiry.is_uncontested(hop.from, degree)
+pub spec fn sends_on(inquiry: Inquiry, compared: Set<Id>, hop: Hop, degree: Degree) -> Bool {
+  (defers(inquiry, compared, hop.from, degree)
+      and hop.note is none
+      and inquiry.tree.parents.get(hop.from) == hop.to)
+    or not defers(inquiry, compared, hop.from, degree.flipped())
+      and (gives_way(inquiry, hop, degree)
+        or cites(inquiry, hop, degree) and inquiry.is_uncontested(hop.from, degree))
+}
+
+// An item that gets as far as this heading isn't stopped there.
+pub spec fn passes(inquiry: Inquiry, compared: Set<Id>, id: Id, degree: Degree) -> Bool {
+  inquiry.lets_by(id, degree) and not defers(inquiry, compared, id, degree.flipped())
 }
 
 // Neither a note nor a named sibling stops the item at this heading, or at any above it.
-pub spec fn gets_into(inquiry: Inquiry, id: Id, degree: Degree) -> Bool {
+pub spec fn gets_into(inquiry: Inquiry, compared: Set<Id>, id: Id, degree: Degree) -> Bool {
   opaque
 
   id < inquiry.tree.entries.size and every above in 1..inquiry.tree.entries.size {
-    if inquiry.tree.descends(id, above) { inquiry.lets_by(above, degree) }
+    if inquiry.tree.descends(id, above) { passes(inquiry, compared, above, degree) }
   }
 }
 
 // An item that's on its way to `target` is turned aside by this hop.
-pub spec fn diverts(inquiry: Inquiry, target: Id, hop: Hop, degree: Degree) -> Bool {
+pub spec fn diverts(
+  inquiry: Inquiry,
+  compared: Set<Id>,
+  target: Id,
+  hop: Hop,
+  degree: Degree,
+) -> Bool {
   opaque
 
   hop.from != root
     and inquiry.tree.descends(target, hop.from)
-    and sends_on(inquiry, hop, degree)
+    and sends_on(inquiry, compared, hop, degree)
     and every above in 1..hop.from {
-      if inquiry.tree.descends(target, above) { inquiry.lets_by(above, degree) }
+      if inquiry.tree.descends(target, above) { passes(inquiry, compared, above, degree) }
     }
 }
 
 // Each hop turns the item aside on its way to the target of the one before.
-pub spec fn is_route(inquiry: Inquiry, route: [Hop], degree: Degree) -> Bool {
-  route.size > 0
-    and every i in 1..route.size { diverts(inquiry, route[i - 1].to, route[i], degree) }
+pub spec fn is_route(inquiry: Inquiry, compared: Set<Id>, route: [Hop], degree: Degree) -> Bool {
+  route.size > 0 and every i in 1..route.size {
+    diverts(inquiry, compared, route[i - 1].to, route[i], degree)
+  }
 }
 
 // The route takes the item to this heading, and nothing keeps it out.
-pub spec fn ends_at(inquiry: Inquiry, route: [Hop], id: Id, degree: Degree) -> Bool {
-  is_route(inquiry, route, degree)
+pub spec fn ends_at(
+  inquiry: Inquiry,
+  compared: Set<Id>,
+  route: [Hop],
+  id: Id,
+  degree: Degree,
+) -> Bool {
+  is_route(inquiry, compared, route, degree)
     and route[route.size - 1].to == id
-    and gets_into(inquiry, id, degree)
+    and gets_into(inquiry, compared, id, degree)
 }
 
 // One of this heading's notes starts a route that ends at `id`.
-pub spec fn refers(inquiry: Inquiry, from: Id, id: Id, degree: Degree) -> Bool {
+pub spec fn refers(inquiry: Inquiry, compared: Set<Id>, from: Id, id: Id, degree: Degree) -> Bool {
   opaque
 
   any route: List<Hop> {
-    ends_at(inquiry, route, id, degree)
+    ends_at(inquiry, compared, route, id, degree)
       and route[0].from == from
       and cites(inquiry, route[0], degree)
   }
 }
 
 // A named child of `parent` fits and is this heading, or matches and refers the item to it.
-pub spec fn contends_by_name(inquiry: Inquiry, parent: Id, id: Id, degree: Degree) -> Bool {
+pub spec fn contends_by_name(
+  inquiry: Inquiry,
+  compared: Set<Id>,
+  parent: Id,
+  id: Id,
+  degree: Degree,
+) -> Bool {
   opaque
 
   parent < inquiry.tree.children.size and any named in inquiry.tree.children[parent] {
     inquiry.tree.entries[named].condition is not none
       and (named == id and inquiry.does_fit(named, degree)
-        or inquiry.does_match(named, degree) and refers(inquiry, named, id, degree))
+        or inquiry.does_match(named, degree) and refers(inquiry, compared, named, id, degree))
   }
 }
 
 // The named children of `parent` take the item nowhere, unless it's to the catch-all.
-pub spec fn is_left(inquiry: Inquiry, parent: Id, catch_all: Id, degree: Degree) -> Bool {
+pub spec fn is_left(
+  inquiry: Inquiry,
+  compared: Set<Id>,
+  parent: Id,
+  catch_all: Id,
+  degree: Degree,
+) -> Bool {
   opaque
 
   every rival: Id {
-    rival == catch_all or not contends_by_name(inquiry, parent, rival, degree.flipped())
+    rival == catch_all or not contends_by_name(inquiry, compared, parent, rival, degree.flipped())
   }
 }
 
 // The heading is in the running when the children of `parent` are compared.
-pub spec fn contends(inquiry: Inquiry, parent: Id, id: Id, degree: Degree) -> Bool {
+pub spec fn contends(
+  inquiry: Inquiry,
+  compared: Set<Id>,
+  parent: Id,
+  id: Id,
+  degree: Degree,
+) -> Bool {
   opaque
 
-  contends_by_name(inquiry, parent, id, degree)
+  contends_by_name(inquiry, compared, parent, id, degree)
     or inquiry.tree.last_resort(parent) is some(catch_all)
-      and is_left(inquiry, parent, catch_all, degree)
+      and is_left(inquiry, compared, parent, catch_all, degree)
       and (catch_all == id and inquiry.does_fit(catch_all, degree)
-        or refers(inquiry, catch_all, id, degree))
+        or refers(inquiry, compared, catch_all, id, degree))
 }
 
 // The heading is sure to be in the running, and any other that might be lies above it.
-pub spec fn wins(inquiry: Inquiry, parent: Id, id: Id) -> Bool {
+pub spec fn wins(inquiry: Inquiry, compared: Set<Id>, parent: Id, id: Id) -> Bool {
   opaque
 
-  contends(inquiry, parent, id, :surely) and every rival: Id {
-    if contends(inquiry, parent, rival, :perhaps) { inquiry.tree.descends(id, rival) }
+  contends(inquiry, compared, parent, id, :surely) and every rival: Id {
+    if contends(inquiry, compared, parent, rival, :perhaps) { inquiry.tree.descends(id, rival) }
   }
 }
 
 // The heading might be in the running, and no heading beneath it is sure to be.
-pub spec fn is_live(inquiry: Inquiry, parent: Id, id: Id) -> Bool {
+pub spec fn is_live(inquiry: Inquiry, compared: Set<Id>, parent: Id, id: Id) -> Bool {
   opaque
 
-  contends(inquiry, parent, id, :perhaps) and every below: Id {
+  contends(inquiry, compared, parent, id, :perhaps) and every below: Id {
     if id != root and below != id and inquiry.tree.descends(below, id) {
-      not contends(inquiry, parent, below, :surely)
+      not contends(inquiry, compared, parent, below, :surely)
     }
   }
 }
 
 // The codes are those of the live headings. The missing facts have all that's needed by any named
 // child of `parent` that's live and uncertain. What a referral needs is only tested.
-pub spec fn is_contention(inquiry: Inquiry, parent: Id, open: Contention) -> Bool {
+pub spec fn is_contention(
+  inquiry: Inquiry,
+  compared: Set<Id>,
+  parent: Id,
+  open: Contention,
+) -> Bool {
   (every id: Id {
-    if is_live(inquiry, parent, id) {
+    if is_live(inquiry, compared, parent, id) {
       any code in open.codes { inquiry.tree.has_code(id, code) }
     }
   })
     and (every code in open.codes {
       any id: Id {
-        inquiry.tree.has_code(id, code) and is_live(inquiry, parent, id)
+        inquiry.tree.has_code(id, code) and is_live(inquiry, compared, parent, id)
       }
     })
     and parent < inquiry.tree.children.size
     and every id in inquiry.tree.children[parent] {
       if inquiry.is_rival(id)
-          and is_live(inquiry, parent, id)
-          and not contends(inquiry, parent, id, :surely) {
+          and is_live(inquiry, compared, parent, id)
+          and not contends(inquiry, compared, parent, id, :surely) {
         every fact: Fact {
           if inquiry.needs(id, fact) { open.missing.has(fact) }
         }
@@ -156,9 +222,11 @@ pub spec fn is_contention(inquiry: Inquiry, parent: Id, open: Contention) -> Boo
     }
 }
 
-// An item that's sent to `target` goes on to meet this hop, on the way there or further down.
+// An item that's sent to `target` goes on to meet this hop, on the way there or further down. A
+// circle can span several comparisons, so each hop has its own `compared`.
 pub spec fn leads_to(inquiry: Inquiry, target: Id, hop: Hop) -> Bool {
-  diverts(inquiry, target, hop, :surely) or starts_below(inquiry, target, hop)
+  starts_below(inquiry, target, hop)
+    or any compared: Set<Id> { diverts(inquiry, compared, target, hop, :surely) }
 }
 
 pub spec fn starts_below(inquiry: Inquiry, branch: Id, hop: Hop) -> Bool {
@@ -177,50 +245,53 @@ pub spec fn is_circle(inquiry: Inquiry, hops: [Hop]) -> Bool {
 }
 
 // The route sends the item to a heading that it has already sent it to.
-pub spec fn goes_round(inquiry: Inquiry, route: [Hop]) -> Bool {
-  is_route(inquiry, route, :surely)
+pub spec fn goes_round(inquiry: Inquiry, compared: Set<Id>, route: [Hop]) -> Bool {
+  is_route(inquiry, compared, route, :surely)
     and any i in 0..route.size - 1 { route[i].to == route[route.size - 1].to }
 }
 
 // An item that's sent to this heading goes round in a circle.
-pub spec fn is_endless(inquiry: Inquiry, target: Id) -> Bool {
+pub spec fn is_endless(inquiry: Inquiry, compared: Set<Id>, target: Id) -> Bool {
   opaque
 
-  any route: List<Hop> { goes_round(inquiry, route) and route[0].to == target }
+  any route: List<Hop> {
+    goes_round(inquiry, compared, route) and route[0].to == target
+  }
 }
 
-pub proof fn endless_goes_on(inquiry: Inquiry, target: Id) {
-  claim if is_endless(inquiry, target) {
+pub proof fn endless_goes_on(inquiry: Inquiry, compared: Set<Id>, target: Id) {
+  claim if is_endless(inquiry, compared, target) {
     any hop: Hop {
-      diverts(inquiry, target, hop, :surely) and is_endless(inquiry, hop.to)
+      diverts(inquiry, compared, target, hop, :surely) and is_endless(inquiry, compared, hop.to)
     }
   }
 
   prove every route: List<Hop> {
-    if goes_round(inquiry, route) and route[0].to == target {
+    if goes_round(inquiry, compared, route) and route[0].to == target {
       route.size > 1
-        and diverts(inquiry, target, route[1], :surely)
-        and is_endless(inquiry, route[1].to)
+        and diverts(inquiry, compared, target, route[1], :surely)
+        and is_endless(inquiry, compared, route[1].to)
     }
   } by {
     if route[route.size - 1].to == target {
-      prove goes_round(inquiry, route[1..] + [route[1]])
+      prove goes_round(inquiry, compared, route[1..] + [route[1]])
     } else {
-      prove goes_round(inquiry, route[1..])
+      prove goes_round(inquiry, compared, route[1..])
     }
   }
 }
 
 // A child of `parent` is sure to refer the item to a heading from which it goes round in a circle.
-pub spec fn starts_circle(inquiry: Inquiry, parent: Id) -> Bool {
+pub spec fn starts_circle(inquiry: Inquiry, compared: Set<Id>, parent: Id) -> Bool {
   opaque
 
   parent < inquiry.tree.children.size and any hop: Hop {
     inquiry.tree.children[parent].has(hop.from)
       and cites(inquiry, hop, :surely)
-      and is_endless(inquiry, hop.to)
+      and is_endless(inquiry, compared, hop.to)
       and if inquiry.tree.entries[hop.from].condition is none {
-        inquiry.tree.last_resort(parent) == hop.from and is_left(inquiry, parent, hop.from, :surely)
+        inquiry.tree.last_resort(parent) == hop.from
+          and is_left(inquiry, compared, parent, hop.from, :surely)
       } else {
         inquiry.does_match(hop.from, :surely)
       }

@@ -11,9 +11,10 @@ import ./ruling { Outcome }
 import ./tree { Id, root }
 import ./truth { Degree }
 
-// What happened at one level.
+// What happened at one level. `compared` has `under`, and that of each step before.
 pub data Step {
   under: Id,
+  compared: ProofOnly<Set<Id>>,
   attempts: List<Attempt>,
   contenders: List<Contender> = [],
   chosen: Id? = none,
@@ -45,7 +46,9 @@ pub spec fn is_descent(inquiry: Inquiry, steps: [Step]) -> Bool {
       step.under == root
     } else {
       steps[position - 1].chosen == step.under and inquiry.tree.has_subheadings(step.under)
-    }) and (if step.chosen is some(id) { wins(inquiry, step.under, id) })
+    })
+      and step.compared.keys() == steps[..position + 1].map(each => each.under)
+      and (if step.chosen is some(id) { wins(inquiry, step.compared, step.under, id) })
   }
 }
 
@@ -53,10 +56,11 @@ pub spec fn is_descent(inquiry: Inquiry, steps: [Step]) -> Bool {
 pub spec fn has_true_contenders(inquiry: Inquiry, step: Step) -> Bool {
   opaque
 
-  if starts_circle(inquiry, step.under) { return step.contenders.is_empty() }
+  if starts_circle(inquiry, step.compared, step.under) { return step.contenders.is_empty() }
   every id: Id {
     every degree: Degree {
-      includes(step.contenders, id, degree) == contends(inquiry, step.under, id, degree)
+      includes(step.contenders, id, degree)
+          == contends(inquiry, step.compared, step.under, id, degree)
         and if id != root and includes(step.contenders, id, :surely) {
           inquiry.is_clear_of_notes(id)
         }
@@ -71,11 +75,13 @@ pub spec fn concludes(inquiry: Inquiry, last: Step, outcome: Outcome) -> Bool {
       and inquiry.tree.has_code(id, code)
       and not inquiry.tree.has_subheadings(id)
     :in_contention(open) => last.chosen is none
-      and (every id: Id { not wins(inquiry, last.under, id) })
-      and (any id: Id { contends(inquiry, last.under, id, :perhaps) })
-      and is_contention(inquiry, last.under, open)
+      and (every id: Id { not wins(inquiry, last.compared, last.under, id) })
+      and (any id: Id { contends(inquiry, last.compared, last.under, id, :perhaps) })
+      and is_contention(inquiry, last.compared, last.under, open)
     :no_heading(under) => last.chosen is none
-      and (every id: Id { not contends(inquiry, last.under, id, :perhaps) })
+      and (every id: Id {
+        not contends(inquiry, last.compared, last.under, id, :perhaps)
+      })
       and if under is some(code) {
         last.under != root and inquiry.tree.has_code(last.under, code)
       } else {
@@ -88,7 +94,8 @@ pub spec fn concludes(inquiry: Inquiry, last: Step, outcome: Outcome) -> Bool {
 // The last comparison starts a circle, or sends the item back to one that it has been through.
 spec fn ends_in_circle(inquiry: Inquiry, steps: [Step]) -> Bool {
   steps.last() is some(last)
-    and (starts_circle(inquiry, last.under) or any step in steps { last.chosen == step.under })
+    and (starts_circle(inquiry, last.compared, last.under)
+      or any step in steps { last.chosen == step.under })
 }
 
 // Each note of the catch-all's named siblings is known not to send the item anywhere else.
@@ -125,7 +132,7 @@ pub fn walk(inquiry: Inquiry) -> Walk {
   claim is_walk_of(inquiry, result)
   claim every step in result.steps { has_true_contenders(inquiry, step) }
   claim every step in result.steps {
-    if starts_circle(inquiry, step.under) { result.outcome is :circular(_) }
+    if starts_circle(inquiry, step.compared, step.under) { result.outcome is :circular(_) }
   }
 
   // A circle elsewhere in the scheme never costs the item its code.
@@ -153,7 +160,7 @@ pub fn walk(inquiry: Inquiry) -> Walk {
   }
 
   tree = inquiry.tree
-  var at = root, hops = List<Hop>(), steps = List<Step>()
+  var at = root, hops = List<Hop>(), steps = List<Step>(), compared = Set<Id>()
 
   // For each heading that the item has entered, how many hops it had made by then.
   var entered = Map<Id, Size>()
@@ -162,8 +169,11 @@ pub fn walk(inquiry: Inquiry) -> Walk {
     invariant inquiry.is_open(at)
     invariant if steps.last() is some(step) { step.chosen == at } else { at == root }
     invariant is_descent(inquiry, steps)
+    invariant compared.keys() == steps.map(step => step.under)
+    invariant every id in compared { entered.has(id) }
+    invariant skips_no_note(inquiry, steps, at)
     invariant if steps.size > 0 { tree.has_subheadings(at) } else { entered.is_empty() }
-    invariant every step in steps { not starts_circle(inquiry, step.under) }
+    invariant every step in steps { not starts_circle(inquiry, step.compared, step.under) }
     invariant every step in steps { has_true_contenders(inquiry, step) }
     invariant every id, _ in entered {
       any step in steps { step.under == id }
@@ -193,16 +203,17 @@ pub fn walk(inquiry: Inquiry) -> Walk {
     }
 
     entered[at] = hops.size
+    compared.add(at)
     proof pigeonhole_in_range(entered.keys(), id => id, 0, tree.entries.size)
     var attempts = List<Attempt>()
-    contenders = contenders_under(inquiry, at, edit attempts) catch circle {
-      steps.push(Step { under: at, attempts })
+    contenders = contenders_under(inquiry, compared, at, edit attempts) catch circle {
+      steps.push(Step { under: at, compared: proof_only(compared), attempts })
       return Walk { outcome: circular(inquiry, circle.hops), steps }
     }
 
-    prove every contender in contenders { contends(inquiry, at, contender.id, :perhaps) }
+    prove every contender in contenders { contends(inquiry, compared, at, contender.id, :perhaps) }
     prove every id: Id {
-      is_live(inquiry, at, id)
+      is_live(inquiry, compared, at, id)
         == (includes(contenders, id, :perhaps) and not is_outdone(tree, contenders, id))
     }
 
@@ -221,15 +232,22 @@ pub fn walk(inquiry: Inquiry) -> Walk {
         :in_contention(contention(tree, contenders, attempts))
       }
 
-      prove every id: Id { not wins(inquiry, at, id) }
-      prove if outcome is :in_contention(open) { is_contention(inquiry, at, open) }
-      steps.push(Step { under: at, attempts, contenders })
+      prove every id: Id { not wins(inquiry, compared, at, id) }
+      prove if outcome is :in_contention(open) { is_contention(inquiry, compared, at, open) }
+      steps.push(Step { under: at, compared: proof_only(compared), attempts, contenders })
       return Walk { outcome, steps }
     }
 
-    prove wins(inquiry, at, next.id)
-    steps.push(Step { under: at, attempts, contenders, chosen: next.id })
-    prove is_traced(inquiry, at, next)
+    prove wins(inquiry, compared, at, next.id)
+    steps.push(Step {
+      under: at,
+      compared: proof_only(compared),
+      attempts,
+      contenders,
+      chosen: next.id,
+    })
+
+    prove is_traced(inquiry, compared, at, next)
     prove if next.route.first() is some(hop) {
       tree.parents[hop.from] == at
     } else {

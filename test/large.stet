@@ -109,6 +109,24 @@ fn open_siblings() -> List<Heading> {
   named + [Heading { code: "other", covers: :other }]
 }
 
+// The item may be sent to a catch-all, and each of its siblings may have a note that comes first.
+fn disputed_catch_all() -> List<Heading> {
+  var siblings = open_siblings()
+  for edit sibling in siblings[..size] {
+    sibling.notes.push(Note { excludes: :flag("note to {sibling.code}"), see: "elsewhere" })
+  }
+
+  [
+    Heading {
+      code: "from",
+      covers: :when(:all_of([])),
+      notes: [Note { excludes: :all_of([]), see: "other" }],
+    },
+    Heading { code: "parent", covers: :when(:any_of([])), subheadings: siblings },
+    Heading { code: "elsewhere", covers: :when(:any_of([])) },
+  ]
+}
+
 fn nested(depth: Int) -> List<Heading> {
   var headings = List<Heading>()
   for n in reverse 1..=depth {
@@ -136,6 +154,10 @@ fn main() {
   check("a tangled tariff with nothing known", () => {
     outcome(tangled_tariff(), Item {}) is :in_contention(open)
       and every chapter in 0..97 { open.missing.has(:flag("note 14 to {chapter}")) }
+  })
+
+  check("a referral to a wide level's catch-all with nothing known", () => {
+    outcome(disputed_catch_all(), Item {}) is :in_contention(open) and open.missing.size == 2 * size
   })
 
   check("a deep scheme", () => outcome(nested(5_000), Item {}) == :filed("5000"))

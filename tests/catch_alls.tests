@@ -1,7 +1,7 @@
 // A referral to a catch-all lets the notes of the catch-all's siblings have their turn first.
 
-import filing { Heading }
-import ./helpers { between, excluding, named, other, outcome, referring }
+import filing { Heading, Outline, Referral, Scheme }
+import ./helpers { between, excluding, flagged, named, other, outcome, referring }
 
 fn plastics(see: Str = "9509") -> Heading { referring(named("39", "plastic"), "toy", see) }
 
@@ -66,4 +66,61 @@ test "the notes at the top have always had their turn" {
   ]
 
   expect outcome(headings, "meal lavish personal -show") == :filed("90")
+}
+
+test "the reasoning shows why the item went to the catch-all's parent" {
+  // The catch-all's own note may apply too, and isn't what stopped the item.
+  last_resort = each(other("9509"), excluding(other("9509"), "plastic"))
+  scheme = Scheme(Outline { headings: [plastics(), toys([dolls(), last_resort]), art()] })
+  ruling = scheme.classify(flagged(antique_doll))
+  expect "{ruling.reasoning[0]}" == """
+    At the top:
+      39: excluded by "toy" (toy is true)
+      95: fits (toy is true)
+      97: doesn't match (artwork is false)
+      39 has to refer the item to 9509, but it's stopped at 9509: passed over, as a last resort (doll is true; antique is true)
+      9509 has to give way to 95
+      So it goes to 95
+    """
+  expect "{ruling.reasoning[1]}".ends_with("9503 has to refer the item to 97\n  So it goes to 97")
+}
+
+test "a referral through a catch-all waits too, unless the sibling's note leads beneath it" {
+  last_resort = other("9509", [named("95091", "no"), named("95092", "no")])
+  (see, code) = each(("97", "97"), ("95092", "95091"))
+  expect outcome([plastics("95091"), toys([dolls(see), last_resort]), art()], "{antique_doll} -no")
+    == :filed(code)
+}
+
+test "the notes above a catch-all come before its siblings'" {
+  chapter = referring(toys(), "pet", "42")
+  expect outcome(
+    [plastics(), chapter, art(), named("42", "leather")],
+    "{antique_doll} pet -leather",
+  ) == :filed("42")
+}
+
+test "a sibling that fits waits for another's note, though their parent is certain" {
+  headings: List<Heading> = [
+    plastics(),
+    toys([dolls(), named("9504", "game"), other("9509")]),
+    art(),
+  ]
+
+  expect outcome(headings, "plastic toy antique game -artwork") == between(["95", "9504"], ["doll"])
+}
+
+test "a note that had its turn at an earlier level doesn't get another" {
+  chapter = named("97", "artwork", [referring(other("9709"), "toy", "9509")])
+  expect outcome([plastics(), toys(), chapter], antique_doll) == :filed("9509")
+}
+
+test "a sibling's note that leads back to a level that the item has been through is a circle" {
+  chapter = named("39", "plastic", [referring(other("3909"), "toy", "9509")])
+  games = named("95", "game", [dolls("39"), other("9509")])
+  expect outcome([chapter, games], "{antique_doll} -game") == :circular([
+    Referral { from: "3909", to: "9509", note: "toy" },
+    Referral { from: "9509", to: "95", note: none },
+    Referral { from: "9503", to: "39", note: "antique" },
+  ])
 }

@@ -44,8 +44,9 @@ test "the codes in contention and the missing facts are the plain account's" {
     for item in family.every_item() {
       ruling = scheme.classify(item)
       :in_contention(open) = ruling.outcome else continue
+      compared = ruling.reasoning.map(level => Text(level.under else ""))
       (codes, missing) =
-        open_question(Model { outline, item }, ruling.reasoning.last()?.under else "")
+        open_question(Model { outline, item, compared }, compared[compared.size - 1])
       expect (seed, item, Set.of(open.codes), Set.of(open.missing)) == (seed, item, codes, missing)
       expect open.codes.size == codes.size and open.missing.size == missing.size
     }

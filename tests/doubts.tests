@@ -69,12 +69,22 @@ pub fn named_under(model: Model, parent: Str) -> List<Text> {
   model.children(parent).filter(child => child.covers is not :other).map(child => child.code)
 }
 
+// Whether a referral that gets as far as this catch-all counts as one to its parent.
+pub fn goes_to_parent(model: Model, catch_all: Str) -> Belief {
+  if model.compared.has(parent_of(catch_all)) { return :no }
+  ways = named_under(model, parent_of(catch_all))
+    .flat_map(named => cross_references(model, named, matches(model, named)))
+  any_of(ways.filter(way => not way.code.starts_with(catch_all)).map(way => way.belief))
+}
+
 // Whether the scheme has this referral, and it applies to the item.
 pub fn applies(model: Model, referral: Referral) -> Belief {
   from = model.heading(referral.from)
   text = referral.note else {
+    if from.covers is not :other { return :no }
+    if referral.to == parent_of(from.code) { return goes_to_parent(model, from.code) }
     is_sibling = named_under(model, parent_of(from.code)).has(referral.to)
-    return if from.covers is :other and is_sibling { fits(model, referral.to) } else { :no }
+    return if is_sibling { fits(model, referral.to) } else { :no }
   }
 
   note =
@@ -103,6 +113,9 @@ fn offer(model: Model, offered: Way) -> List<Way> {
     var gets_here = copy way.belief, onward = List<Way>()
     for code in lineage(way.code) {
       if model.heading(code).covers is :other {
+        goes_up = goes_to_parent(model, code)
+        onward.push(Way { code: parent_of(code), belief: all_of([gets_here, goes_up]) })
+        gets_here = all_of([gets_here, denied(goes_up)])
         named = named_under(model, parent_of(code))
         onward += named.map(to => Way { code: to, belief: all_of([gets_here, fits(model, to)]) })
         gets_here = all_of([gets_here] + named.map(to => denied(fits(model, to))))

@@ -3,7 +3,7 @@
 import filing { Condition, Finding, Followed, Ground, Item, Level, Place, Ruling, Scheme, Verdict }
 import filing { Referral }
 import ./doubts { Belief, any_of, belief, fits, is_excluded, matches, meaning, named_under }
-import ./doubts { all_of, applies, denied, gets_turn, ways_from }
+import ./doubts { all_of, applies, denied, gets_turn, goes_to_parent, ways_from }
 import ./drawn { Family }
 import ./model { Model, lineage, parent_of }
 
@@ -93,10 +93,29 @@ fn check_finding(model: Model, finding: Finding, is_cut_short: Bool) {
   }
 }
 
+// The grounds are just those on which a sibling matches, and a note of its sends the item
+// elsewhere.
+fn check_dispute(model: Model, obstacle: Finding) {
+  expect obstacle.verdict == :passed_over
+  expect model.children(parent_of(obstacle.code)).any(sibling => sibling.notes.any(note => {
+    :when(covers) = sibling.covers else return false
+    sends: Condition = :all_of([covers, note.excludes])
+    note.see is some(to)
+      and not to.starts_with(obstacle.code)
+      and belief(model, sends, sibling.code) is :yes
+      and Set.of(obstacle.grounds) == Set.of(grounds_for(model, sends, sibling.code))
+  }))
+}
+
 fn check_obstacle(model: Model, obstacle: Finding) {
-  expect obstacle.title == model.heading(obstacle.code).title
+  heading = model.heading(obstacle.code)
+  expect obstacle.title == heading.title
+  if heading.covers is :other and goes_to_parent(model, obstacle.code) is :yes {
+    return check_dispute(model, obstacle)
+  }
+
   if is_excluded(model, obstacle.code) is :yes { return check_exclusion(model, obstacle) }
-  expect obstacle.verdict == :passed_over and model.heading(obstacle.code).covers is :other
+  expect obstacle.verdict == :passed_over and heading.covers is :other
   expect named_under(model, parent_of(obstacle.code)).any(code => fits(model, code) is :yes)
 }
 
@@ -160,6 +179,8 @@ fn check_none_left_out(model: Model, level: Level) {
     var gets_here: Belief = if followed.is_certain { :yes } else { :hangs_on(Set()) }
     for from in lineage(followed.referral.to) {
       if model.heading(from).covers is :other {
+        expect_listed(model, level, Referral { from, to: parent_of(from), note: none }, gets_here)
+        gets_here = all_of([gets_here, denied(goes_to_parent(model, from))])
         named = named_under(model, parent_of(from))
         for to in named {
           expect_listed(model, level, Referral { from, to, note: none }, gets_here)
@@ -174,11 +195,12 @@ fn check_none_left_out(model: Model, level: Level) {
   }
 }
 
-fn check_reasoning(model: Model, ruling: Ruling) {
+fn check_reasoning(take model: Model, ruling: Ruling) {
   var at: Text? = none
   for level in ruling.reasoning {
     is_cut_short = level.chosen is none and ruling.outcome is :circular(_)
     expect level.under == at
+    model.compared.push(at else "")
     expect level.findings.map(finding => (finding.code, finding.title))
       == model.children(at else "").map(child => (child.code, child.title))
     for finding in level.findings { check_finding(model, finding, is_cut_short) }

@@ -6,7 +6,8 @@ import filing { Condition, Definition, Heading, Item, Outline }
 
 pub type Answer = filed(Text) | tie(Set<Text>) | no_heading(Text) | circular
 
-pub data Model { outline: Outline, item: Item }
+// `compared` has the codes whose children the item has been compared among so far.
+pub data Model { outline: Outline, item: Item, compared: List<Text> = [] }
 
 data WentRound {}
 
@@ -76,6 +77,13 @@ fn Model.cross_references(self, code: Str) -> List<Text> {
   @heading(code).notes.filter(note => @holds(note.excludes, code)).filter_map(note => note.see)
 }
 
+fn Model.goes_to_parent(self, code: Str) -> Bool {
+  @heading(code).covers is :other
+    and not @compared.has(parent_of(code))
+    and @matching(parent_of(code))
+      .any(named => @cross_references(named).any(to => not to.starts_with(code)))
+}
+
 // Where an item comes to rest if it's sent to each of these codes.
 fn Model.send(self, targets: [Text], trail: List<Text>) -> List<Text> fails WentRound {
   var ends = List<Text>()
@@ -84,7 +92,9 @@ fn Model.send(self, targets: [Text], trail: List<Text>) -> List<Text> fails Went
     var onward: List<Text>? = none
     for code in lineage(target) {
       named = @fitting(parent_of(code))
-      if @heading(code).covers is :other and not named.is_empty() {
+      if @goes_to_parent(code) {
+        onward = [Text(parent_of(code))]
+      } else if @heading(code).covers is :other and not named.is_empty() {
         onward = named
       } else if @is_excluded(code) {
         onward = @cross_references(code)
@@ -103,8 +113,9 @@ fn Model.offer(self, code: Str) -> List<Text> fails WentRound {
   if @is_excluded(code) { @send(@cross_references(code), []) } else { [code] }
 }
 
-fn Model.descend(self, at: Str, trail: List<Text>) -> Answer fails WentRound {
-  if trail.has(at) { fail WentRound {} }
+fn Model.descend(edit self, at: Str) -> Answer fails WentRound {
+  if @compared.has(at) { fail WentRound {} }
+  @compared.push(at)
   if not at.is_empty() and @children(at).is_empty() { return :filed(at) }
 
   var ends = @matching(at).flat_map(code => @offer(code))
@@ -117,11 +128,11 @@ fn Model.descend(self, at: Str, trail: List<Text>) -> Answer fails WentRound {
     Set.of(ends.filter(code => not ends.any(end => end != code and end.starts_with(code))))
   match narrowest.keys() {
     [] => :no_heading(at)
-    [only] => @descend(only, trail + [Text(at)])
+    [only] => @descend(only)
     else => :tie(narrowest)
   }
 }
 
-pub fn Model.answer(self) -> Answer {
-  @descend("", []) catch _ { :circular }
+pub fn Model.answer(take self) -> Answer {
+  @descend("") catch _ { :circular }
 }

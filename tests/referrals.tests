@@ -44,11 +44,11 @@ test "a referral to a catch-all still needs the named siblings ruled out" {
     == between(["9509", "9504", "99"], ["cards"])
 }
 
-test "a referral to a catch-all doesn't follow the notes of the catch-all's siblings" {
+test "a referral to a catch-all follows its siblings' notes, as one to its parent does" {
   toys = named("95", "game", [referring(named("9503", "doll"), "bag", "42"), other("9509")])
-  (see, code) = each(("95", "42"), ("9509", "9509"))
+  see = each("95", "9509")
   headings: List<Heading> = [referring(named("39", "plastic"), "toy", see), named("42", "no"), toys]
-  expect outcome(headings, "plastic toy doll bag -game -no") == :filed(code)
+  expect outcome(headings, "plastic toy doll bag -game -no") == :filed("42")
 }
 
 test "a referral that might apply holds back the catch-all" {

@@ -10,18 +10,30 @@ spec fn is_stacked(route: [Hop], pending: [Pending]) -> Bool {
   }
 }
 
-spec fn is_trail(inquiry: Inquiry, leads: [Lead], route: [Hop], degree: Degree) -> Bool {
+spec fn is_trail(
+  inquiry: Inquiry,
+  compared: Set<Id>,
+  leads: [Lead],
+  route: [Hop],
+  degree: Degree,
+) -> Bool {
   opaque
 
-  is_route(inquiry, route, degree) and offers(leads, route[0], degree)
+  is_route(inquiry, compared, route, degree) and offers(leads, route[0], degree)
 }
 
 // The item does, or might, come to each pending lead by the route so far.
-spec fn are_on_trail(inquiry: Inquiry, leads: [Lead], route: [Hop], pending: [Pending]) -> Bool {
+spec fn are_on_trail(
+  inquiry: Inquiry,
+  compared: Set<Id>,
+  leads: [Lead],
+  route: [Hop],
+  pending: [Pending],
+) -> Bool {
   every next in pending {
     next.depth <= route.size and every degree: Degree {
       if next.lead.applies.holds(degree) {
-        is_trail(inquiry, leads, route[..next.depth] + [next.lead.hop], degree)
+        is_trail(inquiry, compared, leads, route[..next.depth] + [next.lead.hop], degree)
       }
     }
   }
@@ -39,6 +51,7 @@ spec fn is_pending(pending: [Pending], id: Id, degree: Degree) -> Bool {
 // pending. Each tried heading that can take the item is among the ends.
 spec fn misses_nothing(
   inquiry: Inquiry,
+  compared: Set<Id>,
   leads: [Lead],
   surely_tried: Set<Id>,
   perhaps_tried: Set<Id>,
@@ -55,12 +68,13 @@ spec fn misses_nothing(
     and every id: Id {
       every degree: Degree {
         if is_tried(surely_tried, perhaps_tried, id, degree) {
-          (if gets_into(inquiry, id, degree) { includes(ends, id, degree) }) and every hop: Hop {
-            if diverts(inquiry, id, hop, degree) {
-              is_tried(surely_tried, perhaps_tried, hop.to, degree)
-                or is_pending(pending, hop.to, degree)
+          (if gets_into(inquiry, compared, id, degree) { includes(ends, id, degree) })
+            and every hop: Hop {
+              if diverts(inquiry, compared, id, hop, degree) {
+                is_tried(surely_tried, perhaps_tried, hop.to, degree)
+                  or is_pending(pending, hop.to, degree)
+              }
             }
-          }
         }
       }
     }
@@ -68,17 +82,18 @@ spec fn misses_nothing(
 
 proof fn finds_every_end(
   inquiry: Inquiry,
+  compared: Set<Id>,
   leads: [Lead],
   surely_tried: Set<Id>,
   perhaps_tried: Set<Id>,
   ends: [Contender],
 ) {
-  require misses_nothing(inquiry, leads, surely_tried, perhaps_tried, [], ends)
-  claim has_every_end(inquiry, leads, ends)
+  require misses_nothing(inquiry, compared, leads, surely_tried, perhaps_tried, [], ends)
+  claim has_every_end(inquiry, compared, leads, ends)
 
   prove every hops: List<Hop> {
     every degree: Degree {
-      if is_route(inquiry, hops, degree) and offers(leads, hops[0], degree) {
+      if is_route(inquiry, compared, hops, degree) and offers(leads, hops[0], degree) {
         every i in 0..hops.size { is_tried(surely_tried, perhaps_tried, hops[i].to, degree) }
       }
     }
@@ -86,10 +101,16 @@ proof fn finds_every_end(
 }
 
 // The route passes this heading on its way to a pending lead that goes round in a circle.
-spec fn is_under_way(inquiry: Inquiry, route: [Hop], pending: [Pending], id: Id) -> Bool {
+spec fn is_under_way(
+  inquiry: Inquiry,
+  compared: Set<Id>,
+  route: [Hop],
+  pending: [Pending],
+  id: Id,
+) -> Bool {
   any next in pending {
     next.lead.applies is :yes
-      and is_endless(inquiry, next.lead.hop.to)
+      and is_endless(inquiry, compared, next.lead.hop.to)
       and any i in 0..min(next.depth, route.size) { route[i].to == id }
   }
 }
@@ -97,11 +118,12 @@ spec fn is_under_way(inquiry: Inquiry, route: [Hop], pending: [Pending], id: Id)
 // The search never backs out of a heading that leads round in a circle.
 spec fn keeps_circles(
   inquiry: Inquiry,
+  compared: Set<Id>,
   route: [Hop],
   pending: [Pending],
   surely_tried: Set<Id>,
 ) -> Bool {
   every id in surely_tried {
-    if is_endless(inquiry, id) { is_under_way(inquiry, route, pending, id) }
+    if is_endless(inquiry, compared, id) { is_under_way(inquiry, compared, route, pending, id) }
   }
 }
