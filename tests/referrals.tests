@@ -156,14 +156,14 @@ test "a circle through subheadings isn't met while another sibling fits" {
   expect outcome(across, "a -b x fits") == between(["A2", "B"])
 }
 
-test "a circle that hangs on a missing fact doesn't hold back the catch-all" {
+test "a circle that hangs on a missing fact holds back the catch-all" {
   headings: List<Heading> = [
     referring(named("A", "a"), "x", "B"),
     referring(named("B", "b"), "x", "A"),
     other("Z"),
   ]
 
-  expect outcome(headings, "x -b") == :filed("Z")
+  expect outcome(headings, "x -b") == between(["Z"], ["a"])
   expect outcome(headings, "x -b a") == circle([("B", "A"), ("A", "B")])
 }
 
