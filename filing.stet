@@ -88,14 +88,12 @@ pub fn Scheme.classify(self, item: Item) -> Ruling {
   Ruling { outcome: walked.outcome, reasoning: walked.steps.map(step => explainer.level(step)) }
 }
 
-// A code is never a guess. With more facts the item gets the same one, unless they show a circle.
+// A code is never a guess. With more facts the item gets the same one.
 pub proof fn more_facts_keep_the_code(scheme: Scheme, item: Item, fuller: Item) {
   require fuller.tells_all_of(item)
   claim if scheme.classify(item) returns first {
     if scheme.classify(fuller) returns second {
-      if first.outcome is :filed(_) {
-        second.outcome == first.outcome or second.outcome is :circular(_)
-      }
+      if first.outcome is :filed(_) { second.outcome == first.outcome }
     }
   }
 

@@ -157,9 +157,7 @@ proof fn walks_agree(less: Inquiry, first: Walk, more: Inquiry, second: Walk, po
 
 pub proof fn code_stays(less: Inquiry, first: Walk, more: Inquiry, second: Walk) {
   require knows_more(more, less), is_walk_of(less, first), is_walk_of(more, second)
-  claim if first.outcome is :filed(_) {
-    second.outcome == first.outcome or second.outcome is :circular(_)
-  }
+  claim if first.outcome is :filed(_) { second.outcome == first.outcome }
 
   last = min(first.steps.size, second.steps.size) - 1
   walks_agree(less, first, more, second, last)

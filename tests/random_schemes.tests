@@ -38,7 +38,7 @@ fn check_against_truth(outcome: Outcome, item: Item, truth: Model) {
   real = truth.answer()
   match outcome {
     :filed(code) => {
-      expect real == :filed(code) or real == :circular
+      expect real == :filed(code)
       for above in lineage(code) {
         expect not truth.is_excluded(above)
         if truth.heading(above).covers is :other {
@@ -48,7 +48,7 @@ fn check_against_truth(outcome: Outcome, item: Item, truth: Model) {
     }
     :in_contention(contention) => {
       expect contention.missing.all(fact => not gives(item, fact))
-      if contention.missing.is_empty() { expect real == as_answer(outcome) or real == :circular }
+      if contention.missing.is_empty() { expect real == as_answer(outcome) }
     }
     :no_heading(_) => expect real == as_answer(outcome) or real == :circular
     :circular(referrals) => {
@@ -102,15 +102,14 @@ test "an item doesn't get past a sibling's note into a catch-all, unless that no
   expect uncompared >= 100
 }
 
-test "one more fact never changes a code, except to report a circle" {
+test "one more fact never changes a code" {
   family = each(Family.all)
   for seed in 0..300 {
     scheme = Scheme(family.outline(seed))
     for item in family.every_item() {
       :filed(code) = scheme.classify(item).outcome else continue
       for fuller in family.facts.flat_map(fact => variations(item, [fact])) {
-        outcome = scheme.classify(fuller).outcome
-        expect outcome == :filed(code) or outcome is :circular(_)
+        expect scheme.classify(fuller).outcome == :filed(code)
       }
     }
   }
