@@ -12,9 +12,6 @@ SPEC.md is silent on these. Each has the answer that the package gives today.
   ruled out, and the answer names the fact.
 - **When a definition uses another term, whose meaning counts?** The one in force where that
   definition is written, and not where it's used.
-- **Should a circle that hangs on a missing fact hold back a code?** It doesn't. If A and B refer
-  toys to each other, a toy that may match A is filed under the catch-all, and once it's known to
-  match A it gets a report of the circle. The alternative is to ask for that fact first.
 - **Is it a circle if a sibling's note leads back to a level that the item has been through?** Yes,
   as any return to a level is. Say that 3909 says "see 9509", and 9503, beside that catch-all, says
   "see 39". The item goes from 39 to 95 and back, and that's reported. The alternative is to compare
@@ -30,7 +27,8 @@ SPEC.md is silent on these. Each has the answer that the package gives today.
 3. A detailed subheading never helps its parent beat a rival.
 4. Referrals that go round in a circle are reported, and never followed forever.
 5. A term means what the nearest heading that defines it says, and nothing outside that branch.
-6. A code is never a guess: telling the package more about an item never gives a different code.
+6. A code is never a guess: an item that has one keeps it whatever facts are added, and it never
+   turns into a report of a circle.
 7. An item never gets a catch-all's code by a referral while a named sibling's note, which hasn't had
    its turn, would send it elsewhere.
 
@@ -38,7 +36,8 @@ SPEC.md is silent on these. Each has the answer that the package gives today.
 - Codes, words and the names of facts and terms are compared exactly as they're spelled.
 - Flags, words and numbers have separate names, so a fact of the wrong kind is reported as missing.
   Facts that the scheme doesn't ask about are ignored.
-- Each part of a condition is judged by itself, so "a or not a" is unknown until `a` is given.
+- Each part of a condition is judged by itself, so "a or not a" is unknown until `a` is given. So is
+  each referral: a ring that needs `a` at one step and "not a" at another is asked about too.
 - A definition that uses its own term builds on the meaning from further up.
 - The order of headings, notes and definitions never decides an outcome. If several notes apply,
   all of their referrals are followed. Order does decide how codes and facts are listed, which note
@@ -54,8 +53,8 @@ SPEC.md is silent on these. Each has the answer that the package gives today.
   that note belongs on the parent.
 - A referral that goes to a catch-all's parent loses its own target. If the catch-all takes the item
   after all, its subheadings are compared as usual.
-- `missing` has the facts of every route to a heading that's in contention, so supplying them all
-  ends that comparison.
+- `missing` has the facts of every route to a heading that's in contention, and of every route into
+  or round a ring, so supplying them all ends that comparison.
 - The reasoning lists each referral that the item meets at a level once, with the certain ones first.
   The list stops when a circle is found, and the referral that closes it is in the outcome.
 - A ring of referrals, in which each turns the item aside before it gets to the last one's target, is

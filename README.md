@@ -97,6 +97,10 @@ The notes and catch-alls above that catch-all still come first, and its own note
 reasoning gives the facts on which the sibling's note applies, and says that the catch-all gave way
 to its parent.
 
+The item doesn't move on from a level where missing facts could send it into a ring of referrals. It's
+in contention there, even if just one heading would have won, and the facts on which the ring hangs
+are among those that are asked for. If no heading could take it, the outcome is still `no_heading`.
+
 | `ruling.outcome` | Meaning |
 |-|-|
 | `:filed(code)` | The item's heading. |
@@ -125,7 +129,7 @@ returns.
 - Each time the item moves on from a level, every named sibling there is ruled out, apart from the
   one that it moves into. Only a heading's own condition and notes can rule it out, so a subheading
   can't win that comparison for its parent.
-- With more facts, an item that had a code gets the same code, or else a report of a circle.
+- With more facts, an item that had a code gets the same code, and never a report of a circle.
 - Classifying always ends. A circle is reported just when a sibling is sure to refer the item into a
   ring of referrals, or the item comes back to a level that it has been through.
 - Each referral in a report applies to the item, and is met on the way to the target of the one

@@ -254,7 +254,7 @@ pub spec fn is_verdict(
     :passed_over => not is_named
       and grounds.is_empty()
       and (not contends(inquiry, step.compared, step.under, id, :perhaps)
-        or starts_circle(inquiry, step.compared, step.under))
+        or starts_circle(inquiry, step.compared, step.under, :surely))
   }
 }
 

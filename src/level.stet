@@ -2,7 +2,7 @@
 
 import ./inquiry { Inquiry }
 import ./referrals {
-  Attempt, Circle, Contender, Lead, facts_behind, follow, includes, leads_from, offers,
+  Attempt, Circle, Contender, Lead, facts_behind, follow, has_ring, includes, leads_from, offers,
 }
 import ./routes {
   Hop, cites, contends, contends_by_name, ends_at, is_circle, is_left, refers, starts_circle,
@@ -39,7 +39,10 @@ pub fn contenders_under(
   }
 
   claim if fails circle { is_circle(inquiry, circle.hops) }
-  claim fails == starts_circle(inquiry, compared, parent)
+  claim fails == starts_circle(inquiry, compared, parent, :surely)
+  claim if succeeds and (old attempts).is_empty() {
+    has_ring(attempts) == starts_circle(inquiry, compared, parent, :perhaps)
+  }
 
   var contenders = List<Contender>(), leads = List<Lead>()
   siblings = inquiry.tree.children[parent]
@@ -200,7 +203,8 @@ pub spec fn is_outdone(tree: Tree, contenders: [Contender], id: Id) -> Bool {
   }
 }
 
-// Describes contenders that have no winner. It leaves out those that a certain one makes moot.
+// Describes contenders that have no winner, or whose winner is held back by a ring. It leaves out
+// those that a certain one makes moot.
 pub fn contention(tree: Tree, contenders: [Contender], attempts: [Attempt]) -> Contention {
   claim every contender in contenders {
     is_outdone(tree, contenders, contender.id)
@@ -252,6 +256,9 @@ pub fn contention(tree: Tree, contenders: [Contender], attempts: [Attempt]) -> C
     if standing is :unknown(facts) and not certain.has(id) { missing.add_all(facts) }
   }
 
-  missing.add_all(facts_behind(tree, attempts, ids.difference(certain).keys()))
+  // Each ring has one of these headings, so every lead in it or into it is behind one of them.
+  in_rings =
+    attempts.filter_map(attempt => if attempt.closes_ring { attempt.lead.hop.to } else { none })
+  missing.add_all(facts_behind(tree, attempts, ids.difference(certain).keys() + in_rings))
   Contention { codes: ids.map(id => tree.entries[id].code), missing: missing.keys() }
 }

@@ -55,8 +55,12 @@ pub data Obstacle { id: Id, dispute: Hop? = none }
 
 // A lead that was met, and the heading that turns the item aside on the way to its target, if one
 // does. It came from the way to the heading `after`, or else from the siblings that were being
-// compared. One hop can be met on the way to many headings.
-pub data Attempt { lead: Lead, after: Id?, obstacle: Obstacle? }
+// compared. One hop can be met on the way to many headings. It closes a ring if the item may have
+// been sent to its target already, on the way here.
+pub data Attempt { lead: Lead, after: Id?, obstacle: Obstacle?, closes_ring: Bool }
+
+// Whether missing facts could send the item into a ring of referrals.
+pub fn has_ring(attempts: [Attempt]) -> Bool { attempts.any(attempt => attempt.closes_ring) }
 
 pub data Circle { hops: List<Hop> }
 
@@ -258,6 +262,20 @@ fn stack(edit pending: List<Pending>, leads: [Lead], depth: Size) {
   for lead in reverse leads { pending.push(Pending { lead, depth }) }
 }
 
+// Where the route first sends the item to this heading. `positions` has that for each heading on
+// the route, and may have stale entries for others.
+fn position_on(route: [Hop], positions: Map<Id, Size>, id: Id) -> Size? {
+  proved require are_indexed(route, positions)
+  claim if result is some(at) {
+    positions.get(id) == at and at < route.size and route[at].to == id
+  } else {
+    every hop in route { hop.to != id }
+  }
+
+  at = try positions.get(id)
+  if route.get(at)?.to == id { at } else { none }
+}
+
 // Each end has a route that starts with one of these leads, and a certain end has kept it.
 pub spec fn are_ends(
   inquiry: Inquiry,
@@ -293,6 +311,12 @@ pub spec fn has_every_end(
   }
 }
 
+pub spec fn may_lead_round(inquiry: Inquiry, compared: Set<Id>, leads: [Lead]) -> Bool {
+  any hop: Hop {
+    offers(leads, hop, :perhaps) and is_endless(inquiry, compared, hop.to, :perhaps)
+  }
+}
+
 // Returns the headings where these leads end. The search is depth first, with a stack of its own,
 // since a chain of referrals can be as long as the scheme.
 pub fn follow(
@@ -313,7 +337,11 @@ pub fn follow(
 
   claim if fails circle { is_circle(inquiry, circle.hops) }
   claim fails == any hop: Hop {
-    offers(leads, hop, :surely) and is_endless(inquiry, compared, hop.to)
+    offers(leads, hop, :surely) and is_endless(inquiry, compared, hop.to, :surely)
+  }
+
+  claim if succeeds {
+    has_ring(attempts) == (has_ring(old attempts) or may_lead_round(inquiry, compared, leads))
   }
 
   spec heading_count = inquiry.tree.entries.size
@@ -321,7 +349,7 @@ pub fn follow(
 
   // A heading that the item might be sent to is looked at again if it's then sent there for sure.
   var surely_tried = Set<Id>(), perhaps_tried = Set<Id>()
-  var obstacles_by_target = Map<Id, Obstacle>()
+  var obstacles_by_target = Map<Id, Obstacle>(), positions = Map<Id, Size>()
   stack(edit pending, leads, 0)
   while pending.pop() is some(next) {
     decreases (2 * heading_count - surely_tried.size - perhaps_tried.size, pending.size)
@@ -335,7 +363,8 @@ pub fn follow(
     invariant are_on_trail(inquiry, compared, leads, route, pending)
     invariant are_ends(inquiry, compared, leads, ends)
     invariant misses_nothing(inquiry, compared, leads, surely_tried, perhaps_tried, pending, ends)
-    invariant keeps_circles(inquiry, compared, route, pending, surely_tried)
+    invariant are_indexed(route, positions)
+    invariant keeps_circles(inquiry, compared, route, pending, surely_tried, :surely)
 
     proof pigeonhole_in_range(surely_tried.keys(), id => id, 0, heading_count)
     proof pigeonhole_in_range(perhaps_tried.keys(), id => id, 0, heading_count)
@@ -343,36 +372,41 @@ pub fn follow(
     spec applies = next.lead.applies
     route.truncate(next.depth)
     prove every id in surely_tried {
-      if is_endless(inquiry, compared, id) {
+      if is_endless(inquiry, compared, id, :surely) {
         (any earlier in route { earlier.to == id })
-          and (is_under_way(inquiry, compared, route, pending, id)
-            or applies is :yes and is_endless(inquiry, compared, hop.to))
+          and (is_under_way(inquiry, compared, route, pending, id, :surely)
+            or applies is :yes and is_endless(inquiry, compared, hop.to, :surely))
       }
     }
 
     after = route.last()?.to
+    ring_start = position_on(route, positions, hop.to)
+    closes_ring = ring_start is not none
     is_certain = next.lead.applies is :yes
     is_new = if is_certain { surely_tried.add(hop.to) } else { perhaps_tried.add(hop.to) }
     if not is_new {
-      if is_certain and route.find_where(earlier => earlier.to == hop.to) is some(start) {
+      if is_certain and ring_start is some(start) {
         route.push(hop)
         prove is_trail(inquiry, compared, leads, route, :surely)
-        prove goes_round(inquiry, compared, route)
-        prove offers(leads, route[0], :surely) and is_endless(inquiry, compared, route[0].to)
+        prove goes_round(inquiry, compared, route, :surely)
+        prove offers(leads, route[0], :surely)
+          and is_endless(inquiry, compared, route[0].to, :surely)
         fail Circle { hops: route[start + 1..] }
       }
 
-      attempts.push(Attempt { lead: next.lead, after, obstacle: obstacles_by_target.get(hop.to) })
+      obstacle = obstacles_by_target.get(hop.to)
+      attempts.push(Attempt { lead: next.lead, after, obstacle, closes_ring })
       continue
     }
 
+    if not closes_ring { positions[hop.to] = route.size }
     route.push(hop)
     prove every degree: Degree {
       if applies.holds(degree) { is_trail(inquiry, compared, leads, route, degree) }
     }
 
     Passage { arrives, onward, obstacle } = passage(inquiry, compared, next.lead)
-    attempts.push(Attempt { lead: next.lead, after, obstacle })
+    attempts.push(Attempt { lead: next.lead, after, obstacle, closes_ring })
     if obstacle is some(found) { obstacles_by_target[hop.to] = found }
     match arrives {
       :yes => ends.push(Contender { id: hop.to, standing: arrives, route })
@@ -396,14 +430,14 @@ pub fn follow(
       }
     }
 
-    prove if applies is :yes and is_endless(inquiry, compared, hop.to) {
+    prove if applies is :yes and is_endless(inquiry, compared, hop.to, :surely) {
       any each in pending {
         each.depth == route.size
           and each.lead.applies is :yes
-          and is_endless(inquiry, compared, each.lead.hop.to)
+          and is_endless(inquiry, compared, each.lead.hop.to, :surely)
       }
     } by {
-      endless_goes_on(inquiry, compared, hop.to)
+      endless_goes_on(inquiry, compared, hop.to, :surely)
     }
   }
 

@@ -245,55 +245,56 @@ pub spec fn is_circle(inquiry: Inquiry, hops: [Hop]) -> Bool {
 }
 
 // The route sends the item to a heading that it has already sent it to.
-pub spec fn goes_round(inquiry: Inquiry, compared: Set<Id>, route: [Hop]) -> Bool {
-  is_route(inquiry, compared, route, :surely)
+pub spec fn goes_round(inquiry: Inquiry, compared: Set<Id>, route: [Hop], degree: Degree) -> Bool {
+  is_route(inquiry, compared, route, degree)
     and any i in 0..route.size - 1 { route[i].to == route[route.size - 1].to }
 }
 
 // An item that's sent to this heading goes round in a circle.
-pub spec fn is_endless(inquiry: Inquiry, compared: Set<Id>, target: Id) -> Bool {
+pub spec fn is_endless(inquiry: Inquiry, compared: Set<Id>, target: Id, degree: Degree) -> Bool {
   opaque
 
   any route: List<Hop> {
-    goes_round(inquiry, compared, route) and route[0].to == target
+    goes_round(inquiry, compared, route, degree) and route[0].to == target
   }
 }
 
-pub proof fn endless_goes_on(inquiry: Inquiry, compared: Set<Id>, target: Id) {
-  claim if is_endless(inquiry, compared, target) {
+pub proof fn endless_goes_on(inquiry: Inquiry, compared: Set<Id>, target: Id, degree: Degree) {
+  claim if is_endless(inquiry, compared, target, degree) {
     any hop: Hop {
-      diverts(inquiry, compared, target, hop, :surely) and is_endless(inquiry, compared, hop.to)
+      diverts(inquiry, compared, target, hop, degree)
+        and is_endless(inquiry, compared, hop.to, degree)
     }
   }
 
   prove every route: List<Hop> {
-    if goes_round(inquiry, compared, route) and route[0].to == target {
+    if goes_round(inquiry, compared, route, degree) and route[0].to == target {
       route.size > 1
-        and diverts(inquiry, compared, target, route[1], :surely)
-        and is_endless(inquiry, compared, route[1].to)
+        and diverts(inquiry, compared, target, route[1], degree)
+        and is_endless(inquiry, compared, route[1].to, degree)
     }
   } by {
     if route[route.size - 1].to == target {
-      prove goes_round(inquiry, compared, route[1..] + [route[1]])
+      prove goes_round(inquiry, compared, route[1..] + [route[1]], degree)
     } else {
-      prove goes_round(inquiry, compared, route[1..])
+      prove goes_round(inquiry, compared, route[1..], degree)
     }
   }
 }
 
-// A child of `parent` is sure to refer the item to a heading from which it goes round in a circle.
-pub spec fn starts_circle(inquiry: Inquiry, compared: Set<Id>, parent: Id) -> Bool {
+// A child of `parent` refers the item to a heading from which it goes round in a circle.
+pub spec fn starts_circle(inquiry: Inquiry, compared: Set<Id>, parent: Id, degree: Degree) -> Bool {
   opaque
 
   parent < inquiry.tree.children.size and any hop: Hop {
     inquiry.tree.children[parent].has(hop.from)
-      and cites(inquiry, hop, :surely)
-      and is_endless(inquiry, compared, hop.to)
+      and cites(inquiry, hop, degree)
+      and is_endless(inquiry, compared, hop.to, degree)
       and if inquiry.tree.entries[hop.from].condition is none {
         inquiry.tree.last_resort(parent) == hop.from
-          and is_left(inquiry, compared, parent, hop.from, :surely)
+          and is_left(inquiry, compared, parent, hop.from, degree)
       } else {
-        inquiry.does_match(hop.from, :surely)
+        inquiry.does_match(hop.from, degree)
       }
   }
 }

@@ -3,7 +3,7 @@
 import ./inquiry { Inquiry }
 import ./level { contenders_under, contention, is_outdone, is_traced, winner }
 import ./reasoning { Referral }
-import ./referrals { Attempt, Contender, includes, names, referral }
+import ./referrals { Attempt, Contender, has_ring, includes, names, referral }
 import ./routes {
   Hop, contends, is_circle, is_contention, is_live, joins_up, starts_below, starts_circle, wins,
 }
@@ -39,7 +39,13 @@ pub spec fn names_circle(inquiry: Inquiry, referrals: [Referral]) -> Bool {
   }
 }
 
-// Each step starts where the one before it went, which is the heading that won there.
+// The heading wins, and no missing fact could send the item into a ring instead.
+pub spec fn moves_to(inquiry: Inquiry, compared: Set<Id>, parent: Id, id: Id) -> Bool {
+  wins(inquiry, compared, parent, id) and not starts_circle(inquiry, compared, parent, :perhaps)
+}
+
+// Each step starts where the one before it went, which is the heading that won there. No level is
+// compared twice.
 pub spec fn is_descent(inquiry: Inquiry, steps: [Step]) -> Bool {
   every position, step in steps {
     (if position == 0 {
@@ -48,7 +54,8 @@ pub spec fn is_descent(inquiry: Inquiry, steps: [Step]) -> Bool {
       steps[position - 1].chosen == step.under and inquiry.tree.has_subheadings(step.under)
     })
       and step.compared.keys() == steps[..position + 1].map(each => each.under)
-      and (if step.chosen is some(id) { wins(inquiry, step.compared, step.under, id) })
+      and (if step.chosen is some(id) { moves_to(inquiry, step.compared, step.under, id) })
+      and every earlier in steps[..position] { earlier.under != step.under }
   }
 }
 
@@ -56,7 +63,10 @@ pub spec fn is_descent(inquiry: Inquiry, steps: [Step]) -> Bool {
 pub spec fn has_true_contenders(inquiry: Inquiry, step: Step) -> Bool {
   opaque
 
-  if starts_circle(inquiry, step.compared, step.under) { return step.contenders.is_empty() }
+  if starts_circle(inquiry, step.compared, step.under, :surely) {
+    return step.contenders.is_empty()
+  }
+
   every id: Id {
     every degree: Degree {
       includes(step.contenders, id, degree)
@@ -75,7 +85,7 @@ pub spec fn concludes(inquiry: Inquiry, last: Step, outcome: Outcome) -> Bool {
       and inquiry.tree.has_code(id, code)
       and not inquiry.tree.has_subheadings(id)
     :in_contention(open) => last.chosen is none
-      and (every id: Id { not wins(inquiry, last.compared, last.under, id) })
+      and (every id: Id { not moves_to(inquiry, last.compared, last.under, id) })
       and (any id: Id { contends(inquiry, last.compared, last.under, id, :perhaps) })
       and is_contention(inquiry, last.compared, last.under, open)
     :no_heading(under) => last.chosen is none
@@ -94,8 +104,9 @@ pub spec fn concludes(inquiry: Inquiry, last: Step, outcome: Outcome) -> Bool {
 // The last comparison starts a circle, or sends the item back to one that it has been through.
 spec fn ends_in_circle(inquiry: Inquiry, steps: [Step]) -> Bool {
   steps.last() is some(last)
-    and (starts_circle(inquiry, last.compared, last.under)
-      or any step in steps { last.chosen == step.under })
+    and (starts_circle(inquiry, last.compared, last.under, :surely) or any step in steps {
+      last.chosen == step.under and inquiry.tree.has_subheadings(step.under)
+    })
 }
 
 // Each note of the catch-all's named siblings is known not to send the item anywhere else.
@@ -126,17 +137,16 @@ pub spec fn is_walk_of(inquiry: Inquiry, walked: Walk) -> Bool {
   is_descent(inquiry, walked.steps)
     and walked.steps.last() is some(last)
     and concludes(inquiry, last, walked.outcome)
+    // A circle elsewhere in the scheme never costs the item its code.
+    and if walked.outcome is :circular(_) { ends_in_circle(inquiry, walked.steps) }
 }
 
 pub fn walk(inquiry: Inquiry) -> Walk {
   claim is_walk_of(inquiry, result)
   claim every step in result.steps { has_true_contenders(inquiry, step) }
   claim every step in result.steps {
-    if starts_circle(inquiry, step.compared, step.under) { result.outcome is :circular(_) }
+    if starts_circle(inquiry, step.compared, step.under, :surely) { result.outcome is :circular(_) }
   }
-
-  // A circle elsewhere in the scheme never costs the item its code.
-  claim if result.outcome is :circular(_) { ends_in_circle(inquiry, result.steps) }
 
   // The steps lead from the top of the scheme to the heading, and none of them passes over a rival.
   claim every position, step in result.steps {
@@ -173,7 +183,10 @@ pub fn walk(inquiry: Inquiry) -> Walk {
     invariant every id in compared { entered.has(id) }
     invariant skips_no_note(inquiry, steps, at)
     invariant if steps.size > 0 { tree.has_subheadings(at) } else { entered.is_empty() }
-    invariant every step in steps { not starts_circle(inquiry, step.compared, step.under) }
+    invariant every step in steps {
+      not starts_circle(inquiry, step.compared, step.under, :surely)
+    }
+
     invariant every step in steps { has_true_contenders(inquiry, step) }
     invariant every id, _ in entered {
       any step in steps { step.under == id }
@@ -224,21 +237,21 @@ pub fn walk(inquiry: Inquiry) -> Walk {
     }
 
     // The walk doesn't go back to try a rival, or the subheadings would decide between their
-    // parents.
-    next = winner(tree, contenders) else {
+    // parents. Nor does it go on past a ring, since one more fact could then take its code away.
+    next = (if has_ring(attempts) { none } else { winner(tree, contenders) }) else {
       outcome: Outcome = if contenders.is_empty() {
         :no_heading(tree.code(at))
       } else {
         :in_contention(contention(tree, contenders, attempts))
       }
 
-      prove every id: Id { not wins(inquiry, compared, at, id) }
+      prove every id: Id { not moves_to(inquiry, compared, at, id) }
       prove if outcome is :in_contention(open) { is_contention(inquiry, compared, at, open) }
       steps.push(Step { under: at, compared: proof_only(compared), attempts, contenders })
       return Walk { outcome, steps }
     }
 
-    prove wins(inquiry, compared, at, next.id)
+    prove moves_to(inquiry, compared, at, next.id)
     steps.push(Step {
       under: at,
       compared: proof_only(compared),

@@ -76,8 +76,8 @@ fn chain(is_circle: Bool) -> List<Heading> {
 }
 
 // Any heading may be the one that matches, so the end of the chain hangs on every flag.
-fn doubtful_chain() -> List<Heading> {
-  var headings = chain(false)
+fn doubtful_chain(is_circle: Bool) -> List<Heading> {
+  var headings = chain(is_circle)
   for n, edit heading in headings { heading.covers = :when(:flag("{n}")) }
   headings
 }
@@ -148,7 +148,14 @@ fn main() {
   })
 
   check("a long chain with nothing known", () => {
-    outcome(doubtful_chain(), Item {}) is :in_contention(open) and open.missing.size == size
+    outcome(doubtful_chain(false), Item {}) is :in_contention(open) and open.missing.size == size
+  })
+
+  check("a long circle with nothing known", () => {
+    headings = doubtful_chain(true) + [Heading { code: "other", covers: :other }]
+    outcome(headings, Item {}) is :in_contention(open)
+      and open.codes == ["other"]
+      and open.missing.size == size
   })
 
   check("a tangled tariff with nothing known", () => {

@@ -1,7 +1,7 @@
 // What a ruling says when headings are still in contention.
 
 import filing { Heading, Scheme }
-import ./doubts { open_question }
+import ./doubts { facts_of_rings, open_question, ways_from }
 import ./drawn { Family, variations }
 import ./helpers { between, excluding, named, other, outcome, referring }
 import ./model { Model }
@@ -51,6 +51,34 @@ test "the codes in contention and the missing facts are the plain account's" {
       expect open.codes.size == codes.size and open.missing.size == missing.size
     }
   }
+}
+
+test "a heading that would win is held back just when the plain account has a ring" {
+  set_time_limit(120s)
+  family = each(Family.all)
+  var held_back = 0
+  for seed in 0..600 {
+    outline = family.outline(seed)
+    scheme = Scheme(outline)
+    for item in family.every_item() {
+      ruling = scheme.classify(item)
+      var model = Model { outline, item }
+      for level in ruling.reasoning {
+        under = level.under else ""
+        model.compared.push(under)
+        if level.chosen is not none {
+          expect (seed, item, facts_of_rings(model, under)) == (seed, item, [])
+        } else if ruling.outcome is :in_contention(open) and open.codes.size == 1 {
+          if ways_from(model, under).any(way => way.code == open.codes[0] and way.belief is :yes) {
+            expect not facts_of_rings(model, under).is_empty()
+            held_back += 1
+          }
+        }
+      }
+    }
+  }
+
+  expect held_back >= 100
 }
 
 // This asks nothing of a model. It's what a caller who supplies `missing` is counting on.

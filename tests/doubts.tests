@@ -102,38 +102,46 @@ fn cross_references(model: Model, code: Str, gets_here: Belief) -> List<Way> {
   })
 }
 
-// Where the item may come to rest, if it's offered to a heading. Every way is followed to its end.
-fn offer(model: Model, offered: Way) -> List<Way> {
-  var ends: List<Way> = [
-    Way { ..offered, belief: all_of([offered.belief, denied(is_excluded(model, offered.code))]) },
-  ]
+// Whether an item that's sent this way gets in, and where it may be turned aside to.
+fn send(model: Model, way: Way) -> (Way, List<Way>) {
+  var gets_here = copy way.belief, onward = List<Way>()
+  for code in lineage(way.code) {
+    if model.heading(code).covers is :other {
+      goes_up = goes_to_parent(model, code)
+      onward.push(Way { code: parent_of(code), belief: all_of([gets_here, goes_up]) })
+      gets_here = all_of([gets_here, denied(goes_up)])
+      named = named_under(model, parent_of(code))
+      onward += named.map(to => Way { code: to, belief: all_of([gets_here, fits(model, to)]) })
+      gets_here = all_of([gets_here] + named.map(to => denied(fits(model, to))))
+    }
 
-  var sent = cross_references(model, offered.code, offered.belief), done = 0
+    onward += cross_references(model, code, gets_here)
+    gets_here = all_of([gets_here, denied(is_excluded(model, code))])
+  }
+
+  (Way { code: way.code, belief: gets_here }, onward.filter(next => next.belief is not :no))
+}
+
+// These ways, and every way that follows from them.
+fn followed(model: Model, first: [Way]) -> List<Way> {
+  var sent = first.filter(way => way.belief is not :no), done = 0
   while sent.get(done) is some(way) {
-    var gets_here = copy way.belief, onward = List<Way>()
-    for code in lineage(way.code) {
-      if model.heading(code).covers is :other {
-        goes_up = goes_to_parent(model, code)
-        onward.push(Way { code: parent_of(code), belief: all_of([gets_here, goes_up]) })
-        gets_here = all_of([gets_here, denied(goes_up)])
-        named = named_under(model, parent_of(code))
-        onward += named.map(to => Way { code: to, belief: all_of([gets_here, fits(model, to)]) })
-        gets_here = all_of([gets_here] + named.map(to => denied(fits(model, to))))
-      }
-
-      onward += cross_references(model, code, gets_here)
-      gets_here = all_of([gets_here, denied(is_excluded(model, code))])
-    }
-
-    ends.push(Way { code: way.code, belief: gets_here })
-    for next in onward {
-      if next.belief is not :no { _ = sent.push_unique(next) }
-    }
-
+    for next in send(model, way).1 { sent.push_unique(next) }
     done += 1
   }
 
-  ends.filter(end => end.belief is not :no)
+  sent
+}
+
+// Where the item may come to rest, if it's offered to a heading. Every way is followed to its end.
+fn offer(model: Model, offered: Way) -> List<Way> {
+  stays = Way {
+    ..offered,
+    belief: all_of([offered.belief, denied(is_excluded(model, offered.code))]),
+  }
+
+  sent = followed(model, cross_references(model, offered.code, offered.belief))
+  ([stays] + sent.map(way => send(model, way).0)).filter(end => end.belief is not :no)
 }
 
 // Whether the item is offered to a heading, when that's compared with its siblings.
@@ -150,6 +158,15 @@ pub fn ways_from(model: Model, under: Str) -> List<Way> {
     .flat_map(child => offer(model, Way { code: child.code, belief: gets_turn(model, child.code) }))
 }
 
+// The facts of each way from this comparison to a heading that the item may be sent to again.
+pub fn facts_of_rings(model: Model, under: Str) -> List<Fact> {
+  first = model.children(under)
+    .flat_map(child => cross_references(model, child.code, gets_turn(model, child.code)))
+  followed(model, first)
+    .filter(way => followed(model, send(model, way).1).any(later => later.code == way.code))
+    .flat_map(way => way.belief.facts())
+}
+
 // The codes that could still take the item there, and the facts that they hang on.
 pub fn open_question(model: Model, under: Str) -> (Set<Text>, Set<Fact>) {
   ways = ways_from(model, under)
@@ -158,5 +175,5 @@ pub fn open_question(model: Model, under: Str) -> (Set<Text>, Set<Fact>) {
     ways.filter(way => not certain.any(code => code != way.code and code.starts_with(way.code)))
 
   missing = live.filter(way => not certain.has(way.code)).flat_map(way => way.belief.facts())
-  (Set.of(live.map(way => way.code)), Set.of(missing))
+  (Set.of(live.map(way => way.code)), Set.of(missing + facts_of_rings(model, under)))
 }

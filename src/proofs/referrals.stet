@@ -10,6 +10,12 @@ spec fn is_stacked(route: [Hop], pending: [Pending]) -> Bool {
   }
 }
 
+spec fn are_indexed(route: [Hop], positions: Map<Id, Size>) -> Bool {
+  every later, hop in route {
+    positions.get(hop.to) is some(at) and at <= later and route[at].to == hop.to
+  }
+}
+
 spec fn is_trail(
   inquiry: Inquiry,
   compared: Set<Id>,
@@ -107,10 +113,11 @@ spec fn is_under_way(
   route: [Hop],
   pending: [Pending],
   id: Id,
+  degree: Degree,
 ) -> Bool {
   any next in pending {
-    next.lead.applies is :yes
-      and is_endless(inquiry, compared, next.lead.hop.to)
+    next.lead.applies.holds(degree)
+      and is_endless(inquiry, compared, next.lead.hop.to, degree)
       and any i in 0..min(next.depth, route.size) { route[i].to == id }
   }
 }
@@ -121,9 +128,12 @@ spec fn keeps_circles(
   compared: Set<Id>,
   route: [Hop],
   pending: [Pending],
-  surely_tried: Set<Id>,
+  tried: Set<Id>,
+  degree: Degree,
 ) -> Bool {
-  every id in surely_tried {
-    if is_endless(inquiry, compared, id) { is_under_way(inquiry, compared, route, pending, id) }
+  every id in tried {
+    if is_endless(inquiry, compared, id, degree) {
+      is_under_way(inquiry, compared, route, pending, id, degree)
+    }
   }
 }
