@@ -227,7 +227,7 @@ fn passage(inquiry: Inquiry, compared: Set<Id>, lead: Lead) -> Passage {
 
       // A copy of the dispute's facts for each sibling would grow with the square of their number,
       // so `facts_behind` takes them from the lead to the parent.
-      stays = both(arrives, opposite(without_facts(is_disputed)))
+      stays = both(copy arrives, opposite(without_facts(is_disputed)))
       onward.append(leads_to_named_siblings(inquiry, id, stays))
       arrives = both(arrives, opposite(either(inquiry.has_named_fit(parent), is_disputed)))
     }
@@ -246,12 +246,15 @@ fn passage(inquiry: Inquiry, compared: Set<Id>, lead: Lead) -> Passage {
 data Pending { lead: Lead, depth: Size }
 
 // Stacks some leads, so that the first of them is followed first.
-fn stack(edit pending: List<Pending>, leads: [Lead], depth: Size) {
+fn stack(edit pending: List<Pending>, take leads: List<Lead>, depth: Size) {
   claim (old pending).is_prefix_of(pending)
-  claim every next in pending[old pending.size..] { next.depth == depth and leads.has(next.lead) }
+  claim every next in pending[old pending.size..] {
+    next.depth == depth and (old leads).has(next.lead)
+  }
+
   claim every hop: Hop {
     every degree: Degree {
-      if offers(leads, hop, degree) {
+      if offers(old leads, hop, degree) {
         any next in pending {
           next.depth == depth and next.lead.hop == hop and next.lead.applies.holds(degree)
         }
@@ -259,7 +262,7 @@ fn stack(edit pending: List<Pending>, leads: [Lead], depth: Size) {
     }
   }
 
-  for lead in reverse leads { pending.push(Pending { lead, depth }) }
+  while leads.pop() is some(lead) { pending.push(Pending { lead, depth }) }
 }
 
 // Where the route first sends the item to this heading. `positions` has that for each heading on
@@ -415,6 +418,7 @@ pub fn follow(
     }
 
     spec waiting = pending
+    spec offered = onward
     stack(edit pending, onward, route.size)
     prove every id: Id {
       every degree: Degree {
@@ -425,7 +429,7 @@ pub fn follow(
     prove every later: Hop {
       every degree: Degree {
         if applies.holds(degree) and diverts(inquiry, compared, hop.to, later, degree) {
-          offers(onward, later, degree) and is_pending(pending, later.to, degree)
+          offers(offered, later, degree) and is_pending(pending, later.to, degree)
         }
       }
     }
