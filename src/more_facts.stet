@@ -5,12 +5,12 @@
 import ./conditions { Clause, Condition, Subject, TermId }
 import ./inquiry { Inquiry }
 import ./routes {
-  Hop, cites, contends, contends_by_name, diverts, ends_at, gets_into, is_left, refers, sends_on,
-  wins,
+  Hop, cites, contends, contends_by_name, diverts, ends_at, gets_into, is_endless, is_left, refers,
+  sends_on, starts_circle, wins,
 }
 import ./tree { Id }
 import ./truth { Degree }
-import ./walk { Walk, is_descent, is_walk_of }
+import ./walk { Walk, is_descent, is_walk_of, moves_to }
 
 // Whatever is sure or possible in `a`, as its degree says, is sure or possible in `b`.
 spec fn entails(a: Inquiry, a_degree: Degree, b: Inquiry, b_degree: Degree) -> Bool {
@@ -114,6 +114,16 @@ proof fn never_both(subject: Subject, condition: Condition, terms: Map<Text, Ter
   claim not (subject.settles(condition, terms, true) and subject.settles(condition, terms, false))
 }
 
+proof fn sure_is_possible(inquiry: Inquiry) {
+  claim entails(inquiry, :surely, inquiry, :perhaps)
+
+  prove every clause: Clause {
+    not (inquiry.subject.shows(clause, true) and inquiry.subject.shows(clause, false))
+  } by {
+    never_both(inquiry.subject, clause.condition, clause.terms)
+  }
+}
+
 pub spec fn knows_more(more: Inquiry, less: Inquiry) -> Bool {
   identical(more.tree, less.tree) and more.subject.shows_all_of(less.subject)
 }
@@ -125,15 +135,42 @@ proof fn winner_stays(less: Inquiry, more: Inquiry, compared: Set<Id>, parent: I
     if wins(more, compared, parent, other) { other == id }
   }
 
-  prove every clause: Clause {
-    not (more.subject.shows(clause, true) and more.subject.shows(clause, false))
-  } by {
-    never_both(more.subject, clause.condition, clause.terms)
-  }
-
+  sure_is_possible(more)
   contender_carries_over(less, :surely, more, :surely, compared, parent)
   contender_carries_over(more, :perhaps, less, :perhaps, compared, parent)
   contender_carries_over(more, :surely, more, :perhaps, compared, parent)
+}
+
+proof fn circle_carries_over(
+  a: Inquiry,
+  a_degree: Degree,
+  b: Inquiry,
+  b_degree: Degree,
+  compared: Set<Id>,
+  parent: Id,
+) {
+  require entails(a, a_degree, b, b_degree)
+  claim if starts_circle(a, compared, parent, a_degree) {
+    starts_circle(b, compared, parent, b_degree)
+  }
+
+  passage_carries_over(a, a_degree, b, b_degree, compared)
+  prove every id: Id {
+    if is_endless(a, compared, id, a_degree) { is_endless(b, compared, id, b_degree) }
+  }
+
+  fit_carries_over(a, a_degree, b, b_degree)
+  named_contender_carries_over(b, b_degree.flipped(), a, a_degree.flipped(), compared, parent)
+}
+
+proof fn move_stays(less: Inquiry, more: Inquiry, compared: Set<Id>, parent: Id, id: Id) {
+  require knows_more(more, less), moves_to(less, compared, parent, id)
+  claim moves_to(more, compared, parent, id) and not starts_circle(more, compared, parent, :surely)
+
+  winner_stays(less, more, compared, parent, id)
+  sure_is_possible(more)
+  circle_carries_over(more, :surely, more, :perhaps, compared, parent)
+  circle_carries_over(more, :perhaps, less, :perhaps, compared, parent)
 }
 
 // The two walks go the same way, for as long as they both go on.
@@ -141,18 +178,18 @@ proof fn walks_agree(less: Inquiry, first: Walk, more: Inquiry, second: Walk, po
   require knows_more(more, less), is_descent(less, first.steps), is_descent(more, second.steps)
   require position < first.steps.size and position < second.steps.size
   decreases position
-  claim first.steps[position].under == second.steps[position].under
+  claim every i in 0..position + 1 { first.steps[i].under == second.steps[i].under }
+  claim identical(first.steps[position].compared, second.steps[position].compared)
 
+  maps_go_by_entries()
   if position > 0 {
     walks_agree(less, first, more, second, position - 1)
-    winner_stays(
-      less,
-      more,
-      first.steps[position - 1].compared,
-      first.steps[position - 1].under,
-      first.steps[position].under,
-    )
+    before = first.steps[position - 1]
+    winner_stays(less, more, before.compared, before.under, first.steps[position].under)
   }
+
+  prove first.steps[position].under == second.steps[position].under
+  prove first.steps[position].compared.keys() == second.steps[position].compared.keys()
 }
 
 pub proof fn code_stays(less: Inquiry, first: Walk, more: Inquiry, second: Walk) {
@@ -163,5 +200,6 @@ pub proof fn code_stays(less: Inquiry, first: Walk, more: Inquiry, second: Walk)
   walks_agree(less, first, more, second, last)
   if first.steps[last].chosen is some(id) {
     winner_stays(less, more, first.steps[last].compared, first.steps[last].under, id)
+    move_stays(less, more, first.steps[last].compared, first.steps[last].under, id)
   }
 }

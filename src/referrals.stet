@@ -138,9 +138,33 @@ fn dispute_of(inquiry: Inquiry, catch_all: Id) -> (Truth, Hop?) {
 
   var is_disputed: Truth = :no
   siblings = inquiry.tree.children[inquiry.tree.parents[catch_all]]
-  for named in siblings {
+  for done, named in siblings {
+    invariant is_disputed is not :yes
+    invariant every degree: Degree {
+      is_disputed.holds(degree) == any hop: Hop {
+        disputes(inquiry, catch_all, hop, degree) and siblings[..done].has(hop.from)
+      }
+    }
+
     if inquiry.tree.is_catch_all(named) { continue }
-    for lead in take leads_from(inquiry, named, inquiry.matches(named)) {
+    leads = leads_from(inquiry, named, inquiry.matches(named))
+    spec before = is_disputed
+    spec offered = leads
+    prove every lead in offered {
+      every degree: Degree {
+        offers(offered, lead.hop, degree) or not lead.applies.holds(degree)
+      }
+    }
+
+    for seen, lead in take leads {
+      invariant is_disputed is not :yes
+      invariant every degree: Degree {
+        is_disputed.holds(degree)
+          == (before.holds(degree) or any each in offered[..seen] {
+            each.applies.holds(degree) and not inquiry.tree.descends(each.hop.to, catch_all)
+          })
+      }
+
       if inquiry.tree.is_within(lead.hop.to, catch_all) { continue }
       if lead.applies is :yes { return (:yes, lead.hop) }
       is_disputed = either(is_disputed, lead.applies)
@@ -314,9 +338,15 @@ pub spec fn has_every_end(
   }
 }
 
-pub spec fn may_lead_round(inquiry: Inquiry, compared: Set<Id>, leads: [Lead]) -> Bool {
+// One of these leads sends the item to a heading from which it goes round in a circle.
+pub spec fn enters_ring(
+  inquiry: Inquiry,
+  compared: Set<Id>,
+  leads: [Lead],
+  degree: Degree,
+) -> Bool {
   any hop: Hop {
-    offers(leads, hop, :perhaps) and is_endless(inquiry, compared, hop.to, :perhaps)
+    offers(leads, hop, degree) and is_endless(inquiry, compared, hop.to, degree)
   }
 }
 
@@ -339,12 +369,10 @@ pub fn follow(
   }
 
   claim if fails circle { is_circle(inquiry, circle.hops) }
-  claim fails == any hop: Hop {
-    offers(leads, hop, :surely) and is_endless(inquiry, compared, hop.to, :surely)
-  }
-
+  claim fails == enters_ring(inquiry, compared, leads, :surely)
   claim if succeeds {
-    has_ring(attempts) == (has_ring(old attempts) or may_lead_round(inquiry, compared, leads))
+    has_ring(attempts)
+      == (has_ring(old attempts) or enters_ring(inquiry, compared, leads, :perhaps))
   }
 
   spec heading_count = inquiry.tree.entries.size
@@ -368,6 +396,15 @@ pub fn follow(
     invariant misses_nothing(inquiry, compared, leads, surely_tried, perhaps_tried, pending, ends)
     invariant are_indexed(route, positions)
     invariant keeps_circles(inquiry, compared, route, pending, surely_tried, :surely)
+    invariant if has_ring(old attempts) { has_ring(attempts) }
+    invariant if has_ring(attempts) {
+      has_ring(old attempts) or enters_ring(inquiry, compared, leads, :perhaps)
+    }
+
+    invariant has_ring(attempts)
+      or keeps_circles(inquiry, compared, route, pending, surely_tried, :perhaps)
+    invariant has_ring(attempts)
+      or keeps_circles(inquiry, compared, route, pending, perhaps_tried, :perhaps)
 
     proof pigeonhole_in_range(surely_tried.keys(), id => id, 0, heading_count)
     proof pigeonhole_in_range(perhaps_tried.keys(), id => id, 0, heading_count)
@@ -382,19 +419,32 @@ pub fn follow(
       }
     }
 
+    prove every id: Id {
+      if not has_ring(attempts)
+          and (surely_tried.has(id) or perhaps_tried.has(id))
+          and is_endless(inquiry, compared, id, :perhaps) {
+        (any earlier in route { earlier.to == id })
+          and (is_under_way(inquiry, compared, route, pending, id, :perhaps)
+            or is_endless(inquiry, compared, hop.to, :perhaps))
+      }
+    }
+
     after = route.last()?.to
     ring_start = position_on(route, positions, hop.to)
     closes_ring = ring_start is not none
     is_certain = next.lead.applies is :yes
     is_new = if is_certain { surely_tried.add(hop.to) } else { perhaps_tried.add(hop.to) }
     if not is_new {
-      if is_certain and ring_start is some(start) {
+      if ring_start is some(start) {
         route.push(hop)
-        prove is_trail(inquiry, compared, leads, route, :surely)
-        prove goes_round(inquiry, compared, route, :surely)
-        prove offers(leads, route[0], :surely)
-          and is_endless(inquiry, compared, route[0].to, :surely)
-        fail Circle { hops: route[start + 1..] }
+        proof trail_closes(
+          inquiry,
+          compared,
+          leads,
+          route,
+          if is_certain { :surely } else { :perhaps },
+        )
+        if is_certain { fail Circle { hops: route[start + 1..] } }
       }
 
       obstacle = obstacles_by_target.get(hop.to)
@@ -408,6 +458,7 @@ pub fn follow(
       if applies.holds(degree) { is_trail(inquiry, compared, leads, route, degree) }
     }
 
+    proof if closes_ring { trail_closes(inquiry, compared, leads, route, :perhaps) }
     Passage { arrives, onward, obstacle } = passage(inquiry, compared, next.lead)
     attempts.push(Attempt { lead: next.lead, after, obstacle, closes_ring })
     if obstacle is some(found) { obstacles_by_target[hop.to] = found }
@@ -434,14 +485,16 @@ pub fn follow(
       }
     }
 
-    prove if applies is :yes and is_endless(inquiry, compared, hop.to, :surely) {
-      any each in pending {
-        each.depth == route.size
-          and each.lead.applies is :yes
-          and is_endless(inquiry, compared, each.lead.hop.to, :surely)
+    prove every degree: Degree {
+      if applies.holds(degree) and is_endless(inquiry, compared, hop.to, degree) {
+        any each in pending {
+          each.depth == route.size
+            and each.lead.applies.holds(degree)
+            and is_endless(inquiry, compared, each.lead.hop.to, degree)
+        }
       }
     } by {
-      endless_goes_on(inquiry, compared, hop.to, :surely)
+      endless_goes_on(inquiry, compared, hop.to, degree)
     }
   }
 

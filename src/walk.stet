@@ -1,11 +1,14 @@
 // Takes an item from the top of a scheme down to its heading.
 
+part proofs/walk
+
 import ./inquiry { Inquiry }
 import ./level { contenders_under, contention, is_outdone, is_traced, winner }
 import ./reasoning { Referral }
 import ./referrals { Attempt, Contender, has_ring, includes, names, referral }
 import ./routes {
-  Hop, contends, is_circle, is_contention, is_live, joins_up, starts_below, starts_circle, wins,
+  Hop, contends, defers, disputes, is_circle, is_contention, is_live, joins_up, starts_below,
+  starts_circle, wins,
 }
 import ./ruling { Outcome }
 import ./tree { Id, root }
@@ -245,6 +248,7 @@ pub fn walk(inquiry: Inquiry) -> Walk {
         :in_contention(contention(tree, contenders, attempts))
       }
 
+      prove if contenders.size > 0 { contends(inquiry, compared, at, contenders[0].id, :perhaps) }
       prove every id: Id { not moves_to(inquiry, compared, at, id) }
       prove if outcome is :in_contention(open) { is_contention(inquiry, compared, at, open) }
       steps.push(Step { under: at, compared: proof_only(compared), attempts, contenders })
@@ -267,6 +271,8 @@ pub fn walk(inquiry: Inquiry) -> Walk {
       next.id != root and tree.parents[next.id] == at
     }
 
+    prove skips_no_note(inquiry, steps, at)
+    proof skips_none_to(inquiry, compared, steps, at, next)
     at = next.id
     hops.extend(next.route)
     if tree.children[at].is_empty() {
