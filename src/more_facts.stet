@@ -155,11 +155,8 @@ proof fn circle_carries_over(
   }
 
   passage_carries_over(a, a_degree, b, b_degree, compared)
-  prove every id: Id {
-    if is_endless(a, compared, id, a_degree) { is_endless(b, compared, id, b_degree) }
-  }
 
-  fit_carries_over(a, a_degree, b, b_degree)
+  // A catch-all starts a circle only if it gets its turn, so its rivals are carried the other way.
   named_contender_carries_over(b, b_degree.flipped(), a, a_degree.flipped(), compared, parent)
 }
 

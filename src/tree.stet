@@ -82,10 +82,6 @@ pub fn Tree.path_to(self, id: Id) -> List<Id> {
   var path = List<Id>(), at = id
   while at != root {
     invariant every passed in path { at < passed }
-    invariant every later in 0..path.size {
-      every earlier in 0..later { path[earlier] > path[later] }
-    }
-
     invariant every above: Id {
       (path.has(above) or above != root and @descends(at, above))
         == (above != root and @descends(id, above))

@@ -148,7 +148,4 @@ proof fn trail_closes(
   require is_trail(inquiry, compared, leads, route, degree)
   require any i in 0..route.size - 1 { route[i].to == route[route.size - 1].to }
   claim enters_ring(inquiry, compared, leads, degree)
-
-  prove goes_round(inquiry, compared, route, degree)
-  prove offers(leads, route[0], degree) and is_endless(inquiry, compared, route[0].to, degree)
 }

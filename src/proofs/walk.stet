@@ -24,7 +24,6 @@ proof fn skips_none_to(
       is_undisputed(inquiry, id)
     }
   } by {
-    prove every hop: Hop { not disputes(inquiry, id, hop, :perhaps) }
     no_hop_disputes(inquiry, id)
   }
 }
