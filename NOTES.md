@@ -1,25 +1,12 @@
 # Notes
 
 ## Open questions
-SPEC.md is silent on these. Each has the answer that the package gives today.
+SPEC.md is silent on this. It has the answer that the package gives today.
 
-- **Does a referral's target have to match the item too?** No. "See 95" stands in for the conditions
-  of 95 and of the headings above it, and settles it against their siblings. It never stands in for
-  their notes, and never lets a catch-all past a named sibling.
-- **What if two siblings both fit?** Both are returned as in contention. Neither their order nor the
-  length of their conditions breaks the tie. The scheme's author breaks it, with a note.
-- **Is a fact that the item doesn't give false?** No, it's unknown. A heading that hangs on it isn't
-  ruled out, and the answer names the fact.
-- **When a definition uses another term, whose meaning counts?** The one in force where that
-  definition is written, and not where it's used.
 - **Is it a circle if a sibling's note leads back to a level that the item has been through?** Yes,
   as any return to a level is. Say that 3909 says "see 9509", and 9503, beside that catch-all, says
   "see 39". The item goes from 39 to 95 and back, and that's reported. The alternative is to compare
   it under 39 again, where it would now get 9509, since 9503's note has had its turn.
-- **Should a circle through subheadings be reported when another sibling fits?** It isn't, since the
-  item never goes round it. If A1 says "see A" and A2 fits, the item is filed under A2, and if A1
-  says "see B", whose subheading leads back, A2 and B tie. The alternative is to follow each referral
-  down through its target's subheadings, just to look for circles.
 
 ## Rules that must always hold
 1. An item is never filed at or beneath a heading whose notes exclude it, even by a referral.
@@ -33,6 +20,18 @@ SPEC.md is silent on these. Each has the answer that the package gives today.
    its turn, would send it elsewhere.
 
 ## Other rules
+- A referral's target needn't match the item. "See 95" stands in for the conditions of 95 and of the
+  headings above it, and settles it against their siblings. It never stands in for their notes, and
+  never lets a catch-all past a named sibling.
+- Two siblings that both fit are in contention. Neither their order nor the length of their
+  conditions breaks the tie. The scheme's author breaks it, with a note.
+- A fact that's left out is unknown. A heading that hangs on it isn't ruled out, and the answer names
+  the fact.
+- A term within a definition means what it does where that definition is written, and not where it's
+  used.
+- A circle through subheadings isn't reported while another sibling fits, since the item never goes
+  round it. If A1 says "see A" and A2 fits, the item is filed under A2, and if A1 says "see B", whose
+  subheading leads back, A2 and B tie.
 - Codes, words and the names of facts and terms are compared exactly as they're spelled.
 - Flags, words and numbers have separate names, so a fact of the wrong kind is reported as missing.
   Facts that the scheme doesn't ask about are ignored.
@@ -49,8 +48,8 @@ SPEC.md is silent on these. Each has the answer that the package gives today.
 - A referral and a sibling that fits are in contention, unless one lies within the other. Then the
   item goes to the narrower one.
 - A referral to a catch-all that doesn't go to the catch-all's parent goes on to any named sibling
-  that fits. So a subheading that refers to the catch-all beside its own parent makes a circle, and
-  that note belongs on the parent.
+  that fits. So a subheading that refers to the catch-all beside its own parent makes a circle, if
+  that parent fits.
 - A referral that goes to a catch-all's parent loses its own target. If the catch-all takes the item
   after all, its subheadings are compared as usual.
 - `missing` has the facts of every route to a heading that's in contention, and of every route into

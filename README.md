@@ -77,6 +77,10 @@ defined twice in one place or defined in a circle.
 
 An `Item` has flags, words and numbers. **A fact that's left out is unknown, and not false.**
 
+To send some of a heading's items to the catch-all beside it, **put the note on that heading, and not
+on one of its subheadings.** A subheading's note leaves the parent fitting, so the catch-all hands the
+item back to it, and that's reported as a circle.
+
 ## How an item is filed
 At each level, the contenders are the named siblings that aren't ruled out, and the headings that
 their notes send the item to. The catch-all gets its turn only if there are none. If one contender is

@@ -181,6 +181,11 @@ test "a subheading can't hand an item to the catch-all beside a parent that fits
   ])
 }
 
+test "a note on the parent does hand an item to the catch-all beside it" {
+  headings: List<Heading> = [referring(named("A", "a", [other("A9")]), "x", "Z"), other("Z")]
+  expect outcome(headings, "a x") == :filed("Z")
+}
+
 test "a note has to refer to a code that exists" {
   expect Scheme(Outline { headings: goods("96") }) fails :unknown_code("39", "96")
 }
