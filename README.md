@@ -130,6 +130,7 @@ returns.
 - An item is filed only if it's known not to be excluded by any note of its heading, or of a heading
   above that.
 - It's filed at or beneath a catch-all only if all of that catch-all's named siblings are ruled out.
+  It has also been compared among them, unless each of their notes is known not to send it elsewhere.
 - Each time the item moves on from a level, every named sibling there is ruled out, apart from the
   one that it moves into. Only a heading's own condition and notes can rule it out, so a subheading
   can't win that comparison for its parent.
@@ -137,11 +138,14 @@ returns.
 - Classifying always ends. A circle is reported just when a sibling is sure to refer the item into a
   ring of referrals, or the item comes back to a level that it has been through.
 - Each referral in a report applies to the item, and is met on the way to the target of the one
-  before, or beneath that target. The first follows the last in the same way.
+  before, or beneath that target. The first follows the last in the same way. Whether a catch-all
+  among them gives way to its parent also depends on which levels the item had been through, and this
+  claim leaves that open.
 
 **The answer is the one that "How an item is filed" describes** (src/routes.stet).
-- Unless it meets a circle, the item moves on from a level just when a heading wins there, and it
-  goes to that heading. `no_heading` means that nothing could take it.
+- Unless it meets a circle, the item moves on from a level just when a heading wins there and no
+  missing fact could send it into a ring, and it goes to that heading. `no_heading` means that nothing
+  could take it.
 - `open.codes` has every heading that could still take the item there, apart from those above a
   certain one, and no others.
 - `open.missing` has every fact that's needed by the conditions and notes of the undecided named
@@ -151,8 +155,9 @@ returns.
 
 ## What's only tested
 - That a sound outline is accepted, and which error a faulty one gets.
-- The rest of `open.missing`: that it has the facts of referrals and catch-alls too, that it has no
-  others, and that supplying it ends the comparison. Also the facts that an undecided catch-all lists.
+- The rest of `open.missing`: that it has the facts of referrals, rings and catch-alls too, that it
+  has no others, and that supplying it ends the comparison. Also the facts that an undecided catch-all
+  lists.
 - That a finding's grounds are enough for its verdict and have nothing irrelevant, and the list of
   referrals in the reasoning: that it's true and complete, and what stopped each.
 - That the circle in a report is the one that the item met, if the scheme has several.
@@ -166,14 +171,16 @@ of this page, and neither has been compared with a real tariff's rulings.
 
 test/large.stet files 10,000 items in a scheme of 122,100 headings, which takes about half a second,
 and follows a circle of 100,000 referrals. It also asks about an item with no facts in a tariff of
-11,155 cross-references, which takes about a tenth of a second.
+11,155 cross-references, which takes about a tenth of a second, and in a ring of 100,000 referrals and
+at a catch-all with 100,000 siblings, which each take under half a second.
 
 ## What's slow
 Each item is tested against every definition in the scheme, which takes about 0.1 ms for each
 thousand. Memory grows with the square of a chain's length in two cases: definitions that each add a
 missing fact to the one before, and referrals that all apply and fork at each step. Either takes
 about a gigabyte at 5,000 links. So does a level of 1,500 undecided headings that each refer to a
-different heading beneath its catch-all.
+different heading beneath its catch-all. A catch-all's siblings are tested again for each heading
+beneath it that the item may be referred to.
 
 ## What's checked at run time
 Indexes inside the package are checked as it runs, and it isn't proved that no call panics. The proof
