@@ -148,4 +148,9 @@ proof fn trail_closes(
   require is_trail(inquiry, compared, leads, route, degree)
   require any i in 0..route.size - 1 { route[i].to == route[route.size - 1].to }
   claim enters_ring(inquiry, compared, leads, degree)
+
+  // The route itself goes round, so its first hop is the lead that enters the ring.
+  prove goes_round(inquiry, compared, route, degree)
+    and offers(leads, route[0], degree)
+    and is_endless(inquiry, compared, route[0].to, degree)
 }
