@@ -1,12 +1,15 @@
 # Notes
 
 ## Open questions
-SPEC.md is silent on this. It has the answer that the package gives today.
+SPEC.md is silent on these. Each has the answer that the package gives today.
 
-- **Is it a circle if a sibling's note leads back to a level that the item has been through?** Yes,
-  as any return to a level is. Say that 3909 says "see 9509", and 9503, beside that catch-all, says
-  "see 39". The item goes from 39 to 95 and back, and that's reported. The alternative is to compare
-  it under 39 again, where it would now get 9509, since 9503's note has had its turn.
+- **Which additions count in "adding tie-breakers never changes a code"?** Giving a list to levels that
+  had none or an empty one, and adding to the end of a list. A nearer list that overrides one from
+  further up can change a code, as "first" under 52 does when the outline says "last". So can a new
+  rank or share where a list already uses them.
+- **Has a sibling's note had its turn if the heading that it names is beaten?** Yes. Say that 9503 says
+  "see 97", and 9504 says "see 9509", the catch-all beside them. If both notes apply and 95 beats 97,
+  the item gets 9509. The alternative is to leave 97 and 9509 tied.
 
 ## Rules that must always hold
 1. An item is never filed at or beneath a heading whose notes exclude it, even by a referral.
@@ -18,35 +21,51 @@ SPEC.md is silent on this. It has the answer that the package gives today.
    turns into a report of a circle.
 7. An item never gets a catch-all's code by a referral while a named sibling's note, which hasn't had
    its turn, would send it elsewhere.
+8. An item moves on only to a heading that's sure to be a contender, and sure to beat every other,
+   whatever the missing facts turn out to be.
+9. Adding tie-breakers to a scheme never changes a code that it already gave.
+10. A large tariff is as quick to use with tie-breakers as without, and so is a level where very many
+    headings tie.
 
 ## Other rules
 - A referral's target needn't match the item. "See 95" stands in for the conditions of 95 and of the
   headings above it, and settles it against their siblings. It never stands in for their notes, and
   never lets a catch-all past a named sibling.
-- Two siblings that both fit are in contention. Neither their order nor the length of their
-  conditions breaks the tie. The scheme's author breaks it, with a note.
+- Two siblings that both fit are in contention, unless the scheme's author breaks the tie, with a note
+  or with tie-breakers. The length of their conditions never breaks it.
+- Two contenders are compared as the siblings where their ways from the top part, by the nearest list
+  of tie-breakers above those siblings. A rank or a share further down plays no part.
+- A comparison that reaches a share with a missing number stops there, even if both shares name that
+  number. The missing numbers of both are asked for, if neither heading is beaten by a certain one.
+- A contender that's beaten by a tie-breaker or as a catch-all is in the reasoning once, whether or not
+  the item moves on. The one that's said to beat it is certain, and isn't beaten itself.
+- A list of tie-breakers is checked even if its heading has no subheadings.
+- A sibling's note that leads back to a level that the item has been through is a circle, as any return
+  to a level is. If 3909 says "see 9509", and 9503, beside that catch-all, says "see 39", the item goes
+  from 39 to 95 and back, and that's reported.
 - A fact that's left out is unknown. A heading that hangs on it isn't ruled out, and the answer names
   the fact.
 - A term within a definition means what it does where that definition is written, and not where it's
   used.
 - A circle through subheadings isn't reported while another sibling fits, since the item never goes
   round it. If A1 says "see A" and A2 fits, the item is filed under A2, and if A1 says "see B", whose
-  subheading leads back, A2 and B tie.
+  subheading leads back, A2 and B tie. If a tie-breaker picks B, the item does go round.
 - Codes, words and the names of facts and terms are compared exactly as they're spelled.
 - Flags, words and numbers have separate names, so a fact of the wrong kind is reported as missing.
   Facts that the scheme doesn't ask about are ignored.
 - Each part of a condition is judged by itself, so "a or not a" is unknown until `a` is given. So is
   each referral: a ring that needs `a` at one step and "not a" at another is asked about too.
 - A definition that uses its own term builds on the meaning from further up.
-- The order of headings, notes and definitions never decides an outcome. If several notes apply,
-  all of their referrals are followed. Order does decide how codes and facts are listed, which note
-  is quoted, and which circle is reported if there are several.
+- The order of headings decides an outcome only through "first" and "last", and that of notes and
+  definitions never does. If several notes apply, all of their referrals are followed. Order does
+  decide how codes and facts are listed, which note is quoted, which of several tied headings is said
+  to beat another, and which circle is reported if there are several.
 - The walk never goes back. If nothing under a heading takes the item, the outcome is `no_heading`,
-  and a catch-all further up doesn't get it.
+  and neither a heading that it beat nor a catch-all further up gets it.
 - A referral to a heading that excludes the item follows that heading's own referral. If it has none,
   the referral is dropped, and the other contenders or the catch-all may take the item.
-- A referral and a sibling that fits are in contention, unless one lies within the other. Then the
-  item goes to the narrower one.
+- A referral and a sibling that fits are both contenders. If one lies within the other, the narrower
+  one beats it, whatever the tie-breakers say.
 - A referral to a catch-all that doesn't go to the catch-all's parent goes on to any named sibling
   that fits. So a subheading that refers to the catch-all beside its own parent makes a circle, if
   that parent fits.
@@ -57,7 +76,7 @@ SPEC.md is silent on this. It has the answer that the package gives today.
 - The reasoning lists each referral that the item meets at a level once, with the certain ones first.
   The list stops when a circle is found, and the referral that closes it is in the outcome.
 - A ring of referrals, in which each turns the item aside before it gets to the last one's target, is
-  reported even if another sibling fits.
+  reported even if another sibling fits, or beats the heading that starts it.
 - A printed ruling quotes the item's words as JSON strings. The scheme's own text is printed as it is.
 - JSON that's nested many hundreds of levels deep is refused. Conditions built in code can nest as
   deep as the stack allows.
