@@ -137,10 +137,10 @@ returns.
 - With more facts, an item that had a code gets the same code, and never a report of a circle.
 - Classifying always ends. A circle is reported just when a sibling is sure to refer the item into a
   ring of referrals, or the item comes back to a level that it has been through.
-- Each referral in a report applies to the item, and is met on the way to the target of the one
-  before, or beneath that target. The first follows the last in the same way. Whether a catch-all
-  among them gives way to its parent also depends on which levels the item had been through, and this
-  claim leaves that open.
+- A report of a ring has referrals that each turn the item aside on the way to the target of the one
+  before, and the first follows the last in the same way. A report of a return has just the referrals
+  that the item has followed since it was at that level, in order. Either way, each applies to the
+  item, given the levels that it had been through when it met that referral.
 
 **The answer is the one that "How an item is filed" describes** (src/routes.stet).
 - Unless it meets a circle, the item moves on from a level just when a heading wins there and no
@@ -160,7 +160,7 @@ returns.
   lists.
 - That a finding's grounds are enough for its verdict and have nothing irrelevant, and the list of
   referrals in the reasoning: that it's true and complete, and what stopped each.
-- That the circle in a report is the one that the item met, if the scheme has several.
+- That the ring in a report is the one that the item met, if the scheme has several.
 - That the order of headings, notes and definitions decides nothing.
 - Reading and writing JSON, and the wording of rulings and errors.
 

@@ -5,7 +5,7 @@ import ./referrals {
   Attempt, Circle, Contender, Lead, facts_behind, follow, has_ring, includes, leads_from, offers,
 }
 import ./routes {
-  Hop, cites, contends, contends_by_name, ends_at, is_circle, is_left, refers, starts_circle,
+  Hop, cites, contends, contends_by_name, is_left, is_ring, is_way, refers, starts_circle,
 }
 import ./ruling { Contention }
 import ./tree { Id, Tree, root }
@@ -38,7 +38,7 @@ pub fn contenders_under(
     every contender in result { is_traced(inquiry, compared, parent, contender) }
   }
 
-  claim if fails circle { is_circle(inquiry, circle.hops) }
+  claim if fails circle { is_ring(inquiry, compared, circle.hops) }
   claim fails == starts_circle(inquiry, compared, parent, :surely)
   claim if succeeds and (old attempts).is_empty() {
     has_ring(attempts) == starts_circle(inquiry, compared, parent, :perhaps)
@@ -130,12 +130,7 @@ pub spec fn is_traced(
 ) -> Bool {
   opaque
 
-  if contender.standing is not :yes { return true }
-  siblings = inquiry.tree.children.get(parent) else return false
-  first = contender.route.first() else return siblings.has(contender.id)
-  siblings.has(first.from)
-    and cites(inquiry, first, :surely)
-    and ends_at(inquiry, compared, contender.route, contender.id, :surely)
+  contender.standing is not :yes or is_way(inquiry, compared, parent, contender.route, contender.id)
 }
 
 // Each of these siblings that's named, and hasn't been ruled out, is among the contenders, and

@@ -5,8 +5,8 @@ part proofs/referrals
 import ./inquiry { Inquiry }
 import ./reasoning { Referral }
 import ./routes {
-  Hop, cites, defers, disputes, diverts, ends_at, gets_into, gives_way, goes_round, is_circle,
-  is_endless, endless_goes_on, is_route, passes, sends_on,
+  Hop, cites, defers, disputes, diverts, ends_at, gets_into, gives_way, goes_round, is_endless,
+  is_ring, endless_goes_on, is_route, passes, sends_on,
 }
 import ./tree { Id, Tree }
 import ./truth { Degree, Fact, Truth, both, either, opposite, without_facts }
@@ -368,7 +368,7 @@ pub fn follow(
     are_ends(inquiry, compared, leads, result) and has_every_end(inquiry, compared, leads, result)
   }
 
-  claim if fails circle { is_circle(inquiry, circle.hops) }
+  claim if fails circle { is_ring(inquiry, compared, circle.hops) }
   claim fails == enters_ring(inquiry, compared, leads, :surely)
   claim if succeeds {
     has_ring(attempts)

@@ -112,6 +112,17 @@ pub spec fn ends_at(
     and gets_into(inquiry, compared, id, degree)
 }
 
+// The route is the way to `id` from a child of `parent`. It's empty if `id` is that child.
+pub spec fn is_way(inquiry: Inquiry, compared: Set<Id>, parent: Id, route: [Hop], id: Id) -> Bool {
+  opaque
+
+  siblings = inquiry.tree.children.get(parent) else return false
+  first = route.first() else return siblings.has(id)
+  siblings.has(first.from)
+    and cites(inquiry, first, :surely)
+    and ends_at(inquiry, compared, route, id, :surely)
+}
+
 // One of this heading's notes starts a route that ends at `id`.
 pub spec fn refers(inquiry: Inquiry, compared: Set<Id>, from: Id, id: Id, degree: Degree) -> Bool {
   opaque
@@ -222,26 +233,11 @@ pub spec fn is_contention(
     }
 }
 
-// An item that's sent to `target` goes on to meet this hop, on the way there or further down. A
-// circle can span several comparisons, so each hop has its own `compared`.
-pub spec fn leads_to(inquiry: Inquiry, target: Id, hop: Hop) -> Bool {
-  starts_below(inquiry, target, hop)
-    or any compared: Set<Id> { diverts(inquiry, compared, target, hop, :surely) }
-}
-
-pub spec fn starts_below(inquiry: Inquiry, branch: Id, hop: Hop) -> Bool {
-  cites(inquiry, hop, :surely)
-    and hop.from != root
-    and inquiry.tree.descends(inquiry.tree.parents[hop.from], branch)
-}
-
-pub spec fn joins_up(inquiry: Inquiry, hops: [Hop]) -> Bool {
-  every i in 1..hops.size { leads_to(inquiry, hops[i - 1].to, hops[i]) }
-}
-
-// Each hop leads to the next, and the last leads back to the first.
-pub spec fn is_circle(inquiry: Inquiry, hops: [Hop]) -> Bool {
-  hops.size > 0 and joins_up(inquiry, hops) and leads_to(inquiry, hops[hops.size - 1].to, hops[0])
+// Each hop turns the item aside on its way to the target of the one before, and the first does so
+// on the way to the target of the last.
+pub spec fn is_ring(inquiry: Inquiry, compared: Set<Id>, hops: [Hop]) -> Bool {
+  is_route(inquiry, compared, hops, :surely)
+    and diverts(inquiry, compared, hops[hops.size - 1].to, hops[0], :surely)
 }
 
 // The route sends the item to a heading that it has already sent it to.

@@ -7,36 +7,47 @@ import ./level { contenders_under, contention, is_outdone, is_traced, winner }
 import ./reasoning { Referral }
 import ./referrals { Attempt, Contender, has_ring, includes, names, referral }
 import ./routes {
-  Hop, contends, defers, disputes, is_circle, is_contention, is_live, joins_up, starts_below,
-  starts_circle, wins,
+  Hop, contends, defers, disputes, is_contention, is_live, is_ring, is_way, starts_circle, wins,
 }
 import ./ruling { Outcome }
 import ./tree { Id, root }
 import ./truth { Degree }
 
-// What happened at one level. `compared` has `under`, and that of each step before.
+// What happened at one level. `compared` has `under`, and that of each step before. `route` has
+// the referrals that took the item to `chosen`.
 pub data Step {
   under: Id,
   compared: ProofOnly<Set<Id>>,
   attempts: List<Attempt>,
   contenders: List<Contender> = [],
   chosen: Id? = none,
+  route: List<Hop> = [],
 }
 
 pub data Walk { outcome: Outcome, steps: List<Step> }
 
-fn circular(inquiry: Inquiry, hops: [Hop]) -> Outcome {
-  proved require is_circle(inquiry, hops)
-  claim result is :circular(referrals) and names_circle(inquiry, referrals)
+fn circular(inquiry: Inquiry, steps: [Step], hops: [Hop]) -> Outcome {
+  proved require is_circle(inquiry, steps, hops)
+  claim result is :circular(referrals) and names_circle(inquiry, steps, referrals)
 
   :circular(hops.map(hop => referral(inquiry.tree, hop)))
 }
 
-pub spec fn names_circle(inquiry: Inquiry, referrals: [Referral]) -> Bool {
+// The hops are a ring in the last comparison, or else all that the item has made since it was at
+// the level that it has come back to. Each is judged by the levels that had been compared by then.
+pub spec fn is_circle(inquiry: Inquiry, steps: [Step], hops: [Hop]) -> Bool {
+  last = steps.last() else return false
+  back = last.chosen else return is_ring(inquiry, last.compared, hops)
+  hops.size > 0 and any start, step in steps {
+    step.under == back and hops == steps[start..].flat_map(each => each.route)
+  }
+}
+
+pub spec fn names_circle(inquiry: Inquiry, steps: [Step], referrals: [Referral]) -> Bool {
   opaque
 
   any hops: List<Hop> {
-    is_circle(inquiry, hops)
+    is_circle(inquiry, steps, hops)
       and hops.size == referrals.size
       and every position, hop in hops { names(inquiry.tree, referrals[position], hop) }
   }
@@ -47,8 +58,8 @@ pub spec fn moves_to(inquiry: Inquiry, compared: Set<Id>, parent: Id, id: Id) ->
   wins(inquiry, compared, parent, id) and not starts_circle(inquiry, compared, parent, :perhaps)
 }
 
-// Each step starts where the one before it went, which is the heading that won there. No level is
-// compared twice.
+// Each step starts where the one before it went, which is the heading that won there, and its
+// route is the way to the next. No level is compared twice.
 pub spec fn is_descent(inquiry: Inquiry, steps: [Step]) -> Bool {
   every position, step in steps {
     (if position == 0 {
@@ -57,7 +68,10 @@ pub spec fn is_descent(inquiry: Inquiry, steps: [Step]) -> Bool {
       steps[position - 1].chosen == step.under and inquiry.tree.has_subheadings(step.under)
     })
       and step.compared.keys() == steps[..position + 1].map(each => each.under)
-      and (if step.chosen is some(id) { moves_to(inquiry, step.compared, step.under, id) })
+      and (if step.chosen is some(id) {
+        moves_to(inquiry, step.compared, step.under, id)
+          and is_way(inquiry, step.compared, step.under, step.route, id)
+      })
       and every earlier in steps[..position] { earlier.under != step.under }
   }
 }
@@ -82,7 +96,8 @@ pub spec fn has_true_contenders(inquiry: Inquiry, step: Step) -> Bool {
 }
 
 // The outcome is what the rules make of the last comparison.
-pub spec fn concludes(inquiry: Inquiry, last: Step, outcome: Outcome) -> Bool {
+pub spec fn concludes(inquiry: Inquiry, steps: [Step], outcome: Outcome) -> Bool {
+  last = steps.last() else return false
   match outcome {
     :filed(code) => last.chosen is some(id)
       and inquiry.tree.has_code(id, code)
@@ -100,7 +115,7 @@ pub spec fn concludes(inquiry: Inquiry, last: Step, outcome: Outcome) -> Bool {
       } else {
         last.under == root
       }
-    :circular(referrals) => names_circle(inquiry, referrals)
+    :circular(referrals) => names_circle(inquiry, steps, referrals)
   }
 }
 
@@ -138,8 +153,7 @@ spec fn skips_no_note(inquiry: Inquiry, steps: [Step], id: Id) -> Bool {
 
 pub spec fn is_walk_of(inquiry: Inquiry, walked: Walk) -> Bool {
   is_descent(inquiry, walked.steps)
-    and walked.steps.last() is some(last)
-    and concludes(inquiry, last, walked.outcome)
+    and concludes(inquiry, walked.steps, walked.outcome)
     // A circle elsewhere in the scheme never costs the item its code.
     and if walked.outcome is :circular(_) { ends_in_circle(inquiry, walked.steps) }
 }
@@ -173,9 +187,9 @@ pub fn walk(inquiry: Inquiry) -> Walk {
   }
 
   tree = inquiry.tree
-  var at = root, hops = List<Hop>(), steps = List<Step>(), compared = Set<Id>()
+  var at = root, steps = List<Step>(), compared = Set<Id>()
 
-  // For each heading that the item has entered, how many hops it had made by then.
+  // For each heading that the item has entered, the position of the step there.
   var entered = Map<Id, Size>()
   loop {
     decreases tree.entries.size - entered.size
@@ -191,40 +205,27 @@ pub fn walk(inquiry: Inquiry) -> Walk {
     }
 
     invariant every step in steps { has_true_contenders(inquiry, step) }
-    invariant every id, _ in entered {
-      any step in steps { step.under == id }
+    invariant every id, position in entered {
+      position < steps.size and steps[position].under == id
     }
 
-    invariant joins_up(inquiry, hops)
-    invariant if hops.last() is some(hop) { tree.descends(at, hop.to) }
-
-    // Since it entered a heading, the item has only gone further down, or else it has made a hop
-    // that starts beneath that heading.
-    invariant every id, before in entered {
-      before <= hops.size
-        and if hops.get(before) is some(hop) {
-          starts_below(inquiry, id, hop)
-        } else {
-          id != at and tree.descends(at, id)
-        }
+    // Without a referral the item only goes further down, so it takes one to bring it back.
+    invariant every position, step in steps {
+      step.under < at or any later in position..steps.size { steps[later].route.size > 0 }
     }
 
-    if entered.get(at) is some(hops_before) {
-      proof tree.descent_is_transitive(
-        tree.parents[hops[hops_before].from],
-        at,
-        hops[hops.size - 1].to,
-      )
-      return Walk { outcome: circular(inquiry, hops[hops_before..]), steps }
+    if entered.get(at) is some(start) {
+      hops = steps[start..].flat_map(step => step.route)
+      return Walk { outcome: circular(inquiry, steps, hops), steps }
     }
 
-    entered[at] = hops.size
+    entered[at] = steps.size
     compared.add(at)
     proof pigeonhole_in_range(entered.keys(), id => id, 0, tree.entries.size)
     var attempts = List<Attempt>()
     contenders = contenders_under(inquiry, compared, at, edit attempts) catch circle {
       steps.push(Step { under: at, compared: proof_only(compared), attempts })
-      return Walk { outcome: circular(inquiry, circle.hops), steps }
+      return Walk { outcome: circular(inquiry, steps, circle.hops), steps }
     }
 
     prove every contender in contenders { contends(inquiry, compared, at, contender.id, :perhaps) }
@@ -256,25 +257,21 @@ pub fn walk(inquiry: Inquiry) -> Walk {
     }
 
     prove moves_to(inquiry, compared, at, next.id)
+    prove is_traced(inquiry, compared, at, next)
+    prove is_way(inquiry, compared, at, next.route, next.id)
+    prove if next.route.is_empty() { at < next.id }
     steps.push(Step {
       under: at,
       compared: proof_only(compared),
       attempts,
       contenders,
       chosen: next.id,
+      route: copy next.route,
     })
-
-    prove is_traced(inquiry, compared, at, next)
-    prove if next.route.first() is some(hop) {
-      tree.parents[hop.from] == at
-    } else {
-      next.id != root and tree.parents[next.id] == at
-    }
 
     prove skips_no_note(inquiry, steps, at)
     proof skips_none_to(inquiry, compared, steps, at, next)
     at = next.id
-    hops.extend(next.route)
     if tree.children[at].is_empty() {
       return Walk { outcome: :filed(tree.entries[at].code), steps }
     }
