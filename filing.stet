@@ -10,6 +10,7 @@ import ./src/glossary { Glossary }
 import ./src/inquiry { Inquiry }
 import ./src/more_facts { code_stays }
 import ./src/outline
+import ./src/precedence { Precedence }
 import ./src/reasoning
 import ./src/ruling
 import ./src/tree { Tree }
@@ -25,6 +26,7 @@ pub type Note = outline.Note
 pub type Definition = outline.Definition
 pub type Condition = conditions.Condition
 pub type Comparison = conditions.Comparison
+pub type TieBreaker = outline.TieBreaker
 pub type SchemeError = outline.SchemeError
 pub type Place = outline.Place
 
@@ -45,13 +47,15 @@ pub type Followed = reasoning.Followed
 pub type Referral = reasoning.Referral
 
 // A checked outline. Build it once, and classify any number of items with it.
-pub type Scheme { tree: Tree, glossary: Glossary }
+pub type Scheme { tree: Tree, glossary: Glossary, precedences: List<Precedence> }
 
 pub fn Scheme.new(written: Outline) -> Scheme fails SchemeError {
-  claim if succeeds { is_built_from(result.tree, result.glossary, written) }
+  claim if succeeds {
+    is_built_from(result.tree, result.glossary, result.precedences, written)
+  }
 
-  (headings, terms) = build(written)
-  Scheme { tree: headings, glossary: terms }
+  (headings, terms, precedences) = build(written)
+  Scheme { tree: headings, glossary: terms, precedences }
 }
 
 // Reads an Outline. A field that an outline doesn't have is refused, since a misspelled "notes"

@@ -1,12 +1,13 @@
-// Checks an outline, and turns it into a tree and a glossary.
+// Checks an outline, and turns it into a tree, a glossary and each heading's precedence.
 
 part proofs/build
 
 import ./glossary { Branch, Glossary, Scopes }
 import ./outline { Heading, Outline, SchemeError }
+import ./precedence { Precedence, check_tie_breakers, is_precedence_of }
 import ./tree { Entry, Exclusion, Id, Tree, root }
 import ./written {
-  has_bound_terms, has_text_of, is_built_from, is_entry_for, has_unique_codes,
+  has_bound_terms, has_precedences_of, has_text_of, is_built_from, is_entry_for, has_unique_codes,
   has_one_catch_all_at_most, mirrors, names_its_sources,
 }
 
@@ -110,8 +111,27 @@ fn entry_for(row: Row, scopes: Scopes, ids: Map<Text, Id>) -> Entry {
   }
 }
 
-pub fn build(outline: Outline) -> (Tree, Glossary) {
-  claim if succeeds { is_built_from(result.0, result.1, outline) }
+// The result is indexed by Id.
+fn precedences_of(outline: Outline, rows: [Row]) -> List<Precedence> {
+  proved require are_numbered(rows)
+  claim if succeeds {
+    are_precedences_of(result, rows) and result[root].tie_breakers == outline.tie_breakers
+  }
+
+  check_tie_breakers(outline.tie_breakers, none)
+  var precedences: List<Precedence> = [Precedence { tie_breakers: outline.tie_breakers }]
+  for done, row in rows {
+    invariant are_precedences_of(precedences, rows[..done])
+    invariant precedences[root].tie_breakers == outline.tie_breakers
+
+    precedences.push(Precedence(row.heading, precedences[row.parent]))
+  }
+
+  precedences
+}
+
+pub fn build(outline: Outline) -> (Tree, Glossary, List<Precedence>) {
+  claim if succeeds { is_built_from(result.0, result.1, result.2, outline) }
 
   rows = numbered_rows(outline)
   ids = ids_by_code(rows)
@@ -153,6 +173,7 @@ pub fn build(outline: Outline) -> (Tree, Glossary) {
   }
 
   terms = scopes.glossary()
+  precedences = precedences_of(outline, rows)
   prove every id in 1..tree.entries.size {
     rows[id - 1].id == id and is_made_from(tree.entries[id], rows[id - 1], scopes, ids)
   }
@@ -162,8 +183,9 @@ pub fn build(outline: Outline) -> (Tree, Glossary) {
   prove every row in rows { is_entry_for(tree, row.id, row.heading) }
   prove every row in rows { terms.defines(row.id, row.heading.definitions) }
   proof rows_mirror(tree, terms, rows, root, outline.headings)
+  proof rows_give_precedences(tree, precedences, rows, root, outline.headings)
   prove names_its_sources(tree, terms)
   prove every id in 1..tree.entries.size { ids.get(tree.entries[id].code) == id }
   prove has_unique_codes(tree)
-  (tree, terms)
+  (tree, terms, precedences)
 }

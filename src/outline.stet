@@ -15,7 +15,13 @@ pub data Note { excludes: Condition, see: Text? = none, text: Text = "" }
 // subheading defines it again. If `means` uses the term itself, that's the meaning from further up.
 pub data Definition { term: Text, means: Condition }
 
-// Items are filed only under headings that have no subheadings.
+// Of two siblings, prefers the higher rank, the greater share, or the one that's written first or
+// last.
+pub type TieBreaker = rank | share | first | last
+
+// Items are filed only under headings that have no subheadings. A heading's share is the sum of the
+// item's numbers that it names. Its tie-breakers govern the levels beneath it, in place of any from
+// further up, so an empty list breaks no ties there.
 pub data Heading {
   code: Text,
   title: Text = "",
@@ -23,10 +29,17 @@ pub data Heading {
   notes: List<Note> = [],
   definitions: List<Definition> = [],
   subheadings: List<Heading> = [],
+  rank: Int = 0,
+  share: List<Text> = [],
+  tie_breakers: List<TieBreaker>? = none,
 }
 
-// These definitions hold throughout the scheme.
-pub data Outline { headings: List<Heading>, definitions: List<Definition> = [] }
+// These definitions and tie-breakers hold throughout the scheme, unless a heading has its own.
+pub data Outline {
+  headings: List<Heading>,
+  definitions: List<Definition> = [],
+  tie_breakers: List<TieBreaker> = [],
+}
 
 pub Outline is Json
 
@@ -36,9 +49,11 @@ pub data Place { term: Text, code: Text? }
 pub Place is Json
 
 Place is Shown {
-  fn text(self) -> Text {
-    if @code is some(code) { "\"{@term}\" at {code}" } else { "\"{@term}\" for the whole scheme" }
-  }
+  fn text(self) -> Text { "\"{@term}\" {where_written(@code)}" }
+}
+
+fn where_written(code: Text?) -> Text {
+  if code is some(heading) { "at {heading}" } else { "for the whole scheme" }
 }
 
 // Why an outline can't be made into a scheme.
@@ -49,6 +64,12 @@ pub type SchemeError =
   | repeated_term(Place)
   | undefined_term(Place)
   | circular_terms(List<Place>)
+  // In these two, the code is none for the outline's own list.
+  | repeated_tie_breaker(TieBreaker, code: Text?)
+  | unreachable_tie_breaker(TieBreaker, code: Text?)
+  | repeated_share_name(name: Text, code: Text)
+  | catch_all_with_rank(code: Text)
+  | catch_all_with_share(code: Text)
 
 SchemeError is Shown {
   fn text(self) -> Text {
@@ -62,6 +83,15 @@ SchemeError is Shown {
       :circular_terms(places) => {
         "these are defined by one another: {places.map(place => "{place}").join(", ")}"
       }
+      :repeated_tie_breaker(repeated, code) =>
+        "the tie-breakers {where_written(code)} have \"{repeated.name}\" twice"
+      :unreachable_tie_breaker(late, code) => {
+        "the tie-breakers {where_written(code)} have \"{late.name}\" after "
+          + `"first" or "last", which leave no tie to break`
+      }
+      :repeated_share_name(name, code) => "the share of {code} names \"{name}\" twice"
+      :catch_all_with_rank(code) => "the catch-all {code} has a rank other than 0"
+      :catch_all_with_share(code) => "the catch-all {code} has a share"
     }
   }
 }

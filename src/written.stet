@@ -1,11 +1,17 @@
-// Says what it is for a tree and a glossary to be the scheme that an author wrote. Only claims use
-// it.
+// Says what it is for a tree, a glossary and a list of precedences to be the scheme that an author
+// wrote. Only claims use it.
 
 import ./glossary { Glossary, Site, is_bound }
 import ./outline { Heading, Note, Outline }
+import ./precedence { Precedence, is_precedence_of }
 import ./tree { Entry, Exclusion, Id, Tree, root }
 
-pub spec fn is_built_from(tree: Tree, glossary: Glossary, outline: Outline) -> Bool {
+pub spec fn is_built_from(
+  tree: Tree,
+  glossary: Glossary,
+  precedences: [Precedence],
+  outline: Outline,
+) -> Bool {
   mirrors(tree, glossary, root, outline.headings)
     and glossary.defines(root, outline.definitions)
     and glossary.has_bound_meanings(tree.parents)
@@ -14,6 +20,9 @@ pub spec fn is_built_from(tree: Tree, glossary: Glossary, outline: Outline) -> B
     })
     and names_its_sources(tree, glossary)
     and has_unique_codes(tree)
+    and precedences.size == tree.entries.size
+    and precedences[root].tie_breakers == outline.tie_breakers
+    and has_precedences_of(tree, precedences, root, outline.headings)
 }
 
 // The children of `parent` are these headings, in order, and so on all the way down.
@@ -25,6 +34,28 @@ pub spec fn mirrors(tree: Tree, glossary: Glossary, parent: Id, headings: [Headi
       is_entry_for(tree, tree.children[parent][position], heading)
         and glossary.defines(tree.children[parent][position], heading.definitions)
         and mirrors(tree, glossary, tree.children[parent][position], heading.subheadings)
+    }
+}
+
+// The children of `parent` have these headings' ranks, shares and tie-breakers, and so on all the
+// way down.
+pub spec fn has_precedences_of(
+  tree: Tree,
+  precedences: [Precedence],
+  parent: Id,
+  headings: [Heading],
+) -> Bool {
+  precedences.size == tree.entries.size
+    and parent < tree.children.size
+    and tree.children[parent].size == headings.size
+    and every position, heading in headings {
+      is_precedence_of(precedences[tree.children[parent][position]], heading, precedences[parent])
+        and has_precedences_of(
+          tree,
+          precedences,
+          tree.children[parent][position],
+          heading.subheadings,
+        )
     }
 }
 

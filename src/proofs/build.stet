@@ -43,3 +43,34 @@ proof fn rows_mirror(tree: Tree, glossary: Glossary, rows: [Row], parent: Id, he
     rows_mirror(tree, glossary, rows, row.id, row.heading.subheadings)
   }
 }
+
+spec fn are_precedences_of(precedences: [Precedence], rows: [Row]) -> Bool {
+  precedences.size == rows.size + 1 and every row in rows {
+    row.parent < row.id < precedences.size
+      and is_precedence_of(precedences[row.id], row.heading, precedences[row.parent])
+  }
+}
+
+proof fn rows_give_precedences(
+  tree: Tree,
+  precedences: [Precedence],
+  rows: [Row],
+  parent: Id,
+  headings: [Heading],
+) {
+  require are_precedences_of(precedences, rows), tree.entries.size == rows.size + 1
+  require every id in 0..tree.children.size {
+    tree.children[id] == rows_under(rows, id).map(row => row.id)
+  }
+
+  require every row in rows { lists(rows, row.id, row.heading.subheadings) }
+  require parent <= rows.size, lists(rows, parent, headings)
+  decreases rows.size - parent
+  claim has_precedences_of(tree, precedences, parent, headings)
+
+  prove every row in rows_under(rows, parent) {
+    has_precedences_of(tree, precedences, row.id, row.heading.subheadings)
+  } by {
+    rows_give_precedences(tree, precedences, rows, row.id, row.heading.subheadings)
+  }
+}
