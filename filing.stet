@@ -66,9 +66,9 @@ pub fn Scheme.from_json(source: [u8]) -> Scheme fails json.Error | SchemeError {
 
 fn Scheme.inquiry_into(self, item: Item) -> Inquiry {
   claim identical(result.tree, @tree) and identical(result.subject.item, item)
-  claim @glossary.has_settled(result.subject)
+  claim identical(result.precedences, @precedences) and @glossary.has_settled(result.subject)
 
-  Inquiry { tree: @tree, subject: @glossary.subject(item) }
+  Inquiry { tree: @tree, precedences: @precedences, subject: @glossary.subject(item) }
 }
 
 // Works down the scheme a level at a time, and returns the item's code or why it has none yet.

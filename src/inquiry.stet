@@ -1,10 +1,18 @@
 // What a heading's own text says about one item. Nothing here looks at a subheading.
 
 import ./conditions { Subject }
+import ./outline { TieBreaker }
+import ./precedence { Precedence }
 import ./tree { Id, Tree }
 import ./truth { Degree, Fact, Truth, both, either, opposite }
 
-pub data Inquiry { tree: read Tree, subject: Subject }
+// The precedences are indexed by Id.
+pub data Inquiry { tree: read Tree, precedences: read List<Precedence>, subject: Subject }
+
+// The list by which this heading is compared with its siblings.
+pub fn Inquiry.tie_breakers_for(self, id: Id) -> [TieBreaker] {
+  @precedences[@tree.parents[id]].tie_breakers
+}
 
 // Whether the item meets the heading's condition. A catch-all has none to meet.
 pub fn Inquiry.matches(self, id: Id) -> Truth {

@@ -3,6 +3,7 @@
 import json { Json }
 import ./conditions { Number }
 import ./outline { Place }
+import ./share { Share }
 import ./truth { Fact }
 
 // Something about the item that a verdict rests on.
@@ -33,6 +34,15 @@ pub data Referral { from: Text, to: Text, note: Text? }
 // heading, at or above its target, that turned the item aside. If that's a catch-all which gave way
 // to its parent, its grounds are why the sibling matches and why its note applies.
 pub data Followed { referral: Referral, is_certain: Bool, obstacle: Finding? }
+
+// What made one sibling beat another. The winner's rank or share comes first.
+pub type Decider =
+  // The other is a catch-all.
+  | named
+  | rank(Int, Int)
+  | share(Share, Share)
+  | first
+  | last
 
 // One comparison of siblings. `under` is their parent, or none at the top of the scheme. `chosen`
 // is where the item went next, which after a referral may be in another branch.
@@ -79,6 +89,18 @@ Followed is Shown {
     verb = if @referral.note is none { "give way" } else { "refer the item" }
     line = "{@referral.from} {if @is_certain { "has to" } else { "may" }} {verb} to {@referral.to}"
     if @obstacle is some(finding) { "{line}, but it's stopped at {finding}" } else { line }
+  }
+}
+
+pub Decider is Shown {
+  fn text(self) -> Text {
+    match self {
+      :named => "by not being a catch-all"
+      :rank(higher, lower) => "by rank, {higher} against {lower}"
+      :share(greater, less) => "by share, {greater} against {less}"
+      :first => "by coming first"
+      :last => "by coming last"
+    }
   }
 }
 
