@@ -79,3 +79,16 @@ pub spec fn is_decided_by(inquiry: Inquiry, a: Id, b: Id, decider: Decider) -> B
     :last => deciding == :last
   }
 }
+
+// Where the ways to two headings part, the sibling on the way to `a` outranks the other.
+pub spec fn defeats(inquiry: Inquiry, a: Id, b: Id) -> Bool {
+  opaque
+
+  any side: Id {
+    any other: Id {
+      inquiry.tree.descends(a, side)
+        and inquiry.tree.descends(b, other)
+        and outranks(inquiry, side, other)
+    }
+  }
+}

@@ -119,12 +119,6 @@ pub spec fn Inquiry.is_open(self, id: Id) -> Bool {
   }
 }
 
-// Going to `chosen` beats no named child of `parent` that's still in the running.
-pub spec fn Inquiry.is_fair(self, parent: Id, chosen: Id) -> Bool {
-  parent < @tree.children.size
-    and every id in @tree.children[parent] { not @is_rival(id) or @tree.descends(chosen, id) }
-}
-
 // These say the same of what's certain and of what's possible.
 
 pub spec fn Inquiry.does_match(self, id: Id, degree: Degree) -> Bool {

@@ -8,6 +8,7 @@ import ./routes {
   Hop, cites, contends, contends_by_name, is_left, is_ring, is_way, refers, starts_circle,
 }
 import ./ruling { Contention }
+import ./tie_break { Loss }
 import ./tree { Id, Tree, root }
 import ./truth { Degree, Fact, Truth, both, opposite }
 
@@ -167,24 +168,30 @@ fn is_left_to(tree: Tree, catch_all: Id, contenders: [Contender], attempts: [Att
   gets_turn
 }
 
-// A contender wins if it's certain, and every other one is the same heading or lies above it. So
-// "see 9503" agrees with a chapter 95 that fits, but doesn't help 95 against any other chapter.
-pub fn winner(tree: Tree, contenders: [Contender]) -> Contender? {
+// A contender wins if it's certain, and every other one has lost, is the same heading or lies above
+// it. So "see 9503" agrees with a chapter 95 that fits, but doesn't help 95 against any other
+// chapter.
+pub fn winner(tree: Tree, contenders: [Contender], losses: Map<Id, Loss>) -> Contender? {
   claim if result is some(won) {
     (any sure in contenders { sure.id == won.id and sure.standing is :yes })
-      and every rival in contenders { tree.descends(won.id, rival.id) }
+      and not losses.has(won.id)
+      and every rival in contenders { losses.has(rival.id) or tree.descends(won.id, rival.id) }
   }
 
   claim if result is some(won) { contenders.has(won) and won.standing is :yes }
   claim if result is none {
     every sure in contenders {
-      sure.standing is not :yes or any rival in contenders { not tree.descends(sure.id, rival.id) }
+      sure.standing is not :yes or losses.has(sure.id) or any rival in contenders {
+        not losses.has(rival.id) and not tree.descends(sure.id, rival.id)
+      }
     }
   }
 
   // A heading's id is greater than those of the headings above it.
-  deepest = try contenders.filter(contender => contender.standing is :yes).max_by(sure => sure.id)
-  if contenders.all(rival => tree.is_within(deepest.id, rival.id)) { deepest } else { none }
+  unbeaten = contenders.filter(each => each.standing is :yes and not losses.has(each.id))
+  deepest = try unbeaten.max_by(sure => sure.id)
+  is_alone = contenders.all(rival => losses.has(rival.id) or tree.is_within(deepest.id, rival.id))
+  if is_alone { deepest } else { none }
 }
 
 pub spec fn is_certain(contenders: [Contender], id: Id) -> Bool {
@@ -199,21 +206,30 @@ pub spec fn is_outdone(tree: Tree, contenders: [Contender], id: Id) -> Bool {
 }
 
 // Describes contenders that have no winner, or whose winner is held back by a ring. It leaves out
-// those that a certain one makes moot.
-pub fn contention(tree: Tree, contenders: [Contender], attempts: [Attempt]) -> Contention {
+// those that a certain one beats.
+pub fn contention(
+  tree: Tree,
+  contenders: [Contender],
+  losses: Map<Id, Loss>,
+  attempts: [Attempt],
+) -> Contention {
   claim every contender in contenders {
     is_outdone(tree, contenders, contender.id)
+      or losses.has(contender.id)
       or any code in result.codes { tree.has_code(contender.id, code) }
   }
 
   claim every code in result.codes {
     any contender in contenders {
-      tree.has_code(contender.id, code) and not is_outdone(tree, contenders, contender.id)
+      tree.has_code(contender.id, code)
+        and not is_outdone(tree, contenders, contender.id)
+        and not losses.has(contender.id)
     }
   }
 
   claim every contender in contenders {
     is_outdone(tree, contenders, contender.id)
+      or losses.has(contender.id)
       or is_certain(contenders, contender.id)
       or every fact: Fact {
         if contender.standing.awaits(fact) { result.missing.has(fact) }
@@ -237,16 +253,18 @@ pub fn contention(tree: Tree, contenders: [Contender], attempts: [Attempt]) -> C
   for done, Contender { id, standing, .. } in contenders {
     invariant every each: Id {
       ids.has(each)
-        == (not above_certain.has(each) and any c in contenders[..done] { c.id == each })
+        == (not above_certain.has(each)
+          and not losses.has(each)
+          and any c in contenders[..done] { c.id == each })
     }
 
     invariant every c in contenders[..done] {
-      above_certain.has(c.id) or certain.has(c.id) or every fact: Fact {
+      above_certain.has(c.id) or losses.has(c.id) or certain.has(c.id) or every fact: Fact {
         if c.standing.awaits(fact) { missing.has(fact) }
       }
     }
 
-    if above_certain.has(id) { continue }
+    if above_certain.has(id) or losses.has(id) { continue }
     ids.add(id)
     if standing is :unknown(facts) and not certain.has(id) { missing.add_all(facts) }
   }

@@ -2,6 +2,7 @@
 // README.md, without the search that applies them. Throughout, `compared` has each heading whose
 // children the item has been compared among, in this comparison or an earlier one.
 
+import ./beats { defeats }
 import ./inquiry { Inquiry }
 import ./ruling { Contention }
 import ./tree { Id, root }
@@ -183,22 +184,26 @@ pub spec fn contends(
         or refers(inquiry, compared, catch_all, id, degree))
 }
 
-// The heading is sure to be in the running, and any other that might be lies above it.
+// The heading is sure to be in the running, and any other that might be lies above it or loses to
+// it.
 pub spec fn wins(inquiry: Inquiry, compared: Set<Id>, parent: Id, id: Id) -> Bool {
   opaque
 
   contends(inquiry, compared, parent, id, :surely) and every rival: Id {
-    if contends(inquiry, compared, parent, rival, :perhaps) { inquiry.tree.descends(id, rival) }
+    if contends(inquiry, compared, parent, rival, :perhaps) {
+      inquiry.tree.descends(id, rival) or defeats(inquiry, id, rival)
+    }
   }
 }
 
-// The heading might be in the running, and no heading beneath it is sure to be.
+// The heading might be in the running, and none that lies beneath it or defeats it is sure to be.
 pub spec fn is_live(inquiry: Inquiry, compared: Set<Id>, parent: Id, id: Id) -> Bool {
   opaque
 
-  contends(inquiry, compared, parent, id, :perhaps) and every below: Id {
-    if id != root and below != id and inquiry.tree.descends(below, id) {
-      not contends(inquiry, compared, parent, below, :surely)
+  contends(inquiry, compared, parent, id, :perhaps) and every better: Id {
+    if id != root and better != id and inquiry.tree.descends(better, id)
+        or defeats(inquiry, better, id) {
+      not contends(inquiry, compared, parent, better, :surely)
     }
   }
 }

@@ -69,10 +69,10 @@ pub spec fn Tree.has_code(self, id: Id, code: Text) -> Bool {
   id < @entries.size and @entries[id].code == code
 }
 
-// The headings from the top of the scheme down to this one. The root isn't among them.
-pub fn Tree.path_to(self, id: Id) -> List<Id> {
+// The headings on the way down to this one from `below`, which isn't among them.
+pub fn Tree.path_to(self, id: Id, below: Id = root) -> List<Id> {
   claim every above: Id {
-    result.has(above) == (above != root and @descends(id, above))
+    result.has(above) == (above > below and @descends(id, above))
   }
 
   claim every later in 0..result.size {
@@ -80,11 +80,11 @@ pub fn Tree.path_to(self, id: Id) -> List<Id> {
   }
 
   var path = List<Id>(), at = id
-  while at != root {
+  while at > below {
     invariant every passed in path { at < passed }
     invariant every above: Id {
-      (path.has(above) or above != root and @descends(at, above))
-        == (above != root and @descends(id, above))
+      (path.has(above) or above > below and @descends(at, above))
+        == (above > below and @descends(id, above))
     }
 
     path.push(at)
@@ -103,6 +103,21 @@ pub fn Tree.is_within(self, id: Id, branch: Id) -> Bool {
   while at > branch { at = @parents[at] }
 
   at == branch
+}
+
+// The lowest heading that has all of these at or beneath it.
+pub fn Tree.fork_of(self, ids: [Id]) -> Id {
+  claim every id in ids { @descends(id, result) }
+
+  var fork = ids.first() else root
+  for id in ids {
+    var at = id
+    while at != fork {
+      if at > fork { at = @parents[at] } else { fork = @parents[fork] }
+    }
+  }
+
+  fork
 }
 
 pub proof fn Tree.descent_is_transitive(self, id: Id, middle: Id, branch: Id) {

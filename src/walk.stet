@@ -2,6 +2,7 @@
 
 part proofs/walk
 
+import ./beats { defeats }
 import ./inquiry { Inquiry }
 import ./level { contenders_under, contention, is_outdone, is_traced, winner }
 import ./reasoning { Referral }
@@ -10,6 +11,7 @@ import ./routes {
   Hop, contends, defers, disputes, is_contention, is_live, is_ring, is_way, starts_circle, wins,
 }
 import ./ruling { Outcome }
+import ./tie_break { losses_among }
 import ./tree { Id, root }
 import ./truth { Degree }
 
@@ -56,6 +58,15 @@ pub spec fn names_circle(inquiry: Inquiry, steps: [Step], referrals: [Referral])
 // The heading wins, and no missing fact could send the item into a ring instead.
 pub spec fn moves_to(inquiry: Inquiry, compared: Set<Id>, parent: Id, id: Id) -> Bool {
   wins(inquiry, compared, parent, id) and not starts_circle(inquiry, compared, parent, :perhaps)
+}
+
+// Going to `chosen` passes over no named child of `parent` that's still in the running, unless that
+// child is outranked. Only a heading at or above that child's level can do that, so a subheading
+// never helps its parent.
+spec fn is_fair(inquiry: Inquiry, parent: Id, chosen: Id) -> Bool {
+  parent < inquiry.tree.children.size and every id in inquiry.tree.children[parent] {
+    not inquiry.is_rival(id) or inquiry.tree.descends(chosen, id) or defeats(inquiry, chosen, id)
+  }
 }
 
 // Each step starts where the one before it went, which is the heading that won there, and its
@@ -171,7 +182,7 @@ pub fn walk(inquiry: Inquiry) -> Walk {
       step.under == root
     } else {
       result.steps[position - 1].chosen == step.under
-    }) and (if step.chosen is some(id) { inquiry.is_fair(step.under, id) })
+    }) and (if step.chosen is some(id) { is_fair(inquiry, step.under, id) })
   }
 
   claim if result.outcome is :filed(code) {
@@ -228,10 +239,13 @@ pub fn walk(inquiry: Inquiry) -> Walk {
       return Walk { outcome: circular(inquiry, steps, circle.hops), steps }
     }
 
+    losses = losses_among(inquiry, contenders)
     prove every contender in contenders { contends(inquiry, compared, at, contender.id, :perhaps) }
     prove every id: Id {
       is_live(inquiry, compared, at, id)
-        == (includes(contenders, id, :perhaps) and not is_outdone(tree, contenders, id))
+        == (includes(contenders, id, :perhaps)
+          and not is_outdone(tree, contenders, id)
+          and not losses.has(id))
     }
 
     prove every contender in contenders {
@@ -242,11 +256,11 @@ pub fn walk(inquiry: Inquiry) -> Walk {
 
     // The walk doesn't go back to try a rival, or the subheadings would decide between their
     // parents. Nor does it go on past a ring, since one more fact could then take its code away.
-    next = (if has_ring(attempts) { none } else { winner(tree, contenders) }) else {
+    next = (if has_ring(attempts) { none } else { winner(tree, contenders, losses) }) else {
       outcome: Outcome = if contenders.is_empty() {
         :no_heading(tree.code(at))
       } else {
-        :in_contention(contention(tree, contenders, attempts))
+        :in_contention(contention(tree, contenders, losses, attempts))
       }
 
       prove if contenders.size > 0 { contends(inquiry, compared, at, contenders[0].id, :perhaps) }

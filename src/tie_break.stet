@@ -1,0 +1,84 @@
+// Finds the contenders that tie-breakers put out of the running. It doesn't compare every pair:
+// each group of siblings has one leader, which beats all that any of the certain ones there beat.
+
+import ./beats { are_siblings, defeats, is_decided_by, outranks }
+import ./entrant { Entrant }
+import ./inquiry { Inquiry }
+import ./reasoning { Decider }
+import ./referrals { Contender, includes }
+import ./tree { Id, Tree }
+
+// A certain contender beats another one, because of the two siblings where their ways part.
+pub data Loss { winner: Id, winning_side: Id, losing_side: Id, decider: Decider }
+
+// The headings beneath `fork` on the ways to these ones.
+fn sides_of(tree: Tree, fork: Id, ids: [Id]) -> Set<Id> {
+  var sides = Set<Id>()
+  for id in ids { sides.extend(tree.path_to(id, below: fork)) }
+
+  sides
+}
+
+// Whether a sibling should take the lead. If neither beats the other, one with a share can still
+// beat others by it, and one that lacks a number can't.
+fn takes_lead(inquiry: Inquiry, entrant: Entrant, leader: Entrant) -> Bool {
+  entrant.edge_over(leader, inquiry) is not none
+    or leader.edge_over(entrant, inquiry) is none
+      and leader.share is none
+      and entrant.share is not none
+}
+
+// The leader of each group of siblings among these sides, by their parent.
+fn leaders_of(inquiry: Inquiry, sides: [Id]) -> Map<Id, Entrant> {
+  var leaders = Map<Id, Entrant>()
+  for side in sides {
+    (parent, entrant) = (inquiry.tree.parents[side], Entrant(inquiry, side))
+    if leaders.get(parent) is some(leader) and not takes_lead(inquiry, entrant, leader) { continue }
+    leaders[parent] = entrant
+  }
+
+  leaders
+}
+
+// Follows the leaders down from this side, to a certain contender that nothing beneath it beats.
+fn champion_of(leaders: Map<Id, Entrant>, side: Id) -> Id {
+  var at = side
+  while leaders.get(at) is some(leader) { at = leader.id }
+
+  at
+}
+
+// Each of these sides that its leader beats, and how.
+fn beaten_sides(inquiry: Inquiry, leaders: Map<Id, Entrant>, sides: [Id]) -> Map<Id, Loss> {
+  var beaten = Map<Id, Loss>()
+  for side in sides {
+    leader = leaders.get(inquiry.tree.parents[side]) else continue
+    decider = leader.edge_over(Entrant(inquiry, side), inquiry) else continue
+    winner = champion_of(leaders, leader.id)
+    beaten[side] = Loss { winner, winning_side: leader.id, losing_side: side, decider }
+  }
+
+  beaten
+}
+
+// Each contender that a certain one beats where their ways part. It's given its loss at the highest
+// level, since the winner there isn't beaten itself.
+pub fn losses_among(inquiry: Inquiry, contenders: [Contender]) -> Map<Id, Loss> {
+  var losses = Map<Id, Loss>()
+  if contenders.size < 2 { return losses }
+  tree = inquiry.tree
+  ids = contenders.map(contender => contender.id)
+  fork = tree.fork_of(ids)
+  sides = sides_of(tree, fork, ids).keys()
+  if sides.all(side => inquiry.tie_breakers_for(side).is_empty()) { return losses }
+
+  certain = contenders.filter_map(sure => if sure.standing is :yes { sure.id } else { none })
+  leaders = leaders_of(inquiry, sides_of(tree, fork, certain).keys())
+  beaten = beaten_sides(inquiry, leaders, sides)
+  for id in ids {
+    side = tree.path_to(id, below: fork).first_where(side => beaten.has(side)) else continue
+    losses[id] = beaten[side]
+  }
+
+  losses
+}
