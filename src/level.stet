@@ -8,7 +8,7 @@ import ./routes {
   Hop, cites, contends, contends_by_name, is_left, is_ring, is_way, refers, starts_circle,
 }
 import ./ruling { Contention }
-import ./tie_break { Loss }
+import ./tie_break { Loss, numbers_awaited }
 import ./tree { Id, Tree, root }
 import ./truth { Degree, Fact, Truth, both, opposite }
 
@@ -208,27 +208,27 @@ pub spec fn is_outdone(tree: Tree, contenders: [Contender], id: Id) -> Bool {
 // Describes contenders that have no winner, or whose winner is held back by a ring. It leaves out
 // those that a certain one beats.
 pub fn contention(
-  tree: Tree,
+  inquiry: Inquiry,
   contenders: [Contender],
   losses: Map<Id, Loss>,
   attempts: [Attempt],
 ) -> Contention {
   claim every contender in contenders {
-    is_outdone(tree, contenders, contender.id)
+    is_outdone(inquiry.tree, contenders, contender.id)
       or losses.has(contender.id)
-      or any code in result.codes { tree.has_code(contender.id, code) }
+      or any code in result.codes { inquiry.tree.has_code(contender.id, code) }
   }
 
   claim every code in result.codes {
     any contender in contenders {
-      tree.has_code(contender.id, code)
-        and not is_outdone(tree, contenders, contender.id)
+      inquiry.tree.has_code(contender.id, code)
+        and not is_outdone(inquiry.tree, contenders, contender.id)
         and not losses.has(contender.id)
     }
   }
 
   claim every contender in contenders {
-    is_outdone(tree, contenders, contender.id)
+    is_outdone(inquiry.tree, contenders, contender.id)
       or losses.has(contender.id)
       or is_certain(contenders, contender.id)
       or every fact: Fact {
@@ -236,6 +236,7 @@ pub fn contention(
       }
   }
 
+  tree = inquiry.tree
   var certain = Set<Id>(), above_certain = Set<Id>()
   for done, contender in contenders {
     invariant every id: Id { certain.has(id) == is_certain(contenders[..done], id) }
@@ -273,5 +274,6 @@ pub fn contention(
   in_rings =
     attempts.filter_map(attempt => if attempt.closes_ring { attempt.lead.hop.to } else { none })
   missing.add_all(facts_behind(tree, attempts, ids.difference(certain).keys() + in_rings))
+  missing.extend(numbers_awaited(inquiry, ids.keys()))
   Contention { codes: ids.map(id => tree.entries[id].code), missing: missing.keys() }
 }

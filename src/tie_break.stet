@@ -7,6 +7,7 @@ import ./inquiry { Inquiry }
 import ./reasoning { Decider }
 import ./referrals { Contender, includes }
 import ./tree { Id, Tree }
+import ./truth { Fact }
 
 // A certain contender beats another one, because of the two siblings where their ways part.
 pub data Loss { winner: Id, winning_side: Id, losing_side: Id, decider: Decider }
@@ -81,4 +82,31 @@ pub fn losses_among(inquiry: Inquiry, contenders: [Contender]) -> Map<Id, Loss> 
   }
 
   losses
+}
+
+// The missing numbers at which a comparison of two of these headings stops.
+pub fn numbers_awaited(inquiry: Inquiry, ids: [Id]) -> List<Fact> {
+  tree = inquiry.tree
+
+  // Two named siblings get as far as their shares unless their ranks come first, and differ.
+  var peers = Map<(Id, Int), List<Id>>()
+  for side in sides_of(tree, tree.fork_of(ids), ids) {
+    list = inquiry.tie_breakers_for(side)
+    before_share = list[..list.find(:share) else continue]
+    if tree.is_catch_all(side) { continue }
+    rank = if before_share.has(:rank) { inquiry.precedences[side].rank } else { 0 }
+    peers.get_or_insert((tree.parents[side], rank), []).push(side)
+  }
+
+  var awaited = List<Fact>()
+  for _, sides in peers {
+    if sides.size < 2 { continue }
+    for side in sides {
+      for name in inquiry.precedences[side].share {
+        if not inquiry.subject.item.numbers.has(name) { awaited.push(:number(name)) }
+      }
+    }
+  }
+
+  awaited
 }

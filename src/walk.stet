@@ -260,7 +260,7 @@ pub fn walk(inquiry: Inquiry) -> Walk {
       outcome: Outcome = if contenders.is_empty() {
         :no_heading(tree.code(at))
       } else {
-        :in_contention(contention(tree, contenders, losses, attempts))
+        :in_contention(contention(inquiry, contenders, losses, attempts))
       }
 
       prove if contenders.size > 0 { contends(inquiry, compared, at, contenders[0].id, :perhaps) }

@@ -1,6 +1,6 @@
 // How ranks, shares and the order of headings break a tie.
 
-import filing { Condition, Heading, Item, Number, Outcome, Outline, Scheme, TieBreaker }
+import filing { Contention, Heading, Item, Number, Outcome, Outline, TieBreaker }
 import ./fabrics { blend, fabric, outcome_in, tariff, with_toys }
 import ./helpers { between, excluding, flagged, named, other, referring }
 
@@ -101,4 +101,47 @@ test "a sibling's note has had its turn if the heading that it names is beaten" 
 
   outline = Outline { headings: [toys, named("97", "art")], tie_breakers: [:first] }
   expect outcome_in(outline, flagged("toy doll game antique -art")) == :filed("9509")
+}
+
+fn awaiting(codes: List<Text>, numbers: [Text]) -> Outcome {
+  :in_contention(Contention { codes, missing: numbers.map(name => :number(name)) })
+}
+
+test "the number at which a comparison stops is asked for" {
+  var item = fabric(wool: 30, cotton: 40)
+  _ = item.numbers.swap_remove("hair")
+  expect outcome_in(tariff(), item) == awaiting(["51", "52"], ["hair"])
+  expect outcome_in(tariff(), item.number("hair", 10)) == :filed("52")
+  expect outcome_in(tariff(), item.number("hair", 10.000001)) == :filed("51")
+}
+
+// It covers the items with the flag of its own name, and its share is the number of that name.
+fn weighed(code: Str, rank: Int = 0) -> Heading {
+  Heading { ..named(code, code), rank, share: [code] }
+}
+
+test "both headings' numbers are asked for, and not those of one that's beaten" {
+  headings: List<Heading> = [weighed("A"), weighed("B"), weighed("C", rank: -1)]
+  expect outcome_in(Outline { headings, tie_breakers: [:rank, :share] }, flagged("A B C"))
+    == awaiting(["A", "B"], ["A", "B"])
+  expect outcome_in(Outline { headings, tie_breakers: [:share, :rank] }, flagged("A B C"))
+    == awaiting(["A", "B", "C"], ["A", "B", "C"])
+}
+
+test "a share isn't asked for if no comparison gets as far as it" {
+  outline = Outline {
+    headings: [weighed("A"), weighed("B", rank: 1), other("Z")],
+    tie_breakers: [:rank, :share],
+  }
+
+  expect outcome_in(outline, flagged("A")) == between(["A", "B"], ["B"])
+  expect outcome_in(outline, flagged("-B")) == between(["A", "Z"], ["A"])
+}
+
+test "a heading that lacks a number doesn't keep the others from beating one another" {
+  var headings: List<Heading> = [weighed("A"), weighed("B"), weighed("C")]
+  if each(false, true) { headings.reverse() }
+  item = flagged("A B C").number("B", 1).number("C", 2)
+  expect outcome_in(Outline { headings, tie_breakers: [:share, :last] }, item)
+    == awaiting(headings.map(heading => heading.code).filter(code => code != "B"), ["A"])
 }
