@@ -13,6 +13,7 @@ import ./src/outline
 import ./src/precedence { Precedence }
 import ./src/reasoning
 import ./src/ruling
+import ./src/share
 import ./src/tree { Tree }
 import ./src/truth
 import ./src/walk { walk }
@@ -45,6 +46,9 @@ pub type Verdict = reasoning.Verdict
 pub type Ground = reasoning.Ground
 pub type Followed = reasoning.Followed
 pub type Referral = reasoning.Referral
+pub type Defeat = reasoning.Defeat
+pub type Decider = reasoning.Decider
+pub type Share = share.Share
 
 // A checked outline. Build it once, and classify any number of items with it.
 pub type Scheme { tree: Tree, glossary: Glossary, precedences: List<Precedence> }

@@ -4,9 +4,10 @@ import ./conditions { Clause, Condition, Subject, TermId }
 import ./glossary { Glossary }
 import ./inquiry { Inquiry }
 import ./outline { Place }
-import ./reasoning { Finding, Followed, Ground, Level, Verdict }
+import ./reasoning { Defeat, Finding, Followed, Ground, Level, Verdict }
 import ./referrals { Attempt, Obstacle, facts_behind, includes, referral }
 import ./routes { Hop, contends, starts_circle }
+import ./tie_break { Loss }
 import ./tree { Id, Tree, root }
 import ./truth { Degree, Fact, Truth, either }
 import ./walk { Step, has_true_contenders }
@@ -204,6 +205,16 @@ fn Explainer.referrals(self, attempts: [Attempt]) -> List<Followed> {
   referrals
 }
 
+fn defeat(tree: Tree, loser: Id, loss: Loss) -> Defeat {
+  Defeat {
+    winner: tree.entries[loss.winner].code,
+    loser: tree.entries[loser].code,
+    winning_side: tree.entries[loss.winning_side].code,
+    losing_side: tree.entries[loss.losing_side].code,
+    by: loss.decider,
+  }
+}
+
 pub fn Explainer.level(self, step: Step) -> Level {
   proved require has_true_contenders(@inquiry, step)
   claim is_account_of(@inquiry, @glossary, step, result)
@@ -213,6 +224,7 @@ pub fn Explainer.level(self, step: Step) -> Level {
     under: tree.code(step.under),
     findings: tree.children[step.under].map(id => @finding(id, step)),
     referrals: @referrals(step.attempts),
+    defeats: step.losses.map((loser, loss) => defeat(tree, loser, loss)),
     chosen: step.chosen.map(id => tree.entries[id].code),
   }
 }

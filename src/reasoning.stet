@@ -44,14 +44,26 @@ pub type Decider =
   | first
   | last
 
+// A certain contender beat another one. Each side is the sibling that stood for one of them where
+// their ways from the top part, which is that heading itself or one above it.
+pub data Defeat { winner: Text, loser: Text, winning_side: Text, losing_side: Text, by: Decider }
+
 // One comparison of siblings. `under` is their parent, or none at the top of the scheme. `chosen`
 // is where the item went next, which after a referral may be in another branch.
-pub data Level { under: Text?, findings: List<Finding>, referrals: List<Followed>, chosen: Text? }
+pub data Level {
+  under: Text?,
+  findings: List<Finding>,
+  referrals: List<Followed>,
+  defeats: List<Defeat> = [],
+  chosen: Text?,
+}
 
 pub Ground is Json
 pub Finding is Json
 pub Followed is Json
-pub Level is Json
+pub Decider is Json
+pub Defeat is Json
+pub Level is Json { omits_defaults = true }
 
 Ground is Shown {
   fn text(self) -> Text {
@@ -104,11 +116,20 @@ pub Decider is Shown {
   }
 }
 
+Defeat is Shown {
+  fn text(self) -> Text {
+    sides = "{@winning_side} beat {@losing_side} {@by}"
+    if @winner == @winning_side and @loser == @losing_side { return sides }
+    "{@winner} beat {@loser}, as {sides}"
+  }
+}
+
 Level is Shown {
   fn text(self) -> Text {
     var lines = if @under is some(code) { "Under {code}:" } else { "At the top:" }
     for finding in @findings { lines += "\n  {finding}" }
     for followed in @referrals { lines += "\n  {followed}" }
+    for defeat in @defeats { lines += "\n  {defeat}" }
     if @chosen is some(code) { lines += "\n  So it goes to {code}" }
     lines
   }

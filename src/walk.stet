@@ -11,7 +11,7 @@ import ./routes {
   Hop, contends, defers, disputes, is_contention, is_live, is_ring, is_way, starts_circle, wins,
 }
 import ./ruling { Outcome }
-import ./tie_break { losses_among }
+import ./tie_break { Loss, losses_among }
 import ./tree { Id, root }
 import ./truth { Degree }
 
@@ -22,6 +22,7 @@ pub data Step {
   compared: ProofOnly<Set<Id>>,
   attempts: List<Attempt>,
   contenders: List<Contender> = [],
+  losses: Map<Id, Loss> = Map(),
   chosen: Id? = none,
   route: List<Hop> = [],
 }
@@ -266,7 +267,7 @@ pub fn walk(inquiry: Inquiry) -> Walk {
       prove if contenders.size > 0 { contends(inquiry, compared, at, contenders[0].id, :perhaps) }
       prove every id: Id { not moves_to(inquiry, compared, at, id) }
       prove if outcome is :in_contention(open) { is_contention(inquiry, compared, at, open) }
-      steps.push(Step { under: at, compared: proof_only(compared), attempts, contenders })
+      steps.push(Step { under: at, compared: proof_only(compared), attempts, contenders, losses })
       return Walk { outcome, steps }
     }
 
@@ -279,6 +280,7 @@ pub fn walk(inquiry: Inquiry) -> Walk {
       compared: proof_only(compared),
       attempts,
       contenders,
+      losses,
       chosen: next.id,
       route: copy next.route,
     })
