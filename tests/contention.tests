@@ -38,7 +38,7 @@ test "the facts of referrals that lead nowhere aren't asked for" {
 test "the codes in contention and the missing facts are the plain account's" {
   set_time_limit(120s)
   family = each(Family.all)
-  for seed in 0..600 {
+  for seed in 0..600 / family.cost {
     outline = family.outline(seed)
     scheme = Scheme(outline)
     for item in family.every_item() {
@@ -57,7 +57,7 @@ test "a heading that would win is held back just when the plain account has a ri
   set_time_limit(120s)
   family = each(Family.all)
   var held_back = 0
-  for seed in 0..600 {
+  for seed in 0..600 / family.cost {
     outline = family.outline(seed)
     scheme = Scheme(outline)
     for item in family.every_item() {

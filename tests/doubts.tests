@@ -171,9 +171,13 @@ pub fn facts_of_rings(model: Model, under: Str) -> List<Fact> {
 pub fn open_question(model: Model, under: Str) -> (Set<Text>, Set<Fact>) {
   ways = ways_from(model, under)
   certain = ways.filter(way => way.belief is :yes).map(way => way.code)
-  live =
-    ways.filter(way => not certain.any(code => code != way.code and code.starts_with(way.code)))
+  live = ways.filter(way => not certain.any(code => model.beats(code, way.code)))
+  var missing = live.filter(way => not certain.has(way.code)).flat_map(way => way.belief.facts())
+  for one in live {
+    for another in live {
+      if model.duel(one.code, another.code) is :stopped(numbers) { missing += numbers }
+    }
+  }
 
-  missing = live.filter(way => not certain.has(way.code)).flat_map(way => way.belief.facts())
   (Set.of(live.map(way => way.code)), Set.of(missing + facts_of_rings(model, under)))
 }

@@ -1,14 +1,18 @@
 // Draws small random schemes, and lists every item that they can tell apart.
 
 import filing { Comparison, Condition, Definition, Fact, Heading, Item, Note, Number, Outline }
+import filing { TieBreaker }
 import random { Rng }
 
 // The facts that a drawn scheme asks about. The mixed ones share a name, which mustn't matter.
-// Each time that a heading might get another note, it does in one case out of `note_odds`.
-pub table Family | facts: List<Fact>                                  | note_odds: Int {
-  flags          | [:flag("a"), :flag("b"), :flag("c"), :flag("d")]   | 3
-  mixed          | [:flag("a"), :flag("b"), :word("a"), :number("a")] | 3
-  tangled        | [:flag("a"), :flag("b"), :flag("c"), :flag("d")]   | 2
+// Each time that a heading might get another note, it does in one case out of `note_odds`. Only the
+// last family has tie-breakers. Its schemes are larger, so the slowest tests divide their number of
+// seeds by `cost`.
+pub table Family | facts: List<Fact>                                    | note_odds: Int | cost: Int {
+  flags          | [:flag("a"), :flag("b"), :flag("c"), :flag("d")]     | 3              | 1
+  mixed          | [:flag("a"), :flag("b"), :word("a"), :number("a")]   | 3              | 1
+  tangled        | [:flag("a"), :flag("b"), :flag("c"), :flag("d")]     | 2              | 1
+  ranked         | [:flag("a"), :flag("b"), :number("a"), :number("b")] | 3              | 3
 }
 
 const words: List<Text> = ["tin", "Tin", ""]
@@ -52,7 +56,7 @@ fn Drawing.definitions(edit self) -> List<Definition> {
 
 fn Drawing.headings(edit self, parent: Str) -> List<Heading> {
   if parent.size == 3 or (parent.size > 0 and @rng.below(2) == 0) { return [] }
-  count = 1 + @rng.below(3)
+  count = 1 + @rng.below(if @family is :ranked { 4 } else { 3 })
   catch_all = @rng.below(count + 1)
   List.filled_by(count, position => {
     code = "{parent}{position}"
@@ -82,12 +86,50 @@ fn Drawing.add_notes(edit self, edit headings: List<Heading>) {
   }
 }
 
+fn Drawing.tie_breakers(edit self) -> List<TieBreaker> {
+  starts: List<List<TieBreaker>> = [[], [:rank], [:share], [:rank, :share], [:share, :rank]]
+  ends: List<List<TieBreaker>> = [[], [:first], [:last]]
+  pick(edit @rng, starts) + pick(edit @rng, ends)
+}
+
+// Some headings are made to cover everything, so that there are many ties to break.
+fn Drawing.add_tie_breakers(edit self, edit headings: List<Heading>) {
+  names: List<Text> = ["a", "b"]
+  for edit heading in headings {
+    if @rng.below(3) == 0 { heading.tie_breakers = @tie_breakers() }
+    @add_tie_breakers(edit heading.subheadings)
+    if heading.covers is :other { continue }
+    if @rng.below(3) == 0 { heading.covers = :when(:all_of([])) }
+    heading.rank = pick(edit @rng, [-1, 0, 0, 0, 1])
+    heading.share = names.filter(_ => @rng.below(2) == 0)
+  }
+}
+
+// A chapter that may send the item to several headings at once, so that they meet across branches.
+fn Drawing.signpost(edit self) -> Heading {
+  notes = List.filled_by(4, n => Note {
+    excludes: :flag(if n == 0 { "b" } else { "a" }),
+    see: pick(edit @rng, @codes),
+    text: "Note {n} to 9",
+  })
+
+  Heading { code: "9", title: "Heading 9", covers: :when(:flag("a")), notes }
+}
+
 pub fn Family.outline(self, seed: Int) -> Outline {
   var drawing = Drawing { rng: random.new(u64(seed)), family: self }
   var headings = drawing.headings("")
   drawing.add_notes(edit headings)
+  var tie_breakers = List<TieBreaker>()
+  if self is :ranked {
+    if drawing.rng.below(2) == 0 { headings.push(drawing.signpost()) }
+    tie_breakers = drawing.tie_breakers()
+    drawing.add_tie_breakers(edit headings)
+  }
+
   Outline {
     headings,
+    tie_breakers,
     definitions: [
       Definition { term: "t", means: drawing.condition(["s"]) },
       Definition { term: "s", means: drawing.condition([]) },

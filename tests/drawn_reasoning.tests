@@ -3,7 +3,7 @@
 import filing { Condition, Finding, Followed, Ground, Item, Level, Place, Ruling, Scheme, Verdict }
 import filing { Referral }
 import ./doubts { Belief, any_of, belief, fits, is_excluded, matches, meaning, named_under }
-import ./doubts { all_of, applies, denied, gets_turn, goes_to_parent, ways_from }
+import ./doubts { all_of, applies, denied, facts_of_rings, gets_turn, goes_to_parent, ways_from }
 import ./drawn { Family }
 import ./model { Model, lineage, parent_of }
 
@@ -195,6 +195,26 @@ fn check_none_left_out(model: Model, level: Level) {
   }
 }
 
+// Each contender that a certain one beats where their ways part is listed once, with a winner
+// that's certain and unbeaten. The item moves on only to a certain one that beats every other.
+fn check_defeats(model: Model, level: Level) {
+  ways = ways_from(model, level.under else "")
+  certain = ways.filter(way => way.belief is :yes).map(way => way.code)
+  losers = ways.filter(way => certain.any(code => model.duel(code, way.code) is :won(_)))
+  expect level.defeats.map(defeat => defeat.loser).sorted()
+    == Set.of(losers.map(way => way.code)).keys().sorted()
+  for defeat in level.defeats {
+    expect model.duel(defeat.winner, defeat.loser) == :won(defeat)
+    expect certain.has(defeat.winner) and not certain.any(code => model.beats(code, defeat.winner))
+  }
+
+  winner =
+    certain.first_where(code => ways.all(way => way.code == code or model.beats(code, way.code)))
+  if level.chosen != winner {
+    expect level.chosen is none and not facts_of_rings(model, level.under else "").is_empty()
+  }
+}
+
 fn check_reasoning(take model: Model, ruling: Ruling) {
   var at: Text? = none
   for level in ruling.reasoning {
@@ -206,7 +226,13 @@ fn check_reasoning(take model: Model, ruling: Ruling) {
     for finding in level.findings { check_finding(model, finding, is_cut_short) }
 
     check_referrals(model, level, is_cut_short)
-    if not is_cut_short { check_none_left_out(model, level) }
+    if is_cut_short {
+      expect level.defeats.is_empty()
+    } else {
+      check_none_left_out(model, level)
+      check_defeats(model, level)
+    }
+
     at = level.chosen
   }
 
@@ -218,10 +244,10 @@ fn check_reasoning(take model: Model, ruling: Ruling) {
   }
 }
 
-test "every verdict, ground and referral in the reasoning is true of the item" {
+test "every verdict, ground, referral and defeat in the reasoning is true of the item" {
   set_time_limit(120s)
   family = each(Family.all)
-  for seed in 0..400 {
+  for seed in 0..400 / family.cost {
     outline = family.outline(seed)
     scheme = Scheme(outline)
     for item in family.every_item() {

@@ -2,7 +2,9 @@
 // NOTES.md, and calls nothing of the package's. A heading's code has to be its parent's plus one
 // character, and "" stands for the scheme.
 
-import filing { Condition, Definition, Heading, Item, Outline }
+import filing {
+  Condition, Decider, Defeat, Definition, Fact, Heading, Item, Outline, Share, TieBreaker,
+}
 
 pub type Answer = filed(Text) | tie(Set<Text>) | no_heading(Text) | circular
 
@@ -113,6 +115,53 @@ fn Model.offer(self, code: Str) -> List<Text> fails WentRound {
   if @is_excluded(code) { @send(@cross_references(code), []) } else { [code] }
 }
 
+fn Model.tie_breakers_under(self, code: Str) -> List<TieBreaker> {
+  if code.is_empty() { return @outline.tie_breakers }
+  @heading(code).tie_breakers else @tie_breakers_under(parent_of(code))
+}
+
+// How one contender does against another. Only this much of the model allows for missing numbers.
+pub type Duel = won(Defeat) | stopped(List<Fact>) | not_won
+
+pub fn Model.duel(self, winner: Str, loser: Str) -> Duel {
+  if winner.starts_with(loser) or loser.starts_with(winner) { return :not_won }
+  var depth = 1
+  while winner[..depth] == loser[..depth] { depth += 1 }
+
+  (a, b) = (@heading(winner[..depth]), @heading(loser[..depth]))
+  list = @tie_breakers_under(parent_of(a.code))
+  if list.is_empty() or a.covers is :other { return :not_won }
+  won = Defeat { winner, loser, winning_side: a.code, losing_side: b.code, by: :named }
+  if b.covers is :other { return :won(won) }
+
+  order = @children(parent_of(a.code)).map(child => child.code)
+  is_earlier = order.first_where(code => code == a.code or code == b.code) == a.code
+  for tie_breaker in list {
+    (is_ahead, by): (Bool, Decider) = match tie_breaker {
+      :rank if a.rank == b.rank => continue
+      :rank => (a.rank > b.rank, :rank(a.rank, b.rank))
+      :share => {
+        missing = (a.share + b.share).filter(name => not @item.numbers.has(name))
+        if not missing.is_empty() { return :stopped(missing.map(name => :number(name))) }
+        mine = a.share.sum(name => @item.numbers[name]).units
+        theirs = b.share.sum(name => @item.numbers[name]).units
+        if mine == theirs { continue }
+        (mine > theirs, :share(Share { millionths: mine }, Share { millionths: theirs }))
+      }
+      :first => (is_earlier, :first)
+      :last => (not is_earlier, :last)
+    }
+
+    return if is_ahead { :won(Defeat { ..won, by }) } else { :not_won }
+  }
+
+  :not_won
+}
+
+pub fn Model.beats(self, winner: Str, loser: Str) -> Bool {
+  (winner != loser and winner.starts_with(loser)) or @duel(winner, loser) is :won(_)
+}
+
 fn Model.descend(edit self, at: Str) -> Answer fails WentRound {
   if @compared.has(at) { fail WentRound {} }
   @compared.push(at)
@@ -124,13 +173,12 @@ fn Model.descend(edit self, at: Str) -> Answer fails WentRound {
       @children(at).filter(child => child.covers is :other).flat_map(child => @offer(child.code))
   }
 
-  narrowest =
-    Set.of(ends.filter(code => not ends.any(end => end != code and end.starts_with(code))))
-  match narrowest.keys() {
-    [] => :no_heading(at)
-    [only] => @descend(only)
-    else => :tie(narrowest)
+  if ends.is_empty() { return :no_heading(at) }
+  if ends.first_where(code => ends.all(end => end == code or @beats(code, end))) is some(winner) {
+    return @descend(winner)
   }
+
+  :tie(Set.of(ends.filter(code => not ends.any(end => @beats(end, code)))))
 }
 
 pub fn Model.answer(take self) -> Answer {

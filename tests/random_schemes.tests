@@ -1,6 +1,6 @@
 // Tries small random schemes on every item that can be made from their facts.
 
-import filing { Fact, Heading, Item, Outcome, Scheme }
+import filing { Fact, Heading, Item, Outcome, Outline, Scheme, TieBreaker }
 import ./doubts { all_of, applies, belief, matches, named_under }
 import ./drawn { Family, gives, variations }
 import ./model { Answer, Model, lineage, parent_of }
@@ -103,6 +103,7 @@ test "an item doesn't get past a sibling's note into a catch-all, unless that no
 }
 
 test "one more fact never changes a code" {
+  set_time_limit(120s)
   family = each(Family.all)
   for seed in 0..300 {
     scheme = Scheme(family.outline(seed))
@@ -144,21 +145,31 @@ fn missing_from(outcome: Outcome) -> Set<Fact> {
   if outcome is :in_contention(contention) { Set.of(contention.missing) } else { Set() }
 }
 
+fn swap_first_and_last(edit list: List<TieBreaker>) {
+  for edit each in list {
+    if each is :first { each = :last } else if each is :last { each = :first }
+  }
+}
+
 fn reverse_everything(edit headings: List<Heading>) {
   headings.reverse()
   for edit heading in headings {
     heading.notes.reverse()
     heading.definitions.reverse()
+    heading.share.reverse()
+    if edit heading.tie_breakers is some(list) { swap_first_and_last(edit list) }
     reverse_everything(edit heading.subheadings)
   }
 }
 
-test "the order of headings, notes and definitions decides nothing" {
+test "the order of headings, notes and definitions decides nothing, but for first and last" {
+  set_time_limit(120s)
   family = each(Family.all)
   for seed in 0..300 {
     var outline = family.outline(seed)
     scheme = Scheme(outline)
     reverse_everything(edit outline.headings)
+    swap_first_and_last(edit outline.tie_breakers)
     reversed = Scheme(outline)
     for item in family.every_item() {
       (forward, backward) = (scheme.classify(item).outcome, reversed.classify(item).outcome)
@@ -166,4 +177,51 @@ test "the order of headings, notes and definitions decides nothing" {
       expect missing_from(forward) == missing_from(backward)
     }
   }
+}
+
+// Keeps at most this many tie-breakers of each list.
+fn shorten_lists(edit headings: List<Heading>, size: Size) {
+  for edit heading in headings {
+    if edit heading.tie_breakers is some(list) { list.truncate(size) }
+    shorten_lists(edit heading.subheadings, size)
+  }
+}
+
+test "adding tie-breakers never changes a code" {
+  set_time_limit(120s)
+  size = each(0, 1, 2)
+  var gained = 0
+  for seed in 0..300 {
+    var outline = Family.ranked.outline(seed)
+    scheme = Scheme(outline)
+    outline.tie_breakers.truncate(size)
+    shorten_lists(edit outline.headings, size)
+    plainer = Scheme(outline)
+    for item in Family.ranked.every_item() {
+      outcome = scheme.classify(item).outcome
+      if plainer.classify(item).outcome is :filed(code) {
+        expect outcome == :filed(code)
+      } else if outcome is :filed(_) {
+        gained += 1
+      }
+    }
+  }
+
+  expect gained >= 100
+}
+
+test "the drawn schemes have each kind of defeat, between siblings and by referral" {
+  set_time_limit(120s)
+  var kinds = Map<(Text, Bool), Int>()
+  for seed in 0..400 {
+    scheme = Scheme(Family.ranked.outline(seed))
+    for item in Family.ranked.every_item() {
+      for defeat in scheme.classify(item).reasoning.flat_map(level => level.defeats) {
+        kind = "{defeat.by}".cut(',').0
+        kinds.increment((Text(kind), defeat.winner == defeat.winning_side))
+      }
+    }
+  }
+
+  expect kinds.size == 10 and kinds.all((_, count) => count >= 100)
 }
