@@ -1,6 +1,7 @@
 // Classifies against schemes that are larger, wider, deeper and more tangled than real ones.
 
 import filing { Condition, Definition, Heading, Item, Note, Outcome, Outline, Scheme }
+import filing { TieBreaker }
 import random
 
 data WrongAnswer { scheme: Text }
@@ -39,8 +40,8 @@ fn tariff_headings(parent: Str, level: Int) -> List<Heading> {
   })
 }
 
-fn tariff_is_right() -> Bool {
-  scheme = Scheme(Outline { headings: tariff_headings("", 0) })
+fn tariff_is_right(tie_breakers: [TieBreaker]) -> Bool {
+  scheme = Scheme(Outline { headings: tariff_headings("", 0), tie_breakers })
   for n in 0..10_000 {
     is_toy = n % 7 == 0
     var item = Item {}.flag("goods", true).flag("toy", is_toy), expected = ""
@@ -58,8 +59,8 @@ fn tariff_is_right() -> Bool {
 
 const size = 100_000
 
-fn outcome(headings: [Heading], item: Item) -> Outcome {
-  Scheme(Outline { headings }).classify(item).outcome
+fn outcome(headings: [Heading], item: Item, tie_breakers: [TieBreaker] = []) -> Outcome {
+  Scheme(Outline { headings, tie_breakers }).classify(item).outcome
 }
 
 // Every heading matches, and refers to the next. The last refers to the first, if there's a circle.
@@ -136,8 +137,74 @@ fn nested(depth: Int) -> List<Heading> {
   headings
 }
 
+// Every sibling fits, and has a number of its own as its share.
+fn tied_siblings() -> List<Heading> {
+  List.filled_by(size, n => Heading { code: "{n}", covers: :when(:all_of([])), share: ["{n}"] })
+}
+
+fn ones() -> Item {
+  var item = Item {}
+  for n in 0..size { item.numbers["{n}"] = 1 }
+
+  item
+}
+
+// The first sibling's share has every number, and each of the others is compared with it.
+fn one_long_share() -> List<Heading> {
+  var headings = tied_siblings()
+  headings[0].share = headings.map(heading => heading.code)
+  headings
+}
+
+// Each level has a tie, which the heading that leads on down wins by coming last.
+fn nested_ties(depth: Int) -> List<Heading> {
+  var headings = List<Heading>()
+  for n in reverse 1..=depth {
+    var level: List<Heading> = [Heading { code: "not {n}", covers: :when(:all_of([])) }]
+    level.push(Heading { code: "{n}", covers: :when(:all_of([])), subheadings: headings })
+    headings = level
+  }
+
+  headings
+}
+
+fn check_tie_breakers() {
+  usual: List<TieBreaker> = [:rank, :share, :last]
+  check("10,000 items in 122,100 headings with tie-breakers", () => tariff_is_right(usual))
+  check("a wide tie with no tie-breakers", () => {
+    outcome(tied_siblings(), ones()) is :in_contention(open) and open.codes.size == size
+  })
+
+  check("a wide tie that the last one wins", () => {
+    outcome(tied_siblings(), ones(), [:share, :last]) == :filed("{size - 1}")
+  })
+
+  check("a wide tie that stays one", () => {
+    outcome(tied_siblings(), ones(), [:share]) is :in_contention(open)
+      and open.codes.size == size
+      and open.missing.is_empty()
+  })
+
+  check("a wide tie with every share missing", () => {
+    outcome(tied_siblings(), Item {}, usual) is :in_contention(open) and open.missing.size == size
+  })
+
+  check("a wide tie with one long share", () => {
+    outcome(one_long_share(), ones(), usual) == :filed("0")
+  })
+
+  check("a tangled tariff with tie-breakers and nothing known", () => {
+    outcome(tangled_tariff(), Item {}, usual) == outcome(tangled_tariff(), Item {})
+  })
+
+  check(
+    "a deep scheme of ties",
+    () => outcome(nested_ties(5_000), Item {}, usual) == :filed("5000"),
+  )
+}
+
 fn main() {
-  check("10,000 items in 122,100 headings", () => tariff_is_right())
+  check("10,000 items in 122,100 headings", () => tariff_is_right([]))
   check("a long chain", () => outcome(chain(false), Item {}) == :filed("{size - 1}"))
   check(
     "a long circle",
@@ -168,4 +235,5 @@ fn main() {
   })
 
   check("a deep scheme", () => outcome(nested(5_000), Item {}) == :filed("5000"))
+  check_tie_breakers()
 }
