@@ -12,6 +12,18 @@ import ./truth { Fact }
 // A certain contender beats another one, because of the two siblings where their ways part.
 pub data Loss { winner: Id, winning_side: Id, losing_side: Id, decider: Decider }
 
+// Whether any level between `fork` and this heading has tie-breakers. Asking this first keeps a
+// scheme that has none from paying for the rest.
+fn meets_tie_breakers(inquiry: Inquiry, fork: Id, id: Id) -> Bool {
+  var side = id
+  while side > fork {
+    if not inquiry.tie_breakers_for(side).is_empty() { return true }
+    side = inquiry.tree.parents[side]
+  }
+
+  false
+}
+
 // The headings beneath `fork` on the ways to these ones.
 fn sides_of(tree: Tree, fork: Id, ids: [Id]) -> Set<Id> {
   var sides = Set<Id>()
@@ -70,12 +82,11 @@ pub fn losses_among(inquiry: Inquiry, contenders: [Contender]) -> Map<Id, Loss> 
   tree = inquiry.tree
   ids = contenders.map(contender => contender.id)
   fork = tree.fork_of(ids)
-  sides = sides_of(tree, fork, ids).keys()
-  if sides.all(side => inquiry.tie_breakers_for(side).is_empty()) { return losses }
+  if not ids.any(id => meets_tie_breakers(inquiry, fork, id)) { return losses }
 
   certain = contenders.filter_map(sure => if sure.standing is :yes { sure.id } else { none })
   leaders = leaders_of(inquiry, sides_of(tree, fork, certain).keys())
-  beaten = beaten_sides(inquiry, leaders, sides)
+  beaten = beaten_sides(inquiry, leaders, sides_of(tree, fork, ids).keys())
   for id in ids {
     side = tree.path_to(id, below: fork).first_where(side => beaten.has(side)) else continue
     losses[id] = beaten[side]
@@ -87,10 +98,12 @@ pub fn losses_among(inquiry: Inquiry, contenders: [Contender]) -> Map<Id, Loss> 
 // The missing numbers at which a comparison of two of these headings stops.
 pub fn numbers_awaited(inquiry: Inquiry, ids: [Id]) -> List<Fact> {
   tree = inquiry.tree
+  fork = tree.fork_of(ids)
+  if not ids.any(id => meets_tie_breakers(inquiry, fork, id)) { return [] }
 
   // Two named siblings get as far as their shares unless their ranks come first, and differ.
   var peers = Map<(Id, Int), List<Id>>()
-  for side in sides_of(tree, tree.fork_of(ids), ids) {
+  for side in sides_of(tree, fork, ids) {
     list = inquiry.tie_breakers_for(side)
     before_share = list[..list.find(:share) else continue]
     if tree.is_catch_all(side) { continue }
