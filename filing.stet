@@ -10,7 +10,7 @@ import ./src/glossary { Glossary }
 import ./src/inquiry { Inquiry }
 import ./src/more_facts { code_stays }
 import ./src/outline
-import ./src/precedence { Precedence }
+import ./src/precedence { Precedence, adds_tie_breakers }
 import ./src/reasoning
 import ./src/ruling
 import ./src/share
@@ -106,6 +106,22 @@ pub proof fn more_facts_keep_the_code(scheme: Scheme, item: Item, fuller: Item) 
   }
 
   (less, more) = (scheme.inquiry_into(item), scheme.inquiry_into(fuller))
+  scheme.glossary.more_facts_show_more(less.subject, more.subject)
+  code_stays(less, walk(less), more, walk(more))
+}
+
+// An item keeps its code if the scheme's only change is to give some levels tie-breakers, or more
+// of them.
+pub proof fn tie_breakers_keep_the_code(scheme: Scheme, sharper: Scheme, item: Item) {
+  require identical(sharper.tree, scheme.tree), identical(sharper.glossary, scheme.glossary)
+  require adds_tie_breakers(scheme.tree, sharper.precedences, scheme.precedences)
+  claim if scheme.classify(item) returns first {
+    if sharper.classify(item) returns second {
+      if first.outcome is :filed(_) { second.outcome == first.outcome }
+    }
+  }
+
+  (less, more) = (scheme.inquiry_into(item), sharper.inquiry_into(item))
   scheme.glossary.more_facts_show_more(less.subject, more.subject)
   code_stays(less, walk(less), more, walk(more))
 }

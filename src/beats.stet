@@ -1,6 +1,8 @@
 // Says which of two headings beats the other, in terms that only claims use. It's the rules from
 // README.md, one pair at a time.
 
+part proofs/beats
+
 import ./inquiry { Inquiry }
 import ./outline { TieBreaker }
 import ./reasoning { Decider }

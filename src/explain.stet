@@ -206,6 +206,8 @@ fn Explainer.referrals(self, attempts: [Attempt]) -> List<Followed> {
 }
 
 fn defeat(tree: Tree, loser: Id, loss: Loss) -> Defeat {
+  claim tells_of(tree, result, loser, loss)
+
   Defeat {
     winner: tree.entries[loss.winner].code,
     loser: tree.entries[loser].code,
@@ -282,8 +284,16 @@ pub spec fn is_finding(
     and is_verdict(inquiry, glossary, step, id, finding.verdict, finding.grounds)
 }
 
-// The level has the step's codes, and a true finding for each sibling. Its referrals are only
-// tested.
+pub spec fn tells_of(tree: Tree, written: Defeat, loser: Id, loss: Loss) -> Bool {
+  tree.has_code(loss.winner, written.winner)
+    and tree.has_code(loser, written.loser)
+    and tree.has_code(loss.winning_side, written.winning_side)
+    and tree.has_code(loss.losing_side, written.losing_side)
+    and written.by == loss.decider
+}
+
+// The level has the step's codes, a true finding for each sibling and a defeat for each loss. Its
+// referrals are only tested.
 pub spec fn is_account_of(inquiry: Inquiry, glossary: Glossary, step: Step, level: Level) -> Bool {
   siblings = inquiry.tree.children.get(step.under) else return false
   (if level.under is some(code) {
@@ -295,6 +305,10 @@ pub spec fn is_account_of(inquiry: Inquiry, glossary: Glossary, step: Step, leve
       level.chosen is some(code) and inquiry.tree.has_code(id, code)
     } else {
       level.chosen is none
+    })
+    and level.defeats.size == step.losses.size
+    and (every position, entry in step.losses.entry_list() {
+      tells_of(inquiry.tree, level.defeats[position], entry.key, entry.value)
     })
     and level.findings.size == siblings.size
     and every position, id in siblings {

@@ -1,9 +1,15 @@
-// Proves that an item keeps its code when more is told about it. Whatever was certain stays
-// certain, and whatever is still possible was possible before, so the same heading wins at each
-// level.
+// Proves that an item keeps its code when more is told about it, or tie-breakers are added.
+// Whatever was certain stays certain, whatever is still possible was possible before, and whatever
+// was beaten stays beaten, so the same heading wins at each level.
 
+import ./beats {
+  defeat_is_one_way, defeats, favoring, has_share, list_for, names_in_share, outranks, rank_of,
+  share_of,
+}
 import ./conditions { Clause, Condition, Subject, TermId }
 import ./inquiry { Inquiry }
+import ./outline { TieBreaker }
+import ./precedence { adds_tie_breakers }
 import ./routes {
   Hop, cites, contends, contends_by_name, diverts, ends_at, gets_into, is_endless, is_left, refers,
   sends_on, starts_circle, wins,
@@ -125,7 +131,60 @@ proof fn sure_is_possible(inquiry: Inquiry) {
 }
 
 pub spec fn knows_more(more: Inquiry, less: Inquiry) -> Bool {
-  identical(more.tree, less.tree) and more.subject.shows_all_of(less.subject)
+  identical(more.tree, less.tree)
+    and more.subject.shows_all_of(less.subject)
+    and more.subject.item.tells_all_of(less.subject.item)
+    and adds_tie_breakers(less.tree, more.precedences, less.precedences)
+}
+
+// A rank or a share that this list uses is the same in both, once it's known.
+spec fn keeps_scores(less: Inquiry, more: Inquiry, list: [TieBreaker], id: Id) -> Bool {
+  (if list.has(:rank) { rank_of(more, id) == rank_of(less, id) })
+    and if list.has(:share) and has_share(less, id) {
+      has_share(more, id) and share_of(more, id) == share_of(less, id)
+    }
+}
+
+proof fn scores_stay(less: Inquiry, more: Inquiry, id: Id) {
+  require knows_more(more, less), id < less.tree.entries.size
+  claim keeps_scores(less, more, list_for(less, id), id)
+  claim list_for(less, id).is_prefix_of(list_for(more, id))
+
+  prove if list_for(less, id).has(:share) { names_in_share(more, id) == names_in_share(less, id) }
+}
+
+proof fn favoring_stays(
+  less: Inquiry,
+  more: Inquiry,
+  list: [TieBreaker],
+  longer: [TieBreaker],
+  a: Id,
+  b: Id,
+) {
+  require list.is_prefix_of(longer),
+    keeps_scores(less, more, list, a),
+    keeps_scores(less, more, list, b)
+  decreases list.size
+  claim if favoring(less, list, a, b) is not none { favoring(more, longer, a, b) is not none }
+
+  if list.size > 0 { favoring_stays(less, more, list[1..], longer[1..], a, b) }
+}
+
+proof fn defeats_stay(less: Inquiry, more: Inquiry, winner: Id) {
+  require knows_more(more, less)
+  claim every loser: Id {
+    if defeats(less, winner, loser) { defeats(more, winner, loser) }
+  }
+
+  prove every a: Id {
+    every b: Id {
+      if outranks(less, a, b) { outranks(more, a, b) }
+    }
+  } by {
+    scores_stay(less, more, a)
+    scores_stay(less, more, b)
+    favoring_stays(less, more, list_for(less, a), list_for(more, a), a, b)
+  }
 }
 
 proof fn winner_stays(less: Inquiry, more: Inquiry, compared: Set<Id>, parent: Id, id: Id) {
@@ -139,6 +198,14 @@ proof fn winner_stays(less: Inquiry, more: Inquiry, compared: Set<Id>, parent: I
   contender_carries_over(less, :surely, more, :surely, compared, parent)
   contender_carries_over(more, :perhaps, less, :perhaps, compared, parent)
   contender_carries_over(more, :surely, more, :perhaps, compared, parent)
+  defeats_stay(less, more, id)
+  prove wins(more, compared, parent, id)
+  prove every other: Id {
+    if wins(more, compared, parent, other) { other == id }
+  } by {
+    defeat_is_one_way(more, id, other)
+    defeat_is_one_way(more, other, id)
+  }
 }
 
 proof fn circle_carries_over(

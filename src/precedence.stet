@@ -1,6 +1,7 @@
 // What a scheme says about breaking ties, heading by heading.
 
 import ./outline { Heading, SchemeError, TieBreaker }
+import ./tree { Tree }
 
 // The rank and the share count when a heading is compared with its siblings. The tie-breakers are
 // for its subheadings, and are those of the nearest list at or above it.
@@ -49,4 +50,16 @@ pub spec fn is_precedence_of(precedence: Precedence, heading: Heading, parent: P
     } else {
       precedence.tie_breakers == parent.tie_breakers
     }
+}
+
+// Each level's list in `more` starts with its list in `less`, which may be empty. The ranks and
+// shares that the shorter lists use are left alone.
+pub spec fn adds_tie_breakers(tree: Tree, more: [Precedence], less: [Precedence]) -> Bool {
+  more.size == less.size and every id, before in less {
+    before.tie_breakers.is_prefix_of(more[id].tie_breakers)
+      and if tree.parents.get(id) is some(parent) and less.get(parent) is some(level) {
+        (if level.tie_breakers.has(:rank) { more[id].rank == before.rank })
+          and (if level.tie_breakers.has(:share) { more[id].share == before.share })
+      }
+  }
 }

@@ -27,6 +27,13 @@ pub type Tree {
     every id in ids { 0 < id < @parents.size and @parents[id] == parent }
   }
 
+  // Siblings' ids are in the order that they're listed in, which "first" and "last" go by.
+  claim every ids in @children {
+    every later in 0..ids.size {
+      every earlier in 0..later { ids[earlier] < ids[later] }
+    }
+  }
+
 pub fn Tree.new() -> Tree {
   always = Clause { condition: :all_of([]) }
   everything = Entry { code: "", title: "", condition: always, notes: [] }
@@ -75,13 +82,14 @@ pub fn Tree.path_to(self, id: Id, below: Id = root) -> List<Id> {
     result.has(above) == (above > below and @descends(id, above))
   }
 
+  claim every above in result { above < @entries.size }
   claim every later in 0..result.size {
     every earlier in 0..later { result[earlier] < result[later] }
   }
 
   var path = List<Id>(), at = id
   while at > below {
-    invariant every passed in path { at < passed }
+    invariant every passed in path { at < passed < @entries.size }
     invariant every above: Id {
       (path.has(above) or above > below and @descends(at, above))
         == (above > below and @descends(id, above))
@@ -110,9 +118,15 @@ pub fn Tree.fork_of(self, ids: [Id]) -> Id {
   claim every id in ids { @descends(id, result) }
 
   var fork = ids.first() else root
-  for id in ids {
+  for done, id in ids {
+    invariant every earlier in ids[..done] { @descends(earlier, fork) }
+
     var at = id
     while at != fork {
+      decreases at + fork
+      invariant @descends(id, at) and every earlier in ids[..done] { @descends(earlier, fork) }
+
+      proof if at < @parents.size { @descent_is_transitive(id, at, @parents[at]) }
       if at > fork { at = @parents[at] } else { fork = @parents[fork] }
     }
   }
@@ -122,6 +136,19 @@ pub fn Tree.fork_of(self, ids: [Id]) -> Id {
 
 pub proof fn Tree.descent_is_transitive(self, id: Id, middle: Id, branch: Id) {
   claim if @descends(id, middle) and @descends(middle, branch) { @descends(id, branch) }
+}
+
+// Of two headings above this one, the later lies within the earlier.
+pub proof fn Tree.ancestors_line_up(self, id: Id, a: Id, b: Id) {
+  claim if @descends(id, a) and @descends(id, b) {
+    if a >= b { @descends(a, b) } else { @descends(b, a) }
+  }
+}
+
+pub proof fn Tree.descent_has_a_first_step(self, id: Id, branch: Id) {
+  claim if id != branch and @descends(id, branch) {
+    any child in 1..@parents.size { @parents[child] == branch and @descends(id, child) }
+  }
 }
 
 pub spec fn Tree.descends(self, id: Id, branch: Id) -> Bool { lies_within(@parents, id, branch) }

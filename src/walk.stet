@@ -2,7 +2,7 @@
 
 part proofs/walk
 
-import ./beats { defeats }
+import ./beats { defeat_goes_down, defeat_is_one_way, defeats }
 import ./inquiry { Inquiry }
 import ./level { contenders_under, contention, is_outdone, is_traced, winner }
 import ./reasoning { Referral }
@@ -11,7 +11,7 @@ import ./routes {
   Hop, contends, defers, disputes, is_contention, is_live, is_ring, is_way, starts_circle, wins,
 }
 import ./ruling { Outcome }
-import ./tie_break { Loss, losses_among }
+import ./tie_break { Loss, are_losses, losses_among }
 import ./tree { Id, root }
 import ./truth { Degree }
 
@@ -65,6 +65,8 @@ pub spec fn moves_to(inquiry: Inquiry, compared: Set<Id>, parent: Id, id: Id) ->
 // child is outranked. Only a heading at or above that child's level can do that, so a subheading
 // never helps its parent.
 spec fn is_fair(inquiry: Inquiry, parent: Id, chosen: Id) -> Bool {
+  opaque
+
   parent < inquiry.tree.children.size and every id in inquiry.tree.children[parent] {
     not inquiry.is_rival(id) or inquiry.tree.descends(chosen, id) or defeats(inquiry, chosen, id)
   }
@@ -173,6 +175,7 @@ pub spec fn is_walk_of(inquiry: Inquiry, walked: Walk) -> Bool {
 pub fn walk(inquiry: Inquiry) -> Walk {
   claim is_walk_of(inquiry, result)
   claim every step in result.steps { has_true_contenders(inquiry, step) }
+  claim every step in result.steps { are_losses(inquiry, step.contenders, step.losses) }
   claim every step in result.steps {
     if starts_circle(inquiry, step.compared, step.under, :surely) { result.outcome is :circular(_) }
   }
@@ -208,6 +211,10 @@ pub fn walk(inquiry: Inquiry) -> Walk {
     invariant inquiry.is_open(at)
     invariant if steps.last() is some(step) { step.chosen == at } else { at == root }
     invariant is_descent(inquiry, steps)
+    invariant every step in steps {
+      if step.chosen is some(id) { is_fair(inquiry, step.under, id) }
+    }
+
     invariant compared.keys() == steps.map(step => step.under)
     invariant every id in compared { entered.has(id) }
     invariant skips_no_note(inquiry, steps, at)
@@ -217,6 +224,7 @@ pub fn walk(inquiry: Inquiry) -> Walk {
     }
 
     invariant every step in steps { has_true_contenders(inquiry, step) }
+    invariant every step in steps { are_losses(inquiry, step.contenders, step.losses) }
     invariant every id, position in entered {
       position < steps.size and steps[position].under == id
     }
@@ -233,6 +241,7 @@ pub fn walk(inquiry: Inquiry) -> Walk {
 
     entered[at] = steps.size
     compared.add(at)
+    proof descent_goes_on(inquiry, steps, at, compared)
     proof pigeonhole_in_range(entered.keys(), id => id, 0, tree.entries.size)
     var attempts = List<Attempt>()
     contenders = contenders_under(inquiry, compared, at, edit attempts) catch circle {
@@ -240,20 +249,15 @@ pub fn walk(inquiry: Inquiry) -> Walk {
       return Walk { outcome: circular(inquiry, steps, circle.hops), steps }
     }
 
-    losses = losses_among(inquiry, contenders)
     prove every contender in contenders { contends(inquiry, compared, at, contender.id, :perhaps) }
-    prove every id: Id {
-      is_live(inquiry, compared, at, id)
-        == (includes(contenders, id, :perhaps)
-          and not is_outdone(tree, contenders, id)
-          and not losses.has(id))
-    }
-
     prove every contender in contenders {
       if contender.id != root and contender.standing is :yes {
         inquiry.is_clear_of_notes(contender.id)
       }
     }
+
+    losses = losses_among(inquiry, contenders)
+    proof wins_if_rest_lost(inquiry, compared, at, contenders, losses)
 
     // The walk doesn't go back to try a rival, or the subheadings would decide between their
     // parents. Nor does it go on past a ring, since one more fact could then take its code away.
@@ -266,12 +270,15 @@ pub fn walk(inquiry: Inquiry) -> Walk {
 
       prove if contenders.size > 0 { contends(inquiry, compared, at, contenders[0].id, :perhaps) }
       prove every id: Id { not moves_to(inquiry, compared, at, id) }
+      proof live_unless_beaten(inquiry, compared, at, contenders, losses)
       prove if outcome is :in_contention(open) { is_contention(inquiry, compared, at, open) }
       steps.push(Step { under: at, compared: proof_only(compared), attempts, contenders, losses })
+      prove is_descent(inquiry, steps)
       return Walk { outcome, steps }
     }
 
     prove moves_to(inquiry, compared, at, next.id)
+    proof winning_is_fair(inquiry, compared, at, next.id)
     prove is_traced(inquiry, compared, at, next)
     prove is_way(inquiry, compared, at, next.route, next.id)
     prove if next.route.is_empty() { at < next.id }

@@ -1,4 +1,5 @@
-// Why no step of a walk takes an item into a catch-all past a note that hasn't had its turn.
+// Why no step of a walk takes an item into a catch-all past a note that hasn't had its turn, and
+// why the losses say who wins.
 
 part of walk
 
@@ -38,6 +39,108 @@ proof fn no_hop_disputes(inquiry: Inquiry, catch_all: Id) {
       if note.see is some(to) {
         not disputes(inquiry, catch_all, Hop { from, to, note: position }, :perhaps)
       }
+    }
+  }
+}
+
+// It's certain and hasn't lost, and every other contender has lost or lies above it.
+spec fn outlasts(inquiry: Inquiry, contenders: [Contender], losses: Map<Id, Loss>, id: Id) -> Bool {
+  includes(contenders, id, :surely)
+    and not losses.has(id)
+    and every rival in contenders { losses.has(rival.id) or inquiry.tree.descends(id, rival.id) }
+}
+
+proof fn wins_if_rest_lost(
+  inquiry: Inquiry,
+  compared: Set<Id>,
+  parent: Id,
+  contenders: [Contender],
+  losses: Map<Id, Loss>,
+) {
+  require are_losses(inquiry, contenders, losses)
+  require every id: Id {
+    every degree: Degree {
+      includes(contenders, id, degree) == contends(inquiry, compared, parent, id, degree)
+    }
+  }
+
+  claim every id: Id {
+    wins(inquiry, compared, parent, id) == outlasts(inquiry, contenders, losses, id)
+  }
+
+  prove every each in contenders { contends(inquiry, compared, parent, each.id, :perhaps) }
+  prove every id: Id {
+    if outlasts(inquiry, contenders, losses, id) { wins(inquiry, compared, parent, id) }
+  } by {
+    prove every loser, loss in losses { defeats(inquiry, id, loser) } by {
+      defeat_goes_down(inquiry, id, loss.winner, loser)
+    }
+  }
+
+  prove every id: Id {
+    if wins(inquiry, compared, parent, id) { outlasts(inquiry, contenders, losses, id) }
+  } by {
+    prove every rival in contenders { not defeats(inquiry, rival.id, id) } by {
+      defeat_is_one_way(inquiry, rival.id, id)
+    }
+  }
+}
+
+proof fn live_unless_beaten(
+  inquiry: Inquiry,
+  compared: Set<Id>,
+  parent: Id,
+  contenders: [Contender],
+  losses: Map<Id, Loss>,
+) {
+  require are_losses(inquiry, contenders, losses)
+  require every id: Id {
+    every degree: Degree {
+      includes(contenders, id, degree) == contends(inquiry, compared, parent, id, degree)
+    }
+  }
+
+  claim every id: Id {
+    is_live(inquiry, compared, parent, id)
+      == (includes(contenders, id, :perhaps)
+        and not is_outdone(inquiry.tree, contenders, id)
+        and not losses.has(id))
+  }
+
+  prove every each in contenders {
+    if each.standing is :yes { contends(inquiry, compared, parent, each.id, :surely) }
+  }
+}
+
+proof fn winning_is_fair(inquiry: Inquiry, compared: Set<Id>, parent: Id, id: Id) {
+  require wins(inquiry, compared, parent, id), parent < inquiry.tree.children.size
+  claim is_fair(inquiry, parent, id)
+
+  prove every rival in inquiry.tree.children[parent] {
+    if inquiry.is_rival(rival) {
+      inquiry.does_fit(rival, :perhaps) and contends(inquiry, compared, parent, rival, :perhaps)
+    }
+  }
+}
+
+// A descent is still one with a step added where it has got to.
+proof fn descent_goes_on(inquiry: Inquiry, steps: [Step], at: Id, compared: Set<Id>) {
+  require is_descent(inquiry, steps), every step in steps { step.under != at }
+  require if steps.last() is some(step) {
+    step.chosen == at and inquiry.tree.has_subheadings(at)
+  } else {
+    at == root
+  }
+
+  require compared.keys() == steps.map(step => step.under) + [at]
+  claim every step: Step {
+    if step.under == at
+        and step.compared.keys() == compared.keys()
+        and (if step.chosen is some(id) {
+          moves_to(inquiry, step.compared, at, id)
+            and is_way(inquiry, step.compared, at, step.route, id)
+        }) {
+      is_descent(inquiry, steps + [step])
     }
   }
 }
