@@ -122,6 +122,5 @@ pub proof fn tie_breakers_keep_the_code(scheme: Scheme, sharper: Scheme, item: I
   }
 
   (less, more) = (scheme.inquiry_into(item), sharper.inquiry_into(item))
-  scheme.glossary.more_facts_show_more(less.subject, more.subject)
   code_stays(less, walk(less), more, walk(more))
 }

@@ -120,10 +120,7 @@ fn precedences_of(outline: Outline, rows: [Row]) -> List<Precedence> {
 
   check_tie_breakers(outline.tie_breakers, none)
   var precedences: List<Precedence> = [Precedence { tie_breakers: outline.tie_breakers }]
-  for done, row in rows {
-    invariant are_precedences_of(precedences, rows[..done])
-    invariant precedences[root].tie_breakers == outline.tie_breakers
-
+  for row in rows {
     precedences.push(Precedence(row.heading, precedences[row.parent]))
   }
 
@@ -141,10 +138,6 @@ pub fn build(outline: Outline) -> (Tree, Glossary, List<Precedence>) {
     Branch { parent: root, code: none, definitions: outline.definitions },
   ]
   for done, Row { parent, heading, .. } in rows {
-    invariant branches.size == done + 1
-    invariant branches[root].parent == root
-      and branches[root].code is none
-      and identical(branches[root].definitions, outline.definitions)
     invariant every row in rows[..done] {
       branches[row.id].parent == row.parent
         and branches[row.id].code == row.heading.code
@@ -174,18 +167,10 @@ pub fn build(outline: Outline) -> (Tree, Glossary, List<Precedence>) {
 
   terms = scopes.glossary()
   precedences = precedences_of(outline, rows)
-  prove every id in 1..tree.entries.size {
-    rows[id - 1].id == id and is_made_from(tree.entries[id], rows[id - 1], scopes, ids)
-  }
-
   prove every id in 1..tree.entries.size { tree.has_code(id, rows[id - 1].heading.code) }
   prove tree.parents == scopes.parents()
   prove every row in rows { is_entry_for(tree, row.id, row.heading) }
-  prove every row in rows { terms.defines(row.id, row.heading.definitions) }
   proof rows_mirror(tree, terms, rows, root, outline.headings)
   proof rows_give_precedences(tree, precedences, rows, root, outline.headings)
-  prove names_its_sources(tree, terms)
-  prove every id in 1..tree.entries.size { ids.get(tree.entries[id].code) == id }
-  prove has_unique_codes(tree)
   (tree, terms, precedences)
 }

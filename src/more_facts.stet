@@ -199,12 +199,10 @@ proof fn winner_stays(less: Inquiry, more: Inquiry, compared: Set<Id>, parent: I
   contender_carries_over(more, :perhaps, less, :perhaps, compared, parent)
   contender_carries_over(more, :surely, more, :perhaps, compared, parent)
   defeats_stay(less, more, id)
-  prove wins(more, compared, parent, id)
   prove every other: Id {
     if wins(more, compared, parent, other) { other == id }
   } by {
     defeat_is_one_way(more, id, other)
-    defeat_is_one_way(more, other, id)
   }
 }
 

@@ -232,6 +232,15 @@ fn passage(inquiry: Inquiry, compared: Set<Id>, lead: Lead) -> Passage {
       }
     }
 
+    // If this heading stops the item, then nothing further down can turn it aside.
+    prove every hop: Hop {
+      every degree: Degree {
+        if diverts(inquiry, compared, lead.hop.to, hop, degree) and hop.from != id {
+          path[..done].has(hop.from) or passes(inquiry, compared, id, degree)
+        }
+      }
+    }
+
     if inquiry.tree.is_catch_all(id) {
       parent = inquiry.tree.parents[id]
       (is_disputed, dispute) = if compared.has(parent) {

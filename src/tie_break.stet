@@ -51,12 +51,6 @@ fn meets_tie_breakers(inquiry: Inquiry, fork: Id, id: Id) -> Bool {
 
   var side = id
   while side > fork {
-    invariant every above: Id {
-      if above > fork and inquiry.tree.descends(id, above) {
-        inquiry.tree.descends(side, above) or list_for(inquiry, above).size == 0
-      }
-    }
-
     if not inquiry.tie_breakers_for(side).is_empty() { return true }
     side = inquiry.tree.parents[side]
   }
@@ -123,7 +117,6 @@ fn champion_of(inquiry: Inquiry, leaders: Map<Id, Entrant>, side: Id) -> Id {
   var at = side
   while leaders.get(at) is some(leader) {
     decreases inquiry.tree.entries.size - at
-    invariant leads_down(inquiry.tree, leaders, side, at)
 
     at = leader.id
   }
@@ -208,12 +201,6 @@ pub fn losses_among(inquiry: Inquiry, contenders: [Contender]) -> Map<Id, Loss> 
         and defeats(inquiry, loss.winner, loser)
         and certain.has(loss.winner)
         and not falls_behind(inquiry, leaders, fork, loss.winner)
-    }
-
-    prove every side: Id {
-      if side > fork and tree.descends(id, side) {
-        beaten.has(side) == is_behind(inquiry, leaders, side)
-      }
     }
 
     highest = highest_beaten(tree, fork, id, beaten)

@@ -119,8 +119,6 @@ pub fn Tree.fork_of(self, ids: [Id]) -> Id {
 
   var fork = ids.first() else root
   for done, id in ids {
-    invariant every earlier in ids[..done] { @descends(earlier, fork) }
-
     var at = id
     while at != fork {
       decreases at + fork

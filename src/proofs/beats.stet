@@ -46,15 +46,6 @@ proof fn ways_part_once(inquiry: Inquiry, a: Id, b: Id, side: Id, other: Id) {
   claim every id: Id {
     if inquiry.tree.descends(a, id) { inquiry.tree.descends(b, id) == (id < side) }
   }
-
-  prove every id: Id {
-    if inquiry.tree.descends(a, id) { inquiry.tree.descends(b, id) == (id < side) }
-  } by {
-    inquiry.tree.ancestors_line_up(a, side, id)
-    inquiry.tree.descent_is_transitive(b, id, side)
-    inquiry.tree.ancestors_line_up(b, side, other)
-    inquiry.tree.descent_is_transitive(b, other, id)
-  }
 }
 
 // The two siblings that are compared lie beneath any heading that has both of the contenders.
@@ -64,9 +55,7 @@ pub proof fn sides_are_beneath(inquiry: Inquiry, a: Id, b: Id, side: Id, other: 
   require inquiry.tree.descends(a, fork), inquiry.tree.descends(b, fork)
   claim fork < side and fork < other
 
-  outranking_is_one_way(inquiry, side, other)
   ways_part_once(inquiry, a, b, side, other)
-  ways_part_once(inquiry, b, a, other, side)
 }
 
 proof fn no_way_back(inquiry: Inquiry, a: Id, b: Id, side: Id, other: Id) {
@@ -75,7 +64,6 @@ proof fn no_way_back(inquiry: Inquiry, a: Id, b: Id, side: Id, other: Id) {
   claim not defeats(inquiry, b, a)
   claim not inquiry.tree.descends(a, b) and not inquiry.tree.descends(b, a)
 
-  outranking_is_one_way(inquiry, side, other)
   ways_part_once(inquiry, a, b, side, other)
   ways_part_once(inquiry, b, a, other, side)
   prove every b_side: Id {
@@ -89,6 +77,8 @@ proof fn no_way_back(inquiry: Inquiry, a: Id, b: Id, side: Id, other: Id) {
       outranking_is_one_way(inquiry, b_side, a_side)
       ways_part_once(inquiry, a, b, a_side, b_side)
       ways_part_once(inquiry, b, a, b_side, a_side)
+
+      // It would be the same two siblings, and only one of them outranks the other.
       prove a_side == side and b_side == other
     }
   }
@@ -119,12 +109,4 @@ pub proof fn defeat_is_one_way(inquiry: Inquiry, a: Id, b: Id) {
 
 pub proof fn defeat_goes_down(inquiry: Inquiry, below: Id, a: Id, b: Id) {
   claim if inquiry.tree.descends(below, a) and defeats(inquiry, a, b) { defeats(inquiry, below, b) }
-
-  prove every side: Id {
-    if inquiry.tree.descends(below, a) and inquiry.tree.descends(a, side) {
-      inquiry.tree.descends(below, side)
-    }
-  } by {
-    inquiry.tree.descent_is_transitive(below, a, side)
-  }
 }

@@ -111,7 +111,6 @@ proof fn defeated_if_behind(
     }
   } by {
     sides_are_beneath(inquiry, sure, id, side, other, fork)
-    outranking_is_one_way(inquiry, side, other)
   }
 }
 
@@ -157,7 +156,6 @@ proof fn champion_stays_ahead(
       not is_behind(inquiry, leaders, side)
     }
   } by {
-    outranking_is_one_way(inquiry, side, side)
     inquiry.tree.ancestors_line_up(loss.winner, loss.winning_side, side)
     inquiry.tree.descent_is_transitive(id, loss.losing_side, side)
   }

@@ -68,7 +68,6 @@ proof fn wins_if_rest_lost(
     wins(inquiry, compared, parent, id) == outlasts(inquiry, contenders, losses, id)
   }
 
-  prove every each in contenders { contends(inquiry, compared, parent, each.id, :perhaps) }
   prove every id: Id {
     if outlasts(inquiry, contenders, losses, id) { wins(inquiry, compared, parent, id) }
   } by {
@@ -106,21 +105,11 @@ proof fn live_unless_beaten(
         and not is_outdone(inquiry.tree, contenders, id)
         and not losses.has(id))
   }
-
-  prove every each in contenders {
-    if each.standing is :yes { contends(inquiry, compared, parent, each.id, :surely) }
-  }
 }
 
 proof fn winning_is_fair(inquiry: Inquiry, compared: Set<Id>, parent: Id, id: Id) {
   require wins(inquiry, compared, parent, id), parent < inquiry.tree.children.size
   claim is_fair(inquiry, parent, id)
-
-  prove every rival in inquiry.tree.children[parent] {
-    if inquiry.is_rival(rival) {
-      inquiry.does_fit(rival, :perhaps) and contends(inquiry, compared, parent, rival, :perhaps)
-    }
-  }
 }
 
 // A descent is still one with a step added where it has got to.
