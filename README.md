@@ -65,11 +65,13 @@ demo/main.stet is a second program, which reads its scheme from demo/tariff.json
 ## Writing a scheme
 `Scheme(outline)` checks an `Outline`, and `Scheme.from_json(bytes)` reads one first. Both refuse a
 repeated code, two catch-alls at one level, a referral to no heading, and a term that's undefined,
-defined twice in one place or defined in a circle.
+defined twice in one place or defined in a circle. They also refuse a list of tie-breakers that repeats
+one or goes on after `:first` or `:last`, a share that repeats a name, and a catch-all with a share or
+a rank other than 0.
 
 | Part | What it says |
 |-|-|
-| `Heading` | `covers` is `:when(condition)`, or `:other` for a catch-all. It may have `notes`, `definitions` and `subheadings`. |
+| `Heading` | `covers` is `:when(condition)`, or `:other` for a catch-all. It may have `notes`, `definitions` and `subheadings`, and for breaking ties a `rank`, a `share` and `tie_breakers`. |
 | `Note` | Items that meet `excludes` are kept out of the heading and all that's beneath it. With `see`, those that matched the heading are sent to that code. |
 | `Definition` | What a term means in this heading and beneath it, or in the whole outline. The nearest one counts. |
 | `Condition` | `:flag(name)`, `:word(name, choices)`, `:number(name, comparison, limit)`, `:term(name)`, `:all_of(parts)`, `:any_of(parts)` or `:none_of(parts)`. |
@@ -83,8 +85,9 @@ item back to it, and that's reported as a circle.
 
 ## How an item is filed
 At each level, the contenders are the named siblings that aren't ruled out, and the headings that
-their notes send the item to. The catch-all gets its turn only if there are none. If one contender is
-left, and it's certain, the item goes there, until it reaches a heading with no subheadings.
+their notes send the item to. The catch-all gets its turn only if there are none. A contender that
+lies within another beats it, and tie-breakers may decide between others. If a certain contender beats
+every other, the item goes there, until it reaches a heading with no subheadings.
 
 A referral names its heading outright, so the item needn't meet the conditions of that heading or of
 those above it, and it isn't compared with their siblings. Their notes still apply, and a catch-all
@@ -108,20 +111,83 @@ are among those that are asked for. If no heading could take it, the outcome is 
 | `ruling.outcome` | Meaning |
 |-|-|
 | `:filed(code)` | The item's heading. |
-| `:in_contention(open)` | `open.codes` could still take it. Supply `open.missing` and ask again. If nothing is missing it's a tie, which a note in the scheme can break. |
+| `:in_contention(open)` | `open.codes` could still take it. Supply `open.missing` and ask again. If nothing is missing it's a tie, which a note or a tie-breaker can break. |
 | `:no_heading(under)` | Everything under that heading was ruled out. |
 | `:circular(referrals)` | These referrals send the item round in a circle. |
 
-`ruling.reasoning` has each sibling's verdict, the facts and definitions behind it, and the referrals
-that were followed. A ruling prints as text, and items and rulings work with `json`.
+`ruling.reasoning` has each sibling's verdict, the facts and definitions behind it, the referrals that
+were followed, and who beat whom in a tie-break. A ruling prints as text, and items and rulings work
+with `json`.
+
+## Breaking ties
+A fabric of 60% cotton and 40% polyester fits two chapters. This scheme prefers the more specific
+heading, then the fibre that weighs most, and then the last in order.
+
+```stet
+import local/filing { Heading, Item, Outline, Scheme }
+
+fn chapter(code: Text, title: Text, fibre: Text) -> Heading {
+  Heading { code, title, covers: :when(:number(fibre, :over, 0)), share: [fibre] }
+}
+
+fn main() {
+  scheme = Scheme(Outline {
+    tie_breakers: [:rank, :share, :last],
+    headings: [
+      chapter("52", "Cotton", "cotton"),
+      chapter("55", "Man-made fibres", "polyester"),
+      Heading { code: "57", title: "Carpets", covers: :when(:flag("carpet")), rank: 1 },
+    ],
+  })
+
+  blend = Item {}.number("cotton", 60).number("polyester", 40).flag("carpet", false)
+  Console.print("{scheme.classify(blend)}")
+}
+```
+```text
+Filed under 52
+At the top:
+  52 Cotton: fits (cotton is 60)
+  55 Man-made fibres: fits (polyester is 40)
+  57 Carpets: doesn't match (carpet is false)
+  52 beat 55 by share, 60 against 40
+  So it goes to 52
+```
+
+| Tie-breaker | Which sibling wins |
+|-|-|
+| `:rank` | The one with the higher `rank`, a whole number that may be negative and is 0 if it's left out. |
+| `:share` | The one with the greater share, which is the exact sum of the item's numbers that its `share` names, or 0 if it names none. |
+| `:first`, `:last` | The one that's written first, or last. |
+
+The outline and any heading may have `tie_breakers`. A heading's list governs the levels beneath it,
+and the nearest one counts. An empty list breaks no ties, and nor does a scheme with none. In JSON they
+look like `"tie_breakers": ["rank", "share", "last"]`, `"rank": 1` and `"share": ["wool", "hair"]`.
+
+Unless one lies within the other, two contenders are compared where their ways from the top part, as
+the two siblings there, by that level's list. So when 9503 contends with chapter 55, it's chapter 95
+that's compared. If the list isn't empty, a named sibling beats a catch-all. Between named siblings,
+the first tie-breaker that separates them decides. A comparison that reaches a share with a missing
+number stops there, and neither beats the other.
+
+If the item doesn't move on, `open.codes` has the contenders that no certain one beats, and
+`open.missing` also has the numbers at which a comparison of two of them stopped. A beaten heading
+gets no second turn if nothing under the winner takes the item, and a ring that it starts still counts.
+
+Each level of the reasoning has `defeats`, with one for each contender that a certain one beats in this
+way. It gives the `winner` and the `loser`, the siblings that were compared as `winning_side` and
+`losing_side`, and what it was decided `by`, with the ranks or shares. A `Share` can be larger than a
+`Number`, so it's a count of `millionths`, which JSON has as text such as `"60.5"`. JSON leaves out
+`defeats` if there are none.
 
 ## What's proved
 These hold for every item and every outline that `Scheme(outline)` accepts, in each call that
 returns.
 
 **The scheme is the one that you wrote** (src/written.stet).
-- It has your headings under your parents, with your conditions, catch-alls, notes, referrals and
-  definitions, and no others. No code is repeated, and no level has two catch-alls.
+- It has your headings under your parents, with your conditions, catch-alls, notes, referrals,
+  definitions, ranks and shares, and no others. No code is repeated, and no level has two catch-alls.
+- Each level is governed by the nearest list of tie-breakers above it.
 - A term means what its nearest definition says, at or above the place where it's used. It's true,
   false or unknown just as that definition is.
 - A condition is true or false just when the item's facts settle it, part by part.
@@ -131,10 +197,16 @@ returns.
   above that.
 - It's filed at or beneath a catch-all only if all of that catch-all's named siblings are ruled out.
   It has also been compared among them, unless each of their notes is known not to send it elsewhere.
-- Each time the item moves on from a level, every named sibling there is ruled out, apart from the
-  one that it moves into. Only a heading's own condition and notes can rule it out, so a subheading
+- Each time the item moves on from a level, every named sibling there is ruled out or beaten in a
+  tie-break, apart from the one that it moves into. Only a heading's own condition and notes can rule
+  it out, and a tie-break looks at nothing beneath the two siblings that it compares, so a subheading
   can't win that comparison for its parent.
-- With more facts, an item that had a code gets the same code, and never a report of a circle.
+- A heading that the item moves on to is sure to be a contender, and still beats every other whatever
+  facts are added. So with more facts, an item that had a code gets the same code, and never a report
+  of a circle.
+- It also keeps its code if levels that had no tie-breakers are given some, or their lists are made
+  longer, so long as the ranks and shares that were in use stay. This compares two schemes whose
+  headings and terms were built alike, and it's only tested that tie-breakers don't affect those.
 - Classifying always ends. A circle is reported just when a sibling is sure to refer the item into a
   ring of referrals, or the item comes back to a level that it has been through.
 - A report of a ring has referrals that each turn the item aside on the way to the target of the one
@@ -142,37 +214,43 @@ returns.
   that the item has followed since it was at that level, in order. Either way, each applies to the
   item, given the levels that it had been through when it met that referral.
 
-**The answer is the one that "How an item is filed" describes** (src/routes.stet).
+**The answer is the one that "How an item is filed" and "Breaking ties" describe** (src/routes.stet
+and src/beats.stet).
 - Unless it meets a circle, the item moves on from a level just when a heading wins there and no
   missing fact could send it into a ring, and it goes to that heading. `no_heading` means that nothing
   could take it.
-- `open.codes` has every heading that could still take the item there, apart from those above a
-  certain one, and no others.
+- `open.codes` has every heading that could still take the item there, apart from those that a certain
+  one beats, and no others.
 - `open.missing` has every fact that's needed by the conditions and notes of the undecided named
   siblings among them.
 - The reasoning has a finding for each sibling at each level, and its verdict is true. So is every
   fact and term that it gives as a ground. An undecided named heading lists just the facts it needs.
+- It has one defeat for each contender that a certain one beats in a tie-break, and no others. The
+  winner is certain, and the siblings, the deciding tie-breaker and the ranks or shares are true.
 
 ## What's only tested
-- That a sound outline is accepted, and which error a faulty one gets.
-- The rest of `open.missing`: that it has the facts of referrals, rings and catch-alls too, that it
-  has no others, and that supplying it ends the comparison. Also the facts that an undecided catch-all
-  lists.
+- That a sound outline is accepted, that faulty tie-breakers, ranks and shares are refused, and which
+  error a faulty outline gets.
+- The rest of `open.missing`: that it has the facts of referrals, rings and catch-alls too, and the
+  numbers at which a comparison stopped, that it has no others, and that supplying it ends the
+  comparison. Also the facts that an undecided catch-all lists.
 - That a finding's grounds are enough for its verdict and have nothing irrelevant, and the list of
   referrals in the reasoning: that it's true and complete, and what stopped each.
 - That the ring in a report is the one that the item met, if the scheme has several.
-- That the order of headings, notes and definitions decides nothing.
+- That the order of headings, notes and definitions decides nothing, except through `:first` and
+  `:last`.
 - Reading and writing JSON, and the wording of rulings and errors.
 
-Besides examples, the tests draw random schemes of flags, words and numbers, and try each on every
-item that can be made from a few values of its facts, known or missing. The rulings are compared with
-plain models (tests/model.tests and tests/doubts.tests). The models and the claims are both readings
-of this page, and neither has been compared with a real tariff's rulings.
+Besides examples, the tests draw random schemes of flags, words and numbers, some with tie-breakers,
+and try each on every item that can be made from a few values of its facts, known or missing. The
+rulings are compared with plain models (tests/model.tests and tests/doubts.tests). The models and the
+claims are both readings of this page, and neither has been compared with a real tariff's rulings.
 
 test/large.stet files 10,000 items in a scheme of 122,100 headings, which takes about half a second,
 and follows a circle of 100,000 referrals. It also asks about an item with no facts in a tariff of
 11,155 cross-references, which takes about a tenth of a second, and in a ring of 100,000 referrals and
-at a catch-all with 100,000 siblings, which each take under half a second.
+at a catch-all with 100,000 siblings, which each take about half a second or less. With tie-breakers
+the large tariff is as quick, and a level of 100,000 tied siblings takes under a fifth of a second.
 
 ## What's slow
 Each item is tested against every definition in the scheme, which takes about 0.1 ms for each
@@ -180,7 +258,8 @@ thousand. Memory grows with the square of a chain's length in two cases: definit
 missing fact to the one before, and referrals that all apply and fork at each step. Either takes
 about a gigabyte at 5,000 links. So does a level of 1,500 undecided headings that each refer to a
 different heading beneath its catch-all. A catch-all's siblings are tested again for each heading
-beneath it that the item may be referred to.
+beneath it that the item may be referred to. Comparing contenders takes time in proportion to their
+number times the number of levels between them, which only shows if both are in the thousands.
 
 ## What's checked at run time
 Indexes inside the package are checked as it runs, and it isn't proved that no call panics. The proof
