@@ -1,5 +1,6 @@
-import filing { Item, Scheme }
+import filing { Item, Outline, Scheme }
 import json
+import ./helpers { between }
 
 const expenses = """
   \{
@@ -77,4 +78,31 @@ test "nesting without end is refused, and doesn't overflow the stack" {
   condition = `{"all_of": [`.repeat(100_000) + "]}".repeat(100_000)
   source = `{"headings": [{"code": "A", "covers": {"when": ` + condition + "}}]}"
   expect Scheme.from_json(source) fails json.Error { .. }
+}
+
+const yarns = """
+  \{
+    "tie_breakers": ["rank", "share", "last"],
+    "headings": [
+      \{"code": "wool", "covers": \{"when": \{"all_of": []}}, "share": ["wool", "hair"]},
+      \{"code": "waste", "covers": \{"when": \{"all_of": []}}, "rank": -1},
+      \{
+        "code": "cotton", "covers": \{"when": \{"all_of": []}}, "share": ["cotton"],
+        "tie_breakers": [],
+        "subheadings": [
+          \{"code": "combed", "covers": \{"when": \{"all_of": []}}},
+          \{"code": "carded", "covers": \{"when": \{"all_of": []}}}
+        ]
+      }
+    ]
+  }
+  """
+
+test "ranks, shares and tie-breakers are read from JSON, and an empty list isn't a missing one" {
+  source = each(yarns, json.encode_deep(json.decode_strict<Outline>(yarns)))
+  item = Item {}.number("wool", 25).number("hair", 15).number("cotton", 40)
+  expect Scheme.from_json(source).classify(item.number("cotton", 35)).outcome == :filed("wool")
+  expect Scheme.from_json(source).classify(item).outcome == between(["combed", "carded"])
+  expect Scheme.from_json(yarns.replace(`"tie_breakers": [],`, "")).classify(item).outcome
+    == :filed("carded")
 }
