@@ -3,17 +3,22 @@
 ## Open questions
 SPEC.md is silent on these. Each has the answer that the package gives today.
 
-- **Which additions count in "adding tie-breakers never changes a code"?** Giving a list to levels that
-  had none or an empty one, and adding to the end of a list. A nearer list that overrides one from
-  further up can change a code, as "first" under 52 does when the outline says "last". So can a new
-  rank or share where a list already uses them.
-- **Has a sibling's note had its turn if the heading that it names is beaten?** Yes. Say that 9503 says
-  "see 97", and 9504 says "see 9509", the catch-all beside them. If both notes apply and 95 beats 97,
-  the item gets 9509. The alternative is to leave 97 and 9509 tied.
+- **Does the caller's word outrank a note, or a catch-all's named sibling?** No, since rules 1 and 2
+  must always hold. A note of the starting heading or of one above it still turns the item aside, a
+  catch-all among them still gives way to a named sibling that fits, and the facts that those hang on
+  are asked for. So a starting heading with no subheadings isn't always the item's code.
+- **Does a catch-all that the caller starts at or beneath wait for its siblings' notes?** No. Rule 7 is
+  about referrals, and a caller couldn't otherwise pick the catch-all from a tie with the heading that
+  such a note names. A sibling that its note excludes is ruled out, so the catch-all takes the item.
+- **Is a referral to a level above the starting heading a circle?** Not yet, since the item hasn't been
+  compared there. It's compared then, with the caller's word still standing, and it's a circle if that
+  brings it back.
 
 ## Rules that must always hold
-1. An item is never filed at or beneath a heading whose notes exclude it, even by a referral.
-2. A catch-all wins only when every named sibling has been ruled out, even by a referral.
+1. An item is never filed at or beneath a heading whose notes exclude it, even by a referral or from a
+   starting heading.
+2. A catch-all wins only when every named sibling has been ruled out, even by a referral or from a
+   starting heading.
 3. A detailed subheading never helps its parent beat a rival.
 4. Referrals that go round in a circle are reported, and never followed forever.
 5. A term means what the nearest heading that defines it says, and nothing outside that branch.
@@ -23,14 +28,25 @@ SPEC.md is silent on these. Each has the answer that the package gives today.
    its turn, would send it elsewhere.
 8. An item moves on only to a heading that's sure to be a contender, and sure to beat every other,
    whatever the missing facts turn out to be.
-9. Adding tie-breakers to a scheme never changes a code that it already gave.
+9. Giving tie-breakers to levels that had none or an empty list, or adding to the end of a list, never
+   changes a code that the scheme already gave.
 10. A large tariff is as quick to use with tie-breakers as without, and so is a level where very many
     headings tie.
+11. Beneath a starting heading, siblings are compared by the same rules as for an item that came from
+    the top.
+12. Starting headings add nothing to a ruling from the top, in print or in JSON, or to its time.
 
 ## Other rules
 - A referral's target needn't match the item. "See 95" stands in for the conditions of 95 and of the
   headings above it, and settles it against their siblings. It never stands in for their notes, and
   never lets a catch-all past a named sibling.
+- A caller may start from any heading, by its exact code, and any other code is refused. The item is
+  taken to meet the conditions of that heading and of those above it, for the whole of that ruling. Its
+  facts aren't changed, so notes, terms, shares and other headings read them as they're given.
+- If a note keeps the item out of the starting heading and no referral takes it, the outcome is
+  `no_heading` under the starting heading.
+- The notes of the headings on the way to the start have had their turn. Those of their siblings are
+  owed one only at a level where a note excludes the item from the heading on the way.
 - Two siblings that both fit are in contention, unless the scheme's author breaks the tie, with a note
   or with tie-breakers. The length of their conditions never breaks it.
 - Two contenders are compared as the siblings where their ways from the top part, by the nearest list
@@ -39,6 +55,11 @@ SPEC.md is silent on these. Each has the answer that the package gives today.
   number. The missing numbers of both are asked for, if neither heading is beaten by a certain one.
 - A contender that's beaten by a tie-breaker or as a catch-all is in the reasoning once, whether or not
   the item moves on. The one that's said to beat it is certain, and isn't beaten itself.
+- A nearer list that overrides one from further up can change a code, as "first" under 52 does when the
+  outline says "last". So can a new rank or share where a list already uses them.
+- A sibling's note has had its turn even if the heading that it names is beaten. Say that 9503 says
+  "see 97", and 9504 says "see 9509", the catch-all beside them. If both notes apply and 95 beats 97,
+  the item gets 9509.
 - A list of tie-breakers is checked even if its heading has no subheadings.
 - A sibling's note that leads back to a level that the item has been through is a circle, as any return
   to a level is. If 3909 says "see 9509", and 9503, beside that catch-all, says "see 39", the item goes
