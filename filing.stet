@@ -3,6 +3,7 @@
 pub module
 
 import json
+import ./src/approach { approach, walk_on }
 import ./src/build { build }
 import ./src/conditions
 import ./src/explain { Explainer, is_account_of }
@@ -14,7 +15,7 @@ import ./src/precedence { Precedence, adds_tie_breakers }
 import ./src/reasoning
 import ./src/ruling
 import ./src/share
-import ./src/tree { Tree }
+import ./src/tree { Id, Tree, root }
 import ./src/truth
 import ./src/walk { walk }
 import ./src/written { is_built_from }
@@ -49,17 +50,23 @@ pub type Referral = reasoning.Referral
 pub type Defeat = reasoning.Defeat
 pub type Decider = reasoning.Decider
 pub type Share = share.Share
+pub type UnknownCode = ruling.UnknownCode
 
 // A checked outline. Build it once, and classify any number of items with it.
-pub type Scheme { tree: Tree, glossary: Glossary, precedences: List<Precedence> }
+pub type Scheme {
+  tree: Tree,
+  glossary: Glossary,
+  precedences: List<Precedence>,
+  ids: Map<Text, Id>,
+}
 
 pub fn Scheme.new(written: Outline) -> Scheme fails SchemeError {
   claim if succeeds {
     is_built_from(result.tree, result.glossary, result.precedences, written)
   }
 
-  (headings, terms, precedences) = build(written)
-  Scheme { tree: headings, glossary: terms, precedences }
+  (headings, terms, precedences, ids) = build(written)
+  Scheme { tree: headings, glossary: terms, precedences, ids }
 }
 
 // Reads an Outline. A field that an outline doesn't have is refused, since a misspelled "notes"
@@ -68,11 +75,12 @@ pub fn Scheme.from_json(source: [u8]) -> Scheme fails json.Error | SchemeError {
   Scheme(json.decode_strict<Outline>(source))
 }
 
-fn Scheme.inquiry_into(self, item: Item) -> Inquiry {
+fn Scheme.inquiry_into(self, item: Item, start: Id = root) -> Inquiry {
   claim identical(result.tree, @tree) and identical(result.subject.item, item)
+  claim result.start == start
   claim identical(result.precedences, @precedences) and @glossary.has_settled(result.subject)
 
-  Inquiry { tree: @tree, precedences: @precedences, subject: @glossary.subject(item) }
+  Inquiry { tree: @tree, precedences: @precedences, subject: @glossary.subject(item), start }
 }
 
 // Works down the scheme a level at a time, and returns the item's code or why it has none yet.
@@ -96,6 +104,20 @@ pub fn Scheme.classify(self, item: Item) -> Ruling {
   Ruling { outcome: walked.outcome, reasoning: walked.steps.map(step => explainer.level(step)) }
 }
 
+// Takes the caller's word that the item meets the conditions of this heading and of those above it,
+// and works down from there. Their notes still apply, and a catch-all still comes last.
+pub fn Scheme.classify_from(self, code: Str, item: Item) -> Ruling fails UnknownCode {
+  start = @ids.get(code) else fail UnknownCode { code }
+  asked = @inquiry_into(item, start)
+  walked = walk_on(asked, approach(asked))
+  explainer = Explainer(asked, @glossary)
+  Ruling {
+    outcome: walked.outcome,
+    started_at: code,
+    reasoning: walked.steps.map(step => explainer.level(step)),
+  }
+}
+
 // A code is never a guess. With more facts the item gets the same one.
 pub proof fn more_facts_keep_the_code(scheme: Scheme, item: Item, fuller: Item) {
   require fuller.tells_all_of(item)
@@ -107,7 +129,7 @@ pub proof fn more_facts_keep_the_code(scheme: Scheme, item: Item, fuller: Item) 
 
   (less, more) = (scheme.inquiry_into(item), scheme.inquiry_into(fuller))
   scheme.glossary.more_facts_show_more(less.subject, more.subject)
-  code_stays(less, walk(less), more, walk(more))
+  code_stays(less, walk(less), more, walk(more), root)
 }
 
 // An item keeps its code if the scheme's only change is to give some levels tie-breakers, or more
@@ -122,5 +144,5 @@ pub proof fn tie_breakers_keep_the_code(scheme: Scheme, sharper: Scheme, item: I
   }
 
   (less, more) = (scheme.inquiry_into(item), sharper.inquiry_into(item))
-  code_stays(less, walk(less), more, walk(more))
+  code_stays(less, walk(less), more, walk(more), root)
 }

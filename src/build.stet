@@ -1,4 +1,5 @@
-// Checks an outline, and turns it into a tree, a glossary and each heading's precedence.
+// Checks an outline, and turns it into a tree, a glossary, each heading's precedence and an index
+// of the codes.
 
 part proofs/build
 
@@ -127,7 +128,7 @@ fn precedences_of(outline: Outline, rows: [Row]) -> List<Precedence> {
   precedences
 }
 
-pub fn build(outline: Outline) -> (Tree, Glossary, List<Precedence>) {
+pub fn build(outline: Outline) -> (Tree, Glossary, List<Precedence>, Map<Text, Id>) {
   claim if succeeds { is_built_from(result.0, result.1, result.2, outline) }
 
   rows = numbered_rows(outline)
@@ -172,5 +173,5 @@ pub fn build(outline: Outline) -> (Tree, Glossary, List<Precedence>) {
   prove every row in rows { is_entry_for(tree, row.id, row.heading) }
   proof rows_mirror(tree, terms, rows, root, outline.headings)
   proof rows_give_precedences(tree, precedences, rows, root, outline.headings)
-  (tree, terms, precedences)
+  (tree, terms, precedences, ids)
 }

@@ -3,11 +3,16 @@
 import ./conditions { Subject }
 import ./outline { TieBreaker }
 import ./precedence { Precedence }
-import ./tree { Id, Tree }
+import ./tree { Id, Tree, root }
 import ./truth { Degree, Fact, Truth, both, either, opposite }
 
-// The precedences are indexed by Id.
-pub data Inquiry { tree: read Tree, precedences: read List<Precedence>, subject: Subject }
+// The precedences are indexed by Id. The start is the heading that the caller named, or the root.
+pub data Inquiry {
+  tree: read Tree,
+  precedences: read List<Precedence>,
+  subject: Subject,
+  start: Id = root,
+}
 
 // The list by which this heading is compared with its siblings.
 pub fn Inquiry.tie_breakers_for(self, id: Id) -> [TieBreaker] {

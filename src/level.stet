@@ -206,12 +206,14 @@ pub spec fn is_outdone(tree: Tree, contenders: [Contender], id: Id) -> Bool {
 }
 
 // Describes contenders that have no winner, or whose winner is held back by a ring. It leaves out
-// those that a certain one beats.
+// those that a certain one beats. The `unrivaled` one takes the item alone or not at all, so no
+// numbers are asked for to compare it with the others.
 pub fn contention(
   inquiry: Inquiry,
   contenders: [Contender],
   losses: Map<Id, Loss>,
   attempts: [Attempt],
+  unrivaled: Id? = none,
 ) -> Contention {
   claim every contender in contenders {
     is_outdone(inquiry.tree, contenders, contender.id)
@@ -274,6 +276,6 @@ pub fn contention(
   in_rings =
     attempts.filter_map(attempt => if attempt.closes_ring { attempt.lead.hop.to } else { none })
   missing.add_all(facts_behind(tree, attempts, ids.difference(certain).keys() + in_rings))
-  missing.extend(numbers_awaited(inquiry, ids.keys()))
+  missing.extend(numbers_awaited(inquiry, ids.keys().filter(id => id != unrivaled)))
   Contention { codes: ids.map(id => tree.entries[id].code), missing: missing.keys() }
 }

@@ -236,8 +236,17 @@ proof fn move_stays(less: Inquiry, more: Inquiry, compared: Set<Id>, parent: Id,
 }
 
 // The two walks go the same way, for as long as they both go on.
-proof fn walks_agree(less: Inquiry, first: Walk, more: Inquiry, second: Walk, position: Size) {
-  require knows_more(more, less), is_descent(less, first.steps), is_descent(more, second.steps)
+proof fn walks_agree(
+  less: Inquiry,
+  first: Walk,
+  more: Inquiry,
+  second: Walk,
+  from: Id,
+  position: Size,
+) {
+  require knows_more(more, less),
+    is_descent(less, from, first.steps),
+    is_descent(more, from, second.steps)
   require position < first.steps.size and position < second.steps.size
   decreases position
   claim every i in 0..position + 1 { first.steps[i].under == second.steps[i].under }
@@ -245,7 +254,7 @@ proof fn walks_agree(less: Inquiry, first: Walk, more: Inquiry, second: Walk, po
 
   maps_go_by_entries()
   if position > 0 {
-    walks_agree(less, first, more, second, position - 1)
+    walks_agree(less, first, more, second, from, position - 1)
     before = first.steps[position - 1]
     winner_stays(less, more, before.compared, before.under, first.steps[position].under)
   }
@@ -254,12 +263,12 @@ proof fn walks_agree(less: Inquiry, first: Walk, more: Inquiry, second: Walk, po
   prove first.steps[position].compared.keys() == second.steps[position].compared.keys()
 }
 
-pub proof fn code_stays(less: Inquiry, first: Walk, more: Inquiry, second: Walk) {
-  require knows_more(more, less), is_walk_of(less, first), is_walk_of(more, second)
+pub proof fn code_stays(less: Inquiry, first: Walk, more: Inquiry, second: Walk, from: Id) {
+  require knows_more(more, less), is_walk_of(less, from, first), is_walk_of(more, from, second)
   claim if first.outcome is :filed(_) { second.outcome == first.outcome }
 
   last = min(first.steps.size, second.steps.size) - 1
-  walks_agree(less, first, more, second, last)
+  walks_agree(less, first, more, second, from, last)
   if first.steps[last].chosen is some(id) {
     winner_stays(less, more, first.steps[last].compared, first.steps[last].under, id)
     move_stays(less, more, first.steps[last].compared, first.steps[last].under, id)

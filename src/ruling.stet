@@ -16,8 +16,12 @@ pub type Outcome =
   // These referrals, in order, bring the item back to where it has already been.
   | circular(List<Referral>)
 
-// The reasoning has each comparison that was made, in order, whatever the outcome.
-pub data Ruling { outcome: Outcome, reasoning: List<Level> }
+// The reasoning has each comparison that was made, in order, whatever the outcome. `started_at` is
+// the code that the caller named, or none for an item that came from the top.
+pub data Ruling { outcome: Outcome, started_at: Text? = none, reasoning: List<Level> }
+
+// The caller asked to start at a code that no heading has.
+pub data UnknownCode { code: Text }
 
 pub Ruling is Json
 pub Outcome is Json
@@ -42,7 +46,12 @@ Outcome is Shown {
 Ruling is Shown {
   fn text(self) -> Text {
     var lines = "{@outcome}"
+    if @started_at is some(code) { lines += "\nStarted at {code}" }
     for level in @reasoning { lines += "\n{level}" }
     lines
   }
+}
+
+UnknownCode is Shown {
+  fn text(self) -> Text { "no heading has the code {json.quote(@code)}" }
 }

@@ -1,4 +1,5 @@
-// Takes an item from the top of a scheme down to its heading.
+// Takes an item down to its heading, from the top of a scheme or from a heading that it has got
+// into.
 
 part proofs/walk
 
@@ -74,10 +75,10 @@ spec fn is_fair(inquiry: Inquiry, parent: Id, chosen: Id) -> Bool {
 
 // Each step starts where the one before it went, which is the heading that won there, and its
 // route is the way to the next. No level is compared twice.
-pub spec fn is_descent(inquiry: Inquiry, steps: [Step]) -> Bool {
+pub spec fn is_descent(inquiry: Inquiry, from: Id, steps: [Step]) -> Bool {
   every position, step in steps {
     (if position == 0 {
-      step.under == root
+      step.under == from
     } else {
       steps[position - 1].chosen == step.under and inquiry.tree.has_subheadings(step.under)
     })
@@ -165,25 +166,25 @@ spec fn skips_no_note(inquiry: Inquiry, steps: [Step], id: Id) -> Bool {
   }
 }
 
-pub spec fn is_walk_of(inquiry: Inquiry, walked: Walk) -> Bool {
-  is_descent(inquiry, walked.steps)
+pub spec fn is_walk_of(inquiry: Inquiry, from: Id, walked: Walk) -> Bool {
+  is_descent(inquiry, from, walked.steps)
     and concludes(inquiry, walked.steps, walked.outcome)
     // A circle elsewhere in the scheme never costs the item its code.
     and if walked.outcome is :circular(_) { ends_in_circle(inquiry, walked.steps) }
 }
 
-pub fn walk(inquiry: Inquiry) -> Walk {
-  claim is_walk_of(inquiry, result)
+pub fn walk(inquiry: Inquiry, from: Id = root) -> Walk {
+  claim is_walk_of(inquiry, from, result)
   claim every step in result.steps { has_true_contenders(inquiry, step) }
   claim every step in result.steps { are_losses(inquiry, step.contenders, step.losses) }
   claim every step in result.steps {
     if starts_circle(inquiry, step.compared, step.under, :surely) { result.outcome is :circular(_) }
   }
 
-  // The steps lead from the top of the scheme to the heading, and none of them passes over a rival.
+  // The steps lead from `from` to the heading, and none of them passes over a rival.
   claim every position, step in result.steps {
     (if position == 0 {
-      step.under == root
+      step.under == from
     } else {
       result.steps[position - 1].chosen == step.under
     }) and (if step.chosen is some(id) { is_fair(inquiry, step.under, id) })
@@ -202,15 +203,15 @@ pub fn walk(inquiry: Inquiry) -> Walk {
   }
 
   tree = inquiry.tree
-  var at = root, steps = List<Step>(), compared = Set<Id>()
+  var at = from, steps = List<Step>(), compared = Set<Id>()
 
   // For each heading that the item has entered, the position of the step there.
   var entered = Map<Id, Size>()
   loop {
     decreases tree.entries.size - entered.size
     invariant inquiry.is_open(at)
-    invariant if steps.last() is some(step) { step.chosen == at } else { at == root }
-    invariant is_descent(inquiry, steps)
+    invariant if steps.last() is some(step) { step.chosen == at } else { at == from }
+    invariant is_descent(inquiry, from, steps)
     invariant every step in steps {
       if step.chosen is some(id) { is_fair(inquiry, step.under, id) }
     }
@@ -241,7 +242,7 @@ pub fn walk(inquiry: Inquiry) -> Walk {
 
     entered[at] = steps.size
     compared.add(at)
-    proof descent_goes_on(inquiry, steps, at, compared)
+    proof descent_goes_on(inquiry, from, steps, at, compared)
     proof pigeonhole_in_range(entered.keys(), id => id, 0, tree.entries.size)
     var attempts = List<Attempt>()
     contenders = contenders_under(inquiry, compared, at, edit attempts) catch circle {
@@ -273,7 +274,7 @@ pub fn walk(inquiry: Inquiry) -> Walk {
       proof live_unless_beaten(inquiry, compared, at, contenders, losses)
       prove if outcome is :in_contention(open) { is_contention(inquiry, compared, at, open) }
       steps.push(Step { under: at, compared: proof_only(compared), attempts, contenders, losses })
-      prove is_descent(inquiry, steps)
+      prove is_descent(inquiry, from, steps)
       return Walk { outcome, steps }
     }
 

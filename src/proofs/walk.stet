@@ -113,12 +113,12 @@ proof fn winning_is_fair(inquiry: Inquiry, compared: Set<Id>, parent: Id, id: Id
 }
 
 // A descent is still one with a step added where it has got to.
-proof fn descent_goes_on(inquiry: Inquiry, steps: [Step], at: Id, compared: Set<Id>) {
-  require is_descent(inquiry, steps), every step in steps { step.under != at }
+proof fn descent_goes_on(inquiry: Inquiry, from: Id, steps: [Step], at: Id, compared: Set<Id>) {
+  require is_descent(inquiry, from, steps), every step in steps { step.under != at }
   require if steps.last() is some(step) {
     step.chosen == at and inquiry.tree.has_subheadings(at)
   } else {
-    at == root
+    at == from
   }
 
   require compared.keys() == steps.map(step => step.under) + [at]
@@ -129,7 +129,7 @@ proof fn descent_goes_on(inquiry: Inquiry, steps: [Step], at: Id, compared: Set<
           moves_to(inquiry, step.compared, at, id)
             and is_way(inquiry, step.compared, at, step.route, id)
         }) {
-      is_descent(inquiry, steps + [step])
+      is_descent(inquiry, from, steps + [step])
     }
   }
 }

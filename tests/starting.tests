@@ -1,0 +1,127 @@
+// Classifies from a heading that the caller names.
+
+import filing { Contention, Definition, Heading, Item, Outcome, Outline, Referral, Ruling, Scheme }
+import filing { UnknownCode }
+import json
+import ./fabrics { made_of }
+import ./helpers { between, flagged, named, other, referring }
+
+fn heavy(gsm: filing.Number) -> Definition {
+  Definition { term: "heavy", means: :number("gsm", :over, gsm) }
+}
+
+fn wovens() -> Outline {
+  light = Heading { code: "5208", covers: :when(:none_of([:term("heavy")])) }
+  weighty = Heading {
+    code: "5209",
+    covers: :when(:term("heavy")),
+    subheadings: [named("520931", "dyed"), named("520951", "printed"), other("520999")],
+  }
+
+  Outline {
+    tie_breakers: [:share],
+    definitions: [heavy(200)],
+    headings: [
+      Heading {
+        ..made_of("52", ["cotton"]),
+        definitions: [heavy(100)],
+        subheadings: [light, weighty],
+      },
+      Heading {
+        ..made_of("55", ["polyester"]),
+        subheadings: [referring(named("5512", "dyed"), "coated", "59"), named("5513", "printed")],
+      },
+      named("59", "coated"),
+    ],
+  }
+}
+
+fn from(code: Str, item: Item, outline: Outline = wovens()) -> Outcome {
+  Scheme(outline).classify_from(code, item).outcome
+}
+
+test "a tie is carried on from either heading" {
+  item =
+    flagged("dyed -printed -coated").number("cotton", 50).number("polyester", 50).number("gsm", 80)
+  tied = Scheme(wovens()).classify(item)
+  expect tied.outcome == between(["52", "55"]) and tied.started_at is none
+  expect from("52", item) == :filed("5208")
+  expect from("55", item) == :filed("5512")
+}
+
+test "the ruling names the start, and has just the comparisons beneath it" {
+  item = flagged("dyed -printed").number("gsm", 150)
+  ruling = Scheme(wovens()).classify_from("52", item)
+  expect ruling.started_at == "52"
+  expect "{ruling}" == """
+    Filed under 520931
+    Started at 52
+    Under 52:
+      5208: doesn't match ("heavy", as 52 defines it, applies; gsm is 150)
+      5209: fits ("heavy", as 52 defines it, applies; gsm is 150)
+      So it goes to 5209
+    Under 5209:
+      520931: fits (dyed is true)
+      520951: doesn't match (printed is false)
+      520999: passed over, as a last resort
+      So it goes to 520931
+    """
+  expect json.decode_strict<Ruling>(json.encode(ruling)) == ruling
+  expect from("52", item.number("cotton", 0).number("polyester", 100)) == :filed("520931")
+}
+
+test "only the facts beneath the start are asked for" {
+  expect from("52", Item {})
+    == :in_contention(Contention { codes: ["5208", "5209"], missing: [:number("gsm")] })
+  expect from("5209", Item {}) == between(["520931", "520951", "520999"], ["dyed", "printed"])
+}
+
+test "a start with no subheadings is the item's code" {
+  ruling = Scheme(wovens()).classify_from("5208", Item {})
+  expect "{ruling}" == "Filed under 5208\nStarted at 5208"
+  expect json.encode(ruling) == `{"outcome":{"filed":"5208"},"started_at":"5208","reasoning":[]}`
+}
+
+test "the tie-breakers and the catch-all beneath the start work as usual" {
+  expect from("5209", flagged("dyed printed")) == between(["520931", "520951"])
+  expect from("5209", flagged("-dyed -printed")) == :filed("520999")
+
+  var outline = wovens()
+  outline.headings[0].tie_breakers = [:last]
+  expect from("5209", flagged("dyed printed"), outline) == :filed("520951")
+}
+
+test "a referral takes the item to another branch, or round a circle" {
+  item = flagged("dyed coated -printed")
+  expect from("55", item) == :filed("59")
+
+  var outline = wovens()
+  outline.headings[2] = referring(outline.headings[2], "dyed", "5512")
+  expect from("55", item, outline) == :circular([
+    Referral { from: "59", to: "5512", note: "dyed" },
+    Referral { from: "5512", to: "59", note: "coated" },
+  ])
+}
+
+test "nothing under the start may take the item" {
+  expect from("55", flagged("-dyed -printed")) == :no_heading("55")
+}
+
+test "a code that no heading has is refused, and named" {
+  code = each("53", "520", "", " 52")
+  expect from(code, Item {}) fails UnknownCode { code }
+  expect "{UnknownCode { code }}" == "no heading has the code \"{code}\""
+}
+
+test "a note on the start still keeps the item out" {
+  expect from("5512", flagged("coated")) == :filed("59")
+  expect from("5512", flagged("-coated")) == :filed("5512")
+  expect from("5512", Item {}) == between(["5512", "59"], ["coated"])
+}
+
+test "a catch-all that's the start still gives way to a named sibling" {
+  expect from("520999", flagged("dyed -printed")) == :filed("520931")
+  expect from("520999", flagged("dyed printed")) == between(["520931", "520951"])
+  expect from("520999", flagged("-dyed -printed")) == :filed("520999")
+  expect from("520999", flagged("-dyed")) == between(["520999", "520951"], ["printed"])
+}
