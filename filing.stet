@@ -42,6 +42,7 @@ pub type Ruling = ruling.Ruling
 pub type Outcome = ruling.Outcome
 pub type Contention = ruling.Contention
 pub type Level = reasoning.Level
+pub type Detour = reasoning.Detour
 pub type Finding = reasoning.Finding
 pub type Verdict = reasoning.Verdict
 pub type Ground = reasoning.Ground
@@ -109,11 +110,13 @@ pub fn Scheme.classify(self, item: Item) -> Ruling {
 pub fn Scheme.classify_from(self, code: Str, item: Item) -> Ruling fails UnknownCode {
   start = @ids.get(code) else fail UnknownCode { code }
   asked = @inquiry_into(item, start)
-  walked = walk_on(asked, approach(asked))
+  approached = approach(asked)
+  walked = walk_on(asked, approached)
   explainer = Explainer(asked, @glossary)
   Ruling {
     outcome: walked.outcome,
     started_at: code,
+    detour: explainer.detour(approached),
     reasoning: walked.steps.map(step => explainer.level(step)),
   }
 }

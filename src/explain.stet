@@ -1,14 +1,15 @@
 // Puts a finished walk in the scheme's own words. Nothing here affects where an item goes.
 
+import ./approach { Approach }
 import ./conditions { Clause, Condition, Subject, TermId }
 import ./glossary { Glossary }
 import ./inquiry { Inquiry }
 import ./outline { Place }
-import ./reasoning { Defeat, Finding, Followed, Ground, Level, Verdict }
-import ./referrals { Attempt, Obstacle, facts_behind, includes, referral }
+import ./reasoning { Defeat, Detour, Finding, Followed, Ground, Level, Verdict }
+import ./referrals { Attempt, Contender, Obstacle, facts_behind, includes, referral }
 import ./routes { Hop, contends, starts_circle }
 import ./tie_break { Loss }
-import ./tree { Id, Tree, root }
+import ./tree { Entry, Id, Tree, root }
 import ./truth { Degree, Fact, Truth, either }
 import ./walk { Step, has_true_contenders }
 
@@ -126,7 +127,7 @@ fn Explainer.verdict(self, id: Id, step: Step) -> (Verdict, List<Ground>) {
   if @exclusion(id) is some(excluded) { return excluded }
 
   standing = if entry.condition is none {
-    best_standing(@inquiry.tree, id, step)
+    best_standing(@inquiry.tree, id, step.contenders, step.attempts)
   } else {
     @inquiry.fits(id)
   }
@@ -141,17 +142,15 @@ fn Explainer.verdict(self, id: Id, step: Step) -> (Verdict, List<Ground>) {
   }
 }
 
-fn best_standing(tree: Tree, id: Id, step: Step) -> Truth {
-  claim every degree: Degree {
-    result.holds(degree) == includes(step.contenders, id, degree)
-  }
+fn best_standing(tree: Tree, id: Id, contenders: [Contender], attempts: [Attempt]) -> Truth {
+  claim every degree: Degree { result.holds(degree) == includes(contenders, id, degree) }
 
   var standing: Truth = :no
-  for contender in step.contenders {
+  for contender in contenders {
     if contender.id == id { standing = either(standing, contender.standing) }
   }
 
-  if edit standing is :unknown(facts) { facts.add_all(facts_behind(tree, step.attempts, [id])) }
+  if edit standing is :unknown(facts) { facts.add_all(facts_behind(tree, attempts, [id])) }
   standing
 }
 
@@ -228,6 +227,26 @@ pub fn Explainer.level(self, step: Step) -> Level {
     referrals: @referrals(step.attempts),
     defeats: step.losses.map((loser, loss) => defeat(tree, loser, loss)),
     chosen: step.chosen.map(id => tree.entries[id].code),
+  }
+}
+
+// Returns none if the item went straight to the start.
+pub fn Explainer.detour(self, approached: Approach) -> Detour? {
+  (tree, start) = (@inquiry.tree, @inquiry.start)
+  Approach { attempts, contenders, losses, end } = approached
+  obstacle = if attempts[0].obstacle is some(found) {
+    @obstacle(found)
+  } else {
+    :unknown(facts) = best_standing(tree, start, contenders, attempts) else return none
+    Entry { code, title, .. } = tree.entries[start]
+    Finding { code, title, verdict: :undecided, grounds: facts.map(fact => :missing(fact)) }
+  }
+
+  Detour {
+    obstacle,
+    referrals: @referrals(attempts[1..]),
+    defeats: losses.map((loser, loss) => defeat(tree, loser, loss)),
+    chosen: if end is :at(id) { tree.entries[id].code } else { none },
   }
 }
 

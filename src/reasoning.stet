@@ -58,11 +58,22 @@ pub data Level {
   chosen: Text?,
 }
 
+// Why the item didn't go straight to the heading that the caller named. The obstacle is the
+// heading, at or above that one, that turned it aside. If none is sure to, it's the named one,
+// undecided.
+pub data Detour {
+  obstacle: Finding,
+  referrals: List<Followed>,
+  defeats: List<Defeat>,
+  chosen: Text?,
+}
+
 pub Ground is Json
 pub Finding is Json
 pub Followed is Json
 pub Decider is Json
 pub Defeat is Json
+pub Detour is Json
 pub Level is Json { omits_defaults = true }
 
 Ground is Shown {
@@ -128,9 +139,21 @@ Level is Shown {
   fn text(self) -> Text {
     var lines = if @under is some(code) { "Under {code}:" } else { "At the top:" }
     for finding in @findings { lines += "\n  {finding}" }
-    for followed in @referrals { lines += "\n  {followed}" }
-    for defeat in @defeats { lines += "\n  {defeat}" }
-    if @chosen is some(code) { lines += "\n  So it goes to {code}" }
+    add_moves(edit lines, @referrals, @defeats, @chosen)
     lines
   }
+}
+
+Detour is Shown {
+  fn text(self) -> Text {
+    var lines = "On the way there:\n  {@obstacle}"
+    add_moves(edit lines, @referrals, @defeats, @chosen)
+    lines
+  }
+}
+
+fn add_moves(edit lines: Text, referrals: [Followed], defeats: [Defeat], chosen: Text?) {
+  for followed in referrals { lines += "\n  {followed}" }
+  for defeat in defeats { lines += "\n  {defeat}" }
+  if chosen is some(code) { lines += "\n  So it goes to {code}" }
 }

@@ -1,7 +1,7 @@
 // The answer that a scheme gives for an item.
 
 import json { Json }
-import ./reasoning { Level, Referral }
+import ./reasoning { Detour, Level, Referral }
 import ./truth { Fact }
 
 // The headings that could still take the item, and the facts that the comparison lacked. If none
@@ -17,8 +17,14 @@ pub type Outcome =
   | circular(List<Referral>)
 
 // The reasoning has each comparison that was made, in order, whatever the outcome. `started_at` is
-// the code that the caller named, or none for an item that came from the top.
-pub data Ruling { outcome: Outcome, started_at: Text? = none, reasoning: List<Level> }
+// the code that the caller named, or none for an item that came from the top. There's a detour
+// only if the item didn't go straight there.
+pub data Ruling {
+  outcome: Outcome,
+  started_at: Text? = none,
+  detour: Detour? = none,
+  reasoning: List<Level>,
+}
 
 // The caller asked to start at a code that no heading has.
 pub data UnknownCode { code: Text }
@@ -47,6 +53,7 @@ Ruling is Shown {
   fn text(self) -> Text {
     var lines = "{@outcome}"
     if @started_at is some(code) { lines += "\nStarted at {code}" }
+    if @detour is some(detour) { lines += "\n{detour}" }
     for level in @reasoning { lines += "\n{level}" }
     lines
   }
