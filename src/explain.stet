@@ -119,7 +119,7 @@ fn Explainer.verdict(self, id: Id, step: Step) -> (Verdict, List<Ground>) {
 
   entry = @inquiry.tree.entries[id]
   var clauses = List<read Clause>()
-  if entry.condition is some(condition) {
+  if entry.condition is some(condition) and not @inquiry.is_on_way(id) {
     clauses.push(condition)
     if @inquiry.subject.meets(condition) is :no { return (:no_match, @grounds(clauses)) }
   }

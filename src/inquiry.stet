@@ -19,11 +19,19 @@ pub fn Inquiry.tie_breakers_for(self, id: Id) -> [TieBreaker] {
   @precedences[@tree.parents[id]].tie_breakers
 }
 
+// Whether the heading is the start or lies above it, so that the caller vouches for its condition.
+pub fn Inquiry.is_on_way(self, id: Id) -> Bool {
+  claim result == @is_vouched_for(id)
+
+  @tree.is_within(@start, id)
+}
+
 // Whether the item meets the heading's condition. A catch-all has none to meet.
 pub fn Inquiry.matches(self, id: Id) -> Truth {
   claim every degree: Degree { result.holds(degree) == @does_match(id, degree) }
 
-  if @tree.entries[id].condition is some(condition) { @subject.meets(condition) } else { :yes }
+  condition = @tree.entries[id].condition else return :yes
+  if @is_on_way(id) { :yes } else { @subject.meets(condition) }
 }
 
 pub fn Inquiry.is_excluded(self, id: Id) -> Truth {
@@ -70,6 +78,8 @@ pub fn Inquiry.has_named_fit(self, parent: Id) -> Truth {
 
 // The rules are stated in these terms. A missing fact never clears a heading or rules one out.
 
+pub spec fn Inquiry.is_vouched_for(self, id: Id) -> Bool { @tree.descends(@start, id) }
+
 // The item is known not to be what any of the heading's notes exclude.
 pub spec fn Inquiry.is_clear_of_notes(self, id: Id) -> Bool {
   id < @tree.entries.size
@@ -87,7 +97,9 @@ pub spec fn Inquiry.is_ruled_out(self, id: Id) -> Bool {
 
   id < @tree.entries.size
     and (@is_barred(id)
-      or @tree.entries[id].condition is some(condition) and @subject.shows(condition, false))
+      or @tree.entries[id].condition is some(condition)
+        and not @is_vouched_for(id)
+        and @subject.shows(condition, false))
 }
 
 // The heading's condition or one of its notes is open for want of this fact.
@@ -96,7 +108,9 @@ pub spec fn Inquiry.needs(self, id: Id, fact: Fact) -> Bool {
 
   id < @tree.entries.size
     and ((any note in @tree.entries[id].notes { @subject.needs(note.condition, fact) })
-      or @tree.entries[id].condition is some(condition) and @subject.needs(condition, fact))
+      or @tree.entries[id].condition is some(condition)
+        and not @is_vouched_for(id)
+        and @subject.needs(condition, fact))
 }
 
 // A named heading that's still in the running.
@@ -129,7 +143,7 @@ pub spec fn Inquiry.is_open(self, id: Id) -> Bool {
 pub spec fn Inquiry.does_match(self, id: Id, degree: Degree) -> Bool {
   id < @tree.entries.size
     and if @tree.entries[id].condition is some(condition) {
-      @subject.allows(condition, true, degree)
+      @is_vouched_for(id) or @subject.allows(condition, true, degree)
     }
 }
 

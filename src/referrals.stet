@@ -130,7 +130,7 @@ fn leads_to_named_siblings(inquiry: Inquiry, catch_all: Id, gets_here: Truth) ->
 }
 
 // Whether a note of a named sibling would send the item somewhere other than this catch-all, and
-// one that's sure to, if there is one.
+// one that's sure to, if there is one. A heading on the way to the start has had its turn.
 fn dispute_of(inquiry: Inquiry, catch_all: Id) -> (Truth, Hop?) {
   claim every degree: Degree {
     result.0.holds(degree) == any hop: Hop { disputes(inquiry, catch_all, hop, degree) }
@@ -146,7 +146,7 @@ fn dispute_of(inquiry: Inquiry, catch_all: Id) -> (Truth, Hop?) {
       }
     }
 
-    if inquiry.tree.is_catch_all(named) { continue }
+    if inquiry.tree.is_catch_all(named) or inquiry.is_on_way(named) { continue }
     leads = leads_from(inquiry, named, inquiry.matches(named))
     spec before = is_disputed
     spec offered = leads

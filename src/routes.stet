@@ -32,10 +32,12 @@ pub spec fn gives_way(inquiry: Inquiry, hop: Hop, degree: Degree) -> Bool {
 }
 
 // The hop takes the item from a named sibling that it matches, to somewhere outside the catch-all.
+// That sibling isn't one whose notes the item met on its way to the start.
 pub spec fn disputes(inquiry: Inquiry, catch_all: Id, hop: Hop, degree: Degree) -> Bool {
   catch_all < inquiry.tree.entries.size
     and inquiry.tree.children[inquiry.tree.parents[catch_all]].has(hop.from)
     and inquiry.tree.entries[hop.from].condition is not none
+    and not inquiry.is_vouched_for(hop.from)
     and inquiry.does_match(hop.from, degree)
     and cites(inquiry, hop, degree)
     and not inquiry.tree.descends(hop.to, catch_all)
