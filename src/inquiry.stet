@@ -76,6 +76,19 @@ pub fn Inquiry.has_named_fit(self, parent: Id) -> Truth {
   has_fit
 }
 
+// Whether a child of this heading is on the way to the start, and no note excludes the item from
+// it. The caller has then settled this level, as a comparison would have.
+pub fn Inquiry.skips(self, parent: Id) -> Truth {
+  claim every degree: Degree { result.holds(degree) == @does_skip(parent, degree) }
+
+  var skips: Truth = :no
+  for id in @tree.children[parent] {
+    if @is_on_way(id) { skips = either(skips, @fits(id)) }
+  }
+
+  skips
+}
+
 // The rules are stated in these terms. A missing fact never clears a heading or rules one out.
 
 pub spec fn Inquiry.is_vouched_for(self, id: Id) -> Bool { @tree.descends(@start, id) }
@@ -162,6 +175,11 @@ pub spec fn Inquiry.has_named(self, parent: Id, degree: Degree) -> Bool {
   parent < @tree.children.size and any id in @tree.children[parent] {
     @tree.entries[id].condition is not none and @does_fit(id, degree)
   }
+}
+
+pub spec fn Inquiry.does_skip(self, parent: Id, degree: Degree) -> Bool {
+  parent < @tree.children.size
+    and any id in @tree.children[parent] { @is_vouched_for(id) and @does_fit(id, degree) }
 }
 
 // The heading is named, or else none of its named siblings fits.

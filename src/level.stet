@@ -200,7 +200,7 @@ pub spec fn is_certain(contenders: [Contender], id: Id) -> Bool {
 
 // A certain contender lies beneath this heading.
 pub spec fn is_outdone(tree: Tree, contenders: [Contender], id: Id) -> Bool {
-  id != root and any sure in contenders {
+  any sure in contenders {
     sure.standing is :yes and sure.id != id and tree.descends(sure.id, id)
   }
 }
@@ -248,6 +248,7 @@ pub fn contention(
 
     if contender.standing is :yes {
       certain.add(contender.id)
+      if contender.id != root { above_certain.add(root) }
       above_certain.extend(tree.path_to(tree.parents[contender.id]))
     }
   }

@@ -174,6 +174,20 @@ fn dispute_of(inquiry: Inquiry, catch_all: Id) -> (Truth, Hop?) {
   (is_disputed, none)
 }
 
+// Whether this catch-all gives way to its parent, and for which note, if that's certain.
+fn deferral_of(inquiry: Inquiry, compared: Set<Id>, catch_all: Id) -> (Truth, Hop?) {
+  proved require catch_all < inquiry.tree.entries.size
+    and inquiry.tree.entries[catch_all].condition is none
+  claim every degree: Degree {
+    result.0.holds(degree) == defers(inquiry, compared, catch_all, degree)
+  }
+
+  parent = inquiry.tree.parents[catch_all]
+  if compared.has(parent) { return (:no, none) }
+  (is_disputed, dispute) = dispute_of(inquiry, catch_all)
+  (both(is_disputed, opposite(inquiry.skips(parent))), dispute)
+}
+
 data Passage { arrives: Truth, onward: List<Lead>, obstacle: Obstacle? = none }
 
 // Takes the item from the top of the scheme to a lead's target. The referral stands in for the
@@ -243,12 +257,7 @@ fn passage(inquiry: Inquiry, compared: Set<Id>, lead: Lead) -> Passage {
 
     if inquiry.tree.is_catch_all(id) {
       parent = inquiry.tree.parents[id]
-      (is_disputed, dispute) = if compared.has(parent) {
-        (Truth.no, none)
-      } else {
-        dispute_of(inquiry, id)
-      }
-
+      (is_disputed, dispute) = deferral_of(inquiry, compared, id)
       if is_disputed is not :no {
         applies = both(copy arrives, is_disputed)
         onward.push(Lead { hop: Hop { from: id, to: parent, note: none }, applies })

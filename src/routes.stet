@@ -43,13 +43,15 @@ pub spec fn disputes(inquiry: Inquiry, catch_all: Id, hop: Hop, degree: Degree) 
     and not inquiry.tree.descends(hop.to, catch_all)
 }
 
-// The heading is a catch-all, and a sibling's note that disputes it hasn't had its turn.
+// The heading is a catch-all, and a sibling's note that disputes it hasn't had its turn. It isn't
+// owed one at a level that the caller has settled.
 pub spec fn defers(inquiry: Inquiry, compared: Set<Id>, id: Id, degree: Degree) -> Bool {
   opaque
 
   id < inquiry.tree.entries.size
     and inquiry.tree.entries[id].condition is none
     and not compared.has(inquiry.tree.parents[id])
+    and not inquiry.does_skip(inquiry.tree.parents[id], degree.flipped())
     and any hop: Hop { disputes(inquiry, id, hop, degree) }
 }
 
@@ -203,8 +205,7 @@ pub spec fn is_live(inquiry: Inquiry, compared: Set<Id>, parent: Id, id: Id) -> 
   opaque
 
   contends(inquiry, compared, parent, id, :perhaps) and every better: Id {
-    if id != root and better != id and inquiry.tree.descends(better, id)
-        or defeats(inquiry, better, id) {
+    if better != id and inquiry.tree.descends(better, id) or defeats(inquiry, better, id) {
       not contends(inquiry, compared, parent, better, :surely)
     }
   }

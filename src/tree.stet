@@ -7,6 +7,9 @@ pub type Id = Size
 // The root stands for the scheme itself, and its children are the top headings.
 pub const root: Id = 0
 
+// What a ruling calls the root, if a catch-all at the top gives way to it.
+pub const top = "the top"
+
 pub data Exclusion { condition: Clause, see: Id?, text: Text }
 
 // A heading, apart from its place in the tree. A catch-all has no condition.
@@ -36,7 +39,7 @@ pub type Tree {
 
 pub fn Tree.new() -> Tree {
   always = Clause { condition: :all_of([]) }
-  everything = Entry { code: "", title: "", condition: always, notes: [] }
+  everything = Entry { code: top, title: "", condition: always, notes: [] }
   Tree { entries: [everything], parents: [root], children: [[]] }
 }
 

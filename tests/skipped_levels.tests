@@ -1,6 +1,7 @@
 // Referrals that lead back to the levels above a starting heading, where the item wasn't compared.
 
-import filing { Heading, Outcome, Outline, Referral, Scheme }
+import filing { Heading, Outcome, Outline, Referral, Ruling, Scheme }
+import json
 import ./helpers { between, flagged, named, other, referring }
 
 fn dolls(see: Str) -> Heading {
@@ -50,4 +51,63 @@ test "a note on the way to the start has had its turn" {
   ]
 
   expect from("9503", headings, "doll antique wax") == :filed("9509")
+}
+
+fn art() -> Heading { named("97", "art") }
+
+test "the catch-all can be picked from a tie with where its sibling's note leads" {
+  siblings: List<Heading> = [
+    referring(named("9503", "doll"), "antique", "97"),
+    referring(named("9504", "game"), "antique", "9509"),
+    other("9509"),
+  ]
+
+  expect from("95", [toys(siblings), art()], "doll game antique") == between(["97", "9509"])
+  expect from("9509", [toys(siblings), art()], "doll game antique") == :filed("9509")
+}
+
+test "a referral within a catch-all that the caller chose doesn't reopen its level" {
+  last_resort = other("99", [referring(named("9901", "gift"), "wax", "9902"), named("9902", "no")])
+  headings: List<Heading> = [referring(toys([]), "antique", "97"), art(), last_resort]
+  expect from("99", headings, "toy antique -art gift wax -no") == :filed("9902")
+}
+
+// Chapter 39 sends samples to the catch-all, and chapter 95 has a note that may come first.
+fn chapters() -> List<Heading> {
+  [
+    referring(named("39", "plastic"), "sample", "99"),
+    referring(toys([]), "antique", "97"),
+    art(),
+    other("99"),
+  ]
+}
+
+test "a referral to the top's catch-all waits for the notes there, if the start was ruled out" {
+  expect from("39", chapters(), "sample toy antique -art") == between(["99", "97"])
+  expect from("39", chapters(), "sample -toy -art") == :filed("99")
+  expect from("39", chapters(), "sample antique -art") == between(["99", filing.top], ["toy"])
+}
+
+test "the reasoning shows why the item went to the top" {
+  scheme = Scheme(Outline { headings: chapters(), tie_breakers: [:first] })
+  ruling = scheme.classify_from("39", flagged("sample toy antique -art"))
+  expect "{ruling}".starts_with("""
+    Filed under 97
+    Started at 39
+    On the way there:
+      39: excluded by "sample" (sample is true)
+      39 has to refer the item to 99, but it's stopped at 99: passed over, as a last resort (toy is true; antique is true)
+      99 has to give way to the top
+      So it goes to the top
+    At the top:
+    """)
+  expect json.decode_strict<Ruling>(json.encode(ruling)) == ruling
+  expect scheme.classify_from(filing.top, flagged("")) fails filing.UnknownCode { .. }
+}
+
+test "the top isn't in contention with a heading that's certain" {
+  var headings = chapters()
+  headings[0] = referring(headings[0], "sample", "97")
+  expect from("39", headings, "sample antique -art") == between(["99", "97"], ["toy"])
+  expect from("39", headings, "sample antique -art toy") == :filed("97")
 }
