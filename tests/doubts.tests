@@ -54,6 +54,7 @@ pub fn belief(model: Model, condition: Condition, at: Str, defining: Str = "") -
 }
 
 pub fn matches(model: Model, code: Str) -> Belief {
+  if model.is_vouched_for(code) { return :yes }
   if model.heading(code).covers is :when(condition) { belief(model, condition, code) } else { :yes }
 }
 
@@ -73,8 +74,11 @@ pub fn named_under(model: Model, parent: Str) -> List<Text> {
 pub fn goes_to_parent(model: Model, catch_all: Str) -> Belief {
   if model.compared.has(parent_of(catch_all)) { return :no }
   ways = named_under(model, parent_of(catch_all))
+    .filter(named => not model.is_vouched_for(named))
     .flat_map(named => cross_references(model, named, matches(model, named)))
-  any_of(ways.filter(way => not way.code.starts_with(catch_all)).map(way => way.belief))
+  leads_out = any_of(ways.filter(way => not way.code.starts_with(catch_all)).map(way => way.belief))
+  next = model.next_on_way(parent_of(catch_all)) else return leads_out
+  all_of([leads_out, is_excluded(model, next)])
 }
 
 // Whether the scheme has this referral, and it applies to the item.
@@ -152,29 +156,44 @@ pub fn gets_turn(model: Model, code: Str) -> Belief {
   denied(any_of(ways.filter(way => way.code != code).map(way => way.belief)))
 }
 
-// Each way that the item may go from the comparison under a heading.
-pub fn ways_from(model: Model, under: Str) -> List<Way> {
+fn to_start(model: Model) -> List<Way> { [Way { code: model.start, belief: :yes }] }
+
+// Each way that the item may go from the comparison under a heading, or on its way to the start.
+pub fn ways_from(model: Model, level: Str?) -> List<Way> {
+  under = level else {
+    sent = followed(model, to_start(model))
+    return sent.map(way => send(model, way).0).filter(end => end.belief is not :no)
+  }
+
   model.children(under)
     .flat_map(child => offer(model, Way { code: child.code, belief: gets_turn(model, child.code) }))
 }
 
 // The facts of each way from this comparison to a heading that the item may be sent to again.
-pub fn facts_of_rings(model: Model, under: Str) -> List<Fact> {
-  first = model.children(under)
-    .flat_map(child => cross_references(model, child.code, gets_turn(model, child.code)))
+pub fn facts_of_rings(model: Model, level: Str?) -> List<Fact> {
+  first = if level is some(under) {
+    model.children(under)
+      .flat_map(child => cross_references(model, child.code, gets_turn(model, child.code)))
+  } else {
+    to_start(model)
+  }
+
   followed(model, first)
     .filter(way => followed(model, send(model, way).1).any(later => later.code == way.code))
     .flat_map(way => way.belief.facts())
 }
 
 // The codes that could still take the item there, and the facts that they hang on.
-pub fn open_question(model: Model, under: Str) -> (Set<Text>, Set<Fact>) {
+pub fn open_question(model: Model, under: Str?) -> (Set<Text>, Set<Fact>) {
   ways = ways_from(model, under)
   certain = ways.filter(way => way.belief is :yes).map(way => way.code)
   live = ways.filter(way => not certain.any(code => model.beats(code, way.code)))
   var missing = live.filter(way => not certain.has(way.code)).flat_map(way => way.belief.facts())
-  for one in live {
-    for another in live {
+
+  // If the item gets into the start, it's sent nowhere else, so the start has no duel on the way.
+  rivals = live.filter(way => under is not none or way.code != model.start)
+  for one in rivals {
+    for another in rivals {
       if model.duel(one.code, another.code) is :stopped(numbers) { missing += numbers }
     }
   }

@@ -8,8 +8,9 @@ import filing {
 
 pub type Answer = filed(Text) | tie(Set<Text>) | no_heading(Text) | circular
 
-// `compared` has the codes whose children the item has been compared among so far.
-pub data Model { outline: Outline, item: Item, compared: List<Text> = [] }
+// `compared` has the codes whose children the item has been compared among so far. `start` is the
+// code that the caller named.
+pub data Model { outline: Outline, item: Item, compared: List<Text> = [], start: Text = "" }
 
 data WentRound {}
 
@@ -65,9 +66,19 @@ pub fn Model.is_excluded(self, code: Str) -> Bool {
   @heading(code).notes.any(note => @holds(note.excludes, code))
 }
 
+pub fn Model.is_vouched_for(self, code: Str) -> Bool { @start.starts_with(code) }
+
+// The child of this heading that's on the way to the start.
+pub fn Model.next_on_way(self, parent: Str) -> Text? {
+  lineage(@start).first_where(code => parent_of(code) == parent)
+}
+
 fn Model.matching(self, parent: Str) -> List<Text> {
   @children(parent)
-    .filter(child => child.covers is :when(condition) and @holds(condition, child.code))
+    .filter(
+      child => child.covers is :when(condition)
+        and (@is_vouched_for(child.code) or @holds(condition, child.code))
+    )
     .map(child => child.code)
 }
 
@@ -82,7 +93,9 @@ fn Model.cross_references(self, code: Str) -> List<Text> {
 fn Model.goes_to_parent(self, code: Str) -> Bool {
   @heading(code).covers is :other
     and not @compared.has(parent_of(code))
+    and not (@next_on_way(parent_of(code)) is some(next) and not @is_excluded(next))
     and @matching(parent_of(code))
+      .filter(named => not @is_vouched_for(named))
       .any(named => @cross_references(named).any(to => not to.starts_with(code)))
 }
 
@@ -173,6 +186,10 @@ fn Model.descend(edit self, at: Str) -> Answer fails WentRound {
       @children(at).filter(child => child.covers is :other).flat_map(child => @offer(child.code))
   }
 
+  @choose(ends, at)
+}
+
+fn Model.choose(edit self, ends: [Text], at: Str) -> Answer fails WentRound {
   if ends.is_empty() { return :no_heading(at) }
   if ends.first_where(code => ends.all(end => end == code or @beats(code, end))) is some(winner) {
     return @descend(winner)
@@ -182,5 +199,5 @@ fn Model.descend(edit self, at: Str) -> Answer fails WentRound {
 }
 
 pub fn Model.answer(take self) -> Answer {
-  @descend("") catch _ { :circular }
+  @choose(@send([@start], []), copy @start) catch _ { :circular }
 }

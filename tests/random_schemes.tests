@@ -5,7 +5,7 @@ import ./doubts { all_of, applies, belief, matches, named_under }
 import ./drawn { Family, gives, variations }
 import ./model { Answer, Model, lineage, parent_of }
 
-fn as_answer(outcome: Outcome) -> Answer {
+pub fn as_answer(outcome: Outcome) -> Answer {
   match outcome {
     :filed(code) => :filed(code)
     :in_contention(contention) => :tie(Set.of(contention.codes))
@@ -34,7 +34,7 @@ test "with every fact known, the package agrees with the model" {
 }
 
 // Checks what was said of a partly known item against one way that the item could really be.
-fn check_against_truth(outcome: Outcome, item: Item, truth: Model) {
+pub fn check_against_truth(outcome: Outcome, item: Item, truth: Model) {
   real = truth.answer()
   match outcome {
     :filed(code) => {

@@ -1,0 +1,151 @@
+// Starts from every heading of small random schemes, with every item that they can tell apart.
+
+import filing { Item, Outline, Ruling, Scheme }
+import json
+import ./doubts { all_of, belief, fits, is_excluded, matches, named_under, open_question }
+import ./drawn { Family, codes_of, variations }
+import ./model { Model, lineage, parent_of }
+import ./random_schemes { as_answer, check_against_truth }
+
+// The models call the top "".
+fn ruling_from(scheme: Scheme, start: Str, item: Item) -> Ruling {
+  ruling = scheme.classify_from(start, item) catch e { panic("{e}") }
+  followed = (ruling.detour?.referrals else []) + ruling.reasoning.flat_map(each => each.referrals)
+  if not followed.any(each => each.referral.to == filing.top) { return ruling }
+  written = json.encode(ruling).replace(json.quote(filing.top), `""`)
+  json.try_decode<Ruling>(written) else panic("a ruling reads back")
+}
+
+// Checks the ruling from each start for each item, beside a model of the same question.
+pub fn for_each_start(
+  family: Family,
+  seeds: Int,
+  check: fn(Scheme, Model, Ruling) fails filing.UnknownCode,
+) {
+  for seed in 0..seeds / family.cost {
+    outline = family.outline(seed)
+    scheme = Scheme(outline)
+    for start in codes_of(outline.headings) {
+      var model = Model { outline, item: Item {}, start }
+      for item in family.every_item() {
+        model.item = item
+        check(scheme, model, ruling_from(scheme, start, item))
+      }
+    }
+  }
+}
+
+test "from any start, with every fact known, the package agrees with the model" {
+  set_time_limit(120s)
+  family = each(Family.all)
+  var kinds = Map<(Text, Bool), Int>()
+  for seed in 0..400 / family.cost {
+    outline = family.outline(seed)
+    scheme = Scheme(outline)
+    for start in codes_of(outline.headings) {
+      for item in variations(Item {}, family.facts) {
+        ruling = ruling_from(scheme, start, item)
+        expect (seed, start, as_answer(ruling.outcome))
+          == (seed, start, Model { outline, item, start }.answer())
+        kinds.increment((Text("{ruling.outcome}"[..2]), ruling.detour is none))
+      }
+    }
+  }
+
+  // All four outcomes came up, with a detour and without.
+  expect kinds.size == 8 and kinds.all((_, count) => count >= 20)
+}
+
+test "from any start, no answer is a guess, and no code gets past a note or a named sibling" {
+  set_time_limit(120s)
+  family = each(Family.all)
+  for_each_start(family, 40, (_, model, ruling) => {
+    for whole in variations(model.item, family.facts) {
+      check_against_truth(ruling.outcome, model.item, Model { ..model, item: whole })
+    }
+  })
+}
+
+test "from any start, a referral doesn't get past a sibling's note into a catch-all" {
+  set_time_limit(120s)
+  for_each_start(each(Family.all), 150, (_, model, ruling) => {
+    :filed(code) = ruling.outcome else return
+    for above in lineage(code) {
+      if model.heading(above).covers is not :other or model.is_vouched_for(above) { continue }
+      if ruling.reasoning.any(level => (level.under else "") == parent_of(above)) { continue }
+      for from in named_under(model, parent_of(above)) {
+        if model.is_vouched_for(from) { continue }
+        for note in model.heading(from).notes {
+          to = note.see else continue
+          sends = all_of([matches(model, from), belief(model, note.excludes, from)])
+          expect sends is :no or to.starts_with(above)
+        }
+      }
+    }
+  })
+}
+
+test "from any start, the codes in contention and the missing facts are the plain account's" {
+  set_time_limit(120s)
+  for_each_start(each(Family.all), 60, (_, model, ruling) => {
+    :in_contention(open) = ruling.outcome else return
+    compared = ruling.reasoning.map(level => Text(level.under else ""))
+    expect (Set.of(open.codes), Set.of(open.missing))
+      == open_question(Model { ..model, compared }, compared.last())
+  })
+}
+
+test "the item goes straight to the start unless a note or a named sibling may be in the way" {
+  set_time_limit(120s)
+  for_each_start(each(Family.all), 150, (_, model, ruling) => {
+    is_open = lineage(model.start).all(code => {
+      is_excluded(model, code) is :no
+        and (model.heading(code).covers is not :other
+          or named_under(model, parent_of(code)).all(named => fits(model, named) is :no))
+    })
+
+    expect (ruling.detour is none) == is_open
+    if not is_open { return }
+    if ruling.reasoning.first() is some(level) {
+      expect level.under == model.start
+    } else {
+      expect ruling.outcome == :filed(model.start)
+    }
+  })
+}
+
+// The last two ask nothing of a model.
+test "beneath the start, the comparisons are those of an item that came down from the top" {
+  set_time_limit(120s)
+  for_each_start(each(Family.all), 150, (scheme, model, _) => {
+    (whole, depth) = (scheme.classify(model.item), model.start.size)
+    way = whole.reasoning.first_items(depth)
+    if way.map(level => Text(level.chosen else "")) != lineage(model.start) { return }
+    if way.any(
+      level => level.findings.any(
+        found => found.code == level.chosen and found.verdict is not :fits
+      )
+    ) {
+      return
+    }
+
+    ruling = scheme.classify_from(model.start, model.item)
+    expect ruling.reasoning.first_items(whole.reasoning.size - depth) == whole.reasoning[depth..]
+
+    // A return to a level above the start is the only thing that's put off.
+    if ruling.reasoning.size > whole.reasoning.size - depth {
+      expect whole.outcome is :circular(_)
+    } else {
+      expect ruling.outcome == whole.outcome
+    }
+  })
+}
+
+test "any heading of a tie can be picked, and the item goes straight there" {
+  set_time_limit(120s)
+  for_each_start(each(Family.all), 150, (scheme, model, ruling) => {
+    :in_contention(tie) = ruling.outcome else return
+    if not tie.missing.is_empty() { return }
+    for code in tie.codes { expect scheme.classify_from(code, model.item).detour is none }
+  })
+}
