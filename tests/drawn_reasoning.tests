@@ -1,10 +1,11 @@
 // Checks each statement in the reasoning of a drawn scheme's rulings against the outline and item.
 
 import filing { Condition, Finding, Followed, Ground, Item, Level, Place, Ruling, Scheme, Verdict }
-import filing { Referral }
+import filing { Detour, Referral }
 import ./doubts { Belief, any_of, belief, fits, is_excluded, matches, meaning, named_under }
 import ./doubts { all_of, applies, denied, facts_of_rings, gets_turn, goes_to_parent, ways_from }
 import ./drawn { Family }
+import ./drawn_starts { for_each_start }
 import ./model { Model, lineage, parent_of }
 
 // What settles a condition: the parts that decide it by themselves, or else all of its parts.
@@ -69,7 +70,13 @@ fn standing(model: Model, code: Str, is_cut_short: Bool) -> Belief {
 
 fn check_finding(model: Model, finding: Finding, is_cut_short: Bool) {
   heading = model.heading(finding.code)
-  own: List<Condition> = if heading.covers is :when(condition) { [condition] } else { [] }
+  own: List<Condition> = if heading.covers is :when(condition)
+      and not model.is_vouched_for(finding.code) {
+    [condition]
+  } else {
+    []
+  }
+
   if matches(model, finding.code) is :no {
     expect finding.verdict == :no_match
     check_settled(model, finding, own, [:no])
@@ -176,29 +183,33 @@ fn check_none_left_out(model: Model, level: Level) {
   }
 
   for followed in level.referrals {
-    var gets_here: Belief = if followed.is_certain { :yes } else { :hangs_on(Set()) }
-    for from in lineage(followed.referral.to) {
-      if model.heading(from).covers is :other {
-        expect_listed(model, level, Referral { from, to: parent_of(from), note: none }, gets_here)
-        gets_here = all_of([gets_here, denied(goes_to_parent(model, from))])
-        named = named_under(model, parent_of(from))
-        for to in named {
-          expect_listed(model, level, Referral { from, to, note: none }, gets_here)
-        }
+    expect_way_listed(model, level, followed.referral.to, followed.is_certain)
+  }
+}
 
-        gets_here = all_of([gets_here] + named.map(to => denied(fits(model, to))))
+fn expect_way_listed(model: Model, level: Level, target: Str, is_certain: Bool) {
+  var gets_here: Belief = if is_certain { :yes } else { :hangs_on(Set()) }
+  for from in lineage(target) {
+    if model.heading(from).covers is :other {
+      expect_listed(model, level, Referral { from, to: parent_of(from), note: none }, gets_here)
+      gets_here = all_of([gets_here, denied(goes_to_parent(model, from))])
+      named = named_under(model, parent_of(from))
+      for to in named {
+        expect_listed(model, level, Referral { from, to, note: none }, gets_here)
       }
 
-      expect_notes_listed(model, level, from, gets_here)
-      gets_here = all_of([gets_here, denied(is_excluded(model, from))])
+      gets_here = all_of([gets_here] + named.map(to => denied(fits(model, to))))
     }
+
+    expect_notes_listed(model, level, from, gets_here)
+    gets_here = all_of([gets_here, denied(is_excluded(model, from))])
   }
 }
 
 // Each contender that a certain one beats where their ways part is listed once, with a winner
 // that's certain and unbeaten. The item moves on only to a certain one that beats every other.
-fn check_defeats(model: Model, level: Level) {
-  ways = ways_from(model, level.under else "")
+fn check_defeats(model: Model, level: Level, under: Str?) {
+  ways = ways_from(model, under)
   certain = ways.filter(way => way.belief is :yes).map(way => way.code)
   losers = ways.filter(way => certain.any(code => model.duel(code, way.code) is :won(_)))
   expect level.defeats.map(defeat => defeat.loser).sorted()
@@ -211,15 +222,46 @@ fn check_defeats(model: Model, level: Level) {
   winner =
     certain.first_where(code => ways.all(way => way.code == code or model.beats(code, way.code)))
   if level.chosen != winner {
-    expect level.chosen is none and not facts_of_rings(model, level.under else "").is_empty()
+    expect level.chosen is none and not facts_of_rings(model, under).is_empty()
   }
 }
 
+fn check_detour(model: Model, detour: Detour, is_cut_short: Bool) {
+  Detour { obstacle, referrals, defeats, chosen } = detour
+  if ways_from(model, none).first_where(way => way.code == model.start) is some(way) {
+    :hangs_on(facts) = way.belief else panic("a certain start has no detour")
+    expect obstacle.code == model.start and obstacle.verdict == :undecided
+    expect facts.all(fact => obstacle.grounds.has(:missing(fact)))
+  } else {
+    expect model.is_vouched_for(obstacle.code)
+    check_obstacle(model, obstacle)
+  }
+
+  for position, Followed { referral, is_certain, obstacle: stop } in referrals {
+    expect applies(model, referral) is not :no
+    if is_certain { expect applies(model, referral) is :yes }
+    expect model.is_vouched_for(referral.from)
+      or referrals[..position].any(earlier => earlier.referral.to.starts_with(referral.from))
+    if stop is some(finding) { check_obstacle(model, finding) }
+  }
+
+  if is_cut_short { return }
+  level = Level { under: none, findings: [], referrals, defeats, chosen }
+  expect_way_listed(model, level, model.start, is_certain: true)
+  check_none_left_out(model, level)
+  check_defeats(model, level, none)
+}
+
 fn check_reasoning(take model: Model, ruling: Ruling) {
-  var at: Text? = none
+  var at = ruling.started_at
+  if ruling.detour is some(detour) {
+    check_detour(model, detour, detour.chosen is none and ruling.outcome is :circular(_))
+    at = detour.chosen
+  }
+
   for level in ruling.reasoning {
     is_cut_short = level.chosen is none and ruling.outcome is :circular(_)
-    expect level.under == at
+    expect level.under == if at == "" { none } else { at }
     model.compared.push(at else "")
     expect level.findings.map(finding => (finding.code, finding.title))
       == model.children(at else "").map(child => (child.code, child.title))
@@ -230,7 +272,7 @@ fn check_reasoning(take model: Model, ruling: Ruling) {
       expect level.defeats.is_empty()
     } else {
       check_none_left_out(model, level)
-      check_defeats(model, level)
+      check_defeats(model, level, level.under else "")
     }
 
     at = level.chosen
@@ -238,7 +280,9 @@ fn check_reasoning(take model: Model, ruling: Ruling) {
 
   match ruling.outcome {
     :filed(code) => expect at == code
-    :no_heading(under) => expect at is none and ruling.reasoning.last()?.under == under
+    :no_heading(under) => expect at is none
+      and under
+        == if ruling.reasoning.last() is some(last) { last.under } else { ruling.started_at }
     :in_contention(_) => expect at is none
     :circular(_) => {}
   }
@@ -254,4 +298,9 @@ test "every verdict, ground, referral and defeat in the reasoning is true of the
       check_reasoning(Model { outline, item }, scheme.classify(item))
     }
   }
+}
+
+test "so is all that the detour and the reasoning say, from any start" {
+  set_time_limit(120s)
+  for_each_start(each(Family.all), 45, (_, model, ruling) => check_reasoning(model, ruling))
 }
