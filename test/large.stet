@@ -6,7 +6,7 @@ import random
 
 data WrongAnswer { scheme: Text }
 
-fn check(name: Str, is_right: fn() -> Bool fails filing.SchemeError) {
+fn check(name: Str, is_right: fn() -> Bool fails filing.SchemeError | filing.UnknownCode) {
   start = Clock.monotonic()
   if not is_right() { fail WrongAnswer { scheme: name } }
   Console.print("{name}: {Clock.monotonic() - start}")
@@ -203,6 +203,45 @@ fn check_tie_breakers() {
   )
 }
 
+fn outcome_from(code: Str, headings: [Heading], item: Item) -> Outcome {
+  Scheme(Outline { headings }).classify_from(code, item).outcome
+}
+
+// Each item starts at a heading of the third level, and gives only what's asked beneath it.
+fn tariff_is_right_from_starts() -> Bool {
+  scheme = Scheme(Outline { headings: tariff_headings("", 0) })
+  for n in 0..10_000 {
+    start = ".{n % 99}.{n % 19}.{n % 9}"
+    item = Item {}.flag("goods", true).flag("toy", false).number("3", filing.Number(n % 5))
+    if scheme.classify_from(start, item).outcome != :filed("{start}.{n % 5}") { return false }
+  }
+
+  true
+}
+
+fn check_starts() {
+  check("10,000 items from their starts in 122,100 headings", () => tariff_is_right_from_starts())
+  check("a start on a long chain", () => {
+    outcome_from("0", chain(false), Item {}) == :filed("{size - 1}")
+  })
+
+  check("a start on a long circle", () => {
+    outcome_from("0", chain(true), Item {}) is :circular(hops) and hops.size == size
+  })
+
+  check("a start at a wide level's catch-all with nothing known", () => {
+    outcome_from("other", disputed_catch_all(), Item {}) is :in_contention(open)
+      and open.missing.size == 2 * size
+  })
+
+  check("a start in a tangled tariff with nothing known", () => {
+    outcome_from("50.7", tangled_tariff(), Item {}) is :in_contention(open)
+      and open.missing.has(:flag("note 14 to 50"))
+  })
+
+  check("a deep start", () => outcome_from("4999", nested(5_000), Item {}) == :filed("5000"))
+}
+
 fn main() {
   check("10,000 items in 122,100 headings", () => tariff_is_right([]))
   check("a long chain", () => outcome(chain(false), Item {}) == :filed("{size - 1}"))
@@ -236,4 +275,5 @@ fn main() {
 
   check("a deep scheme", () => outcome(nested(5_000), Item {}) == :filed("5000"))
   check_tie_breakers()
+  check_starts()
 }
