@@ -9,7 +9,7 @@ import ./src/conditions
 import ./src/explain { Explainer, is_account_of }
 import ./src/glossary { Glossary }
 import ./src/inquiry { Inquiry }
-import ./src/more_facts { code_stays }
+import ./src/more_facts { code_stays, code_stays_from_start }
 import ./src/outline
 import ./src/precedence { Precedence, adds_tie_breakers }
 import ./src/reasoning
@@ -17,8 +17,8 @@ import ./src/ruling
 import ./src/share
 import ./src/tree { Id, Tree, root }
 import ./src/truth
-import ./src/walk { walk }
-import ./src/written { is_built_from }
+import ./src/walk { Walk, walk }
+import ./src/written { is_built_from, is_index_of }
 
 // What a scheme is made from.
 pub type Outline = outline.Outline
@@ -64,6 +64,7 @@ pub type Scheme {
   precedences: List<Precedence>,
   ids: Map<Text, Id>,
 }
+  claim is_index_of(@tree, @ids)
 
 pub fn Scheme.new(written: Outline) -> Scheme fails SchemeError {
   claim if succeeds {
@@ -91,6 +92,7 @@ fn Scheme.inquiry_into(self, item: Item, start: Id = root) -> Inquiry {
 // Works down the scheme a level at a time, and returns the item's code or why it has none yet.
 pub fn Scheme.classify(self, item: Item) -> Ruling {
   claim terminates
+  claim result.started_at is none and result.detour is none
   claim result.outcome == walk(@inquiry_into(item)).outcome
   claim result.reasoning.size == walk(@inquiry_into(item)).steps.size
     and every position, step in walk(@inquiry_into(item)).steps {
@@ -109,13 +111,54 @@ pub fn Scheme.classify(self, item: Item) -> Ruling {
   Ruling { outcome: walked.outcome, reasoning: walked.steps.map(step => explainer.level(step)) }
 }
 
+// The ruling has the walk's outcome, and an account of each of its steps.
+spec fn is_ruling_on(inquiry: Inquiry, glossary: Glossary, walked: Walk, given: Ruling) -> Bool {
+  given.outcome == walked.outcome
+    and given.reasoning.size == walked.steps.size
+    and every position, step in walked.steps {
+      is_account_of(inquiry, glossary, step, given.reasoning[position])
+    }
+}
+
 // Takes the caller's word that the item meets the conditions of this heading and of those above it,
 // and works down from there. Their notes still apply, and a catch-all still comes last.
 pub fn Scheme.classify_from(self, code: Str, item: Item) -> Ruling fails UnknownCode {
+  claim terminates
+  claim succeeds == any id in 1..@tree.entries.size { @tree.has_code(id, code) }
+  claim if fails unknown { unknown.code == code }
+  claim if succeeds { result.started_at == code }
+  claim if succeeds and @ids.get(code) is some(start) {
+    is_ruling_on(
+      @inquiry_into(item, start),
+      @glossary,
+      walk_on(@inquiry_into(item, start), approach(@inquiry_into(item, start)).end),
+      result,
+    )
+  }
+
+  claim if succeeds and @ids.get(code) is some(start) and result.outcome is :filed(found) {
+    any id, entry in @tree.entries {
+      entry.code == found
+        and @tree.children[id].is_empty()
+        and @inquiry_into(item, start).is_open(id)
+    }
+  }
+
+  // If nothing on the way can keep the item out, it goes straight there.
+  claim if succeeds
+      and @ids.get(code) is some(start)
+      and @inquiry_into(item, start).is_open(start) {
+    if @tree.has_subheadings(start) {
+      result.reasoning.first()?.under == code
+    } else {
+      result.outcome == :filed(code)
+    }
+  }
+
   start = @ids.get(code) else fail UnknownCode { code }
   asked = @inquiry_into(item, start)
   approached = approach(asked)
-  walked = walk_on(asked, approached)
+  walked = walk_on(asked, approached.end)
   explainer = Explainer(asked, @glossary)
   Ruling {
     outcome: walked.outcome,
@@ -152,4 +195,29 @@ pub proof fn tie_breakers_keep_the_code(scheme: Scheme, sharper: Scheme, item: I
 
   (less, more) = (scheme.inquiry_into(item), sharper.inquiry_into(item))
   code_stays(less, walk(less), more, walk(more), root)
+}
+
+// Both of those hold from any starting heading too.
+pub proof fn a_start_keeps_its_code(
+  scheme: Scheme,
+  sharper: Scheme,
+  code: Str,
+  item: Item,
+  fuller: Item,
+) {
+  require identical(sharper.tree, scheme.tree), identical(sharper.glossary, scheme.glossary)
+  require adds_tie_breakers(scheme.tree, sharper.precedences, scheme.precedences)
+  require fuller.tells_all_of(item)
+  claim if scheme.classify_from(code, item) returns first {
+    if sharper.classify_from(code, fuller) returns second {
+      if first.outcome is :filed(_) { second.outcome == first.outcome }
+    }
+  }
+
+  if scheme.ids.get(code) is some(start) {
+    (less, more) = (scheme.inquiry_into(item, start), sharper.inquiry_into(fuller, start))
+    scheme.glossary.more_facts_show_more(less.subject, more.subject)
+    (first, second) = (approach(less).end, approach(more).end)
+    code_stays_from_start(less, first, walk_on(less, first), more, second, walk_on(more, second))
+  }
 }

@@ -1,14 +1,25 @@
 // Takes an item to the heading that its caller named. It goes as a referral would, so the notes and
 // catch-alls on the way can still turn it aside.
 
+part proofs/approach
+
 import ./inquiry { Inquiry }
 import ./level { contention, winner }
-import ./referrals { Attempt, Contender, Lead, follow, has_ring, referral }
-import ./routes { Hop }
+import ./referrals { Attempt, Contender, Lead, follow, has_ring, includes, names, referral }
+import ./more_facts { sure_is_possible }
+import ./reasoning { Referral }
+import ./routes {
+  Hop, contends, defers, diverts, ends_at, gets_into, is_contention, is_ring, passes, sends_on,
+  starts_circle,
+}
 import ./ruling { Outcome }
-import ./tie_break { Loss, losses_among }
+import ./tie_break { Loss, are_losses, losses_among }
 import ./tree { Id, root }
-import ./walk { Walk, walk }
+import ./truth { Degree }
+import ./walk {
+  Walk, has_true_contenders, is_undisputed, is_walk_of, live_unless_beaten, moves_to,
+  no_hop_disputes, skips_no_note, walk, wins_if_rest_lost,
+}
 
 // The item gets into the start or a heading that it's turned aside to, or else its ruling ends
 // here.
@@ -22,7 +33,40 @@ pub data Approach {
   end: End,
 }
 
+spec fn names_ring(inquiry: Inquiry, referrals: [Referral]) -> Bool {
+  any hops: List<Hop> {
+    is_ring(inquiry, Set(), hops)
+      and hops.size == referrals.size
+      and every position, hop in hops { names(inquiry.tree, referrals[position], hop) }
+  }
+}
+
+// The end is what the rules make of the way to the start, where nothing has been compared yet.
+pub spec fn is_end_of(inquiry: Inquiry, end: End) -> Bool {
+  (end is :stopped(:circular(_))) == starts_circle(inquiry, Set(), none, :surely) and match end {
+    :at(id) =>
+      moves_to(inquiry, Set(), none, id) and inquiry.is_open(id) and skips_no_note(inquiry, [], id)
+    :stopped(:filed(_)) => false
+    :stopped(:in_contention(open)) => (every id: Id { not moves_to(inquiry, Set(), none, id) })
+      and (any id: Id { contends(inquiry, Set(), none, id, :perhaps) })
+      and is_contention(inquiry, Set(), none, open)
+    :stopped(:no_heading(under)) => (every id: Id {
+      not contends(inquiry, Set(), none, id, :perhaps)
+    })
+      and under is some(code)
+      and inquiry.tree.has_code(inquiry.start, code)
+    :stopped(:circular(referrals)) => names_ring(inquiry, referrals)
+  }
+}
+
 pub fn approach(inquiry: Inquiry) -> Approach {
+  claim is_end_of(inquiry, result.end)
+
+  // Only a note or a catch-all's named sibling can keep the item from the start. No condition on
+  // the way can, and no other sibling.
+  claim (result.end == :at(inquiry.start)) == inquiry.is_open(inquiry.start)
+
+  proof if inquiry.is_open(inquiry.start) { goes_straight(inquiry) }
   tree = inquiry.tree
   lead = Lead { hop: Hop { from: root, to: inquiry.start, note: none }, applies: :yes }
   var attempts = List<Attempt>()
@@ -31,21 +75,52 @@ pub fn approach(inquiry: Inquiry) -> Approach {
     return Approach { attempts, end: :stopped(:circular(referrals)) }
   }
 
+  prove every id: Id {
+    every degree: Degree {
+      includes(contenders, id, degree) == contends(inquiry, Set(), none, id, degree)
+    }
+  }
+
   losses = losses_among(inquiry, contenders)
+  proof wins_if_rest_lost(inquiry, Set(), none, contenders, losses)
+  proof live_unless_beaten(inquiry, Set(), none, contenders, losses)
   end: End = if not has_ring(attempts) and winner(tree, contenders, losses) is some(next) {
+    proof skips_none_on_way(inquiry, next.id)
     :at(next.id)
   } else if contenders.is_empty() {
     :stopped(:no_heading(tree.entries[inquiry.start].code))
   } else {
+    prove contends(inquiry, Set(), none, contenders[0].id, :perhaps)
     :stopped(:in_contention(contention(inquiry, contenders, losses, attempts, inquiry.start)))
   }
 
   Approach { attempts, contenders, losses, end }
 }
 
+pub spec fn is_walk_on(inquiry: Inquiry, end: End, walked: Walk) -> Bool {
+  match end {
+    :stopped(outcome) => walked.steps.is_empty() and walked.outcome == outcome
+    :at(id) if inquiry.tree.has_subheadings(id) => is_walk_of(inquiry, id, walked)
+    :at(id) =>
+      walked.steps.is_empty() and walked.outcome is :filed(code) and inquiry.tree.has_code(id, code)
+  }
+}
+
 // The rest of the item's way, from where the approach ended.
-pub fn walk_on(inquiry: Inquiry, approached: Approach) -> Walk {
-  match approached.end {
+pub fn walk_on(inquiry: Inquiry, end: End) -> Walk {
+  proved require is_end_of(inquiry, end)
+  claim is_walk_on(inquiry, end, result)
+  claim every step in result.steps { has_true_contenders(inquiry, step) }
+  claim if result.outcome is :filed(code) {
+    any id, entry in inquiry.tree.entries {
+      entry.code == code
+        and inquiry.tree.children[id].is_empty()
+        and inquiry.is_open(id)
+        and skips_no_note(inquiry, result.steps, id)
+    }
+  }
+
+  match end {
     :stopped(outcome) => Walk { outcome, steps: [] }
     :at(id) if inquiry.tree.children[id].is_empty() => Walk {
       outcome: :filed(inquiry.tree.entries[id].code),

@@ -8,8 +8,8 @@ import ./outline { Heading, Outline, SchemeError }
 import ./precedence { Precedence, check_tie_breakers, is_precedence_of }
 import ./tree { Entry, Exclusion, Id, Tree, root }
 import ./written {
-  has_bound_terms, has_precedences_of, has_text_of, is_built_from, is_entry_for, has_unique_codes,
-  has_one_catch_all_at_most, mirrors, names_its_sources,
+  has_bound_terms, has_precedences_of, has_text_of, is_built_from, is_entry_for, is_index_of,
+  has_unique_codes, has_one_catch_all_at_most, mirrors, names_its_sources,
 }
 
 type Row { id: Id, parent: Id, heading: read Heading }
@@ -130,6 +130,7 @@ fn precedences_of(outline: Outline, rows: [Row]) -> List<Precedence> {
 
 pub fn build(outline: Outline) -> (Tree, Glossary, List<Precedence>, Map<Text, Id>) {
   claim if succeeds { is_built_from(result.0, result.1, result.2, outline) }
+  claim if succeeds { is_index_of(result.0, result.3) }
 
   rows = numbered_rows(outline)
   ids = ids_by_code(rows)

@@ -248,6 +248,7 @@ pub fn contention(
 
     if contender.standing is :yes {
       certain.add(contender.id)
+      proof tree.root_has_all(contender.id)
       if contender.id != root { above_certain.add(root) }
       above_certain.extend(tree.path_to(tree.parents[contender.id]))
     }
@@ -277,6 +278,6 @@ pub fn contention(
   in_rings =
     attempts.filter_map(attempt => if attempt.closes_ring { attempt.lead.hop.to } else { none })
   missing.add_all(facts_behind(tree, attempts, ids.difference(certain).keys() + in_rings))
-  missing.extend(numbers_awaited(inquiry, ids.keys().filter(id => id != unrivaled)))
+  missing.extend(numbers_awaited(inquiry, ids.keys(), unrivaled))
   Contention { codes: ids.map(id => tree.entries[id].code), missing: missing.keys() }
 }

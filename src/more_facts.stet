@@ -2,6 +2,7 @@
 // Whatever was certain stays certain, whatever is still possible was possible before, and whatever
 // was beaten stays beaten, so the same heading wins at each level.
 
+import ./approach { End, is_end_of, is_walk_on }
 import ./beats {
   defeat_is_one_way, defeats, favoring, has_share, list_for, names_in_share, outranks, rank_of,
   share_of,
@@ -19,8 +20,8 @@ import ./truth { Degree }
 import ./walk { Walk, is_descent, is_walk_of, moves_to }
 
 // Whatever is sure or possible in `a`, as its degree says, is sure or possible in `b`.
-spec fn entails(a: Inquiry, a_degree: Degree, b: Inquiry, b_degree: Degree) -> Bool {
-  identical(a.tree, b.tree) and every clause: Clause {
+pub spec fn entails(a: Inquiry, a_degree: Degree, b: Inquiry, b_degree: Degree) -> Bool {
+  identical(a.tree, b.tree) and a.start == b.start and every clause: Clause {
     (if a.subject.allows(clause, true, a_degree) { b.subject.allows(clause, true, b_degree) })
       and (if a.subject.allows(clause, false, a_degree) {
         b.subject.allows(clause, false, b_degree)
@@ -100,27 +101,31 @@ proof fn contender_carries_over(
   b: Inquiry,
   b_degree: Degree,
   compared: Set<Id>,
-  parent: Id,
+  level: Id?,
 ) {
   require entails(a, a_degree, b, b_degree)
   claim every id: Id {
-    if contends(a, compared, parent, id, a_degree) { contends(b, compared, parent, id, b_degree) }
+    if contends(a, compared, level, id, a_degree) { contends(b, compared, level, id, b_degree) }
   }
 
-  referral_carries_over(a, a_degree, b, b_degree, compared)
+  if level is some(parent) {
+    referral_carries_over(a, a_degree, b, b_degree, compared)
 
-  // The named contenders carry over directly.
-  named_contender_carries_over(a, a_degree, b, b_degree, compared, parent)
+    // The named contenders carry over directly.
+    named_contender_carries_over(a, a_degree, b, b_degree, compared, parent)
 
-  // A catch-all needs there to be none of them, so for its sake they're carried the other way.
-  named_contender_carries_over(b, b_degree.flipped(), a, a_degree.flipped(), compared, parent)
+    // A catch-all needs there to be none of them, so for its sake they're carried the other way.
+    named_contender_carries_over(b, b_degree.flipped(), a, a_degree.flipped(), compared, parent)
+  } else {
+    passage_carries_over(a, a_degree, b, b_degree, compared)
+  }
 }
 
 proof fn never_both(subject: Subject, condition: Condition, terms: Map<Text, TermId>) {
   claim not (subject.settles(condition, terms, true) and subject.settles(condition, terms, false))
 }
 
-proof fn sure_is_possible(inquiry: Inquiry) {
+pub proof fn sure_is_possible(inquiry: Inquiry) {
   claim entails(inquiry, :surely, inquiry, :perhaps)
 
   prove every clause: Clause {
@@ -132,6 +137,7 @@ proof fn sure_is_possible(inquiry: Inquiry) {
 
 pub spec fn knows_more(more: Inquiry, less: Inquiry) -> Bool {
   identical(more.tree, less.tree)
+    and more.start == less.start
     and more.subject.shows_all_of(less.subject)
     and more.subject.item.tells_all_of(less.subject.item)
     and adds_tie_breakers(less.tree, more.precedences, less.precedences)
@@ -187,20 +193,20 @@ proof fn defeats_stay(less: Inquiry, more: Inquiry, winner: Id) {
   }
 }
 
-proof fn winner_stays(less: Inquiry, more: Inquiry, compared: Set<Id>, parent: Id, id: Id) {
-  require knows_more(more, less), wins(less, compared, parent, id)
-  claim wins(more, compared, parent, id) and contends(more, compared, parent, id, :perhaps)
+proof fn winner_stays(less: Inquiry, more: Inquiry, compared: Set<Id>, level: Id?, id: Id) {
+  require knows_more(more, less), wins(less, compared, level, id)
+  claim wins(more, compared, level, id) and contends(more, compared, level, id, :perhaps)
   claim every other: Id {
-    if wins(more, compared, parent, other) { other == id }
+    if wins(more, compared, level, other) { other == id }
   }
 
   sure_is_possible(more)
-  contender_carries_over(less, :surely, more, :surely, compared, parent)
-  contender_carries_over(more, :perhaps, less, :perhaps, compared, parent)
-  contender_carries_over(more, :surely, more, :perhaps, compared, parent)
+  contender_carries_over(less, :surely, more, :surely, compared, level)
+  contender_carries_over(more, :perhaps, less, :perhaps, compared, level)
+  contender_carries_over(more, :surely, more, :perhaps, compared, level)
   defeats_stay(less, more, id)
   prove every other: Id {
-    if wins(more, compared, parent, other) { other == id }
+    if wins(more, compared, level, other) { other == id }
   } by {
     defeat_is_one_way(more, id, other)
   }
@@ -212,27 +218,29 @@ proof fn circle_carries_over(
   b: Inquiry,
   b_degree: Degree,
   compared: Set<Id>,
-  parent: Id,
+  level: Id?,
 ) {
   require entails(a, a_degree, b, b_degree)
-  claim if starts_circle(a, compared, parent, a_degree) {
-    starts_circle(b, compared, parent, b_degree)
+  claim if starts_circle(a, compared, level, a_degree) {
+    starts_circle(b, compared, level, b_degree)
   }
 
   passage_carries_over(a, a_degree, b, b_degree, compared)
 
   // A catch-all starts a circle only if it gets its turn, so its rivals are carried the other way.
-  named_contender_carries_over(b, b_degree.flipped(), a, a_degree.flipped(), compared, parent)
+  if level is some(parent) {
+    named_contender_carries_over(b, b_degree.flipped(), a, a_degree.flipped(), compared, parent)
+  }
 }
 
-proof fn move_stays(less: Inquiry, more: Inquiry, compared: Set<Id>, parent: Id, id: Id) {
-  require knows_more(more, less), moves_to(less, compared, parent, id)
-  claim moves_to(more, compared, parent, id) and not starts_circle(more, compared, parent, :surely)
+proof fn move_stays(less: Inquiry, more: Inquiry, compared: Set<Id>, level: Id?, id: Id) {
+  require knows_more(more, less), moves_to(less, compared, level, id)
+  claim moves_to(more, compared, level, id) and not starts_circle(more, compared, level, :surely)
 
-  winner_stays(less, more, compared, parent, id)
+  winner_stays(less, more, compared, level, id)
   sure_is_possible(more)
-  circle_carries_over(more, :surely, more, :perhaps, compared, parent)
-  circle_carries_over(more, :perhaps, less, :perhaps, compared, parent)
+  circle_carries_over(more, :surely, more, :perhaps, compared, level)
+  circle_carries_over(more, :perhaps, less, :perhaps, compared, level)
 }
 
 // The two walks go the same way, for as long as they both go on.
@@ -272,5 +280,34 @@ pub proof fn code_stays(less: Inquiry, first: Walk, more: Inquiry, second: Walk,
   if first.steps[last].chosen is some(id) {
     winner_stays(less, more, first.steps[last].compared, first.steps[last].under, id)
     move_stays(less, more, first.steps[last].compared, first.steps[last].under, id)
+  }
+}
+
+// If the item got to a heading on its way to the start, it gets to the same one.
+pub proof fn end_stays(less: Inquiry, first: End, more: Inquiry, second: End) {
+  require knows_more(more, less), is_end_of(less, first), is_end_of(more, second)
+  claim if first is :at(_) { second == first }
+
+  if first is :at(id) {
+    winner_stays(less, more, Set(), none, id)
+    move_stays(less, more, Set(), none, id)
+  }
+}
+
+pub proof fn code_stays_from_start(
+  less: Inquiry,
+  first_end: End,
+  first: Walk,
+  more: Inquiry,
+  second_end: End,
+  second: Walk,
+) {
+  require knows_more(more, less), is_end_of(less, first_end), is_end_of(more, second_end)
+  require is_walk_on(less, first_end, first), is_walk_on(more, second_end, second)
+  claim if first.outcome is :filed(_) { second.outcome == first.outcome }
+
+  end_stays(less, first_end, more, second_end)
+  if first_end is :at(id) and less.tree.has_subheadings(id) {
+    code_stays(less, first, more, second, id)
   }
 }

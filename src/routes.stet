@@ -1,6 +1,8 @@
 // Says where a scheme's referrals take an item, in terms that only claims use. It's the rules from
 // README.md, without the search that applies them. Throughout, `compared` has each heading whose
-// children the item has been compared among, in this comparison or an earlier one.
+// children the item has been compared among, in this comparison or an earlier one. A `level` is the
+// parent of the siblings that are being compared, or none while the item is on its way to the
+// start.
 
 import ./beats { defeats }
 import ./inquiry { Inquiry }
@@ -171,16 +173,27 @@ pub spec fn is_left(
   }
 }
 
-// The heading is in the running when the children of `parent` are compared.
+// An item that's sent to the start comes to rest at this heading.
+pub spec fn reaches(inquiry: Inquiry, compared: Set<Id>, id: Id, degree: Degree) -> Bool {
+  opaque
+
+  any route: List<Hop> {
+    ends_at(inquiry, compared, route, id, degree)
+      and route[0] == Hop { from: root, to: inquiry.start, note: none }
+  }
+}
+
+// The heading is in the running at this level.
 pub spec fn contends(
   inquiry: Inquiry,
   compared: Set<Id>,
-  parent: Id,
+  level: Id?,
   id: Id,
   degree: Degree,
 ) -> Bool {
   opaque
 
+  parent = level else return reaches(inquiry, compared, id, degree)
   contends_by_name(inquiry, compared, parent, id, degree)
     or inquiry.tree.last_resort(parent) is some(catch_all)
       and is_left(inquiry, compared, parent, catch_all, degree)
@@ -190,52 +203,53 @@ pub spec fn contends(
 
 // The heading is sure to be in the running, and any other that might be lies above it or loses to
 // it.
-pub spec fn wins(inquiry: Inquiry, compared: Set<Id>, parent: Id, id: Id) -> Bool {
+pub spec fn wins(inquiry: Inquiry, compared: Set<Id>, level: Id?, id: Id) -> Bool {
   opaque
 
-  contends(inquiry, compared, parent, id, :surely) and every rival: Id {
-    if contends(inquiry, compared, parent, rival, :perhaps) {
+  contends(inquiry, compared, level, id, :surely) and every rival: Id {
+    if contends(inquiry, compared, level, rival, :perhaps) {
       inquiry.tree.descends(id, rival) or defeats(inquiry, id, rival)
     }
   }
 }
 
 // The heading might be in the running, and none that lies beneath it or defeats it is sure to be.
-pub spec fn is_live(inquiry: Inquiry, compared: Set<Id>, parent: Id, id: Id) -> Bool {
+pub spec fn is_live(inquiry: Inquiry, compared: Set<Id>, level: Id?, id: Id) -> Bool {
   opaque
 
-  contends(inquiry, compared, parent, id, :perhaps) and every better: Id {
+  contends(inquiry, compared, level, id, :perhaps) and every better: Id {
     if better != id and inquiry.tree.descends(better, id) or defeats(inquiry, better, id) {
-      not contends(inquiry, compared, parent, better, :surely)
+      not contends(inquiry, compared, level, better, :surely)
     }
   }
 }
 
 // The codes are those of the live headings. The missing facts have all that's needed by any named
-// child of `parent` that's live and uncertain. What a referral needs is only tested.
+// sibling there that's live and uncertain. What a referral needs is only tested.
 pub spec fn is_contention(
   inquiry: Inquiry,
   compared: Set<Id>,
-  parent: Id,
+  level: Id?,
   open: Contention,
 ) -> Bool {
   (every id: Id {
-    if is_live(inquiry, compared, parent, id) {
+    if is_live(inquiry, compared, level, id) {
       any code in open.codes { inquiry.tree.has_code(id, code) }
     }
   })
     and (every code in open.codes {
       any id: Id {
-        inquiry.tree.has_code(id, code) and is_live(inquiry, compared, parent, id)
+        inquiry.tree.has_code(id, code) and is_live(inquiry, compared, level, id)
       }
     })
-    and parent < inquiry.tree.children.size
-    and every id in inquiry.tree.children[parent] {
-      if inquiry.is_rival(id)
-          and is_live(inquiry, compared, parent, id)
-          and not contends(inquiry, compared, parent, id, :surely) {
-        every fact: Fact {
-          if inquiry.needs(id, fact) { open.missing.has(fact) }
+    and if level is some(parent) {
+      parent < inquiry.tree.children.size and every id in inquiry.tree.children[parent] {
+        if inquiry.is_rival(id)
+            and is_live(inquiry, compared, level, id)
+            and not contends(inquiry, compared, level, id, :surely) {
+          every fact: Fact {
+            if inquiry.needs(id, fact) { open.missing.has(fact) }
+          }
         }
       }
     }
@@ -286,10 +300,12 @@ pub proof fn endless_goes_on(inquiry: Inquiry, compared: Set<Id>, target: Id, de
   }
 }
 
-// A child of `parent` refers the item to a heading from which it goes round in a circle.
-pub spec fn starts_circle(inquiry: Inquiry, compared: Set<Id>, parent: Id, degree: Degree) -> Bool {
+// A sibling at this level, or the caller, sends the item to a heading from which it goes round in a
+// circle.
+pub spec fn starts_circle(inquiry: Inquiry, compared: Set<Id>, level: Id?, degree: Degree) -> Bool {
   opaque
 
+  parent = level else return is_endless(inquiry, compared, inquiry.start, degree)
   parent < inquiry.tree.children.size and any hop: Hop {
     inquiry.tree.children[parent].has(hop.from)
       and cites(inquiry, hop, degree)

@@ -139,6 +139,10 @@ pub proof fn Tree.descent_is_transitive(self, id: Id, middle: Id, branch: Id) {
   claim if @descends(id, middle) and @descends(middle, branch) { @descends(id, branch) }
 }
 
+pub proof fn Tree.root_has_all(self, id: Id) {
+  claim if id < @entries.size { @descends(id, root) }
+}
+
 // Of two headings above this one, the later lies within the earlier.
 pub proof fn Tree.ancestors_line_up(self, id: Id, a: Id, b: Id) {
   claim if @descends(id, a) and @descends(id, b) {

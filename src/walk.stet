@@ -58,8 +58,8 @@ pub spec fn names_circle(inquiry: Inquiry, steps: [Step], referrals: [Referral])
 }
 
 // The heading wins, and no missing fact could send the item into a ring instead.
-pub spec fn moves_to(inquiry: Inquiry, compared: Set<Id>, parent: Id, id: Id) -> Bool {
-  wins(inquiry, compared, parent, id) and not starts_circle(inquiry, compared, parent, :perhaps)
+pub spec fn moves_to(inquiry: Inquiry, compared: Set<Id>, level: Id?, id: Id) -> Bool {
+  wins(inquiry, compared, level, id) and not starts_circle(inquiry, compared, level, :perhaps)
 }
 
 // Going to `chosen` passes over no named child of `parent` that's still in the running, unless that
@@ -142,12 +142,14 @@ spec fn ends_in_circle(inquiry: Inquiry, steps: [Step]) -> Bool {
     })
 }
 
-// Each note of the catch-all's named siblings is known not to send the item anywhere else.
-spec fn is_undisputed(inquiry: Inquiry, catch_all: Id) -> Bool {
+// Each note of the catch-all's named siblings is known not to send the item anywhere else, unless
+// the item met it on its way to the start.
+pub spec fn is_undisputed(inquiry: Inquiry, catch_all: Id) -> Bool {
   tree = inquiry.tree
   catch_all < tree.entries.size and every named in tree.children[tree.parents[catch_all]] {
     every note in tree.entries[named].notes {
       if tree.entries[named].condition is some(condition)
+          and not inquiry.is_vouched_for(named)
           and note.see is some(elsewhere)
           and not tree.descends(elsewhere, catch_all) {
         inquiry.subject.shows(condition, false) or inquiry.subject.shows(note.condition, false)
@@ -157,10 +159,11 @@ spec fn is_undisputed(inquiry: Inquiry, catch_all: Id) -> Bool {
 }
 
 // Each catch-all at or above this heading was compared with its siblings, or had no need to be.
-spec fn skips_no_note(inquiry: Inquiry, steps: [Step], id: Id) -> Bool {
+pub spec fn skips_no_note(inquiry: Inquiry, steps: [Step], id: Id) -> Bool {
   every above in 1..inquiry.tree.entries.size {
     if inquiry.tree.descends(id, above) and inquiry.tree.entries[above].condition is none {
       is_undisputed(inquiry, above)
+        or inquiry.does_skip(inquiry.tree.parents[above], :surely)
         or any step in steps { step.under == inquiry.tree.parents[above] }
     }
   }
@@ -174,6 +177,7 @@ pub spec fn is_walk_of(inquiry: Inquiry, from: Id, walked: Walk) -> Bool {
 }
 
 pub fn walk(inquiry: Inquiry, from: Id = root) -> Walk {
+  proved require from == root or inquiry.is_open(from) and skips_no_note(inquiry, [], from)
   claim is_walk_of(inquiry, from, result)
   claim every step in result.steps { has_true_contenders(inquiry, step) }
   claim every step in result.steps { are_losses(inquiry, step.contenders, step.losses) }

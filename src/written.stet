@@ -111,6 +111,12 @@ pub spec fn has_unique_codes(tree: Tree) -> Bool {
   }
 }
 
+// Each heading is listed under its code, and nothing else is listed.
+pub spec fn is_index_of(tree: Tree, ids: Map<Text, Id>) -> Bool {
+  (every id in 1..tree.entries.size { ids.get(tree.entries[id].code) == id })
+    and every code, id in ids { id != root and tree.has_code(id, code) }
+}
+
 pub spec fn has_one_catch_all_at_most(siblings: [Heading]) -> Bool {
   every second in 0..siblings.size {
     every first in 0..second {

@@ -21,6 +21,7 @@ proof fn skips_none_to(
   prove every id in 1..inquiry.tree.entries.size {
     if inquiry.tree.entries[id].condition is none
         and not compared.has(inquiry.tree.parents[id])
+        and not inquiry.does_skip(inquiry.tree.parents[id], :surely)
         and not defers(inquiry, compared, id, :perhaps) {
       is_undisputed(inquiry, id)
     }
@@ -29,7 +30,7 @@ proof fn skips_none_to(
   }
 }
 
-proof fn no_hop_disputes(inquiry: Inquiry, catch_all: Id) {
+pub proof fn no_hop_disputes(inquiry: Inquiry, catch_all: Id) {
   require catch_all < inquiry.tree.entries.size
   require every hop: Hop { not disputes(inquiry, catch_all, hop, :perhaps) }
   claim is_undisputed(inquiry, catch_all)
@@ -44,32 +45,37 @@ proof fn no_hop_disputes(inquiry: Inquiry, catch_all: Id) {
 }
 
 // It's certain and hasn't lost, and every other contender has lost or lies above it.
-spec fn outlasts(inquiry: Inquiry, contenders: [Contender], losses: Map<Id, Loss>, id: Id) -> Bool {
+pub spec fn outlasts(
+  inquiry: Inquiry,
+  contenders: [Contender],
+  losses: Map<Id, Loss>,
+  id: Id,
+) -> Bool {
   includes(contenders, id, :surely)
     and not losses.has(id)
     and every rival in contenders { losses.has(rival.id) or inquiry.tree.descends(id, rival.id) }
 }
 
-proof fn wins_if_rest_lost(
+pub proof fn wins_if_rest_lost(
   inquiry: Inquiry,
   compared: Set<Id>,
-  parent: Id,
+  level: Id?,
   contenders: [Contender],
   losses: Map<Id, Loss>,
 ) {
   require are_losses(inquiry, contenders, losses)
   require every id: Id {
     every degree: Degree {
-      includes(contenders, id, degree) == contends(inquiry, compared, parent, id, degree)
+      includes(contenders, id, degree) == contends(inquiry, compared, level, id, degree)
     }
   }
 
   claim every id: Id {
-    wins(inquiry, compared, parent, id) == outlasts(inquiry, contenders, losses, id)
+    wins(inquiry, compared, level, id) == outlasts(inquiry, contenders, losses, id)
   }
 
   prove every id: Id {
-    if outlasts(inquiry, contenders, losses, id) { wins(inquiry, compared, parent, id) }
+    if outlasts(inquiry, contenders, losses, id) { wins(inquiry, compared, level, id) }
   } by {
     prove every loser, loss in losses { defeats(inquiry, id, loser) } by {
       defeat_goes_down(inquiry, id, loss.winner, loser)
@@ -77,7 +83,7 @@ proof fn wins_if_rest_lost(
   }
 
   prove every id: Id {
-    if wins(inquiry, compared, parent, id) { outlasts(inquiry, contenders, losses, id) }
+    if wins(inquiry, compared, level, id) { outlasts(inquiry, contenders, losses, id) }
   } by {
     prove every rival in contenders { not defeats(inquiry, rival.id, id) } by {
       defeat_is_one_way(inquiry, rival.id, id)
@@ -85,22 +91,22 @@ proof fn wins_if_rest_lost(
   }
 }
 
-proof fn live_unless_beaten(
+pub proof fn live_unless_beaten(
   inquiry: Inquiry,
   compared: Set<Id>,
-  parent: Id,
+  level: Id?,
   contenders: [Contender],
   losses: Map<Id, Loss>,
 ) {
   require are_losses(inquiry, contenders, losses)
   require every id: Id {
     every degree: Degree {
-      includes(contenders, id, degree) == contends(inquiry, compared, parent, id, degree)
+      includes(contenders, id, degree) == contends(inquiry, compared, level, id, degree)
     }
   }
 
   claim every id: Id {
-    is_live(inquiry, compared, parent, id)
+    is_live(inquiry, compared, level, id)
       == (includes(contenders, id, :perhaps)
         and not is_outdone(inquiry.tree, contenders, id)
         and not losses.has(id))
