@@ -140,6 +140,7 @@ pub fn build(outline: Outline) -> (Tree, Glossary, List<Precedence>, Map<Text, I
     Branch { parent: root, code: none, definitions: outline.definitions },
   ]
   for done, Row { parent, heading, .. } in rows {
+    // Each heading so far has its branch, at its own id.
     invariant every row in rows[..done] {
       branches[row.id].parent == row.parent
         and branches[row.id].code == row.heading.code

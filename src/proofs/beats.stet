@@ -64,6 +64,7 @@ proof fn no_way_back(inquiry: Inquiry, a: Id, b: Id, side: Id, other: Id) {
   claim not defeats(inquiry, b, a)
   claim not inquiry.tree.descends(a, b) and not inquiry.tree.descends(b, a)
 
+  // The two ways part at just one place, whichever of them it's seen from.
   ways_part_once(inquiry, a, b, side, other)
   ways_part_once(inquiry, b, a, other, side)
   prove every b_side: Id {
