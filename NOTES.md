@@ -40,13 +40,12 @@ SPEC.md is silent on these. Each has the answer that the package gives today.
 - A referral's target needn't match the item. "See 95" stands in for the conditions of 95 and of the
   headings above it, and settles it against their siblings. It never stands in for their notes, and
   never lets a catch-all past a named sibling.
-- A caller may start from any heading, by its exact code, and any other code is refused. The item is
-  taken to meet the conditions of that heading and of those above it, for the whole of that ruling. Its
-  facts aren't changed, so notes, terms, shares and other headings read them as they're given.
-- If a note keeps the item out of the starting heading and no referral takes it, the outcome is
-  `no_heading` under the starting heading.
-- The notes of the headings on the way to the start have had their turn. Those of their siblings are
-  owed one only at a level where a note excludes the item from the heading on the way.
+- The caller's word about a starting heading doesn't change the item's facts. Notes, terms, shares and
+  other headings read them as they're given.
+- The notes of the headings on the way to a start have had their turn, so a catch-all beside one of
+  those headings never waits for them.
+- On the way to a start, no share is asked for to compare it with a heading that the item may be turned
+  aside to, since the item can't go to both.
 - Two siblings that both fit are in contention, unless the scheme's author breaks the tie, with a note
   or with tie-breakers. The length of their conditions never breaks it.
 - Two contenders are compared as the siblings where their ways from the top part, by the nearest list

@@ -98,7 +98,7 @@ counts as one to the catch-all's parent when both of these are so:
 - A named sibling of the catch-all matches the item, and has a note that applies and names a heading
   that's neither the catch-all nor beneath it. If missing facts could make that so, they're asked for.
 - The item hasn't been compared among those siblings, in this comparison or an earlier one. The top
-  level always has been.
+  level always has been, for an item that came from there.
 
 The notes and catch-alls above that catch-all still come first, and its own notes come after. The
 reasoning gives the facts on which the sibling's note applies, and says that the catch-all gave way
@@ -111,7 +111,7 @@ are among those that are asked for. If no heading could take it, the outcome is 
 | `ruling.outcome` | Meaning |
 |-|-|
 | `:filed(code)` | The item's heading. |
-| `:in_contention(open)` | `open.codes` could still take it. Supply `open.missing` and ask again. If nothing is missing it's a tie, which a note or a tie-breaker can break. |
+| `:in_contention(open)` | `open.codes` could still take it. Supply `open.missing` and ask again. If nothing is missing it's a tie, which a note or a tie-breaker can break, or you can start from the one that you pick. |
 | `:no_heading(under)` | Everything under that heading was ruled out. |
 | `:circular(referrals)` | These referrals send the item round in a circle. |
 
@@ -180,9 +180,65 @@ way. It gives the `winner` and the `loser`, the siblings that were compared as `
 `Number`, so it's a count of `millionths`, which JSON has as text such as `"60.5"`. JSON leaves out
 `defeats` if there are none.
 
+## Starting from a heading
+`scheme.classify_from(code, item)` starts at a heading that you already know, at any depth. Here an even
+blend ties, and the caller picks cotton and carries on.
+
+```stet
+import local/filing { Heading, Item, Outline, Scheme }
+
+fn main() {
+  scheme = Scheme(Outline {
+    headings: [
+      Heading {
+        code: "52",
+        covers: :when(:number("cotton", :over, 0)),
+        subheadings: [
+          Heading { code: "5208", title: "Light", covers: :when(:number("gsm", :at_most, 200)) },
+          Heading { code: "5209", title: "Heavy", covers: :when(:number("gsm", :over, 200)) },
+        ],
+      },
+      Heading { code: "55", covers: :when(:number("polyester", :over, 0)) },
+    ],
+  })
+
+  blend = Item {}.number("cotton", 50).number("polyester", 50).number("gsm", 80)
+  Console.print("{scheme.classify(blend).outcome}")
+  Console.print("{scheme.classify_from("52", blend)}")
+}
+```
+```text
+In contention: 52, 55 (a tie)
+Filed under 5208
+Started at 52
+Under 52:
+  5208 Light: fits (gsm is 80)
+  5209 Heavy: doesn't match (gsm is 80)
+  So it goes to 5208
+```
+
+It takes your word that the item meets the conditions of that heading and of those above it, whatever
+its facts say, and doesn't compare it with their siblings. From there it works down as usual.
+`ruling.started_at` has your code, and a code that no heading has fails with `UnknownCode`.
+
+**Your word doesn't outrank a note, or let a catch-all past a named sibling.** As with a referral, a
+note of the heading or of one above it still turns the item aside, and a catch-all among them still
+gives way to a named sibling that fits. If missing facts could do either, they're asked for first. If a
+note keeps the item out and nothing else takes it, the outcome is `no_heading` under your heading. In
+all these cases `ruling.detour` has the `obstacle`, the referrals and defeats, and where the item went,
+and it's printed after "Started at". Otherwise it's none. JSON leaves out either field if it's none.
+
+A referral can lead back to a level above your heading, which is then compared. Your word still stands,
+so the heading on your way fits there with no grounds for its condition.
+
+A catch-all at one of those levels doesn't wait for its siblings' notes, unless a note excludes the item
+from the heading on your way there. So you can pick a catch-all from a tie. If one at the top does wait,
+it gives way to the top itself. The ruling then has `filing.top`, which is "the top", in place of a
+parent's code. That can be among `open.codes` while facts are missing, and you can't start from it.
+
 ## What's proved
 These hold for every item and every outline that `Scheme(outline)` accepts, in each call that
-returns.
+returns, from the top or from a starting heading.
 
 **The scheme is the one that you wrote** (src/written.stet).
 - It has your headings under your parents, with your conditions, catch-alls, notes, referrals,
@@ -196,7 +252,8 @@ returns.
 - An item is filed only if it's known not to be excluded by any note of its heading, or of a heading
   above that.
 - It's filed at or beneath a catch-all only if all of that catch-all's named siblings are ruled out.
-  It has also been compared among them, unless each of their notes is known not to send it elsewhere.
+  It has also been compared among them, unless each of their notes is known not to send it elsewhere
+  or was met on the way to a starting heading, or you started at or beneath that catch-all.
 - Each time the item moves on from a level, every named sibling there is ruled out or beaten in a
   tie-break, apart from the one that it moves into. Only a heading's own condition and notes can rule
   it out, and a tie-break looks at nothing beneath the two siblings that it compares, so a subheading
@@ -207,8 +264,9 @@ returns.
 - It also keeps its code if levels that had no tie-breakers are given some, or their lists are made
   longer, so long as the ranks and shares that were in use stay. This compares two schemes whose
   headings and terms were built alike, and it's only tested that tie-breakers don't affect those.
-- Classifying always ends. A circle is reported just when a sibling is sure to refer the item into a
-  ring of referrals, or the item comes back to a level that it has been through.
+- Classifying always ends. A circle is reported just when a sibling, or the way to a starting heading,
+  is sure to lead the item into a ring of referrals, or the item comes back to a level where it has
+  been compared.
 - A report of a ring has referrals that each turn the item aside on the way to the target of the one
   before, and the first follows the last in the same way. A report of a return has just the referrals
   that the item has followed since it was at that level, in order. Either way, each applies to the
@@ -228,6 +286,15 @@ and src/beats.stet).
 - It has one defeat for each contender that a certain one beats in a tie-break, and no others. The
   winner is certain, and the siblings, the deciding tie-breaker and the ranks or shares are true.
 
+**A starting heading is taken as "Starting from a heading" describes** (src/approach.stet).
+- A code is refused just when no heading has it, and the error or else the ruling names it. A ruling
+  from the top names no start, and has no detour.
+- The item goes straight to the heading just when every note at or above it is known not to apply, and
+  the named siblings of each catch-all among them are ruled out. Its first comparison is then under that
+  heading, or that's its code if it has no subheadings.
+- Otherwise the places that it's turned aside to contend by the rules above. Wherever it gets to, each
+  level from there on is compared by the same rules as from the top.
+
 ## What's only tested
 - That a sound outline is accepted, that faulty tie-breakers, ranks and shares are refused, and which
   error a faulty outline gets.
@@ -236,21 +303,26 @@ and src/beats.stet).
   comparison. Also the facts that an undecided catch-all lists.
 - That a finding's grounds are enough for its verdict and have nothing irrelevant, and the list of
   referrals in the reasoning: that it's true and complete, and what stopped each.
+- What a detour says, and that there's one just when the item didn't go straight to its start. That
+  any heading of a tie can be picked, and that an item which would have come straight down from the
+  top gets the same comparisons beneath its start.
 - That the ring in a report is the one that the item met, if the scheme has several.
 - That the order of headings, notes and definitions decides nothing, except through `:first` and
   `:last`.
 - Reading and writing JSON, and the wording of rulings and errors.
 
 Besides examples, the tests draw random schemes of flags, words and numbers, some with tie-breakers,
-and try each on every item that can be made from a few values of its facts, known or missing. The
-rulings are compared with plain models (tests/model.tests and tests/doubts.tests). The models and the
-claims are both readings of this page, and neither has been compared with a real tariff's rulings.
+and try each on every item that can be made from a few values of its facts, known or missing, from the
+top and from every heading. The rulings are compared with plain models (tests/model.tests and
+tests/doubts.tests). The models and the claims are both readings of this page, and neither has been
+compared with a real tariff's rulings.
 
 test/large.stet files 10,000 items in a scheme of 122,100 headings, which takes about half a second,
 and follows a circle of 100,000 referrals. It also asks about an item with no facts in a tariff of
 11,155 cross-references, which takes about a tenth of a second, and in a ring of 100,000 referrals and
 at a catch-all with 100,000 siblings, which each take about half a second or less. With tie-breakers
-the large tariff is as quick, and a level of 100,000 tied siblings takes under a fifth of a second.
+the large tariff is as quick, and a level of 100,000 tied siblings takes under a fifth of a second. The
+10,000 items take less from starting headings than from the top, since a code is found by an index.
 
 ## What's slow
 Each item is tested against every definition in the scheme, which takes about 0.1 ms for each
@@ -259,7 +331,8 @@ missing fact to the one before, and referrals that all apply and fork at each st
 about a gigabyte at 5,000 links. So does a level of 1,500 undecided headings that each refer to a
 different heading beneath its catch-all. A catch-all's siblings are tested again for each heading
 beneath it that the item may be referred to. Comparing contenders takes time in proportion to their
-number times the number of levels between them, which only shows if both are in the thousands.
+number times the number of levels between them, which only shows if both are in the thousands. So does
+testing the headings at a level above a start, by their number times the start's depth.
 
 ## What's checked at run time
 Indexes inside the package are checked as it runs, and it isn't proved that no call panics. The proof
