@@ -5,9 +5,9 @@ part proofs/approach
 
 import ./inquiry { Inquiry }
 import ./level { contention, winner }
-import ./referrals { Attempt, Contender, Lead, follow, has_ring, includes, names, referral }
 import ./more_facts { sure_is_possible }
 import ./reasoning { Referral }
+import ./referrals { Attempt, Contender, Lead, follow, has_ring, includes, names, referral }
 import ./routes {
   Hop, contends, defers, diverts, ends_at, gets_into, is_contention, is_ring, passes, sends_on,
   starts_circle,
@@ -111,6 +111,11 @@ pub fn walk_on(inquiry: Inquiry, end: End) -> Walk {
   proved require is_end_of(inquiry, end)
   claim is_walk_on(inquiry, end, result)
   claim every step in result.steps { has_true_contenders(inquiry, step) }
+  claim every step in result.steps { are_losses(inquiry, step.contenders, step.losses) }
+  claim every step in result.steps {
+    if starts_circle(inquiry, step.compared, step.under, :surely) { result.outcome is :circular(_) }
+  }
+
   claim if result.outcome is :filed(code) {
     any id, entry in inquiry.tree.entries {
       entry.code == code
