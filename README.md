@@ -238,7 +238,8 @@ parent's code. That can be among `open.codes` while facts are missing, and you c
 
 ## What's proved
 These hold for every item and every outline that `Scheme(outline)` accepts, in each call that
-returns, from the top or from a starting heading.
+returns, from the top or from a starting heading. If you name a start, they take your word for its
+condition and those above it, even where the item's facts say otherwise.
 
 **The scheme is the one that you wrote** (src/written.stet).
 - It has your headings under your parents, with your conditions, catch-alls, notes, referrals,
@@ -252,35 +253,34 @@ returns, from the top or from a starting heading.
 - An item is filed only if it's known not to be excluded by any note of its heading, or of a heading
   above that.
 - It's filed at or beneath a catch-all only if all of that catch-all's named siblings are ruled out.
-  It has also been compared among them, unless each of their notes is known not to send it elsewhere
-  or was met on the way to a starting heading, or you started at or beneath that catch-all.
-- Each time the item moves on from a level, every named sibling there is ruled out or beaten in a
-  tie-break, apart from the one that it moves into. Only a heading's own condition and notes can rule
-  it out, and a tie-break looks at nothing beneath the two siblings that it compares, so a subheading
-  can't win that comparison for its parent.
+- If one of those siblings has a note that may send the item elsewhere, the item was compared among
+  them first. It needn't have been if you started at or beneath either the catch-all or that sibling.
+- When the item moves on from a comparison, each named sibling that it leaves behind is ruled out or
+  beaten in a tie-break. Neither depends on a sibling's subheadings, so they can't win the comparison
+  for it. The levels that a referral or a start skips aren't compared.
 - A heading that the item moves on to is sure to be a contender, and still beats every other whatever
   facts are added. So with more facts, an item that had a code gets the same code, and never a report
   of a circle.
-- It also keeps its code if levels that had no tie-breakers are given some, or their lists are made
-  longer, so long as the ranks and shares that were in use stay. This compares two schemes whose
-  headings and terms were built alike, and it's only tested that tie-breakers don't affect those.
+- It also keeps its code if you add tie-breakers to the end of the list that governs a level, or give a
+  list to a level that none governed, and leave alone the ranks and shares that were in use. A list
+  that overrides one from further up can change a code. The proof assumes that adding tie-breakers
+  doesn't change how the headings and terms are built, which is only tested.
 - Classifying always ends. A circle is reported just when a sibling, or the way to a starting heading,
   is sure to lead the item into a ring of referrals, or the item comes back to a level where it has
   been compared.
-- A report of a ring has referrals that each turn the item aside on the way to the target of the one
-  before, and the first follows the last in the same way. A report of a return has just the referrals
-  that the item has followed since it was at that level, in order. Either way, each applies to the
-  item, given the levels that it had been through when it met that referral.
+- The referrals in a report of a circle apply to the item, and lead in order back to where they began.
 
 **The answer is the one that "How an item is filed" and "Breaking ties" describe** (src/routes.stet
 and src/beats.stet).
 - Unless it meets a circle, the item moves on from a level just when a heading wins there and no
-  missing fact could send it into a ring, and it goes to that heading. `no_heading` means that nothing
-  could take it.
-- `open.codes` has every heading that could still take the item there, apart from those that a certain
-  one beats, and no others.
-- `open.missing` has every fact that's needed by the conditions and notes of the undecided named
-  siblings among them.
+  missing fact could send it into a ring, and it goes to that heading.
+- `no_heading` means that nothing could take it from the place where it stopped. A heading elsewhere
+  may still fit, since the item never goes back.
+- `open.codes` has just the contenders there that are neither ruled out nor beaten by a certain one.
+  Each condition is judged by itself, so it may list one that no facts could make the winner, such as
+  a catch-all beside "at most 200" and "over 200".
+- For each named sibling in `open.codes`, `open.missing` has every fact that its condition and notes
+  need, unless a referral is sure to send the item to it anyway.
 - The reasoning has a finding for each sibling at each level, and its verdict is true. So is every
   fact and term that it gives as a ground. An undecided named heading lists just the facts it needs.
 - It has one defeat for each contender that a certain one beats in a tie-break, and no others. The
@@ -292,21 +292,23 @@ and src/beats.stet).
 - The item goes straight to the heading just when every note at or above it is known not to apply, and
   the named siblings of each catch-all among them are ruled out. Its first comparison is then under that
   heading, or that's its code if it has no subheadings.
-- Otherwise the places that it's turned aside to contend by the rules above. Wherever it gets to, each
-  level from there on is compared by the same rules as from the top.
+- Otherwise the headings where it may end up are contenders, as in any comparison. Wherever it gets to,
+  each level from there on is compared by the same rules as from the top.
 
 ## What's only tested
 - That a sound outline is accepted, that faulty tie-breakers, ranks and shares are refused, and which
   error a faulty outline gets.
-- The rest of `open.missing`: that it has the facts of referrals, rings and catch-alls too, and the
-  numbers at which a comparison stopped, that it has no others, and that supplying it ends the
-  comparison. Also the facts that an undecided catch-all lists.
+- The rest of `open.missing`: the facts of referrals, rings, catch-alls and shares, and all that's asked
+  for on the way to a start. So it's only tested that supplying it ends the comparison, that an empty
+  one means a true tie, and that it asks for nothing needless.
+- The grounds that an undecided catch-all lists.
 - That a finding's grounds are enough for its verdict and have nothing irrelevant, and the list of
   referrals in the reasoning: that it's true and complete, and what stopped each.
 - What a detour says, and that there's one just when the item didn't go straight to its start. That
   any heading of a tie can be picked, and that an item which would have come straight down from the
   top gets the same comparisons beneath its start.
-- That the ring in a report is the one that the item met, if the scheme has several.
+- That the referrals in a report of a circle are the very ones that the item followed, if others also
+  apply and make a circle.
 - That the order of headings, notes and definitions decides nothing, except through `:first` and
   `:last`.
 - Reading and writing JSON, and the wording of rulings and errors.
