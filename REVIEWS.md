@@ -51,3 +51,54 @@ All of it went through a built caller that reads schemes and items from JSON.
      heading takes the item", and isn't asked for `a`, which would show the ring.
    - A1 says "see B", B's only subheading says "see A", and A2 fits. The item ties between A2 and B, and
      picking B gives that same tie every time.
+
+## 2027-01-09, second review, at 5fefbbb
+**No bug was found.** Seven more cases are left for the owner to decide.
+
+### What was tried
+All of it went through callers in other projects, which got the package by `stet add`. The first review
+compared the package's answers with one another, so this one checked them against the facts.
+- 2.4 million questions to 40,000 random schemes of up to seven levels, with redefined terms, empty
+  lists of conditions and tie-breakers, from the top and from any start. Every code, tie, circle and
+  `no_heading` agreed with a separate model in Python. Every ground, referral, obstacle and defeat was
+  true, each settled verdict followed from its grounds alone, and each circle was made of the listed
+  referrals and one to close it.
+- 62,000 questions to small schemes, each checked against every value of its missing facts.
+- 52 odd JSON schemes, with misplaced braces, two cases in one condition, extra arguments, exponents,
+  quoted numbers, a byte order mark, and two documents in one. Each was read exactly, or refused.
+- One scheme shared by 5,000 jobs in `tasks.map`, 500,000 words in lists, 2,000 notes on a heading, a
+  chain of 100,000 terms, and the gaps in NOTES.md that the first review didn't list.
+
+### For the owner to decide, worst first
+NOTES.md or README.md allows each of the first four.
+1. **A misspelled or blank word gets the catch-all's code.** In demo/tariff.json, packaging that isn't
+   for play or tableware gets 3923 if `material` is "plastic". If it's "Plastic", or "" from an empty
+   cell, it gets 99. A scheme can't say which words are allowed, so it looks like any other ruling.
+2. **A referral's target loses on share, unless it's given one.** The list is "share". 52 has the share
+   `cotton` and excludes `coated`, see 59. 55 has the share `polyester`, and 59 has none. A coated fabric
+   of 95 cotton and 5 polyester is filed under 55: "55 beat 59 by share, 5 against 0".
+3. **A branch's definition doesn't reach a term that's built on it.** The outline defines "heavy" as
+   `gsm` over 200, and "canvas" as "heavy" and `plain`. 52 defines "heavy" as over 100, and under it 5209
+   covers "canvas". Plain cotton of 150 gsm gets 52's catch-all, since `"heavy" doesn't apply`. README.md
+   says "the nearest one counts", and the exception is easy to miss there.
+4. **A circle that no missing fact could avoid can go unreported.** 95 covers `play` and excludes
+   `waste`, see 3915. 3915 excludes `printed`, and its parent 39 excludes `toy`, and both say "see 95". An
+   item that's `play`, `waste` and `printed`, and doesn't match 39, gets "No heading takes the item", and
+   isn't asked for `toy`. With `toy` either true or false, it's a circle.
+5. **A printed ruling can seem to give the wrong reason for a referral.** 39 has the notes "No used
+   goods", with no referral, and "Toys go in 95". A used toy prints `39: excluded by "No used goods"
+   (used is true)` and then "39 has to refer the item to 95". The note on toys is only in the data, and
+   the fact `toy` is in neither. Also, an item that's referred to 9901, beneath the catch-all 99, prints
+   "99: passed over, as a last resort" and is then filed under 9901.
+6. **Three slow cases aren't in "What's slow".** They aren't counted as bugs, since they take seconds at
+   most on any scheme that seems likely.
+   - A condition that's built in code one part at a time, as `c = :any_of([c, part])`, takes time by the
+     square of its size. One `classify` took 0.4 s for 5,000 parts, 9 s for 20,000, 62 s for 50,000 and
+     five minutes for 100,000. One flat list of 50,000 took 6 ms.
+   - In a tariff of 97 by 50 headings with 11,155 cross-references, each note also uses one term of 200
+     flags. An item that gives none of those flags or the notes' own took 3.8 s and 1.5 GB.
+   - 10,000 definitions that build on such a term cost 50 ms for an item that lacks its flags, even one
+     that's filed in a chapter which uses no term. README.md's figure would be 1 ms.
+7. **A fact can be asked for that can't change the code.** A covers `a`, and the catch-all beside it
+   excludes `x`, see A. An item with only `x` is "In contention: A (needs the flag a)", and gets A either
+   way. README.md lists "asks for nothing needless" as tested.
