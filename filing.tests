@@ -2,7 +2,9 @@
 
 import random { Rng }
 import ./src/truth { Truth }
+import ./src/routes { Hop }
 import ./tests/helpers { named, other, referring }
+import ./tests/memory
 
 fn facts_in(answer: Truth) -> Int {
   if answer is :unknown(facts) { facts.size } else { 0 }
@@ -75,4 +77,24 @@ test "what's kept for a referral or a contender doesn't grow with the route to i
 
   facts_of_one_chapter = (1 + notes_each) * (named_per_chapter + 2)
   for size in record_sizes(tariff.headings(edit rng), item) { expect size <= facts_of_one_chapter }
+}
+
+// It may be met at a sibling, and on a way that's certain or one that isn't, and be followed twice
+// from each. The last two come again when the catch-all has its turn.
+test "a referral isn't kept again for each target that it's on the way to" (
+  seed: u64,
+  levels: [memory.Shape; 3],
+  start: Size,
+) {
+  scheme = Scheme(Outline { headings: memory.Tariff { seed, levels }.headings() })
+  asked = scheme.inquiry_into(Item {}, start % scheme.tree.entries.size)
+  attempts = if asked.start == root {
+    walk(asked).steps[0].attempts
+  } else {
+    approach(asked).attempts
+  }
+
+  var counts = Map<Hop, Int>()
+  for attempt in attempts { counts.increment(attempt.lead.hop) }
+  for _, count in counts { expect count <= 10 }
 }
