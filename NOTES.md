@@ -35,6 +35,9 @@ SPEC.md is silent on these. Each has the answer that the package gives today.
 11. Beneath a starting heading, siblings are compared by the same rules as for an item that came from
     the top.
 12. Starting headings add nothing to a ruling from the top, in print or in JSON, or to its time.
+13. Asking about an item with no facts is cheap, from the top or from a start, even with catch-alls at
+    every level: under 2 seconds and 0.5 GB for a cross-referenced tariff of 30,361 headings, and under
+    10 seconds and 2 GB for one of 122,100, with loading included.
 
 ## Other rules
 - A referral's target needn't match the item. "See 95" stands in for the conditions of 95 and of the

@@ -10,11 +10,11 @@ fn facts_in(answer: Truth) -> Int {
   if answer is :unknown(facts) { facts.size } else { 0 }
 }
 
-// How many facts and hops the walk keeps for each referral that it tries, and for each contender.
+// How many facts and hops the walk keeps for each doubt about a referral, and for each contender.
 fn record_sizes(headings: [Heading], item: Item) -> List<Int> {
   scheme = Scheme(Outline { headings })
   walk(scheme.inquiry_into(item)).steps.flat_map(step => {
-    step.attempts.map(attempt => facts_in(attempt.lead.applies))
+    step.search.ledger.doubts.map(doubt => doubt.facts.size)
       + step.contenders.map(contender => facts_in(contender.standing) + contender.route.size)
   })
 }
@@ -89,9 +89,9 @@ test "a referral isn't kept again for each target that it's on the way to" (
   scheme = Scheme(Outline { headings: memory.Tariff { seed, levels }.headings() })
   asked = scheme.inquiry_into(Item {}, start % scheme.tree.entries.size)
   attempts = if asked.start == root {
-    walk(asked).steps[0].attempts
+    walk(asked).steps[0].search.attempts
   } else {
-    approach(asked).attempts
+    approach(asked).search.attempts
   }
 
   var counts = Map<Hop, Int>()

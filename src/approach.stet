@@ -7,7 +7,7 @@ import ./inquiry { Inquiry }
 import ./level { contention, winner }
 import ./more_facts { sure_is_possible }
 import ./reasoning { Referral }
-import ./referrals { Attempt, Contender, Lead, follow, has_ring, includes, names, referral }
+import ./referrals { Contender, Lead, Search, follow, has_ring, includes, names, referral }
 import ./routes {
   Hop, contends, defers, diverts, ends_at, gets_into, is_contention, is_ring, passes, sends_on,
   starts_circle,
@@ -27,7 +27,7 @@ pub type End = at(Id) | stopped(Outcome)
 
 // What happened on the way. The first attempt is the caller's own.
 pub data Approach {
-  attempts: List<Attempt>,
+  search: Search,
   contenders: List<Contender> = [],
   losses: Map<Id, Loss> = Map(),
   end: End,
@@ -69,10 +69,10 @@ pub fn approach(inquiry: Inquiry) -> Approach {
   proof if inquiry.is_open(inquiry.start) { goes_straight(inquiry) }
   tree = inquiry.tree
   lead = Lead { hop: Hop { from: root, to: inquiry.start, note: none }, applies: :yes }
-  var attempts = List<Attempt>()
-  contenders = follow(inquiry, Set(), [lead], edit attempts) catch circle {
+  var search = Search {}
+  contenders = follow(inquiry, Set(), [lead], edit search) catch circle {
     referrals = circle.hops.map(hop => referral(tree, hop))
-    return Approach { attempts, end: :stopped(:circular(referrals)) }
+    return Approach { search, end: :stopped(:circular(referrals)) }
   }
 
   prove every id: Id {
@@ -84,17 +84,17 @@ pub fn approach(inquiry: Inquiry) -> Approach {
   losses = losses_among(inquiry, contenders)
   proof wins_if_rest_lost(inquiry, Set(), none, contenders, losses)
   proof live_unless_beaten(inquiry, Set(), none, contenders, losses)
-  end: End = if not has_ring(attempts) and winner(tree, contenders, losses) is some(next) {
+  end: End = if not has_ring(search.attempts) and winner(tree, contenders, losses) is some(next) {
     proof skips_none_on_way(inquiry, next.id)
     :at(next.id)
   } else if contenders.is_empty() {
     :stopped(:no_heading(tree.entries[inquiry.start].code))
   } else {
     prove contends(inquiry, Set(), none, contenders[0].id, :perhaps)
-    :stopped(:in_contention(contention(inquiry, contenders, losses, attempts, inquiry.start)))
+    :stopped(:in_contention(contention(inquiry, contenders, losses, search, inquiry.start)))
   }
 
-  Approach { attempts, contenders, losses, end }
+  Approach { search, contenders, losses, end }
 }
 
 pub spec fn is_walk_on(inquiry: Inquiry, end: End, walked: Walk) -> Bool {

@@ -6,7 +6,7 @@ import ./glossary { Glossary }
 import ./inquiry { Inquiry }
 import ./outline { Place }
 import ./reasoning { Defeat, Detour, Finding, Followed, Ground, Level, Verdict }
-import ./referrals { Attempt, Contender, Obstacle, facts_behind, includes, referral }
+import ./referrals { Attempt, Contender, Obstacle, Search, includes, referral }
 import ./routes { Hop, contends, starts_circle }
 import ./tie_break { Loss }
 import ./tree { Entry, Id, Tree, root }
@@ -127,7 +127,7 @@ fn Explainer.verdict(self, id: Id, step: Step) -> (Verdict, List<Ground>) {
   if @exclusion(id) is some(excluded) { return excluded }
 
   standing = if entry.condition is none {
-    best_standing(@inquiry.tree, id, step.contenders, step.attempts)
+    best_standing(@inquiry.tree, id, step.contenders, step.search)
   } else {
     @inquiry.fits(id)
   }
@@ -142,7 +142,7 @@ fn Explainer.verdict(self, id: Id, step: Step) -> (Verdict, List<Ground>) {
   }
 }
 
-fn best_standing(tree: Tree, id: Id, contenders: [Contender], attempts: [Attempt]) -> Truth {
+fn best_standing(tree: Tree, id: Id, contenders: [Contender], search: Search) -> Truth {
   claim every degree: Degree { result.holds(degree) == includes(contenders, id, degree) }
 
   var standing: Truth = :no
@@ -150,7 +150,7 @@ fn best_standing(tree: Tree, id: Id, contenders: [Contender], attempts: [Attempt
     if contender.id == id { standing = either(standing, contender.standing) }
   }
 
-  if edit standing is :unknown(facts) { facts.add_all(facts_behind(tree, attempts, [id])) }
+  if edit standing is :unknown(facts) { facts.add_all(search.facts_behind(tree, [id])) }
   standing
 }
 
@@ -224,7 +224,7 @@ pub fn Explainer.level(self, step: Step) -> Level {
   Level {
     under: tree.code(step.under),
     findings: tree.children[step.under].map(id => @finding(id, step)),
-    referrals: @referrals(step.attempts),
+    referrals: @referrals(step.search.attempts),
     defeats: step.losses.map((loser, loss) => defeat(tree, loser, loss)),
     chosen: step.chosen.map(id => tree.entries[id].code),
   }
@@ -233,18 +233,18 @@ pub fn Explainer.level(self, step: Step) -> Level {
 // Returns none if the item went straight to the start.
 pub fn Explainer.detour(self, approached: Approach) -> Detour? {
   (tree, start) = (@inquiry.tree, @inquiry.start)
-  Approach { attempts, contenders, losses, end } = approached
-  obstacle = if attempts[0].obstacle is some(found) {
+  Approach { search, contenders, losses, end } = approached
+  obstacle = if search.attempts[0].obstacle is some(found) {
     @obstacle(found)
   } else {
-    :unknown(facts) = best_standing(tree, start, contenders, attempts) else return none
+    :unknown(facts) = best_standing(tree, start, contenders, search) else return none
     Entry { code, title, .. } = tree.entries[start]
     Finding { code, title, verdict: :undecided, grounds: facts.map(fact => :missing(fact)) }
   }
 
   Detour {
     obstacle,
-    referrals: @referrals(attempts[1..]),
+    referrals: @referrals(search.attempts[1..]),
     defeats: losses.map((loser, loss) => defeat(tree, loser, loss)),
     chosen: if end is :at(id) { tree.entries[id].code } else { none },
   }

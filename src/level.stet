@@ -2,7 +2,7 @@
 
 import ./inquiry { Inquiry }
 import ./referrals {
-  Attempt, Circle, Contender, Lead, facts_behind, follow, has_ring, includes, leads_from, offers,
+  Circle, Contender, Lead, Search, follow, has_ring, includes, leads_from, offers,
 }
 import ./routes {
   Hop, cites, contends, contends_by_name, is_left, is_ring, is_way, refers, starts_circle,
@@ -18,7 +18,7 @@ pub fn contenders_under(
   inquiry: Inquiry,
   compared: Set<Id>,
   parent: Id,
-  edit attempts: List<Attempt>,
+  edit search: Search,
 ) -> List<Contender> fails Circle {
   claim if succeeds and inquiry.is_open(parent) {
     every contender in result {
@@ -41,8 +41,8 @@ pub fn contenders_under(
 
   claim if fails circle { is_ring(inquiry, compared, circle.hops) }
   claim fails == starts_circle(inquiry, compared, parent, :surely)
-  claim if succeeds and (old attempts).is_empty() {
-    has_ring(attempts) == starts_circle(inquiry, compared, parent, :perhaps)
+  claim if succeeds and (old search.attempts).is_empty() {
+    has_ring(search.attempts) == starts_circle(inquiry, compared, parent, :perhaps)
   }
 
   var contenders = List<Contender>(), leads = List<Lead>()
@@ -76,10 +76,11 @@ pub fn contenders_under(
     if inquiry.tree.is_catch_all(id) { continue }
     standing = inquiry.fits(id)
     if standing is not :no { contenders.push(Contender { id, standing }) }
-    leads.append(leads_from(inquiry, id, inquiry.matches(id)))
+    matches = search.ledger.enter(inquiry.matches(id))
+    leads.append(leads_from(inquiry, id, matches, edit search.ledger))
   }
 
-  referred = follow(inquiry, compared, leads, edit attempts)
+  referred = follow(inquiry, compared, leads, edit search)
   prove every id: Id {
     every degree: Degree {
       includes(referred, id, degree) == any named in siblings {
@@ -99,7 +100,7 @@ pub fn contenders_under(
 
   prove keeps_rivals(inquiry, siblings, contenders)
   if inquiry.tree.catch_all_under(parent) is some(id) {
-    gets_turn = is_left_to(inquiry.tree, id, contenders, attempts)
+    gets_turn = is_left_to(inquiry.tree, id, contenders, search)
     prove every degree: Degree {
       gets_turn.holds(degree) == is_left(inquiry, compared, parent, id, degree)
     }
@@ -107,7 +108,9 @@ pub fn contenders_under(
     standing = both(gets_turn, inquiry.fits(id))
     prove if standing is :yes and inquiry.is_open(parent) { inquiry.is_open(id) }
     if standing is not :no { contenders.push(Contender { id, standing }) }
-    passed_on = follow(inquiry, compared, leads_from(inquiry, id, gets_turn), edit attempts)
+    gets_here = search.ledger.enter(gets_turn)
+    last_leads = leads_from(inquiry, id, gets_here, edit search.ledger)
+    passed_on = follow(inquiry, compared, last_leads, edit search)
     prove every end: Id {
       every degree: Degree {
         includes(passed_on, end, degree)
@@ -146,7 +149,7 @@ pub spec fn keeps_rivals(inquiry: Inquiry, siblings: [Id], contenders: [Contende
   }
 }
 
-fn is_left_to(tree: Tree, catch_all: Id, contenders: [Contender], attempts: [Attempt]) -> Truth {
+fn is_left_to(tree: Tree, catch_all: Id, contenders: [Contender], search: Search) -> Truth {
   claim (result is :yes)
     == every rival in contenders { rival.id == catch_all or rival.standing is :no }
   claim every degree: Degree {
@@ -162,7 +165,7 @@ fn is_left_to(tree: Tree, catch_all: Id, contenders: [Contender], attempts: [Att
 
   if edit gets_turn is :unknown(facts) {
     rivals = contenders.map(rival => rival.id).filter(id => id != catch_all)
-    facts.add_all(facts_behind(tree, attempts, rivals))
+    facts.add_all(search.facts_behind(tree, rivals))
   }
 
   gets_turn
@@ -212,7 +215,7 @@ pub fn contention(
   inquiry: Inquiry,
   contenders: [Contender],
   losses: Map<Id, Loss>,
-  attempts: [Attempt],
+  search: Search,
   unrivaled: Id? = none,
 ) -> Contention {
   claim every contender in contenders {
@@ -275,9 +278,13 @@ pub fn contention(
   }
 
   // Each ring has one of these headings, so every lead in it or into it is behind one of them.
-  in_rings =
-    attempts.filter_map(attempt => if attempt.closes_ring { attempt.lead.hop.to } else { none })
-  missing.add_all(facts_behind(tree, attempts, ids.difference(certain).keys() + in_rings))
+  in_rings = search.attempts.filter_map(attempt => if attempt.closes_ring {
+    attempt.lead.hop.to
+  } else {
+    none
+  })
+
+  missing.add_all(search.facts_behind(tree, ids.difference(certain).keys(), in_rings))
   missing.extend(numbers_awaited(inquiry, ids.keys(), unrivaled))
   Contention { codes: ids.map(id => tree.entries[id].code), missing: missing.keys() }
 }

@@ -3,13 +3,14 @@
 part proofs/referrals
 
 import ./inquiry { Inquiry }
+import ./ledger { DoubtId, Ledger, Prospect }
 import ./reasoning { Referral }
 import ./routes {
   Hop, cites, defers, disputes, diverts, ends_at, gets_into, gives_way, goes_round, is_endless,
   is_ring, endless_goes_on, is_route, passes, sends_on,
 }
 import ./tree { Id, Tree }
-import ./truth { Degree, Fact, Truth, both, either, opposite, without_facts }
+import ./truth { Degree, Fact, Truth, both, either, opposite }
 
 // The referral has the hop's codes, and the text of its note.
 pub spec fn names(tree: Tree, written: Referral, hop: Hop) -> Bool {
@@ -35,14 +36,15 @@ pub fn referral(tree: Tree, hop: Hop) -> Referral {
 
 // A hop that the item does make, or might. It waits for only the facts that were missing since the
 // hop before it, and `facts_behind` gathers those of the rest of the route.
-pub data Lead { hop: Hop, applies: Truth } where applies is not :no
+pub data Lead { hop: Hop, applies: Prospect } where applies is not :no
 
 pub spec fn offers(leads: [Lead], hop: Hop, degree: Degree) -> Bool {
   any lead in leads { lead.hop == hop and lead.applies.holds(degree) }
 }
 
-// A heading that could take the item. Its standing is yes, or waits for the facts that were missing
-// since the last hop. Only a certain one can win, so only that keeps the referrals that led to it.
+// A heading that could take the item. Its standing has the facts that it waits for as a sibling,
+// and `facts_behind` gathers those of referrals. Only a certain one can win, so only that keeps the
+// referrals that led to it.
 pub data Contender { id: Id, standing: Truth, route: List<Hop> = [] } where standing is not :no
 
 pub spec fn includes(contenders: [Contender], id: Id, degree: Degree) -> Bool {
@@ -54,18 +56,31 @@ pub spec fn includes(contenders: [Contender], id: Id, degree: Degree) -> Bool {
 pub data Obstacle { id: Id, dispute: Hop? = none }
 
 // A lead that was met, and the heading that turns the item aside on the way to its target, if one
-// does. It came from the way to the heading `after`, or else from the siblings that were being
-// compared. One hop can be met on the way to many headings. It closes a ring if the item may have
-// been sent to its target already, on the way here.
-pub data Attempt { lead: Lead, after: Id?, obstacle: Obstacle?, closes_ring: Bool }
+// does. An onward one came from the way to another's target, and any other from the siblings that
+// were being compared. It closes a ring if the item may have been sent to its target already, on
+// the way here.
+pub data Attempt { lead: Lead, is_onward: Bool, obstacle: Obstacle?, closes_ring: Bool }
 
 // Whether missing facts could send the item into a ring of referrals.
 pub fn has_ring(attempts: [Attempt]) -> Bool { attempts.any(attempt => attempt.closes_ring) }
 
+// The referrals that were followed in one comparison. For each target that the item may or may not
+// get into, `entrances` has what that hangs on.
+pub data Search {
+  attempts: List<Attempt> = [],
+  entrances: Map<Id, DoubtId> = Map(),
+  ledger: Ledger = Ledger(),
+}
+
 pub data Circle { hops: List<Hop> }
 
 // Where a heading's notes send an item that gets as far as that heading.
-pub fn leads_from(inquiry: Inquiry, id: Id, gets_here: Truth) -> List<Lead> {
+pub fn leads_from(
+  inquiry: Inquiry,
+  id: Id,
+  gets_here: Prospect,
+  edit ledger: Ledger,
+) -> List<Lead> {
   claim every hop: Hop {
     every degree: Degree {
       offers(result, hop, degree)
@@ -87,7 +102,7 @@ pub fn leads_from(inquiry: Inquiry, id: Id, gets_here: Truth) -> List<Lead> {
     }
 
     to = note.see else continue
-    applies = both(gets_here, inquiry.subject.meets(note.condition))
+    applies = ledger.both(gets_here, inquiry.subject.meets(note.condition))
     if applies is not :no {
       leads.push(Lead { hop: Hop { from: id, to, note: position }, applies })
     }
@@ -96,7 +111,12 @@ pub fn leads_from(inquiry: Inquiry, id: Id, gets_here: Truth) -> List<Lead> {
   leads
 }
 
-fn leads_to_named_siblings(inquiry: Inquiry, catch_all: Id, gets_here: Truth) -> List<Lead> {
+fn leads_to_named_siblings(
+  inquiry: Inquiry,
+  catch_all: Id,
+  gets_here: Prospect,
+  edit ledger: Ledger,
+) -> List<Lead> {
   proved require catch_all < inquiry.tree.entries.size
     and inquiry.tree.entries[catch_all].condition is none
   claim every hop: Hop {
@@ -120,7 +140,7 @@ fn leads_to_named_siblings(inquiry: Inquiry, catch_all: Id, gets_here: Truth) ->
     }
 
     if inquiry.tree.is_catch_all(to) { continue }
-    applies = both(gets_here, inquiry.fits(to))
+    applies = ledger.both(gets_here, inquiry.fits(to))
     if applies is not :no {
       leads.push(Lead { hop: Hop { from: catch_all, to, note: none }, applies })
     }
@@ -147,27 +167,27 @@ fn dispute_of(inquiry: Inquiry, catch_all: Id) -> (Truth, Hop?) {
     }
 
     if inquiry.tree.is_catch_all(named) or inquiry.is_on_way(named) { continue }
-    leads = leads_from(inquiry, named, inquiry.matches(named))
-    spec before = is_disputed
-    spec offered = leads
-    prove every lead in offered {
-      every degree: Degree {
-        offers(offered, lead.hop, degree) or not lead.applies.holds(degree)
-      }
-    }
-
-    for seen, lead in take leads {
+    matches = inquiry.matches(named)
+    for position, note in inquiry.tree.entries[named].notes {
       invariant is_disputed is not :yes
       invariant every degree: Degree {
-        is_disputed.holds(degree)
-          == (before.holds(degree) or any each in offered[..seen] {
-            each.applies.holds(degree) and not inquiry.tree.descends(each.hop.to, catch_all)
-          })
+        is_disputed.holds(degree) == any hop: Hop {
+          disputes(inquiry, catch_all, hop, degree)
+            and (siblings[..done].has(hop.from)
+              or hop.from == named and hop.note is some(seen) and seen < position)
+        }
       }
 
-      if inquiry.tree.is_within(lead.hop.to, catch_all) { continue }
-      if lead.applies is :yes { return (:yes, lead.hop) }
-      is_disputed = either(is_disputed, lead.applies)
+      to = note.see else continue
+      if inquiry.tree.is_within(to, catch_all) { continue }
+      hop = Hop { from: named, to, note: position }
+      applies = both(matches, inquiry.subject.meets(note.condition))
+      prove every degree: Degree {
+        applies.holds(degree) == disputes(inquiry, catch_all, hop, degree)
+      }
+
+      if applies is :yes { return (:yes, hop) }
+      is_disputed = either(is_disputed, applies)
     }
   }
 
@@ -188,13 +208,85 @@ fn deferral_of(inquiry: Inquiry, compared: Set<Id>, catch_all: Id) -> (Truth, Ho
   (both(is_disputed, opposite(inquiry.skips(parent))), dispute)
 }
 
-data Passage { arrives: Truth, onward: List<Lead>, obstacle: Obstacle? = none }
+// Whether the item gets into a heading, where it may be turned aside to, and what's sure to stop
+// it.
+data Passage { arrives: Prospect, onward: List<Lead>, obstacle: Obstacle? = none }
+
+// What one heading's notes, or its named siblings, do with an item that's on its way through.
+fn gate_at(
+  inquiry: Inquiry,
+  compared: Set<Id>,
+  id: Id,
+  gets_here: Prospect,
+  edit ledger: Ledger,
+) -> Passage {
+  claim every degree: Degree {
+    result.arrives.holds(degree)
+      == (gets_here.holds(degree) and passes(inquiry, compared, id, degree))
+  }
+
+  claim every hop: Hop {
+    every degree: Degree {
+      offers(result.onward, hop, degree)
+        == (gets_here.holds(degree) and hop.from == id and sends_on(inquiry, compared, hop, degree))
+    }
+  }
+
+  var arrives = gets_here, onward = List<Lead>()
+  if inquiry.tree.is_catch_all(id) {
+    parent = inquiry.tree.parents[id]
+    (is_disputed, dispute) = deferral_of(inquiry, compared, id)
+    applies = ledger.both(arrives, is_disputed)
+    if applies is not :no {
+      onward.push(Lead { hop: Hop { from: id, to: parent, note: none }, applies })
+    }
+
+    if is_disputed is :yes {
+      return Passage { arrives: :no, onward, obstacle: Obstacle { id, dispute } }
+    }
+
+    arrives = ledger.both(arrives, opposite(is_disputed))
+    onward.append(leads_to_named_siblings(inquiry, id, arrives, edit ledger))
+    arrives = ledger.both(arrives, opposite(inquiry.has_named_fit(parent)))
+  }
+
+  onward.append(leads_from(inquiry, id, arrives, edit ledger))
+  arrives = ledger.both(arrives, opposite(inquiry.is_excluded(id)))
+  Passage { arrives, onward, obstacle: if arrives is :no { Obstacle { id } } else { none } }
+}
+
+// What each heading does with an item that's sure to be sent through it, or that only may be. A
+// heading is on the way to many targets, so that's worked out once.
+type Gates = Map<(Id, Bool), Passage>
+
+// Drops the leads that are spent, so that later passages through this gate don't read them.
+fn drop_spent(edit leads: List<Lead>, spent: Set<Lead>) {
+  proved require every lead in spent { lead.applies is not :yes }
+  claim every hop: Hop {
+    every degree: Degree {
+      offers_unless_spent(leads, spent, hop, degree, offers(old leads, hop, degree))
+    }
+  }
+
+  leads.retain(lead => not spent.has(lead))
+}
 
 // Takes the item from the top of the scheme to a lead's target. The referral stands in for the
-// conditions on the way, but any note or catch-all there can still turn the item aside.
-fn passage(inquiry: Inquiry, compared: Set<Id>, lead: Lead) -> Passage {
+// conditions on the way, but any note or catch-all there can still turn the item aside. The leads
+// that are `spent` are left out.
+fn passage(
+  inquiry: Inquiry,
+  compared: Set<Id>,
+  lead: Lead,
+  spent: Set<Lead>,
+  edit gates: Gates,
+  edit ledger: Ledger,
+) -> Passage {
   require lead.hop.to < inquiry.tree.entries.size
+  proved require are_gates(inquiry, compared, spent, gates)
+  proved require every each in spent { each.applies is not :yes }
 
+  claim are_gates(inquiry, compared, spent, gates)
   claim if result.arrives is :yes { inquiry.is_open(lead.hop.to) }
   claim every degree: Degree {
     result.arrives.holds(degree)
@@ -203,20 +295,23 @@ fn passage(inquiry: Inquiry, compared: Set<Id>, lead: Lead) -> Passage {
 
   claim every hop: Hop {
     every degree: Degree {
-      offers(result.onward, hop, degree)
-        == (lead.applies.holds(degree) and diverts(inquiry, compared, lead.hop.to, hop, degree))
+      offers_unless_spent(
+        result.onward,
+        spent,
+        hop,
+        degree,
+        lead.applies.holds(degree) and diverts(inquiry, compared, lead.hop.to, hop, degree),
+      )
     }
   }
 
-  // The lead's own facts aren't handed on, or each hop of a long route would hold a copy of them.
-  var arrives = without_facts(lead.applies)
+  // The lead's own facts aren't handed on, since other leads share the gates.
+  is_certain = lead.applies is :yes
+  var arrives: Prospect = if is_certain { :yes } else { :unknown(none) }
   var onward = List<Lead>()
   path = inquiry.tree.path_to(lead.hop.to)
   for done, id in path {
-    invariant if arrives is :yes {
-      every passed in path[..done] { inquiry.admits(passed) }
-    }
-
+    invariant are_gates(inquiry, compared, spent, gates)
     invariant every degree: Degree {
       arrives.holds(degree)
         == (lead.applies.holds(degree)
@@ -225,10 +320,10 @@ fn passage(inquiry: Inquiry, compared: Set<Id>, lead: Lead) -> Passage {
 
     invariant every hop: Hop {
       every degree: Degree {
-        offers(onward, hop, degree)
-          == (lead.applies.holds(degree)
-            and diverts(inquiry, compared, lead.hop.to, hop, degree)
-            and path[..done].has(hop.from))
+        is_made = lead.applies.holds(degree)
+          and diverts(inquiry, compared, lead.hop.to, hop, degree)
+          and path[..done].has(hop.from)
+        offers_unless_spent(onward, spent, hop, degree, is_made)
       }
     }
 
@@ -237,13 +332,24 @@ fn passage(inquiry: Inquiry, compared: Set<Id>, lead: Lead) -> Passage {
     }
 
     prove every passed in path[..done] { 0 < passed < id }
-    prove every hop: Hop {
-      every degree: Degree {
-        if hop.from == id {
-          (lead.applies.holds(degree) and diverts(inquiry, compared, lead.hop.to, hop, degree))
-            == (arrives.holds(degree) and sends_on(inquiry, compared, hop, degree))
-        }
-      }
+    proof way_goes_through(inquiry, compared, lead.hop.to, id)
+    prove every degree: Degree {
+      arrives.holds(degree)
+        == (lead.applies.holds(degree) and every above in 1..id {
+          if inquiry.tree.descends(id, above) { passes(inquiry, compared, above, degree) }
+        })
+    }
+
+    edit gate = gates.get_or_insert_by((id, is_certain), () => {
+      gate_at(inquiry, compared, id, arrives, edit ledger)
+    })
+
+    prove is_gate(inquiry, compared, spent, id, is_certain, gate)
+    drop_spent(edit gate.onward, spent)
+    prove is_gate(inquiry, compared, spent, id, is_certain, gate)
+    prove every degree: Degree {
+      gate.arrives.holds(degree)
+        == (arrives.holds(degree) and passes(inquiry, compared, id, degree))
     }
 
     // If this heading stops the item, then nothing further down can turn it aside.
@@ -255,30 +361,9 @@ fn passage(inquiry: Inquiry, compared: Set<Id>, lead: Lead) -> Passage {
       }
     }
 
-    if inquiry.tree.is_catch_all(id) {
-      parent = inquiry.tree.parents[id]
-      (is_disputed, dispute) = deferral_of(inquiry, compared, id)
-      if is_disputed is not :no {
-        applies = both(copy arrives, is_disputed)
-        onward.push(Lead { hop: Hop { from: id, to: parent, note: none }, applies })
-      }
-
-      if is_disputed is :yes {
-        return Passage { arrives: :no, onward, obstacle: Obstacle { id, dispute } }
-      }
-
-      // A copy of the dispute's facts for each sibling would grow with the square of their number,
-      // so `facts_behind` takes them from the lead to the parent.
-      stays = both(copy arrives, opposite(without_facts(is_disputed)))
-      onward.append(leads_to_named_siblings(inquiry, id, stays))
-      arrives = both(arrives, opposite(either(inquiry.has_named_fit(parent), is_disputed)))
-    }
-
-    onward.append(leads_from(inquiry, id, arrives))
-    arrives = both(arrives, opposite(inquiry.is_excluded(id)))
-    if arrives is :no {
-      return Passage { arrives, onward, obstacle: Obstacle { id } }
-    }
+    onward.extend(gate.onward)
+    arrives = gate.arrives
+    if arrives is :no { return Passage { arrives, onward, obstacle: gate.obstacle } }
   }
 
   Passage { arrives, onward }
@@ -374,7 +459,7 @@ pub fn follow(
   inquiry: Inquiry,
   compared: Set<Id>,
   leads: [Lead],
-  edit attempts: List<Attempt>,
+  edit search: Search,
 ) -> List<Contender> fails Circle {
   claim if succeeds {
     every end in result {
@@ -389,8 +474,8 @@ pub fn follow(
   claim if fails circle { is_ring(inquiry, compared, circle.hops) }
   claim fails == enters_ring(inquiry, compared, leads, :surely)
   claim if succeeds {
-    has_ring(attempts)
-      == (has_ring(old attempts) or enters_ring(inquiry, compared, leads, :perhaps))
+    has_ring(search.attempts)
+      == (has_ring(old search.attempts) or enters_ring(inquiry, compared, leads, :perhaps))
   }
 
   spec heading_count = inquiry.tree.entries.size
@@ -399,6 +484,10 @@ pub fn follow(
   // A heading that the item might be sent to is looked at again if it's then sent there for sure.
   var surely_tried = Set<Id>(), perhaps_tried = Set<Id>()
   var obstacles_by_target = Map<Id, Obstacle>(), positions = Map<Id, Size>()
+
+  // An uncertain lead is spent once it has been followed to a heading that was already tried. It
+  // has shown any ring by then, so it isn't followed again from the way to each other target.
+  var spent = Set<Lead>(), gates = Gates()
   stack(edit pending, leads, 0)
   while pending.pop() is some(next) {
     decreases (2 * heading_count - surely_tried.size - perhaps_tried.size, pending.size)
@@ -413,15 +502,17 @@ pub fn follow(
     invariant are_ends(inquiry, compared, leads, ends)
     invariant misses_nothing(inquiry, compared, leads, surely_tried, perhaps_tried, pending, ends)
     invariant are_indexed(route, positions)
+    invariant are_gates(inquiry, compared, spent, gates)
+    invariant are_spent(inquiry, compared, spent, perhaps_tried, has_ring(search.attempts))
     invariant keeps_circles(inquiry, compared, route, pending, surely_tried, :surely)
-    invariant if has_ring(old attempts) { has_ring(attempts) }
-    invariant if has_ring(attempts) {
-      has_ring(old attempts) or enters_ring(inquiry, compared, leads, :perhaps)
+    invariant if has_ring(old search.attempts) { has_ring(search.attempts) }
+    invariant if has_ring(search.attempts) {
+      has_ring(old search.attempts) or enters_ring(inquiry, compared, leads, :perhaps)
     }
 
-    invariant has_ring(attempts)
+    invariant has_ring(search.attempts)
       or keeps_circles(inquiry, compared, route, pending, surely_tried, :perhaps)
-    invariant has_ring(attempts)
+    invariant has_ring(search.attempts)
       or keeps_circles(inquiry, compared, route, pending, perhaps_tried, :perhaps)
 
     proof pigeonhole_in_range(surely_tried.keys(), id => id, 0, heading_count)
@@ -438,7 +529,7 @@ pub fn follow(
     }
 
     prove every id: Id {
-      if not has_ring(attempts)
+      if not has_ring(search.attempts)
           and (surely_tried.has(id) or perhaps_tried.has(id))
           and is_endless(inquiry, compared, id, :perhaps) {
         (any earlier in route { earlier.to == id })
@@ -447,7 +538,7 @@ pub fn follow(
       }
     }
 
-    after = route.last()?.to
+    is_onward = not route.is_empty()
     ring_start = position_on(route, positions, hop.to)
     closes_ring = ring_start is not none
     is_certain = next.lead.applies is :yes
@@ -465,8 +556,9 @@ pub fn follow(
         if is_certain { fail Circle { hops: route[start + 1..] } }
       }
 
+      if not is_certain and not spent.add(next.lead) { continue }
       obstacle = obstacles_by_target.get(hop.to)
-      attempts.push(Attempt { lead: next.lead, after, obstacle, closes_ring })
+      search.attempts.push(Attempt { lead: next.lead, is_onward, obstacle, closes_ring })
       continue
     }
 
@@ -477,12 +569,16 @@ pub fn follow(
     }
 
     proof if closes_ring { trail_closes(inquiry, compared, leads, route, :perhaps) }
-    Passage { arrives, onward, obstacle } = passage(inquiry, compared, next.lead)
-    attempts.push(Attempt { lead: next.lead, after, obstacle, closes_ring })
+    Passage { arrives, onward, obstacle } =
+      passage(inquiry, compared, next.lead, spent, edit gates, edit search.ledger)
+    search.attempts.push(Attempt { lead: next.lead, is_onward, obstacle, closes_ring })
     if obstacle is some(found) { obstacles_by_target[hop.to] = found }
     match arrives {
-      :yes => ends.push(Contender { id: hop.to, standing: arrives, route })
-      :unknown(_) => ends.push(Contender { id: hop.to, standing: arrives })
+      :yes => ends.push(Contender { id: hop.to, standing: :yes, route })
+      :unknown(entrance) => {
+        ends.push(Contender { id: hop.to, standing: :unknown(Set()) })
+        if entrance is some(doubt) { search.entrances[hop.to] = doubt }
+      }
       :no => {}
     }
 
@@ -499,12 +595,15 @@ pub fn follow(
       every degree: Degree {
         if applies.holds(degree) and diverts(inquiry, compared, hop.to, later, degree) {
           offers(offered, later, degree) and is_pending(pending, later.to, degree)
+            or degree is :perhaps and perhaps_tried.has(later.to)
         }
       }
     }
 
     prove every degree: Degree {
-      if applies.holds(degree) and is_endless(inquiry, compared, hop.to, degree) {
+      if applies.holds(degree)
+          and is_endless(inquiry, compared, hop.to, degree)
+          and (degree is :surely or not has_ring(search.attempts)) {
         any each in pending {
           each.depth == route.size
             and each.lead.applies.holds(degree)
@@ -520,34 +619,41 @@ pub fn follow(
   ends
 }
 
-// The missing facts of the leads that may bring the item to any of these headings, by any route.
-pub fn facts_behind(tree: Tree, attempts: [Attempt], ids: [Id]) -> Set<Fact> {
-  var doubts_into = Map<Id, List<Size>>(), disputes_by_catch_all = Map<Id, read Set<Fact>>()
-  for position, Attempt { lead: Lead { hop, applies }, .. } in attempts {
-    :unknown(facts) = applies else continue
-    doubts_into.get_or_insert(hop.to, []).push(position)
-    if hop.note is none and hop.to == tree.parents[hop.from] {
-      disputes_by_catch_all[hop.from] = facts
-    }
+// The missing facts of the referrals that may bring the item into any of the `ends`, or send it
+// toward any of the `targets`, by any route.
+pub fn Search.facts_behind(self, tree: Tree, ends: [Id], targets: [Id] = []) -> Set<Fact> {
+  var attempts_into = Map<Id, List<Size>>()
+  for position, Attempt { lead, .. } in @attempts {
+    if lead.applies is not :yes { attempts_into.get_or_insert(lead.hop.to, []).push(position) }
   }
 
-  var missing = Set<Fact>(), pending = ids.reversed()
+  var ways = tree.ways_to(attempts_into.keys())
+  var doubts = ends.filter_map(id => @entrances.get(id)), pending = (ends + targets).reversed()
   while pending.pop() is some(id) {
-    decreases (doubts_into.size, pending.size)
+    decreases (attempts_into.size, pending.size)
 
-    doubts = doubts_into.swap_remove(id) else continue
-    for position in doubts {
-      attempt = attempts[position]
-      if attempt.lead.applies is :unknown(facts) { missing.add_all(facts) }
-      if attempt.after is some(earlier) { pending.push(earlier) }
+    positions = attempts_into.swap_remove(id) else continue
+    for position in positions {
+      Attempt { lead, is_onward, .. } = @attempts[position]
+      if lead.applies is :unknown(some(doubt)) { doubts.push(doubt) }
 
-      // A catch-all gives way to a sibling only if it doesn't give way to its parent.
-      hop = attempt.lead.hop
-      if hop.note is none and disputes_by_catch_all.swap_remove(hop.from) is some(facts) {
-        missing.add_all(facts)
-      }
+      // The item meets an onward lead on its way to any target at or beneath that lead's heading.
+      if is_onward { pending.append(take_branch(edit ways, lead.hop.from)) }
     }
   }
 
-  missing
+  @ledger.facts_of(doubts)
+}
+
+// Returns this heading and those beneath it, and removes the ways down so that none is taken twice.
+fn take_branch(edit ways: Map<Id, Set<Id>>, branch: Id) -> List<Id> {
+  var taken = List<Id>(), pending: List<Id> = [branch]
+  while pending.pop() is some(id) {
+    decreases (ways.size, pending.size)
+
+    taken.push(id)
+    if ways.swap_remove(id) is some(children) { pending.append(children.keys()) }
+  }
+
+  taken
 }

@@ -106,6 +106,17 @@ pub fn Tree.path_to(self, id: Id, below: Id = root) -> List<Id> {
   path
 }
 
+// For each heading above any of these, its children that are on the way down to them.
+pub fn Tree.ways_to(self, ids: [Id]) -> Map<Id, Set<Id>> {
+  var ways = Map<Id, Set<Id>>()
+  for id in ids {
+    var at = id
+    while at != root and ways.get_or_insert(@parents[at], Set()).add(at) { at = @parents[at] }
+  }
+
+  ways
+}
+
 // Whether a heading is `branch` itself, or lies beneath it.
 pub fn Tree.is_within(self, id: Id, branch: Id) -> Bool {
   claim result == @descends(id, branch)

@@ -41,11 +41,6 @@ pub fn known(is_true: Bool) -> Truth {
 
 pub fn lacking(take fact: Fact) -> Truth { :unknown(Set.of([fact])) }
 
-// The same answer, for when the facts that it's waiting for are kept elsewhere.
-pub fn without_facts(truth: Truth) -> Truth {
-  if truth is :unknown(_) { :unknown(Set()) } else { truth }
-}
-
 pub fn opposite(take truth: Truth) -> Truth {
   match take truth {
     :yes => :no

@@ -7,7 +7,7 @@ import ./beats { defeat_goes_down, defeat_is_one_way, defeats }
 import ./inquiry { Inquiry }
 import ./level { contenders_under, contention, is_outdone, is_traced, winner }
 import ./reasoning { Referral }
-import ./referrals { Attempt, Contender, has_ring, includes, names, referral }
+import ./referrals { Contender, Search, has_ring, includes, names, referral }
 import ./routes {
   Hop, contends, defers, disputes, is_contention, is_live, is_ring, is_way, starts_circle, wins,
 }
@@ -21,7 +21,7 @@ import ./truth { Degree }
 pub data Step {
   under: Id,
   compared: ProofOnly<Set<Id>>,
-  attempts: List<Attempt>,
+  search: Search,
   contenders: List<Contender> = [],
   losses: Map<Id, Loss> = Map(),
   chosen: Id? = none,
@@ -248,9 +248,9 @@ pub fn walk(inquiry: Inquiry, from: Id = root) -> Walk {
     compared.add(at)
     proof descent_goes_on(inquiry, from, steps, at, compared)
     proof pigeonhole_in_range(entered.keys(), id => id, 0, tree.entries.size)
-    var attempts = List<Attempt>()
-    contenders = contenders_under(inquiry, compared, at, edit attempts) catch circle {
-      steps.push(Step { under: at, compared: proof_only(compared), attempts })
+    var search = Search {}
+    contenders = contenders_under(inquiry, compared, at, edit search) catch circle {
+      steps.push(Step { under: at, compared: proof_only(compared), search })
       return Walk { outcome: circular(inquiry, steps, circle.hops), steps }
     }
 
@@ -266,18 +266,18 @@ pub fn walk(inquiry: Inquiry, from: Id = root) -> Walk {
 
     // The walk doesn't go back to try a rival, or the subheadings would decide between their
     // parents. Nor does it go on past a ring, since one more fact could then take its code away.
-    next = (if has_ring(attempts) { none } else { winner(tree, contenders, losses) }) else {
+    next = (if has_ring(search.attempts) { none } else { winner(tree, contenders, losses) }) else {
       outcome: Outcome = if contenders.is_empty() {
         :no_heading(tree.code(at))
       } else {
-        :in_contention(contention(inquiry, contenders, losses, attempts))
+        :in_contention(contention(inquiry, contenders, losses, search))
       }
 
       prove if contenders.size > 0 { contends(inquiry, compared, at, contenders[0].id, :perhaps) }
       prove every id: Id { not moves_to(inquiry, compared, at, id) }
       proof live_unless_beaten(inquiry, compared, at, contenders, losses)
       prove if outcome is :in_contention(open) { is_contention(inquiry, compared, at, open) }
-      steps.push(Step { under: at, compared: proof_only(compared), attempts, contenders, losses })
+      steps.push(Step { under: at, compared: proof_only(compared), search, contenders, losses })
       prove is_descent(inquiry, from, steps)
       return Walk { outcome, steps }
     }
@@ -290,7 +290,7 @@ pub fn walk(inquiry: Inquiry, from: Id = root) -> Walk {
     steps.push(Step {
       under: at,
       compared: proof_only(compared),
-      attempts,
+      search,
       contenders,
       losses,
       chosen: next.id,
