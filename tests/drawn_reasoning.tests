@@ -126,8 +126,34 @@ fn check_obstacle(model: Model, obstacle: Finding) {
   expect named_under(model, parent_of(obstacle.code)).any(code => fits(model, code) is :yes)
 }
 
+// A listed referral's note that's known to apply is printed with the facts behind it: by a finding
+// that its heading is excluded, or else on the referral's line. No other line gives a note.
+fn check_notes_shown(model: Model, findings: [Finding], referrals: [Followed]) {
+  shown = findings + referrals.filter_map(followed => followed.obstacle)
+  for followed in referrals {
+    Followed { referral, is_certain, .. } = followed
+    bare = "{Followed { referral, is_certain, obstacle: none }}"
+    line = "{Followed { ..followed, obstacle: none }}"
+    if model.heading(referral.from).notes.first_where(each => each.text == referral.note)
+          is some(note)
+        and belief(model, note.excludes, referral.from) is :yes
+        and not shown.any(
+          each => each.code == referral.from and each.verdict == :excluded(note.text)
+        ) {
+      opening = "{bare}, by \"{note.text}\""
+      expect line.starts_with(opening)
+      printed = line[opening.size..].trim_prefix(" (").trim_suffix(")").split_text("; ")
+      expect Set.of(printed.filter(ground => not ground.is_empty()).map(ground => Text(ground)))
+        == Set.of(grounds_for(model, note.excludes, referral.from).map(ground => "{ground}"))
+    } else {
+      expect line == bare
+    }
+  }
+}
+
 fn check_referrals(model: Model, level: Level, is_cut_short: Bool) {
-  for position, Followed { referral, is_certain, obstacle } in level.referrals {
+  check_notes_shown(model, level.findings, level.referrals)
+  for position, Followed { referral, is_certain, obstacle, .. } in level.referrals {
     expect applies(model, referral) is not :no
     if is_certain { expect applies(model, referral) is :yes }
 
@@ -237,7 +263,8 @@ fn check_detour(model: Model, detour: Detour, is_cut_short: Bool) {
     check_obstacle(model, obstacle)
   }
 
-  for position, Followed { referral, is_certain, obstacle: stop } in referrals {
+  check_notes_shown(model, [obstacle], referrals)
+  for position, Followed { referral, is_certain, obstacle: stop, .. } in referrals {
     expect applies(model, referral) is not :no
     if is_certain { expect applies(model, referral) is :yes }
     expect model.is_vouched_for(referral.from)
