@@ -38,6 +38,8 @@ SPEC.md is silent on these. Each has the answer that the package gives today.
 13. Asking about an item with no facts is cheap, from the top or from a start, even with catch-alls at
     every level: under 2 seconds and 0.5 GB for a cross-referenced tariff of 30,361 headings, and under
     10 seconds and 2 GB for one of 122,100, with loading included.
+14. If a note is known to apply and its referral is listed, the ruling shows that note and the facts
+    behind it.
 
 ## Other rules
 - A referral's target needn't match the item. "See 95" stands in for the conditions of 95 and of the
@@ -98,6 +100,9 @@ SPEC.md is silent on these. Each has the answer that the package gives today.
   or round a ring, so supplying them all ends that comparison.
 - The reasoning lists each referral that the item meets at a level once, with the certain ones first.
   The list stops when a circle is found, and the referral that closes it is in the outcome.
+- A referral gives its own note even if the referral isn't certain, or the quoted note has the same
+  text. If the note has no text it prints only the brackets, and if it needs no facts, only the text.
+  The referrals in a report of a circle give no grounds.
 - A ring of referrals, in which each turns the item aside before it gets to the last one's target, is
   reported even if another sibling fits, or beats the heading that starts it.
 - A printed ruling quotes the item's words as JSON strings. The scheme's own text is printed as it is.

@@ -119,6 +119,10 @@ are among those that are asked for. If no heading could take it, the outcome is 
 were followed, and who beat whom in a tie-break. A ruling prints as text, and items and rulings work
 with `json`.
 
+A heading is shown as excluded by the first of its notes that's known to apply. If a later one is too,
+its referral has that note's `grounds`, and prints as `39 has to refer the item to 95, by "Toys go in
+95" (toy is true)`. Any other referral's `grounds` is none, and JSON leaves it out.
+
 ## Breaking ties
 A fabric of 60% cotton and 40% polyester fits two chapters. This scheme prefers the more specific
 heading, then the fibre that weighs most, and then the last in order.

@@ -187,6 +187,19 @@ fn Explainer.obstacle(self, obstacle: Obstacle) -> Finding {
   Finding { code: entry.code, title: entry.title, verdict, grounds }
 }
 
+// Why this hop's note applies, if that's known. It's none for the first of a heading's notes that
+// apply, since `exclusion` quotes that one wherever the item meets the heading.
+fn Explainer.grounds_of_note(self, hop: Hop) -> List<Ground>? {
+  claim if result is some(grounds) { are_true(@inquiry, @glossary, grounds) }
+
+  (notes, position) = (@inquiry.tree.entries[hop.from].notes, try hop.note)
+  if @inquiry.subject.meets(notes[position].condition) is not :yes { return none }
+
+  // Searching back to the nearest one reads each note once, however many of them apply.
+  _ = try notes[..position].find_last_where(note => @inquiry.subject.meets(note.condition) is :yes)
+  @grounds([notes[position].condition])
+}
+
 // Lists each hop once. The certain ones come first, so each still follows one that leads to it.
 fn Explainer.referrals(self, attempts: [Attempt]) -> List<Followed> {
   var listed = Set<Hop>(), referrals = List<Followed>()
@@ -196,6 +209,7 @@ fn Explainer.referrals(self, attempts: [Attempt]) -> List<Followed> {
       referrals.push(Followed {
         referral: referral(@inquiry.tree, lead.hop),
         is_certain,
+        grounds: @grounds_of_note(lead.hop),
         obstacle: obstacle.map(found => @obstacle(found)),
       })
     }

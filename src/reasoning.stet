@@ -33,7 +33,13 @@ pub data Referral { from: Text, to: Text, note: Text? }
 // A referral that was followed. It isn't certain if it hangs on a missing fact. The obstacle is the
 // heading, at or above its target, that turned the item aside. If that's a catch-all which gave way
 // to its parent, its grounds are why the sibling matches and why its note applies.
-pub data Followed { referral: Referral, is_certain: Bool, obstacle: Finding? }
+pub data Followed {
+  referral: Referral,
+  is_certain: Bool,
+  // Why its note applies, if that's known and its heading is shown as excluded by another note.
+  grounds: List<Ground>? = none,
+  obstacle: Finding?,
+}
 
 // What made one sibling beat another. The winner's rank or share comes first.
 pub type Decider =
@@ -91,6 +97,10 @@ Ground is Shown {
   }
 }
 
+fn in_brackets(grounds: [Ground]) -> Text {
+  if grounds.is_empty() { "" } else { " ({grounds.map(ground => "{ground}").join("; ")})" }
+}
+
 Finding is Shown {
   fn text(self) -> Text {
     var line = if @title.is_empty() { "{@code}: " } else { "{@code} {@title}: " }
@@ -102,15 +112,20 @@ Finding is Shown {
       :passed_over => "passed over, as a last resort"
     }
 
-    if not @grounds.is_empty() { line += " ({@grounds.map(ground => "{ground}").join("; ")})" }
-    line
+    line + in_brackets(@grounds)
   }
 }
 
 Followed is Shown {
   fn text(self) -> Text {
     verb = if @referral.note is none { "give way" } else { "refer the item" }
-    line = "{@referral.from} {if @is_certain { "has to" } else { "may" }} {verb} to {@referral.to}"
+    mood = if @is_certain { "has to" } else { "may" }
+    var line = "{@referral.from} {mood} {verb} to {@referral.to}"
+    if @grounds is some(grounds) {
+      if @referral.note is some(text) and not text.is_empty() { line += ", by \"{text}\"" }
+      line += in_brackets(grounds)
+    }
+
     if @obstacle is some(finding) { "{line}, but it's stopped at {finding}" } else { line }
   }
 }
