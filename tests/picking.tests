@@ -1,0 +1,92 @@
+// Starting from a heading of a tie, when referrals bring the item back to that heading.
+
+import filing { Heading, Item, Outcome, Outline, Referral, Ruling, Scheme }
+import ./helpers { between, flagged, named, other, outcome, referring }
+
+fn from(code: Str, headings: [Heading], flags: Str) -> Ruling {
+  Scheme(Outline { headings }).classify_from(code, flagged(flags))
+}
+
+fn there_and_back() -> List<Heading> {
+  [
+    named("A", "a", [referring(named("A1", "p"), "x", "B"), named("A2", "q")]),
+    named("B", "b", [referring(named("B1", "r"), "x", "A")]),
+  ]
+}
+
+const facts = "a -b p q r x"
+
+test "a tie that doesn't offer the start is still a tie" {
+  expect outcome(there_and_back(), facts) == between(["A2", "B"])
+  expect from("A", there_and_back(), facts).outcome == between(["A2", "B"])
+  expect from("A2", there_and_back(), facts).outcome == :filed("A2")
+}
+
+test "a tie that offers the start is a circle, and the siblings are compared as before" {
+  expect "{from("B", there_and_back(), facts)}" == """
+    Circular referrals: B1 to A, A1 to B
+    Started at B
+    Under B:
+      B1: excluded by "x" (x is true)
+      B1 has to refer the item to A
+      So it goes to A
+    Under A:
+      A1: excluded by "x" (x is true)
+      A2: fits (q is true)
+      A1 has to refer the item to B
+    """
+}
+
+test "missing facts are asked for first" {
+  expect from("B", there_and_back(), "a -b p r x").outcome == between(["A2", "B"], ["q"])
+}
+
+test "so is a missing share, which may break the tie" {
+  var headings = there_and_back()
+  headings[0].share = ["cotton"]
+  scheme = Scheme(Outline { headings, tie_breakers: [:share] })
+  item = flagged(facts)
+  expect "{scheme.classify_from("B", item).outcome}"
+    == "In contention: A2, B (needs the number cotton)"
+  expect scheme.classify_from("B", item.number("cotton", 1)).outcome == :filed("A2")
+  expect scheme.classify_from("B", item.number("cotton", 0)).outcome is :circular(_)
+}
+
+test "a tie right beneath the start that offers it is a circle too" {
+  beneath: List<Heading> = [
+    referring(named("S1", "p"), "x", "S"),
+    referring(named("S2", "q"), "x", "X"),
+  ]
+
+  headings: List<Heading> = [named("S", "s", beneath), named("X", "y")]
+  expect outcome(headings, "s p q x -y") == between(["S", "X"])
+  expect from("S", headings, "s p q x -y").outcome
+    == :circular([Referral { from: "S1", to: "S", note: "x" }])
+  expect from("X", headings, "s p q x -y").outcome == :filed("X")
+}
+
+test "the circle has each referral on the way back, and none that led elsewhere" {
+  headings: List<Heading> = [
+    named("A", "a", [referring(referring(named("A1", "x"), "x", "D"), "x", "C9")]),
+    named("C", "c", [referring(named("C1", "no"), "y", "D"), referring(other("C9"), "x", "A")]),
+    named("D", "d"),
+  ]
+
+  expect "{from("A", headings, "x -no").outcome}" == "Circular referrals: A1 to C9, C9 to A"
+}
+
+test "a loop through two different picks isn't detected" {
+  headings: List<Heading> = [
+    named("A", "a", [referring(referring(named("A1", "x"), "x", "B"), "x", "C")]),
+    named("B", "b", [referring(referring(named("B1", "x"), "x", "A"), "x", "C")]),
+    named("C", "c"),
+  ]
+
+  expect from("A", headings, "x").outcome == between(["B", "C"])
+  expect from("B", headings, "x").outcome == between(["A", "C"])
+}
+
+test "an item from the top has no start, whatever a heading's code is" {
+  headings: List<Heading> = [named(filing.top, "a"), named("B", "a")]
+  expect outcome(headings, "a") == between([filing.top, "B"])
+}
