@@ -144,6 +144,11 @@ pub fn Scheme.classify_from(self, code: Str, item: Item) -> Ruling fails Unknown
     }
   }
 
+  // No comparison hands the caller's own pick back as a tie, to be picked again for ever.
+  claim if succeeds and result.outcome is :in_contention(open) and result.reasoning.size > 0 {
+    not (open.missing.is_empty() and open.codes.has(code))
+  }
+
   // If nothing on the way can keep the item out, it goes straight there.
   claim if succeeds
       and @ids.get(code) is some(start)

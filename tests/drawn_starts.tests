@@ -114,7 +114,7 @@ test "the item goes straight to the start unless a note or a named sibling may b
   })
 }
 
-// The last two ask nothing of a model.
+// The rest ask nothing of a model.
 test "beneath the start, the comparisons are those of an item that came down from the top" {
   set_time_limit(120s)
   for_each_start(each(Family.all), 150, (scheme, model, _) => {
@@ -147,5 +147,22 @@ test "any heading of a tie can be picked, and the item goes straight there" {
     :in_contention(tie) = ruling.outcome else return
     if not tie.missing.is_empty() { return }
     for code in tie.codes { expect scheme.classify_from(code, model.item).detour is none }
+  })
+}
+
+test "a tie never offers the start, and a circle is made of referrals that lead back" {
+  set_time_limit(120s)
+  for_each_start(each(Family.all), 150, (_, model, ruling) => {
+    if ruling.outcome is :in_contention(tie) and tie.missing.is_empty() {
+      expect not tie.codes.has(model.start)
+    }
+
+    :circular(referrals) = ruling.outcome else return
+    expect not referrals.is_empty()
+    for position, referral in referrals {
+      // The next one is met on the way to this one's target, or further down from there.
+      next = referrals[(position + 1) % referrals.size]
+      expect referral.to.starts_with(next.from) or next.from.starts_with(referral.to)
+    }
   })
 }
