@@ -40,6 +40,7 @@ SPEC.md is silent on these. Each has the answer that the package gives today.
     10 seconds and 2 GB for one of 122,100, with loading included.
 14. If a note is known to apply and its referral is listed, the ruling shows that note and the facts
     behind it.
+15. A tie never offers the heading that the item was started from.
 
 ## Other rules
 - A referral's target needn't match the item. "See 95" stands in for the conditions of 95 and of the
@@ -74,7 +75,11 @@ SPEC.md is silent on these. Each has the answer that the package gives today.
   used.
 - A circle through subheadings isn't reported while another sibling fits, since the item never goes
   round it. If A1 says "see A" and A2 fits, the item is filed under A2, and if A1 says "see B", whose
-  subheading leads back, A2 and B tie. If a tie-breaker picks B, the item does go round.
+  subheading leads back, A2 and B tie. If a tie-breaker picks B, the item does go round, and so it does
+  if the caller starts from B.
+- A tie that offers the start is reported as a circle, and its comparison is in the reasoning in full.
+  If the start both fits there as a sibling and is referred to there, the circle leaves that referral
+  out. A tie that offers only a heading above or beneath the start is still a tie.
 - Codes, words and the names of facts and terms are compared exactly as they're spelled.
 - Flags, words and numbers have separate names, so a fact of the wrong kind is reported as missing.
   Facts that the scheme doesn't ask about are ignored.

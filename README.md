@@ -235,6 +235,12 @@ and it's printed after "Started at". Otherwise it's none. JSON leaves out either
 A referral can lead back to a level above your heading, which is then compared. Your word still stands,
 so the heading on your way fits there with no grounds for its condition.
 
+**A tie never offers the heading that you started from.** If referrals bring the item to a tie that
+would, at any level and with nothing missing, the outcome is `circular`, with the referrals that took
+it from your heading back to it. So picking the same heading again can't go on for ever. **A loop
+through two different picks isn't detected:** if A leads to a tie that offers B, and B to one that
+offers A, your program has to remember what it has picked.
+
 A catch-all at one of those levels doesn't wait for its siblings' notes, unless a note excludes the item
 from the heading on your way there. So you can pick a catch-all from a tie. If one at the top does wait,
 it gives way to the top itself. The ruling then has `filing.top`, which is "the top", in place of a
@@ -269,9 +275,11 @@ condition and those above it, even where the item's facts say otherwise.
   list to a level that none governed, and leave alone the ranks and shares that were in use. A list
   that overrides one from further up can change a code. The proof assumes that adding tie-breakers
   doesn't change how the headings and terms are built, which is only tested.
-- Classifying always ends. A circle is reported just when a sibling, or the way to a starting heading,
-  is sure to lead the item into a ring of referrals, or the item comes back to a level where it has
-  been compared.
+- Classifying always ends. A circle is reported when a sibling, or the way to a starting heading, is
+  sure to lead the item into a ring of referrals, or the item comes back to a level where it has been
+  compared. Otherwise it's reported only if the item doesn't move on from a level where its starting
+  heading is a certain contender.
+- No comparison of siblings ends in a tie that offers the starting heading.
 - The referrals in a report of a circle apply to the item, and lead in order back to where they began.
 
 **The answer is the one that "How an item is filed" and "Breaking ties" describe** (src/routes.stet
@@ -341,5 +349,6 @@ number times the number of levels between them, which only shows if both are in 
 testing the headings at a level above a start, by their number times the start's depth.
 
 ## What's checked at run time
-Indexes inside the package are checked as it runs, and it isn't proved that no call panics. The proof
-that terms are settled in a workable order relies on the claims of Stet's `graph` library.
+Indexes inside the package are checked as it runs, and it isn't proved that no call panics. When a tie
+offers the starting heading, it's checked that the heading is certain before the circle is reported.
+The proof that terms are settled in a workable order relies on the claims of Stet's `graph` library.

@@ -44,8 +44,10 @@ spec fn names_ring(inquiry: Inquiry, referrals: [Referral]) -> Bool {
 // The end is what the rules make of the way to the start, where nothing has been compared yet.
 pub spec fn is_end_of(inquiry: Inquiry, end: End) -> Bool {
   (end is :stopped(:circular(_))) == starts_circle(inquiry, Set(), none, :surely) and match end {
-    :at(id) =>
-      moves_to(inquiry, Set(), none, id) and inquiry.is_open(id) and skips_no_note(inquiry, [], id)
+    :at(id) => moves_to(inquiry, Set(), none, id)
+      and inquiry.is_open(id)
+      and skips_no_note(inquiry, [], id)
+      and (id == inquiry.start or not inquiry.is_open(inquiry.start))
     :stopped(:filed(_)) => false
     :stopped(:in_contention(open)) => (every id: Id { not moves_to(inquiry, Set(), none, id) })
       and (any id: Id { contends(inquiry, Set(), none, id, :perhaps) })

@@ -11,13 +11,13 @@ import ./referrals { Contender, Search, has_ring, includes, names, referral }
 import ./routes {
   Hop, contends, defers, disputes, is_contention, is_live, is_ring, is_way, starts_circle, wins,
 }
-import ./ruling { Outcome }
+import ./ruling { Contention, Outcome }
 import ./tie_break { Loss, are_losses, losses_among }
 import ./tree { Id, root }
 import ./truth { Degree }
 
 // What happened at one level. `compared` has `under`, and that of each step before. `route` has
-// the referrals that took the item to `chosen`.
+// the referrals that took the item to `chosen`, or to the start if a tie offered that.
 pub data Step {
   under: Id,
   compared: ProofOnly<Set<Id>>,
@@ -37,14 +37,33 @@ fn circular(inquiry: Inquiry, steps: [Step], hops: [Hop]) -> Outcome {
   :circular(hops.map(hop => referral(inquiry.tree, hop)))
 }
 
+// Nothing is missing, and the caller's own heading is among those to pick from.
+fn ties_with_start(inquiry: Inquiry, open: Contention) -> Bool {
+  claim result == is_tie_with_start(inquiry, open)
+
+  open.missing.is_empty()
+    and inquiry.tree.code(inquiry.start) is some(code)
+    and open.codes.has(code)
+}
+
+spec fn is_tie_with_start(inquiry: Inquiry, open: Contention) -> Bool {
+  inquiry.start != root
+    and open.missing.is_empty()
+    and any code in open.codes { inquiry.tree.has_code(inquiry.start, code) }
+}
+
 // The hops are a ring in the last comparison, or else all that the item has made since it was at
-// the level that it has come back to. Each is judged by the levels that had been compared by then.
+// the level that it has come back to, or since it left the start that it's offered again. Each is
+// judged by the levels that had been compared by then.
 pub spec fn is_circle(inquiry: Inquiry, steps: [Step], hops: [Hop]) -> Bool {
   last = steps.last() else return false
-  back = last.chosen else return is_ring(inquiry, last.compared, hops)
-  hops.size > 0 and any start, step in steps {
-    step.under == back and hops == steps[start..].flat_map(each => each.route)
-  }
+  if last.chosen is none and is_ring(inquiry, last.compared, hops) { return true }
+  back = last.chosen else inquiry.start
+  hops.size > 0
+    and is_way(inquiry, last.compared, last.under, last.route, back)
+    and any start, step in steps {
+      step.under == back and hops == steps[start..].flat_map(each => each.route)
+    }
 }
 
 pub spec fn names_circle(inquiry: Inquiry, steps: [Step], referrals: [Referral]) -> Bool {
@@ -121,6 +140,7 @@ pub spec fn concludes(inquiry: Inquiry, steps: [Step], outcome: Outcome) -> Bool
       and (every id: Id { not moves_to(inquiry, last.compared, last.under, id) })
       and (any id: Id { contends(inquiry, last.compared, last.under, id, :perhaps) })
       and is_contention(inquiry, last.compared, last.under, open)
+      and not is_tie_with_start(inquiry, open)
     :no_heading(under) => last.chosen is none
       and (every id: Id {
         not contends(inquiry, last.compared, last.under, id, :perhaps)
@@ -134,12 +154,23 @@ pub spec fn concludes(inquiry: Inquiry, steps: [Step], outcome: Outcome) -> Bool
   }
 }
 
-// The last comparison starts a circle, or sends the item back to one that it has been through.
+// No heading wins at this step, and the start is one of those in contention there.
+spec fn offers_start(inquiry: Inquiry, step: Step) -> Bool {
+  inquiry.start != root
+    and step.chosen is none
+    and (every id: Id { not moves_to(inquiry, step.compared, step.under, id) })
+    and contends(inquiry, step.compared, step.under, inquiry.start, :surely)
+}
+
+// The last comparison starts a circle, offers the start again, or sends the item back to one that
+// it has been through.
 spec fn ends_in_circle(inquiry: Inquiry, steps: [Step]) -> Bool {
   steps.last() is some(last)
-    and (starts_circle(inquiry, last.compared, last.under, :surely) or any step in steps {
-      last.chosen == step.under and inquiry.tree.has_subheadings(step.under)
-    })
+    and (starts_circle(inquiry, last.compared, last.under, :surely)
+      or offers_start(inquiry, last)
+      or any step in steps {
+        last.chosen == step.under and inquiry.tree.has_subheadings(step.under)
+      })
 }
 
 // Each note of the catch-all's named siblings is known not to send the item anywhere else, unless
@@ -178,6 +209,7 @@ pub spec fn is_walk_of(inquiry: Inquiry, from: Id, walked: Walk) -> Bool {
 
 pub fn walk(inquiry: Inquiry, from: Id = root) -> Walk {
   proved require from == root or inquiry.is_open(from) and skips_no_note(inquiry, [], from)
+  proved require from == inquiry.start or not inquiry.is_open(inquiry.start)
   claim is_walk_of(inquiry, from, result)
   claim every step in result.steps { has_true_contenders(inquiry, step) }
   claim every step in result.steps { are_losses(inquiry, step.contenders, step.losses) }
@@ -277,7 +309,27 @@ pub fn walk(inquiry: Inquiry, from: Id = root) -> Walk {
       prove every id: Id { not moves_to(inquiry, compared, at, id) }
       proof live_unless_beaten(inquiry, compared, at, contenders, losses)
       prove if outcome is :in_contention(open) { is_contention(inquiry, compared, at, open) }
-      steps.push(Step { under: at, compared: proof_only(compared), search, contenders, losses })
+      var last = Step { under: at, compared: proof_only(compared), search, contenders, losses }
+
+      // The caller would pick the start again, and get the same tie for ever.
+      if outcome is :in_contention(open) and ties_with_start(inquiry, open) {
+        back = contenders.first_where(each => each.id == inquiry.start and each.standing is :yes)
+          else panic("each heading of a tie is certain")
+        prove is_traced(inquiry, compared, at, back)
+        prove is_way(inquiry, compared, at, back.route, back.id)
+        prove if back.route.is_empty() { at < back.id }
+        prove inquiry.is_open(inquiry.start) and from == inquiry.start
+        last.route = back.route
+        steps.push(last)
+        prove is_descent(inquiry, from, steps)
+        prove steps[0].under == inquiry.start
+        prove any step in steps { step.route.size > 0 }
+        hops = steps.flat_map(step => step.route)
+        prove hops.size > 0 and hops == steps[0..].flat_map(step => step.route)
+        return Walk { outcome: circular(inquiry, steps, hops), steps }
+      }
+
+      steps.push(last)
       prove is_descent(inquiry, from, steps)
       return Walk { outcome, steps }
     }

@@ -169,8 +169,9 @@ pub fn ways_from(model: Model, level: Str?) -> List<Way> {
     .flat_map(child => offer(model, Way { code: child.code, belief: gets_turn(model, child.code) }))
 }
 
-// The facts of each way from this comparison to a heading that the item may be sent to again.
-pub fn facts_of_rings(model: Model, level: Str?) -> List<Fact> {
+// Each way from this comparison to a heading that the item may be sent to again, and whether it's
+// sure to be.
+fn ways_into_rings(model: Model, level: Str?) -> List<(Way, Bool)> {
   first = if level is some(under) {
     model.children(under)
       .flat_map(child => cross_references(model, child.code, gets_turn(model, child.code)))
@@ -178,9 +179,18 @@ pub fn facts_of_rings(model: Model, level: Str?) -> List<Fact> {
     to_start(model)
   }
 
-  followed(model, first)
-    .filter(way => followed(model, send(model, way).1).any(later => later.code == way.code))
-    .flat_map(way => way.belief.facts())
+  followed(model, first).filter_map(way => {
+    returns = followed(model, send(model, way).1).filter(later => later.code == way.code)
+    if returns.is_empty() { none } else { (way, returns.any(later => later.belief is :yes)) }
+  })
+}
+
+pub fn facts_of_rings(model: Model, level: Str?) -> List<Fact> {
+  ways_into_rings(model, level).flat_map(((way, _)) => way.belief.facts())
+}
+
+pub fn has_certain_ring(model: Model, level: Str?) -> Bool {
+  ways_into_rings(model, level).any(((_, is_certain)) => is_certain)
 }
 
 // The codes that could still take the item there, and the facts that they hang on.

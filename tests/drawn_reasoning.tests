@@ -4,6 +4,7 @@ import filing { Condition, Finding, Followed, Ground, Item, Level, Place, Ruling
 import filing { Detour, Referral }
 import ./doubts { Belief, any_of, belief, fits, is_excluded, matches, meaning, named_under }
 import ./doubts { all_of, applies, denied, facts_of_rings, gets_turn, goes_to_parent, ways_from }
+import ./doubts { has_certain_ring, open_question }
 import ./drawn { Family }
 import ./drawn_starts { for_each_start }
 import ./model { Model, lineage, parent_of }
@@ -279,6 +280,17 @@ fn check_detour(model: Model, detour: Detour, is_cut_short: Bool) {
   check_defeats(model, level, none)
 }
 
+// The last comparison is a tie that offers the start, and the circle is made of referrals that the
+// item was sure to follow since it left there.
+fn check_way_back(model: Model, levels: [Level], circle: [Referral]) {
+  (codes, missing) = open_question(model, model.compared.last())
+  expect codes.has(model.start) and missing.is_empty() and levels[0].under == model.start
+  certain = levels.flat_map(level => level.referrals).filter(followed => followed.is_certain)
+  expect circle.all(referral => certain.any(followed => followed.referral == referral))
+  expect circle[0].from.starts_with(model.start)
+  expect model.start.starts_with(circle[circle.size - 1].to)
+}
+
 fn check_reasoning(take model: Model, ruling: Ruling) {
   var at = ruling.started_at
   if ruling.detour is some(detour) {
@@ -287,9 +299,14 @@ fn check_reasoning(take model: Model, ruling: Ruling) {
   }
 
   for level in ruling.reasoning {
-    is_cut_short = level.chosen is none and ruling.outcome is :circular(_)
     expect level.under == if at == "" { none } else { at }
     model.compared.push(at else "")
+    var is_cut_short = false
+    if level.chosen is none and ruling.outcome is :circular(circle) {
+      is_cut_short = has_certain_ring(model, at else "")
+      if not is_cut_short { check_way_back(model, ruling.reasoning, circle) }
+    }
+
     expect level.findings.map(finding => (finding.code, finding.title))
       == model.children(at else "").map(child => (child.code, child.title))
     for finding in level.findings { check_finding(model, finding, is_cut_short) }

@@ -132,9 +132,13 @@ test "beneath the start, the comparisons are those of an item that came down fro
     ruling = scheme.classify_from(model.start, model.item)
     expect ruling.reasoning.first_items(whole.reasoning.size - depth) == whole.reasoning[depth..]
 
-    // A return to a level above the start is the only thing that's put off.
+    // A return to a level above the start is put off, and a tie that offers the start is a circle.
     if ruling.reasoning.size > whole.reasoning.size - depth {
       expect whole.outcome is :circular(_)
+    } else if whole.outcome is :in_contention(tie)
+        and tie.missing.is_empty()
+        and tie.codes.has(model.start) {
+      expect ruling.outcome is :circular(_)
     } else {
       expect ruling.outcome == whole.outcome
     }

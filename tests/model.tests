@@ -195,7 +195,8 @@ fn Model.choose(edit self, ends: [Text], at: Str) -> Answer fails WentRound {
     return @descend(winner)
   }
 
-  :tie(Set.of(ends.filter(code => not ends.any(end => @beats(end, code)))))
+  tied = Set.of(ends.filter(code => not ends.any(end => @beats(end, code))))
+  if tied.has(@start) { :circular } else { :tie(tied) }
 }
 
 pub fn Model.answer(take self) -> Answer {

@@ -25,7 +25,7 @@ test "the caller's word still keeps the item out of the catch-all beside the sta
 test "a referral to a level above the start has it compared, with the caller's word standing" {
   scheme = Scheme(Outline { headings: [toys([dolls("95"), named("9504", "game")])] })
   expect "{scheme.classify_from("9503", flagged("wax antique game -doll"))}" == """
-    In contention: 9503, 9504 (a tie)
+    Circular referrals: 950310 to 95
     Started at 9503
     Under 9503:
       950310: excluded by "antique" (antique is true)
