@@ -1,0 +1,54 @@
+// An item that was started at a heading may be sent back to the top, which has no code.
+
+import filing { Heading, Outline, Ruling, Scheme }
+import json
+import ./helpers { excluding, flagged, named, other, referring }
+
+fn chapters(third: Str = "C") -> List<Heading> {
+  [
+    referring(named("A", "a"), "x", "Z"),
+    referring(named("B", "b"), "y", third),
+    named(third, "c"),
+    other("Z"),
+  ]
+}
+
+fn from(code: Str, headings: [Heading], flags: Str) -> Ruling {
+  Scheme(Outline { headings }).classify_from(code, flagged(flags))
+}
+
+test "each code in contention is a heading's, and can be started from" {
+  third = each("C", "the top")
+  :in_contention(open) = from("A", chapters(third), "x").outcome else panic("facts are missing")
+  expect open.codes == ["Z", "B", third]
+  for code in open.codes { expect from(code, chapters(third), "x").started_at == code }
+}
+
+test "the top is printed after the codes, and the reasoning still names it" {
+  ruling = from("A", chapters(), "x")
+  expect "{ruling.outcome}"
+    == "In contention: Z, B, C, or back to the top (needs the flag b, the flag y, the flag c)"
+  expect "{ruling}".contains("\n  Z may give way to the top\n")
+  expect json.decode_strict<Ruling>(json.encode(ruling)) == ruling
+}
+
+test "the top may be all that's in contention" {
+  var headings = chapters()
+  headings[0] = excluding(headings[0], "w")
+  outcome = from("A", headings, "w b y -c").outcome
+  expect outcome is :in_contention(open) and open.codes.is_empty()
+  expect "{outcome}" == "In contention: back to the top (needs the flag x)"
+}
+
+test "JSON says nothing of the top if the item can't go there" {
+  expect json.encode(from("A", chapters(), "x -y -c").outcome)
+    == `{"in_contention":{"codes":["Z","B"],"missing":[{"flag":"b"}]}}`
+}
+
+test "a ruling that was saved with the top among its codes still reads" {
+  saved = `{"outcome":{"in_contention":{"codes":["the top"],"missing":[{"flag":"x"}]}},`
+    + `"started_at":"A","detour":{"obstacle":{"code":"A","title":"","verdict":{"excluded":""},`
+    + `"grounds":[{"flag":["w",true]}]},"referrals":[{"referral":{"from":"Z","to":"the top"},`
+    + `"is_certain":false}],"defeats":[]},"reasoning":[]}`
+  expect json.encode(json.decode_strict<Ruling>(saved)) == saved
+}
