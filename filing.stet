@@ -89,6 +89,15 @@ fn Scheme.inquiry_into(self, item: Item, start: Id = root) -> Inquiry {
   Inquiry { tree: @tree, precedences: @precedences, subject: @glossary.subject(item), start }
 }
 
+// Each code in contention is a heading's, so `classify_from` takes it.
+spec fn Scheme.has_codes_of(self, outcome: Outcome) -> Bool {
+  if outcome is :in_contention(open) {
+    every code in open.codes {
+      any id in 1..@tree.entries.size { @tree.has_code(id, code) }
+    }
+  }
+}
+
 // Works down the scheme a level at a time, and returns the item's code or why it has none yet.
 pub fn Scheme.classify(self, item: Item) -> Ruling {
   claim terminates
@@ -104,6 +113,8 @@ pub fn Scheme.classify(self, item: Item) -> Ruling {
       entry.code == code and @tree.children[id].is_empty() and @inquiry_into(item).is_open(id)
     }
   }
+
+  claim @has_codes_of(result.outcome)
 
   asked = @inquiry_into(item)
   walked = walk(asked)
@@ -143,6 +154,8 @@ pub fn Scheme.classify_from(self, code: Str, item: Item) -> Ruling fails Unknown
         and @inquiry_into(item, start).is_open(id)
     }
   }
+
+  claim if succeeds { @has_codes_of(result.outcome) }
 
   // No comparison hands the caller's own pick back as a tie, to be picked again for ever.
   claim if succeeds and result.outcome is :in_contention(open) and result.reasoning.size > 0 {
