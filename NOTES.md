@@ -40,7 +40,8 @@ SPEC.md is silent on these. Each has the answer that the package gives today.
     10 seconds and 2 GB for one of 122,100, with loading included.
 14. If a note is known to apply and its referral is listed, the ruling shows that note and the facts
     behind it.
-15. A tie never offers the heading that the item was started from.
+15. A caller can start from any code in contention, and a tie never offers the heading that the item
+    was started from.
 
 ## Other rules
 - A referral's target needn't match the item. "See 95" stands in for the conditions of 95 and of the
@@ -110,6 +111,7 @@ SPEC.md is silent on these. Each has the answer that the package gives today.
   The referrals in a report of a circle give no grounds.
 - A ring of referrals, in which each turns the item aside before it gets to the last one's target, is
   reported even if another sibling fits, or beats the heading that starts it.
+- A ruling that was saved with "the top" among its codes reads back as it was written.
 - A printed ruling quotes the item's words as JSON strings. The scheme's own text is printed as it is.
 - JSON that's nested many hundreds of levels deep is refused. Conditions built in code can nest as
   deep as the stack allows.

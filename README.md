@@ -243,8 +243,11 @@ offers A, your program has to remember what it has picked.
 
 A catch-all at one of those levels doesn't wait for its siblings' notes, unless a note excludes the item
 from the heading on your way there. So you can pick a catch-all from a tie. If one at the top does wait,
-it gives way to the top itself. The ruling then has `filing.top`, which is "the top", in place of a
-parent's code. That can be among `open.codes` while facts are missing, and you can't start from it.
+it gives way to the top itself. The referral and the reasoning then have `filing.top`, which is "the
+top", in place of a parent's code. `open.codes` only has headings' codes, so you can start from any of
+them. If missing facts could send the item to the top, `open.may_go_back_to_top` is true, and there may
+be no codes at all. It prints as "In contention: 99, or back to the top", and JSON leaves it out when
+it's false.
 
 ## What's proved
 These hold for every item and every outline that `Scheme(outline)` accepts, in each call that
@@ -290,7 +293,8 @@ and src/beats.stet).
   may still fit, since the item never goes back.
 - `open.codes` has just the contenders there that are neither ruled out nor beaten by a certain one.
   Each condition is judged by itself, so it may list one that no facts could make the winner, such as
-  a catch-all beside "at most 200" and "over 200".
+  a catch-all beside "at most 200" and "over 200". Each is a heading's code, and
+  `open.may_go_back_to_top` says whether the top is such a contender.
 - For each named sibling in `open.codes`, `open.missing` has every fact that its condition and notes
   need, unless a referral is sure to send the item to it anyway.
 - The reasoning has a finding for each sibling at each level, and its verdict is true. So is every

@@ -53,8 +53,8 @@ pub type Decider = reasoning.Decider
 pub type Share = share.Share
 pub type UnknownCode = ruling.UnknownCode
 
-// Stands in place of a code where a catch-all at the top gives way to its parent. That can't happen
-// to an item that came from the top.
+// Stands in place of a code in a referral or the reasoning, where a catch-all at the top gives way
+// to its parent. That can't happen to an item that came from the top.
 pub const top: Str = tree.top
 
 // A checked outline. Build it once, and classify any number of items with it.

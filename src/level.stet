@@ -221,12 +221,19 @@ pub fn contention(
   claim every contender in contenders {
     is_outdone(inquiry.tree, contenders, contender.id)
       or losses.has(contender.id)
+      or contender.id == root
       or any code in result.codes { inquiry.tree.has_code(contender.id, code) }
   }
 
+  claim result.may_go_back_to_top
+    == (includes(contenders, root, :perhaps)
+      and not is_outdone(inquiry.tree, contenders, root)
+      and not losses.has(root))
+
   claim every code in result.codes {
     any contender in contenders {
-      inquiry.tree.has_code(contender.id, code)
+      contender.id != root
+        and inquiry.tree.has_code(contender.id, code)
         and not is_outdone(inquiry.tree, contenders, contender.id)
         and not losses.has(contender.id)
     }
@@ -284,7 +291,13 @@ pub fn contention(
     none
   })
 
+  spec of_siblings = missing
   missing.add_all(search.facts_behind(tree, ids.difference(certain).keys(), in_rings))
   missing.extend(numbers_awaited(inquiry, ids.keys(), unrivaled))
-  Contention { codes: ids.map(id => tree.entries[id].code), missing: missing.keys() }
+  prove every fact in of_siblings { missing.keys().has(fact) }
+  Contention {
+    codes: ids.filter_map(id => tree.code(id)),
+    may_go_back_to_top: ids.has(root),
+    missing: missing.keys(),
+  }
 }

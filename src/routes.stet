@@ -224,8 +224,9 @@ pub spec fn is_live(inquiry: Inquiry, compared: Set<Id>, level: Id?, id: Id) -> 
   }
 }
 
-// The codes are those of the live headings. The missing facts have all that's needed by any named
-// sibling there that's live and uncertain. What a referral needs is only tested.
+// The codes are those of the live headings, which the root isn't one of. The missing facts have all
+// that's needed by any named sibling there that's live and uncertain. What a referral needs is only
+// tested.
 pub spec fn is_contention(
   inquiry: Inquiry,
   compared: Set<Id>,
@@ -233,15 +234,16 @@ pub spec fn is_contention(
   open: Contention,
 ) -> Bool {
   (every id: Id {
-    if is_live(inquiry, compared, level, id) {
+    if id != root and is_live(inquiry, compared, level, id) {
       any code in open.codes { inquiry.tree.has_code(id, code) }
     }
   })
     and (every code in open.codes {
       any id: Id {
-        inquiry.tree.has_code(id, code) and is_live(inquiry, compared, level, id)
+        id != root and inquiry.tree.has_code(id, code) and is_live(inquiry, compared, level, id)
       }
     })
+    and open.may_go_back_to_top == is_live(inquiry, compared, level, root)
     and if level is some(parent) {
       parent < inquiry.tree.children.size and every id in inquiry.tree.children[parent] {
         if inquiry.is_rival(id)

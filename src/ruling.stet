@@ -6,7 +6,12 @@ import ./truth { Fact }
 
 // The headings that could still take the item, and the facts that the comparison lacked. If none
 // is missing then it's a tie, which only a change to the scheme can break.
-pub data Contention { codes: List<Text>, missing: List<Fact> }
+pub data Contention {
+  codes: List<Text>,
+  // An item that was started at a heading may be sent to the top, which has no code.
+  may_go_back_to_top: Bool = false,
+  missing: List<Fact>,
+}
 
 pub type Outcome =
   | filed(code: Text)
@@ -31,14 +36,20 @@ pub data UnknownCode { code: Text }
 
 pub Ruling is Json
 pub Outcome is Json
+pub Contention is Json { omits_defaults = true }
 
 Outcome is Shown {
   fn text(self) -> Text {
     match self {
       :filed(code) => "Filed under {code}"
-      :in_contention(Contention { codes, missing }) => {
+      :in_contention(Contention { codes, may_go_back_to_top, missing }) => {
+        var places = copy codes
+        if may_go_back_to_top {
+          places.push(if codes.is_empty() { "back to the top" } else { "or back to the top" })
+        }
+
         needed = missing.map(fact => "{fact}").join(", ")
-        "In contention: {codes.join(", ")} ({if missing.is_empty() { "a tie" } else { "needs {needed}" }})"
+        "In contention: {places.join(", ")} ({if missing.is_empty() { "a tie" } else { "needs {needed}" }})"
       }
       :no_heading(some(code)) => "No heading under {code} takes the item"
       :no_heading(none) => "No heading takes the item"

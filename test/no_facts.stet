@@ -91,7 +91,8 @@ fn main() {
 
   check("30,361 headings from a chapter", small, () => {
     tariff.ask(6) is some(open)
-      and open.codes.count(code => code != filing.top) == 15_249
+      and open.codes.size == 15_249
+      and open.may_go_back_to_top
       and open.missing.size == 18_171
   })
 

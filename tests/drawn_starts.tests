@@ -90,8 +90,10 @@ test "from any start, the codes in contention and the missing facts are the plai
   for_each_start(each(Family.all), 60, (_, model, ruling) => {
     :in_contention(open) = ruling.outcome else return
     compared = ruling.reasoning.map(level => Text(level.under else ""))
-    expect (Set.of(open.codes), Set.of(open.missing))
-      == open_question(Model { ..model, compared }, compared.last())
+    (places, missing) = open_question(Model { ..model, compared }, compared.last())
+    expect Set.of(open.codes) == places.difference(Set.of([Text("")]))
+    expect open.may_go_back_to_top == places.has("")
+    expect Set.of(open.missing) == missing
   })
 }
 

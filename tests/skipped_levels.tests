@@ -1,6 +1,6 @@
 // Referrals that lead back to the levels above a starting heading, where the item wasn't compared.
 
-import filing { Heading, Outcome, Outline, Referral, Ruling, Scheme }
+import filing { Contention, Heading, Outcome, Outline, Referral, Ruling, Scheme }
 import json
 import ./helpers { between, flagged, named, other, referring }
 
@@ -85,7 +85,11 @@ fn chapters() -> List<Heading> {
 test "a referral to the top's catch-all waits for the notes there, if the start was ruled out" {
   expect from("39", chapters(), "sample toy antique -art") == between(["99", "97"])
   expect from("39", chapters(), "sample -toy -art") == :filed("99")
-  expect from("39", chapters(), "sample antique -art") == between(["99", filing.top], ["toy"])
+  expect from("39", chapters(), "sample antique -art") == :in_contention(Contention {
+    codes: ["99"],
+    may_go_back_to_top: true,
+    missing: [:flag("toy")],
+  })
 }
 
 test "the reasoning shows why the item went to the top" {

@@ -1,6 +1,6 @@
 // An item that was started at a heading may be sent back to the top, which has no code.
 
-import filing { Heading, Outline, Ruling, Scheme }
+import filing { Heading, Outcome, Outline, Ruling, Scheme }
 import json
 import ./helpers { excluding, flagged, named, other, referring }
 
@@ -29,6 +29,7 @@ test "the top is printed after the codes, and the reasoning still names it" {
   expect "{ruling.outcome}"
     == "In contention: Z, B, C, or back to the top (needs the flag b, the flag y, the flag c)"
   expect "{ruling}".contains("\n  Z may give way to the top\n")
+  expect json.encode(ruling).contains(`"codes":["Z","B","C"],"may_go_back_to_top":true,`)
   expect json.decode_strict<Ruling>(json.encode(ruling)) == ruling
 }
 
@@ -38,6 +39,7 @@ test "the top may be all that's in contention" {
   outcome = from("A", headings, "w b y -c").outcome
   expect outcome is :in_contention(open) and open.codes.is_empty()
   expect "{outcome}" == "In contention: back to the top (needs the flag x)"
+  expect json.decode_strict<Outcome>(json.encode(outcome)) == outcome
 }
 
 test "JSON says nothing of the top if the item can't go there" {
