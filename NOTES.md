@@ -1,18 +1,11 @@
 # Notes
 
 ## Open questions
-SPEC.md is silent on these. Each has the answer that the package gives today.
+SPEC.md is silent on this one. It has the answer that the package gives today.
 
-- **Does the caller's word outrank a note, or a catch-all's named sibling?** No, since rules 1 and 2
-  must always hold. A note of the starting heading or of one above it still turns the item aside, a
-  catch-all among them still gives way to a named sibling that fits, and the facts that those hang on
-  are asked for. So a starting heading with no subheadings isn't always the item's code.
-- **Does a catch-all that the caller starts at or beneath wait for its siblings' notes?** No. Rule 7 is
-  about referrals, and a caller couldn't otherwise pick the catch-all from a tie with the heading that
-  such a note names. A sibling that its note excludes is ruled out, so the catch-all takes the item.
-- **Is a referral to a level above the starting heading a circle?** Not yet, since the item hasn't been
-  compared there. It's compared then, with the caller's word still standing, and it's a circle if that
-  brings it back.
+- **Should the referral that closes a ring give its note's grounds?** It doesn't. That referral is only
+  in the outcome, so it isn't counted as listed under rule 14. If its heading is shown as excluded by
+  another note, the outcome's data has its note's text, but the facts behind that aren't shown.
 
 ## Rules that must always hold
 1. An item is never filed at or beneath a heading whose notes exclude it, even by a referral or from a
@@ -47,6 +40,17 @@ SPEC.md is silent on these. Each has the answer that the package gives today.
 - A referral's target needn't match the item. "See 95" stands in for the conditions of 95 and of the
   headings above it, and settles it against their siblings. It never stands in for their notes, and
   never lets a catch-all past a named sibling.
+- The caller's word never outranks a note, or a catch-all's named sibling, and the facts that those hang
+  on are asked for. So a starting heading with no subheadings isn't always the item's code, and an item
+  with few facts may be asked about much of the scheme.
+- A catch-all that the caller starts at or beneath doesn't wait for its siblings' notes, and the ruling
+  doesn't mention them. A sibling that its note excludes is ruled out, so the catch-all takes the item.
+- A referral to a level above the starting heading isn't yet a circle. The item is compared there, with
+  the caller's word still standing, and it's a circle if that brings it back.
+- Starting from a heading that a referral led to vouches for the conditions that the referral waived. So
+  an item that gets a code from the top may get a circle from there.
+- If a start's note excludes the item and refers it nowhere, the outcome is `no_heading`, even if the
+  catch-all beside the start would have taken it.
 - The caller's word about a starting heading doesn't change the item's facts. Notes, terms, shares and
   other headings read them as they're given.
 - The notes of the headings on the way to a start have had their turn, so a catch-all beside one of
@@ -108,10 +112,12 @@ SPEC.md is silent on these. Each has the answer that the package gives today.
   The list stops when a circle is found, and the referral that closes it is in the outcome.
 - A referral gives its own note even if the referral isn't certain, or the quoted note has the same
   text. If the note has no text it prints only the brackets, and if it needs no facts, only the text.
-  The referrals in a report of a circle give no grounds.
 - A ring of referrals, in which each turns the item aside before it gets to the last one's target, is
   reported even if another sibling fits, or beats the heading that starts it.
 - A ruling that was saved with "the top" among its codes reads back as it was written.
+- A catch-all's finding is "passed over" if a referral takes the item to a heading beneath it.
+- An item that no heading could take gets `no_heading` and is asked nothing, even if every value of a
+  missing fact would show a circle.
 - A printed ruling quotes the item's words as JSON strings. The scheme's own text is printed as it is.
 - JSON that's nested many hundreds of levels deep is refused. Conditions built in code can nest as
   deep as the stack allows.

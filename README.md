@@ -83,6 +83,19 @@ To send some of a heading's items to the catch-all beside it, **put the note on 
 on one of its subheadings.** A subheading's note leaves the parent fitting, so the catch-all hands the
 item back to it, and that's reported as a circle.
 
+### Things to watch for
+- **A misspelled or blank word matches nothing, so it can get the catch-all's code.** "Plastic" and ""
+  aren't "plastic", and the ruling looks like any other. Check your words before you classify, and leave
+  out one that you don't know.
+- **A referral's target can lose on share if it has none.** If 52 refers coated cotton to 59, and 59 has
+  no `share`, a coated fabric of 95 cotton and 5 polyester goes to 55, by 5 against 0. Give the target,
+  or the heading above it that's compared, a share or a rank.
+- **A branch's definition doesn't reach a term that was built on it further up.** If the outline builds
+  "canvas" on "heavy", and 52 defines "heavy" again, "canvas" under 52 still uses the outline's "heavy".
+  Define "canvas" again there too.
+- **A fact may be asked for that can't change the code.** If A covers `a`, and the catch-all beside it
+  refers the item to A, `a` is asked for though the item gets A either way.
+
 ## How an item is filed
 At each level, the contenders are the named siblings that aren't ruled out, and the headings that
 their notes send the item to. The catch-all gets its turn only if there are none. A contender that
