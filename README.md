@@ -329,10 +329,14 @@ and src/beats.stet).
   error a faulty outline gets.
 - The rest of `open.missing`: the facts of referrals, rings, catch-alls and shares, and all that's asked
   for on the way to a start. So it's only tested that supplying it ends the comparison, that an empty
-  one means a true tie, and that it asks for nothing needless.
+  one means a true tie, and that each fact in it is one that a contender or a ring hangs on.
+- That it's just a tie with nothing missing that's reported as a circle for offering the start, and
+  that no tie on the way to the start offers it.
 - The grounds that an undecided catch-all lists.
 - That a finding's grounds are enough for its verdict and have nothing irrelevant, and the list of
-  referrals in the reasoning: that it's true and complete, and what stopped each.
+  referrals in the reasoning: that it's true and complete, what stopped each, and that each note which
+  is known to apply is shown with its facts.
+- Time and memory.
 - What a detour says, and that there's one just when the item didn't go straight to its start. That
   any heading of a tie can be picked, and that an item which would have come straight down from the
   top gets the same comparisons beneath its start.
@@ -350,20 +354,31 @@ compared with a real tariff's rulings.
 
 test/large.stet files 10,000 items in a scheme of 122,100 headings, which takes about half a second,
 and follows a circle of 100,000 referrals. It also asks about an item with no facts in a tariff of
-11,155 cross-references, which takes about a tenth of a second, and in a ring of 100,000 referrals and
+11,155 cross-references, which takes under a tenth of a second, and in a ring of 100,000 referrals and
 at a catch-all with 100,000 siblings, which each take about half a second or less. With tie-breakers
 the large tariff is as quick, and a level of 100,000 tied siblings takes under a fifth of a second. The
 10,000 items take less from starting headings than from the top, since a code is found by an index.
 
+test/no_facts.stet asks about an item with no facts in cross-referenced tariffs that have a catch-all at
+every level, from the top and from a chapter. With loading, 30,361 headings take about 0.2 s and 60 MB,
+and 122,100 take 1 to 3 s and 0.5 GB.
+
 ## What's slow
-Each item is tested against every definition in the scheme, which takes about 0.1 ms for each
-thousand. Memory grows with the square of a chain's length in two cases: definitions that each add a
-missing fact to the one before, and referrals that all apply and fork at each step. Either takes
-about a gigabyte at 5,000 links. So does a level of 1,500 undecided headings that each refer to a
-different heading beneath its catch-all. A catch-all's siblings are tested again for each heading
-beneath it that the item may be referred to. Comparing contenders takes time in proportion to their
-number times the number of levels between them, which only shows if both are in the thousands. So does
-testing the headings at a level above a start, by their number times the start's depth.
+- Each item is tested against every definition in the scheme, which takes about 0.1 ms for each
+  thousand.
+- A term's missing facts are copied for each definition or note that uses it. For an item that lacks a
+  term's 200 flags, 10,000 definitions that build on it take up to 0.1 s and 0.2 GB, even if the item
+  meets none of them. A tariff whose 11,155 cross-references all use it takes about 1 s and 0.4 GB.
+- A condition that's nested one part at a time, as in `c = :any_of([c, part])`, takes time by the square
+  of its size: 0.4 s for 5,000 parts, and five minutes for 100,000. Write one flat list instead.
+- Memory grows with the square of a chain's length in two cases: definitions that each add a missing
+  fact to the one before, and referrals that all apply and fork at each step. Either takes up to about a
+  gigabyte at 5,000 links.
+- It also grows with the square of a level's width, if its headings are undecided and each refers to a
+  different heading beneath its catch-all. That takes 60 MB for 1,500, and 0.6 GB for 5,000.
+- Comparing contenders takes time in proportion to their number times the number of levels between
+  them, which only shows if both are in the thousands. So does testing the headings at a level above a
+  start, by their number times the start's depth.
 
 ## What's checked at run time
 Indexes inside the package are checked as it runs, and it isn't proved that no call panics. When a tie
