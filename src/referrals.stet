@@ -160,16 +160,10 @@ fn dispute_of(inquiry: Inquiry, catch_all: Id) -> (Truth, Hop?) {
   siblings = inquiry.tree.children[inquiry.tree.parents[catch_all]]
   for done, named in siblings {
     invariant is_disputed is not :yes
-    invariant every degree: Degree {
-      is_disputed.holds(degree) == any hop: Hop {
-        disputes(inquiry, catch_all, hop, degree) and siblings[..done].has(hop.from)
-      }
-    }
 
     if inquiry.tree.is_catch_all(named) or inquiry.is_on_way(named) { continue }
     matches = inquiry.matches(named)
     for position, note in inquiry.tree.entries[named].notes {
-      invariant is_disputed is not :yes
       invariant every degree: Degree {
         is_disputed.holds(degree) == any hop: Hop {
           disputes(inquiry, catch_all, hop, degree)
@@ -180,13 +174,8 @@ fn dispute_of(inquiry: Inquiry, catch_all: Id) -> (Truth, Hop?) {
 
       to = note.see else continue
       if inquiry.tree.is_within(to, catch_all) { continue }
-      hop = Hop { from: named, to, note: position }
       applies = both(matches, inquiry.subject.meets(note.condition))
-      prove every degree: Degree {
-        applies.holds(degree) == disputes(inquiry, catch_all, hop, degree)
-      }
-
-      if applies is :yes { return (:yes, hop) }
+      if applies is :yes { return (:yes, Hop { from: named, to, note: position }) }
       is_disputed = either(is_disputed, applies)
     }
   }

@@ -325,7 +325,7 @@ pub fn walk(inquiry: Inquiry, from: Id = root) -> Walk {
         prove steps[0].under == inquiry.start
         prove any step in steps { step.route.size > 0 }
         hops = steps.flat_map(step => step.route)
-        prove hops.size > 0 and hops == steps[0..].flat_map(step => step.route)
+        proof routes_add_up(steps)
         return Walk { outcome: circular(inquiry, steps, hops), steps }
       }
 

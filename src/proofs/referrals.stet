@@ -57,13 +57,6 @@ proof fn way_goes_through(inquiry: Inquiry, compared: Set<Id>, target: Id, id: I
       }
     }
   }
-
-  prove every above in 1..id {
-    inquiry.tree.descends(target, above) == inquiry.tree.descends(id, above)
-  } by {
-    inquiry.tree.ancestors_line_up(target, id, above)
-    inquiry.tree.descent_is_transitive(target, id, above)
-  }
 }
 
 // A spent lead has nothing more to show: its target was tried, and a ring was found if it leads to

@@ -139,3 +139,9 @@ proof fn descent_goes_on(inquiry: Inquiry, from: Id, steps: [Step], at: Id, comp
     }
   }
 }
+
+proof fn routes_add_up(steps: [Step]) {
+  require any step in steps { step.route.size > 0 }
+  claim steps.flat_map(step => step.route).size > 0
+  claim steps.flat_map(step => step.route) == steps[0..].flat_map(step => step.route)
+}
