@@ -1,12 +1,5 @@
 # Notes
 
-## Open questions
-SPEC.md is silent on this one. It has the answer that the package gives today.
-
-- **Should the referral that closes a ring give its note's grounds?** It doesn't. That referral is only
-  in the outcome, so it isn't counted as listed under rule 14. If its heading is shown as excluded by
-  another note, the outcome's data has its note's text, but the facts behind that aren't shown.
-
 ## Rules that must always hold
 1. An item is never filed at or beneath a heading whose notes exclude it, even by a referral or from a
    starting heading.
@@ -109,7 +102,8 @@ SPEC.md is silent on this one. It has the answer that the package gives today.
 - `missing` has the facts of every route to a heading that's in contention, and of every route into
   or round a ring, so supplying them all ends that comparison.
 - The reasoning lists each referral that the item meets at a level once, with the certain ones first.
-  The list stops when a circle is found, and the referral that closes it is in the outcome.
+  The list stops when a ring is found. The referral that closes it is only in the outcome, so it gives
+  no grounds.
 - A referral gives its own note even if the referral isn't certain, or the quoted note has the same
   text. If the note has no text it prints only the brackets, and if it needs no facts, only the text.
 - A ring of referrals, in which each turns the item aside before it gets to the last one's target, is
