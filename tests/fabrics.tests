@@ -1,6 +1,6 @@
 // A small tariff for blended fabrics, and items to file in it.
 
-import filing { Heading, Item, Number, Outcome, Outline, Scheme }
+import filing { Heading, Item, Number, Outline }
 import ./helpers { flagged, named, other, referring }
 
 // A heading that covers the items with any of these fibres, and has them as its share.
@@ -45,7 +45,3 @@ pub fn fabric(
 }
 
 pub fn blend() -> Item { fabric(cotton: 60, polyester: 40) }
-
-pub fn outcome_in(outline: Outline, item: Item) -> Outcome {
-  Scheme(outline).classify(item).outcome
-}

@@ -1,6 +1,6 @@
-// Short ways to write schemes, items and outcomes.
+// Short ways to write schemes, items and outcomes, and to ask for a ruling.
 
-import filing { Contention, Heading, Item, Note, Outcome, Outline, Scheme }
+import filing { Contention, Heading, Item, Note, Outcome, Outline, Ruling, Scheme }
 
 // A heading that covers the items which have this flag.
 pub fn named(code: Str, flag: Str, subheadings: [Heading] = []) -> Heading {
@@ -31,8 +31,23 @@ pub fn flagged(flags: Str) -> Item {
   item
 }
 
-pub fn outcome(headings: [Heading], flags: Str) -> Outcome {
-  Scheme(Outline { headings }).classify(flagged(flags)).outcome
+// The item comes from the top, unless `from` names a heading to start at.
+pub fn ruling_in(outline: Outline, item: Item, from: Str? = none) -> Ruling {
+  scheme = Scheme(outline)
+  if from is some(code) { scheme.classify_from(code, item) } else { scheme.classify(item) }
+}
+
+pub fn outcome_in(outline: Outline, item: Item, from: Str? = none) -> Outcome {
+  ruling_in(outline, item, from).outcome
+}
+
+// The same two, for an outline that has only headings and an item that has only flags.
+pub fn ruling(headings: [Heading], flags: Str, from: Str? = none) -> Ruling {
+  ruling_in(Outline { headings }, flagged(flags), from)
+}
+
+pub fn outcome(headings: [Heading], flags: Str, from: Str? = none) -> Outcome {
+  ruling(headings, flags, from).outcome
 }
 
 pub fn between(codes: [Str], missing: [Str] = []) -> Outcome {

@@ -1,11 +1,7 @@
 // Starting from a heading of a tie, when referrals bring the item back to that heading.
 
-import filing { Heading, Item, Outcome, Outline, Referral, Ruling, Scheme }
-import ./helpers { between, flagged, named, other, outcome, referring }
-
-fn from(code: Str, headings: [Heading], flags: Str) -> Ruling {
-  Scheme(Outline { headings }).classify_from(code, flagged(flags))
-}
+import filing { Heading, Outline, Referral, Scheme }
+import ./helpers { between, flagged, named, other, outcome, referring, ruling }
 
 fn there_and_back() -> List<Heading> {
   [
@@ -18,12 +14,12 @@ const facts = "a -b p q r x"
 
 test "a tie that doesn't offer the start is still a tie" {
   expect outcome(there_and_back(), facts) == between(["A2", "B"])
-  expect from("A", there_and_back(), facts).outcome == between(["A2", "B"])
-  expect from("A2", there_and_back(), facts).outcome == :filed("A2")
+  expect outcome(there_and_back(), facts, from: "A") == between(["A2", "B"])
+  expect outcome(there_and_back(), facts, from: "A2") == :filed("A2")
 }
 
 test "a tie that offers the start is a circle, and the siblings are compared as before" {
-  expect "{from("B", there_and_back(), facts)}" == """
+  expect "{ruling(there_and_back(), facts, from: "B")}" == """
     Circular referrals: B1 to A, A1 to B
     Started at B
     Under B:
@@ -38,7 +34,7 @@ test "a tie that offers the start is a circle, and the siblings are compared as 
 }
 
 test "missing facts are asked for first" {
-  expect from("B", there_and_back(), "a -b p r x").outcome == between(["A2", "B"], ["q"])
+  expect outcome(there_and_back(), "a -b p r x", from: "B") == between(["A2", "B"], ["q"])
 }
 
 test "so is a missing share, which may break the tie" {
@@ -60,9 +56,9 @@ test "a tie right beneath the start that offers it is a circle too" {
 
   headings: List<Heading> = [named("S", "s", beneath), named("X", "y")]
   expect outcome(headings, "s p q x -y") == between(["S", "X"])
-  expect from("S", headings, "s p q x -y").outcome
+  expect outcome(headings, "s p q x -y", from: "S")
     == :circular([Referral { from: "S1", to: "S", note: "x" }])
-  expect from("X", headings, "s p q x -y").outcome == :filed("X")
+  expect outcome(headings, "s p q x -y", from: "X") == :filed("X")
 }
 
 test "the circle has each referral on the way back, and none that led elsewhere" {
@@ -72,7 +68,7 @@ test "the circle has each referral on the way back, and none that led elsewhere"
     named("D", "d"),
   ]
 
-  expect "{from("A", headings, "x -no").outcome}" == "Circular referrals: A1 to C9, C9 to A"
+  expect "{outcome(headings, "x -no", from: "A")}" == "Circular referrals: A1 to C9, C9 to A"
 }
 
 test "a loop through two different picks isn't detected" {
@@ -82,8 +78,8 @@ test "a loop through two different picks isn't detected" {
     named("C", "c"),
   ]
 
-  expect from("A", headings, "x").outcome == between(["B", "C"])
-  expect from("B", headings, "x").outcome == between(["A", "C"])
+  expect outcome(headings, "x", from: "A") == between(["B", "C"])
+  expect outcome(headings, "x", from: "B") == between(["A", "C"])
 }
 
 test "an item from the top has no start, whatever a heading's code is" {

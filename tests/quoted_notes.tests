@@ -1,8 +1,8 @@
 // A heading is shown as excluded by one note. A referral by another one quotes its own.
 
-import filing { Heading, Note, Outline, Ruling, Scheme }
+import filing { Heading, Note, Ruling }
 import json
-import ./helpers { between, excluding, flagged, named, referring }
+import ./helpers { between, excluding, named, outcome, referring, ruling }
 
 fn chapters() -> List<Heading> {
   notes: List<Note> = [
@@ -17,16 +17,12 @@ fn chapters() -> List<Heading> {
 // A flag that's given again after these overrides them.
 const used_toy = "plastic used toy -jewel -gold -play"
 
-fn ruling(flags: Str, headings: [Heading] = chapters()) -> Ruling {
-  Scheme(Outline { headings }).classify(flagged(flags))
-}
-
-fn referrals(flags: Str, headings: [Heading] = chapters()) -> List<Text> {
-  ruling(flags, headings).reasoning[0].referrals.map(followed => "{followed}")
+fn referrals(headings: [Heading], flags: Str) -> List<Text> {
+  ruling(headings, flags).reasoning[0].referrals.map(followed => "{followed}")
 }
 
 test "a referral gives its own note, if its heading is shown as excluded by another" {
-  expect "{ruling(used_toy)}" == """
+  expect "{ruling(chapters(), used_toy)}" == """
     Filed under 95
     At the top:
       39: excluded by "No used goods" (used is true)
@@ -35,33 +31,34 @@ test "a referral gives its own note, if its heading is shown as excluded by anot
       39 has to refer the item to 95, by "Toys go in 95" (toy is true)
       So it goes to 95
     """
-  expect json.decode_strict<Ruling>(json.encode(ruling(used_toy))) == ruling(used_toy)
+  expect json.decode_strict<Ruling>(json.encode(ruling(chapters(), used_toy)))
+    == ruling(chapters(), used_toy)
 }
 
 test "a referral doesn't repeat the note that its heading is shown as excluded by" {
-  expect referrals("{used_toy} -used") == ["39 has to refer the item to 95"]
-  expect json.encode(ruling("{used_toy} -used").reasoning[0].referrals)
+  expect referrals(chapters(), "{used_toy} -used") == ["39 has to refer the item to 95"]
+  expect json.encode(ruling(chapters(), "{used_toy} -used").reasoning[0].referrals)
     == `[{"referral":{"from":"39","to":"95","note":"Toys go in 95"},"is_certain":true}]`
 }
 
 test "of two referrals, the second gives its note once that's known to apply" {
-  expect ruling("{used_toy} -used jewel").outcome == between(["95", "71"])
-  expect referrals("{used_toy} -used jewel") == [
+  expect outcome(chapters(), "{used_toy} -used jewel") == between(["95", "71"])
+  expect referrals(chapters(), "{used_toy} -used jewel") == [
     "39 has to refer the item to 95",
     `39 has to refer the item to 71, by "Jewellery goes in 71" (jewel is true)`,
   ]
-  expect referrals("plastic -used toy -gold -play")
+  expect referrals(chapters(), "plastic -used toy -gold -play")
     == ["39 has to refer the item to 95", "39 may refer the item to 71"]
 }
 
 test "a note that's known to apply is given, though the item may not match its heading" {
-  expect referrals("used toy -jewel -gold -play")
+  expect referrals(chapters(), "used toy -jewel -gold -play")
     == [`39 may refer the item to 95, by "Toys go in 95" (toy is true)`]
 }
 
 test "a detour gives the note too" {
   headings = chapters() + [referring(named("42", "bag"), "plastic", "39")]
-  from_bags = Scheme(Outline { headings }).classify_from("42", flagged(used_toy))
+  from_bags = ruling(headings, used_toy, from: "42")
   expect "{from_bags}" == """
     Filed under 95
     Started at 42
@@ -76,7 +73,7 @@ test "a detour gives the note too" {
 test "the note comes before what stopped the referral" {
   var headings = chapters()
   headings[2] = excluding(headings[2], "used")
-  expect referrals(used_toy, headings) == [
+  expect referrals(headings, used_toy) == [
     `39 has to refer the item to 95, by "Toys go in 95" (toy is true), but it's stopped at 95: `
       + "excluded (used is true)",
   ]
@@ -86,13 +83,13 @@ test "a note with no text gives only the brackets, even if the other has none ei
   var headings = chapters()
   headings[0].notes[0].text = each("No used goods", "")
   headings[0].notes[1].text = ""
-  expect referrals(used_toy, headings) == ["39 has to refer the item to 95 (toy is true)"]
+  expect referrals(headings, used_toy) == ["39 has to refer the item to 95 (toy is true)"]
 }
 
 test "a note that needs no facts gives only its text" {
   var headings = chapters()
   headings[0].notes[1].excludes = :all_of([])
-  given = ruling(used_toy, headings)
-  expect referrals(used_toy, headings) == [`39 has to refer the item to 95, by "Toys go in 95"`]
+  given = ruling(headings, used_toy)
+  expect referrals(headings, used_toy) == [`39 has to refer the item to 95, by "Toys go in 95"`]
   expect json.decode_strict<Ruling>(json.encode(given)) == given
 }

@@ -1,9 +1,5 @@
 import filing { Condition, Definition, Heading, Item, Note, Outline, Scheme }
-import ./helpers { excluding, flagged, named, other, referring }
-
-fn ruling(headings: [Heading], flags: Str) -> Text {
-  "{Scheme(Outline { headings }).classify(flagged(flags))}"
-}
+import ./helpers { excluding, flagged, named, other, referring, ruling }
 
 test "the reasoning gives each sibling's verdict, and the facts and definitions that settled it" {
   plastics = Heading {
@@ -51,19 +47,20 @@ test "a term that doesn't apply is said not to" {
 }
 
 test "an open question shows what it's waiting for" {
-  expect ruling([referring(named("A", "a"), "x", "B"), named("B", "b"), other("Z")], "a -b") == """
-    In contention: A, B, Z (needs the flag x)
-    At the top:
-      A: undecided (the flag x is missing)
-      B: doesn't match (b is false)
-      Z: undecided (the flag x is missing)
-      A may refer the item to B
-    """
+  expect "{ruling([referring(named("A", "a"), "x", "B"), named("B", "b"), other("Z")], "a -b")}"
+    == """
+      In contention: A, B, Z (needs the flag x)
+      At the top:
+        A: undecided (the flag x is missing)
+        B: doesn't match (b is false)
+        Z: undecided (the flag x is missing)
+        A may refer the item to B
+      """
 }
 
 test "a referral that leads nowhere shows what stopped it" {
   closed = excluding(named("B", "b", [other("B9")]), "y")
-  expect ruling([referring(named("A", "a"), "x", "B9"), closed], "a x y -b") == """
+  expect "{ruling([referring(named("A", "a"), "x", "B9"), closed], "a x y -b")}" == """
     No heading takes the item
     At the top:
       A: excluded by "x" (x is true)
@@ -77,7 +74,7 @@ test "a circle comes with the referrals that led to it" {
     referring(named("A", "a"), "x", "B"),
     referring(named("B", "b"), "x", "B"),
   ]
-  expect ruling(headings, "a b x") == """
+  expect "{ruling(headings, "a b x")}" == """
     Circular referrals: B to B
     At the top:
       A: excluded by "x" (x is true)
@@ -87,15 +84,17 @@ test "a circle comes with the referrals that led to it" {
 }
 
 test "a tie and an empty branch are put in words" {
-  expect ruling([named("A", "a"), named("B", "a")], "a")
-    .starts_with("In contention: A, B (a tie)\n")
-  expect ruling([other("Z", [named("Z1", "a")])], "-a")
-    .starts_with("No heading under Z takes the item\n")
+  expect "{ruling([named("A", "a"), named("B", "a")], "a")}".starts_with(
+    "In contention: A, B (a tie)\n"
+  )
+  expect "{ruling([other("Z", [named("Z1", "a")])], "-a")}".starts_with(
+    "No heading under Z takes the item\n"
+  )
 }
 
 test "a missing word or number is named as such" {
   both: Condition = :all_of([:word("kind", ["show"]), :number("kg", :over, 1)])
-  expect ruling([Heading { code: "A", covers: :when(both) }], "") == """
+  expect "{ruling([Heading { code: "A", covers: :when(both) }], "")}" == """
     In contention: A (needs the word kind, the number kg)
     At the top:
       A: undecided (the word kind is missing; the number kg is missing)
@@ -104,7 +103,7 @@ test "a missing word or number is named as such" {
 
 test "a catch-all that a referral can't enter gives way to its sibling" {
   toys = named("B", "b", [named("B1", "doll"), other("B9")])
-  expect ruling([referring(named("A", "a"), "x", "B9"), toys], "a x -b doll") == """
+  expect "{ruling([referring(named("A", "a"), "x", "B9"), toys], "a x -b doll")}" == """
     Filed under B1
     At the top:
       A: excluded by "x" (x is true)
@@ -122,7 +121,7 @@ test "two referrals to one heading are both in the reasoning" {
     named("C", "c"),
   ]
 
-  expect ruling(headings, "x -c") == """
+  expect "{ruling(headings, "x -c")}" == """
     In contention: C (needs the flag a, the flag b)
     At the top:
       A: excluded by "x" (x is true)
@@ -131,8 +130,9 @@ test "two referrals to one heading are both in the reasoning" {
       A may refer the item to C
       B may refer the item to C
     """
-  expect ruling(headings, "a b x -c")
-    .ends_with("A has to refer the item to C\n  B has to refer the item to C\n  So it goes to C")
+  expect "{ruling(headings, "a b x -c")}".ends_with(
+    "A has to refer the item to C\n  B has to refer the item to C\n  So it goes to C"
+  )
 }
 
 test "an item's word can't pass for more of the reasoning" {

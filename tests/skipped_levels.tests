@@ -1,8 +1,8 @@
 // Referrals that lead back to the levels above a starting heading, where the item wasn't compared.
 
-import filing { Contention, Heading, Outcome, Outline, Referral, Ruling, Scheme }
+import filing { Contention, Heading, Outline, Referral, Ruling, Scheme }
 import json
-import ./helpers { between, flagged, named, other, referring }
+import ./helpers { between, flagged, named, other, outcome, referring, ruling }
 
 fn dolls(see: Str) -> Heading {
   named("9503", "doll", [referring(named("950310", "wax"), "antique", see)])
@@ -10,12 +10,12 @@ fn dolls(see: Str) -> Heading {
 
 fn toys(subheadings: [Heading]) -> Heading { named("95", "toy", subheadings) }
 
-fn from(code: Str, headings: [Heading], flags: Str) -> Outcome {
-  Scheme(Outline { headings }).classify_from(code, flagged(flags)).outcome
-}
-
 test "the caller's word still keeps the item out of the catch-all beside the start" {
-  expect from("9503", [toys([dolls("9509"), other("9509")])], "wax antique {each("", "-doll")}")
+  expect outcome(
+    [toys([dolls("9509"), other("9509")])],
+    "wax antique {each("", "-doll")}",
+    from: "9503",
+  )
     == :circular([
       Referral { from: "950310", to: "9509", note: "antique" },
       Referral { from: "9509", to: "9503", note: none },
@@ -41,7 +41,7 @@ test "a referral to a level above the start has it compared, with the caller's w
 
 test "the caller's word doesn't change the facts that other headings read" {
   headings: List<Heading> = [toys([dolls("97")]), named("97", "art", [named("9701", "doll")])]
-  expect from("9503", headings, "wax antique") == between(["9701"], ["doll"])
+  expect outcome(headings, "wax antique", from: "9503") == between(["9701"], ["doll"])
 }
 
 test "a note on the way to the start has had its turn" {
@@ -50,7 +50,7 @@ test "a note on the way to the start has had its turn" {
     named("97", "art", [referring(other("9709"), "wax", "9509")]),
   ]
 
-  expect from("9503", headings, "doll antique wax") == :filed("9509")
+  expect outcome(headings, "doll antique wax", from: "9503") == :filed("9509")
 }
 
 fn art() -> Heading { named("97", "art") }
@@ -62,14 +62,15 @@ test "the catch-all can be picked from a tie with where its sibling's note leads
     other("9509"),
   ]
 
-  expect from("95", [toys(siblings), art()], "doll game antique") == between(["97", "9509"])
-  expect from("9509", [toys(siblings), art()], "doll game antique") == :filed("9509")
+  expect outcome([toys(siblings), art()], "doll game antique", from: "95")
+    == between(["97", "9509"])
+  expect outcome([toys(siblings), art()], "doll game antique", from: "9509") == :filed("9509")
 }
 
 test "a referral within a catch-all that the caller chose doesn't reopen its level" {
   last_resort = other("99", [referring(named("9901", "gift"), "wax", "9902"), named("9902", "no")])
   headings: List<Heading> = [referring(toys([]), "antique", "97"), art(), last_resort]
-  expect from("99", headings, "toy antique -art gift wax -no") == :filed("9902")
+  expect outcome(headings, "toy antique -art gift wax -no", from: "99") == :filed("9902")
 }
 
 // Chapter 39 sends samples to the catch-all, and chapter 95 has a note that may come first.
@@ -83,9 +84,9 @@ fn chapters() -> List<Heading> {
 }
 
 test "a referral to the top's catch-all waits for the notes there, if the start was ruled out" {
-  expect from("39", chapters(), "sample toy antique -art") == between(["99", "97"])
-  expect from("39", chapters(), "sample -toy -art") == :filed("99")
-  expect from("39", chapters(), "sample antique -art") == :in_contention(Contention {
+  expect outcome(chapters(), "sample toy antique -art", from: "39") == between(["99", "97"])
+  expect outcome(chapters(), "sample -toy -art", from: "39") == :filed("99")
+  expect outcome(chapters(), "sample antique -art", from: "39") == :in_contention(Contention {
     codes: ["99"],
     may_go_back_to_top: true,
     missing: [:flag("toy")],
@@ -112,6 +113,6 @@ test "the reasoning shows why the item went to the top" {
 test "the top isn't in contention with a heading that's certain" {
   var headings = chapters()
   headings[0] = referring(headings[0], "sample", "97")
-  expect from("39", headings, "sample antique -art") == between(["99", "97"], ["toy"])
-  expect from("39", headings, "sample antique -art toy") == :filed("97")
+  expect outcome(headings, "sample antique -art", from: "39") == between(["99", "97"], ["toy"])
+  expect outcome(headings, "sample antique -art toy", from: "39") == :filed("97")
 }

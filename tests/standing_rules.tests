@@ -1,18 +1,13 @@
 // Answers that the reviews questioned, and that the owner has kept as rules.
 
-import filing { Definition, Heading, Item, Outcome, Outline, Scheme }
+import filing { Definition, Heading, Item, Outline }
 import ./fabrics { made_of }
-import ./helpers { between, excluding, flagged, named, other, outcome, referring }
-
-fn from(code: Str, headings: [Heading], flags: Str) -> Outcome {
-  Scheme(Outline { headings }).classify_from(code, flagged(flags)).outcome
-}
+import ./helpers { between, excluding, flagged, named, other, outcome, outcome_in, referring }
 
 test "a misspelled or blank word gets the catch-all's code" {
   plastics = Heading { code: "39", covers: :when(:word("material", ["plastic"])) }
   item = Item {}.word("material", each("Plastic", ""))
-  expect Scheme(Outline { headings: [plastics, other("99")] }).classify(item).outcome
-    == :filed("99")
+  expect outcome_in(Outline { headings: [plastics, other("99")] }, item) == :filed("99")
 }
 
 test "a referral's target loses on share if it has none" {
@@ -23,7 +18,7 @@ test "a referral's target loses on share if it has none" {
   ]
 
   item = flagged("coated").number("cotton", 95).number("polyester", 5)
-  expect Scheme(Outline { headings, tie_breakers: [:share] }).classify(item).outcome == :filed("55")
+  expect outcome_in(Outline { headings, tie_breakers: [:share] }, item) == :filed("55")
 }
 
 test "a branch's definition doesn't reach a term that was built on it further up" {
@@ -38,8 +33,7 @@ test "a branch's definition doesn't reach a term that was built on it further up
   ]
 
   item = flagged("plain").number("gsm", 150)
-  expect Scheme(Outline { headings: [cotton], definitions }).classify(item).outcome
-    == :filed("5299")
+  expect outcome_in(Outline { headings: [cotton], definitions }, item) == :filed("5299")
 }
 
 test "a fact may be asked for that can't change the code" {
@@ -61,8 +55,8 @@ test "an item that no heading could take isn't asked about a circle that it can'
 
 test "a start that excludes the item doesn't hand it to the catch-all beside it" {
   fabrics = named("55", "no", [excluding(named("5512", "dyed"), "coated"), other("5599")])
-  expect from("55", [fabrics], "dyed coated") == :filed("5599")
-  expect from("5512", [fabrics], "dyed coated") == :no_heading("5512")
+  expect outcome([fabrics], "dyed coated", from: "55") == :filed("5599")
+  expect outcome([fabrics], "dyed coated", from: "5512") == :no_heading("5512")
 }
 
 test "carrying on from where a referral led vouches for conditions that the referral waived" {
@@ -75,6 +69,6 @@ test "carrying on from where a referral led vouches for conditions that the refe
 
   facts = "plastic toy doll worn -play"
   expect outcome(headings, "{facts} -game") == :filed("99")
-  expect "{from("9503", headings, "{facts} {each("game", "-game")}")}"
+  expect "{outcome(headings, "{facts} {each("game", "-game")}", from: "9503")}"
     == "Circular referrals: 950310 to 99, 99 to 95"
 }

@@ -1,10 +1,10 @@
 // Classifies from a heading that the caller names.
 
-import filing { Contention, Definition, Heading, Item, Outcome, Outline, Referral, Ruling, Scheme }
+import filing { Contention, Definition, Heading, Item, Outline, Referral, Ruling, Scheme }
 import filing { UnknownCode }
 import json
 import ./fabrics { made_of }
-import ./helpers { between, flagged, named, other, referring }
+import ./helpers { between, flagged, named, other, outcome_in, referring, ruling }
 
 fn heavy(gsm: filing.Number) -> Definition {
   Definition { term: "heavy", means: :number("gsm", :over, gsm) }
@@ -36,17 +36,13 @@ fn wovens() -> Outline {
   }
 }
 
-fn from(code: Str, item: Item, outline: Outline = wovens()) -> Outcome {
-  Scheme(outline).classify_from(code, item).outcome
-}
-
 test "a tie is carried on from either heading" {
   item =
     flagged("dyed -printed -coated").number("cotton", 50).number("polyester", 50).number("gsm", 80)
   tied = Scheme(wovens()).classify(item)
   expect tied.outcome == between(["52", "55"]) and tied.started_at is none
-  expect from("52", item) == :filed("5208")
-  expect from("55", item) == :filed("5512")
+  expect outcome_in(wovens(), item, from: "52") == :filed("5208")
+  expect outcome_in(wovens(), item, from: "55") == :filed("5512")
 }
 
 test "the ruling names the start, and has just the comparisons beneath it" {
@@ -67,13 +63,15 @@ test "the ruling names the start, and has just the comparisons beneath it" {
       So it goes to 520931
     """
   expect json.decode_strict<Ruling>(json.encode(ruling)) == ruling
-  expect from("52", item.number("cotton", 0).number("polyester", 100)) == :filed("520931")
+  expect outcome_in(wovens(), item.number("cotton", 0).number("polyester", 100), from: "52")
+    == :filed("520931")
 }
 
 test "only the facts beneath the start are asked for" {
-  expect from("52", Item {})
+  expect outcome_in(wovens(), Item {}, from: "52")
     == :in_contention(Contention { codes: ["5208", "5209"], missing: [:number("gsm")] })
-  expect from("5209", Item {}) == between(["520931", "520951", "520999"], ["dyed", "printed"])
+  expect outcome_in(wovens(), Item {}, from: "5209")
+    == between(["520931", "520951", "520999"], ["dyed", "printed"])
 }
 
 test "a start with no subheadings is the item's code" {
@@ -83,45 +81,48 @@ test "a start with no subheadings is the item's code" {
 }
 
 test "the tie-breakers and the catch-all beneath the start work as usual" {
-  expect from("5209", flagged("dyed printed")) == between(["520931", "520951"])
-  expect from("5209", flagged("-dyed -printed")) == :filed("520999")
+  expect outcome_in(wovens(), flagged("dyed printed"), from: "5209")
+    == between(["520931", "520951"])
+  expect outcome_in(wovens(), flagged("-dyed -printed"), from: "5209") == :filed("520999")
 
   var outline = wovens()
   outline.headings[0].tie_breakers = [:last]
-  expect from("5209", flagged("dyed printed"), outline) == :filed("520951")
+  expect outcome_in(outline, flagged("dyed printed"), from: "5209") == :filed("520951")
 }
 
 test "a referral takes the item to another branch, or round a circle" {
   item = flagged("dyed coated -printed")
-  expect from("55", item) == :filed("59")
+  expect outcome_in(wovens(), item, from: "55") == :filed("59")
 
   var outline = wovens()
   outline.headings[2] = referring(outline.headings[2], "dyed", "5512")
-  expect from("55", item, outline) == :circular([
+  expect outcome_in(outline, item, from: "55") == :circular([
     Referral { from: "59", to: "5512", note: "dyed" },
     Referral { from: "5512", to: "59", note: "coated" },
   ])
 }
 
 test "nothing under the start may take the item" {
-  expect from("55", flagged("-dyed -printed")) == :no_heading("55")
+  expect outcome_in(wovens(), flagged("-dyed -printed"), from: "55") == :no_heading("55")
 }
 
 test "a code that no heading has is refused, and named" {
   code = each("53", "520", "", " 52")
-  expect from(code, Item {}) fails UnknownCode { code }
+  expect outcome_in(wovens(), Item {}, from: code) fails UnknownCode { code }
   expect "{UnknownCode { code }}" == "no heading has the code \"{code}\""
 }
 
 test "a note on the start still keeps the item out" {
-  expect from("5512", flagged("coated")) == :filed("59")
-  expect from("5512", flagged("-coated")) == :filed("5512")
-  expect from("5512", Item {}) == between(["5512", "59"], ["coated"])
+  expect outcome_in(wovens(), flagged("coated"), from: "5512") == :filed("59")
+  expect outcome_in(wovens(), flagged("-coated"), from: "5512") == :filed("5512")
+  expect outcome_in(wovens(), Item {}, from: "5512") == between(["5512", "59"], ["coated"])
 }
 
 test "a catch-all that's the start still gives way to a named sibling" {
-  expect from("520999", flagged("dyed -printed")) == :filed("520931")
-  expect from("520999", flagged("dyed printed")) == between(["520931", "520951"])
-  expect from("520999", flagged("-dyed -printed")) == :filed("520999")
-  expect from("520999", flagged("-dyed")) == between(["520999", "520951"], ["printed"])
+  expect outcome_in(wovens(), flagged("dyed -printed"), from: "520999") == :filed("520931")
+  expect outcome_in(wovens(), flagged("dyed printed"), from: "520999")
+    == between(["520931", "520951"])
+  expect outcome_in(wovens(), flagged("-dyed -printed"), from: "520999") == :filed("520999")
+  expect outcome_in(wovens(), flagged("-dyed"), from: "520999")
+    == between(["520999", "520951"], ["printed"])
 }

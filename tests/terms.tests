@@ -1,30 +1,28 @@
-import filing { Condition, Definition, Heading, Note, Outcome, Outline, Place, Scheme }
-import ./helpers { between, flagged, named, other }
+import filing { Condition, Definition, Heading, Note, Outline, Place, Scheme }
+import ./helpers { between, flagged, named, other, outcome_in }
 
 fn term(name: Str, means: Condition) -> Definition { Definition { term: name, means } }
 
 fn covering(code: Str, name: Str) -> Heading { Heading { code, covers: :when(:term(name)) } }
 
 // Chapters A and B each have a heading for what's small, and B has its own definitions.
-fn two_chapters(everywhere: [Definition], in_b: [Definition]) -> Scheme {
-  Scheme(Outline {
+fn two_chapters(everywhere: [Definition], in_b: [Definition]) -> Outline {
+  Outline {
     definitions: everywhere,
     headings: [
       named("A", "a", [covering("A1", "small"), other("A9")]),
       Heading { ..other("B", [covering("B1", "small"), other("B9")]), definitions: in_b },
     ],
-  })
+  }
 }
 
-fn outcome(scheme: Scheme, flags: Str) -> Outcome { scheme.classify(flagged(flags)).outcome }
-
 test "a branch's definition holds there, and nowhere else" {
-  scheme = two_chapters([term("small", :flag("light"))], [term("small", :flag("short"))])
-  expect outcome(scheme, "a light -short") == :filed("A1")
-  expect outcome(scheme, "-a light -short") == :filed("B9")
-  expect outcome(scheme, "a -light short") == :filed("A9")
-  expect outcome(scheme, "-a -light short") == :filed("B1")
-  expect outcome(scheme, "-a light") == between(["B1", "B9"], ["short"])
+  outline = two_chapters([term("small", :flag("light"))], [term("small", :flag("short"))])
+  expect outcome_in(outline, flagged("a light -short")) == :filed("A1")
+  expect outcome_in(outline, flagged("-a light -short")) == :filed("B9")
+  expect outcome_in(outline, flagged("a -light short")) == :filed("A9")
+  expect outcome_in(outline, flagged("-a -light short")) == :filed("B1")
+  expect outcome_in(outline, flagged("-a light")) == between(["B1", "B9"], ["short"])
 }
 
 test "a heading's definitions govern its own condition and notes" {
@@ -34,22 +32,22 @@ test "a heading's definitions govern its own condition and notes" {
     definitions: [term("small", :flag("short")), term("toy", :flag("for_play"))],
   }
 
-  scheme = Scheme(Outline { headings: [heading], definitions: [term("small", :flag("light"))] })
-  expect outcome(scheme, "short -light -for_play") == :filed("A")
-  expect outcome(scheme, "short for_play") == :no_heading(none)
+  outline = Outline { headings: [heading], definitions: [term("small", :flag("light"))] }
+  expect outcome_in(outline, flagged("short -light -for_play")) == :filed("A")
+  expect outcome_in(outline, flagged("short for_play")) == :no_heading(none)
 }
 
 test "a branch can narrow the meaning from further up" {
   narrower = term("small", :all_of([:term("small"), :flag("short")]))
-  scheme = two_chapters([term("small", :flag("light"))], [narrower])
-  expect outcome(scheme, "-a light short") == :filed("B1")
-  expect outcome(scheme, "-a -light short") == :filed("B9")
+  outline = two_chapters([term("small", :flag("light"))], [narrower])
+  expect outcome_in(outline, flagged("-a light short")) == :filed("B1")
+  expect outcome_in(outline, flagged("-a -light short")) == :filed("B9")
 }
 
 test "a definition's own terms mean what they do where it's written" {
   everywhere: List<Definition> = [term("small", :term("tiny")), term("tiny", :flag("light"))]
-  scheme = two_chapters(everywhere, [term("tiny", :flag("short"))])
-  expect outcome(scheme, "-a light -short") == :filed("B1")
+  outline = two_chapters(everywhere, [term("tiny", :flag("short"))])
+  expect outcome_in(outline, flagged("-a light -short")) == :filed("B1")
 }
 
 test "terms that each use the last one twice don't take exponential time" {
@@ -58,11 +56,11 @@ test "terms that each use the last one twice don't take exponential time" {
     terms.push(term("{n}", :all_of([:term("{n - 1}"), :term("{n - 1}")])))
   }
 
-  expect outcome(two_chapters(terms, []), "a light") == :filed("A1")
+  expect outcome_in(two_chapters(terms, []), flagged("a light")) == :filed("A1")
 }
 
 test "a term can't be used outside the branch that defines it" {
-  expect two_chapters([], [term("small", :flag("short"))]) fails :undefined_term(Place {
+  expect Scheme(two_chapters([], [term("small", :flag("short"))])) fails :undefined_term(Place {
     term: "small",
     code: "A1",
   })
@@ -70,20 +68,19 @@ test "a term can't be used outside the branch that defines it" {
 
 test "a term can't be defined twice in one place" {
   small = term("small", :flag("light"))
-  expect two_chapters([small], [small, small]) fails :repeated_term(Place {
+  expect Scheme(two_chapters([small], [small, small])) fails :repeated_term(Place {
     term: "small",
     code: "B",
   })
 }
 
 test "a term can't be defined by itself" {
-  expect two_chapters([term("small", :term("small"))], []) fails :undefined_term(Place {
+  expect Scheme(two_chapters([term("small", :term("small"))], [])) fails :undefined_term(Place {
     term: "small",
     code: none,
   })
 
-  expect two_chapters(
-    [term("small", :term("tiny")), term("tiny", :term("small"))],
-    [],
+  expect Scheme(
+    two_chapters([term("small", :term("tiny")), term("tiny", :term("small"))], [])
   ) fails :circular_terms([Place { term: "small", code: none }, Place { term: "tiny", code: none }])
 }

@@ -1,8 +1,8 @@
 // How ranks, shares and the order of headings break a tie.
 
 import filing { Contention, Heading, Item, Number, Outcome, Outline, TieBreaker }
-import ./fabrics { blend, fabric, outcome_in, tariff, with_toys }
-import ./helpers { between, excluding, flagged, named, other, referring }
+import ./fabrics { blend, fabric, tariff, with_toys }
+import ./helpers { between, excluding, flagged, named, other, outcome_in, referring }
 
 test "a blend is filed under the fibre that weighs most, or else the last" {
   expect outcome_in(tariff(), blend()) == :filed("52")
