@@ -1,3 +1,5 @@
+import ../tests/helpers { outcome_in }
+import ./outline { Heading, Outline }
 import ./truth { Fact }
 
 fn evaluate(condition: Condition, item: Item) -> Truth {
@@ -27,6 +29,13 @@ test "a word has to be one of the choices, as it's spelled" {
   expect evaluate(metal, Item {}.word("material", "tin")) == :yes
   expect evaluate(metal, Item {}.word("material", "Tin")) == :no
   expect evaluate(metal, Item {}) == waiting_for([:word("material")])
+}
+
+test "a misspelled or blank word gets the catch-all's code" {
+  plastics = Heading { code: "39", covers: :when(:word("material", ["plastic"])) }
+  catch_all = Heading { code: "99", covers: :other }
+  item = Item {}.word("material", each("Plastic", ""))
+  expect outcome_in(Outline { headings: [plastics, catch_all] }, item) == :filed("99")
 }
 
 test "a fact of the wrong kind is still missing" {

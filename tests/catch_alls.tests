@@ -1,4 +1,5 @@
-// A referral to a catch-all lets the notes of the catch-all's siblings have their turn first.
+// A referral to a catch-all lets the notes of the catch-all's siblings have their turn first,
+// unless they've had it.
 
 import filing { Heading, Outline, Referral, Scheme }
 import ./helpers { between, excluding, flagged, named, other, outcome, referring }
@@ -123,4 +124,19 @@ test "a sibling's note that leads back to a level that the item has been through
     Referral { from: "9509", to: "95", note: none },
     Referral { from: "9503", to: "39", note: "antique" },
   ])
+}
+
+test "a note on the way to the start has had its turn" {
+  headings: List<Heading> = [
+    toys([referring(named("9503", "doll"), "antique", "97"), other("9509")]),
+    named("97", "art", [referring(other("9709"), "wax", "9509")]),
+  ]
+
+  expect outcome(headings, "doll antique wax", from: "9503") == :filed("9509")
+}
+
+test "a referral within a catch-all that the caller chose doesn't reopen its level" {
+  last_resort = other("99", [referring(named("9901", "gift"), "wax", "9902"), named("9902", "no")])
+  headings: List<Heading> = [referring(toys([]), "antique", "97"), art(), last_resort]
+  expect outcome(headings, "toy antique -artwork gift wax -no", from: "99") == :filed("9902")
 }

@@ -35,6 +35,12 @@ test "the facts of referrals that lead nowhere aren't asked for" {
   expect outcome(headings, "x y") == between(["D"], ["d"])
 }
 
+test "a fact may be asked for that can't change the code" {
+  headings: List<Heading> = [named("A", "a"), referring(other("Z"), "x", "A")]
+  expect outcome(headings, "x") == between(["A"], ["a"])
+  expect outcome(headings, "x {each("a", "-a")}") == :filed("A")
+}
+
 test "the codes in contention and the missing facts are the plain account's" {
   set_time_limit(120s)
   family = each(Family.all)

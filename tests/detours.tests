@@ -54,6 +54,12 @@ test "a note with no referral leaves the item with no heading, though another ch
     """
 }
 
+test "a start that excludes the item doesn't hand it to the catch-all beside it" {
+  fabrics = named("55", "no", [excluding(named("5512", "dyed"), "coated"), other("5599")])
+  expect outcome([fabrics], "dyed coated", from: "55") == :filed("5599")
+  expect outcome([fabrics], "dyed coated", from: "5512") == :no_heading("5512")
+}
+
 test "a catch-all above the start gives way to a named sibling" {
   headings: List<Heading> = [toys(), other("99", [named("9901", "gift")])]
   expect outcome(headings, "-toy", from: "9901") == :filed("9901")

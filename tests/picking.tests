@@ -1,4 +1,4 @@
-// Starting from a heading of a tie, when referrals bring the item back to that heading.
+// Picking a heading of a tie, and starting from it.
 
 import filing { Heading, Outline, Referral, Scheme }
 import ./helpers { between, flagged, named, other, outcome, referring, ruling }
@@ -69,6 +69,18 @@ test "the circle has each referral on the way back, and none that led elsewhere"
   ]
 
   expect "{outcome(headings, "x -no", from: "A")}" == "Circular referrals: A1 to C9, C9 to A"
+}
+
+test "the catch-all can be picked from a tie with where its sibling's note leads" {
+  siblings: List<Heading> = [
+    referring(named("9503", "doll"), "antique", "97"),
+    referring(named("9504", "game"), "antique", "9509"),
+    other("9509"),
+  ]
+
+  headings: List<Heading> = [named("95", "toy", siblings), named("97", "art")]
+  expect outcome(headings, "doll game antique", from: "95") == between(["97", "9509"])
+  expect outcome(headings, "doll game antique", from: "9509") == :filed("9509")
 }
 
 test "a loop through two different picks isn't detected" {

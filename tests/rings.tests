@@ -28,6 +28,17 @@ test "a ring doesn't put an item in contention if no heading could take it" {
   expect outcome(ring_and([named("C", "c")]), "toy -b -c") == :no_heading(none)
 }
 
+test "an item that no heading could take isn't asked about a circle that it can't avoid" {
+  waste = referring(named("3915", "no"), "printed", "95")
+  headings: List<Heading> = [
+    referring(named("39", "plastic", [waste]), "toy", "95"),
+    referring(named("95", "play"), "waste", "3915"),
+  ]
+
+  expect outcome(headings, "play waste printed -plastic") == :no_heading(none)
+  expect outcome(headings, "play waste printed -plastic {each("toy", "-toy")}") is :circular(_)
+}
+
 test "a ring's facts are asked for, with those of every way into it" {
   headings: List<Heading> = [
     referring(named("A", "a"), "toy", "C"),

@@ -1,10 +1,10 @@
-// Classifies from a heading that the caller names.
+// Starting from a heading that the caller names, and what the caller's word counts for.
 
 import filing { Contention, Definition, Heading, Item, Outline, Referral, Ruling, Scheme }
 import filing { UnknownCode }
 import json
 import ./fabrics { made_of }
-import ./helpers { between, flagged, named, other, outcome_in, referring, ruling }
+import ./helpers { between, flagged, named, other, outcome, outcome_in, referring, ruling }
 
 fn heavy(gsm: filing.Number) -> Definition {
   Definition { term: "heavy", means: :number("gsm", :over, gsm) }
@@ -125,4 +125,58 @@ test "a catch-all that's the start still gives way to a named sibling" {
   expect outcome_in(wovens(), flagged("-dyed -printed"), from: "520999") == :filed("520999")
   expect outcome_in(wovens(), flagged("-dyed"), from: "520999")
     == between(["520999", "520951"], ["printed"])
+}
+
+fn dolls(see: Str) -> Heading {
+  named("9503", "doll", [referring(named("950310", "wax"), "antique", see)])
+}
+
+fn toys(subheadings: [Heading]) -> Heading { named("95", "toy", subheadings) }
+
+test "the caller's word still keeps the item out of the catch-all beside the start" {
+  expect outcome(
+    [toys([dolls("9509"), other("9509")])],
+    "wax antique {each("", "-doll")}",
+    from: "9503",
+  )
+    == :circular([
+      Referral { from: "950310", to: "9509", note: "antique" },
+      Referral { from: "9509", to: "9503", note: none },
+    ])
+}
+
+test "a referral to a level above the start has it compared, with the caller's word standing" {
+  scheme = Scheme(Outline { headings: [toys([dolls("95"), named("9504", "game")])] })
+  expect "{scheme.classify_from("9503", flagged("wax antique game -doll"))}" == """
+    Circular referrals: 950310 to 95
+    Started at 9503
+    Under 9503:
+      950310: excluded by "antique" (antique is true)
+      950310 has to refer the item to 95
+      So it goes to 95
+    Under 95:
+      9503: fits
+      9504: fits (game is true)
+    """
+  expect scheme.classify_from("9503", flagged("wax antique -game")).outcome
+    == :circular([Referral { from: "950310", to: "95", note: "antique" }])
+}
+
+test "the caller's word doesn't change the facts that other headings read" {
+  headings: List<Heading> = [toys([dolls("97")]), named("97", "art", [named("9701", "doll")])]
+  expect outcome(headings, "wax antique", from: "9503") == between(["9701"], ["doll"])
+}
+
+test "carrying on from where a referral led vouches for conditions that the referral waived" {
+  worn_dolls = named("9503", "doll", [referring(named("950310", "worn"), "worn", "99")])
+  headings: List<Heading> = [
+    referring(named("39", "plastic"), "toy", "95"),
+    named("95", "play", [worn_dolls, named("9504", "game")]),
+    other("99"),
+  ]
+
+  facts = "plastic toy doll worn -play"
+  expect outcome(headings, "{facts} -game") == :filed("99")
+  expect "{outcome(headings, "{facts} {each("game", "-game")}", from: "9503")}"
+    == "Circular referrals: 950310 to 99, 99 to 95"
 }

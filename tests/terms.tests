@@ -50,6 +50,21 @@ test "a definition's own terms mean what they do where it's written" {
   expect outcome_in(outline, flagged("-a light -short")) == :filed("B1")
 }
 
+test "a branch's definition doesn't reach a term that was built on it further up" {
+  cotton = Heading {
+    ..other("52", [Heading { code: "5209", covers: :when(:term("canvas")) }, other("5299")]),
+    definitions: [Definition { term: "heavy", means: :number("gsm", :over, 100) }],
+  }
+
+  definitions: List<Definition> = [
+    Definition { term: "heavy", means: :number("gsm", :over, 200) },
+    Definition { term: "canvas", means: :all_of([:term("heavy"), :flag("plain")]) },
+  ]
+
+  item = flagged("plain").number("gsm", 150)
+  expect outcome_in(Outline { headings: [cotton], definitions }, item) == :filed("5299")
+}
+
 test "terms that each use the last one twice don't take exponential time" {
   var terms: List<Definition> = [term("small", :term("200")), term("0", :flag("light"))]
   for n in 1..=200 {

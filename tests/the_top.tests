@@ -1,8 +1,52 @@
 // An item that was started at a heading may be sent back to the top, which has no code.
 
-import filing { Heading, Outcome, Ruling }
+import filing { Contention, Heading, Outcome, Outline, Ruling, Scheme }
 import json
-import ./helpers { excluding, named, other, outcome, referring, ruling }
+import ./helpers { between, excluding, flagged, named, other, outcome, referring, ruling }
+
+// Chapter 39 sends samples to the catch-all, and chapter 95 has a note that may come first.
+fn with_samples() -> List<Heading> {
+  [
+    referring(named("39", "plastic"), "sample", "99"),
+    referring(named("95", "toy"), "antique", "97"),
+    named("97", "art"),
+    other("99"),
+  ]
+}
+
+test "a referral to the top's catch-all waits for the notes there, if the start was ruled out" {
+  expect outcome(with_samples(), "sample toy antique -art", from: "39") == between(["99", "97"])
+  expect outcome(with_samples(), "sample -toy -art", from: "39") == :filed("99")
+  expect outcome(with_samples(), "sample antique -art", from: "39") == :in_contention(Contention {
+    codes: ["99"],
+    may_go_back_to_top: true,
+    missing: [:flag("toy")],
+  })
+}
+
+test "the reasoning shows why the item went to the top" {
+  scheme = Scheme(Outline { headings: with_samples(), tie_breakers: [:first] })
+  ruling = scheme.classify_from("39", flagged("sample toy antique -art"))
+  expect "{ruling}".starts_with("""
+    Filed under 97
+    Started at 39
+    On the way there:
+      39: excluded by "sample" (sample is true)
+      39 has to refer the item to 99, but it's stopped at 99: passed over, as a last resort (toy is true; antique is true)
+      99 has to give way to the top
+      So it goes to the top
+    At the top:
+    """)
+  expect json.decode_strict<Ruling>(json.encode(ruling)) == ruling
+  expect scheme.classify_from(filing.top, flagged("")) fails filing.UnknownCode { .. }
+}
+
+test "the top isn't in contention with a heading that's certain" {
+  var headings = with_samples()
+  headings[0] = referring(headings[0], "sample", "97")
+  expect outcome(headings, "sample antique -art", from: "39") == between(["99", "97"], ["toy"])
+  expect outcome(headings, "sample antique -art toy", from: "39") == :filed("97")
+}
 
 fn chapters(third: Str = "C") -> List<Heading> {
   [

@@ -1,7 +1,7 @@
 // How ranks, shares and the order of headings break a tie.
 
 import filing { Contention, Heading, Item, Number, Outcome, Outline, TieBreaker }
-import ./fabrics { blend, fabric, tariff, with_toys }
+import ./fabrics { blend, fabric, made_of, tariff, with_toys }
 import ./helpers { between, excluding, flagged, named, other, outcome_in, referring }
 
 test "a blend is filed under the fibre that weighs most, or else the last" {
@@ -42,6 +42,17 @@ test "a referral's target is compared as the heading where its way parts from it
   toy = blend().flag("toy", true)
   expect outcome_in(with_toys(rank: 0), toy) == :filed("55")
   expect outcome_in(with_toys(rank: 1), toy) == :filed("9503")
+}
+
+test "a referral's target loses on share if it has none" {
+  headings: List<Heading> = [
+    referring(made_of("52", ["cotton"]), "coated", "59"),
+    made_of("55", ["polyester"]),
+    named("59", "coated"),
+  ]
+
+  item = flagged("coated").number("cotton", 95).number("polyester", 5)
+  expect outcome_in(Outline { headings, tie_breakers: [:share] }, item) == :filed("55")
 }
 
 fn with_finishes(tie_breakers: List<TieBreaker>?) -> Outline {
