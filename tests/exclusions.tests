@@ -1,3 +1,5 @@
+// Notes that keep an item out of a heading, and refer it nowhere.
+
 import filing { Heading }
 import ./helpers { between, excluding, named, other, outcome }
 

@@ -1,3 +1,5 @@
+// Reading schemes and items from JSON, and writing rulings as JSON.
+
 import filing { Item, Outline, Scheme }
 import json
 import ./helpers { between }

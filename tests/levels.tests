@@ -1,3 +1,5 @@
+// Going down a level at a time, with a catch-all as the last resort.
+
 import filing { Heading, Outline, Scheme }
 import ./helpers { between, named, other, outcome }
 

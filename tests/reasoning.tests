@@ -1,3 +1,5 @@
+// What a ruling says of each sibling and referral, and how it prints.
+
 import filing { Condition, Definition, Heading, Item, Note, Outline, Scheme }
 import ./helpers { excluding, flagged, named, other, referring, ruling }
 

@@ -1,6 +1,6 @@
 // An item doesn't move on from a level where missing facts could send it into a ring of referrals.
 
-import filing { Heading }
+import filing { Heading, Referral }
 import ./helpers { between, excluding, named, other, outcome, referring }
 
 fn ring_and(rest: [Heading]) -> List<Heading> {
@@ -13,6 +13,20 @@ test "a toy that may match a heading in a ring is asked about before it gets a c
   expect outcome(headings, "toy -b -c -a") == :filed("Z")
   expect outcome(headings, "toy -b -c a") is :circular(_)
   expect outcome(headings, "-b -c -a") == :filed("Z")
+}
+
+test "a circle that hangs on a missing fact holds back the catch-all" {
+  headings: List<Heading> = [
+    referring(named("A", "a"), "x", "B"),
+    referring(named("B", "b"), "x", "A"),
+    other("Z"),
+  ]
+
+  expect outcome(headings, "x -b") == between(["Z"], ["a"])
+  expect outcome(headings, "x -b a") == :circular([
+    Referral { from: "B", to: "A", note: "x" },
+    Referral { from: "A", to: "B", note: "x" },
+  ])
 }
 
 test "a ring holds back a named heading too" {

@@ -1,3 +1,5 @@
+// What a term means in each branch, and which definitions are refused.
+
 import filing { Condition, Definition, Heading, Note, Outline, Place, Scheme }
 import ./helpers { between, flagged, named, other, outcome_in }
 
