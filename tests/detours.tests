@@ -3,7 +3,7 @@
 import filing { Heading, Outline, Referral, Ruling }
 import json
 import ./helpers {
-  between, excluding, flagged, named, other, outcome, referring, ruling, ruling_in,
+  between, excluding, flagged, named, other, outcome, outcome_in, referring, ruling, ruling_in,
 }
 
 fn plastics() -> Heading {
@@ -81,6 +81,27 @@ test "two notes on the way are a tie, which tie-breakers can break" {
   broken =
     ruling_in(Outline { headings, tie_breakers: [:last] }, flagged("toy antique"), from: "39")
   expect "{broken}".ends_with("  97 beat 9503, as 97 beat 95 by coming last\n  So it goes to 97")
+}
+
+test "the headings that two notes on the way lead to are compared by share" {
+  outline = Outline {
+    headings: [
+      referring(referring(named("39", "plastic"), "woven", "52"), "woven", "55"),
+      Heading { ..named("52", "c"), share: ["cotton"] },
+      Heading { ..named("55", "p"), share: ["polyester"] },
+    ],
+    tie_breakers: [:share],
+  }
+
+  expect "{outcome_in(outline, flagged("woven"), from: "39")}"
+    == "In contention: 52, 55 (needs the number cotton, the number polyester)"
+
+  blend = flagged("").number("cotton", 60).number("polyester", 40)
+  given = ruling_in(outline, blend.flag("woven", true), from: "39")
+  expect given.outcome == :filed("52")
+  expect given.detour is some(detour)
+    and detour.defeats.map(defeat => "{defeat}") == ["52 beat 55 by share, 60 against 40"]
+  expect outcome_in(outline, blend, from: "39") == between(["39", "52", "55"], ["woven"])
 }
 
 test "a ring on the way is reported, and one that may be there is asked about" {

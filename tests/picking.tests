@@ -1,7 +1,9 @@
 // Picking a heading of a tie, and starting from it.
 
 import filing { Heading, Outline, Referral, Scheme }
-import ./helpers { between, flagged, named, other, outcome, referring, ruling }
+import ./helpers {
+  between, flagged, named, other, outcome, outcome_in, referring, ruling, ruling_in,
+}
 
 fn there_and_back() -> List<Heading> {
   [
@@ -69,6 +71,42 @@ test "the circle has each referral on the way back, and none that led elsewhere"
   ]
 
   expect "{outcome(headings, "x -no", from: "A")}" == "Circular referrals: A1 to C9, C9 to A"
+}
+
+test "a circle back to the start may go through several chapters, and is a tie from the others" {
+  headings: List<Heading> = [
+    named("A", "a", [referring(named("A1", "p"), "x", "B")]),
+    named("B", "b", [referring(named("B1", "p"), "x", "C")]),
+    named("C", "c", [referring(named("C1", "p"), "x", "A"), named("C2", "q")]),
+  ]
+
+  flags = "a p q x -b -c"
+  expect "{outcome(headings, flags, from: "A")}" == "Circular referrals: A1 to B, B1 to C, C1 to A"
+  expect outcome(headings, flags) == between(["C2", "A"])
+  expect outcome(headings, flags, from: each("B", "C")) == between(["C2", "A"])
+}
+
+test "a tie-breaker may send the item back to the start, or settle it elsewhere" {
+  headings: List<Heading> = [
+    named("A", "a", [referring(named("A1", "p"), "x", "T")]),
+    named("T", "t", [referring(named("T1", "p"), "x", "A"), named("T2", "q")]),
+  ]
+
+  item = flagged("a p q x -t")
+  given = ruling_in(Outline { headings, tie_breakers: [:first] }, item, from: "A")
+  expect "{given.outcome}" == "Circular referrals: A1 to T, T1 to A"
+  expect "{given}".lines().has("  A beat T2, as A beat T by coming first")
+  expect outcome_in(Outline { headings, tie_breakers: [:last] }, item, from: "A") == :filed("T2")
+}
+
+test "a tie that offers only a heading above the start is still a tie" {
+  waxworks = referring(referring(named("950310", "wax"), "old", "95"), "art", "97")
+  headings: List<Heading> = [
+    named("95", "toy", [named("9503", "doll", [waxworks])]),
+    named("97", "painting"),
+  ]
+
+  expect outcome(headings, "wax old art", from: "9503") == between(["95", "97"])
 }
 
 test "the catch-all can be picked from a tie with where its sibling's note leads" {

@@ -1,8 +1,8 @@
 // A heading is shown as excluded by one note. A referral by another one quotes its own.
 
-import filing { Heading, Note, Ruling }
+import filing { Definition, Heading, Note, Outline, Ruling }
 import json
-import ./helpers { between, excluding, named, outcome, referring, ruling }
+import ./helpers { between, excluding, flagged, named, outcome, referring, ruling, ruling_in }
 
 fn chapters() -> List<Heading> {
   notes: List<Note> = [
@@ -91,5 +91,51 @@ test "a note that needs no facts gives only its text" {
   headings[0].notes[1].excludes = :all_of([])
   given = ruling(headings, used_toy)
   expect referrals(headings, used_toy) == [`39 has to refer the item to 95, by "Toys go in 95"`]
+  expect json.decode_strict<Ruling>(json.encode(given)) == given
+}
+
+test "the referral that closes a ring isn't listed, so it gives no grounds" {
+  headings: List<Heading> = [
+    referring(named("A", "a"), "x", "B"),
+    referring(named("B", "b"), "y", "C"),
+    Heading {
+      ..named("C", "c"),
+      notes: [
+        Note { excludes: :flag("used"), text: "used" },
+        Note { excludes: :flag("z"), see: "B", text: "z" },
+      ],
+    },
+  ]
+
+  given = ruling(headings, "a x y used z -b -c")
+  expect "{given}" == """
+    Circular referrals: B to C, C to B
+    At the top:
+      A: excluded by "x" (x is true)
+      B: doesn't match (b is false)
+      C: doesn't match (c is false)
+      A has to refer the item to B, but it's stopped at B: excluded by "y" (y is true)
+      B has to refer the item to C, but it's stopped at C: excluded by "used" (used is true)
+    """
+  expect not json.encode(given).contains(`["z",true]`)
+}
+
+test "a referral's note gives the term and the number that it rests on" {
+  plastics = Heading {
+    ..named("39", "plastic"),
+    definitions: [Definition { term: "toy", means: :number("cm", :under, 30) }],
+    notes: [
+      Note { excludes: :flag("used"), text: "used" },
+      Note { excludes: :term("toy"), see: "95", text: "Toys go in 95" },
+    ],
+  }
+
+  item = flagged("plastic used -play").number("cm", 12.5)
+  given = ruling_in(Outline { headings: [plastics, named("95", "play")] }, item)
+  expect given.outcome == :filed("95")
+  expect "{given}".lines().has(
+    `  39 has to refer the item to 95, by "Toys go in 95" `
+      + `("toy", as 39 defines it, applies; cm is 12.5)`
+  )
   expect json.decode_strict<Ruling>(json.encode(given)) == given
 }

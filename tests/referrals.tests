@@ -1,7 +1,7 @@
 // Where a note that says "see that heading" takes an item.
 
 import filing { Heading, Outline, Scheme }
-import ./helpers { between, excluding, named, other, outcome, referring }
+import ./helpers { between, excluding, named, other, outcome, referring, ruling }
 
 // Plastic toys are sent to `see`.
 fn goods(see: Str) -> List<Heading> {
@@ -95,6 +95,22 @@ test "notes that disagree leave their targets in contention" {
 
 test "two chains that meet aren't a circle" {
   expect outcome(diamond(), "a -no b c") == :filed("D")
+}
+
+test "a note on the way to two targets is listed once, and decides for both" {
+  headings: List<Heading> = [
+    referring(named("A", "a"), "x", "C1"),
+    referring(named("B", "b"), "y", "C2"),
+    referring(named("C", "c", [named("C1", "p"), named("C2", "q")]), "z", "D"),
+    named("D", "d"),
+  ]
+
+  flags = "a b x y -c -d"
+  given = ruling(headings, flags)
+  expect given.outcome == between(["C1", "D", "C2"], ["z"])
+  expect "{given}".count("C may refer the item to D") == 1
+  expect outcome(headings, "{flags} z") == :filed("D")
+  expect outcome(headings, "{flags} -z") == between(["C1", "C2"])
 }
 
 test "a note has to refer to a code that exists" {
