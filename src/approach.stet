@@ -3,16 +3,18 @@
 
 part proofs/approach
 
+import ./contenders { Contender, includes }
 import ./inquiry { Inquiry }
 import ./level { contention, winner }
 import ./more_facts { sure_is_possible }
 import ./reasoning { Referral }
-import ./referrals { Contender, Lead, Search, follow, has_ring, includes, names, referral }
+import ./referrals { Lead, names, referral }
 import ./routes {
   Hop, contends, defers, diverts, ends_at, gets_into, is_contention, is_ring, passes, sends_on,
   starts_circle,
 }
 import ./ruling { Outcome }
+import ./search { Search, follow, has_ring }
 import ./tie_break { Loss, are_losses, losses_among }
 import ./tree { Id, root }
 import ./truth { Degree }

@@ -2,12 +2,16 @@
 
 import ./approach { Approach }
 import ./conditions { Clause, Condition, Subject, TermId }
+import ./contenders { Contender, includes }
+import ./gates { Obstacle }
 import ./glossary { Glossary }
 import ./inquiry { Inquiry }
+import ./missing { facts_behind }
 import ./outline { Place }
 import ./reasoning { Defeat, Detour, Finding, Followed, Ground, Level, Verdict }
-import ./referrals { Attempt, Contender, Obstacle, Search, includes, referral }
+import ./referrals { referral }
 import ./routes { Hop, contends, starts_circle }
+import ./search { Attempt, Search }
 import ./tie_break { Loss }
 import ./tree { Entry, Id, Tree, root }
 import ./truth { Degree, Fact, Truth, either }
@@ -150,7 +154,7 @@ fn best_standing(tree: Tree, id: Id, contenders: [Contender], search: Search) ->
     if contender.id == id { standing = either(standing, contender.standing) }
   }
 
-  if edit standing is :unknown(facts) { facts.add_all(search.facts_behind(tree, [id])) }
+  if edit standing is :unknown(facts) { facts.add_all(facts_behind(tree, search, [id])) }
   standing
 }
 

@@ -1,13 +1,14 @@
 // Compares the siblings of one level, and decides where the item goes next.
 
+import ./contenders { Contender, includes }
 import ./inquiry { Inquiry }
-import ./referrals {
-  Circle, Contender, Lead, Search, follow, has_ring, includes, leads_from, offers,
-}
+import ./missing { facts_behind }
+import ./referrals { Lead, leads_from, offers }
 import ./routes {
   Hop, cites, contends, contends_by_name, is_left, is_ring, is_way, refers, starts_circle,
 }
 import ./ruling { Contention }
+import ./search { Circle, Search, follow, has_ring }
 import ./tie_break { Loss, numbers_awaited }
 import ./tree { Id, Tree, root }
 import ./truth { Degree, Fact, Truth, both, opposite }
@@ -165,7 +166,7 @@ fn is_left_to(tree: Tree, catch_all: Id, contenders: [Contender], search: Search
 
   if edit gets_turn is :unknown(facts) {
     rivals = contenders.map(rival => rival.id).filter(id => id != catch_all)
-    facts.add_all(search.facts_behind(tree, rivals))
+    facts.add_all(facts_behind(tree, search, rivals))
   }
 
   gets_turn
@@ -292,7 +293,7 @@ pub fn contention(
   })
 
   spec of_siblings = missing
-  missing.add_all(search.facts_behind(tree, ids.difference(certain).keys(), in_rings))
+  missing.add_all(facts_behind(tree, search, ids.difference(certain).keys(), in_rings))
   missing.extend(numbers_awaited(inquiry, ids.keys(), unrivaled))
   prove every fact in of_siblings { missing.keys().has(fact) }
   Contention {

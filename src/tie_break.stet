@@ -7,10 +7,10 @@ import ./beats {
   are_siblings, defeat_is_one_way, defeats, is_decided_by, list_for, outranking_carries_over,
   outranking_is_one_way, outranks, sides_are_beneath,
 }
+import ./contenders { Contender, includes }
 import ./entrant { Entrant }
 import ./inquiry { Inquiry }
 import ./reasoning { Decider }
-import ./referrals { Contender, includes }
 import ./tree { Id, Tree, root }
 import ./truth { Fact }
 

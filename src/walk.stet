@@ -4,14 +4,16 @@
 part proofs/walk
 
 import ./beats { defeat_goes_down, defeat_is_one_way, defeats }
+import ./contenders { Contender, includes }
 import ./inquiry { Inquiry }
 import ./level { contenders_under, contention, is_outdone, is_traced, winner }
 import ./reasoning { Referral }
-import ./referrals { Contender, Search, has_ring, includes, names, referral }
+import ./referrals { names, referral }
 import ./routes {
   Hop, contends, defers, disputes, is_contention, is_live, is_ring, is_way, starts_circle, wins,
 }
 import ./ruling { Contention, Outcome }
+import ./search { Search, has_ring }
 import ./tie_break { Loss, are_losses, losses_among }
 import ./tree { Id, root }
 import ./truth { Degree }
