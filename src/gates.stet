@@ -11,9 +11,9 @@ import ./truth { Degree, Truth, both, either, opposite }
 // dispute is the sibling's referral that's owed a turn there.
 pub data Obstacle { id: Id, dispute: Hop? = none }
 
-// Whether the item gets into a heading, where it may be turned aside to, and what's sure to stop
-// it.
-pub data Passage { arrives: Prospect, onward: List<Lead>, obstacle: Obstacle? = none }
+// Whether the item gets through one heading, where that heading may send it instead, and whether
+// it's sure to stop it.
+pub data Gate { lets_through: Prospect, onward: List<Lead>, obstacle: Obstacle? }
 
 // What one heading's notes, or its named siblings, do with an item that's on its way through.
 pub fn gate_at(
@@ -22,9 +22,9 @@ pub fn gate_at(
   id: Id,
   gets_here: Prospect,
   edit ledger: Ledger,
-) -> Passage {
+) -> Gate {
   claim every degree: Degree {
-    result.arrives.holds(degree)
+    result.lets_through.holds(degree)
       == (gets_here.holds(degree) and passes(inquiry, compared, id, degree))
   }
 
@@ -35,27 +35,28 @@ pub fn gate_at(
     }
   }
 
-  var arrives = gets_here, onward = List<Lead>()
+  var gets_past = gets_here, onward = List<Lead>()
   if inquiry.tree.is_catch_all(id) {
     parent = inquiry.tree.parents[id]
     (is_disputed, dispute) = deferral_of(inquiry, compared, id)
-    applies = ledger.both(arrives, is_disputed)
+    applies = ledger.both(gets_past, is_disputed)
     if applies is not :no {
       onward.push(Lead { hop: Hop { from: id, to: parent, note: none }, applies })
     }
 
     if is_disputed is :yes {
-      return Passage { arrives: :no, onward, obstacle: Obstacle { id, dispute } }
+      return Gate { lets_through: :no, onward, obstacle: Obstacle { id, dispute } }
     }
 
-    arrives = ledger.both(arrives, opposite(is_disputed))
-    onward.append(leads_to_named_siblings(inquiry, id, arrives, edit ledger))
-    arrives = ledger.both(arrives, opposite(inquiry.has_named_fit(parent)))
+    gets_past = ledger.both(gets_past, opposite(is_disputed))
+    onward.append(leads_to_named_siblings(inquiry, id, gets_past, edit ledger))
+    gets_past = ledger.both(gets_past, opposite(inquiry.has_named_fit(parent)))
   }
 
-  onward.append(leads_from(inquiry, id, arrives, edit ledger))
-  arrives = ledger.both(arrives, opposite(inquiry.is_excluded(id)))
-  Passage { arrives, onward, obstacle: if arrives is :no { Obstacle { id } } else { none } }
+  onward.append(leads_from(inquiry, id, gets_past, edit ledger))
+  gets_past = ledger.both(gets_past, opposite(inquiry.is_excluded(id)))
+  obstacle = if gets_past is :no { Obstacle { id } } else { none }
+  Gate { lets_through: gets_past, onward, obstacle }
 }
 
 // Whether this catch-all gives way to its parent, and for which note, if that's certain.

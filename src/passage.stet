@@ -3,7 +3,7 @@
 
 part proofs/passage
 
-import ./gates { Passage, gate_at }
+import ./gates { Gate, Obstacle, gate_at }
 import ./inquiry { Inquiry }
 import ./ledger { Ledger, Prospect }
 import ./referrals { Lead, offers }
@@ -11,26 +11,30 @@ import ./routes { Hop, diverts, gets_into, passes }
 import ./tree { Id }
 import ./truth { Degree }
 
-// What each heading does with an item that's sure to be sent through it, or that only may be. A
-// heading is on the way to many targets, so that's worked out once.
-pub type Gates = Map<(Id, Bool), Passage>
+// Whether the item gets all the way into a target, where it may be turned aside to, and what's sure
+// to stop it.
+pub data Passage { arrives: Prospect, onward: List<Lead>, obstacle: Obstacle? = none }
+
+// The item is sure to be sent through this heading, or else only may be.
+pub data Arrival { at: Id, is_certain: Bool }
+
+// A heading is on the way to many targets, so its gate is worked out once for each kind of arrival.
+// The leads that are `spent` have nothing more to show, and are left out of later passages.
+pub data Gates { known: Map<Arrival, Gate> = Map(), spent: Set<Lead> = Set() }
 
 // Takes the item from the top of the scheme to a lead's target. The referral stands in for the
-// conditions on the way, but any note or catch-all there can still turn the item aside. The leads
-// that are `spent` are left out.
+// conditions on the way, but any note or catch-all there can still turn the item aside.
 pub fn passage(
   inquiry: Inquiry,
   compared: Set<Id>,
   lead: Lead,
-  spent: Set<Lead>,
   edit gates: Gates,
   edit ledger: Ledger,
 ) -> Passage {
   require lead.hop.to < inquiry.tree.entries.size
-  proved require are_gates(inquiry, compared, spent, gates)
-  proved require every each in spent { each.applies is not :yes }
+  proved require are_gates(inquiry, compared, gates)
 
-  claim are_gates(inquiry, compared, spent, gates)
+  claim are_gates(inquiry, compared, gates) and identical(gates.spent, old gates.spent)
   claim if result.arrives is :yes { inquiry.is_open(lead.hop.to) }
   claim every degree: Degree {
     result.arrives.holds(degree)
@@ -41,7 +45,7 @@ pub fn passage(
     every degree: Degree {
       offers_unless_spent(
         result.onward,
-        spent,
+        gates.spent,
         hop,
         degree,
         lead.applies.holds(degree) and diverts(inquiry, compared, lead.hop.to, hop, degree),
@@ -55,7 +59,7 @@ pub fn passage(
   var onward = List<Lead>()
   path = inquiry.tree.path_to(lead.hop.to)
   for done, id in path {
-    invariant are_gates(inquiry, compared, spent, gates)
+    invariant are_gates(inquiry, compared, gates) and identical(gates.spent, old gates.spent)
     invariant every degree: Degree {
       arrives.holds(degree)
         == (lead.applies.holds(degree)
@@ -67,7 +71,7 @@ pub fn passage(
         is_made = lead.applies.holds(degree)
           and diverts(inquiry, compared, lead.hop.to, hop, degree)
           and path[..done].has(hop.from)
-        offers_unless_spent(onward, spent, hop, degree, is_made)
+        offers_unless_spent(onward, gates.spent, hop, degree, is_made)
       }
     }
 
@@ -84,15 +88,15 @@ pub fn passage(
         })
     }
 
-    edit gate = gates.get_or_insert_by((id, is_certain), () => {
+    edit gate = gates.known.get_or_insert_by(Arrival { at: id, is_certain }, () => {
       gate_at(inquiry, compared, id, arrives, edit ledger)
     })
 
-    prove is_gate(inquiry, compared, spent, id, is_certain, gate)
-    drop_spent(edit gate.onward, spent)
-    prove is_gate(inquiry, compared, spent, id, is_certain, gate)
+    prove is_gate(inquiry, compared, gates.spent, id, is_certain, gate)
+    drop_spent(edit gate.onward, gates.spent)
+    prove is_gate(inquiry, compared, gates.spent, id, is_certain, gate)
     prove every degree: Degree {
-      gate.arrives.holds(degree)
+      gate.lets_through.holds(degree)
         == (arrives.holds(degree) and passes(inquiry, compared, id, degree))
     }
 
@@ -106,7 +110,7 @@ pub fn passage(
     }
 
     onward.extend(gate.onward)
-    arrives = gate.arrives
+    arrives = gate.lets_through
     if arrives is :no { return Passage { arrives, onward, obstacle: gate.obstacle } }
   }
 

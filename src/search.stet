@@ -3,10 +3,10 @@
 part proofs/search
 
 import ./contenders { Contender, includes }
-import ./gates { Obstacle, Passage }
+import ./gates { Obstacle }
 import ./inquiry { Inquiry }
 import ./ledger { DoubtId, Ledger }
-import ./passage { Gates, are_gates, passage }
+import ./passage { Gates, Passage, are_gates, passage }
 import ./referrals { Lead, offers }
 import ./routes {
   Hop, diverts, endless_goes_on, ends_at, gets_into, goes_round, is_endless, is_ring, is_route,
@@ -151,7 +151,7 @@ pub fn follow(
 
   // An uncertain lead is spent once it has been followed to a heading that was already tried. It
   // has shown any ring by then, so it isn't followed again from the way to each other target.
-  var spent = Set<Lead>(), gates = Gates()
+  var gates = Gates {}
   stack(edit pending, leads, 0)
   while pending.pop() is some(next) {
     decreases (2 * heading_count - surely_tried.size - perhaps_tried.size, pending.size)
@@ -166,8 +166,8 @@ pub fn follow(
     invariant are_ends(inquiry, compared, leads, ends)
     invariant misses_nothing(inquiry, compared, leads, surely_tried, perhaps_tried, pending, ends)
     invariant are_indexed(route, positions)
-    invariant are_gates(inquiry, compared, spent, gates)
-    invariant are_spent(inquiry, compared, spent, perhaps_tried, has_ring(search.attempts))
+    invariant are_gates(inquiry, compared, gates)
+    invariant are_spent(inquiry, compared, gates.spent, perhaps_tried, has_ring(search.attempts))
     invariant keeps_circles(inquiry, compared, route, pending, surely_tried, :surely)
     invariant if has_ring(old search.attempts) { has_ring(search.attempts) }
     invariant if has_ring(search.attempts) {
@@ -220,7 +220,7 @@ pub fn follow(
         if is_certain { fail Circle { hops: route[start + 1..] } }
       }
 
-      if not is_certain and not spent.add(next.lead) { continue }
+      if not is_certain and not gates.spent.add(next.lead) { continue }
       obstacle = obstacles_by_target.get(hop.to)
       search.attempts.push(Attempt { lead: next.lead, is_onward, obstacle, closes_ring })
       continue
@@ -234,7 +234,7 @@ pub fn follow(
 
     proof if closes_ring { trail_closes(inquiry, compared, leads, route, :perhaps) }
     Passage { arrives, onward, obstacle } =
-      passage(inquiry, compared, next.lead, spent, edit gates, edit search.ledger)
+      passage(inquiry, compared, next.lead, edit gates, edit search.ledger)
     search.attempts.push(Attempt { lead: next.lead, is_onward, obstacle, closes_ring })
     if obstacle is some(found) { obstacles_by_target[hop.to] = found }
     match arrives {

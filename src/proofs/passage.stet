@@ -17,9 +17,11 @@ pub spec fn offers_unless_spent(
   }
 }
 
-// Each is what its heading does with an item that's sent there.
-pub spec fn are_gates(inquiry: Inquiry, compared: Set<Id>, spent: Set<Lead>, gates: Gates) -> Bool {
-  every key, gate in gates { is_gate(inquiry, compared, spent, key.0, key.1, gate) }
+// Each is what its heading does with an item that's sent there, and no certain lead is left out.
+pub spec fn are_gates(inquiry: Inquiry, compared: Set<Id>, gates: Gates) -> Bool {
+  (every lead in gates.spent { lead.applies is not :yes }) and every arrival, gate in gates.known {
+    is_gate(inquiry, compared, gates.spent, arrival.at, arrival.is_certain, gate)
+  }
 }
 
 spec fn is_gate(
@@ -28,13 +30,13 @@ spec fn is_gate(
   spent: Set<Lead>,
   id: Id,
   is_certain: Bool,
-  gate: Passage,
+  gate: Gate,
 ) -> Bool {
   opaque
 
   every degree: Degree {
     is_sent = is_certain or degree is :perhaps
-    gate.arrives.holds(degree) == (is_sent and gets_into(inquiry, compared, id, degree))
+    gate.lets_through.holds(degree) == (is_sent and gets_into(inquiry, compared, id, degree))
       and every hop: Hop {
         is_made = is_sent and hop.from == id and diverts(inquiry, compared, id, hop, degree)
         offers_unless_spent(gate.onward, spent, hop, degree, is_made)
