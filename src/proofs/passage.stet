@@ -60,3 +60,21 @@ proof fn way_goes_through(inquiry: Inquiry, compared: Set<Id>, target: Id, id: I
     }
   }
 }
+
+pub proof fn spending_keeps_gates(
+  inquiry: Inquiry,
+  compared: Set<Id>,
+  before: Gates,
+  after: Gates,
+) {
+  require are_gates(inquiry, compared, before), identical(after.known, before.known)
+  require every lead in before.spent { after.spent.has(lead) }
+  require every lead in after.spent { lead.applies is not :yes }
+  claim are_gates(inquiry, compared, after)
+
+  prove every hop: Hop {
+    if (any lead in before.spent { lead.hop == hop }) {
+      any lead in after.spent { lead.hop == hop }
+    }
+  }
+}
