@@ -1,13 +1,13 @@
 // What a walk keeps in memory while it follows referrals that hang on missing facts.
 
 import random { Rng }
-import ./src/truth { Truth }
+import ./src/contenders { Standing }
 import ./src/routes { Hop }
 import ./tests/helpers { named, other, referring }
 import ./tests/memory
 
-fn facts_in(answer: Truth) -> Int {
-  if answer is :unknown(facts) { facts.size } else { 0 }
+fn facts_in(standing: Standing) -> Int {
+  if standing is :undecided(facts) { facts.size } else { 0 }
 }
 
 // How many facts and hops the walk keeps for each doubt about a referral, and for each contender.

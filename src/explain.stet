@@ -2,19 +2,18 @@
 
 import ./approach { Approach }
 import ./conditions { Clause, Condition, Subject, TermId }
-import ./contenders { Contender, includes }
 import ./gates { Obstacle }
 import ./glossary { Glossary }
 import ./inquiry { Inquiry }
-import ./missing { facts_behind }
+import ./missing { any_contends }
 import ./outline { Place }
 import ./reasoning { Defeat, Detour, Finding, Followed, Ground, Level, Verdict }
 import ./referrals { referral }
 import ./routes { Hop, contends, starts_circle }
-import ./search { Attempt, Search }
+import ./search { Attempt }
 import ./tie_break { Loss }
 import ./tree { Entry, Id, Tree, root }
-import ./truth { Degree, Fact, Truth, either }
+import ./truth { Fact, Truth }
 import ./walk { Step, has_true_contenders }
 
 // Gathers the facts and terms that settled some clauses. Each term's own grounds are added once.
@@ -131,7 +130,7 @@ fn Explainer.verdict(self, id: Id, step: Step) -> (Verdict, List<Ground>) {
   if @exclusion(id) is some(excluded) { return excluded }
 
   standing = if entry.condition is none {
-    best_standing(@inquiry.tree, id, step.contenders, step.search)
+    any_contends(@inquiry.tree, step.search, step.contenders, each => each == id)
   } else {
     @inquiry.fits(id)
   }
@@ -144,18 +143,6 @@ fn Explainer.verdict(self, id: Id, step: Step) -> (Verdict, List<Ground>) {
     :no => (:passed_over, [])
     :unknown(facts) => (:undecided, facts.map(fact => :missing(fact)))
   }
-}
-
-fn best_standing(tree: Tree, id: Id, contenders: [Contender], search: Search) -> Truth {
-  claim every degree: Degree { result.holds(degree) == includes(contenders, id, degree) }
-
-  var standing: Truth = :no
-  for contender in contenders {
-    if contender.id == id { standing = either(standing, contender.standing) }
-  }
-
-  if edit standing is :unknown(facts) { facts.add_all(facts_behind(tree, search, [id])) }
-  standing
 }
 
 fn Explainer.finding(self, id: Id, step: Step) -> Finding {
@@ -255,7 +242,7 @@ pub fn Explainer.detour(self, approached: Approach) -> Detour? {
   obstacle = if search.attempts[0].obstacle is some(found) {
     @obstacle(found)
   } else {
-    :unknown(facts) = best_standing(tree, start, contenders, search) else return none
+    :unknown(facts) = any_contends(tree, search, contenders, id => id == start) else return none
     Entry { code, title, .. } = tree.entries[start]
     Finding { code, title, verdict: :undecided, grounds: facts.map(fact => :missing(fact)) }
   }

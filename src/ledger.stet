@@ -37,9 +37,11 @@ pub fn Ledger.both(edit self, first: Prospect, take second: Truth) -> Prospect {
 
 pub fn Ledger.enter(edit self, take truth: Truth) -> Prospect { @both(:yes, truth) }
 
-// All that these doubts stand for. Each is read once, however many of them build on it.
-pub fn Ledger.facts_of(self, ids: [DoubtId]) -> Set<Fact> {
-  var missing = Set<Fact>(), is_read = List.filled(@doubts.size, false), unread = List<DoubtId>()
+// Adds all that these doubts stand for. Each is read once, however many of them build on it.
+pub fn Ledger.add_facts(self, ids: [DoubtId], edit missing: Set<Fact>) {
+  claim every fact in old missing { missing.has(fact) }
+
+  var is_read = List.filled(@doubts.size, false), unread = List<DoubtId>()
   for last in ids {
     var next: DoubtId? = last
     while next is some(id) and not is_read[id] {
@@ -53,6 +55,4 @@ pub fn Ledger.facts_of(self, ids: [DoubtId]) -> Set<Fact> {
     // The facts are listed in the order that the item meets them.
     while unread.pop() is some(id) { missing.add_all(@doubts[id].facts) }
   }
-
-  missing
 }

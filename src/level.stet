@@ -1,8 +1,8 @@
 // Compares the siblings of one level, and decides where the item goes next.
 
-import ./contenders { Contender, includes }
+import ./contenders { Contender, includes, sibling_standing }
 import ./inquiry { Inquiry }
-import ./missing { facts_behind }
+import ./missing { any_contends, facts_awaited, ring_targets }
 import ./referrals { Lead, leads_from, offers }
 import ./routes {
   Hop, cites, contends, contends_by_name, is_left, is_ring, is_way, refers, starts_circle,
@@ -11,7 +11,7 @@ import ./ruling { Contention }
 import ./search { Circle, Search, follow, has_ring }
 import ./tie_break { Loss, numbers_awaited }
 import ./tree { Id, Tree, root }
-import ./truth { Degree, Fact, Truth, both, opposite }
+import ./truth { Degree, Fact, both, opposite }
 
 // Returns the named siblings that aren't ruled out, the headings that their notes send the item
 // to, and the catch-all if it's possible that none of those takes the item.
@@ -23,7 +23,7 @@ pub fn contenders_under(
 ) -> List<Contender> fails Circle {
   claim if succeeds and inquiry.is_open(parent) {
     every contender in result {
-      if contender.standing is :yes { inquiry.is_open(contender.id) }
+      if contender.standing is :certain { inquiry.is_open(contender.id) }
     }
   }
 
@@ -51,7 +51,9 @@ pub fn contenders_under(
   for done, id in siblings {
     invariant keeps_rivals(inquiry, siblings[..done], contenders)
     invariant every contender in contenders {
-      if contender.standing is :yes and inquiry.is_open(parent) { inquiry.is_open(contender.id) }
+      if contender.standing is :certain and inquiry.is_open(parent) {
+        inquiry.is_open(contender.id)
+      }
     }
 
     invariant every contender in contenders { is_traced(inquiry, compared, parent, contender) }
@@ -75,8 +77,10 @@ pub fn contenders_under(
     }
 
     if inquiry.tree.is_catch_all(id) { continue }
-    standing = inquiry.fits(id)
-    if standing is not :no { contenders.push(Contender { id, standing }) }
+    if sibling_standing(inquiry.fits(id)) is some(standing) {
+      contenders.push(Contender { id, standing })
+    }
+
     matches = search.ledger.enter(inquiry.matches(id))
     leads.append(leads_from(inquiry, id, matches, edit search.ledger))
   }
@@ -101,14 +105,16 @@ pub fn contenders_under(
 
   prove keeps_rivals(inquiry, siblings, contenders)
   if inquiry.tree.catch_all_under(parent) is some(id) {
-    gets_turn = is_left_to(inquiry.tree, id, contenders, search)
+    gets_turn = opposite(any_contends(inquiry.tree, search, contenders, rival => rival != id))
     prove every degree: Degree {
       gets_turn.holds(degree) == is_left(inquiry, compared, parent, id, degree)
     }
 
-    standing = both(gets_turn, inquiry.fits(id))
-    prove if standing is :yes and inquiry.is_open(parent) { inquiry.is_open(id) }
-    if standing is not :no { contenders.push(Contender { id, standing }) }
+    if sibling_standing(both(gets_turn, inquiry.fits(id))) is some(standing) {
+      prove if standing is :certain and inquiry.is_open(parent) { inquiry.is_open(id) }
+      contenders.push(Contender { id, standing })
+    }
+
     gets_here = search.ledger.enter(gets_turn)
     last_leads = leads_from(inquiry, id, gets_here, edit search.ledger)
     passed_on = follow(inquiry, compared, last_leads, edit search)
@@ -135,7 +141,8 @@ pub spec fn is_traced(
 ) -> Bool {
   opaque
 
-  contender.standing is not :yes or is_way(inquiry, compared, parent, contender.route, contender.id)
+  contender.standing is not :certain
+    or is_way(inquiry, compared, parent, contender.route, contender.id)
 }
 
 // Each of these siblings that's named, and hasn't been ruled out, is among the contenders, and
@@ -144,32 +151,9 @@ pub spec fn keeps_rivals(inquiry: Inquiry, siblings: [Id], contenders: [Contende
   every id in siblings {
     not inquiry.is_rival(id) or any contender in contenders {
       contender.id == id
-        and contender.standing is not :no
         and every fact: Fact { contender.standing.awaits(fact) == inquiry.needs(id, fact) }
     }
   }
-}
-
-fn is_left_to(tree: Tree, catch_all: Id, contenders: [Contender], search: Search) -> Truth {
-  claim (result is :yes)
-    == every rival in contenders { rival.id == catch_all or rival.standing is :no }
-  claim every degree: Degree {
-    result.holds(degree) == every rival: Id {
-      rival == catch_all or not includes(contenders, rival, degree.flipped())
-    }
-  }
-
-  var gets_turn: Truth = :yes
-  for rival in contenders {
-    if rival.id != catch_all { gets_turn = both(gets_turn, opposite(rival.standing)) }
-  }
-
-  if edit gets_turn is :unknown(facts) {
-    rivals = contenders.map(rival => rival.id).filter(id => id != catch_all)
-    facts.add_all(facts_behind(tree, search, rivals))
-  }
-
-  gets_turn
 }
 
 // A contender wins if it's certain, and every other one has lost, is the same heading or lies above
@@ -177,35 +161,35 @@ fn is_left_to(tree: Tree, catch_all: Id, contenders: [Contender], search: Search
 // chapter.
 pub fn winner(tree: Tree, contenders: [Contender], losses: Map<Id, Loss>) -> Contender? {
   claim if result is some(won) {
-    (any sure in contenders { sure.id == won.id and sure.standing is :yes })
+    (any sure in contenders { sure.id == won.id and sure.standing is :certain })
       and not losses.has(won.id)
       and every rival in contenders { losses.has(rival.id) or tree.descends(won.id, rival.id) }
   }
 
-  claim if result is some(won) { contenders.has(won) and won.standing is :yes }
+  claim if result is some(won) { contenders.has(won) and won.standing is :certain }
   claim if result is none {
     every sure in contenders {
-      sure.standing is not :yes or losses.has(sure.id) or any rival in contenders {
+      sure.standing is not :certain or losses.has(sure.id) or any rival in contenders {
         not losses.has(rival.id) and not tree.descends(sure.id, rival.id)
       }
     }
   }
 
   // A heading's id is greater than those of the headings above it.
-  unbeaten = contenders.filter(each => each.standing is :yes and not losses.has(each.id))
+  unbeaten = contenders.filter(each => each.standing is :certain and not losses.has(each.id))
   deepest = try unbeaten.max_by(sure => sure.id)
   is_alone = contenders.all(rival => losses.has(rival.id) or tree.is_within(deepest.id, rival.id))
   if is_alone { deepest } else { none }
 }
 
 pub spec fn is_certain(contenders: [Contender], id: Id) -> Bool {
-  any sure in contenders { sure.id == id and sure.standing is :yes }
+  any sure in contenders { sure.id == id and sure.standing is :certain }
 }
 
 // A certain contender lies beneath this heading.
 pub spec fn is_outdone(tree: Tree, contenders: [Contender], id: Id) -> Bool {
   any sure in contenders {
-    sure.standing is :yes and sure.id != id and tree.descends(sure.id, id)
+    sure.standing is :certain and sure.id != id and tree.descends(sure.id, id)
   }
 }
 
@@ -257,7 +241,7 @@ pub fn contention(
       above_certain.has(id) == is_outdone(tree, contenders[..done], id)
     }
 
-    if contender.standing is :yes {
+    if contender.standing is :certain {
       certain.add(contender.id)
       proof tree.root_has_all(contender.id)
       if contender.id != root { above_certain.add(root) }
@@ -265,8 +249,8 @@ pub fn contention(
     }
   }
 
-  var ids = Set<Id>(), missing = Set<Fact>()
-  for done, Contender { id, standing, .. } in contenders {
+  var ids = Set<Id>()
+  for done, Contender { id, .. } in contenders {
     invariant every each: Id {
       ids.has(each)
         == (not above_certain.has(each)
@@ -274,28 +258,19 @@ pub fn contention(
           and any c in contenders[..done] { c.id == each })
     }
 
-    invariant every c in contenders[..done] {
-      above_certain.has(c.id) or losses.has(c.id) or certain.has(c.id) or every fact: Fact {
-        if c.standing.awaits(fact) { missing.has(fact) }
-      }
-    }
-
-    if above_certain.has(id) or losses.has(id) { continue }
-    ids.add(id)
-    if standing is :unknown(facts) and not certain.has(id) { missing.add_all(facts) }
+    if not above_certain.has(id) and not losses.has(id) { ids.add(id) }
   }
 
-  // Each ring has one of these headings, so every lead in it or into it is behind one of them.
-  in_rings = search.attempts.filter_map(attempt => if attempt.closes_ring {
-    attempt.lead.hop.to
-  } else {
-    none
-  })
-
-  spec of_siblings = missing
-  missing.add_all(facts_behind(tree, search, ids.difference(certain).keys(), in_rings))
+  var missing = facts_awaited(
+    tree,
+    search,
+    contenders,
+    id => ids.has(id) and not certain.has(id),
+    ring_targets(search),
+  )
+  spec of_contenders = missing
   missing.extend(numbers_awaited(inquiry, ids.keys(), unrivaled))
-  prove every fact in of_siblings { missing.keys().has(fact) }
+  prove every fact in of_contenders { missing.keys().has(fact) }
   Contention {
     codes: ids.filter_map(id => tree.code(id)),
     may_go_back_to_top: ids.has(root),

@@ -1,12 +1,66 @@
 // Gathers the missing facts that contenders and rings hang on.
 
+import ./contenders { Contender }
+import ./ledger { DoubtId }
 import ./search { Attempt, Search }
 import ./tree { Id, Tree }
-import ./truth { Fact }
+import ./truth { Degree, Fact, Truth }
 
-// The missing facts of the referrals that may bring the item into any of the `ends`, or send it
+// Whether any of the headings that `is_meant` picks out is in the running.
+pub fn any_contends(
+  tree: Tree,
+  search: Search,
+  contenders: [Contender],
+  is_meant: pure fn(Id) -> Bool,
+) -> Truth {
+  claim every degree: Degree {
+    result.holds(degree)
+      == any each in contenders { is_meant(each.id) and each.standing.holds(degree) }
+  }
+
+  if contenders.any(each => each.standing is :certain and is_meant(each.id)) { return :yes }
+  if not contenders.any(each => is_meant(each.id)) { return :no }
+  :unknown(facts_awaited(tree, search, contenders, is_meant))
+}
+
+// All that the headings which `is_meant` picks out wait for: first as siblings, and then by any
+// route of referrals. It also has the facts of every route toward the `targets`.
+pub fn facts_awaited(
+  tree: Tree,
+  search: Search,
+  contenders: [Contender],
+  is_meant: pure fn(Id) -> Bool,
+  targets: [Id] = [],
+) -> Set<Fact> {
+  claim every each in contenders {
+    every fact: Fact {
+      if is_meant(each.id) and each.standing.awaits(fact) { result.has(fact) }
+    }
+  }
+
+  var missing = Set<Fact>(), ids = List<Id>()
+  for Contender { id, standing, .. } in contenders {
+    if not is_meant(id) { continue }
+    ids.push(id)
+    if standing is :undecided(facts) { missing.add_all(facts) }
+  }
+
+  search.ledger.add_facts(doubts_behind(tree, search, ids, targets), edit missing)
+  missing
+}
+
+// Each ring has one of these headings, so every lead in it or into it is behind one of them.
+pub fn ring_targets(search: Search) -> List<Id> {
+  search.attempts.filter_map(attempt => if attempt.closes_ring {
+    attempt.lead.hop.to
+  } else {
+    none
+  })
+}
+
+// The doubts about the referrals that may bring the item into any of the `ends`, or send it
 // toward any of the `targets`, by any route.
-pub fn facts_behind(tree: Tree, search: Search, ends: [Id], targets: [Id] = []) -> Set<Fact> {
+fn doubts_behind(tree: Tree, search: Search, ends: [Id], targets: [Id]) -> List<DoubtId> {
   var attempts_into = Map<Id, List<Size>>()
   for position, Attempt { lead, .. } in search.attempts {
     if lead.applies is not :yes { attempts_into.get_or_insert(lead.hop.to, []).push(position) }
@@ -28,7 +82,7 @@ pub fn facts_behind(tree: Tree, search: Search, ends: [Id], targets: [Id] = []) 
     }
   }
 
-  search.ledger.facts_of(doubts)
+  doubts
 }
 
 // Returns this heading and those beneath it, and removes the ways down so that none is taken twice.

@@ -30,7 +30,7 @@ pub fn referral(tree: Tree, hop: Hop) -> Referral {
 }
 
 // A hop that the item does make, or might. It waits for only the facts that were missing since the
-// hop before it, and `facts_behind` gathers those of the rest of the route.
+// hop before it, and `facts_awaited` gathers those of the rest of the route.
 pub data Lead { hop: Hop, applies: Prospect } where applies is not :no
 
 pub spec fn offers(leads: [Lead], hop: Hop, degree: Degree) -> Bool {

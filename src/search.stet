@@ -44,7 +44,7 @@ pub fn follow(
 ) -> List<Contender> fails Circle {
   claim if succeeds {
     every end in result {
-      if end.standing is :yes { inquiry.is_open(end.id) }
+      if end.standing is :certain { inquiry.is_open(end.id) }
     }
   }
 
@@ -151,9 +151,9 @@ fn Pursuit.explore(
     passage(inquiry, compared, lead, edit @gates, edit search.ledger)
   if obstacle is some(found) { @obstacles[target] = found }
   match arrives {
-    :yes => @ends.push(Contender { id: target, standing: :yes, route: @trail.hops })
+    :yes => @ends.push(Contender { id: target, standing: :certain, route: @trail.hops })
     :unknown(entrance) => {
-      @ends.push(Contender { id: target, standing: :unknown(Set()) })
+      @ends.push(Contender { id: target, standing: :perhaps_referred })
       if entrance is some(doubt) { search.entrances[target] = doubt }
     }
     :no => {}
@@ -203,7 +203,7 @@ pub spec fn are_ends(
     (any route: List<Hop> {
       ends_at(inquiry, compared, route, end.id, :perhaps) and offers(leads, route[0], :perhaps)
     })
-      and if end.standing is :yes {
+      and if end.standing is :certain {
         ends_at(inquiry, compared, end.route, end.id, :surely)
           and offers(leads, end.route[0], :surely)
       }

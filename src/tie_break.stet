@@ -32,7 +32,7 @@ pub spec fn are_losses(inquiry: Inquiry, contenders: [Contender], losses: Map<Id
   (every id: Id {
     losses.has(id)
       == (includes(contenders, id, :perhaps)
-        and any sure in contenders { sure.standing is :yes and defeats(inquiry, sure.id, id) })
+        and any sure in contenders { sure.standing is :certain and defeats(inquiry, sure.id, id) })
   })
     and every loser, loss in losses {
       is_loss(inquiry, loser, loss)
@@ -186,7 +186,7 @@ pub fn losses_among(inquiry: Inquiry, contenders: [Contender]) -> Map<Id, Loss> 
     return losses
   }
 
-  certain = contenders.filter_map(sure => if sure.standing is :yes { sure.id } else { none })
+  certain = contenders.filter_map(sure => if sure.standing is :certain { sure.id } else { none })
   prove every id: Id { certain.has(id) == includes(contenders, id, :surely) }
   leaders = leaders_of(inquiry, sides_of(tree, fork, certain))
   prove lead_for(inquiry, certain, fork, leaders)

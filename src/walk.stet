@@ -290,7 +290,7 @@ pub fn walk(inquiry: Inquiry, from: Id = root) -> Walk {
 
     prove every contender in contenders { contends(inquiry, compared, at, contender.id, :perhaps) }
     prove every contender in contenders {
-      if contender.id != root and contender.standing is :yes {
+      if contender.id != root and contender.standing is :certain {
         inquiry.is_clear_of_notes(contender.id)
       }
     }
@@ -315,8 +315,9 @@ pub fn walk(inquiry: Inquiry, from: Id = root) -> Walk {
 
       // The caller would pick the start again, and get the same tie for ever.
       if outcome is :in_contention(open) and ties_with_start(inquiry, open) {
-        back = contenders.first_where(each => each.id == inquiry.start and each.standing is :yes)
-          else panic("each heading of a tie is certain")
+        back = contenders.first_where(
+          each => each.id == inquiry.start and each.standing is :certain
+        ) else panic("each heading of a tie is certain")
         prove is_traced(inquiry, compared, at, back)
         prove is_way(inquiry, compared, at, back.route, back.id)
         prove if back.route.is_empty() { at < back.id }

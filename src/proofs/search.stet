@@ -15,7 +15,7 @@ spec fn is_sound(
   (route, pending, tried) = (pursuit.trail.hops, pursuit.pending, pursuit.tried)
   tried.is_within(inquiry.tree)
     and (every end in pursuit.ends {
-      if end.standing is :yes { inquiry.is_open(end.id) }
+      if end.standing is :certain { inquiry.is_open(end.id) }
     })
     and is_stacked(route, pending)
     and are_on_trail(inquiry, compared, leads, route, pending)
@@ -273,8 +273,8 @@ spec fn adds_end(
   end = after.last() else return false
   identical(after, before + [end])
     and end.id == lead.hop.to
-    and (end.standing is :yes) == is_certain
-    and if end.standing is :yes { end.route == route and inquiry.is_open(end.id) }
+    and (end.standing is :certain) == is_certain
+    and if end.standing is :certain { end.route == route and inquiry.is_open(end.id) }
 }
 
 // The lead has been added to the trail, and its target to those that were tried.

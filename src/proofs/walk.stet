@@ -10,7 +10,7 @@ proof fn skips_none_to(
   parent: Id,
   won: Contender,
 ) {
-  require won.standing is :yes and is_traced(inquiry, compared, parent, won)
+  require won.standing is :certain and is_traced(inquiry, compared, parent, won)
   require compared.has(parent) and skips_no_note(inquiry, steps, parent)
   require every id in compared {
     any step in steps { step.under == id }
