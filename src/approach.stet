@@ -4,24 +4,22 @@
 part proofs/approach
 
 import ./contenders { Contender, includes }
+import ./descent { has_true_contenders, is_undisputed, is_walk_of, skips_no_note }
 import ./inquiry { Inquiry }
 import ./level { contention, winner }
 import ./more_facts { sure_is_possible }
 import ./reasoning { Referral }
 import ./referrals { Lead, names, referral }
 import ./routes {
-  Hop, contends, defers, diverts, ends_at, gets_into, is_contention, is_ring, passes, sends_on,
-  starts_circle,
+  Hop, contends, defers, diverts, ends_at, gets_into, is_contention, is_ring, moves_to, passes,
+  sends_on, starts_circle,
 }
 import ./ruling { Outcome }
 import ./search { Search, follow, has_ring }
 import ./tie_break { Loss, are_losses, losses_among }
 import ./tree { Id, root }
 import ./truth { Degree }
-import ./walk {
-  Walk, has_true_contenders, is_undisputed, is_walk_of, live_unless_beaten, moves_to,
-  no_hop_disputes, skips_no_note, walk, wins_if_rest_lost,
-}
+import ./walk { Walk, live_unless_beaten, no_hop_disputes, walk, wins_if_rest_lost }
 
 // The item gets into the start or a heading that it's turned aside to, or else its ruling ends
 // here.

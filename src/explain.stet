@@ -2,6 +2,7 @@
 
 import ./approach { Approach }
 import ./conditions { Clause, Condition, Subject, TermId }
+import ./descent { has_true_contenders }
 import ./gates { Obstacle }
 import ./glossary { Glossary }
 import ./inquiry { Inquiry }
@@ -14,7 +15,7 @@ import ./search { Attempt }
 import ./tie_break { Loss }
 import ./tree { Entry, Id, Tree, root }
 import ./truth { Fact, Truth }
-import ./walk { Step, has_true_contenders }
+import ./walk { Step }
 
 // Gathers the facts and terms that settled some clauses. Each term's own grounds are added once.
 type Evidence { subject: read Subject, grounds: Set<Ground> = Set(), terms: List<TermId> = [] }

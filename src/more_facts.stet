@@ -8,16 +8,16 @@ import ./beats {
   share_of,
 }
 import ./conditions { Clause, Condition, Subject, TermId }
+import ./descent { is_descent, is_walk_of }
 import ./inquiry { Inquiry }
 import ./outline { TieBreaker }
 import ./precedence { adds_tie_breakers }
 import ./routes {
-  Hop, cites, contends, contends_by_name, diverts, ends_at, gets_into, is_endless, is_left, refers,
-  sends_on, starts_circle, wins,
+  Hop, contends, contends_by_name, diverts, gets_into, moves_to, refers, starts_circle, wins,
 }
 import ./tree { Id }
 import ./truth { Degree }
-import ./walk { Walk, is_descent, is_walk_of, moves_to }
+import ./walk { Walk }
 
 // Whatever is sure or possible in `a`, as its degree says, is sure or possible in `b`.
 pub spec fn entails(a: Inquiry, a_degree: Degree, b: Inquiry, b_degree: Degree) -> Bool {

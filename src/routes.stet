@@ -213,6 +213,11 @@ pub spec fn wins(inquiry: Inquiry, compared: Set<Id>, level: Id?, id: Id) -> Boo
   }
 }
 
+// The heading wins, and no missing fact could send the item into a ring instead.
+pub spec fn moves_to(inquiry: Inquiry, compared: Set<Id>, level: Id?, id: Id) -> Bool {
+  wins(inquiry, compared, level, id) and not starts_circle(inquiry, compared, level, :perhaps)
+}
+
 // The heading might be in the running, and none that lies beneath it or defeats it is sure to be.
 pub spec fn is_live(inquiry: Inquiry, compared: Set<Id>, level: Id?, id: Id) -> Bool {
   opaque
