@@ -14,8 +14,9 @@ fn facts_in(standing: Standing) -> Int {
 fn record_sizes(headings: [Heading], item: Item) -> List<Int> {
   scheme = Scheme(Outline { headings })
   walk(scheme.inquiry_into(item)).steps.flat_map(step => {
-    step.search.ledger.doubts.map(doubt => doubt.facts.size)
-      + step.contenders.map(contender => facts_in(contender.standing) + contender.route.size)
+    step.contest.search.ledger.doubts.map(doubt => doubt.facts.size) + step.contest.contenders.map(
+      contender => facts_in(contender.standing) + contender.route.size
+    )
   })
 }
 
@@ -89,9 +90,9 @@ test "a referral isn't kept again for each target that it's on the way to" (
   scheme = Scheme(Outline { headings: memory.Tariff { seed, levels }.headings() })
   asked = scheme.inquiry_into(Item {}, start % scheme.tree.entries.size)
   attempts = if asked.start == root {
-    walk(asked).steps[0].search.attempts
+    walk(asked).steps[0].contest.search.attempts
   } else {
-    approach(asked).search.attempts
+    approach(asked).contest.search.attempts
   }
 
   var counts = Map<Hop, Int>()

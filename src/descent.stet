@@ -2,14 +2,13 @@
 // claims use. routes.stet has the rules of each comparison.
 
 import ./beats { defeats }
-import ./contenders { includes }
+import ./contest { are_contenders, is_stop }
 import ./inquiry { Inquiry }
 import ./reasoning { Referral }
-import ./referrals { names }
-import ./routes { Hop, contends, is_contention, is_ring, is_way, moves_to, starts_circle }
-import ./ruling { Contention, Outcome }
+import ./referrals { names_all }
+import ./routes { Hop, contends, is_ring, is_way, moves_to, starts_circle }
+import ./ruling { Outcome }
 import ./tree { Id, root }
-import ./truth { Degree }
 import ./walk { Step, Walk }
 
 pub spec fn is_walk_of(inquiry: Inquiry, from: Id, walked: Walk) -> Bool {
@@ -32,6 +31,8 @@ pub spec fn is_descent(inquiry: Inquiry, from: Id, steps: [Step]) -> Bool {
       and (if step.chosen is some(id) {
         moves_to(inquiry, step.compared, step.under, id)
           and is_way(inquiry, step.compared, step.under, step.route, id)
+      } else {
+        step.route.is_empty()
       })
       and every earlier in steps[..position] { earlier.under != step.under }
   }
@@ -48,23 +49,8 @@ pub spec fn is_fair(inquiry: Inquiry, parent: Id, chosen: Id) -> Bool {
   }
 }
 
-// The step has the contenders that the rules give, unless a circle cut it short.
 pub spec fn has_true_contenders(inquiry: Inquiry, step: Step) -> Bool {
-  opaque
-
-  if starts_circle(inquiry, step.compared, step.under, :surely) {
-    return step.contenders.is_empty()
-  }
-
-  every id: Id {
-    every degree: Degree {
-      includes(step.contenders, id, degree)
-          == contends(inquiry, step.compared, step.under, id, degree)
-        and if id != root and includes(step.contenders, id, :surely) {
-          inquiry.is_clear_of_notes(id)
-        }
-    }
-  }
+  are_contenders(inquiry, step.compared, step.under, step.contest.contenders)
 }
 
 // The outcome is what the rules make of the last comparison.
@@ -74,26 +60,16 @@ pub spec fn concludes(inquiry: Inquiry, steps: [Step], outcome: Outcome) -> Bool
     :filed(code) => last.chosen is some(id)
       and inquiry.tree.has_code(id, code)
       and not inquiry.tree.has_subheadings(id)
-    :in_contention(open) => last.chosen is none
-      and (every id: Id { not moves_to(inquiry, last.compared, last.under, id) })
-      and (any id: Id { contends(inquiry, last.compared, last.under, id, :perhaps) })
-      and is_contention(inquiry, last.compared, last.under, open)
-      and not is_tie_with_start(inquiry, open)
-    :no_heading(under) => last.chosen is none
-      and (every id: Id {
-        not contends(inquiry, last.compared, last.under, id, :perhaps)
-      })
-      and if under is some(code) {
-        last.under != root and inquiry.tree.has_code(last.under, code)
-      } else {
-        last.under == root
-      }
+    :in_contention(_) | :no_heading(_) => last.chosen is none
+      and is_stop(inquiry, last.compared, last.under, outcome)
+      and not is_tie_with_start(inquiry, outcome)
     :circular(referrals) => names_circle(inquiry, steps, referrals)
   }
 }
 
-pub spec fn is_tie_with_start(inquiry: Inquiry, open: Contention) -> Bool {
+pub spec fn is_tie_with_start(inquiry: Inquiry, outcome: Outcome) -> Bool {
   inquiry.start != root
+    and outcome is :in_contention(open)
     and open.missing.is_empty()
     and any code in open.codes { inquiry.tree.has_code(inquiry.start, code) }
 }
@@ -122,8 +98,9 @@ spec fn offers_start(inquiry: Inquiry, step: Step) -> Bool {
 // judged by the levels that had been compared by then.
 pub spec fn is_circle(inquiry: Inquiry, steps: [Step], hops: [Hop]) -> Bool {
   last = steps.last() else return false
-  if last.chosen is none and is_ring(inquiry, last.compared, hops) { return true }
-  back = last.chosen else inquiry.start
+  back = last.chosen
+    else return is_ring(inquiry, last.compared, hops) or is_round_trip(inquiry, steps, hops)
+
   hops.size > 0
     and is_way(inquiry, last.compared, last.under, last.route, back)
     and any start, step in steps {
@@ -131,13 +108,21 @@ pub spec fn is_circle(inquiry: Inquiry, steps: [Step], hops: [Hop]) -> Bool {
     }
 }
 
+// The hops are all that the item has made since it left the start, and then a way back there from
+// the last comparison.
+pub spec fn is_round_trip(inquiry: Inquiry, steps: [Step], hops: [Hop]) -> Bool {
+  last = steps.last() else return false
+  hops.size > 0 and steps[0].under == inquiry.start and any back in last.contest.contenders {
+    is_way(inquiry, last.compared, last.under, back.route, inquiry.start)
+      and hops == steps.flat_map(step => step.route) + back.route
+  }
+}
+
 pub spec fn names_circle(inquiry: Inquiry, steps: [Step], referrals: [Referral]) -> Bool {
   opaque
 
   any hops: List<Hop> {
-    is_circle(inquiry, steps, hops)
-      and hops.size == referrals.size
-      and every position, hop in hops { names(inquiry.tree, referrals[position], hop) }
+    is_circle(inquiry, steps, hops) and names_all(inquiry.tree, referrals, hops)
   }
 }
 

@@ -2,6 +2,7 @@
 
 import ./approach { Approach }
 import ./conditions { Clause, Condition, Subject, TermId }
+import ./contest { Contest }
 import ./descent { has_true_contenders }
 import ./gates { Obstacle }
 import ./glossary { Glossary }
@@ -131,7 +132,7 @@ fn Explainer.verdict(self, id: Id, step: Step) -> (Verdict, List<Ground>) {
   if @exclusion(id) is some(excluded) { return excluded }
 
   standing = if entry.condition is none {
-    any_contends(@inquiry.tree, step.search, step.contenders, each => each == id)
+    any_contends(@inquiry.tree, step.contest.search, step.contest.contenders, each => each == id)
   } else {
     @inquiry.fits(id)
   }
@@ -230,8 +231,8 @@ pub fn Explainer.level(self, step: Step) -> Level {
   Level {
     under: tree.code(step.under),
     findings: tree.children[step.under].map(id => @finding(id, step)),
-    referrals: @referrals(step.search.attempts),
-    defeats: step.losses.map((loser, loss) => defeat(tree, loser, loss)),
+    referrals: @referrals(step.contest.search.attempts),
+    defeats: step.contest.losses.map((loser, loss) => defeat(tree, loser, loss)),
     chosen: step.chosen.map(id => tree.entries[id].code),
   }
 }
@@ -239,7 +240,7 @@ pub fn Explainer.level(self, step: Step) -> Level {
 // Returns none if the item went straight to the start.
 pub fn Explainer.detour(self, approached: Approach) -> Detour? {
   (tree, start) = (@inquiry.tree, @inquiry.start)
-  Approach { search, contenders, losses, end } = approached
+  Contest { search, contenders, losses } = approached.contest
   obstacle = if search.attempts[0].obstacle is some(found) {
     @obstacle(found)
   } else {
@@ -252,7 +253,7 @@ pub fn Explainer.detour(self, approached: Approach) -> Detour? {
     obstacle,
     referrals: @referrals(search.attempts[1..]),
     defeats: losses.map((loser, loss) => defeat(tree, loser, loss)),
-    chosen: if end is :at(id) { tree.entries[id].code } else { none },
+    chosen: if approached.end is :at(id) { tree.entries[id].code } else { none },
   }
 }
 
@@ -331,8 +332,8 @@ pub spec fn is_account_of(inquiry: Inquiry, glossary: Glossary, step: Step, leve
     } else {
       level.chosen is none
     })
-    and level.defeats.size == step.losses.size
-    and (every position, entry in step.losses.entry_list() {
+    and level.defeats.size == step.contest.losses.size
+    and (every position, entry in step.contest.losses.entry_list() {
       tells_of(inquiry.tree, level.defeats[position], entry.key, entry.value)
     })
     and level.findings.size == siblings.size

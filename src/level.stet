@@ -1,16 +1,14 @@
-// Compares the siblings of one level, and decides where the item goes next.
+// Finds the contenders of one comparison.
 
 import ./contenders { Contender, includes, sibling_standing }
 import ./inquiry { Inquiry }
-import ./missing { any_contends, facts_awaited, ring_targets }
+import ./missing { any_contends }
 import ./referrals { Lead, leads_from, offers }
 import ./routes {
   Hop, cites, contends, contends_by_name, is_left, is_ring, is_way, refers, starts_circle,
 }
-import ./ruling { Contention }
 import ./search { Circle, Search, follow, has_ring }
-import ./tie_break { Loss, numbers_awaited }
-import ./tree { Id, Tree, root }
+import ./tree { Id, root }
 import ./truth { Degree, Fact, both, opposite }
 
 // Returns the named siblings that aren't ruled out, the headings that their notes send the item
@@ -132,6 +130,25 @@ pub fn contenders_under(
   contenders
 }
 
+// Returns the headings where the item may end up if it's sent to the start, as a referral would
+// send it. The first attempt of the search is the caller's own.
+pub fn contenders_for_start(
+  inquiry: Inquiry,
+  compared: Set<Id>,
+  edit search: Search,
+) -> List<Contender> fails Circle {
+  claim if succeeds {
+    every id: Id {
+      every degree: Degree {
+        includes(result, id, degree) == contends(inquiry, compared, none, id, degree)
+      }
+    }
+  }
+
+  lead = Lead { hop: Hop { from: root, to: inquiry.start, note: none }, applies: :yes }
+  follow(inquiry, compared, [lead], edit search)
+}
+
 // A certain contender is a child of `parent`, or its route is the way there from one of those.
 pub spec fn is_traced(
   inquiry: Inquiry,
@@ -153,127 +170,5 @@ pub spec fn keeps_rivals(inquiry: Inquiry, siblings: [Id], contenders: [Contende
       contender.id == id
         and every fact: Fact { contender.standing.awaits(fact) == inquiry.needs(id, fact) }
     }
-  }
-}
-
-// A contender wins if it's certain, and every other one has lost, is the same heading or lies above
-// it. So "see 9503" agrees with a chapter 95 that fits, but doesn't help 95 against any other
-// chapter.
-pub fn winner(tree: Tree, contenders: [Contender], losses: Map<Id, Loss>) -> Contender? {
-  claim if result is some(won) {
-    (any sure in contenders { sure.id == won.id and sure.standing is :certain })
-      and not losses.has(won.id)
-      and every rival in contenders { losses.has(rival.id) or tree.descends(won.id, rival.id) }
-  }
-
-  claim if result is some(won) { contenders.has(won) and won.standing is :certain }
-  claim if result is none {
-    every sure in contenders {
-      sure.standing is not :certain or losses.has(sure.id) or any rival in contenders {
-        not losses.has(rival.id) and not tree.descends(sure.id, rival.id)
-      }
-    }
-  }
-
-  // A heading's id is greater than those of the headings above it.
-  unbeaten = contenders.filter(each => each.standing is :certain and not losses.has(each.id))
-  deepest = try unbeaten.max_by(sure => sure.id)
-  is_alone = contenders.all(rival => losses.has(rival.id) or tree.is_within(deepest.id, rival.id))
-  if is_alone { deepest } else { none }
-}
-
-pub spec fn is_certain(contenders: [Contender], id: Id) -> Bool {
-  any sure in contenders { sure.id == id and sure.standing is :certain }
-}
-
-// A certain contender lies beneath this heading.
-pub spec fn is_outdone(tree: Tree, contenders: [Contender], id: Id) -> Bool {
-  any sure in contenders {
-    sure.standing is :certain and sure.id != id and tree.descends(sure.id, id)
-  }
-}
-
-// Describes contenders that have no winner, or whose winner is held back by a ring. It leaves out
-// those that a certain one beats. The `unrivaled` one takes the item alone or not at all, so no
-// numbers are asked for to compare it with the others.
-pub fn contention(
-  inquiry: Inquiry,
-  contenders: [Contender],
-  losses: Map<Id, Loss>,
-  search: Search,
-  unrivaled: Id? = none,
-) -> Contention {
-  claim every contender in contenders {
-    is_outdone(inquiry.tree, contenders, contender.id)
-      or losses.has(contender.id)
-      or contender.id == root
-      or any code in result.codes { inquiry.tree.has_code(contender.id, code) }
-  }
-
-  claim result.may_go_back_to_top
-    == (includes(contenders, root, :perhaps)
-      and not is_outdone(inquiry.tree, contenders, root)
-      and not losses.has(root))
-
-  claim every code in result.codes {
-    any contender in contenders {
-      contender.id != root
-        and inquiry.tree.has_code(contender.id, code)
-        and not is_outdone(inquiry.tree, contenders, contender.id)
-        and not losses.has(contender.id)
-    }
-  }
-
-  claim every contender in contenders {
-    is_outdone(inquiry.tree, contenders, contender.id)
-      or losses.has(contender.id)
-      or is_certain(contenders, contender.id)
-      or every fact: Fact {
-        if contender.standing.awaits(fact) { result.missing.has(fact) }
-      }
-  }
-
-  tree = inquiry.tree
-  var certain = Set<Id>(), above_certain = Set<Id>()
-  for done, contender in contenders {
-    invariant every id: Id { certain.has(id) == is_certain(contenders[..done], id) }
-    invariant every id: Id {
-      above_certain.has(id) == is_outdone(tree, contenders[..done], id)
-    }
-
-    if contender.standing is :certain {
-      certain.add(contender.id)
-      proof tree.root_has_all(contender.id)
-      if contender.id != root { above_certain.add(root) }
-      above_certain.extend(tree.path_to(tree.parents[contender.id]))
-    }
-  }
-
-  var ids = Set<Id>()
-  for done, Contender { id, .. } in contenders {
-    invariant every each: Id {
-      ids.has(each)
-        == (not above_certain.has(each)
-          and not losses.has(each)
-          and any c in contenders[..done] { c.id == each })
-    }
-
-    if not above_certain.has(id) and not losses.has(id) { ids.add(id) }
-  }
-
-  var missing = facts_awaited(
-    tree,
-    search,
-    contenders,
-    id => ids.has(id) and not certain.has(id),
-    ring_targets(search),
-  )
-  spec of_contenders = missing
-  missing.extend(numbers_awaited(inquiry, ids.keys(), unrivaled))
-  prove every fact in of_contenders { missing.keys().has(fact) }
-  Contention {
-    codes: ids.filter_map(id => tree.code(id)),
-    may_go_back_to_top: ids.has(root),
-    missing: missing.keys(),
   }
 }

@@ -18,6 +18,10 @@ pub spec fn names(tree: Tree, written: Referral, hop: Hop) -> Bool {
     }
 }
 
+pub spec fn names_all(tree: Tree, written: [Referral], hops: [Hop]) -> Bool {
+  hops.size == written.size and every position, hop in hops { names(tree, written[position], hop) }
+}
+
 pub fn referral(tree: Tree, hop: Hop) -> Referral {
   claim names(tree, result, hop)
 

@@ -221,11 +221,9 @@ pub fn losses_among(inquiry: Inquiry, contenders: [Contender]) -> Map<Id, Loss> 
   losses
 }
 
-// The missing numbers at which a comparison of two of these headings stops. The `unrivaled` one
-// isn't compared.
-pub fn numbers_awaited(inquiry: Inquiry, live: [Id], unrivaled: Id?) -> List<Fact> {
+// The missing numbers at which a comparison of two of these headings stops.
+pub fn numbers_awaited(inquiry: Inquiry, ids: [Id]) -> List<Fact> {
   tree = inquiry.tree
-  ids = live.filter(id => id != unrivaled)
   fork = tree.fork_of(ids)
   if not ids.any(id => meets_tie_breakers(inquiry, fork, id)) { return [] }
 

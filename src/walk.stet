@@ -3,32 +3,26 @@
 
 part proofs/walk
 
-import ./beats { defeat_goes_down, defeat_is_one_way, defeats }
 import ./contenders { Contender, includes }
+import ./contest { Contest, decide }
 import ./descent {
   has_true_contenders, is_circle, is_descent, is_fair, is_tie_with_start, is_undisputed, is_walk_of,
   names_circle, skips_no_note,
 }
 import ./inquiry { Inquiry }
-import ./level { contenders_under, contention, is_outdone, is_traced, winner }
+import ./level { is_traced }
 import ./referrals { referral }
-import ./routes {
-  Hop, contends, defers, disputes, is_contention, is_live, is_way, moves_to, starts_circle, wins,
-}
-import ./ruling { Contention, Outcome }
-import ./search { Search, has_ring }
-import ./tie_break { Loss, are_losses, losses_among }
+import ./routes { Hop, defers, disputes, is_way, moves_to, starts_circle, wins }
+import ./ruling { Outcome }
+import ./tie_break { are_losses }
 import ./tree { Id, root }
-import ./truth { Degree }
 
 // What happened at one level. `compared` has `under`, and that of each step before. `route` has
-// the referrals that took the item to `chosen`, or to the start if a tie offered that.
+// the referrals that took the item to `chosen`.
 pub data Step {
   under: Id,
   compared: ProofOnly<Set<Id>>,
-  search: Search,
-  contenders: List<Contender> = [],
-  losses: Map<Id, Loss> = Map(),
+  contest: Contest,
   chosen: Id? = none,
   route: List<Hop> = [],
 }
@@ -40,7 +34,10 @@ pub fn walk(inquiry: Inquiry, from: Id = root) -> Walk {
   proved require from == inquiry.start or not inquiry.is_open(inquiry.start)
   claim is_walk_of(inquiry, from, result)
   claim every step in result.steps { has_true_contenders(inquiry, step) }
-  claim every step in result.steps { are_losses(inquiry, step.contenders, step.losses) }
+  claim every step in result.steps {
+    are_losses(inquiry, step.contest.contenders, step.contest.losses)
+  }
+
   claim every step in result.steps {
     if starts_circle(inquiry, step.compared, step.under, :surely) { result.outcome is :circular(_) }
   }
@@ -89,7 +86,10 @@ pub fn walk(inquiry: Inquiry, from: Id = root) -> Walk {
     }
 
     invariant every step in steps { has_true_contenders(inquiry, step) }
-    invariant every step in steps { are_losses(inquiry, step.contenders, step.losses) }
+    invariant every step in steps {
+      are_losses(inquiry, step.contest.contenders, step.contest.losses)
+    }
+
     invariant every id, position in entered {
       position < steps.size and steps[position].under == id
     }
@@ -108,76 +108,28 @@ pub fn walk(inquiry: Inquiry, from: Id = root) -> Walk {
     compared.add(at)
     proof descent_goes_on(inquiry, from, steps, at, compared)
     proof pigeonhole_in_range(entered.keys(), id => id, 0, tree.entries.size)
-    var search = Search {}
-    contenders = contenders_under(inquiry, compared, at, edit search) catch circle {
-      steps.push(Step { under: at, compared: proof_only(compared), search })
-      return Walk { outcome: circular(inquiry, steps, circle.hops), steps }
-    }
-
-    prove every contender in contenders { contends(inquiry, compared, at, contender.id, :perhaps) }
-    prove every contender in contenders {
-      if contender.id != root and contender.standing is :certain {
-        inquiry.is_clear_of_notes(contender.id)
-      }
-    }
-
-    losses = losses_among(inquiry, contenders)
-    proof wins_if_rest_lost(inquiry, compared, at, contenders, losses)
 
     // The walk doesn't go back to try a rival, or the subheadings would decide between their
-    // parents. Nor does it go on past a ring, since one more fact could then take its code away.
-    next = (if has_ring(search.attempts) { none } else { winner(tree, contenders, losses) }) else {
-      outcome: Outcome = if contenders.is_empty() {
-        :no_heading(tree.code(at))
-      } else {
-        :in_contention(contention(inquiry, contenders, losses, search))
-      }
-
-      prove if contenders.size > 0 { contends(inquiry, compared, at, contenders[0].id, :perhaps) }
-      prove every id: Id { not moves_to(inquiry, compared, at, id) }
-      proof live_unless_beaten(inquiry, compared, at, contenders, losses)
-      prove if outcome is :in_contention(open) { is_contention(inquiry, compared, at, open) }
-      var last = Step { under: at, compared: proof_only(compared), search, contenders, losses }
-
-      // The caller would pick the start again, and get the same tie for ever.
-      if outcome is :in_contention(open) and ties_with_start(inquiry, open) {
-        back = contenders.first_where(
-          each => each.id == inquiry.start and each.standing is :certain
-        ) else panic("each heading of a tie is certain")
-        prove is_traced(inquiry, compared, at, back)
-        prove is_way(inquiry, compared, at, back.route, back.id)
-        prove if back.route.is_empty() { at < back.id }
-        prove inquiry.is_open(inquiry.start) and from == inquiry.start
-        last.route = back.route
-        steps.push(last)
+    // parents.
+    (contest, decision) = decide(inquiry, compared, at)
+    var this_step = Step { under: at, compared: proof_only(compared), contest }
+    next = match take decision {
+      :goes_to(won) => won
+      :stops(outcome) => {
+        steps.push(this_step)
         prove is_descent(inquiry, from, steps)
-        prove steps[0].under == inquiry.start
-        prove any step in steps { step.route.size > 0 }
-        hops = steps.flat_map(step => step.route)
-        proof routes_add_up(steps)
-        return Walk { outcome: circular(inquiry, steps, hops), steps }
+        if not ties_with_start(inquiry, outcome) { return Walk { outcome, steps } }
+        return Walk { outcome: circle_back_to_start(inquiry, steps), steps }
       }
-
-      steps.push(last)
-      prove is_descent(inquiry, from, steps)
-      return Walk { outcome, steps }
     }
 
-    prove moves_to(inquiry, compared, at, next.id)
     proof winning_is_fair(inquiry, compared, at, next.id)
     prove is_traced(inquiry, compared, at, next)
     prove is_way(inquiry, compared, at, next.route, next.id)
     prove if next.route.is_empty() { at < next.id }
-    steps.push(Step {
-      under: at,
-      compared: proof_only(compared),
-      search,
-      contenders,
-      losses,
-      chosen: next.id,
-      route: copy next.route,
-    })
-
+    this_step.chosen = next.id
+    this_step.route = copy next.route
+    steps.push(this_step)
     prove skips_no_note(inquiry, steps, at)
     proof skips_none_to(inquiry, compared, steps, at, next)
     at = next.id
@@ -195,10 +147,26 @@ fn circular(inquiry: Inquiry, steps: [Step], hops: [Hop]) -> Outcome {
 }
 
 // Nothing is missing, and the caller's own heading is among those to pick from.
-fn ties_with_start(inquiry: Inquiry, open: Contention) -> Bool {
-  claim result == is_tie_with_start(inquiry, open)
+fn ties_with_start(inquiry: Inquiry, outcome: Outcome) -> Bool {
+  claim result == is_tie_with_start(inquiry, outcome)
 
-  open.missing.is_empty()
+  outcome is :in_contention(open)
+    and open.missing.is_empty()
     and inquiry.tree.code(inquiry.start) is some(code)
     and open.codes.has(code)
+}
+
+// The caller would pick the start again and get the same tie for ever, so that's reported as a
+// circle.
+fn circle_back_to_start(inquiry: Inquiry, steps: [Step]) -> Outcome {
+  proved require has_way_back(inquiry, steps)
+  claim result is :circular(referrals) and names_circle(inquiry, steps, referrals)
+  claim includes(steps[steps.size - 1].contest.contenders, inquiry.start, :surely)
+
+  last = steps[steps.size - 1]
+  back = last.contest.contenders.first_where(
+    each => each.id == inquiry.start and each.standing is :certain
+  ) else panic("each heading of a tie is certain")
+  proof if back.route.is_empty() { routes_add_up(steps) }
+  circular(inquiry, steps, steps.flat_map(step => step.route) + back.route)
 }

@@ -1,5 +1,5 @@
 // Why no step of a walk takes an item into a catch-all past a note that hasn't had its turn, and
-// why the losses say who wins.
+// why each step carries on a descent.
 
 part of walk
 
@@ -44,75 +44,6 @@ pub proof fn no_hop_disputes(inquiry: Inquiry, catch_all: Id) {
   }
 }
 
-// It's certain and hasn't lost, and every other contender has lost or lies above it.
-pub spec fn outlasts(
-  inquiry: Inquiry,
-  contenders: [Contender],
-  losses: Map<Id, Loss>,
-  id: Id,
-) -> Bool {
-  includes(contenders, id, :surely)
-    and not losses.has(id)
-    and every rival in contenders { losses.has(rival.id) or inquiry.tree.descends(id, rival.id) }
-}
-
-pub proof fn wins_if_rest_lost(
-  inquiry: Inquiry,
-  compared: Set<Id>,
-  level: Id?,
-  contenders: [Contender],
-  losses: Map<Id, Loss>,
-) {
-  require are_losses(inquiry, contenders, losses)
-  require every id: Id {
-    every degree: Degree {
-      includes(contenders, id, degree) == contends(inquiry, compared, level, id, degree)
-    }
-  }
-
-  claim every id: Id {
-    wins(inquiry, compared, level, id) == outlasts(inquiry, contenders, losses, id)
-  }
-
-  prove every id: Id {
-    if outlasts(inquiry, contenders, losses, id) { wins(inquiry, compared, level, id) }
-  } by {
-    prove every loser, loss in losses { defeats(inquiry, id, loser) } by {
-      defeat_goes_down(inquiry, id, loss.winner, loser)
-    }
-  }
-
-  prove every id: Id {
-    if wins(inquiry, compared, level, id) { outlasts(inquiry, contenders, losses, id) }
-  } by {
-    prove every rival in contenders { not defeats(inquiry, rival.id, id) } by {
-      defeat_is_one_way(inquiry, rival.id, id)
-    }
-  }
-}
-
-pub proof fn live_unless_beaten(
-  inquiry: Inquiry,
-  compared: Set<Id>,
-  level: Id?,
-  contenders: [Contender],
-  losses: Map<Id, Loss>,
-) {
-  require are_losses(inquiry, contenders, losses)
-  require every id: Id {
-    every degree: Degree {
-      includes(contenders, id, degree) == contends(inquiry, compared, level, id, degree)
-    }
-  }
-
-  claim every id: Id {
-    is_live(inquiry, compared, level, id)
-      == (includes(contenders, id, :perhaps)
-        and not is_outdone(inquiry.tree, contenders, id)
-        and not losses.has(id))
-  }
-}
-
 proof fn winning_is_fair(inquiry: Inquiry, compared: Set<Id>, parent: Id, id: Id) {
   require wins(inquiry, compared, parent, id), parent < inquiry.tree.children.size
   claim is_fair(inquiry, parent, id)
@@ -134,8 +65,23 @@ proof fn descent_goes_on(inquiry: Inquiry, from: Id, steps: [Step], at: Id, comp
         and (if step.chosen is some(id) {
           moves_to(inquiry, step.compared, at, id)
             and is_way(inquiry, step.compared, at, step.route, id)
+        } else {
+          step.route.is_empty()
         }) {
       is_descent(inquiry, from, steps + [step])
+    }
+  }
+}
+
+// If the start is a certain contender at the last step, then the walk began there, and it took at
+// least one referral to bring the item back.
+spec fn has_way_back(inquiry: Inquiry, steps: [Step]) -> Bool {
+  last = steps.last() else return false
+  last.chosen is none and every back in last.contest.contenders {
+    if back.id == inquiry.start and back.standing is :certain {
+      steps[0].under == inquiry.start
+        and is_way(inquiry, last.compared, last.under, back.route, back.id)
+        and (back.route.size > 0 or any step in steps { step.route.size > 0 })
     }
   }
 }
@@ -143,5 +89,4 @@ proof fn descent_goes_on(inquiry: Inquiry, from: Id, steps: [Step], at: Id, comp
 proof fn routes_add_up(steps: [Step]) {
   require any step in steps { step.route.size > 0 }
   claim steps.flat_map(step => step.route).size > 0
-  claim steps.flat_map(step => step.route) == steps[0..].flat_map(step => step.route)
 }
