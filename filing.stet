@@ -9,7 +9,7 @@ import ./src/conditions
 import ./src/explain { Explainer, is_account_of }
 import ./src/glossary { Glossary }
 import ./src/inquiry { Inquiry }
-import ./src/more_facts { code_stays, code_stays_from_start }
+import ./src/proofs/stable_codes { code_stays, code_stays_from_start }
 import ./src/outline
 import ./src/precedence { Precedence, adds_tie_breakers }
 import ./src/reasoning
@@ -71,8 +71,13 @@ pub fn Scheme.new(written: Outline) -> Scheme fails SchemeError {
     is_built_from(result.tree, result.glossary, result.precedences, written)
   }
 
-  (headings, terms, precedences, ids) = build(written)
-  Scheme { tree: headings, glossary: terms, precedences, ids }
+  built = build(written)
+  Scheme {
+    tree: built.tree,
+    glossary: built.glossary,
+    precedences: built.precedences,
+    ids: built.ids,
+  }
 }
 
 // Reads an Outline. A field that an outline doesn't have is refused, since a misspelled "notes"

@@ -6,7 +6,7 @@ part proofs/approach
 import ./contest { Contest, decide, is_stop }
 import ./descent { has_true_contenders, is_undisputed, is_walk_of, skips_no_note }
 import ./inquiry { Inquiry }
-import ./more_facts { sure_is_possible }
+import ./proofs/stable_codes { sure_is_possible }
 import ./routes {
   Hop, contends, defers, diverts, ends_at, gets_into, moves_to, passes, sends_on, starts_circle,
 }

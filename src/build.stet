@@ -128,9 +128,15 @@ fn precedences_of(outline: Outline, rows: [Row]) -> List<Precedence> {
   precedences
 }
 
-pub fn build(outline: Outline) -> (Tree, Glossary, List<Precedence>, Map<Text, Id>) {
-  claim if succeeds { is_built_from(result.0, result.1, result.2, outline) }
-  claim if succeeds { is_index_of(result.0, result.3) }
+// The precedences are indexed by Id, and `ids` finds a heading by its code.
+pub data Built { tree: Tree, glossary: Glossary, precedences: List<Precedence>, ids: Map<Text, Id> }
+
+pub fn build(outline: Outline) -> Built {
+  claim if succeeds {
+    is_built_from(result.tree, result.glossary, result.precedences, outline)
+  }
+
+  claim if succeeds { is_index_of(result.tree, result.ids) }
 
   rows = numbered_rows(outline)
   ids = ids_by_code(rows)
@@ -175,5 +181,5 @@ pub fn build(outline: Outline) -> (Tree, Glossary, List<Precedence>, Map<Text, I
   prove every row in rows { is_entry_for(tree, row.id, row.heading) }
   proof rows_mirror(tree, terms, rows, root, outline.headings)
   proof rows_give_precedences(tree, precedences, rows, root, outline.headings)
-  (tree, terms, precedences, ids)
+  Built { tree, glossary: terms, precedences, ids }
 }

@@ -1,4 +1,4 @@
-import ./build { build }
+import ./build { Built, build }
 import ./conditions { Item }
 import ./outline { Heading, Outline, TieBreaker }
 
@@ -11,7 +11,7 @@ const siblings: List<Heading> = [
 
 // Each pair in which one sibling beats another, and what decides it.
 fn wins(tie_breakers: [TieBreaker], item: Item) -> Text {
-  (tree, glossary, precedences, _) = build(Outline { headings: siblings, tie_breakers })
+  Built { tree, glossary, precedences, .. } = build(Outline { headings: siblings, tie_breakers })
   inquiry = Inquiry { tree, precedences, subject: glossary.subject(item) }
   entrants = tree.children[0].map(id => Entrant(inquiry, id))
   var lines = List<Text>()

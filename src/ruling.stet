@@ -5,7 +5,8 @@ import ./reasoning { Detour, Level, Referral }
 import ./truth { Fact }
 
 // The headings that could still take the item, and the facts that the comparison lacked. If none
-// is missing then it's a tie, which only a change to the scheme can break.
+// is missing then it's a tie. A note or a tie-breaker could break it, or the caller can pick one of
+// the codes and start from there.
 pub data Contention {
   codes: List<Text>,
   // An item that was started at a heading may be sent to the top, which has no code.

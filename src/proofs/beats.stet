@@ -1,4 +1,5 @@
-// Why one heading's beating another is an order, and one that more facts don't disturb.
+// Why one heading's beating another is an order: it goes one way, and carries over from sibling to
+// sibling and down to subheadings.
 
 part of beats
 

@@ -2,22 +2,22 @@
 // Whatever was certain stays certain, whatever is still possible was possible before, and whatever
 // was beaten stays beaten, so the same heading wins at each level.
 
-import ./approach { End, is_end_of, is_walk_on }
-import ./beats {
+import ../approach { End, is_end_of, is_walk_on }
+import ../beats {
   defeat_is_one_way, defeats, favoring, has_share, list_for, names_in_share, outranks, rank_of,
   share_of,
 }
-import ./conditions { Clause, Condition, Subject, TermId }
-import ./descent { is_descent, is_walk_of }
-import ./inquiry { Inquiry }
-import ./outline { TieBreaker }
-import ./precedence { adds_tie_breakers }
-import ./routes {
+import ../conditions { Clause, Condition, Subject, TermId }
+import ../descent { is_descent, is_walk_of }
+import ../inquiry { Inquiry }
+import ../outline { TieBreaker }
+import ../precedence { adds_tie_breakers }
+import ../routes {
   Hop, contends, contends_by_name, diverts, gets_into, moves_to, refers, starts_circle, wins,
 }
-import ./tree { Id }
-import ./truth { Degree }
-import ./walk { Walk }
+import ../tree { Id }
+import ../truth { Degree }
+import ../walk { Walk }
 
 // Whatever is sure or possible in `a`, as its degree says, is sure or possible in `b`.
 pub spec fn entails(a: Inquiry, a_degree: Degree, b: Inquiry, b_degree: Degree) -> Bool {
