@@ -2,6 +2,8 @@
 
 pub module
 
+part src/guarantees
+
 import json
 import ./src/approach { approach, walk_on }
 import ./src/build { build }
@@ -9,9 +11,9 @@ import ./src/conditions
 import ./src/explain { Explainer, is_account_of }
 import ./src/glossary { Glossary }
 import ./src/inquiry { Inquiry }
-import ./src/proofs/stable_codes { code_stays, code_stays_from_start }
 import ./src/outline
 import ./src/precedence { Precedence, adds_tie_breakers }
+import ./src/proofs/stable_codes { code_stays, code_stays_from_start }
 import ./src/reasoning
 import ./src/ruling
 import ./src/share
@@ -86,54 +88,18 @@ pub fn Scheme.from_json(source: [u8]) -> Scheme fails json.Error | SchemeError {
   Scheme(json.decode_strict<Outline>(source))
 }
 
-fn Scheme.inquiry_into(self, item: Item, start: Id = root) -> Inquiry {
-  claim identical(result.tree, @tree) and identical(result.subject.item, item)
-  claim result.start == start
-  claim identical(result.precedences, @precedences) and @glossary.has_settled(result.subject)
-
-  Inquiry { tree: @tree, precedences: @precedences, subject: @glossary.subject(item), start }
-}
-
-// Each code in contention is a heading's, so `classify_from` takes it.
-spec fn Scheme.has_codes_of(self, outcome: Outcome) -> Bool {
-  if outcome is :in_contention(open) {
-    every code in open.codes {
-      any id in 1..@tree.entries.size { @tree.has_code(id, code) }
-    }
-  }
-}
-
 // Works down the scheme a level at a time, and returns the item's code or why it has none yet.
 pub fn Scheme.classify(self, item: Item) -> Ruling {
   claim terminates
   claim result.started_at is none and result.detour is none
-  claim result.outcome == walk(@inquiry_into(item)).outcome
-  claim result.reasoning.size == walk(@inquiry_into(item)).steps.size
-    and every position, step in walk(@inquiry_into(item)).steps {
-      is_account_of(@inquiry_into(item), @glossary, step, result.reasoning[position])
-    }
-
-  claim if result.outcome is :filed(code) {
-    any id, entry in @tree.entries {
-      entry.code == code and @tree.children[id].is_empty() and @inquiry_into(item).is_open(id)
-    }
-  }
-
+  claim is_ruling_on(@inquiry_into(item), @glossary, walk(@inquiry_into(item)), result)
+  claim files_only_if_open(@inquiry_into(item), result.outcome)
   claim @has_codes_of(result.outcome)
 
   asked = @inquiry_into(item)
   walked = walk(asked)
   explainer = Explainer(asked, @glossary)
   Ruling { outcome: walked.outcome, reasoning: walked.steps.map(step => explainer.level(step)) }
-}
-
-// The ruling has the walk's outcome, and an account of each of its steps.
-spec fn is_ruling_on(inquiry: Inquiry, glossary: Glossary, walked: Walk, given: Ruling) -> Bool {
-  given.outcome == walked.outcome
-    and given.reasoning.size == walked.steps.size
-    and every position, step in walked.steps {
-      is_account_of(inquiry, glossary, step, given.reasoning[position])
-    }
 }
 
 // Takes the caller's word that the item meets the conditions of this heading and of those above it,
@@ -144,20 +110,9 @@ pub fn Scheme.classify_from(self, code: Str, item: Item) -> Ruling fails Unknown
   claim if fails unknown { unknown.code == code }
   claim if succeeds { result.started_at == code }
   claim if succeeds and @ids.get(code) is some(start) {
-    is_ruling_on(
-      @inquiry_into(item, start),
-      @glossary,
-      walk_on(@inquiry_into(item, start), approach(@inquiry_into(item, start)).end),
-      result,
-    )
-  }
-
-  claim if succeeds and @ids.get(code) is some(start) and result.outcome is :filed(found) {
-    any id, entry in @tree.entries {
-      entry.code == found
-        and @tree.children[id].is_empty()
-        and @inquiry_into(item, start).is_open(id)
-    }
+    inquiry = @inquiry_into(item, start)
+    is_ruling_on(inquiry, @glossary, walk_on(inquiry, approach(inquiry).end), result)
+      and files_only_if_open(inquiry, result.outcome)
   }
 
   claim if succeeds { @has_codes_of(result.outcome) }
@@ -191,56 +146,10 @@ pub fn Scheme.classify_from(self, code: Str, item: Item) -> Ruling fails Unknown
   }
 }
 
-// A code is never a guess. With more facts the item gets the same one.
-pub proof fn more_facts_keep_the_code(scheme: Scheme, item: Item, fuller: Item) {
-  require fuller.tells_all_of(item)
-  claim if scheme.classify(item) returns first {
-    if scheme.classify(fuller) returns second {
-      if first.outcome is :filed(_) { second.outcome == first.outcome }
-    }
-  }
+fn Scheme.inquiry_into(self, item: Item, start: Id = root) -> Inquiry {
+  claim identical(result.tree, @tree) and identical(result.subject.item, item)
+  claim result.start == start
+  claim identical(result.precedences, @precedences) and @glossary.has_settled(result.subject)
 
-  (less, more) = (scheme.inquiry_into(item), scheme.inquiry_into(fuller))
-  scheme.glossary.more_facts_show_more(less.subject, more.subject)
-  code_stays(less, walk(less), more, walk(more), root)
-}
-
-// An item keeps its code if the scheme's only change is to give some levels tie-breakers, or more
-// of them.
-pub proof fn tie_breakers_keep_the_code(scheme: Scheme, sharper: Scheme, item: Item) {
-  require identical(sharper.tree, scheme.tree), identical(sharper.glossary, scheme.glossary)
-  require adds_tie_breakers(scheme.tree, sharper.precedences, scheme.precedences)
-  claim if scheme.classify(item) returns first {
-    if sharper.classify(item) returns second {
-      if first.outcome is :filed(_) { second.outcome == first.outcome }
-    }
-  }
-
-  (less, more) = (scheme.inquiry_into(item), sharper.inquiry_into(item))
-  code_stays(less, walk(less), more, walk(more), root)
-}
-
-// Both of those hold from any starting heading too.
-pub proof fn a_start_keeps_its_code(
-  scheme: Scheme,
-  sharper: Scheme,
-  code: Str,
-  item: Item,
-  fuller: Item,
-) {
-  require identical(sharper.tree, scheme.tree), identical(sharper.glossary, scheme.glossary)
-  require adds_tie_breakers(scheme.tree, sharper.precedences, scheme.precedences)
-  require fuller.tells_all_of(item)
-  claim if scheme.classify_from(code, item) returns first {
-    if sharper.classify_from(code, fuller) returns second {
-      if first.outcome is :filed(_) { second.outcome == first.outcome }
-    }
-  }
-
-  if scheme.ids.get(code) is some(start) {
-    (less, more) = (scheme.inquiry_into(item, start), sharper.inquiry_into(fuller, start))
-    scheme.glossary.more_facts_show_more(less.subject, more.subject)
-    (first, second) = (approach(less).end, approach(more).end)
-    code_stays_from_start(less, first, walk_on(less, first), more, second, walk_on(more, second))
-  }
+  Inquiry { tree: @tree, precedences: @precedences, subject: @glossary.subject(item), start }
 }
