@@ -183,11 +183,12 @@ fn contention(
   if level is none { rivals.retain(id => id != inquiry.start) }
   missing.extend(numbers_awaited(inquiry, rivals))
   prove every fact in of_contenders { missing.keys().has(fact) }
-  Contention {
-    codes: ids.filter_map(id => tree.code(id)),
-    may_go_back_to_top: ids.has(root),
-    missing: missing.keys(),
+  codes = ids.filter_map(id => tree.code(id))
+  prove every code in codes {
+    any id in ids { id != root and tree.has_code(id, code) }
   }
+
+  Contention { codes, may_go_back_to_top: ids.has(root), missing: missing.keys() }
 }
 
 // These are the contenders that the rules give, unless a circle cut the comparison short.

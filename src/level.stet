@@ -8,8 +8,8 @@ import ./routes {
   Hop, cites, contends, contends_by_name, is_left, is_ring, is_way, refers, starts_circle,
 }
 import ./search { Circle, Search, follow, has_ring }
-import ./tree { Id, root }
-import ./truth { Degree, Fact, both, opposite }
+import ./tree { Id, Tree, root }
+import ./truth { Degree, Fact, Truth, both, opposite }
 
 // Returns the named siblings that aren't ruled out, the headings that their notes send the item
 // to, and the catch-all if it's possible that none of those takes the item.
@@ -103,7 +103,7 @@ pub fn contenders_under(
 
   prove keeps_rivals(inquiry, siblings, contenders)
   if inquiry.tree.catch_all_under(parent) is some(id) {
-    gets_turn = opposite(any_contends(inquiry.tree, search, contenders, rival => rival != id))
+    gets_turn = is_left_to(inquiry.tree, search, contenders, id)
     prove every degree: Degree {
       gets_turn.holds(degree) == is_left(inquiry, compared, parent, id, degree)
     }
@@ -128,6 +128,17 @@ pub fn contenders_under(
   }
 
   contenders
+}
+
+// The catch-all gets its turn only if no other heading is in the running.
+fn is_left_to(tree: Tree, search: Search, contenders: [Contender], catch_all: Id) -> Truth {
+  claim every degree: Degree {
+    result.holds(degree) == every rival: Id {
+      rival == catch_all or not includes(contenders, rival, degree.flipped())
+    }
+  }
+
+  opposite(any_contends(tree, search, contenders, rival => rival != catch_all))
 }
 
 // Returns the headings where the item may end up if it's sent to the start, as a referral would
