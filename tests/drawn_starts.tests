@@ -1,19 +1,31 @@
 // Starts from every heading of small random schemes, with every item that they can tell apart.
 
-import filing { Item, Outline, Ruling, Scheme }
+import filing { Followed, Item, Ruling, Scheme }
 import json
-import ./doubts { all_of, belief, fits, is_excluded, matches, named_under, open_question }
+import ./checks { as_answer, check_against_truth, check_circle, check_no_note_skipped }
+import ./doubts { fits, is_excluded, named_under, open_question }
 import ./drawn { Family, codes_of, variations }
 import ./model { Model, lineage, parent_of }
-import ./random_schemes { as_answer, check_against_truth }
 
-// The models call the top "".
+// The models call the top "", so this renames it wherever the item may be sent there.
 fn ruling_from(scheme: Scheme, start: Str, item: Item) -> Ruling {
-  ruling = scheme.classify_from(start, item) catch e { panic("{e}") }
-  followed = (ruling.detour?.referrals else []) + ruling.reasoning.flat_map(each => each.referrals)
-  if not followed.any(each => each.referral.to == filing.top) { return ruling }
-  written = json.encode(ruling).replace(json.quote(filing.top), `""`)
-  json.try_decode<Ruling>(written) else panic("a ruling reads back")
+  var ruling = scheme.classify_from(start, item) catch e { panic("{e}") }
+  if edit ruling.detour is some(detour) { rename_top_in(edit detour.referrals, edit detour.chosen) }
+  for edit level in ruling.reasoning { rename_top_in(edit level.referrals, edit level.chosen) }
+  if edit ruling.outcome is :circular(circle) {
+    for edit referral in circle { rename_top(edit referral.to) }
+  }
+
+  ruling
+}
+
+fn rename_top_in(edit referrals: List<Followed>, edit chosen: Text?) {
+  for edit followed in referrals { rename_top(edit followed.referral.to) }
+  if edit chosen is some(code) { rename_top(edit code) }
+}
+
+fn rename_top(edit code: Text) {
+  if code == filing.top { code = "" }
 }
 
 // Checks the ruling from each start for each item, beside a model of the same question.
@@ -68,21 +80,7 @@ test "from any start, no answer is a guess, and no code gets past a note or a na
 
 test "from any start, a referral doesn't get past a sibling's note into a catch-all" {
   set_time_limit(120s)
-  for_each_start(each(Family.all), 150, (_, model, ruling) => {
-    :filed(code) = ruling.outcome else return
-    for above in lineage(code) {
-      if model.heading(above).covers is not :other or model.is_vouched_for(above) { continue }
-      if ruling.reasoning.any(level => (level.under else "") == parent_of(above)) { continue }
-      for from in named_under(model, parent_of(above)) {
-        if model.is_vouched_for(from) { continue }
-        for note in model.heading(from).notes {
-          to = note.see else continue
-          sends = all_of([matches(model, from), belief(model, note.excludes, from)])
-          expect sends is :no or to.starts_with(above)
-        }
-      }
-    }
-  })
+  for_each_start(each(Family.all), 150, (_, model, ruling) => check_no_note_skipped(model, ruling))
 }
 
 test "from any start, the codes in contention and the missing facts are the plain account's" {
@@ -163,12 +161,17 @@ test "a tie never offers the start, and a circle is made of referrals that lead 
       expect not tie.codes.has(model.start)
     }
 
-    :circular(referrals) = ruling.outcome else return
-    expect not referrals.is_empty()
-    for position, referral in referrals {
-      // The next one is met on the way to this one's target, or further down from there.
-      next = referrals[(position + 1) % referrals.size]
-      expect referral.to.starts_with(next.from) or next.from.starts_with(referral.to)
-    }
+    if ruling.outcome is :circular(referrals) { check_circle(model, referrals) }
+  })
+}
+
+test "a ruling that sends the item to the top reads back from JSON" {
+  set_time_limit(120s)
+  for_each_start(each(Family.all), 150, (scheme, model, ruling) => {
+    followed =
+      (ruling.detour?.referrals else []) + ruling.reasoning.flat_map(each => each.referrals)
+    if not followed.any(each => each.referral.to == "") { return }
+    given = scheme.classify_from(model.start, model.item)
+    expect json.try_decode<Ruling>(json.encode(given)) == given
   })
 }

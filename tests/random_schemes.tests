@@ -1,18 +1,11 @@
 // Tries small random schemes on every item that can be made from their facts.
 
-import filing { Fact, Heading, Item, Outcome, Outline, Scheme, TieBreaker }
-import ./doubts { all_of, applies, belief, matches, named_under }
-import ./drawn { Family, gives, variations }
-import ./model { Answer, Model, lineage, parent_of }
-
-pub fn as_answer(outcome: Outcome) -> Answer {
-  match outcome {
-    :filed(code) => :filed(code)
-    :in_contention(contention) => :tie(Set.of(contention.codes))
-    :no_heading(under) => :no_heading(under else "")
-    :circular(_) => :circular
-  }
+import filing { Fact, Heading, Item, Outcome, Scheme, TieBreaker }
+import ./checks {
+  as_answer, check_against_truth, check_circle, check_no_note_skipped, uncompared_catch_alls,
 }
+import ./drawn { Family, variations }
+import ./model { Model }
 
 test "with every fact known, the package agrees with the model" {
   set_time_limit(120s)
@@ -31,31 +24,6 @@ test "with every fact known, the package agrees with the model" {
 
   // All four outcomes came up, with referrals and without, except that a circle needs them.
   expect kinds.size == 7 and kinds.all((_, count) => count >= 100)
-}
-
-// Checks what was said of a partly known item against one way that the item could really be.
-pub fn check_against_truth(outcome: Outcome, item: Item, truth: Model) {
-  real = truth.answer()
-  match outcome {
-    :filed(code) => {
-      expect real == :filed(code)
-      for above in lineage(code) {
-        expect not truth.is_excluded(above)
-        if truth.heading(above).covers is :other {
-          expect truth.fitting(parent_of(above)).is_empty()
-        }
-      }
-    }
-    :in_contention(contention) => {
-      expect contention.missing.all(fact => not gives(item, fact))
-      if contention.missing.is_empty() { expect real == as_answer(outcome) }
-    }
-    :no_heading(_) => expect real == as_answer(outcome) or real == :circular
-    :circular(referrals) => {
-      expect real == :circular and not referrals.is_empty()
-      expect referrals.all(step => step.note is none or truth.is_excluded(step.from))
-    }
-  }
 }
 
 test "with facts missing, no answer is a guess" {
@@ -82,20 +50,10 @@ test "an item doesn't get past a sibling's note into a catch-all, unless that no
     scheme = Scheme(outline)
     for item in family.every_item() {
       ruling = scheme.classify(item)
-      :filed(code) = ruling.outcome else continue
+      if ruling.outcome is not :filed(_) { continue }
       model = Model { outline, item }
-      for above in lineage(code) {
-        if model.heading(above).covers is not :other { continue }
-        if ruling.reasoning.any(level => (level.under else "") == parent_of(above)) { continue }
-        uncompared += 1
-        for from in named_under(model, parent_of(above)) {
-          for note in model.heading(from).notes {
-            to = note.see else continue
-            sends = all_of([matches(model, from), belief(model, note.excludes, from)])
-            expect sends is :no or to.starts_with(above)
-          }
-        }
-      }
+      check_no_note_skipped(model, ruling)
+      uncompared += uncompared_catch_alls(model, ruling).size
     }
   }
 
@@ -125,15 +83,7 @@ test "a reported circle is made of referrals that apply, and that join up and co
     scheme = Scheme(outline)
     for item in family.every_item() {
       :circular(referrals) = scheme.classify(item).outcome else continue
-      expect not referrals.is_empty()
-      for position, referral in referrals {
-        expect applies(Model { outline, item }, referral) == :yes
-
-        // The next one is met on the way to this one's target, or further down from there.
-        next = referrals[(position + 1) % referrals.size]
-        expect referral.to.starts_with(next.from) or next.from.starts_with(referral.to)
-      }
-
+      check_circle(Model { outline, item }, referrals)
       if referrals.size > 2 { long_circles += 1 }
     }
   }
