@@ -1,7 +1,7 @@
 // Checks each statement in the reasoning of a drawn scheme's rulings against the outline and item.
 
 import filing { Condition, Finding, Followed, Ground, Item, Level, Place, Ruling, Scheme, Verdict }
-import filing { Detour, Referral }
+import filing { Defeat, Detour, Referral }
 import ./doubts { Belief, any_of, belief, fits, is_excluded, matches, meaning, named_under }
 import ./doubts { all_of, applies, denied, facts_of_rings, gets_turn, goes_to_parent, ways_from }
 import ./doubts { has_certain_ring, open_question }
@@ -152,17 +152,26 @@ fn check_notes_shown(model: Model, findings: [Finding], referrals: [Followed]) {
   }
 }
 
-fn check_referrals(model: Model, level: Level, is_cut_short: Bool) {
-  check_notes_shown(model, level.findings, level.referrals)
-  for position, Followed { referral, is_certain, obstacle, .. } in level.referrals {
+// Whether the item may meet this referral before it has followed any: at a sibling that it matches,
+// or on its way to the start.
+fn can_come_first(model: Model, under: Str?, followed: Followed) -> Bool {
+  from = followed.referral.from
+  parent = under else return model.is_vouched_for(from)
+  parent_of(from) == parent
+    and (matches(model, from) is :yes
+      or not followed.is_certain and matches(model, from) is not :no)
+}
+
+// Here and below, `under` is the parent of the siblings, or none on the way to the start.
+fn check_referrals(model: Model, under: Str?, findings: [Finding], referrals: [Followed]) {
+  check_notes_shown(model, findings, referrals)
+  for position, followed in referrals {
+    Followed { referral, is_certain, obstacle, .. } = followed
     expect applies(model, referral) is not :no
     if is_certain { expect applies(model, referral) is :yes }
 
-    // It starts at a sibling that the item matches, or on the way to an earlier one's target.
-    is_first = parent_of(referral.from) == (level.under else "")
-      and (matches(model, referral.from) is :yes
-        or not is_certain and matches(model, referral.from) is not :no)
-    expect is_first or level.referrals[..position].any(earlier => {
+    // Any other is met on the way to an earlier one's target.
+    expect can_come_first(model, under, followed) or referrals[..position].any(earlier => {
       earlier.referral.to.starts_with(referral.from) and (earlier.is_certain or not is_certain)
     })
 
@@ -171,9 +180,10 @@ fn check_referrals(model: Model, level: Level, is_cut_short: Bool) {
       check_obstacle(model, finding)
     }
   }
+}
 
-  // Each way that the item may go is accounted for, by a sibling or a referral that got through.
-  if is_cut_short { return }
+// Each way that the item may go is accounted for, by a sibling or a referral that got through.
+fn check_ways_shown(model: Model, level: Level) {
   ways = ways_from(model, level.under else "")
   arrivals = level.referrals.filter(followed => followed.obstacle is none)
   expect arrivals.all(followed => ways.any(way => way.code == followed.referral.to))
@@ -187,69 +197,73 @@ fn check_referrals(model: Model, level: Level, is_cut_short: Bool) {
   }
 }
 
-fn expect_listed(model: Model, level: Level, referral: Referral, gets_here: Belief) {
+fn expect_listed(model: Model, referrals: [Followed], referral: Referral, gets_here: Belief) {
   is_made = all_of([gets_here, applies(model, referral)])
   if is_made is :no { return }
-  listed = level.referrals.filter(followed => followed.referral == referral)
+  listed = referrals.filter(followed => followed.referral == referral)
   expect (referral, listed.size) == (referral, 1)
   expect listed[0].is_certain or is_made is not :yes
 }
 
-fn expect_notes_listed(model: Model, level: Level, from: Str, gets_here: Belief) {
+fn expect_notes_listed(model: Model, referrals: [Followed], from: Str, gets_here: Belief) {
   for note in model.heading(from).notes {
     to = note.see else continue
-    expect_listed(model, level, Referral { from, to, note: note.text }, gets_here)
+    expect_listed(model, referrals, Referral { from, to, note: note.text }, gets_here)
   }
 }
 
-// Each referral that the item may meet, at a sibling or on the way to another's target, is listed
-// once.
-fn check_none_left_out(model: Model, level: Level) {
-  for Finding { code, .. } in level.findings {
-    expect_notes_listed(model, level, code, gets_turn(model, code))
+// Each referral that the item may meet is listed once, whether that's at a sibling, or on the way
+// to the start or to another's target.
+fn check_none_left_out(model: Model, under: Str?, referrals: [Followed]) {
+  if under is some(parent) {
+    for sibling in model.children(parent) {
+      expect_notes_listed(model, referrals, sibling.code, gets_turn(model, sibling.code))
+    }
+  } else {
+    expect_way_listed(model, referrals, model.start, is_certain: true)
   }
 
-  for followed in level.referrals {
-    expect_way_listed(model, level, followed.referral.to, followed.is_certain)
+  for followed in referrals {
+    expect_way_listed(model, referrals, followed.referral.to, followed.is_certain)
   }
 }
 
-fn expect_way_listed(model: Model, level: Level, target: Str, is_certain: Bool) {
+fn expect_way_listed(model: Model, referrals: [Followed], target: Str, is_certain: Bool) {
   var gets_here: Belief = if is_certain { :yes } else { :hangs_on(Set()) }
   for from in lineage(target) {
     if model.heading(from).covers is :other {
-      expect_listed(model, level, Referral { from, to: parent_of(from), note: none }, gets_here)
+      expect_listed(model, referrals, Referral { from, to: parent_of(from), note: none }, gets_here)
       gets_here = all_of([gets_here, denied(goes_to_parent(model, from))])
       named = named_under(model, parent_of(from))
       for to in named {
-        expect_listed(model, level, Referral { from, to, note: none }, gets_here)
+        expect_listed(model, referrals, Referral { from, to, note: none }, gets_here)
       }
 
       gets_here = all_of([gets_here] + named.map(to => denied(fits(model, to))))
     }
 
-    expect_notes_listed(model, level, from, gets_here)
+    expect_notes_listed(model, referrals, from, gets_here)
     gets_here = all_of([gets_here, denied(is_excluded(model, from))])
   }
 }
 
 // Each contender that a certain one beats where their ways part is listed once, with a winner
 // that's certain and unbeaten. The item moves on only to a certain one that beats every other.
-fn check_defeats(model: Model, level: Level, under: Str?) {
+fn check_defeats(model: Model, under: Str?, defeats: [Defeat], chosen: Text?) {
   ways = ways_from(model, under)
   certain = ways.filter(way => way.belief is :yes).map(way => way.code)
   losers = ways.filter(way => certain.any(code => model.duel(code, way.code) is :won(_)))
-  expect level.defeats.map(defeat => defeat.loser).sorted()
+  expect defeats.map(defeat => defeat.loser).sorted()
     == Set.of(losers.map(way => way.code)).keys().sorted()
-  for defeat in level.defeats {
+  for defeat in defeats {
     expect model.duel(defeat.winner, defeat.loser) == :won(defeat)
     expect certain.has(defeat.winner) and not certain.any(code => model.beats(code, defeat.winner))
   }
 
   winner =
     certain.first_where(code => ways.all(way => way.code == code or model.beats(code, way.code)))
-  if level.chosen != winner {
-    expect level.chosen is none and not facts_of_rings(model, under).is_empty()
+  if chosen != winner {
+    expect chosen is none and not facts_of_rings(model, under).is_empty()
   }
 }
 
@@ -264,20 +278,10 @@ fn check_detour(model: Model, detour: Detour, is_cut_short: Bool) {
     check_obstacle(model, obstacle)
   }
 
-  check_notes_shown(model, [obstacle], referrals)
-  for position, Followed { referral, is_certain, obstacle: stop, .. } in referrals {
-    expect applies(model, referral) is not :no
-    if is_certain { expect applies(model, referral) is :yes }
-    expect model.is_vouched_for(referral.from)
-      or referrals[..position].any(earlier => earlier.referral.to.starts_with(referral.from))
-    if stop is some(finding) { check_obstacle(model, finding) }
-  }
-
+  check_referrals(model, none, [obstacle], referrals)
   if is_cut_short { return }
-  level = Level { under: none, findings: [], referrals, defeats, chosen }
-  expect_way_listed(model, level, model.start, is_certain: true)
-  check_none_left_out(model, level)
-  check_defeats(model, level, none)
+  check_none_left_out(model, none, referrals)
+  check_defeats(model, none, defeats, chosen)
 }
 
 // The last comparison is a tie that offers the start, and the circle is made of referrals that the
@@ -311,12 +315,14 @@ fn check_reasoning(take model: Model, ruling: Ruling) {
       == model.children(at else "").map(child => (child.code, child.title))
     for finding in level.findings { check_finding(model, finding, is_cut_short) }
 
-    check_referrals(model, level, is_cut_short)
+    under = level.under else ""
+    check_referrals(model, under, level.findings, level.referrals)
     if is_cut_short {
       expect level.defeats.is_empty()
     } else {
-      check_none_left_out(model, level)
-      check_defeats(model, level, level.under else "")
+      check_ways_shown(model, level)
+      check_none_left_out(model, under, level.referrals)
+      check_defeats(model, under, level.defeats, level.chosen)
     }
 
     at = level.chosen
