@@ -4,7 +4,8 @@ import random { Rng }
 import ./src/contenders { Standing }
 import ./src/routes { Hop }
 import ./tests/helpers { named, other, referring }
-import ./tests/memory
+import ./tests/memory { SmallShape, drawn_tariff }
+import ./tests/tariffs { Shape, Tariff }
 
 fn facts_in(standing: Standing) -> Int {
   if standing is :undecided(facts) { facts.size } else { 0 }
@@ -41,27 +42,19 @@ test "a catch-all whose siblings' notes may apply takes room in proportion to th
 
 type Count = Int where 1 <= it <= 4
 
-// Every condition and note has a flag of its own, and each chapter ends in a catch-all.
-data Tariff { chapters: Int, named_per_chapter: Count, notes_each: Count }
+const chapters = 20
 
-fn Tariff.with_notes(self, take heading: Heading, edit rng: Rng) -> Heading {
-  for n in 0..@notes_each {
-    chapter = rng.below(@chapters)
-    see = if n % 4 == 3 { "{chapter}" } else { "{chapter}.{rng.below(@named_per_chapter + 1)}" }
-    heading = referring(heading, "note {n} to {heading.code}", see)
-  }
+// Each chapter ends in a catch-all. A heading's fourth note refers to a chapter, and the others to
+// subheadings.
+fn two_levels(named_per_chapter: Count, notes_each: Count, edit rng: Rng) -> List<Heading> {
+  levels: List<Shape> = [
+    Shape { named: chapters, notes_each, has_catch_all: false },
+    Shape { named: named_per_chapter, notes_each },
+  ]
 
-  heading
-}
-
-fn Tariff.headings(self, edit rng: Rng) -> List<Heading> {
-  List.filled_by(@chapters, chapter => {
-    subheadings = List.filled_by(@named_per_chapter + 1, n => {
-      code = "{chapter}.{n}"
-      @with_notes(if n < @named_per_chapter { named(code, code) } else { other(code) }, edit rng)
-    })
-
-    @with_notes(named("{chapter}", "{chapter}", subheadings), edit rng)
+  Tariff { levels }.headings((position, _) => {
+    chapter = rng.below(chapters)
+    if position == 3 { "{chapter}" } else { "{chapter}.{rng.below(named_per_chapter + 1)}" }
   })
 }
 
@@ -71,23 +64,23 @@ test "what's kept for a referral or a contender doesn't grow with the route to i
   notes_each: Count,
 ) {
   var rng = random.new(seed), item = Item {}
-  tariff = Tariff { chapters: 20, named_per_chapter, notes_each }
-  for chapter in 0..tariff.chapters {
+  for chapter in 0..chapters {
     if rng.below(2) == 0 { item.flags["{chapter}"] = rng.below(4) == 0 }
   }
 
+  headings = two_levels(named_per_chapter, notes_each, edit rng)
   facts_of_one_chapter = (1 + notes_each) * (named_per_chapter + 2)
-  for size in record_sizes(tariff.headings(edit rng), item) { expect size <= facts_of_one_chapter }
+  for size in record_sizes(headings, item) { expect size <= facts_of_one_chapter }
 }
 
 // It may be met at a sibling, and on a way that's certain or one that isn't, and be followed twice
 // from each. The last two come again when the catch-all has its turn.
 test "a referral isn't kept again for each target that it's on the way to" (
   seed: u64,
-  levels: [memory.Shape; 3],
+  levels: [SmallShape; 3],
   start: Size,
 ) {
-  scheme = Scheme(Outline { headings: memory.Tariff { seed, levels }.headings() })
+  scheme = Scheme(Outline { headings: drawn_tariff(seed, levels) })
   asked = scheme.inquiry_into(Item {}, start % scheme.tree.entries.size)
   attempts = if asked.start == root {
     walk(asked).steps[0].contest.search.attempts

@@ -3,6 +3,7 @@
 import filing { Condition, Definition, Heading, Item, Note, Outcome, Outline, Scheme }
 import filing { TieBreaker }
 import random
+import ../tests/tariffs { Shape, Tariff }
 
 data WrongAnswer { scheme: Text }
 
@@ -86,23 +87,12 @@ fn doubtful_chain(is_circle: Bool) -> List<Heading> {
 // Nothing is known, so each of a tariff's 11,155 cross-references may apply, and lead to more.
 fn tangled_tariff() -> List<Heading> {
   var rng = random.new(1)
-  List.filled_by(97, chapter => Heading {
-    code: "{chapter}",
-    covers: :when(:flag("{chapter}")),
-    notes: cross_references("{chapter}", 15, edit rng),
-    subheadings: List.filled_by(50, n => Heading {
-      code: "{chapter}.{n}",
-      covers: if n == 49 { :other } else { :when(:flag("{chapter}.{n}")) },
-      notes: cross_references("{chapter}.{n}", 2, edit rng),
-    }),
-  })
-}
+  levels: List<Shape> = [
+    Shape { named: 97, notes_each: 15, has_catch_all: false },
+    Shape { named: 49, notes_each: 2 },
+  ]
 
-fn cross_references(code: Str, count: Size, edit rng: random.Rng) -> List<Note> {
-  List.filled_by(count, n => Note {
-    excludes: :flag("note {n} to {code}"),
-    see: "{rng.below(97)}.{rng.below(50)}",
-  })
+  Tariff { levels }.headings((_, _) => "{rng.below(97)}.{rng.below(50)}")
 }
 
 fn open_siblings() -> List<Heading> {

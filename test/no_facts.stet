@@ -1,8 +1,9 @@
 // Asks about an item with no facts in large schemes with catch-alls, within limits on time and
 // memory. The process's peak never falls, so the cases with the lower limit come first.
 
-import filing { Contention, Heading, Item, Note, Outline, Scheme }
+import filing { Contention, Heading, Item, Outline, Scheme }
 import unix { Process }
+import ../tests/tariffs { Shape, Tariff }
 
 data Limits { time: Duration, megabytes: Int }
 data Missed { case: Text, why: Text }
@@ -29,44 +30,23 @@ fn check(
 }
 
 // For each level, how many siblings it has and how many notes each of them has. The last sibling is
-// a catch-all.
-data Tariff { levels: List<(Int, Int)> }
-
-// The number of headings at this level and beneath it, under one parent.
-fn Tariff.size(self, level: Int = 0) -> Int {
-  var size = 0
-  for (siblings, _) in reverse @levels[level..] { size = siblings * (1 + size) }
-
-  size
-}
-
-data Counts { headings: Int = 0, notes: Int = 0 }
-
-// A heading's code is its number in written order.
-fn Tariff.headings(self, level: Int, edit counts: Counts) -> List<Heading> {
-  (siblings, notes) = @levels.get(level) else return []
-  List.filled_by(siblings, position => {
-    code = "{counts.headings}"
-    counts.headings += 1
-    Heading {
-      code,
-      covers: if position == siblings - 1 { :other } else { :when(:flag(code)) },
-      notes: List.filled_by(notes, _ => {
-        counts.notes += 1
-        Note { excludes: :flag("note {counts.notes}"), see: "{7919 * counts.notes % @size()}" }
-      }),
-      // allow(may-not-terminate): it stops at the end of the levels.
-      subheadings: @headings(level + 1, edit counts),
-    }
+// a catch-all, and the notes' targets are spread over all of the headings.
+fn cross_referenced(levels: [(Size, Size)]) -> Scheme {
+  shapes = levels.map(((siblings, notes_each)) => Shape { named: siblings - 1, notes_each })
+  var notes = 0
+  headings = Tariff { levels: shapes }.headings((_, codes) => {
+    notes += 1
+    codes[7919 * notes % codes.size]
   })
+
+  Scheme(Outline { headings })
 }
 
-// The chapters are counted from 1, and none starts from the top.
-fn Tariff.ask(self, chapter: Int?) -> Contention? {
-  var counts = Counts {}
-  scheme = Scheme(Outline { headings: @headings(0, edit counts) })
-  ruling = if chapter is some(n) {
-    scheme.classify_from("{(n - 1) * (1 + @size(1))}", Item {})
+// The item starts at this chapter, or else comes from the top.
+fn ask(levels: [(Size, Size)], chapter: Str?) -> Contention? {
+  scheme = cross_referenced(levels)
+  ruling = if chapter is some(code) {
+    scheme.classify_from(code, Item {})
   } else {
     scheme.classify(Item {})
   }
@@ -83,14 +63,14 @@ fn chapters_beside(catch_all: Str, subheadings: [Heading]) -> List<Heading> {
 }
 
 fn main() {
-  tariff = Tariff { levels: [(97, 15), (12, 2), (5, 1), (4, 0)] }
+  tariff: List<(Size, Size)> = [(97, 15), (12, 2), (5, 1), (4, 0)]
   small = Limits { time: 2s, megabytes: 500 }
   check("30,361 headings from the top", small, () => {
-    tariff.ask(none) is some(open) and open.codes.size == 15_249 and open.missing.size == 18_172
+    ask(tariff, none) is some(open) and open.codes.size == 15_249 and open.missing.size == 18_172
   })
 
   check("30,361 headings from a chapter", small, () => {
-    tariff.ask(6) is some(open)
+    ask(tariff, "5") is some(open)
       and open.codes.size == 15_249
       and open.may_go_back_to_top
       and open.missing.size == 18_171
@@ -103,8 +83,8 @@ fn main() {
       and open.missing.size == 4000
   })
 
-  larger = Tariff { levels: [(100, 15), (20, 2), (10, 1), (5, 1)] }
+  larger: List<(Size, Size)> = [(100, 15), (20, 2), (10, 1), (5, 1)]
   large = Limits { time: 10s, megabytes: 2000 }
-  check("122,100 headings from the top", large, () => larger.ask(none) is not none)
-  check("122,100 headings from a chapter", large, () => larger.ask(6) is not none)
+  check("122,100 headings from the top", large, () => ask(larger, none) is not none)
+  check("122,100 headings from a chapter", large, () => ask(larger, "5") is not none)
 }

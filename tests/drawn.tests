@@ -137,11 +137,6 @@ pub fn Family.outline(self, seed: Int) -> Outline {
   }
 }
 
-// Every code of these headings, and of those beneath them.
-pub fn codes_of(headings: [Heading]) -> List<Text> {
-  headings.flat_map(heading => [heading.code] + codes_of(heading.subheadings))
-}
-
 pub fn gives(item: Item, fact: Fact) -> Bool {
   match fact {
     :flag(name) => item.flags.has(name)

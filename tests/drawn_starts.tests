@@ -4,8 +4,9 @@ import filing { Followed, Item, Ruling, Scheme }
 import json
 import ./checks { as_answer, check_against_truth, check_circle, check_no_note_skipped }
 import ./doubts { fits, is_excluded, named_under, open_question }
-import ./drawn { Family, codes_of, variations }
+import ./drawn { Family, variations }
 import ./model { Model, lineage, parent_of }
+import ./tariffs { codes_of }
 
 // The models call the top "", so this renames it wherever the item may be sent there.
 fn ruling_from(scheme: Scheme, start: Str, item: Item) -> Ruling {
