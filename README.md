@@ -1,11 +1,15 @@
 # filing
-Files an item under the right heading of a classification scheme, such as a customs tariff, a records
-plan or a chart of expenses. You supply the headings, their conditions, their notes and the terms that
-each branch defines. It works down one level at a time, and returns the code with its reasoning, or
-the headings still in contention.
+This package files an item under the right heading of a classification scheme, such as a customs
+tariff, a records plan or a chart of expenses. You supply the headings, their conditions, their notes
+and the terms that each branch defines. It works down one level at a time, and returns the code with
+its reasoning, or the headings still in contention and the facts that would settle them.
 
 Add it to a Stet project with `stet add DIR local/filing`, where DIR is this folder. It uses no files,
 network or clock.
+
+## Classifying an item
+Build a `Scheme` once, and call `classify` for each item. An `Item` has flags, words and numbers.
+**A fact that's left out is unknown, and not false.**
 
 ```stet
 import local/filing { Definition, Heading, Item, Note, Outline, Scheme }
@@ -60,15 +64,18 @@ Under 20:
   So it goes to 21
 ```
 
-demo/main.stet is a second program, which reads its scheme from demo/tariff.json.
+| `ruling.outcome` | What it means |
+|-|-|
+| `:filed(code)` | This is the item's heading. |
+| `:in_contention(open)` | `open.codes` could still take it. Supply `open.missing` and ask again. If nothing is missing it's a tie, which a note or a tie-breaker can break, or you can start from the one that you pick. |
+| `:no_heading(under)` | Everything under that heading was ruled out. |
+| `:circular(referrals)` | These referrals send the item round in a circle. |
+
+`ruling.reasoning` has each sibling's verdict, the facts and definitions behind it, the referrals that
+were followed, and who beat whom in a tie-break. A ruling prints as text, and items and rulings work
+with `json`. demo/main.stet is a second program, which reads its scheme from demo/tariff.json.
 
 ## Writing a scheme
-`Scheme(outline)` checks an `Outline`, and `Scheme.from_json(bytes)` reads one first. Both refuse a
-repeated code, two catch-alls at one level, a referral to no heading, and a term that's undefined,
-defined twice in one place or defined in a circle. They also refuse a list of tie-breakers that repeats
-one or goes on after `:first` or `:last`, a share that repeats a name, and a catch-all with a share or
-a rank other than 0.
-
 | Part | What it says |
 |-|-|
 | `Heading` | `covers` is `:when(condition)`, or `:other` for a catch-all. It may have `notes`, `definitions` and `subheadings`, and for breaking ties a `rank`, a `share` and `tie_breakers`. |
@@ -77,11 +84,11 @@ a rank other than 0.
 | `Condition` | `:flag(name)`, `:word(name, choices)`, `:number(name, comparison, limit)`, `:term(name)`, `:all_of(parts)`, `:any_of(parts)` or `:none_of(parts)`. |
 | `Comparison` | `:under`, `:at_most`, `:exactly`, `:at_least` or `:over`. Numbers are exact decimals with six places. |
 
-An `Item` has flags, words and numbers. **A fact that's left out is unknown, and not false.**
-
-To send some of a heading's items to the catch-all beside it, **put the note on that heading, and not
-on one of its subheadings.** A subheading's note leaves the parent fitting, so the catch-all hands the
-item back to it, and that's reported as a circle.
+`Scheme(outline)` checks an `Outline`, and `Scheme.from_json(bytes)` reads one first. Both refuse a
+repeated code, two catch-alls at one level, a referral to no heading, and a term that's undefined,
+defined twice in one place or defined in a circle. They also refuse a list of tie-breakers that repeats
+one or goes on after `:first` or `:last`, a share that repeats a name, and a catch-all with a share or
+a rank other than 0.
 
 ### Things to watch for
 - **A misspelled or blank word matches nothing, so it can get the catch-all's code.** "Plastic" and ""
@@ -98,47 +105,23 @@ item back to it, and that's reported as a circle.
 
 ## How an item is filed
 At each level, the contenders are the named siblings that aren't ruled out, and the headings that
-their notes send the item to. The catch-all gets its turn only if there are none. A contender that
-lies within another beats it, and tie-breakers may decide between others. If a certain contender beats
-every other, the item goes there, until it reaches a heading with no subheadings.
+their notes refer the item to. The catch-all gets its turn only if there are none. A contender that
+lies within another beats it, and only tie-breakers decide between others. If a certain contender beats
+every other, the item goes there, until it reaches a heading with no subheadings. It never goes back
+to try another, even if nothing under the winner takes it.
 
 A referral names its heading outright, so the item needn't meet the conditions of that heading or of
 those above it, and it isn't compared with their siblings. Their notes still apply, and a catch-all
 among them still gives way to a named sibling that fits.
 
-Before that, the siblings' notes get their turn. A referral that leads to or through a catch-all
-counts as one to the catch-all's parent when both of these are so:
-- A named sibling of the catch-all matches the item, and has a note that applies and names a heading
-  that's neither the catch-all nor beneath it. If missing facts could make that so, they're asked for.
-- The item hasn't been compared among those siblings, in this comparison or an earlier one. The top
-  level always has been, for an item that came from there.
-
-The notes and catch-alls above that catch-all still come first, and its own notes come after. The
-reasoning gives the facts on which the sibling's note applies, and says that the catch-all gave way
-to its parent.
-
-The item doesn't move on from a level where missing facts could send it into a ring of referrals. It's
-in contention there, even if just one heading would have won, and the facts on which the ring hangs
-are among those that are asked for. If no heading could take it, the outcome is still `no_heading`.
-
-| `ruling.outcome` | Meaning |
-|-|-|
-| `:filed(code)` | The item's heading. |
-| `:in_contention(open)` | `open.codes` could still take it. Supply `open.missing` and ask again. If nothing is missing it's a tie, which a note or a tie-breaker can break, or you can start from the one that you pick. |
-| `:no_heading(under)` | Everything under that heading was ruled out. |
-| `:circular(referrals)` | These referrals send the item round in a circle. |
-
-`ruling.reasoning` has each sibling's verdict, the facts and definitions behind it, the referrals that
-were followed, and who beat whom in a tie-break. A ruling prints as text, and items and rulings work
-with `json`.
-
-A heading is shown as excluded by the first of its notes that's known to apply. If a later one is too,
-its referral has that note's `grounds`, and prints as `39 has to refer the item to 95, by "Toys go in
-95" (toy is true)`. Any other referral's `grounds` is none, and JSON leaves it out.
+A circle is reported if referrals turn the item aside in a ring, or bring it back to a level where it
+has been compared. If missing facts could send it into a ring, it stays in contention and they're asked
+for, even if just one heading would have won. If no heading could take it, the outcome is still
+`no_heading`, and nothing is asked.
 
 ## Breaking ties
-A fabric of 60% cotton and 40% polyester fits two chapters. This scheme prefers the more specific
-heading, then the fibre that weighs most, and then the last in order.
+This scheme prefers the more specific heading, and then the fibre that weighs most. An even blend still
+ties, so the caller picks cotton and starts from there.
 
 ```stet
 import local/filing { Heading, Item, Outline, Scheme }
@@ -149,26 +132,44 @@ fn chapter(code: Text, title: Text, fibre: Text) -> Heading {
 
 fn main() {
   scheme = Scheme(Outline {
-    tie_breakers: [:rank, :share, :last],
+    tie_breakers: [:rank, :share],
     headings: [
-      chapter("52", "Cotton", "cotton"),
+      Heading {
+        ..chapter("52", "Cotton", "cotton"),
+        subheadings: [
+          Heading { code: "5208", title: "Light", covers: :when(:number("gsm", :at_most, 200)) },
+          Heading { code: "5209", title: "Heavy", covers: :when(:number("gsm", :over, 200)) },
+        ],
+      },
       chapter("55", "Man-made fibres", "polyester"),
       Heading { code: "57", title: "Carpets", covers: :when(:flag("carpet")), rank: 1 },
     ],
   })
 
-  blend = Item {}.number("cotton", 60).number("polyester", 40).flag("carpet", false)
-  Console.print("{scheme.classify(blend)}")
+  cloth = Item {}.flag("carpet", false).number("gsm", 80)
+  Console.print("{scheme.classify(cloth.number("cotton", 40).number("polyester", 60))}\n")
+
+  even = cloth.number("cotton", 50).number("polyester", 50)
+  Console.print("{scheme.classify(even).outcome}")
+  Console.print("{scheme.classify_from("52", even)}")
 }
 ```
 ```text
-Filed under 52
+Filed under 55
 At the top:
-  52 Cotton: fits (cotton is 60)
-  55 Man-made fibres: fits (polyester is 40)
+  52 Cotton: fits (cotton is 40)
+  55 Man-made fibres: fits (polyester is 60)
   57 Carpets: doesn't match (carpet is false)
-  52 beat 55 by share, 60 against 40
-  So it goes to 52
+  55 beat 52 by share, 60 against 40
+  So it goes to 55
+
+In contention: 52, 55 (a tie)
+Filed under 5208
+Started at 52
+Under 52:
+  5208 Light: fits (gsm is 80)
+  5209 Heavy: doesn't match (gsm is 80)
+  So it goes to 5208
 ```
 
 | Tie-breaker | Which sibling wins |
@@ -181,189 +182,108 @@ The outline and any heading may have `tie_breakers`. A heading's list governs th
 and the nearest one counts. An empty list breaks no ties, and nor does a scheme with none. In JSON they
 look like `"tie_breakers": ["rank", "share", "last"]`, `"rank": 1` and `"share": ["wool", "hair"]`.
 
-Unless one lies within the other, two contenders are compared where their ways from the top part, as
-the two siblings there, by that level's list. So when 9503 contends with chapter 55, it's chapter 95
-that's compared. If the list isn't empty, a named sibling beats a catch-all. Between named siblings,
-the first tie-breaker that separates them decides. A comparison that reaches a share with a missing
-number stops there, and neither beats the other.
-
-If the item doesn't move on, `open.codes` has the contenders that no certain one beats, and
-`open.missing` also has the numbers at which a comparison of two of them stopped. A beaten heading
-gets no second turn if nothing under the winner takes the item, and a ring that it starts still counts.
-
-Each level of the reasoning has `defeats`, with one for each contender that a certain one beats in this
-way. It gives the `winner` and the `loser`, the siblings that were compared as `winning_side` and
-`losing_side`, and what it was decided `by`, with the ranks or shares. A `Share` can be larger than a
-`Number`, so it's a count of `millionths`, which JSON has as text such as `"60.5"`. JSON leaves out
-`defeats` if there are none.
+Unless one lies within the other, two contenders are compared as the two siblings where their ways
+from the top part, by that level's list. So when 9503 contends with chapter 55, only chapter 95's rank
+and share count. If the list isn't empty, a named sibling beats a catch-all. Between named siblings, the
+first tie-breaker that separates them decides. A comparison that reaches a share with a missing number
+stops there, and the number is asked for.
 
 ## Starting from a heading
-`scheme.classify_from(code, item)` starts at a heading that you already know, at any depth. Here an even
-blend ties, and the caller picks cotton and carries on.
+`scheme.classify_from(code, item)` starts at a heading that you already know, at any depth. It takes
+your word that the item meets the conditions of that heading and of those above it, and doesn't compare
+it with their siblings. From there it works down as usual. `ruling.started_at` has your code, and a code
+that no heading has fails with `UnknownCode`.
 
-```stet
-import local/filing { Heading, Item, Outline, Scheme }
+**Your word doesn't outrank a note, or let a catch-all past a named sibling.** The item goes to your
+heading as a referral would send it, and if missing facts could turn it aside, they're asked for first.
+If it doesn't go straight there, `ruling.detour` says why, and where it went.
 
-fn main() {
-  scheme = Scheme(Outline {
-    headings: [
-      Heading {
-        code: "52",
-        covers: :when(:number("cotton", :over, 0)),
-        subheadings: [
-          Heading { code: "5208", title: "Light", covers: :when(:number("gsm", :at_most, 200)) },
-          Heading { code: "5209", title: "Heavy", covers: :when(:number("gsm", :over, 200)) },
-        ],
-      },
-      Heading { code: "55", covers: :when(:number("polyester", :over, 0)) },
-    ],
-  })
-
-  blend = Item {}.number("cotton", 50).number("polyester", 50).number("gsm", 80)
-  Console.print("{scheme.classify(blend).outcome}")
-  Console.print("{scheme.classify_from("52", blend)}")
-}
-```
-```text
-In contention: 52, 55 (a tie)
-Filed under 5208
-Started at 52
-Under 52:
-  5208 Light: fits (gsm is 80)
-  5209 Heavy: doesn't match (gsm is 80)
-  So it goes to 5208
-```
-
-It takes your word that the item meets the conditions of that heading and of those above it, whatever
-its facts say, and doesn't compare it with their siblings. From there it works down as usual.
-`ruling.started_at` has your code, and a code that no heading has fails with `UnknownCode`.
-
-**Your word doesn't outrank a note, or let a catch-all past a named sibling.** As with a referral, a
-note of the heading or of one above it still turns the item aside, and a catch-all among them still
-gives way to a named sibling that fits. If missing facts could do either, they're asked for first. If a
-note keeps the item out and nothing else takes it, the outcome is `no_heading` under your heading. In
-all these cases `ruling.detour` has the `obstacle`, the referrals and defeats, and where the item went,
-and it's printed after "Started at". Otherwise it's none. JSON leaves out either field if it's none.
-
-A referral can lead back to a level above your heading, which is then compared. Your word still stands,
-so the heading on your way fits there with no grounds for its condition.
-
-**A tie never offers the heading that you started from.** If referrals bring the item to a tie that
-would, at any level and with nothing missing, the outcome is `circular`, with the referrals that took
-it from your heading back to it. So picking the same heading again can't go on for ever. **A loop
+A tie never offers the heading that you started from, since that's reported as a circle. **A loop
 through two different picks isn't detected:** if A leads to a tie that offers B, and B to one that
 offers A, your program has to remember what it has picked.
 
-A catch-all at one of those levels doesn't wait for its siblings' notes, unless a note excludes the item
-from the heading on your way there. So you can pick a catch-all from a tie. If one at the top does wait,
-it gives way to the top itself. The referral and the reasoning then have `filing.top`, which is "the
-top", in place of a parent's code. `open.codes` only has headings' codes, so you can start from any of
-them. If missing facts could send the item to the top, `open.may_go_back_to_top` is true, and there may
-be no codes at all. It prints as "In contention: 99, or back to the top", and JSON leaves it out when
-it's false.
-
 ## What's proved
-These hold for every item and every outline that `Scheme(outline)` accepts, in each call that
-returns, from the top or from a starting heading. If you name a start, they take your word for its
-condition and those above it, even where the item's facts say otherwise.
+These hold for every item and every outline that `Scheme(outline)` accepts, in each call that returns.
+If you name a start, they take your word for its condition and those above it.
 
 **The scheme is the one that you wrote** (src/written.stet).
-- It has your headings under your parents, with your conditions, catch-alls, notes, referrals,
-  definitions, ranks and shares, and no others. No code is repeated, and no level has two catch-alls.
-- Each level is governed by the nearest list of tie-breakers above it.
-- A term means what its nearest definition says, at or above the place where it's used. It's true,
-  false or unknown just as that definition is.
+- It has your headings, conditions, notes, definitions, ranks and shares in their places, and no others.
+  No code is repeated, and no level has two catch-alls.
+- A term means what its nearest definition says, and the nearest list of tie-breakers governs a level.
 - A condition is true or false just when the item's facts settle it, part by part.
 
-**The rules hold.**
-- An item is filed only if it's known not to be excluded by any note of its heading, or of a heading
-  above that.
-- It's filed at or beneath a catch-all only if all of that catch-all's named siblings are ruled out.
-- If one of those siblings has a note that may send the item elsewhere, the item was compared among
-  them first. It needn't have been if you started at or beneath either the catch-all or that sibling.
+**The rules hold** (src/descent.stet and src/guarantees.stet).
+- An item is filed only if it's known not to be excluded by any note of its heading, or of one above.
+- It's filed at or beneath a catch-all only if all of that catch-all's named siblings are ruled out. If
+  one of those may refer it elsewhere, it was compared among them first, unless you started at or
+  beneath either that sibling or the catch-all.
 - When the item moves on from a comparison, each named sibling that it leaves behind is ruled out or
-  beaten in a tie-break. Neither depends on a sibling's subheadings, so they can't win the comparison
-  for it. The levels that a referral or a start skips aren't compared.
-- A heading that the item moves on to is sure to be a contender, and still beats every other whatever
-  facts are added. So with more facts, an item that had a code gets the same code, and never a report
-  of a circle.
-- It also keeps its code if you add tie-breakers to the end of the list that governs a level, or give a
-  list to a level that none governed, and leave alone the ranks and shares that were in use. A list
-  that overrides one from further up can change a code. The proof assumes that adding tie-breakers
-  doesn't change how the headings and terms are built, which is only tested.
-- Classifying always ends. A circle is reported when a sibling, or the way to a starting heading, is
-  sure to lead the item into a ring of referrals, or the item comes back to a level where it has been
-  compared. Otherwise it's reported only if the item doesn't move on from a level where its starting
-  heading is a certain contender.
-- No comparison of siblings ends in a tie that offers the starting heading.
-- The referrals in a report of a circle apply to the item, and lead in order back to where they began.
+  beaten in a tie-break. Neither depends on a sibling's subheadings.
+- An item that has a code keeps it whatever facts are added.
+- It also keeps it if you add tie-breakers to the end of the list that governs a level, or give a list
+  to a level that none governed, and leave alone the ranks and shares that were in use. A list that
+  overrides one from further up can change a code.
+- Classifying always ends. A circle is reported when the item is sure to be led into a ring, or comes
+  back to a level. Otherwise it's reported only if the item doesn't move on from a level where its start
+  is a certain contender. Its referrals apply to the item, and lead in order back to where they began.
 
-**The answer is the one that "How an item is filed" and "Breaking ties" describe** (src/routes.stet
-and src/beats.stet).
+**The answer is the one that this page describes** (src/routes.stet and src/beats.stet).
 - Unless it meets a circle, the item moves on from a level just when a heading wins there and no
   missing fact could send it into a ring, and it goes to that heading.
-- `no_heading` means that nothing could take it from the place where it stopped. A heading elsewhere
-  may still fit, since the item never goes back.
-- `open.codes` has just the contenders there that are neither ruled out nor beaten by a certain one.
-  Each condition is judged by itself, so it may list one that no facts could make the winner, such as
-  a catch-all beside "at most 200" and "over 200". Each is a heading's code, and
-  `open.may_go_back_to_top` says whether the top is such a contender.
+- `no_heading` means that nothing could take it from the place where it stopped.
+- `open.codes` has just the headings that are contenders there, and that no certain one beats.
+  `open.may_go_back_to_top` says the same of the top. Each condition is judged by itself, so a code may
+  be listed that no facts could make the winner.
 - For each named sibling in `open.codes`, `open.missing` has every fact that its condition and notes
   need, unless a referral is sure to send the item to it anyway.
-- The reasoning has a finding for each sibling at each level, and its verdict is true. So is every
-  fact and term that it gives as a ground. An undecided named heading lists just the facts it needs.
-- It has one defeat for each contender that a certain one beats in a tie-break, and no others. The
-  winner is certain, and the siblings, the deciding tie-breaker and the ranks or shares are true.
+- Each level of the reasoning has a finding for each sibling. Its verdict is true, and so are the facts
+  and terms that it gives as grounds. An undecided named heading lists just the facts that it needs.
+- Unless a ring cuts it short, each level has one defeat for each contender that a certain one beats in
+  a tie-break, and no others. The winner is certain, and what's said to have decided it is true.
 
-**A starting heading is taken as "Starting from a heading" describes** (src/approach.stet).
+**A start works as this page describes** (src/approach.stet).
 - A code is refused just when no heading has it, and the error or else the ruling names it. A ruling
   from the top names no start, and has no detour.
-- The item goes straight to the heading just when every note at or above it is known not to apply, and
-  the named siblings of each catch-all among them are ruled out. Its first comparison is then under that
-  heading, or that's its code if it has no subheadings.
-- Otherwise the headings where it may end up are contenders, as in any comparison. Wherever it gets to,
-  each level from there on is compared by the same rules as from the top.
+- The item goes straight to the start just when every note at or above it is known not to apply, and
+  the named siblings of each catch-all there are ruled out. Otherwise the headings where it may end up
+  are contenders, as in any comparison. Each level from there on is compared by the usual rules.
+- No comparison of siblings ends in a tie that offers the start.
+
+It isn't proved that no call panics. Indexes are checked as the package runs, and so is the start's
+being certain when a tie offers it. The proof about terms relies on the claims of Stet's `graph` library.
 
 ## What's only tested
-- That a sound outline is accepted, that faulty tie-breakers, ranks and shares are refused, and which
-  error a faulty outline gets.
-- The rest of `open.missing`: the facts of referrals, rings, catch-alls and shares, and all that's asked
-  for on the way to a start. So it's only tested that supplying it ends the comparison, that an empty
-  one means a true tie, and that each fact in it is one that a contender or a ring hangs on.
-- That it's just a tie with nothing missing that's reported as a circle for offering the start, and
-  that no tie on the way to the start offers it.
-- The grounds that an undecided catch-all lists.
-- That a finding's grounds are enough for its verdict and have nothing irrelevant, and the list of
-  referrals in the reasoning: that it's true and complete, what stopped each, and that each note which
-  is known to apply is shown with its facts.
-- Time and memory.
-- What a detour says, and that there's one just when the item didn't go straight to its start. That
-  any heading of a tie can be picked, and that an item which would have come straight down from the
-  top gets the same comparisons beneath its start.
-- That the referrals in a report of a circle are the very ones that the item followed, if others also
-  apply and make a circle.
-- That the order of headings, notes and definitions decides nothing, except through `:first` and
-  `:last`.
-- Reading and writing JSON, and the wording of rulings and errors.
+- The tests check that a sound outline is accepted, that faulty tie-breakers, ranks and shares are
+  refused, and which error each fault gets.
+- The proof about adding tie-breakers assumes that they don't change how the headings and terms are
+  built, which is only tested.
+- The rest of `open.missing` is only tested: the facts of referrals, rings, catch-alls and shares, and
+  all that's asked on the way to a start. So it isn't proved that supplying it ends the comparison, that
+  an empty one means a true tie, or that a contender or a ring hangs on each fact in it.
+- The list of referrals in the reasoning is only tested, with their notes and what stopped each. So are
+  the grounds of an undecided catch-all, and that a finding's grounds are enough and all relevant.
+- The tests check that a circle is made of the very referrals that the item followed. They also check
+  that offering the start makes a circle only if nothing is missing, and that no tie on the way to the
+  start offers it.
+- Detours are only tested. So is that any heading of a tie can be picked, and that an item gets the same
+  comparisons beneath its start as if it had come straight down from the top.
+- The tests check that the order of headings, notes and definitions decides nothing, except through
+  `:first` and `:last`.
+- JSON, the wording of rulings and errors, time and memory are only tested.
 
-Besides examples, the tests draw random schemes of flags, words and numbers, some with tie-breakers,
-and try each on every item that can be made from a few values of its facts, known or missing, from the
-top and from every heading. The rulings are compared with plain models (tests/model.tests and
-tests/doubts.tests). The models and the claims are both readings of this page, and neither has been
-compared with a real tariff's rulings.
-
-test/large.stet files 10,000 items in a scheme of 122,100 headings, which takes about half a second,
-and follows a circle of 100,000 referrals. It also asks about an item with no facts in a tariff of
-11,155 cross-references, which takes under a tenth of a second, and in a ring of 100,000 referrals and
-at a catch-all with 100,000 siblings, which each take about half a second or less. With tie-breakers
-the large tariff is as quick, and a level of 100,000 tied siblings takes under a fifth of a second. The
-10,000 items take less from starting headings than from the top, since a code is found by an index.
-
-test/no_facts.stet asks about an item with no facts in cross-referenced tariffs that have a catch-all at
-every level, from the top and from a chapter. With loading, 30,361 headings take about 0.2 s and 60 MB,
-and 122,100 take 1 to 3 s and 0.5 GB.
+Besides examples, the tests draw random schemes, and try each on every item that can be made from a few
+values of its facts, known or missing, from the top and from every heading. They compare the rulings
+with plain models (tests/model.tests and tests/doubts.tests). The models and the claims are both
+readings of this page, and neither has been compared with a real tariff's rulings.
 
 ## What's slow
+Most large schemes are quick. Filing 10,000 items in 122,100 headings takes about half a second, with or
+without tie-breakers, and less from starting headings. A ring of 100,000 referrals or a level of 100,000
+siblings takes as long or less (test/large.stet). Asking about an item with no facts costs the most, in
+a cross-referenced tariff with a catch-all at every level. With loading, 30,361 headings take about
+0.2 s and 60 MB, and 122,100 take 1 to 3 s and 0.55 GB (test/no_facts.stet).
+
+These cases are slow:
 - Each item is tested against every definition in the scheme, which takes about 0.1 ms for each
   thousand.
 - A term's missing facts are copied for each definition or note that uses it. For an item that lacks a
@@ -380,7 +300,34 @@ and 122,100 take 1 to 3 s and 0.5 GB.
   them, which only shows if both are in the thousands. So does testing the headings at a level above a
   start, by their number times the start's depth.
 
-## What's checked at run time
-Indexes inside the package are checked as it runs, and it isn't proved that no call panics. When a tie
-offers the starting heading, it's checked that the heading is certain before the circle is reported.
-The proof that terms are settled in a workable order relies on the claims of Stet's `graph` library.
+## Fine points of catch-alls
+To send some of a heading's items to the catch-all beside it, **put the note on that heading, and not
+on one of its subheadings.** A subheading's note leaves the parent fitting, so the catch-all hands the
+item back to it, and that's reported as a circle.
+
+The notes of a catch-all's siblings get their turn before it does. So a referral that leads to or
+through a catch-all counts as one to the catch-all's parent when both of these are so:
+- A named sibling of the catch-all matches the item, and has a note that applies and names a heading
+  that's neither the catch-all nor beneath it. If missing facts could make that so, they're asked for.
+- The item hasn't been compared among those siblings, in this comparison or an earlier one. The top
+  level always has been, for an item that came from there.
+
+The notes and catch-alls above that catch-all still come first, and its own notes come after. The
+reasoning gives the facts on which the sibling's note applies, and says that the catch-all gave way
+to its parent.
+
+## Fine points of starts
+A start with no subheadings isn't always the item's code, and an item with few facts may be asked about
+much of the scheme on its way there. If a note keeps it out and no referral takes it elsewhere, the
+outcome is `no_heading` under your heading, even if the catch-all beside that would have taken it.
+
+A referral can lead back to a level above your heading, which is then compared. Your word still stands,
+so the heading on your way fits there with no grounds for its condition.
+
+A catch-all at a level that you skipped doesn't wait for its siblings' notes, unless a note excludes the
+item from the heading on your way there. So you can pick a catch-all from a tie.
+
+If a catch-all at the top does wait, it gives way to the top itself, which the reasoning calls
+`filing.top` ("the top"). `open.codes` only has headings' codes, so you can start from any of them. If
+missing facts could send the item to the top, `open.may_go_back_to_top` is true, and there may be no
+codes at all. It prints as "In contention: 99, or back to the top".
