@@ -1,6 +1,6 @@
-// A slow, plain classifier for items whose every fact is known. It's written from SPEC.md and
-// NOTES.md, and calls nothing of the package's. A heading's code has to be its parent's plus one
-// character, and "" stands for the scheme.
+// A slow, plain classifier for items whose every fact is known. It's written from SPEC.md,
+// README.md and NOTES.md, and calls nothing of the package's. A heading's code has to be its
+// parent's plus one character, and "" stands for the scheme.
 
 import filing {
   Condition, Decider, Defeat, Definition, Fact, Heading, Item, Outline, Share, TieBreaker,
