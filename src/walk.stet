@@ -167,6 +167,5 @@ fn circle_back_to_start(inquiry: Inquiry, steps: [Step]) -> Outcome {
   back = last.contest.contenders.first_where(
     each => each.id == inquiry.start and each.standing is :certain
   ) else panic("each heading of a tie is certain")
-  proof if back.route.is_empty() { routes_add_up(steps) }
   circular(inquiry, steps, steps.flat_map(step => step.route) + back.route)
 }

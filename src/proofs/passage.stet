@@ -71,10 +71,4 @@ pub proof fn spending_keeps_gates(
   require every lead in before.spent { after.spent.has(lead) }
   require every lead in after.spent { lead.applies is not :yes }
   claim are_gates(inquiry, compared, after)
-
-  prove every hop: Hop {
-    if (any lead in before.spent { lead.hop == hop }) {
-      any lead in after.spent { lead.hop == hop }
-    }
-  }
 }

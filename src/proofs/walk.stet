@@ -85,8 +85,3 @@ spec fn has_way_back(inquiry: Inquiry, steps: [Step]) -> Bool {
     }
   }
 }
-
-proof fn routes_add_up(steps: [Step]) {
-  require any step in steps { step.route.size > 0 }
-  claim steps.flat_map(step => step.route).size > 0
-}
