@@ -20,7 +20,7 @@ import ./walk { Walk, no_hop_disputes, walk }
 // here.
 pub type End = at(Id) | stopped(Outcome)
 
-// What happened on the way.
+// What happened on the way. The first attempt of its search is the caller's own.
 pub data Approach { contest: Contest, end: End }
 
 // The end is what the rules make of the way to the start, where nothing has been compared yet.

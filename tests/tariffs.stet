@@ -52,6 +52,7 @@ fn Tariff.add_notes(
       see: target(n, codes),
     })
 
+    // allow(may-not-terminate): it stops at the end of the levels.
     @add_notes(edit heading.subheadings, level + 1, codes, target)
   }
 }
